@@ -1,0 +1,15 @@
+// The tables, and the rules that the database keeps whichever route writes to them.
+import server/db
+import server/idempotency_sql
+
+pub type Migrations {}
+
+// At startup the server runs any of these that it hasn't run before. To change a table, add a step
+// at the end, and never edit one that has run.
+pub Migrations is db.Schema {
+  steps = [
+    db.app_id("f991a9d9f1c94dc3"),
+    idempotency_sql.create_table,
+    db.step("create_station", "create table station (code text primary key, name text not null)"),
+  ]
+}

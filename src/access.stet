@@ -1,15 +1,34 @@
-// Who is calling.
+// Who is calling, and in which role.
+import json { Json }
 import keys
+import sql { Row }
 import server/auth
+import server/db
 import server/http
 
-pub const admin_role = 1
+// The library knows a role by its number, and takes the last one for staff.
+pub type Role = controller | trainer | admin
+pub Role is Json
+pub Role is Row
 
-// The admin's token is a setting.
+// A migration adds this account.
+const admin_id: Str = "1"
+
+data TokenOwner is Row { id: Int, role: Role }
+
+// The first admin's token is a setting. Every other is stored, as its hash.
 pub fn sign_in(request: http.SignInRequest, admin_token: keys.Key) -> auth.SignIn<Text> {
   proof = auth.verify_key("ADMIN_TOKEN", request.bearer(), admin_token) catch e {
     return auth.key_unavailable(e)
   }
 
-  auth.by_proof_lookup(proof, _ => :found("admin", admin_role))
+  if proof is not none {
+    return auth.by_proof_lookup(proof, _ => :found(copy admin_id, Int(Role.admin)))
+  }
+
+  auth.by_hash(request.bearer(), hash => {
+    owner = db.one<TokenOwner>("select id, role from account where token_hash = {hash}")
+      else return :unknown
+    :found("{owner.id}", Int(owner.role))
+  })
 }

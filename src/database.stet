@@ -11,5 +11,16 @@ pub Migrations is db.Schema {
     db.app_id("f991a9d9f1c94dc3"),
     idempotency_sql.create_table,
     db.step("create_station", "create table station (code text primary key, name text not null)"),
+    db.step(
+      "create_account",
+      """
+        create table account (
+          id bigserial primary key,
+          name text not null,
+          role text not null,
+          token_hash bytea unique);
+        insert into account (name, role) values ('admin', 'admin')
+        """,
+    ),
   ]
 }

@@ -9,10 +9,15 @@ import server/config
 import server/db { Db }
 import server/http
 import ./access
+import ./accounts
 import ./database
 import ./network
 
-fn add_routes(edit router: http.Router<Text>) { network.add_routes(edit router) }
+fn add_routes(edit router: http.Router<Text>) {
+  network.add_routes(edit router)
+  accounts.add_routes(edit router)
+  router.health("/healthz", () => true)
+}
 
 // HOSTS lists the names that the server answers to, and DATABASE_URL names the database.
 pub fn main() {
@@ -24,7 +29,7 @@ pub fn main() {
     fail config.invalid("ADMIN_TOKEN", "it's under 16 bytes, so it could be guessed")
   }
 
-  http_config = http.Config { max_body: 65_536, staff_role: access.admin_role }
+  http_config = http.Config { max_body: 65_536, staff_role: Int(access.Role.admin) }
 
   // Check the settings first, since a migration can't be undone.
   http_config.validate(host)

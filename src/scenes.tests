@@ -1,5 +1,6 @@
 // Helpers for the tests that run the real server beside an empty database. Its clock is simulated,
 // and starts on 2027-03-01 just after 09:00 UTC.
+import json
 import keys { FakeKeys }
 import server/db { Schema }
 import server/scenarios { TestClient, as_user }
@@ -21,3 +22,10 @@ pub fn with_token(name: Str, token: Str) -> TestClient {
 }
 
 pub fn admin() -> TestClient { with_token("admin", admin_token) }
+
+pub fn new_account(role: Str) -> TestClient {
+  id = admin()
+    .post("/accounts", json.object().put("name", role).put("role", role).finish())
+    .int_at("id")
+  with_token("{role} {id}", admin().post("/accounts/{id}/token", "").text_at("token"))
+}

@@ -1,0 +1,4 @@
+import server/owned
+
+// Reads a list's `after` and `limit` from the query string.
+pub type Paging = owned.Wanted<100>

@@ -22,5 +22,19 @@ pub Migrations is db.Schema {
         insert into account (name, role) values ('admin', 'admin')
         """,
     ),
+    db.step(
+      "create_section",
+      """
+        create table section (
+          code text primary key,
+          from_station text not null references station,
+          to_station text not null references station,
+          check (from_station <> to_station))
+        """,
+    ),
+    db.step(
+      "create_train_type",
+      "create table train_type (code text primary key, name text not null)",
+    ),
   ]
 }

@@ -3,7 +3,7 @@
 import json
 import keys { FakeKeys }
 import server/db { Schema }
-import server/scenarios { TestClient, as_user }
+import server/scenarios { Reply, TestClient, as_user }
 import server/test_db
 import ./database
 import ./main as server
@@ -28,4 +28,25 @@ pub fn new_account(role: Str) -> TestClient {
     .post("/accounts", json.object().put("name", role).put("role", role).finish())
     .int_at("id")
   with_token("{role} {id}", admin().post("/accounts/{id}/token", "").text_at("token"))
+}
+
+// Starts the server on a railway with one line, A-B-C-D, and one type of train, TGV.
+pub fn with_railway(scene: fn()) {
+  with_server(() => {
+    for code in ["A", "B", "C", "D"] {
+      expect admin().put("/stations/{code}", `{"name":"A station"}`).status() == 204
+    }
+
+    for (from, to) in [("A", "B"), ("B", "C"), ("C", "D")] {
+      expect lay_section("{from}{to}", from, to).status() == 204
+    }
+
+    expect admin().put("/train-types/TGV", `{"name":"TGV Duplex"}`).status() == 204
+    scene()
+  })
+}
+
+pub fn lay_section(code: Str, from: Str, to: Str) -> Reply {
+  ends = json.object().put("from_station", from).put("to_station", to).finish()
+  admin().put("/sections/{code}", ends)
 }

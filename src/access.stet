@@ -1,10 +1,12 @@
 // Who is calling, and in which role.
+import error
 import json { Json }
 import keys
 import sql { Row }
 import server/auth
 import server/db
-import server/http
+import server/http { SignedIn }
+import server/verbs { NoDatabase }
 
 // The library knows a role by its number, and takes the last one for staff.
 pub type Role = controller | trainer | admin
@@ -31,4 +33,25 @@ pub fn sign_in(request: http.SignInRequest, admin_token: keys.Key) -> auth.SignI
       else return :unknown
     :found("{owner.id}", Int(owner.role))
   })
+}
+
+// An admin may do the work of any role.
+fn require_role(caller: SignedIn<Text>, role: Role) {
+  claim succeeds == (caller.role == Int(role) or caller.role == Int(Role.admin))
+
+  if caller.role != Int(role) and caller.role != Int(Role.admin) {
+    fail error.forbidden("Only a {role} may do that.", code: "wrong_role")
+  }
+}
+
+// A caller who may say what drivers know.
+pub check Trainer {}
+
+pub Trainer is verbs.Caller<Text> {
+  checks = ["not a controller"]
+
+  fn admit(take by: SignedIn<Text>, _given: (), edit _tx: NoDatabase) -> Trainer {
+    require_role(by, :trainer)
+    Trainer {}
+  }
 }

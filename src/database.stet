@@ -36,5 +36,17 @@ pub Migrations is db.Schema {
       "create_train_type",
       "create table train_type (code text primary key, name text not null)",
     ),
+    db.step(
+      "create_driver",
+      """
+        create table driver (code text primary key, name text not null);
+        create table knowledge (
+          driver text not null references driver,
+          subject text not null,
+          code text not null,
+          last_used_on date not null,
+          primary key (driver, subject, code))
+        """,
+    ),
   ]
 }

@@ -5,6 +5,8 @@ import cores
 import keys
 import settings
 import system
+import tzdata
+import zone { Zone }
 import server/config
 import server/db { Db }
 import server/http
@@ -12,10 +14,12 @@ import ./access
 import ./accounts
 import ./database
 import ./network
+import ./training
 
 fn add_routes(edit router: http.Router<Text>) {
   network.add_routes(edit router)
   accounts.add_routes(edit router)
+  training.add_routes(edit router)
   router.health("/healthz", () => true)
 }
 
@@ -29,6 +33,8 @@ pub fn main() {
     fail config.invalid("ADMIN_TOKEN", "it's under 16 bytes, so it could be guessed")
   }
 
+  time_zone = settings.parsed("TIME_ZONE", tzdata.load, "a time zone, such as Europe/Paris")
+    else Zone.new_utc()
   http_config = http.Config { max_body: 65_536, staff_role: Int(access.Role.admin) }
 
   // Check the settings first, since a migration can't be undone.
@@ -42,7 +48,7 @@ pub fn main() {
   // Up to four cores serve requests. They share what's created above, and the database's
   // connections.
   cores.each(config.core_count(port), _ => {
-    with Db = opened {
+    with Db = opened, settings.Given = settings.give(time_zone) {
       http.serve(
         host,
         port,

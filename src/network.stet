@@ -95,3 +95,7 @@ fn put_train_type(_: Staff<Text>, edit tx: Tx, code: Code, given: Naming) {
     on conflict (code) do update set name = excluded.name
     """)
 }
+
+pub fn has_train_type(edit tx: Tx, code: Str) -> Bool {
+  tx.one<Text>("select code from train_type where code = {code}") is not none
+}

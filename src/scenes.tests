@@ -50,3 +50,19 @@ pub fn lay_section(code: Str, from: Str, to: Str) -> Reply {
   ends = json.object().put("from_station", from).put("to_station", to).finish()
   admin().put("/sections/{code}", ends)
 }
+
+// `what` is a subject and a code, as in "section/AB".
+pub fn teach(driver: Str, what: Str, date: Str) -> Reply {
+  admin().put("/drivers/{driver}/knowledge/{what}", json.object().put("assessed_on", date).finish())
+}
+
+// Adds a driver who was assessed on the TGV and on `sections` a month ago, or on nothing if
+// there are none.
+pub fn hire(driver: Str, sections: [Str]) {
+  expect admin().put("/drivers/{driver}", `{"name":"A driver"}`).status() == 204
+  if sections.is_empty() { return }
+  expect teach(driver, "train_type/TGV", "2027-02-01").status() == 204
+  for section in sections {
+    expect teach(driver, "section/{section}", "2027-02-01").status() == 204
+  }
+}

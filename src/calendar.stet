@@ -1,0 +1,13 @@
+// The railway's days, which begin at midnight in the zone that main gives.
+import settings
+import time { Date }
+import zone { Zone }
+import ./knowledge { Day }
+
+pub type RecentDate = Date where it.year >= 1970, "can't be before 1970"
+
+pub fn day_of(moment: Moment) -> Day {
+  settings.Given<Zone>.get().to_local(moment).date.day_number()
+}
+
+pub fn today() -> Day { day_of(Clock.now()) }

@@ -1,0 +1,96 @@
+// The routes by which training staff record drivers, and what they know.
+import error
+import json { Json }
+import sql { Row }
+import time { Date }
+import server/db { Page, Tx }
+import server/http { SignedIn }
+import server/verbs { Verbs }
+import ./access { Trainer }
+import ./calendar { RecentDate }
+import ./knowledge { Subject }
+import ./names { Code }
+import ./network { Named, Naming }
+import ./paging { Paging }
+import ./refusals { invalid }
+
+pub fn add_routes(edit router: http.Router<Text>) {
+  router.read("GET /drivers", list_drivers)
+  router.change("PUT /drivers/:driver", put_driver)
+  router.query("GET /drivers/:driver/knowledge", list_knowledge)
+  router.change("PUT /drivers/:driver/knowledge/:subject/:code", assess)
+  router.change("DELETE /drivers/:driver/knowledge/:subject/:code", withdraw)
+}
+
+fn list_drivers(_: SignedIn<Text>, paging: Paging) -> Page<Named> {
+  drivers: sql.Rows<Named> = "select code, name from driver"
+  db.page<Named>(drivers, "code", paging.page())
+}
+
+fn put_driver(_: Trainer, edit tx: Tx, driver: Code, given: Naming) {
+  tx.execute("""
+    insert into driver (code, name) values ({driver}, {given.name})
+    on conflict (code) do update set name = excluded.name
+    """)
+}
+
+pub fn has_driver(edit tx: Tx, code: Str) -> Bool {
+  tx.one<Text>("select code from driver where code = {code}") is not none
+}
+
+data Entry is Row { subject: Subject, code: Text, last_used_on: Date }
+
+data EntryView is Json {
+  subject: Subject,
+  code: Text,
+  last_used_on: Date,
+  current_until: Date,
+  is_current: Bool,
+}
+
+fn Entry.view(self, today: knowledge.Day) -> EntryView {
+  EntryView {
+    subject: @subject,
+    code: @code,
+    last_used_on: @last_used_on,
+    current_until: @last_used_on.plus_days(@subject.lapse_days) else panic("a use is in the past"),
+    is_current: knowledge.is_current(@subject, @last_used_on.day_number(), today),
+  }
+}
+
+fn list_knowledge(_: SignedIn<Text>, edit tx: Tx, driver: Code, paging: Paging) -> Page<EntryView> {
+  if not has_driver(edit tx, driver) { fail error.not_found() }
+  entries: sql.Rows<Entry> = "select * from knowledge where driver = {driver}"
+  today = calendar.today()
+  page = tx.page<Entry>(entries, "subject, code", paging.page())
+  Page { items: page.items.map(entry => entry.view(today)), next: page.next }
+}
+
+data Assessment is Json { assessed_on: RecentDate }
+
+// This never shortens what a driver knows, so it can't undermine a plan.
+fn assess(_: Trainer, edit tx: Tx, driver: Code, subject: Subject, code: Code, given: Assessment) {
+  exists = match subject {
+    :section => network.find_sections(edit tx, [code]).has(code)
+    :train_type => network.has_train_type(edit tx, code)
+  }
+
+  if not exists or not has_driver(edit tx, driver) { fail error.not_found() }
+  refuse_future("assessed_on", given.assessed_on)
+  tx.execute("""
+    insert into knowledge values ({driver}, {subject}, {code}, {given.assessed_on})
+    on conflict (driver, subject, code)
+    do update set last_used_on = greatest(knowledge.last_used_on, excluded.last_used_on)
+    """)
+}
+
+// A mistyped year would otherwise keep a driver current for decades.
+fn refuse_future(field: Str, date: Date) {
+  if date.day_number() > calendar.today() { fail invalid(field, "is in the future", "future_date") }
+}
+
+fn withdraw(_: Trainer, edit tx: Tx, driver: Code, subject: Subject, code: Code) {
+  tx.must_change(
+    "delete from knowledge where driver = {driver} and subject = {subject} and code = {code}"
+  )
+}

@@ -66,3 +66,9 @@ pub fn hire(driver: Str, sections: [Str]) {
     expect teach(driver, "section/{section}", "2027-02-01").status() == 204
   }
 }
+
+pub fn last_used(driver: Str, code: Str) -> Text? {
+  rows =
+    test_db.rows("select last_used_on from knowledge where driver = {driver} and code = {code}")
+  (try rows.first())[0]
+}

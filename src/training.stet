@@ -13,6 +13,7 @@ import ./names { Code }
 import ./network { Named, Naming }
 import ./paging { Paging }
 import ./refusals { invalid }
+import ./usage
 
 pub fn add_routes(edit router: http.Router<Text>) {
   router.read("GET /drivers", list_drivers)
@@ -20,6 +21,7 @@ pub fn add_routes(edit router: http.Router<Text>) {
   router.query("GET /drivers/:driver/knowledge", list_knowledge)
   router.change("PUT /drivers/:driver/knowledge/:subject/:code", assess)
   router.change("DELETE /drivers/:driver/knowledge/:subject/:code", withdraw)
+  router.change("POST /drivers/:driver/uses", record_drive)
 }
 
 fn list_drivers(_: SignedIn<Text>, paging: Paging) -> Page<Named> {
@@ -93,4 +95,30 @@ fn withdraw(_: Trainer, edit tx: Tx, driver: Code, subject: Subject, code: Code)
   tx.must_change(
     "delete from knowledge where driver = {driver} and subject = {subject} and code = {code}"
   )
+}
+
+type Sections = List<Code> where it.size <= 500, "can have at most 500 sections"
+data Drive is Json { day: RecentDate, train_type: Code, sections: Sections }
+
+// Records a day of ordinary driving. If any of it wasn't current, none of it is saved, so that the
+// trainer learns of it.
+fn record_drive(_: Trainer, edit tx: Tx, driver: Code, drive: Drive) {
+  if not has_driver(edit tx, driver) { fail error.not_found() }
+  refuse_future("day", drive.day)
+  day = drive.day.day_number()
+
+  if not usage.record(edit tx, driver, :train_type, drive.train_type, day) {
+    fail not_current("train_type")
+  }
+
+  for at, section in drive.sections {
+    if not usage.record(edit tx, driver, :section, section, day) {
+      fail not_current("sections[{at}]")
+    }
+  }
+}
+
+fn not_current(field: Str) -> error.Error {
+  refusal = error.conflict("wasn't current that day, so it needs an assessment", "not_current")
+  error.with_field(refusal, field)
 }

@@ -1,6 +1,6 @@
 import keys
 import server/scenarios { day, move_clock, start }
-import ./scenes { admin, hire, new_account, teach, test_keys, with_railway }
+import ./scenes { admin, hire, last_used, new_account, teach, test_keys, with_railway }
 
 with scenarios, Keys, keys.KeyChecks = test_keys()
 
@@ -55,5 +55,32 @@ test "a trainer records and withdraws knowledge, and a controller can't" {
     expect trainer.delete(path).status() == 204
     expect trainer.delete(path).status() == 404
     expect controller.get("/drivers/ANN/knowledge").int_at("items.size") == 0
+  })
+}
+
+fn drive(date: Str, sections: [Str]) -> scenarios.Reply {
+  body = json.object().put("day", date).put("train_type", "TGV").put("sections", sections)
+  admin().post("/drivers/ANN/uses", body.finish())
+}
+
+test "driving renews what was driven, and nothing else" {
+  with_railway(() => {
+    hire("ANN", ["AB", "BC"])
+    expect drive("2027-02-20", ["AB"]).status() == 204
+    expect drive("2027-02-10", ["AB"]).status() == 204
+    expect drive("2027-03-02", ["AB"]).text_at("code") == "future_date"
+    expect last_used("ANN", "AB") == "2027-02-20" and last_used("ANN", "TGV") == "2027-02-20"
+    expect last_used("ANN", "BC") == "2027-02-01"
+  })
+}
+
+test "driving doesn't bring back lapsed knowledge, or teach new" {
+  with_railway(() => {
+    hire("ANN", ["AB"])
+    _ = teach("ANN", "section/BC", "2026-09-01")
+    refused = drive("2027-03-01", ["AB", each("BC", "CD")])
+    expect refused.status() == 409 and refused.text_at("field") == "sections[1]"
+    expect last_used("ANN", "AB") == "2027-02-01" and last_used("ANN", "BC") == "2026-09-01"
+    expect last_used("ANN", "CD") is none
   })
 }

@@ -1,0 +1,58 @@
+// A driver who is waiting on duty, and the rules for what they can be asked to do.
+import ../knowledge { Knowledge }
+import ./route { Minute, Minutes, Run }
+
+// A relieving driver has to be on the platform this long before the train departs.
+pub const handover_minutes = 5
+
+// From leaving the station where the driver waits until they're back there. Since every trip ends
+// where it began, booking or canceling one never leaves the driver in the wrong place for another.
+pub data Trip { sets_off: Int, back_at: Int }
+
+pub fn Trip.minutes(self) -> Int { @back_at - @sets_off }
+
+fn Trip.overlaps(self, other: Trip) -> Bool {
+  @sets_off < other.back_at and other.sets_off < @back_at
+}
+
+pub data Standby {
+  duty_id: Int,
+  driver: Text,
+  station: Text,
+  starts: Minute,
+  ends: Minute,
+  minutes: Minutes,  // for all of the duty's trips together
+  booked: List<Trip>,
+  knowledge: Knowledge,
+  travel: Map<Text, Minutes>,  // between `station` and each other one, either way
+}
+
+pub fn Standby.knows_section(self, run: Run) -> Bool {
+  @knowledge.knows(:section, run.section, run.day)
+}
+
+pub fn Standby.is_qualified(self, train_type: Str, run: Run) -> Bool {
+  @knows_section(run) and @knowledge.knows(:train_type, train_type, run.day)
+}
+
+fn Standby.travel_to(self, station: Str) -> Minutes? {
+  if station == @station { 0 } else { @travel.get(station) }
+}
+
+// Returns the trip to drive from the start of one run to the end of another, or none if nobody has
+// said how long the way there or back takes.
+pub fn Standby.trip_for(self, first: Run, last: Run) -> Trip? {
+  (out, back) = (try @travel_to(first.from), try @travel_to(last.to))
+  Trip { sets_off: first.departs - handover_minutes - out, back_at: last.arrives + back }
+}
+
+pub type Obstacle = cannot_reach_in_time | already_booked | not_enough_duty
+
+pub fn Standby.obstacle_to(self, trip: Trip, now: Minute) -> Obstacle? {
+  if trip.sets_off < max(now, @starts) { return :cannot_reach_in_time }
+  if @booked.any(other => other.overlaps(trip)) { return :already_booked }
+
+  minutes_left = @minutes - @booked.sum(other => other.minutes())
+  if trip.back_at > @ends or trip.minutes() > minutes_left { return :not_enough_duty }
+  none
+}

@@ -1,0 +1,19 @@
+import ./samples { route_through, waiting_at }
+import ./standby { Standby }
+
+fn offered(letters: Str, standbys: List<Standby>, first: Size) -> List<(Int, Int)> {
+  request = Request { route: route_through(letters), standbys, now: 0 }
+  starting_at(request, first).map(leg => (Int(leg.standby), Int(leg.end)))
+}
+
+test "a leg goes from stop to stop, as far as its driver knows the way" {
+  expect offered("ABcDE", [waiting_at("A", "ABCDE")], 0) == [(0, 1), (0, 3), (0, 4)]
+  expect offered("ABcDE", [waiting_at("A", "ABCDE")], 2) == []
+  expect offered("ABcDE", [waiting_at("A", "ABC")], 0) == [(0, 1)]
+  expect offered("ABcDE", [waiting_at("B", "BCDE")], 0) == []
+}
+
+test "the four drivers with the shortest trips are offered, and the earlier wins a tie" {
+  standbys = ["C", "C", "C", "C", "B", "A"].map(station => waiting_at(station, "ABC"))
+  expect offered("AB", standbys, 0) == [(4, 1), (5, 1), (0, 1), (1, 1)]
+}

@@ -1,0 +1,62 @@
+// What SPEC.md and NOTES.md promise of a plan, for the planner's claims. These call none of the
+// planner's code and use none of its constants, so that one slip can't change both.
+import ./request { Leg, Request }
+import ./route { Run }
+import ./standby { Standby, Trip }
+
+pub spec fn is_current_on(driver: Standby, train_type: Text, run: Run) -> Bool {
+  driver.knowledge.sections.get(run.section) is some(section_used)
+    and run.day - section_used <= 180
+    and driver.knowledge.train_types.get(train_type) is some(train_used)
+    and run.day - train_used <= 365
+}
+
+spec fn travel_minutes(driver: Standby, station: Text) -> Int? {
+  if station == driver.station { return 0 }
+  if driver.travel.get(station) is some(minutes) { minutes } else { none }
+}
+
+// The train stops there, and the driver can be on the platform 5 minutes before it leaves without
+// setting off in the past or before their duty.
+spec fn boards_in_time(driver: Standby, trip: Trip, run: Run, now: Int) -> Bool {
+  run.starts_at_stop
+    and trip.sets_off >= now
+    and trip.sets_off >= driver.starts
+    and travel_minutes(driver, run.from) is some(minutes)
+    and trip.sets_off + minutes + 5 <= run.departs
+}
+
+// The train stops there, and the driver can get back before their duty ends.
+spec fn gets_back_in_time(driver: Standby, trip: Trip, run: Run) -> Bool {
+  run.ends_at_stop
+    and travel_minutes(driver, run.to) is some(minutes)
+    and run.arrives + minutes <= trip.back_at <= driver.ends
+}
+
+spec fn has_minutes_for(driver: Standby, trip: Trip) -> Bool {
+  spent = driver.booked.sum(other => other.back_at - other.sets_off)
+  spent + trip.back_at - trip.sets_off <= driver.minutes
+}
+
+spec fn is_free_for(driver: Standby, trip: Trip) -> Bool {
+  every other in driver.booked {
+    other.back_at <= trip.sets_off or trip.back_at <= other.sets_off
+  }
+}
+
+// Whether the driver can make this trip to drive from the start of `first` to the end of `last`.
+pub spec fn can_make(driver: Standby, trip: Trip, first: Run, last: Run, now: Int) -> Bool {
+  boards_in_time(driver, trip, first, now)
+    and gets_back_in_time(driver, trip, last)
+    and has_minutes_for(driver, trip)
+    and is_free_for(driver, trip)
+}
+
+pub spec fn is_safe(request: Request, leg: Leg) -> Bool {
+  runs = request.route.runs
+  if leg.standby >= request.standbys.size or not leg.first < leg.end <= runs.size { return false }
+
+  driver = request.standbys[leg.standby]
+  can_make(driver, leg.trip, runs[leg.first], runs[leg.end - 1], request.now)
+    and every at in leg.first..leg.end { is_current_on(driver, request.route.train_type, runs[at]) }
+}

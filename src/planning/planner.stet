@@ -1,0 +1,40 @@
+// Finds one driver or a short relay for a route, or else names the sections that nobody can cover.
+import ./offers
+import ./promises { is_relay_to }
+import ./reasons { Reason }
+import ./relay
+import ./request { Leg, Request }
+
+// The section at `runs[position]` has no driver.
+pub data Gap { position: Size, reason: Reason }
+
+pub type Plan = covered(List<Leg>) | uncovered(List<Gap>)
+
+pub fn plan(request: Request) -> Plan {
+  claim if result is :covered(legs) {
+    is_relay_to(request, legs, request.route.runs.size) and legs.size <= 4
+  }
+
+  claim if result is :uncovered(gaps) {
+    gaps.size > 0 and every gap in gaps { gap.position < request.route.runs.size }
+  }
+
+  size = request.route.runs.size
+  offered = List.filled_by(size, first => offers.starting_at(request, first))
+
+  var gaps = List<Gap>()
+  for position in 0..size {
+    if not offered[..=position].any(legs => legs.any(leg => leg.end > position)) {
+      gaps.push(Gap { position, reason: reasons.why_undrivable(request, position) })
+    }
+  }
+
+  if not gaps.is_empty() { return :uncovered(gaps) }
+
+  best = relay.furthest(request, offered)
+  if best.end == size { return :covered(best.legs) }
+  :uncovered(List.filled_by(size - best.end, at => Gap {
+    position: best.end + at,
+    reason: :no_relay,
+  }))
+}

@@ -1,0 +1,53 @@
+// Explains why nobody can drive a section.
+import json { Json }
+import sql { Row }
+import ./request { Request }
+import ./route { Minute, Run }
+import ./standby { Standby }
+
+pub type Reason =
+  | route_not_known       // Nobody on duty knows the section that day.
+  | train_not_known       // Those who do don't know the train.
+  | no_stop_for_handover  // Those who know both don't know all the way between the nearest stops.
+  | no_travel_time        // Nobody has said how long they take to get there, or back.
+  | cannot_reach_in_time
+  | already_booked
+  | not_enough_duty
+  | no_relay  // Someone could drive it, but no short relay gets the train that far.
+
+pub Reason is Json
+pub Reason is Row
+
+// Returns what stops the driver who comes nearest to being able to drive `runs[at]`. It's only for
+// a section that no leg is offered for.
+pub fn why_undrivable(request: Request, at: Size) -> Reason {
+  claim result != :no_relay
+
+  (runs, train_type) = (request.route.runs[..], request.route.train_type[..])
+  if not request.standbys.any(driver => driver.knows_section(runs[at])) { return :route_not_known }
+  if not request.standbys.any(driver => driver.is_qualified(train_type, runs[at])) {
+    return :train_not_known
+  }
+
+  first = runs[..=at].find_last_where(run => run.starts_at_stop) else return :no_stop_for_handover
+  last = at + (runs[at..].find_where(run => run.ends_at_stop) else return :no_stop_for_handover)
+
+  var nearest = Reason.no_stop_for_handover
+  for driver in request.standbys {
+    if not runs[first..=last].all(run => driver.is_qualified(train_type, run)) { continue }
+
+    reason = reason_for(driver, runs[first], runs[last], request.now)
+    if Int(reason) > Int(nearest) { nearest = reason }
+  }
+
+  nearest
+}
+
+fn reason_for(driver: Standby, first: Run, last: Run, now: Minute) -> Reason {
+  trip = driver.trip_for(first, last) else return :no_travel_time
+  match driver.obstacle_to(trip, now) else panic("a driver with no obstacle is offered") {
+    :cannot_reach_in_time => :cannot_reach_in_time
+    :already_booked => :already_booked
+    :not_enough_duty => :not_enough_duty
+  }
+}

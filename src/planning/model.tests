@@ -1,0 +1,153 @@
+// Compares the planner with a slow model that tries every driver on every stretch. The model is
+// written from SPEC.md and NOTES.md, and calls none of the planner's code.
+import random { Rng }
+import ./planner
+import ./request { Request }
+import ./route { Minute, Minutes }
+import ./samples { route_through, waiting_at }
+import ./standby { Standby, Trip }
+
+// Returns the duty minutes that `driver` would spend on `runs[first..end]`, if they may drive it.
+fn cost(request: Request, driver: Standby, first: Int, end: Int) -> Int? {
+  runs = request.route.runs[first..end]
+  (boards, leaves) = (runs[0], runs[runs.size - 1])
+  if not boards.starts_at_stop or not leaves.ends_at_stop { return none }
+
+  for run in runs {
+    if run.day > (try driver.knowledge.sections.get(run.section)) + 180 { return none }
+    if run.day > (try driver.knowledge.train_types.get("TGV")) + 365 { return none }
+  }
+
+  out = if boards.from == driver.station { 0 } else { try driver.travel.get(boards.from) }
+  back = if leaves.to == driver.station { 0 } else { try driver.travel.get(leaves.to) }
+  (from, to) = (boards.departs - 5 - out, leaves.arrives + back)
+  if from < request.now or from < driver.starts or to > driver.ends { return none }
+
+  var spent = to - from
+  for trip in driver.booked {
+    if max(from, trip.sets_off) < min(to, trip.back_at) { return none }
+    spent += trip.back_at - trip.sets_off
+  }
+
+  if spent <= driver.minutes { to - from } else { none }
+}
+
+data Partial { drivers: List<Int>, end: Int, minutes: Int }
+
+// Returns every relay of up to four drivers that begins at the origin, however far it gets.
+fn all_relays(request: Request) -> List<Partial> {
+  var relays: List<Partial> = [Partial { drivers: [], end: 0, minutes: 0 }], next = 0
+  while next < relays.size {
+    so_far = relays[next]
+    next += 1
+    for index, driver in request.standbys {
+      if so_far.drivers.size == 4 or so_far.drivers.has(index) { continue }
+      for end in so_far.end + 1..=request.route.runs.size {
+        minutes = so_far.minutes + (cost(request, driver, so_far.end, end) else continue)
+        relays.push(Partial { drivers: so_far.drivers + [Int(index)], end, minutes })
+      }
+    }
+  }
+
+  relays
+}
+
+fn can_anyone_drive(request: Request, position: Int) -> Bool {
+  for driver in request.standbys {
+    for first in 0..=position {
+      for end in position + 1..=request.route.runs.size {
+        if cost(request, driver, first, end) is not none { return true }
+      }
+    }
+  }
+
+  false
+}
+
+// Returns a word for the kind of answer, once it's known to be the model's.
+fn compare(request: Request) -> Text {
+  (size, relays) = (request.route.runs.size, all_relays(request))
+  best = relays
+    .filter(relay => relay.end == size)
+    .map(relay => (relay.drivers.size, relay.minutes))
+    .min()
+
+  match planner.plan(request) {
+    :covered(legs) => {
+      for leg in legs {
+        driver = request.standbys[leg.standby]
+        expect cost(request, driver, leg.first, leg.end) == leg.trip.back_at - leg.trip.sets_off
+      }
+
+      expect best == (legs.size, legs.sum(leg => leg.trip.back_at - leg.trip.sets_off))
+      "relay of {legs.size}"
+    }
+    :uncovered(gaps) => {
+      expect best is none
+      positions = List.filled_by(size, at => Int(at))
+      undrivable = positions.filter(at => not can_anyone_drive(request, at))
+      unreached = positions.filter(at => relays.all(relay => relay.end <= at))
+      named = gaps.map(gap => Int(gap.position))
+      expect named == if undrivable.is_empty() { unreached } else { undrivable }
+      expect gaps.all(gap => (gap.reason == :no_relay) == undrivable.is_empty())
+      gaps[0].reason.name
+    }
+  }
+}
+
+// Most of what's drawn is near a limit, so that a slip by one minute or one day shows.
+fn random_driver(edit rng: Rng, line: Str) -> Standby {
+  first = rng.below(line.size - 1)
+  var driver = waiting_at(line[first..first + 1], line[first..].first_bytes(2 + rng.below(3)))
+  if rng.below(4) == 0 { driver = waiting_at("Z", line) }
+
+  for section in driver.knowledge.sections.keys() {
+    if rng.below(4) == 0 { driver.knowledge.sections[section] = 819 + rng.below(3) }
+  }
+
+  if rng.below(8) == 0 { driver.knowledge.train_types["TGV"] = 634 + rng.below(3) }
+  for station in driver.travel.keys() {
+    driver.travel[station] = Minutes(5 * rng.below(5) + rng.below(2))
+    if rng.below(8) == 0 { _ = driver.travel.swap_remove(station) }
+  }
+
+  if rng.below(4) == 0 { driver.starts = Minute(580 + 5 * rng.below(12)) }
+  if rng.below(4) == 0 { driver.ends = Minute(620 + 5 * rng.below(12)) }
+  if rng.below(3) == 0 { driver.minutes = Minutes(20 + 5 * rng.below(12)) }
+  if rng.below(4) == 0 {
+    sets_off = 560 + 5 * rng.below(24)
+    driver.booked.push(Trip { sets_off, back_at: sets_off + 20 })
+  }
+
+  driver
+}
+
+fn random_request(edit rng: Rng) -> Request {
+  line = "ABCDEFGH".first_bytes(2 + rng.below(7))
+  var letters = ""
+  for at, letter in line.bytes {
+    passes = 0 < at < line.size - 1 and rng.below(5) == 0
+    letters.push_char(Char(if passes { letter.lower_ascii() } else { letter }))
+  }
+
+  // The train runs into the next day at some point.
+  var route = route_through(letters)
+  for at in rng.below(line.size)..route.runs.size { route.runs[at].day = 1001 }
+
+  var standbys = List<Standby>()
+  for _ in 0..rng.below(13) { standbys.push(random_driver(edit rng, line)) }
+  Request { route, standbys, now: Minute(570 + 5 * rng.below(7)) }
+}
+
+test "the planner agrees with the model on 5,000 railways, which show every kind of answer" {
+  set_time_limit(120s)
+  var rng = random.new(1), kinds = Map<Text, Int>()
+  for _ in 0..5_000 { kinds.increment(compare(random_request(edit rng))) }
+
+  expect kinds.size == 4 + 8 and kinds.all((_, count) => count >= 5)
+}
+
+test "the planner agrees with the model on any railway" (seed: u64) {
+  var rng = random.new(seed)
+  _ = compare(random_request(edit rng))
+}

@@ -55,3 +55,15 @@ pub Trainer is verbs.Caller<Text> {
     Trainer {}
   }
 }
+
+// A caller who may say where drivers are, and book them.
+pub check Controller {}
+
+pub Controller is verbs.Caller<Text> {
+  checks = ["not a trainer"]
+
+  fn admit(take by: SignedIn<Text>, _given: (), edit _tx: NoDatabase) -> Controller {
+    require_role(by, :controller)
+    Controller {}
+  }
+}

@@ -1,5 +1,6 @@
 // The tables, and the rules that the database keeps whichever route writes to them.
 import server/db
+import server/db_rules
 import server/idempotency_sql
 
 pub type Migrations {}
@@ -47,6 +48,32 @@ pub Migrations is db.Schema {
           last_used_on date not null,
           primary key (driver, subject, code))
         """,
+    ),
+    db.step(
+      "create_duty",
+      """
+        create table duty (
+          id bigserial primary key,
+          driver text not null references driver,
+          station text not null references station,
+          starts_at timestamptz not null,
+          ends_at timestamptz not null,
+          minutes int not null check (minutes >= 0),
+          check (starts_at < ends_at));
+        create index duty_by_driver on duty (driver, ends_at);
+        create index duty_by_end on duty (ends_at)
+        """,
+    ),
+    db_rules.on_insert(
+      "one_duty_at_a_time",
+      "duty",
+      """
+        not exists (
+          select 1 from duty other
+          where other.driver = new.driver and other.id <> new.id
+            and other.ends_at > new.starts_at and other.starts_at < new.ends_at)
+        """,
+      message: "The driver has another duty at that time.",
     ),
   ]
 }

@@ -13,6 +13,7 @@ import server/http
 import ./access
 import ./accounts
 import ./database
+import ./duties
 import ./network
 import ./training
 
@@ -20,6 +21,7 @@ fn add_routes(edit router: http.Router<Text>) {
   network.add_routes(edit router)
   accounts.add_routes(edit router)
   training.add_routes(edit router)
+  duties.add_routes(edit router)
   router.health("/healthz", () => true)
 }
 

@@ -72,3 +72,12 @@ pub fn last_used(driver: Str, code: Str) -> Text? {
     test_db.rows("select last_used_on from knowledge where driver = {driver} and code = {code}")
   (try rows.first())[0]
 }
+
+// Returns a time such as "10:30" on the day that a scene begins.
+pub fn today_at(clock: Str) -> Text { "2027-03-01T{clock}:00Z" }
+
+pub fn post_duty(driver: Str, station: Str, from: Str, to: Str, minutes: Int) -> Reply {
+  duty = json.object().put("driver", driver).put("station", station).put("minutes", minutes)
+  admin()
+    .post("/duties", duty.put("starts_at", today_at(from)).put("ends_at", today_at(to)).finish())
+}

@@ -75,5 +75,15 @@ pub Migrations is db.Schema {
         """,
       message: "The driver has another duty at that time.",
     ),
+    db.step(
+      "create_travel_time",
+      """
+        create table travel_time (
+          from_station text not null references station,
+          to_station text not null references station,
+          minutes int not null check (minutes >= 0),
+          primary key (from_station, to_station))
+        """,
+    ),
   ]
 }

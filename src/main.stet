@@ -16,12 +16,14 @@ import ./database
 import ./duties
 import ./network
 import ./training
+import ./travel
 
 fn add_routes(edit router: http.Router<Text>) {
   network.add_routes(edit router)
   accounts.add_routes(edit router)
   training.add_routes(edit router)
   duties.add_routes(edit router)
+  travel.add_routes(edit router)
   router.health("/healthz", () => true)
 }
 

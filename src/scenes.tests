@@ -81,3 +81,7 @@ pub fn post_duty(driver: Str, station: Str, from: Str, to: Str, minutes: Int) ->
   admin()
     .post("/duties", duty.put("starts_at", today_at(from)).put("ends_at", today_at(to)).finish())
 }
+
+pub fn set_travel(from: Str, to: Str, minutes: Int) -> Reply {
+  admin().put("/travel-times/{from}/{to}", json.object().put("minutes", minutes).finish())
+}

@@ -85,5 +85,41 @@ pub Migrations is db.Schema {
           primary key (from_station, to_station))
         """,
     ),
+    db.step(
+      "create_diversion",
+      """
+        create table diversion (
+          id bigserial primary key,
+          train text not null,
+          train_type text not null references train_type,
+          status text not null,
+          departs_at timestamptz not null,
+          arrives_at timestamptz not null);
+        create index diversion_by_train on diversion (train, arrives_at);
+        create index diversion_by_status on diversion (status, id);
+        create table run (
+          diversion_id bigint not null references diversion,
+          position int not null,
+          section text not null references section,
+          from_station text not null references station,
+          to_station text not null references station,
+          departs_at timestamptz not null,
+          arrives_at timestamptz not null,
+          starts_at_stop boolean not null,
+          ends_at_stop boolean not null,
+          primary key (diversion_id, position))
+        """,
+    ),
+    db_rules.on_insert(
+      "one_diversion_at_a_time",
+      "diversion",
+      """
+        not exists (
+          select 1 from diversion other
+          where other.train = new.train and other.id <> new.id and other.status <> 'canceled'
+            and other.arrives_at >= new.departs_at and other.departs_at <= new.arrives_at)
+        """,
+      message: "That train is already diverted at that time. Cancel that diversion first.",
+    ),
   ]
 }

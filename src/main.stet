@@ -13,6 +13,7 @@ import server/http
 import ./access
 import ./accounts
 import ./database
+import ./diversions
 import ./duties
 import ./network
 import ./training
@@ -24,6 +25,7 @@ fn add_routes(edit router: http.Router<Text>) {
   training.add_routes(edit router)
   duties.add_routes(edit router)
   travel.add_routes(edit router)
+  diversions.add_routes(edit router)
   router.health("/healthz", () => true)
 }
 

@@ -2,6 +2,7 @@
 // and starts on 2027-03-01 just after 09:00 UTC.
 import json
 import keys { FakeKeys }
+import time
 import server/db { Schema }
 import server/scenarios { Reply, TestClient, as_user }
 import server/test_db
@@ -84,4 +85,30 @@ pub fn post_duty(driver: Str, station: Str, from: Str, to: Str, minutes: Int) ->
 
 pub fn set_travel(from: Str, to: Str, minutes: Int) -> Reply {
   admin().put("/travel-times/{from}/{to}", json.object().put("minutes", minutes).finish())
+}
+
+// Returns a TGV's diversion through a station for each letter, which stops for 2 minutes at the
+// capitals. It leaves `hour` hours into the scene's first day, and reaches a station every half
+// hour.
+pub fn diversion_body(train: Str, letters: Str, hour: Int) -> Text {
+  departs = (time.parse(today_at("00:00")) else panic("it's a time")) + 1h * hour
+  stations = letters.upper_ascii()
+  var calls = List<Text>()
+  for at in 1..letters.size {
+    (from, to, arrives) = (stations[at - 1..at], stations[at..at + 1], departs + 30m * at)
+    var call = json.object().put("via", if from < to { from + to } else { to + from })
+    call = call.put("station", to).put("arrives_at", arrives)
+    if letters[at] == stations[at] and at < letters.size - 1 {
+      call = call.put("departs_at", arrives + 2m)
+    }
+
+    calls.push(call.finish())
+  }
+
+  body = json.object().put("train", train).put("train_type", "TGV").put("origin", stations[..1])
+  body.put("departs_at", departs).raw("calls", "[{calls.join(",")}]").finish()
+}
+
+pub fn divert(train: Str, letters: Str, hour: Int) -> Reply {
+  admin().post("/diversions", diversion_body(train, letters, hour))
 }

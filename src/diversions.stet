@@ -1,0 +1,106 @@
+// The routes by which controllers submit diversions, and follow them.
+import error
+import format
+import json { Json }
+import sql { Row }
+import server/db { Page, Tx }
+import server/http { Created, SignedIn }
+import server/row
+import server/verbs { Verbs }
+import ./access { Controller }
+import ./names { Code }
+import ./network
+import ./paging { Paging }
+import ./refusals { invalid }
+import ./times { Time }
+import ./timetable { Calls, TimedRun }
+
+pub fn add_routes(edit router: http.Router<Text>) {
+  router.read("GET /diversions", list_diversions)
+  router.query("GET /diversions/:id", show_diversion)
+  router.change_then("POST /diversions", submit, show_new)
+}
+
+pub type Status = uncovered | covered | completed | canceled
+pub Status is Json, Row
+
+data Diversion is Json, Row {
+  id: Int,
+  train: Text,
+  train_type: Text,
+  status: Status,
+  departs_at: Time,
+  arrives_at: Time,
+}
+
+data Filter is http.Query { status: Status? = none }
+
+// The latest come first.
+fn list_diversions(_: SignedIn<Text>, filter: Filter, paging: Paging) -> Page<Diversion> {
+  var diversions: sql.Rows<Diversion> = "select * from diversion"
+  if filter.status is some(status) { diversions = diversions.where("status = {status}") }
+  db.page<Diversion>(diversions, "id desc", paging.page())
+}
+
+fn find(edit tx: Tx, id: Int) -> Diversion {
+  error.found(tx.one<Diversion>("select * from diversion where id = {id}"))
+}
+
+data Detail is Json { diversion: format.Flat<Diversion>, route: List<TimedRun> }
+
+fn detail(edit tx: Tx, id: Int) -> Detail {
+  Detail {
+    diversion: format.Flat(find(edit tx, id)),
+    route: tx.all<TimedRun>("select * from run where diversion_id = {id} order by position"),
+  }
+}
+
+fn show_diversion(_: SignedIn<Text>, edit tx: Tx, id: Int) -> Detail { detail(edit tx, id) }
+
+fn show_new(_: Controller, edit tx: Tx, id: Int) -> Created<Detail>? {
+  Created(detail(edit tx, id))
+}
+
+// A change returns only the diversion's id, and its reply is made afresh from that. So a repeated
+// request is never shown a plan that has since fallen through.
+type Changed = http.Noted<db.NoNote, Int>
+
+fn changed(id: Int) -> Changed { http.Noted { note: (), reply: id } }
+
+data NewDiversion is Json {
+  train: Code,
+  train_type: Code,
+  origin: Code,
+  departs_at: Time,
+  calls: Calls,
+}
+
+data NewRun is Row { diversion_id: Int, position: Int, run: TimedRun }
+
+// The database refuses a second diversion of the same train at the same time.
+fn submit(_: Controller, edit tx: Tx, new: NewDiversion) -> Changed {
+  if not network.has_train_type(edit tx, new.train_type) {
+    fail invalid("train_type", "isn't a train type", "unknown_train_type")
+  }
+
+  if new.departs_at.minute < times.now().minute {
+    fail invalid("departs_at", "is in the past", "in_the_past")
+  }
+
+  sections = network.find_sections(edit tx, new.calls.map(call => call.via))
+  runs = timetable.runs(new.origin, new.departs_at, new.calls, sections)
+  id = row.required(tx.execute_one<Int>("""
+    insert into diversion (train, train_type, status, departs_at, arrives_at)
+    values (
+      {new.train}, {new.train_type}, 'uncovered', {new.departs_at}, {runs[runs.size - 1].arrives_at})
+    returning id
+    """))
+
+  _ = tx.insert_all_into("run", List.filled_by(runs.size, position => NewRun {
+    diversion_id: id,
+    position,
+    run: runs[position],
+  }))
+
+  changed(id)
+}

@@ -1,0 +1,98 @@
+// Turns the station times that a controller submits into a run over each section.
+import json { Json }
+import sql { Row }
+import ./names { Code }
+import ./network { Section }
+import ./refusals { invalid }
+import ./times { Time }
+
+// The train reaches `station` by the section `via`. It stops there if it has a time to depart, or
+// if this is its last call. Otherwise it passes through.
+pub data Call { via: Code, station: Code, arrives_at: Time, departs_at: Time? = none }
+pub Call is Json
+
+pub type Calls = List<Call> where 1 <= it.size <= 100, "must have 1 to 100 calls"
+
+pub data TimedRun {
+  section: Text,
+  from_station: Text,
+  to_station: Text,
+  departs_at: Time,
+  arrives_at: Time,
+  starts_at_stop: Bool,
+  ends_at_stop: Bool,
+}
+
+pub TimedRun is Json, Row
+
+// Fails with 400 unless the calls follow the track, and time never goes backward.
+pub fn runs(
+  origin: Str,
+  departs_at: Time,
+  calls: [Call],
+  sections: Map<Text, Section>,
+) -> List<TimedRun> {
+  claim if succeeds {
+    result.size == calls.size and every at, run in result {
+      run.section == calls[at].via
+        and run.to_station == calls[at].station
+        and run.arrives_at == calls[at].arrives_at
+        and run.departs_at.minute <= run.arrives_at.minute
+        and run.ends_at_stop == (calls[at].departs_at is not none or at == calls.size - 1)
+        and if at == 0 {
+          run.from_station == origin and run.departs_at == departs_at and run.starts_at_stop
+        } else {
+          before = calls[at - 1]
+          run.from_station == before.station
+            and run.departs_at == (before.departs_at else before.arrives_at)
+            and run.starts_at_stop == (before.departs_at is not none)
+        }
+    }
+  }
+
+  var found = List<TimedRun>()
+  for at, call in calls {
+    previous = calls.get(at - 1)
+    run = TimedRun {
+      section: call.via,
+      from_station: if previous is some(before) { before.station } else { origin },
+      to_station: call.station,
+      departs_at: if previous is some(before) {
+        before.departs_at else before.arrives_at
+      } else {
+        departs_at
+      },
+      arrives_at: call.arrives_at,
+      starts_at_stop: if previous is some(before) { before.departs_at is not none } else { true },
+      ends_at_stop: call.departs_at is not none or at == calls.size - 1,
+    }
+
+    section = sections.get(call.via)
+      else fail invalid("calls[{at}].via", "isn't a section", "unknown_section")
+    if not section.joins(run.from_station, run.to_station) {
+      fail invalid("calls[{at}].via", "doesn't lead here from the station before", "not_joined")
+    }
+
+    if run.arrives_at.minute < run.departs_at.minute {
+      fail invalid(
+        "calls[{at}].arrives_at",
+        "is before it leaves the station before",
+        "out_of_order",
+      )
+    }
+
+    // Equal times are how some timetables show a train passing, so they mustn't be taken for a
+    // stop.
+    if call.departs_at is some(leaves) and leaves.minute <= call.arrives_at.minute {
+      fail invalid(
+        "calls[{at}].departs_at",
+        "must be after arrives_at, or left out",
+        "out_of_order",
+      )
+    }
+
+    found.push(run)
+  }
+
+  found
+}

@@ -121,5 +121,25 @@ pub Migrations is db.Schema {
         """,
       message: "That train is already diverted at that time. Cancel that diversion first.",
     ),
+    db.step(
+      "create_trip",
+      """
+        create table trip (
+          id bigserial primary key,
+          duty_id bigint not null references duty,
+          sets_off_at timestamptz not null,
+          from_station text not null references station,
+          departs_at timestamptz not null,
+          to_station text not null references station,
+          arrives_at timestamptz not null,
+          back_at timestamptz not null,
+          check (sets_off_at < back_at));
+        create index trip_by_duty on trip (duty_id);
+        create index trip_by_start on trip (sets_off_at);
+        alter table run add trip_id bigint references trip, add reason text,
+          add check (trip_id is null or reason is null);
+        create index run_by_trip on run (trip_id)
+        """,
+    ),
   ]
 }

@@ -8,9 +8,11 @@ import server/http { Created, SignedIn }
 import server/row
 import server/verbs { Verbs }
 import ./access { Controller }
+import ./bookings
 import ./names { Code }
 import ./network
 import ./paging { Paging }
+import ./planning/reasons { Reason }
 import ./refusals { invalid }
 import ./times { Time }
 import ./timetable { Calls, TimedRun }
@@ -46,11 +48,42 @@ fn find(edit tx: Tx, id: Int) -> Diversion {
   error.found(tx.one<Diversion>("select * from diversion where id = {id}"))
 }
 
-data Detail is Json { diversion: format.Flat<Diversion>, route: List<TimedRun> }
+data LegView is Json, Row {
+  driver: Text,
+  duty_id: Int,
+  sets_off_at: Time,
+  from_station: Text,
+  departs_at: Time,
+  to_station: Text,
+  arrives_at: Time,
+  back_at: Time,
+  duty_minutes: Int,
+  sections: List<Text>,
+}
+
+data GapView is Json, Row { section: Text, from_station: Text, to_station: Text, reason: Reason }
+
+data Detail is Json {
+  diversion: format.Flat<Diversion>,
+  legs: List<LegView>,
+  uncovered: List<GapView>,
+  route: List<TimedRun>,
+}
 
 fn detail(edit tx: Tx, id: Int) -> Detail {
   Detail {
     diversion: format.Flat(find(edit tx, id)),
+    legs: tx.all<LegView>("""
+      select duty.driver, trip.*,
+        (extract(epoch from trip.back_at - trip.sets_off_at) / 60)::bigint as duty_minutes,
+        array_agg(run.section order by run.position) as sections
+      from run join trip on trip.id = run.trip_id join duty on duty.id = trip.duty_id
+      where run.diversion_id = {id}
+      group by trip.id, duty.id order by min(run.position)
+      """),
+    uncovered: tx.all<GapView>(
+      "select * from run where diversion_id = {id} and reason is not null order by position"
+    ),
     route: tx.all<TimedRun>("select * from run where diversion_id = {id} order by position"),
   }
 }
@@ -102,5 +135,6 @@ fn submit(_: Controller, edit tx: Tx, new: NewDiversion) -> Changed {
     run: runs[position],
   }))
 
+  bookings.cover(edit tx, id, new.train_type)
   changed(id)
 }

@@ -26,13 +26,20 @@ data Duty is Json, Row {
   starts_at: Time,
   ends_at: Time,
   minutes: Int,
+  minutes_left: Int,
 }
 
 data Filter is http.Query { driver: Code? = none }
 
 // Lists the duties that haven't ended.
 fn list_duties(_: SignedIn<Text>, filter: Filter, paging: Paging) -> Page<Duty> {
-  var duties: sql.Rows<Duty> = "select * from duty where ends_at > {times.now()}"
+  var duties: sql.Rows<Duty> = """
+    select *, minutes - (
+        select coalesce(sum(extract(epoch from back_at - sets_off_at)) / 60, 0)::bigint
+        from trip where duty_id = duty.id
+      ) as minutes_left
+    from duty where ends_at > {times.now()}
+    """
   if filter.driver is some(driver) { duties = duties.where("driver = {driver}") }
   db.page<Duty>(duties, "id", paging.page())
 }

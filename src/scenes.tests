@@ -112,3 +112,35 @@ pub fn diversion_body(train: Str, letters: Str, hour: Int) -> Text {
 pub fn divert(train: Str, letters: Str, hour: Int) -> Reply {
   admin().post("/diversions", diversion_body(train, letters, hour))
 }
+
+// Like `with_railway`, with 20 minutes of travel between any two stations.
+pub fn with_roads(scene: fn()) {
+  with_railway(() => {
+    for pair in ["AB", "AC", "AD", "BC", "BD", "CD"] {
+      expect set_travel(pair[..1], pair[1..], 20).status() == 204
+    }
+
+    scene()
+  })
+}
+
+// Adds a driver who waits at `station` from 08:00 to 20:00, with 480 duty minutes.
+pub fn stand_by(driver: Str, station: Str, sections: [Str]) {
+  hire(driver, sections)
+  expect post_duty(driver, station, "08:00", "20:00", 480).status() == 201
+}
+
+// Returns each leg of a diversion, as in "ANN A-C".
+pub fn legs_of(diversion: Reply) -> List<Text> {
+  List.filled_by(Size(diversion.int_at("legs.size")), at => {
+    from = diversion.text_at("legs.{at}.from_station")
+    "{diversion.text_at("legs.{at}.driver")} {from}-{diversion.text_at("legs.{at}.to_station")}"
+  })
+}
+
+// Returns each section that a diversion names, as in "BC route_not_known".
+pub fn gaps_of(diversion: Reply) -> List<Text> {
+  List.filled_by(Size(diversion.int_at("uncovered.size")), at => {
+    "{diversion.text_at("uncovered.{at}.section")} {diversion.text_at("uncovered.{at}.reason")}"
+  })
+}

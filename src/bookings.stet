@@ -1,0 +1,63 @@
+// Books drivers for a diversion. Each leg is a row of `trip`, and each run names the trip that
+// drives it, so no section can have two drivers.
+import sql { Row }
+import server/db { Tx }
+import server/row
+import ./planning/planner
+import ./planning/promises { is_safe }
+import ./planning/request { Leg, Request }
+import ./planning/route { Minute }
+import ./roster
+import ./times { Time }
+import ./timetable { TimedRun }
+
+data StoredRun is Row { position: Int, trip_id: Int?, run: TimedRun }
+
+// Books a relay for each stretch of the route that has no driver, or notes why there's none.
+pub fn cover(edit tx: Tx, diversion_id: Int, train_type: Str) {
+  tx.execute("update run set reason = null where diversion_id = {diversion_id}")
+  runs =
+    tx.all<StoredRun>("select * from run where diversion_id = {diversion_id} order by position")
+  for stretch in runs.chunks_by(run => run.trip_id) {
+    if stretch[0].trip_id is none { cover_stretch(edit tx, diversion_id, train_type, stretch) }
+  }
+
+  tx.execute("""
+    update diversion set status = 'covered'
+    where id = {diversion_id}
+      and not exists (select 1 from run where diversion_id = {diversion_id} and trip_id is null)
+    """)
+}
+
+fn cover_stretch(edit tx: Tx, diversion_id: Int, train_type: Str, stretch: [StoredRun]) {
+  runs = stretch.map(stored => stored.run)
+  request = roster.request_for(edit tx, train_type, runs, times.now().minute)
+  match planner.plan(request) {
+    :covered(legs) => for leg in legs { book(edit tx, diversion_id, stretch, request, leg) }
+    :uncovered(gaps) => for gap in gaps {
+      tx.must_change("""
+        update run set reason = {gap.reason}
+        where diversion_id = {diversion_id} and position = {stretch[gap.position].position}
+        """)
+    }
+  }
+}
+
+fn book(edit tx: Tx, diversion_id: Int, stretch: [StoredRun], request: Request, leg: Leg) {
+  proved require is_safe(request, leg)
+
+  (first, last) = (stretch[leg.first], stretch[leg.end - 1])
+  trip_id = row.required(tx.execute_one<Int>("""
+    insert into trip (duty_id, sets_off_at, from_station, departs_at, to_station, arrives_at, back_at)
+    values (
+      {request.standbys[leg.standby].duty_id}, {Time { minute: Minute(leg.trip.sets_off) }},
+      {first.run.from_station}, {first.run.departs_at}, {last.run.to_station}, {last.run.arrives_at},
+      {Time { minute: Minute(leg.trip.back_at) }})
+    returning id
+    """))
+
+  tx.must_change("""
+    update run set trip_id = {trip_id}
+    where diversion_id = {diversion_id} and position between {first.position} and {last.position}
+    """)
+}

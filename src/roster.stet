@@ -1,0 +1,113 @@
+// Gathers what the planner has to know about the drivers who are on duty.
+import sql { Row }
+import time { Date }
+import server/db { Tx }
+import ./calendar
+import ./knowledge { Knowledge, Subject }
+import ./planning/request { Request }
+import ./planning/route { Minute, Minutes, Route, Run }
+import ./planning/standby { Standby, Trip }
+import ./times { Time }
+import ./timetable { TimedRun }
+
+data DutyRow is Row {
+  id: Int,
+  driver: Text,
+  station: Text,
+  starts_at: Time,
+  ends_at: Time,
+  minutes: Minutes,
+}
+
+// Returns the request to cover `runs`, with everyone whose duty overlaps them.
+pub fn request_for(edit tx: Tx, train_type: Str, runs: [TimedRun], now: Minute) -> Request {
+  require not runs.is_empty()
+
+  route = Route { train_type, runs: runs.map(for_planner) }
+  duties = tx.all<DutyRow>("""
+    select * from duty
+    where ends_at >= {runs[0].departs_at} and starts_at < {runs[runs.size - 1].arrives_at}
+    order by id
+    """)
+
+  booked = booked_trips(edit tx, duties)
+  known = knowledge_of(edit tx, duties, route)
+  travel = travel_times(edit tx, duties, route)
+  standbys = duties.map(duty => Standby {
+    duty_id: duty.id,
+    driver: duty.driver,
+    station: duty.station,
+    starts: duty.starts_at.minute,
+    ends: duty.ends_at.minute,
+    minutes: duty.minutes,
+    booked: booked.get(duty.id) else [],
+    knowledge: known.get(duty.driver) else Knowledge {},
+    travel: travel.get(duty.station) else Map(),
+  })
+
+  Request { route, standbys, now }
+}
+
+fn for_planner(run: TimedRun) -> Run {
+  Run {
+    section: run.section,
+    from: run.from_station,
+    to: run.to_station,
+    departs: run.departs_at.minute,
+    arrives: run.arrives_at.minute,
+    day: calendar.day_of(run.arrives_at.moment()),
+    starts_at_stop: run.starts_at_stop,
+    ends_at_stop: run.ends_at_stop,
+  }
+}
+
+data TripRow is Row { duty_id: Int, sets_off_at: Time, back_at: Time }
+
+fn booked_trips(edit tx: Tx, duties: [DutyRow]) -> Map<Int, List<Trip>> {
+  var by_duty = Map<Int, List<Trip>>()
+  for trip in tx.all<TripRow>(
+    "select * from trip where duty_id = any({duties.map(duty => duty.id)})"
+  ) {
+    by_duty.get_or_insert(trip.duty_id, [])
+      .push(Trip { sets_off: trip.sets_off_at.minute, back_at: trip.back_at.minute })
+  }
+
+  by_duty
+}
+
+data KnowledgeRow is Row { driver: Text, subject: Subject, code: Text, last_used_on: Date }
+
+// Returns what each driver knows of this route and its train.
+fn knowledge_of(edit tx: Tx, duties: [DutyRow], route: Route) -> Map<Text, Knowledge> {
+  (drivers, sections) = (duties.map(duty => duty.driver), route.runs.map(run => run.section))
+  rows = tx.all<KnowledgeRow>("""
+    select * from knowledge
+    where driver = any({drivers}) and (code = any({sections}) or code = {route.train_type})
+    """)
+
+  var by_driver = Map<Text, Knowledge>()
+  for known in rows {
+    by_driver.get_or_insert(known.driver, Knowledge {})
+      .record(known.subject, known.code, known.last_used_on.day_number())
+  }
+
+  by_driver
+}
+
+data TravelRow is Row { from_station: Text, to_station: Text, minutes: Minutes }
+
+// Returns the times from each station where a driver waits to those on the route.
+fn travel_times(edit tx: Tx, duties: [DutyRow], route: Route) -> Map<Text, Map<Text, Minutes>> {
+  on_route = route.runs.map(run => run.from) + route.runs.map(run => run.to)
+  rows = tx.all<TravelRow>("""
+    select * from travel_time
+    where from_station = any({duties.map(duty => duty.station)}) and to_station = any({on_route})
+    """)
+
+  var by_station = Map<Text, Map<Text, Minutes>>()
+  for travel in rows {
+    by_station.get_or_insert(travel.from_station, Map())[travel.to_station] = travel.minutes
+  }
+
+  by_station
+}

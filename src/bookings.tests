@@ -1,8 +1,10 @@
 import keys
+import tasks
 import server/scenarios
+import server/test_db
 import ./scenes {
-  admin, divert, gaps_of, hire, legs_of, post_duty, set_travel, stand_by, teach, test_keys,
-  with_railway, with_roads,
+  admin, diversion_body, divert, new_account, gaps_of, hire, legs_of, post_duty, set_travel,
+  stand_by, teach, test_keys, with_railway, with_roads,
 }
 
 with scenarios, Keys, keys.KeyChecks = test_keys()
@@ -75,5 +77,55 @@ test "knowledge has to last past the railway's midnight" {
     scenarios.start(["TIME_ZONE=Europe/Paris"])
     expect gaps_of(divert("T1", "ABC", 22)) == ["BC route_not_known"]
     expect legs_of(divert("T2", "CBA", 22)) == ["ANN C-A"]
+  })
+}
+
+fn statuses_at_once(trains: [(Str, Int)]) -> List<Text> {
+  controllers = [new_account("controller"), new_account("controller"), new_account("controller")]
+  replies = tasks.map_index(trains.size, at => {
+    controllers[at].post("/diversions", diversion_body(trains[at].0, "AB", trains[at].1))
+  })
+
+  replies
+    .map(reply => if reply.status() == 201 { reply.text_at("status") } else { "{reply.status()}" })
+    .sorted()
+}
+
+test "controllers who act at once never share a driver, and use every one who is free" {
+  with_roads(() => {
+    for driver in ["ANN", "BO"] { stand_by(driver, "A", ["AB"]) }
+    expect statuses_at_once([("T1", 10), ("T2", 10), ("T3", 10)])
+      == ["covered", "covered", "uncovered"]
+    expect test_db.rows("select duty_id from trip order by 1") == [["1"], ["2"]]
+  })
+}
+
+test "controllers who act at once never spend the same minutes" {
+  with_roads(() => {
+    hire("ANN", ["AB"])
+    _ = post_duty("ANN", "A", "08:00", "20:00", 164)  // Each trip takes 55.
+    expect statuses_at_once([("T1", 10), ("T2", 12), ("T3", 14)])
+      == ["covered", "covered", "uncovered"]
+  })
+}
+
+test "a train that two controllers submit at once gets one driver" {
+  with_roads(() => {
+    for driver in ["ANN", "BO"] { stand_by(driver, "A", ["AB"]) }
+    expect statuses_at_once([("T1", 10), ("T1", 10)]) == ["409", "covered"]
+    expect test_db.rows("select count(*) from trip") == [["1"]]
+  })
+}
+
+test "whatever fails, a retry books the whole relay once" {
+  set_time_limit(10m)
+  with_roads(() => {
+    stand_by("ANN", "A", ["AB"])
+    stand_by("BO", "B", ["BC"])
+    controller = admin().with_header("idempotency-key", "k")
+    body = diversion_body("T1", "ABC", 18)
+    _ = simulate(() => controller.post("/diversions", body))
+    expect legs_of(controller.post("/diversions", body)) == ["ANN A-B", "BO B-C"]
+    expect test_db.rows("select count(*) from trip") == [["2"]]
   })
 }

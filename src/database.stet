@@ -141,5 +141,44 @@ pub Migrations is db.Schema {
         create index run_by_trip on run (trip_id)
         """,
     ),
+
+    // The planner keeps the rest of these, so breaking one would be a bug.
+    db_rules.always(
+      "duty_minutes_suffice",
+      "duty",
+      """
+        minutes * 60 >= (
+          select coalesce(sum(extract(epoch from back_at - sets_off_at)), 0)
+          from trip where trip.duty_id = duty.id)
+        """,
+    ),
+    db_rules.always(
+      "trips_are_within_duty",
+      "duty",
+      """
+        not exists (
+          select 1 from trip
+          where trip.duty_id = duty.id
+            and (trip.sets_off_at < duty.starts_at or trip.back_at > duty.ends_at))
+        """,
+    ),
+    db_rules.always(
+      "one_trip_at_a_time",
+      "trip",
+      """
+        not exists (
+          select 1 from trip other
+          where other.duty_id = trip.duty_id and other.id <> trip.id
+            and other.sets_off_at < trip.back_at and trip.sets_off_at < other.back_at)
+        """,
+    ),
+    db_rules.always(
+      "covered_has_every_driver",
+      "diversion",
+      """
+        status not in ('covered', 'completed') or not exists (
+          select 1 from run where run.diversion_id = diversion.id and run.trip_id is null)
+        """,
+    ),
   ]
 }

@@ -61,3 +61,23 @@ fn book(edit tx: Tx, diversion_id: Int, stretch: [StoredRun], request: Request, 
     where diversion_id = {diversion_id} and position between {first.position} and {last.position}
     """)
 }
+
+// Frees the drivers whose legs aren't over.
+pub fn cancel(edit tx: Tx, diversion_id: Int) {
+  now = times.now()
+  trip_ids = tx.all<Int>("""
+    select distinct trip.id from run join trip on trip.id = run.trip_id
+    where run.diversion_id = {diversion_id} and trip.arrives_at >= {now}
+    """)
+
+  tx.execute("""
+    update run set trip_id = null, reason = null
+    where diversion_id = {diversion_id} and (trip_id is null or trip_id = any({trip_ids}))
+    """)
+  refund(edit tx, trip_ids, now)
+}
+
+// A driver who has set off isn't waiting any more, so their trip keeps its time and its minutes.
+fn refund(edit tx: Tx, trip_ids: [Int], now: Time) {
+  tx.execute("delete from trip where id = any({trip_ids}) and sets_off_at >= {now}")
+}

@@ -16,11 +16,15 @@ import ./planning/reasons { Reason }
 import ./refusals { invalid }
 import ./times { Time }
 import ./timetable { Calls, TimedRun }
+import ./usage
 
 pub fn add_routes(edit router: http.Router<Text>) {
   router.read("GET /diversions", list_diversions)
   router.query("GET /diversions/:id", show_diversion)
   router.change_then("POST /diversions", submit, show_new)
+  router.change_then("POST /diversions/:id/cover", cover, show_changed)
+  router.change_then("POST /diversions/:id/cancel", cancel, show_changed)
+  router.change_then("POST /diversions/:id/complete", complete, show_changed)
 }
 
 pub type Status = uncovered | covered | completed | canceled
@@ -94,6 +98,8 @@ fn show_new(_: Controller, edit tx: Tx, id: Int) -> Created<Detail>? {
   Created(detail(edit tx, id))
 }
 
+fn show_changed(_: Controller, edit tx: Tx, id: Int) -> Detail? { detail(edit tx, id) }
+
 // A change returns only the diversion's id, and its reply is made afresh from that. So a repeated
 // request is never shown a plan that has since fallen through.
 type Changed = http.Noted<db.NoNote, Int>
@@ -136,5 +142,53 @@ fn submit(_: Controller, edit tx: Tx, new: NewDiversion) -> Changed {
   }))
 
   bookings.cover(edit tx, id, new.train_type)
+  changed(id)
+}
+
+fn wrong_status(status: Status) -> error.Error {
+  error.conflict("The diversion is {status}.", code: "wrong_status")
+}
+
+// Looks again for the drivers that are missing. Those who are booked stay as they are.
+fn cover(_: Controller, edit tx: Tx, id: Int) -> Changed {
+  diversion = find(edit tx, id)
+  match diversion.status {
+    :uncovered => bookings.cover(edit tx, id, diversion.train_type)
+    :covered => {}
+    :completed | :canceled => fail wrong_status(diversion.status)
+  }
+
+  changed(id)
+}
+
+fn cancel(_: Controller, edit tx: Tx, id: Int) -> Changed {
+  match find(edit tx, id).status {
+    :uncovered | :covered => {
+      tx.must_change("update diversion set status = 'canceled' where id = {id}")
+      bookings.cancel(edit tx, id)
+    }
+    :canceled => {}
+    :completed => fail wrong_status(:completed)
+  }
+
+  changed(id)
+}
+
+// Says that the train ran as planned, which is what renews its drivers' knowledge.
+fn complete(_: Controller, edit tx: Tx, id: Int) -> Changed {
+  diversion = find(edit tx, id)
+  match diversion.status {
+    :covered => {
+      if diversion.arrives_at.minute >= times.now().minute {
+        fail error.conflict("The train isn't due to have arrived yet.", code: "not_arrived")
+      }
+
+      tx.must_change("update diversion set status = 'completed' where id = {id}")
+      usage.record_diversion(edit tx, id, diversion.train_type)
+    }
+    :completed => {}
+    :uncovered | :canceled => fail wrong_status(diversion.status)
+  }
+
   changed(id)
 }

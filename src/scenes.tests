@@ -144,3 +144,12 @@ pub fn gaps_of(diversion: Reply) -> List<Text> {
     "{diversion.text_at("uncovered.{at}.section")} {diversion.text_at("uncovered.{at}.reason")}"
   })
 }
+
+// `action` is cover, cancel or complete.
+pub fn act_on(diversion_id: Int, action: Str) -> Reply {
+  admin().post("/diversions/{diversion_id}/{action}", "")
+}
+
+pub fn minutes_left(driver: Str) -> Int {
+  admin().get("/duties?driver={driver}").int_at("items.0.minutes_left")
+}

@@ -1,7 +1,10 @@
 // Keeps knowledge current when it's used.
+import sql { Row }
 import time { Date }
 import server/db { Tx }
+import ./calendar
 import ./knowledge { Day, Subject }
+import ./times { Time }
 
 // Returns false, and changes nothing, if the driver didn't know the subject on that day.
 pub fn record(edit tx: Tx, driver: Str, subject: Subject, code: Str, day: Day) -> Bool {
@@ -17,4 +20,21 @@ pub fn record(edit tx: Tx, driver: Str, subject: Subject, code: Str, day: Day) -
     where driver = {driver} and subject = {subject} and code = {code}
     """)
   true
+}
+
+data Driven is Row { driver: Text, section: Text, arrives_at: Time }
+
+pub fn record_diversion(edit tx: Tx, diversion_id: Int, train_type: Str) {
+  driven = tx.all<Driven>("""
+    select duty.driver, run.section, run.arrives_at
+    from run join trip on trip.id = run.trip_id join duty on duty.id = trip.duty_id
+    where run.diversion_id = {diversion_id} order by run.position
+    """)
+
+  for run in driven {
+    // Knowledge that a trainer has withdrawn since the train ran stays withdrawn.
+    day = calendar.day_of(run.arrives_at.moment())
+    _ = record(edit tx, run.driver, :section, run.section, day)
+    _ = record(edit tx, run.driver, :train_type, train_type, day)
+  }
 }

@@ -78,6 +78,6 @@ pub fn cancel(edit tx: Tx, diversion_id: Int) {
 }
 
 // A driver who has set off isn't waiting any more, so their trip keeps its time and its minutes.
-fn refund(edit tx: Tx, trip_ids: [Int], now: Time) {
+pub fn refund(edit tx: Tx, trip_ids: [Int], now: Time) {
   tx.execute("delete from trip where id = any({trip_ids}) and sets_off_at >= {now}")
 }

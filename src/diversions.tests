@@ -117,7 +117,7 @@ test "completing a diversion renews what each driver drove, as of the day that t
 
     move_clock(48h)
     expect act_on(2, "complete").text_at("code") == "wrong_status"
-    expect admin().delete("/drivers/BO/knowledge/train_type/TGV").status() == 204
+    expect admin().delete("/drivers/BO/knowledge/train_type/TGV").status() == 200
     for _ in 0..2 {
       expect act_on(1, "complete").text_at("status") == "completed"
     }

@@ -13,6 +13,7 @@ import ./names { Code }
 import ./network { Named, Naming }
 import ./paging { Paging }
 import ./refusals { invalid }
+import ./releases { Released }
 import ./usage
 
 pub fn add_routes(edit router: http.Router<Text>) {
@@ -91,10 +92,11 @@ fn refuse_future(field: Str, date: Date) {
   if date.day_number() > calendar.today() { fail invalid(field, "is in the future", "future_date") }
 }
 
-fn withdraw(_: Trainer, edit tx: Tx, driver: Code, subject: Subject, code: Code) {
+fn withdraw(_: Trainer, edit tx: Tx, driver: Code, subject: Subject, code: Code) -> Released {
   tx.must_change(
     "delete from knowledge where driver = {driver} and subject = {subject} and code = {code}"
   )
+  releases.for_withdrawn_knowledge(edit tx, driver, subject, code)
 }
 
 type Sections = List<Code> where it.size <= 500, "can have at most 500 sections"

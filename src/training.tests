@@ -52,7 +52,7 @@ test "a trainer records and withdraws knowledge, and a controller can't" {
     expect controller.put(path, assessment).status() == 403
     expect trainer.put(path, assessment).status() == 204
     expect controller.delete(path).status() == 403
-    expect trainer.delete(path).status() == 204
+    expect trainer.delete(path).status() == 200
     expect trainer.delete(path).status() == 404
     expect controller.get("/drivers/ANN/knowledge").int_at("items.size") == 0
   })

@@ -13,7 +13,8 @@ pub type Reason =
   | cannot_reach_in_time
   | already_booked
   | not_enough_duty
-  | no_relay  // Someone could drive it, but no short relay gets the train that far.
+  | no_relay         // Someone could drive it, but no short relay gets the train that far.
+  | driver_released  // Its driver was taken off it. The planner never says this.
 
 pub Reason is Json
 pub Reason is Row

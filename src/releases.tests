@@ -1,0 +1,65 @@
+import keys
+import tasks
+import server/scenarios { Reply, move_clock }
+import ./scenes {
+  act_on, admin, divert, gaps_of, legs_of, minutes_left, stand_by, teach, test_keys, with_roads,
+}
+
+with scenarios, Keys, keys.KeyChecks = test_keys()
+
+fn shown(id: Int) -> Reply { admin().get("/diversions/{id}") }
+
+fn released_by(change: Reply) -> Text { change.json_at("uncovered_diversions") }
+
+// Ann takes diversion 1 from A to B, where Bo takes it on to D.
+fn with_relay(scene: fn()) {
+  with_roads(() => {
+    stand_by("ANN", "A", ["AB"])
+    stand_by("BO", "B", ["BC", "CD"])
+    expect legs_of(divert("T1", "ABCD", 10)) == ["ANN A-B", "BO B-D"]
+    scene()
+  })
+}
+
+test "withdrawn knowledge takes its driver off the train, and another can fill the gap" {
+  with_relay(() => {
+    what = each("section/CD", "train_type/TGV")
+    expect released_by(admin().delete("/drivers/BO/knowledge/{what}")) == "[1]"
+    expect shown(1).text_at("status") == "uncovered" and legs_of(shown(1)) == ["ANN A-B"]
+    expect gaps_of(shown(1)) == ["BC driver_released", "CD driver_released"]
+    expect minutes_left("BO") == 480
+
+    move_clock(1h + 10m)  // Ann is driving by now.
+    stand_by("CY", "B", ["BC", "CD"])
+    expect legs_of(act_on(1, "cover")) == ["ANN A-B", "CY B-D"]
+    expect shown(1).text_at("status") == "covered"
+  })
+}
+
+test "withdrawing what a leg doesn't need, or no longer needs, leaves it booked" {
+  with_relay(() => {
+    _ = teach("ANN", "section/CD", "2027-03-01")
+    expect released_by(admin().delete("/drivers/ANN/knowledge/section/CD")) == "[]"
+    move_clock(2h + 10m)  // Bo is between C and D.
+    expect released_by(admin().delete("/drivers/BO/knowledge/section/BC")) == "[]"
+    expect shown(1).text_at("status") == "covered"
+  })
+}
+
+test "a driver isn't left on a train that was submitted as their knowledge was withdrawn" {
+  with_roads(() => {
+    stand_by("ANN", "A", ["AB"])
+    simulate(only: [], () => {
+      _ = tasks.map_index(2, at => {
+        if at == 0 {
+          divert("T1", "AB", 10)
+        } else {
+          admin().delete("/drivers/ANN/knowledge/section/AB")
+        }
+      })
+    })
+
+    diversion = shown(admin().get("/diversions").int_at("items.0.id"))
+    expect diversion.text_at("status") == "uncovered" and legs_of(diversion) == []
+  })
+}

@@ -1,4 +1,5 @@
 // The routes by which controllers say where and when drivers are waiting.
+import error
 import json { Json }
 import sql { Row }
 import server/db { Page, Tx }
@@ -11,12 +12,14 @@ import ./network
 import ./paging { Paging }
 import ./planning/route { Minutes }
 import ./refusals { invalid }
+import ./releases { Released }
 import ./times { Time }
 import ./training
 
 pub fn add_routes(edit router: http.Router<Text>) {
   router.read("GET /duties", list_duties)
   router.change("POST /duties", add_duty)
+  router.change("POST /duties/:id/end", end_duty)
 }
 
 data Duty is Json, Row {
@@ -73,4 +76,20 @@ fn add_duty(_: Controller, edit tx: Tx, new: NewDuty) -> Created<Added> {
     values ({new.driver}, {new.station}, {new.starts_at}, {new.ends_at}, {new.minutes})
     returning id
     """)))
+}
+
+// Stands the driver down from now, as when they fall ill. A duty that hasn't begun is deleted.
+fn end_duty(_: Controller, edit tx: Tx, id: Int) -> Released {
+  starts_at = error.found(tx.one<Time>("select starts_at from duty where id = {id}"))
+  now = times.now()
+  released = releases.for_ended_duty(edit tx, id, now)
+
+  if starts_at.minute >= now.minute {
+    tx.must_change("delete from duty where id = {id}")
+  } else {
+    tx.execute("update trip set back_at = {now} where duty_id = {id} and back_at > {now}")
+    tx.execute("update duty set ends_at = {now} where id = {id} and ends_at > {now}")
+  }
+
+  released
 }

@@ -6,6 +6,7 @@ import server/db { Tx }
 import ./bookings
 import ./knowledge { Subject }
 import ./planning/reasons { Reason }
+import ./planning/standby { handover_minutes }
 import ./times { Time }
 
 // The diversions that have lost a driver, which a controller has to cover again.
@@ -42,6 +43,31 @@ pub fn for_withdrawn_knowledge(edit tx: Tx, driver: Str, subject: Subject, code:
       join run on run.trip_id = trip.id
       join diversion on diversion.id = run.diversion_id
     where duty.driver = {driver} and duty.ends_at >= {now} and run.arrives_at >= {now} and {needs_it}
+    """)
+  release(edit tx, trip_ids, now)
+}
+
+// Releases each leg of the duty that isn't over.
+pub fn for_ended_duty(edit tx: Tx, duty_id: Int, now: Time) -> Released {
+  trip_ids = tx.all<Int>("select id from trip where duty_id = {duty_id} and arrives_at >= {now}")
+  release(edit tx, trip_ids, now)
+}
+
+// Releases each trip that hasn't begun and allows less than `minutes` between these stations. With
+// none, there's no longer a way between them.
+pub fn for_travel_time(edit tx: Tx, one: Str, other: Str, minutes: Int?) -> Released {
+  now = times.now()
+  travel = minutes.map(count => 1m * count)
+  trip_ids = tx.all<Int>("""
+    select trip.id
+    from trip join duty on duty.id = trip.duty_id,
+      lateral (values
+        (trip.from_station, trip.departs_at - trip.sets_off_at - {1m * handover_minutes}::interval),
+        (trip.to_station, trip.back_at - trip.arrives_at)
+      ) as way (station, allowed)
+    where trip.sets_off_at >= {now}
+      and (duty.station, way.station) in (({one}, {other}), ({other}, {one}))
+      and ({travel}::interval is null or way.allowed < {travel}::interval)
     """)
   release(edit tx, trip_ids, now)
 }

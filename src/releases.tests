@@ -2,7 +2,8 @@ import keys
 import tasks
 import server/scenarios { Reply, move_clock }
 import ./scenes {
-  act_on, admin, divert, gaps_of, legs_of, minutes_left, stand_by, teach, test_keys, with_roads,
+  act_on, admin, divert, gaps_of, legs_of, minutes_left, hire, post_duty, set_travel, stand_by,
+  teach, test_keys, with_roads,
 }
 
 with scenarios, Keys, keys.KeyChecks = test_keys()
@@ -61,5 +62,57 @@ test "a driver isn't left on a train that was submitted as their knowledge was w
 
     diversion = shown(admin().get("/diversions").int_at("items.0.id"))
     expect diversion.text_at("status") == "uncovered" and legs_of(diversion) == []
+  })
+}
+
+test "a driver who is stood down is taken off the train, and can be put on duty elsewhere" {
+  with_relay(() => {
+    expect released_by(admin().post("/duties/2/end", "")) == "[1]"
+    expect released_by(admin().post("/duties/2/end", "")) == "[]"
+    expect gaps_of(act_on(1, "cover")) == ["BC route_not_known", "CD route_not_known"]
+    expect post_duty("BO", "D", "09:01", "20:00", 200).status() == 201
+    expect legs_of(act_on(1, "cover")) == ["ANN A-B", "BO B-D"]
+  })
+}
+
+test "standing drivers down on the way keeps the legs that they have driven" {
+  with_relay(() => {
+    move_clock(1h + 40m)  // Ann is on her way back, and Bo is driving.
+    expect released_by(admin().post("/duties/1/end", "")) == "[]"
+    expect released_by(admin().post("/duties/2/end", "")) == "[1]"
+    expect legs_of(shown(1)) == ["ANN A-B"] and shown(1).text_at("status") == "uncovered"
+  })
+}
+
+test "a duty that's ended before it begins is gone" {
+  with_roads(() => {
+    hire("ANN", ["AB"])
+    _ = (post_duty("ANN", "A", "12:00", "20:00", 480), divert("T1", "AB", 13))
+    expect released_by(admin().post("/duties/1/end", "")) == "[1]"
+    expect admin().post("/duties/1/end", "").status() == 404
+    expect gaps_of(shown(1)) == ["AB driver_released"]
+  })
+}
+
+test "a longer way there or back releases a leg, and a shorter one doesn't" {
+  with_roads(() => {
+    stand_by("ANN", "D", ["AB"])
+    _ = divert("T1", "AB", 10)
+    station = each("A", "B")
+    expect released_by(set_travel(station, "D", 10)) == "[]"
+    expect released_by(set_travel(station, "D", 20)) == "[]"
+    expect released_by(set_travel("A", "B", 99)) == "[]"
+    expect released_by(set_travel(station, "D", 21)) == "[1]"
+    expect act_on(1, "cover").int_at("legs.0.duty_minutes") == 76
+
+    expect released_by(admin().delete("/travel-times/D/{station}")) == "[1]"
+    expect gaps_of(act_on(1, "cover")) == ["AB no_travel_time"]
+  })
+}
+
+test "a new travel time leaves alone a driver who has set off" {
+  with_relay(() => {
+    move_clock(56m)
+    expect released_by(set_travel("A", "B", 99)) == "[]"
   })
 }

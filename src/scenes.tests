@@ -117,7 +117,7 @@ pub fn divert(train: Str, letters: Str, hour: Int) -> Reply {
 pub fn with_roads(scene: fn()) {
   with_railway(() => {
     for pair in ["AB", "AC", "AD", "BC", "BD", "CD"] {
-      expect set_travel(pair[..1], pair[1..], 20).status() == 204
+      expect set_travel(pair[..1], pair[1..], 20).status() == 200
     }
 
     scene()

@@ -10,6 +10,7 @@ import ./names { Code }
 import ./network
 import ./paging { Paging }
 import ./planning/route { Minutes }
+import ./releases { Released }
 
 pub fn add_routes(edit router: http.Router<Text>) {
   router.query("GET /travel-times/:from", list_travel_times)
@@ -33,7 +34,7 @@ fn list_travel_times(
 data Allowance is Json { minutes: Minutes }
 
 // A time holds both ways, and has a row for each.
-fn put_travel_time(_: Controller, edit tx: Tx, from: Code, to: Code, given: Allowance) {
+fn put_travel_time(_: Controller, edit tx: Tx, from: Code, to: Code, given: Allowance) -> Released {
   if not network.has_station(edit tx, from) or not network.has_station(edit tx, to) {
     fail error.not_found()
   }
@@ -46,10 +47,12 @@ fn put_travel_time(_: Controller, edit tx: Tx, from: Code, to: Code, given: Allo
     insert into travel_time values ({from}, {to}, {given.minutes}), ({to}, {from}, {given.minutes})
     on conflict (from_station, to_station) do update set minutes = excluded.minutes
     """)
+  releases.for_travel_time(edit tx, from, to, given.minutes)
 }
 
-fn delete_travel_time(_: Controller, edit tx: Tx, from: Code, to: Code) {
+fn delete_travel_time(_: Controller, edit tx: Tx, from: Code, to: Code) -> Released {
   tx.must_change(
     "delete from travel_time where (from_station, to_station) in (({from}, {to}), ({to}, {from}))"
   )
+  releases.for_travel_time(edit tx, from, to, none)
 }

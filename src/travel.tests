@@ -6,7 +6,7 @@ with scenarios, Keys, keys.KeyChecks = test_keys()
 
 test "a travel time holds both ways, until it's changed or removed" {
   with_railway(() => {
-    expect set_travel("A", "B", 30).status() == 204
+    expect set_travel("A", "B", 30).status() == 200
     expect admin().get("/travel-times/B").json_at("items") == `[{"to_station":"A","minutes":30}]`
     _ = set_travel("B", "A", 40)
     expect admin().get("/travel-times/A").json_at("items") == `[{"to_station":"B","minutes":40}]`

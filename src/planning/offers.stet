@@ -7,16 +7,37 @@ pub fn starting_at(request: Request, first: Size) -> List<Leg> {
   require first < request.route.runs.size
   claim every leg in result { leg.first == first and is_safe(request, leg) }
 
+  // Any stretch that someone could drive is offered.
+  claim every possible: Leg {
+    if possible.first == first and is_safe(request, possible) {
+      any leg in result { leg.end == possible.end }
+    }
+  }
+
   runs = request.route.runs
   var offers = List<Leg>()
   if not runs[first].starts_at_stop { return offers }
 
   var qualified = List.filled_by(request.standbys.size, index => Size(index))
+  prove every index in 0..request.standbys.size {
+    qualified[index] == index and qualified.has(index)
+  }
+
   for last in first..runs.size {
     invariant every leg in offers { leg.first == first and is_safe(request, leg) }
     invariant every index in qualified {
       index < request.standbys.size and every at in first..last {
         is_current_on(request.standbys[index], request.route.train_type, runs[at])
+      }
+    }
+
+    invariant every possible: Leg {
+      if possible.first == first and is_safe(request, possible) {
+        if possible.end <= last {
+          any leg in offers { leg.end == possible.end }
+        } else {
+          qualified.has(possible.standby)
+        }
       }
     }
 
@@ -45,6 +66,12 @@ fn cheapest_legs(request: Request, qualified: [Size], first: Size, end: Size) ->
 
   claim every leg in result {
     leg.first == first and leg.end == end and is_safe(request, leg)
+  }
+
+  claim every possible: Leg {
+    if possible.first == first and possible.end == end and is_safe(request, possible) {
+      if qualified.has(possible.standby) { result.size > 0 }
+    }
   }
 
   var legs = List<Leg>()

@@ -1,6 +1,6 @@
 // Finds one driver or a short relay for a route, or else names the sections that nobody can cover.
 import ./offers
-import ./promises { is_relay_to }
+import ./promises { is_relay_to, is_safe, is_undrivable }
 import ./reasons { Reason }
 import ./relay
 import ./request { Leg, Request }
@@ -19,12 +19,32 @@ pub fn plan(request: Request) -> Plan {
     gaps.size > 0 and every gap in gaps { gap.position < request.route.runs.size }
   }
 
+  // A section is never said to have no possible driver if it has one.
+  claim if result is :uncovered(gaps) {
+    every gap in gaps {
+      gap.reason == :no_relay or is_undrivable(request, gap.position)
+    }
+  }
+
   size = request.route.runs.size
   offered = List.filled_by(size, first => offers.starting_at(request, first))
 
   var gaps = List<Gap>()
   for position in 0..size {
+    invariant every gap in gaps { gap.position < size and is_undrivable(request, gap.position) }
+
     if not offered[..=position].any(legs => legs.any(leg => leg.end > position)) {
+      prove every leg: Leg {
+        if is_safe(request, leg) and leg.first <= position {
+          any offer in offered[leg.first] { offer.end == leg.end }
+        }
+      }
+
+      prove every first in 0..=position {
+        every offer in offered[first] { offer.end <= position }
+      }
+
+      prove is_undrivable(request, position)
       gaps.push(Gap { position, reason: reasons.why_undrivable(request, position) })
     }
   }

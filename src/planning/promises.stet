@@ -70,3 +70,10 @@ pub spec fn is_relay_to(request: Request, legs: [Leg], end: Int) -> Bool {
       every j in 0..i { legs[i].standby != legs[j].standby }
     }
 }
+
+// No driver could safely drive the section, as part of any leg.
+pub spec fn is_undrivable(request: Request, position: Int) -> Bool {
+  every leg: Leg {
+    if is_safe(request, leg) { not leg.first <= position < leg.end }
+  }
+}

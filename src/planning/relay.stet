@@ -36,6 +36,7 @@ fn search(request: Request, offers: [List<Leg>], partial: Relay, room: Int, edit
   proved require are_safe(request, offers) and partial.is_sound(request) and best.is_sound(request)
   proved require room >= 1 and partial.legs.size + room <= 4
   claim best.is_sound(request)
+  decreases room
 
   if partial.end == offers.size { return }
   for leg in reverse offers[partial.end] {
@@ -47,6 +48,8 @@ fn search(request: Request, offers: [List<Leg>], partial: Relay, room: Int, edit
 
     longer = partial.followed_by(request, leg)
     if longer.is_better_than(best) { best = longer }
+
+    // allow(deep-input): it goes one level deeper for each leg, and a relay has at most 4.
     if room > 1 { search(request, offers, longer, room - 1, edit best) }
   }
 }

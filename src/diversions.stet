@@ -21,10 +21,14 @@ import ./usage
 pub fn add_routes(edit router: http.Router<Text>) {
   router.read("GET /diversions", list_diversions)
   router.query("GET /diversions/:id", show_diversion)
-  router.change_then("POST /diversions", submit, show_new)
-  router.change_then("POST /diversions/:id/cover", cover, show_changed)
   router.change_then("POST /diversions/:id/cancel", cancel, show_changed)
   router.change_then("POST /diversions/:id/complete", complete, show_changed)
+
+  // The longest route takes a few seconds to plan if a thousand drivers know all of it.
+  router.with(http.Options { cpu: 20s }, planning => {
+    planning.change_then("POST /diversions", submit, show_new)
+    planning.change_then("POST /diversions/:id/cover", cover, show_changed)
+  })
 }
 
 pub type Status = uncovered | covered | completed | canceled

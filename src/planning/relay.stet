@@ -1,4 +1,5 @@
 // Joins legs into the best relay.
+import ./outlook { Outlook, Score }
 import ./promises { is_relay_to, is_safe }
 import ./request { Leg, Request, max_legs }
 
@@ -22,17 +23,25 @@ pub fn furthest(request: Request, offers: [List<Leg>]) -> Relay {
   proved require are_safe(request, offers)
   claim result.is_sound(request)
 
+  outlook = Outlook(offers)
   var best = Relay {}
   for size in 1..=max_legs {
     if best.end == offers.size { break }
-    search(request, offers, Relay {}, size, edit best)
+    search(request, offers, outlook, Relay {}, size, edit best)
   }
 
   best
 }
 
 // Tries each way of adding up to `room` legs to `partial`, and keeps the best.
-fn search(request: Request, offers: [List<Leg>], partial: Relay, room: Int, edit best: Relay) {
+fn search(
+  request: Request,
+  offers: [List<Leg>],
+  outlook: Outlook,
+  partial: Relay,
+  room: Int,
+  edit best: Relay,
+) {
   proved require are_safe(request, offers) and partial.is_sound(request) and best.is_sound(request)
   proved require room >= 1 and partial.legs.size + room <= 4
   claim best.is_sound(request)
@@ -44,13 +53,16 @@ fn search(request: Request, offers: [List<Leg>], partial: Relay, room: Int, edit
 
     // The longest legs come first, so once a last leg falls short, the others do too.
     if room == 1 and leg.end < best.end { break }
+    if not outlook.after(partial.minutes, leg, room - 1).beats(best.score()) { continue }
     if partial.legs.any(taken => taken.standby == leg.standby) { continue }
 
     longer = partial.followed_by(request, leg)
-    if longer.is_better_than(best) { best = longer }
+    if longer.score().beats(best.score()) { best = longer }
 
     // allow(deep-input): it goes one level deeper for each leg, and a relay has at most 4.
-    if room > 1 { search(request, offers, longer, room - 1, edit best) }
+    if room > 1 {
+      search(request, offers, outlook, longer, room - 1, edit best)
+    }
   }
 }
 
@@ -62,6 +74,4 @@ fn Relay.followed_by(self, request: Request, leg: Leg) -> Relay {
   Relay { legs: @legs + [leg], end: leg.end, minutes: @minutes + leg.trip.minutes() }
 }
 
-fn Relay.is_better_than(self, other: Relay) -> Bool {
-  @end > other.end or (@end == other.end and @minutes < other.minutes)
-}
+fn Relay.score(self) -> Score { Score { end: @end, minutes: @minutes } }

@@ -1,0 +1,58 @@
+#!/usr/bin/env python3
+"""Plans the longest route that's allowed, with a stop at each station and 1,000 drivers on duty."""
+import os
+import subprocess
+import time
+
+from service import TODAY, later_at, running
+
+SECTIONS, DRIVERS = 100, 1000
+
+
+def run_sql(statements):
+    command = ["psql", os.environ["DATABASE_URL"], "-q", "-v", "ON_ERROR_STOP=1", "-c", statements]
+    subprocess.run(command, check=True)
+
+
+def teach(condition):
+    """Has driver number d know section number s wherever the condition holds, and no other."""
+    run_sql(f"""
+        delete from knowledge where subject = 'section';
+        insert into knowledge
+        select 'D' || d, 'section', 'X' || s, current_date
+        from generate_series(1, {DRIVERS}) d, generate_series(0, {SECTIONS - 1}) s where {condition};
+        analyze knowledge, duty, travel_time""")
+
+
+def plan(server, train):
+    began = time.monotonic()
+    diversion = server.divert(train, SECTIONS, 300)
+    print(f"{train} took {time.monotonic() - began:.2f} s")
+    return diversion
+
+
+with running() as server:
+    server.lay_line(SECTIONS)
+    run_sql(f"""
+        insert into driver select 'D' || d, 'A driver' from generate_series(1, {DRIVERS}) d;
+        insert into knowledge select code, 'train_type', 'TGV', current_date from driver;
+        insert into travel_time
+        select one.code, other.code, 10 + abs(hashtext(least(one.code, other.code) || greatest(one.code, other.code)) % 60)
+        from station one, station other where one.code <> other.code;
+        insert into duty (driver, station, starts_at, ends_at, minutes)
+        select 'D' || d, 'S' || d % {SECTIONS}, '{later_at(0)}', '{later_at(900)}', 600
+        from generate_series(1, {DRIVERS}) d""")
+
+    teach("s between d % 100 - 30 and d % 100")
+    assert len(plan(server, "RELAY-OF-4")["legs"]) == 4
+
+    # Only one driver knows the first section and the last, so nearly every relay looks hopeful.
+    teach("case when d = 1 then s <> 50 else s between 1 and 98 end")
+    uncovered = plan(server, "NO-RELAY")["uncovered"]
+    assert [(gap["section"], gap["reason"]) for gap in uncovered] == [("X99", "no_relay")]
+
+    teach("true")
+    assert len(plan(server, "ALL-KNOW-ALL")["legs"]) == 1
+
+    drive = {"day": str(TODAY.date()), "train_type": "TGV", "sections": [f"X{at % 100}" for at in range(500)]}
+    server.call("POST", "/drivers/D1/uses", drive)

@@ -1,0 +1,59 @@
+import json
+import keys
+import server/access_test { Customer }
+import server/request_search
+import server/scenarios
+import ./scenes { admin, diversion_body, new_account, test_keys, today_at, with_roads }
+
+with scenarios, Keys, keys.KeyChecks = test_keys()
+
+// Sends each route a request that works. All staff share one railway, so a "customer" is a team.
+fn set_up_team(name: Str) -> Customer {
+  (controller, trainer) = (new_account("controller"), new_account("trainer"))
+  driver = name.upper_ascii()
+  _ = trainer.put("/drivers/{driver}", json.object().put("name", name).finish())
+  for what in ["train_type/TGV", "section/AB", "section/BC", "section/CD"] {
+    _ = trainer.put("/drivers/{driver}/knowledge/{what}", `{"assessed_on":"2027-02-01"}`)
+  }
+
+  _ = trainer.delete("/drivers/{driver}/knowledge/section/CD")
+  _ = trainer.post(
+    "/drivers/{driver}/uses",
+    `{"day":"2027-02-02","train_type":"TGV","sections":["AB"]}`,
+  )
+
+  duty = json.object().put("driver", driver).put("station", "A").put("minutes", 170)
+  _ = controller.post(
+    "/duties",
+    duty.put("starts_at", today_at("08:00")).put("ends_at", today_at("20:00")).finish(),
+  )
+
+  _ = controller.put("/travel-times/A/C", `{"minutes":20}`)
+  canceled = controller.post("/diversions", diversion_body(driver, "ABC", 16)).int_at("id")
+  _ = controller.post("/diversions/{canceled}/cancel", "")
+  for (letters, hour) in [("ABC", 10), ("ABCD", 13)] {
+    _ = controller.post("/diversions", diversion_body(driver, letters, hour))
+  }
+
+  Customer {
+    people: [controller, trainer],
+    staff: [admin()],
+    staff_only: ["/accounts/*"],
+    refused: [
+      (controller, "POST PUT DELETE /drivers/* /stations/* /sections/* /train-types/*"),
+      (trainer, "POST PUT DELETE /* except /drivers/*"),
+    ],
+  }
+}
+
+test "each route refuses the wrong role" {
+  set_time_limit(10m)
+  access_test.run(with_roads, set_up_team, [:shared("/*")])
+}
+
+test "no sequence of requests breaks a rule of the database, or gets a 500" (
+  seed: request_search.Seed,
+) {
+  set_time_limit(10m)
+  request_search.run(with_roads, seed, set_up_team, requests: 150)
+}

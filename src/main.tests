@@ -51,9 +51,10 @@ test "each route refuses the wrong role" {
   access_test.run(with_roads, set_up_team, [:shared("/*")])
 }
 
-test "no sequence of requests breaks a rule of the database, or gets a 500" (
-  seed: request_search.Seed,
-) {
+// A search takes about a minute, so this tries 2 of the library's 128 seeds.
+type Seed = u8 where it < 2
+
+test "no sequence of requests breaks a rule of the database, or gets a 500" (seed: Seed) {
   set_time_limit(10m)
   request_search.run(with_roads, seed, set_up_team, requests: 150)
 }

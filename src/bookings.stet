@@ -13,8 +13,29 @@ import ./timetable { TimedRun }
 
 data StoredRun is Row { position: Int, trip_id: Int?, run: TimedRun }
 
-// Books a relay for each stretch of the route that has no driver, or notes why there's none.
+type StillUncovered {}
+
+// Books the drivers that a diversion lacks, or notes why there are none. Those who are booked have
+// been told, so their legs only change if that's what it takes to cover the train.
 pub fn cover(edit tx: Tx, diversion_id: Int, train_type: Str) {
+  if fill_gaps(edit tx, diversion_id, train_type) { return }
+
+  now = times.now()
+  movable = tx.all<Int>("""
+    select distinct trip.id from run join trip on trip.id = run.trip_id
+    where run.diversion_id = {diversion_id} and trip.sets_off_at >= {now}
+    """)
+  if movable.is_empty() { return }
+
+  tx.savepoint(attempt => {
+    attempt.execute("update run set trip_id = null where trip_id = any({movable})")
+    refund(edit attempt, movable, now)
+    if not fill_gaps(edit attempt, diversion_id, train_type) { fail StillUncovered {} }
+  }) catch StillUncovered(_) {}
+}
+
+// Plans each stretch of the route that has no driver. Returns whether the train is now covered.
+fn fill_gaps(edit tx: Tx, diversion_id: Int, train_type: Str) -> Bool {
   tx.execute("update run set reason = null where diversion_id = {diversion_id}")
   runs =
     tx.all<StoredRun>("select * from run where diversion_id = {diversion_id} order by position")
@@ -22,11 +43,12 @@ pub fn cover(edit tx: Tx, diversion_id: Int, train_type: Str) {
     if stretch[0].trip_id is none { cover_stretch(edit tx, diversion_id, train_type, stretch) }
   }
 
-  tx.execute("""
+  changed = tx.execute_and_count("""
     update diversion set status = 'covered'
     where id = {diversion_id}
       and not exists (select 1 from run where diversion_id = {diversion_id} and trip_id is null)
     """)
+  changed == 1
 }
 
 fn cover_stretch(edit tx: Tx, diversion_id: Int, train_type: Str, stretch: [StoredRun]) {

@@ -153,7 +153,7 @@ fn wrong_status(status: Status) -> error.Error {
   error.conflict("The diversion is {status}.", code: "wrong_status")
 }
 
-// Looks again for the drivers that are missing. Those who are booked stay as they are.
+// Looks again for the drivers that are missing.
 fn cover(_: Controller, edit tx: Tx, id: Int) -> Changed {
   diversion = find(edit tx, id)
   match diversion.status {

@@ -116,3 +116,21 @@ test "a new travel time leaves alone a driver who has set off" {
     expect released_by(set_travel("A", "B", 99)) == "[]"
   })
 }
+
+test "a handover is moved if nothing else covers the train, and only then" {
+  with_relay(() => {
+    _ = teach("ANN", "section/BC", "2027-03-01")
+    _ = admin().post("/duties/2/end", "")
+    unchanged = act_on(1, "cover")
+    expect legs_of(unchanged) == ["ANN A-B"] and minutes_left("ANN") == 425
+    expect gaps_of(unchanged) == ["BC already_booked", "CD route_not_known"]
+
+    if each(true, false) {
+      stand_by("CY", "C", ["CD"])
+      expect legs_of(act_on(1, "cover")) == ["ANN A-C", "CY C-D"] and minutes_left("ANN") == 395
+    } else {
+      stand_by("DI", "C", ["AB", "BC", "CD"])
+      expect legs_of(act_on(1, "cover")) == ["ANN A-B", "DI B-D"]
+    }
+  })
+}

@@ -35,7 +35,6 @@ pub fn request_for(edit tx: Tx, train_type: Str, runs: [TimedRun], now: Minute) 
   travel = travel_times(edit tx, duties, route)
   standbys = duties.map(duty => Standby {
     duty_id: duty.id,
-    driver: duty.driver,
     station: duty.station,
     starts: duty.starts_at.minute,
     ends: duty.ends_at.minute,

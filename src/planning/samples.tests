@@ -32,7 +32,6 @@ pub fn waiting_at(station: Str, line: Str) -> Standby {
 
   Standby {
     duty_id: 1,
-    driver: "ANN",
     station,
     starts: 0,
     ends: 1440,

@@ -17,7 +17,6 @@ fn Trip.overlaps(self, other: Trip) -> Bool {
 
 pub data Standby {
   duty_id: Int,
-  driver: Text,
   station: Text,
   starts: Minute,
   ends: Minute,

@@ -20,3 +20,19 @@ SPEC.md is silent on these. Each says what the service does until the owner deci
 5. Nobody is booked for two trains at once.
 6. A train isn't left uncovered if a short relay could drive it. If none could, the controller is told which sections are the trouble.
 7. Only training staff say what a driver knows, and lapsed knowledge only comes back by a new assessment.
+
+## Other rules
+
+- The plan has the fewest drivers, and then the fewest duty minutes. It's booked as it's submitted, so trains are served in the order that they come.
+- If a new diversion can't be covered in full, nobody is booked for any of it. It stays `uncovered` until a controller covers or cancels it.
+- A diversion can't depart in the past, and its first and last stations are stops. To change its times, cancel it and submit what's left of it.
+- Knowledge of a section holds in both directions, and so does a travel time. Travel times aren't chained: each pair of stations needs its own.
+- A section's ends can't be changed, and stations, sections, train types and drivers can't be deleted.
+- An assessment or a use can't be dated in the future, and never moves a last use earlier. To correct a date, withdraw the knowledge and record it again.
+- A reported drive is refused whole if any of it wasn't current that day.
+- A diversion renews knowledge only when it's completed, which it can be once it's covered and due to have arrived. Legs of a canceled one have to be reported as ordinary driving.
+- Canceling a diversion or releasing a leg gives a driver their time and minutes back only if they haven't set off.
+- Withdrawing knowledge releases a whole leg if any section that still lies ahead needs it.
+- A longer or removed travel time releases only legs whose driver hasn't set off. If a driver is held up on the way, end their duty.
+- Ending a duty takes effect at the next whole minute, and releases its legs that aren't over. To move a driver or change their minutes, end the duty and add another.
+- Covering a diversion again first fills only its gaps, each with up to 4 drivers. If that fails, it also moves the legs of drivers who haven't set off, but only if the whole train is then covered.

@@ -1,3 +1,109 @@
 # Relief drivers for diversions
 
-An HTTP service on Postgres that finds drivers who know every section of a diverted train's route.
+An HTTP service on Postgres that finds drivers who know every section of a diverted train's route. Training staff record the sections and train types that each driver knows. A controller submits a diversion with its station times, and the service books one driver or a relay of up to four. Otherwise it names the sections that nobody can cover, and says why. [NOTES.md](NOTES.md) has the rules, and what was decided where the spec is silent.
+
+## Running it
+
+Postgres 14 or later has to be installed.
+
+    export ADMIN_TOKEN=$(openssl rand -hex 16)
+    stet run        # serves http://127.0.0.1:8080, on a development database
+    stet release    # or builds it into out/, to run on the Postgres that DATABASE_URL names
+
+Set TIME_ZONE to the railway's, such as `Europe/Paris`, or its days are those of UTC. HOST and PORT say where it listens, and HOSTS lists the names that it answers to.
+
+Then, in a shell with the same ADMIN_TOKEN and GNU `date`:
+
+```sh
+call() { curl -s -X "$1" "127.0.0.1:8080$2" -H "Authorization: Bearer $ADMIN_TOKEN" --json "$3"; }
+day=$(date -u -d tomorrow +%F)
+
+for station in LIL DOU ARR; do call PUT /stations/$station "{\"name\": \"$station\"}"; done
+call PUT /sections/LIL-DOU '{"from_station": "LIL", "to_station": "DOU"}'
+call PUT /sections/DOU-ARR '{"from_station": "DOU", "to_station": "ARR"}'
+call PUT /train-types/TGV '{"name": "TGV Duplex"}'
+call PUT /travel-times/LIL/DOU '{"minutes": 35}'
+call PUT /travel-times/DOU/ARR '{"minutes": 25}'
+
+stand_by() {  # a driver, the section that they know, and where they wait
+  call PUT /drivers/$1 "{\"name\": \"$1\"}"
+  for what in train_type/TGV section/$2; do
+    call PUT /drivers/$1/knowledge/$what "{\"assessed_on\": \"$(date -u -d yesterday +%F)\"}"
+  done
+  call POST /duties "{\"driver\": \"$1\", \"station\": \"$3\", \"minutes\": 240,
+    \"starts_at\": \"${day}T06:00:00Z\", \"ends_at\": \"${day}T14:00:00Z\"}"
+}
+
+# Ann only knows the way to Douai, so DOU-ARR comes back in "uncovered".
+stand_by ANN LIL-DOU LIL
+call POST /diversions "{\"train\": \"7214\", \"train_type\": \"TGV\",
+  \"origin\": \"LIL\", \"departs_at\": \"${day}T10:00:00Z\", \"calls\": [
+    {\"via\": \"LIL-DOU\", \"station\": \"DOU\",
+     \"arrives_at\": \"${day}T10:20:00Z\", \"departs_at\": \"${day}T10:24:00Z\"},
+    {\"via\": \"DOU-ARR\", \"station\": \"ARR\", \"arrives_at\": \"${day}T10:40:00Z\"}]}"
+
+# Once Bo is on duty, "legs" has Ann handing over to him at Douai.
+stand_by BO DOU-ARR ARR
+call POST /diversions/1/cover ''
+```
+
+## The API
+
+Send a token as `Authorization: Bearer …`. An admin may do everything, and all staff may read everything but the accounts. Times are RFC 3339, in whole minutes. Codes are capital letters, digits, `-` and `_`. A list has `items`, and a `next` to pass as `?after=`. A write can be retried safely under an `Idempotency-Key` header.
+
+| Who | Route | Body |
+|-|-|-|
+| Admin | `POST /accounts` | `name`, and a `role` of `controller`, `trainer` or `admin` |
+| | `POST` or `DELETE /accounts/:id/token` | |
+| | `PUT /stations/:code`, `PUT /train-types/:code` | `name` |
+| | `PUT /sections/:code` | `from_station`, `to_station` |
+| Trainer | `PUT /drivers/:driver` | `name` |
+| | `PUT /drivers/:driver/knowledge/:subject/:code`, where the subject is `section` or `train_type` | `assessed_on` |
+| | `DELETE` the same path, to withdraw it † | |
+| | `POST /drivers/:driver/uses`, for ordinary driving | `day`, `train_type`, `sections` |
+| Controller | `PUT` or `DELETE /travel-times/:from/:to` † | `minutes` |
+| | `POST /duties` | `driver`, `station`, `starts_at`, `ends_at`, and the duty `minutes` that they have left |
+| | `POST /duties/:id/end`, to stand a driver down † | |
+| | `POST /diversions` | `train`, `train_type`, `origin`, `departs_at`, and 1 to 100 `calls` |
+| | `POST /diversions/:id/cover`, `/cancel` or `/complete` | |
+
+`GET` works on `/accounts`, `/stations`, `/sections`, `/train-types`, `/drivers`, `/drivers/:driver/knowledge`, `/travel-times/:from`, `/duties?driver=`, `/diversions?status=`, `/diversions/:id` and `/healthz`.
+
+A call has `via` (the section), `station` and `arrives_at`. The train stops there if it also has `departs_at`, or is the last. A diversion's `status` is `covered`, `uncovered`, `completed` or `canceled`.
+
+† This takes drivers off any legs that depended on it, and replies with the `uncovered_diversions`, which a controller has to cover again.
+
+Each section in `uncovered` has a reason, which is that of the driver who came nearest:
+
+| Reason | Meaning |
+|-|-|
+| `route_not_known` | Nobody on duty knows the section that day |
+| `train_not_known` | Those who do don't know the train |
+| `no_stop_for_handover` | Those who know both don't know all the way between the nearest stops |
+| `no_travel_time` | No travel time is recorded for their way there, or back |
+| `cannot_reach_in_time` | They would have to set off in the past, or before their duty |
+| `already_booked` | They have another train then |
+| `not_enough_duty` | They lack the minutes, or wouldn't be back when their duty ends |
+| `no_relay` | Each section has a possible driver, but no relay of up to four gets this far |
+| `driver_released` | Its driver was taken off it, and nobody has looked for another yet |
+
+## What's proved, and what isn't
+
+**Proved** of the planner, for any route and any drivers that it's given ([promises.stet](src/planning/promises.stet) has the wording):
+
+- In a plan, every section has exactly one driver, whose knowledge of it and of the train is current that day.
+- Each leg begins and ends at a stop, and its driver can be there 5 minutes before the train leaves.
+- Each driver's trip fits within their duty and its remaining minutes, and overlaps none that's booked.
+- If there's no plan, at least one section is named. Nobody could have driven a section that's named for any reason but `no_relay`.
+
+It's also proved that the route read from a timetable has the sections, stops and times that were submitted, and that the rule for a use never revives lapsed knowledge.
+
+**Checked by the database at each commit:** a new duty overlaps no other of that driver's, and a new diversion no other of that train's. A duty's trips don't overlap, or go beyond its times or minutes. A covered diversion has a driver for each section.
+
+**Only tested:**
+
+- That a relay is found whenever there is one, with the fewest drivers and then the fewest minutes. A model that tries every relay agrees on thousands of small railways.
+- Loading the drivers from the database, working out each section's day, saving and showing a plan, and which reason is given.
+- Taking drivers off legs when facts change, renewing knowledge, roles, controllers who act at once, and retries after crashes.
+
+The longest route is planned in 0.2 s among 1,000 drivers who each know a third of it, and in under 3 s if they know all of it.

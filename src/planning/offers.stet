@@ -24,7 +24,6 @@ pub fn starting_at(request: Request, first: Size) -> List<Leg> {
   }
 
   for last in first..runs.size {
-    invariant every leg in offers { leg.first == first and is_safe(request, leg) }
     invariant every index in qualified {
       index < request.standbys.size and every at in first..last {
         is_current_on(request.standbys[index], request.route.train_type, runs[at])

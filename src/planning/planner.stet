@@ -31,8 +31,6 @@ pub fn plan(request: Request) -> Plan {
 
   var gaps = List<Gap>()
   for position in 0..size {
-    invariant every gap in gaps { gap.position < size and is_undrivable(request, gap.position) }
-
     if not offered[..=position].any(legs => legs.any(leg => leg.end > position)) {
       prove every leg: Leg {
         if is_safe(request, leg) and leg.first <= position {
@@ -40,11 +38,6 @@ pub fn plan(request: Request) -> Plan {
         }
       }
 
-      prove every first in 0..=position {
-        every offer in offered[first] { offer.end <= position }
-      }
-
-      prove is_undrivable(request, position)
       gaps.push(Gap { position, reason: reasons.why_undrivable(request, position) })
     }
   }

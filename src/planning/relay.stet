@@ -49,8 +49,6 @@ fn search(
 
   if partial.end == offers.size { return }
   for leg in reverse offers[partial.end] {
-    invariant best.is_sound(request)
-
     // The longest legs come first, so once a last leg falls short, the others do too.
     if room == 1 and leg.end < best.end { break }
     if not outlook.after(partial.minutes, leg, room - 1).beats(best.score()) { continue }

@@ -3,7 +3,8 @@ import tasks
 import server/scenarios { Reply, move_clock }
 import ./scenes {
   act_on, admin, divert, gaps_of, legs_of, minutes_left, hire, post_duty, set_travel, stand_by,
-  teach, test_keys, with_roads,
+  teach, test_keys, with_roads, with_railway, lay_roads, divert_with_long_stops, move_clock_to,
+  today_at, last_used, diversion_body,
 }
 
 with scenarios, Keys, keys.KeyChecks = test_keys()
@@ -132,5 +133,111 @@ test "a handover is moved if nothing else covers the train, and only then" {
       stand_by("DI", "C", ["AB", "BC", "CD"])
       expect legs_of(act_on(1, "cover")) == ["ANN A-B", "DI B-D"]
     }
+  })
+}
+
+// Ann is booked for all of diversion 1, from 09:55 to 11:30. Bo waits at B, and knows all that she
+// does.
+fn with_ann_booked(letters: Str, scene: fn()) {
+  with_railway(() => {
+    lay_roads(10)
+    for driver in ["ANN", "BO"] { hire(driver, ["AB", "BC", "CD"]) }
+    _ = post_duty("ANN", "A", "08:00", "16:00", 400)
+    expect trip_of(divert_with_long_stops(letters), 0) == "09:55 to 11:30, 95 minutes"
+    _ = post_duty("BO", "B", "08:00", "16:00", 400)
+    scene()
+  })
+}
+
+fn trip_of(diversion: Reply, leg: Int) -> Text {
+  from = diversion.text_at("legs.{leg}.sets_off_at")
+  to = diversion.text_at("legs.{leg}.back_at")
+  "{from[11..16]} to {to[11..16]}, {diversion.int_at("legs.{leg}.duty_minutes")} minutes"
+}
+
+fn end_anns_duty() -> Text { released_by(admin().post("/duties/1/end", "")) }
+
+fn withdraw_from_ann(what: Str) -> Text {
+  released_by(admin().delete("/drivers/ANN/knowledge/{what}"))
+}
+
+fn expect_covered_by(legs: [Text]) {
+  covered = act_on(1, "cover")
+  expect covered.text_at("status") == "covered" and gaps_of(covered) == []
+  expect legs_of(covered) == legs
+}
+
+fn renewed_for(driver: Str) -> List<Str> {
+  ["TGV", "AB", "BC", "CD"].filter(code => last_used(driver, code) == "2027-03-01")
+}
+
+test "a driver who is stood down at a stop keeps the way there, and completing renews it" {
+  with_ann_booked("ABCD", () => {
+    move_clock_to("10:25")
+    expect end_anns_duty() == "[1]"
+    expect shown(1).text_at("status") == "uncovered" and legs_of(shown(1)) == ["ANN A-B"]
+    expect shown(1).text_at("legs.0.arrives_at") == today_at("10:20")
+    expect trip_of(shown(1), 0) == "09:55 to 10:26, 31 minutes"
+    expect gaps_of(shown(1)) == ["BC driver_released", "CD driver_released"]
+
+    expect_covered_by(["ANN A-B", "BO B-D"])
+    expect trip_of(shown(1), 1) == "10:35 to 11:30, 55 minutes"
+
+    move_clock_to("11:30")
+    expect act_on(1, "complete").text_at("status") == "completed"
+    expect renewed_for("ANN") == ["TGV", "AB"] and renewed_for("BO") == ["TGV", "BC", "CD"]
+  })
+}
+
+test "a driver on the way keeps their leg up to the section that's withdrawn" {
+  with_ann_booked("ABCD", () => {
+    move_clock_to(each("09:58", "10:10"))  // She has set off, whether or not the train has left.
+    expect withdraw_from_ann("section/CD") == "[1]"
+    expect legs_of(shown(1)) == ["ANN A-C"] and gaps_of(shown(1)) == ["CD driver_released"]
+    expect shown(1).text_at("legs.0.arrives_at") == today_at("11:00")
+    expect trip_of(shown(1), 0) == "09:55 to 11:30, 95 minutes" and minutes_left("ANN") == 305
+
+    expect_covered_by(["ANN A-C", "BO C-D"])
+    expect trip_of(shown(1), 1) == "10:50 to 11:30, 40 minutes"
+  })
+}
+
+test "what a driver keeps ends at a stop, and not where the train passes" {
+  with_ann_booked("ABcD", () => {
+    move_clock_to("10:10")
+    expect withdraw_from_ann("section/CD") == "[1]" and legs_of(shown(1)) == ["ANN A-B"]
+    expect_covered_by(["ANN A-B", "BO B-D"])
+  })
+}
+
+test "a driver whose knowledge is withdrawn at a stop keeps the way there" {
+  with_ann_booked("ABCD", () => {
+    move_clock_to("10:25")
+    expect withdraw_from_ann(each("train_type/TGV", "section/BC")) == "[1]"
+    expect legs_of(shown(1)) == ["ANN A-B"]
+    expect_covered_by(["ANN A-B", "BO B-D"])
+  })
+}
+
+test "nobody takes over between stops, but the rest can be submitted again" {
+  with_ann_booked("ABCD", () => {
+    move_clock_to("10:45")
+    expect end_anns_duty() == "[1]" and legs_of(shown(1)) == ["ANN A-B"]
+    uncovered = act_on(1, "cover")
+    expect uncovered.text_at("status") == "uncovered" and legs_of(uncovered) == ["ANN A-B"]
+    expect gaps_of(uncovered) == ["BC cannot_reach_in_time"] and minutes_left("BO") == 400
+
+    expect legs_of(act_on(1, "cancel")) == ["ANN A-B"]
+    rest = diversion_body("T1", "CD", 11).replace("T11:00", "T11:05").replace("T11:30", "T11:20")
+    expect legs_of(admin().post("/diversions", rest)) == ["BO C-D"]
+  })
+}
+
+test "a driver who hasn't set off loses the whole leg" {
+  with_ann_booked("ABCD", () => {
+    move_clock_to("09:50")
+    expect withdraw_from_ann("section/CD") == "[1]"
+    expect legs_of(shown(1)) == [] and minutes_left("ANN") == 400
+    expect gaps_of(shown(1)) == ["AB driver_released", "BC driver_released", "CD driver_released"]
   })
 }

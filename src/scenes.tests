@@ -4,7 +4,7 @@ import json
 import keys { FakeKeys }
 import time
 import server/db { Schema }
-import server/scenarios { Reply, TestClient, as_user }
+import server/scenarios { Reply, TestClient, as_user, move_clock }
 import server/test_db
 import ./database
 import ./main as server
@@ -77,6 +77,12 @@ pub fn last_used(driver: Str, code: Str) -> Text? {
 // Returns a time such as "10:30" on the day that a scene begins.
 pub fn today_at(clock: Str) -> Text { "2027-03-01T{clock}:00Z" }
 
+// Sets the clock to just after a time such as "10:30".
+pub fn move_clock_to(clock: Str) {
+  moment = time.parse(today_at(clock)) else panic("it's a time")
+  move_clock(moment - Clock.now().round_down(1m))
+}
+
 pub fn post_duty(driver: Str, station: Str, from: Str, to: Str, minutes: Int) -> Reply {
   duty = json.object().put("driver", driver).put("station", station).put("minutes", minutes)
   admin()
@@ -116,12 +122,15 @@ pub fn divert(train: Str, letters: Str, hour: Int) -> Reply {
 // Like `with_railway`, with 20 minutes of travel between any two stations.
 pub fn with_roads(scene: fn()) {
   with_railway(() => {
-    for pair in ["AB", "AC", "AD", "BC", "BD", "CD"] {
-      expect set_travel(pair[..1], pair[1..], 20).status() == 200
-    }
-
+    lay_roads(20)
     scene()
   })
+}
+
+pub fn lay_roads(minutes: Int) {
+  for pair in ["AB", "AC", "AD", "BC", "BD", "CD"] {
+    expect set_travel(pair[..1], pair[1..], minutes).status() == 200
+  }
 }
 
 // Adds a driver who waits at `station` from 08:00 to 20:00, with 480 duty minutes.
@@ -152,4 +161,15 @@ pub fn act_on(diversion_id: Int, action: Str) -> Reply {
 
 pub fn minutes_left(driver: Str) -> Int {
   admin().get("/duties?driver={driver}").int_at("items.0.minutes_left")
+}
+
+// Submits a TGV through four stations, as in `diversion_body`, but with longer stops. It leaves at
+// 10:00, and calls from 10:20 to 10:40, from 11:00 to 11:05, and at 11:20.
+pub fn divert_with_long_stops(letters: Str) -> Reply {
+  body = diversion_body("T1", letters, 10)
+    .replace("T10:30", "T10:20")
+    .replace("T10:32", "T10:40")
+    .replace("T11:02", "T11:05")
+    .replace("T11:30", "T11:20")
+  admin().post("/diversions", body)
 }

@@ -10,6 +10,7 @@ SPEC.md is silent on these. Each says what the service does until the owner deci
 - **What is "in time"?** On the platform 5 minutes before the train departs.
 - **How short is a short relay?** At most 4 drivers, with one leg each. Nobody rides along to drive again later.
 - **What about the train's own driver?** They're considered like any other, if a controller gives them a duty at the station where the diversion begins.
+- **May covering again shorten the leg of a driver who has set off?** For now it never does, even for a leg that they've only kept part of, so rule 6 holds only around such legs. Say Ann keeps A to C, and Bo could take over at A or B but can't reach C in time. The train stays `uncovered` until a controller cancels it and submits the rest.
 
 ## Rules that must always hold
 
@@ -20,6 +21,8 @@ SPEC.md is silent on these. Each says what the service does until the owner deci
 5. Nobody is booked for two trains at once.
 6. A train isn't left uncovered if a short relay could drive it. If none could, the controller is told which sections are the trouble.
 7. Only training staff say what a driver knows, and lapsed knowledge only comes back by a new assessment.
+8. A section that the train has finished, up to its last stop, never loses its driver or is named as uncovered because a duty ended or knowledge was withdrawn.
+9. Nobody keeps an unfinished section that they no longer know, or that lies beyond their duty.
 
 ## Other rules
 
@@ -32,7 +35,9 @@ SPEC.md is silent on these. Each says what the service does until the owner deci
 - A reported drive is refused whole if any of it wasn't current that day.
 - A diversion renews knowledge only when it's completed, which it can be once it's covered and due to have arrived. Legs of a canceled one have to be reported as ordinary driving.
 - Canceling a diversion or releasing a leg gives a driver their time and minutes back only if they haven't set off.
-- Withdrawing knowledge releases a whole leg if any section that still lies ahead needs it.
+- A section is finished once the train is due to have reached its end.
+- Withdrawing knowledge releases a leg only if an unfinished section of it needs that knowledge.
+- A driver whose leg is cut short can ride on and go back as planned, so their `sets_off_at`, `back_at` and duty minutes stay, unless their duty was ended.
 - A longer or removed travel time releases only legs whose driver hasn't set off. If a driver is held up on the way, end their duty.
-- Ending a duty takes effect at the next whole minute, and releases its legs that aren't over. To move a driver or change their minutes, end the duty and add another.
+- Ending a duty takes effect at the next whole minute, and releases its legs that aren't over. A trip that's under way ends then too. To move a driver or change their minutes, end the duty and add another.
 - Covering a diversion again first fills only its gaps, each with up to 4 drivers. If that fails, it also moves the legs of drivers who haven't set off, but only if the whole train is then covered.

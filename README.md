@@ -71,7 +71,14 @@ Send a token as `Authorization: Bearer …`. An admin may do everything, and all
 
 A call has `via` (the section), `station` and `arrives_at`. The train stops there if it also has `departs_at`, or is the last. A diversion's `status` is `covered`, `uncovered`, `completed` or `canceled`.
 
-† This takes drivers off any legs that depended on it, and replies with the `uncovered_diversions`, which a controller has to cover again.
+† This takes drivers off any legs that depended on it, and replies with the `uncovered_diversions`, which a controller has to cover again. A driver who hasn't set off loses the whole leg, and one who has loses only its end:
+
+- If their duty is ended, they keep it up to the last stop that the train is due to have reached.
+- If knowledge is withdrawn, they keep it up to the last stop before the first unfinished section that needs that knowledge.
+
+The kept part, if any, shows as a leg that ends at that stop, and completing the diversion renews it. Only the rest is `driver_released`.
+
+Nobody can take over between stops, so a train that has left a stop with no driver for that stretch stays `uncovered`. Cancel the diversion, and submit the rest of it from the next stop.
 
 Each section in `uncovered` has a reason, which is that of the driver who came nearest:
 
@@ -96,6 +103,8 @@ Each section in `uncovered` has a reason, which is that of the driver who came n
 - Each driver's trip fits within their duty and its remaining minutes, and overlaps none that's booked.
 - If there's no plan, at least one section is named. Nobody could have driven a section that's named for any reason but `no_relay`.
 
+**Proved** of the part of a leg that's kept by a driver who has set off ([losses.stet](src/losses.stet)): it ends at a stop, has all that the train has finished up to its last stop, has no unfinished section that they can't drive, and is as long as that allows. Finding the legs that a change affects, and saving what's kept, are only tested.
+
 It's also proved that the route read from a timetable has the sections, stops and times that were submitted, and that the rule for a use never revives lapsed knowledge.
 
 **Checked by the database at each commit:** a new duty overlaps no other of that driver's, and a new diversion no other of that train's. A duty's trips don't overlap, or go beyond its times or minutes. A covered diversion has a driver for each section.
@@ -104,6 +113,7 @@ It's also proved that the route read from a timetable has the sections, stops an
 
 - That a relay is found whenever there is one, with the fewest drivers and then the fewest minutes. A model that tries every relay agrees on thousands of small railways.
 - Loading the drivers from the database, working out each section's day, saving and showing a plan, and which reason is given.
-- Taking drivers off legs when facts change, renewing knowledge, roles, controllers who act at once, and retries after crashes.
+- Taking drivers off legs when facts change, and covering the rest again, with changes drawn at each stage of a journey.
+- Renewing knowledge, roles, controllers who act at once, and retries after crashes.
 
 The longest route is planned in 0.2 s among 1,000 drivers who each know a third of it, and in under 3 s if they know all of it.

@@ -11,7 +11,7 @@ import ./roster
 import ./times { Time }
 import ./timetable { TimedRun }
 
-data StoredRun is Row { position: Int, trip_id: Int?, run: TimedRun }
+pub data StoredRun is Row { position: Int, trip_id: Int?, run: TimedRun }
 
 type StillUncovered {}
 

@@ -241,3 +241,29 @@ test "a driver who hasn't set off loses the whole leg" {
     expect gaps_of(shown(1)) == ["AB driver_released", "BC driver_released", "CD driver_released"]
   })
 }
+
+test "a leg that's cut short twice at once, as it's being covered, ends at the earlier stop" {
+  with_ann_booked("ABCD", () => {
+    move_clock_to("10:25")
+    statuses = simulate(only: [], () => {
+      tasks.map_index(3, at => match at {
+        0 => admin().delete("/drivers/ANN/knowledge/section/CD").status()
+        1 => admin().post("/duties/1/end", "").status()
+        else => act_on(1, "cover").status()
+      })
+    })
+
+    expect statuses == [200, 200, 200]
+    expect_covered_by(["ANN A-B", "BO B-D"])
+    expect minutes_left("BO") == 345
+  })
+}
+
+test "covering again doesn't move what a driver has kept, even if the train hasn't reached it" {
+  with_ann_booked("ABCD", () => {
+    move_clock_to("10:10")
+    _ = (withdraw_from_ann("section/CD"), set_travel("B", "C", 60))  // Bo can only board at B.
+    uncovered = act_on(1, "cover")
+    expect legs_of(uncovered) == ["ANN A-C"] and gaps_of(uncovered) == ["CD cannot_reach_in_time"]
+  })
+}

@@ -1,16 +1,8 @@
 # Notes
 
-## Open questions
+## Open question
 
-SPEC.md is silent on these. Each says what the service does until the owner decides.
-
-- **How soon does knowledge lapse?** A section lapses 180 days after it was last used or assessed, and a train type after 365. It's still current on that last day.
-- **Whose day is "that day"?** The railway's, in the zone that TIME_ZONE names. A train that crosses midnight needs the knowledge on both days.
-- **What counts as duty minutes?** The whole trip: travel from the station where the driver waits, the handover, the drive, and travel back. So nobody is stranded with their minutes spent. Waiting for a call is free, but the trip has to end within the duty.
-- **What is "in time"?** On the platform 5 minutes before the train departs.
-- **How short is a short relay?** At most 4 drivers, with one leg each. Nobody rides along to drive again later.
-- **What about the train's own driver?** They're considered like any other, if a controller gives them a duty at the station where the diversion begins.
-- **May covering again shorten the leg of a driver who has set off?** For now it never does, even for a leg that they've only kept part of, so rule 6 holds only around such legs. Say Ann keeps A to C, and Bo could take over at A or B but can't reach C in time. The train stays `uncovered` until a controller cancels it and submits the rest.
+**May covering again shorten the leg of a driver who has set off?** For now it never does, even for a leg that they've only kept part of, so rule 6 holds only around such legs. Say Ann keeps A to C, and Bo could take over at A or B but can't reach C in time. The train stays `uncovered` until a controller cancels it and submits the rest.
 
 ## Rules that must always hold
 
@@ -26,6 +18,12 @@ SPEC.md is silent on these. Each says what the service does until the owner deci
 
 ## Other rules
 
+- Knowledge of a section lapses 180 days after it was last used or assessed, and of a train type after 365. It's still current on that last day.
+- Days are the railway's, in the zone that TIME_ZONE names. A train that crosses midnight needs the knowledge on both days.
+- Duty minutes count the whole trip: travel from the station where the driver waits, the handover, the drive, and travel back. Waiting for a call is free, but the trip has to end within the duty.
+- A driver is in time if they're on the platform 5 minutes before the train departs.
+- A short relay has at most 4 drivers, with one leg each, and nobody rides along to drive again later. That limit is for each search, so covering again can exceed it.
+- The train's own driver is considered like any other, if a controller gives them a duty at the station where the diversion begins.
 - The plan has the fewest drivers, and then the fewest duty minutes. It's booked as it's submitted, so trains are served in the order that they come.
 - If a new diversion can't be covered in full, nobody is booked for any of it. It stays `uncovered` until a controller covers or cancels it.
 - A diversion can't depart in the past, and its first and last stations are stops. To change its times, cancel it and submit what's left of it.

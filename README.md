@@ -1,6 +1,6 @@
 # Relief drivers for diversions
 
-An HTTP service on Postgres that finds drivers who know every section of a diverted train's route. Training staff record the sections and train types that each driver knows. A controller submits a diversion with its station times, and the service books one driver or a relay of up to four. Otherwise it names the sections that nobody can cover, and says why. [NOTES.md](NOTES.md) has the rules, and what was decided where the spec is silent.
+An HTTP service on Postgres that finds drivers who know every section of a diverted train's route. Training staff record the sections and train types that each driver knows. A controller submits a diversion with its station times, and the service books one driver or a relay of up to four. Otherwise it names the sections that nobody can cover, and says why. [NOTES.md](NOTES.md) has the rules.
 
 ## Running it
 

@@ -1,5 +1,6 @@
 #!/usr/bin/env python3
-"""Plans the longest route that's allowed, with a stop at each station and 1,000 drivers on duty."""
+"""Plans the longest route that's allowed, with a stop at each station and 1,000 drivers on duty,
+and covers it again when it loses its driver on the way."""
 import os
 import subprocess
 import time
@@ -24,11 +25,28 @@ def teach(condition):
         analyze knowledge, duty, travel_time""")
 
 
-def plan(server, train):
+def timed(name, call, *args):
     began = time.monotonic()
-    diversion = server.divert(train, SECTIONS, 300)
-    print(f"{train} took {time.monotonic() - began:.2f} s")
-    return diversion
+    reply = call(*args)
+    print(f"{name} took {time.monotonic() - began:.2f} s")
+    return reply
+
+
+def plan(server, train):
+    return timed(train, server.divert, train, SECTIONS, 300)
+
+
+def skip_to(minute):
+    """Moves all that's booked earlier, so that it's now `later_at(minute)`."""
+    def earlier(*columns):
+        shift = f"(timestamptz '{later_at(minute)}' - date_trunc('minute', now()))"
+        return ", ".join(f"{column} = {column} - {shift}" for column in columns)
+
+    run_sql(f"""
+        update duty set {earlier("starts_at", "ends_at")};
+        update trip set {earlier("sets_off_at", "departs_at", "arrives_at", "back_at")};
+        update run set {earlier("departs_at", "arrives_at")};
+        update diversion set {earlier("departs_at", "arrives_at")}""")
 
 
 with running() as server:
@@ -52,7 +70,19 @@ with running() as server:
     assert [(gap["section"], gap["reason"]) for gap in uncovered] == [("X99", "no_relay")]
 
     teach("true")
-    assert len(plan(server, "ALL-KNOW-ALL")["legs"]) == 1
+    diversion = plan(server, "ALL-KNOW-ALL")
+    [leg] = diversion["legs"]
+
+    # The train has just left S10, and a section half an hour ahead is withdrawn from its driver.
+    skip_to(330)
+    path = f"/diversions/{diversion['id']}"
+    timed("withdrawing", server.call, "DELETE", f"/drivers/{leg['driver']}/knowledge/section/X20")
+    covered = timed("covering again", server.call, "POST", f"{path}/cover")
+    assert [leg["to_station"] for leg in covered["legs"]] == ["S20", "S100"]
+
+    # The clock is real, so the train may have reached S11 by now.
+    timed("ending the duty", server.call, "POST", f"/duties/{leg['duty_id']}/end")
+    assert server.call("GET", path)["legs"][0]["sections"][:10] == [f"X{at}" for at in range(10)]
 
     drive = {"day": str(TODAY.date()), "train_type": "TGV", "sections": [f"X{at % 100}" for at in range(500)]}
     server.call("POST", "/drivers/D1/uses", drive)

@@ -3,6 +3,7 @@
 and covers it again when it loses its driver on the way."""
 import os
 import subprocess
+import threading
 import time
 
 from service import TODAY, later_at, running
@@ -69,7 +70,9 @@ with running() as server:
     uncovered = plan(server, "NO-RELAY")["uncovered"]
     assert [(gap["section"], gap["reason"]) for gap in uncovered] == [("X99", "no_relay")]
 
+    # However fast this machine is, this plan keeps its transaction waiting for over 4 s.
     teach("true")
+    threading.Timer(1, server.pause, [4]).start()
     diversion = plan(server, "ALL-KNOW-ALL")
     [leg] = diversion["legs"]
 

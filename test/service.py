@@ -3,6 +3,7 @@ import contextlib
 import datetime
 import json
 import os
+import signal
 import subprocess
 import time
 import urllib.error
@@ -20,6 +21,7 @@ def later_at(minute):
 class Server:
     def __init__(self, port):
         self.port = port
+        self.process = None
 
     def call(self, method, path, body=None):
         """Returns the reply's JSON, and raises unless its status is 2xx."""
@@ -34,6 +36,12 @@ class Server:
                 return json.loads(reply.read() or "null")
         except urllib.error.HTTPError as error:
             raise AssertionError(f"{method} {path}: {error.code} {error.read()}") from None
+
+    def pause(self, seconds):
+        """Gives the server no CPU time for a while, as a busy machine might."""
+        self.process.send_signal(signal.SIGSTOP)
+        time.sleep(seconds)
+        self.process.send_signal(signal.SIGCONT)
 
     def wait_until_up(self):
         for _ in range(600):
@@ -71,7 +79,7 @@ def running(copy=0):
     server = Server(int(os.environ["PORT"]) + copy)
     settings = {**os.environ, "PORT": str(server.port), "ADMIN_TOKEN": TOKEN}
     with open(f"server-{copy}.log", "w") as log:
-        process = subprocess.Popen([os.environ["PROGRAM"]], env=settings, stdout=log, stderr=log)
+        server.process = subprocess.Popen([os.environ["PROGRAM"]], env=settings, stdout=log, stderr=log)
     try:
         server.wait_until_up()
         yield server
@@ -80,5 +88,5 @@ def running(copy=0):
             print("".join(log.readlines()[-10:]))
         raise
     finally:
-        process.terminate()
-        process.wait()
+        server.process.terminate()
+        server.process.wait()

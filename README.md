@@ -116,4 +116,4 @@ It's also proved that the route read from a timetable has the sections, stops an
 - Taking drivers off legs when facts change, and covering the rest again, with changes drawn at each stage of a journey.
 - Renewing knowledge, roles, controllers who act at once, and retries after crashes.
 
-The longest route is planned in 0.2 s among 1,000 drivers who each know a third of it, and in under 3 s if they know all of it.
+The longest route is planned in 0.3 s among 1,000 drivers who each know a third of it, and in 2 to 4 s if they know all of it.

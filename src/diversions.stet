@@ -18,14 +18,16 @@ import ./times { Time }
 import ./timetable { Calls, TimedRun }
 import ./usage
 
+// The longest route takes a few seconds to plan if a thousand drivers know all of it.
+pub const planning_limit = 20s
+
 pub fn add_routes(edit router: http.Router<Text>) {
   router.read("GET /diversions", list_diversions)
   router.query("GET /diversions/:id", show_diversion)
   router.change_then("POST /diversions/:id/cancel", cancel, show_changed)
   router.change_then("POST /diversions/:id/complete", complete, show_changed)
 
-  // The longest route takes a few seconds to plan if a thousand drivers know all of it.
-  router.with(http.Options { cpu: 20s }, planning => {
+  router.with(http.Options { cpu: planning_limit }, planning => {
     planning.change_then("POST /diversions", submit, show_new)
     planning.change_then("POST /diversions/:id/cover", cover, show_changed)
   })

@@ -25,6 +25,20 @@ pub data TimedRun {
 
 pub TimedRun is Json, Row
 
+// Whether the section with this code lies between the two stations, either way round.
+spec fn lies_between(sections: Map<Text, Section>, code: Str, one: Str, other: Str) -> Bool {
+  sections.get(code) is some(section)
+    and ((section.from_station, section.to_station) == (one, other)
+      or (section.from_station, section.to_station) == (other, one))
+}
+
+// Whether a train that leaves `station` at `leaves` can make this call next.
+spec fn can_follow(call: Call, station: Str, leaves: Time, sections: Map<Text, Section>) -> Bool {
+  lies_between(sections, call.via, station, call.station)
+    and leaves.minute <= call.arrives_at.minute
+    and if call.departs_at is some(departs) { call.arrives_at.minute < departs.minute }
+}
+
 // Fails with 400 unless the calls follow the track, and time never goes backward.
 pub fn runs(
   origin: Str,
@@ -32,6 +46,29 @@ pub fn runs(
   calls: [Call],
   sections: Map<Text, Section>,
 ) -> List<TimedRun> {
+  // Every timetable that a train could run is accepted, and no other.
+  claim succeeds == every at, call in calls {
+    if at == 0 {
+      can_follow(call, origin, departs_at, sections)
+    } else {
+      before = calls[at - 1]
+      can_follow(call, before.station, before.departs_at else before.arrives_at, sections)
+    }
+  }
+
+  // The route has no break in it, and time never goes backward along it.
+  claim if succeeds {
+    every at, run in result {
+      lies_between(sections, run.section, run.from_station, run.to_station)
+        and if at > 0 {
+          run.from_station == result[at - 1].to_station
+            and run.starts_at_stop == result[at - 1].ends_at_stop
+            and run.departs_at.minute >= result[at - 1].arrives_at.minute
+        }
+    }
+  }
+
+  // It has the sections, stops and times that were submitted.
   claim if succeeds {
     result.size == calls.size and every at, run in result {
       run.section == calls[at].via

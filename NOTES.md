@@ -22,7 +22,7 @@
 - Days are the railway's, in the zone that TIME_ZONE names. A train that crosses midnight needs the knowledge on both days.
 - Duty minutes count the whole trip: travel from the station where the driver waits, the handover, the drive, and travel back. Waiting for a call is free, but the trip has to end within the duty.
 - A driver is in time if they're on the platform 5 minutes before the train departs.
-- A short relay has at most 4 drivers, with one leg each, and nobody rides along to drive again later. That limit is for each search, so covering again can exceed it.
+- A short relay has at most 4 drivers, with one leg each even if they have two duties, and nobody rides along to drive again later. That limit is for each search, so covering again can exceed it.
 - The train's own driver is considered like any other, if a controller gives them a duty at the station where the diversion begins.
 - The plan has the fewest drivers, and then the fewest duty minutes. It's booked as it's submitted, so trains are served in the order that they come.
 - If a new diversion can't be covered in full, nobody is booked for any of it. It stays `uncovered` until a controller covers or cancels it.

@@ -33,6 +33,18 @@ test "two drivers hand over at a stop, and never where the train passes" {
   })
 }
 
+test "a driver has one leg in a relay, even if they begin another duty along the way" {
+  with_roads(() => {
+    hire("ANN", ["AB", "CD"])
+    _ = (post_duty("ANN", "A", "08:00", "10:50", 480), post_duty("ANN", "C", "10:50", "20:00", 480))
+    stand_by("BO", "B", ["BC"])
+    expect gaps_of(divert("T1", "ABCD", 10)) == ["CD no_relay"]
+
+    stand_by("CY", "A", ["CD"])
+    expect legs_of(divert("T2", "ABCD", 10)) == ["ANN A-B", "BO B-C", "CY C-D"]
+  })
+}
+
 test "a section that nobody knows is named, and nobody is booked" {
   with_roads(() => {
     stand_by("ANN", "A", ["AB", "CD"])

@@ -34,6 +34,7 @@ pub fn request_for(edit tx: Tx, train_type: Str, runs: [TimedRun], now: Minute) 
   known = knowledge_of(edit tx, duties, route)
   travel = travel_times(edit tx, duties, route)
   standbys = duties.map(duty => Standby {
+    driver: duty.driver,
     duty_id: duty.id,
     station: duty.station,
     starts: duty.starts_at.minute,

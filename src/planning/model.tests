@@ -32,7 +32,7 @@ fn cost(request: Request, driver: Standby, first: Int, end: Int) -> Int? {
   if spent <= driver.minutes { to - from } else { none }
 }
 
-data Partial { drivers: List<Int>, end: Int, minutes: Int }
+data Partial { drivers: List<Text>, end: Int, minutes: Int }
 
 // Returns every relay of up to four drivers that begins at the origin, however far it gets.
 fn all_relays(request: Request) -> List<Partial> {
@@ -40,11 +40,11 @@ fn all_relays(request: Request) -> List<Partial> {
   while next < relays.size {
     so_far = relays[next]
     next += 1
-    for index, driver in request.standbys {
-      if so_far.drivers.size == 4 or so_far.drivers.has(index) { continue }
+    for standby in request.standbys {
+      if so_far.drivers.size == 4 or so_far.drivers.has(standby.driver) { continue }
       for end in so_far.end + 1..=request.route.runs.size {
-        minutes = so_far.minutes + (cost(request, driver, so_far.end, end) else continue)
-        relays.push(Partial { drivers: so_far.drivers + [Int(index)], end, minutes })
+        minutes = so_far.minutes + (cost(request, standby, so_far.end, end) else continue)
+        relays.push(Partial { drivers: so_far.drivers + [standby.driver], end, minutes })
       }
     }
   }
@@ -135,7 +135,12 @@ fn random_request(edit rng: Rng) -> Request {
   for at in rng.below(line.size)..route.runs.size { route.runs[at].day = 1001 }
 
   var standbys = List<Standby>()
-  for _ in 0..rng.below(13) { standbys.push(random_driver(edit rng, line)) }
+  for at in 0..rng.below(13) {
+    // Some are another duty of an earlier driver's.
+    driver = if at > 0 and rng.below(4) == 0 { standbys[rng.below(at)].driver } else { "{at}" }
+    standbys.push(Standby { ..random_driver(edit rng, line), driver })
+  }
+
   Request { route, standbys, now: Minute(570 + 5 * rng.below(7)) }
 }
 

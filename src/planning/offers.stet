@@ -79,15 +79,22 @@ fn cheapest_legs(request: Request, qualified: [Size], first: Size, end: Size) ->
     trip = driver.trip_for(request.route.runs[first], request.route.runs[end - 1]) else continue
     if driver.obstacle_to(trip, request.now) is not none { continue }
 
-    legs.insert(legs.count(leg => leg.trip.minutes() <= trip.minutes()), Leg {
-      standby: index,
-      first,
-      end,
-      trip,
-    })
-
-    legs.truncate(max_legs)
+    shortlist(request, edit legs, Leg { standby: index, first, end, trip })
   }
 
   legs
+}
+
+// Adds `leg` if it's among the cheapest, which come first. A driver takes up only one place.
+fn shortlist(request: Request, edit legs: List<Leg>, leg: Leg) {
+  place = legs.count(other => other.trip.minutes() <= leg.trip.minutes())
+  if place >= max_legs { return }
+
+  if legs.find_where(other => request.have_same_driver(other, leg)) is some(at) {
+    if at < place { return }
+    _ = legs.remove(at)
+  }
+
+  legs.insert(place, leg)
+  legs.truncate(max_legs)
 }

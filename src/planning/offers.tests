@@ -1,8 +1,8 @@
-import ./samples { route_through, waiting_at }
+import ./samples { request_through, waiting_at }
 import ./standby { Standby }
 
 fn offered(letters: Str, standbys: List<Standby>, first: Size) -> List<(Int, Int)> {
-  request = Request { route: route_through(letters), standbys, now: 0 }
+  request = request_through(letters, standbys)
   starting_at(request, first).map(leg => (Int(leg.standby), Int(leg.end)))
 }
 
@@ -16,4 +16,13 @@ test "a leg goes from stop to stop, as far as its driver knows the way" {
 test "the four drivers with the shortest trips are offered, and the earlier wins a tie" {
   standbys = ["C", "C", "C", "C", "B", "A"].map(station => waiting_at(station, "ABC"))
   expect offered("AB", standbys, 0) == [(4, 1), (5, 1), (0, 1), (1, 1)]
+}
+
+test "a driver with several duties is offered once, with their shortest trip" {
+  duties = ["C", "C", "A", "B", "C"].map(station => Standby {
+    ..waiting_at(station, "ABC"),
+    driver: "ANN",
+  })
+
+  expect offered("AB", duties + [waiting_at("C", "ABC")], 0) == [(2, 1), (5, 1)]
 }

@@ -1,8 +1,8 @@
-import ./samples { route_through, waiting_at }
+import ./samples { request_through, waiting_at }
 import ./standby { Standby, Trip }
 
 fn gaps(letters: Str, standbys: List<Standby>) -> List<(Int, Reason)> {
-  match plan(Request { route: route_through(letters), standbys, now: 0 }) {
+  match plan(request_through(letters, standbys)) {
     :covered(_) => []
     :uncovered(found) => found.map(gap => (Int(gap.position), gap.reason))
   }

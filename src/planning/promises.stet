@@ -61,13 +61,17 @@ pub spec fn is_safe(request: Request, leg: Leg) -> Bool {
     and every at in leg.first..leg.end { is_current_on(driver, request.route.train_type, runs[at]) }
 }
 
+pub spec fn driver_of(request: Request, leg: Leg) -> Text? {
+  request.standbys.get(leg.standby)?.driver
+}
+
 // Each of the first `end` sections has exactly one driver, no other has any, and every leg is safe.
-// No duty has two legs, so the minutes that were checked for a leg are all that the relay takes.
+// No driver has two legs, so the minutes that were checked for a leg are all that the relay takes.
 pub spec fn is_relay_to(request: Request, legs: [Leg], end: Int) -> Bool {
   (every leg in legs { is_safe(request, leg) and leg.end <= end })
     and (every at in 0..end { legs.count(leg => leg.first <= at < leg.end) == 1 })
     and every i in 0..legs.size {
-      every j in 0..i { legs[i].standby != legs[j].standby }
+      every j in 0..i { driver_of(request, legs[i]) != driver_of(request, legs[j]) }
     }
 }
 

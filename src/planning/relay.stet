@@ -1,6 +1,6 @@
 // Joins legs into the best relay.
 import ./outlook { Outlook, Score }
-import ./promises { is_relay_to, is_safe }
+import ./promises { driver_of, is_relay_to, is_safe }
 import ./request { Leg, Request, max_legs }
 
 // Legs that follow on from one another, and drive the first `end` sections of the route.
@@ -52,7 +52,7 @@ fn search(
     // The longest legs come first, so once a last leg falls short, the others do too.
     if room == 1 and leg.end < best.end { break }
     if not outlook.after(partial.minutes, leg, room - 1).beats(best.score()) { continue }
-    if partial.legs.any(taken => taken.standby == leg.standby) { continue }
+    if partial.legs.any(taken => request.have_same_driver(taken, leg)) { continue }
 
     longer = partial.followed_by(request, leg)
     if longer.score().beats(best.score()) { best = longer }
@@ -66,7 +66,8 @@ fn search(
 
 fn Relay.followed_by(self, request: Request, leg: Leg) -> Relay {
   proved require @is_sound(request) and @legs.size < 4 and is_safe(request, leg)
-  proved require leg.first == @end and every taken in @legs { taken.standby != leg.standby }
+  proved require leg.first == @end
+    and every taken in @legs { driver_of(request, taken) != driver_of(request, leg) }
   claim result.is_sound(request) and result.legs.size == @legs.size + 1
 
   Relay { legs: @legs + [leg], end: leg.end, minutes: @minutes + leg.trip.minutes() }

@@ -1,10 +1,10 @@
 import ./offers
-import ./samples { route_through, waiting_at }
+import ./samples { request_through, waiting_at }
 import ./standby { Standby }
 
 // Returns each leg's driver, and where it ends.
 fn found(letters: Str, standbys: List<Standby>) -> List<(Int, Int)> {
-  request = Request { route: route_through(letters), standbys, now: 0 }
+  request = request_through(letters, standbys)
   offered = List.filled_by(letters.size - 1, first => offers.starting_at(request, first))
   furthest(request, offered).legs.map(leg => (Int(leg.standby), Int(leg.end)))
 }

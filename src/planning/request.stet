@@ -9,3 +9,7 @@ pub data Request { route: Route, standbys: List<Standby>, now: Minute }
 
 // The driver at `standbys[standby]` drives `runs[first..end]`.
 pub data Leg { standby: Size, first: Size, end: Size, trip: Trip }
+
+pub fn Request.have_same_driver(self, one: Leg, other: Leg) -> Bool {
+  @standbys[one.standby].driver == @standbys[other.standby].driver
+}

@@ -1,5 +1,6 @@
 // Routes and drivers for the planner's tests.
 import ../knowledge { Knowledge }
+import ./request { Request }
 import ./route { Minute, Minutes, Route, Run }
 import ./standby { Standby }
 
@@ -31,6 +32,7 @@ pub fn waiting_at(station: Str, line: Str) -> Standby {
   for at in 0..line.size { travel[line[at..at + 1]] = 20 }
 
   Standby {
+    driver: "",
     duty_id: 1,
     station,
     starts: 0,
@@ -40,4 +42,13 @@ pub fn waiting_at(station: Str, line: Str) -> Standby {
     knowledge,
     travel,
   }
+}
+
+// Each standby that hasn't been given a name is a different driver.
+pub fn request_through(letters: Str, take standbys: List<Standby>) -> Request {
+  for at, edit standby in standbys {
+    if standby.driver.is_empty() { standby.driver = "{at}" }
+  }
+
+  Request { route: route_through(letters), standbys, now: 0 }
 }

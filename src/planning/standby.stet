@@ -15,7 +15,9 @@ fn Trip.overlaps(self, other: Trip) -> Bool {
   @sets_off < other.back_at and other.sets_off < @back_at
 }
 
+// A driver who has several duties is a Standby for each.
 pub data Standby {
+  driver: Text,
   duty_id: Int,
   station: Text,
   starts: Minute,

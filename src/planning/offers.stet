@@ -1,11 +1,41 @@
 // Lists the legs that a relay could be made of.
-import ./promises { is_current_on, is_safe }
+import ./promises { driver_of, have_different_drivers, is_current_on, is_safe, minutes_of }
 import ./request { Leg, Request, max_legs }
+
+// Whether `offer` can take the place of `leg`, in a relay whose other legs are `rest`.
+pub spec fn can_replace(request: Request, offer: Leg, leg: Leg, rest: [Leg]) -> Bool {
+  offer.end == leg.end
+    and minutes_of(offer) <= minutes_of(leg)
+    and every other in rest { driver_of(request, other) != driver_of(request, offer) }
+}
+
+// Whether one of `offers` can take the place of `leg`, whichever short relay that's in.
+pub spec fn make_up_for(request: Request, offers: [Leg], leg: Leg) -> Bool {
+  every rest: List<Leg> {
+    if rest.size < 4 and can_replace(request, leg, leg, rest) {
+      any offer in offers { can_replace(request, offer, leg, rest) }
+    }
+  }
+}
+
+pub spec fn are_shortest_first(legs: [Leg]) -> Bool {
+  every i in 0..legs.size {
+    every j in 0..i { legs[j].end <= legs[i].end }
+  }
+}
 
 // Returns the legs that begin with `runs[first]`, shortest first.
 pub fn starting_at(request: Request, first: Size) -> List<Leg> {
   require first < request.route.runs.size
   claim every leg in result { leg.first == first and is_safe(request, leg) }
+  claim are_shortest_first(result)
+
+  // Leaving out a leg never rules out a relay, or makes one take longer.
+  claim every possible: Leg {
+    if possible.first == first and is_safe(request, possible) {
+      make_up_for(request, result, possible)
+    }
+  }
 
   // Any stretch that someone could drive is offered.
   claim every possible: Leg {
@@ -30,10 +60,11 @@ pub fn starting_at(request: Request, first: Size) -> List<Leg> {
       }
     }
 
+    invariant are_shortest_first(offers) and every leg in offers { leg.end <= last }
     invariant every possible: Leg {
       if possible.first == first and is_safe(request, possible) {
         if possible.end <= last {
-          any leg in offers { leg.end == possible.end }
+          make_up_for(request, offers, possible) and any leg in offers { leg.end == possible.end }
         } else {
           qualified.has(possible.standby)
         }
@@ -69,12 +100,25 @@ fn cheapest_legs(request: Request, qualified: [Size], first: Size, end: Size) ->
 
   claim every possible: Leg {
     if possible.first == first and possible.end == end and is_safe(request, possible) {
-      if qualified.has(possible.standby) { result.size > 0 }
+      if qualified.has(possible.standby) {
+        result.size > 0 and make_up_for(request, result, possible)
+      }
     }
   }
 
   var legs = List<Leg>()
-  for index in qualified {
+  for done, index in qualified {
+    invariant is_shortlist(request, legs)
+    invariant every leg in legs {
+      leg.first == first and leg.end == end and is_safe(request, leg)
+    }
+
+    invariant every possible: Leg {
+      if possible.first == first and possible.end == end and is_safe(request, possible) {
+        if qualified[..done].has(possible.standby) { has_no_place_for(request, legs, possible) }
+      }
+    }
+
     driver = request.standbys[index]
     trip = driver.trip_for(request.route.runs[first], request.route.runs[end - 1]) else continue
     if driver.obstacle_to(trip, request.now) is not none { continue }
@@ -82,12 +126,63 @@ fn cheapest_legs(request: Request, qualified: [Size], first: Size, end: Size) ->
     shortlist(request, edit legs, Leg { standby: index, first, end, trip })
   }
 
+  prove every possible: Leg {
+    if possible.end == end and has_no_place_for(request, legs, possible) {
+      make_up_for(request, legs, possible)
+    }
+  } by {
+    one_is_left(request, legs, possible)
+  }
+
   legs
+}
+
+spec fn is_shortlist(request: Request, legs: [Leg]) -> Bool {
+  legs.size <= 4 and have_different_drivers(request, legs) and every i in 0..legs.size {
+    every j in 0..i { minutes_of(legs[j]) <= minutes_of(legs[i]) }
+  }
+}
+
+// The list has a leg that's as cheap from the same driver, or from four.
+spec fn has_no_place_for(request: Request, legs: [Leg], leg: Leg) -> Bool {
+  (legs.size == 4 and minutes_of(legs[3]) <= minutes_of(leg)) or any other in legs {
+    driver_of(request, other) == driver_of(request, leg) and minutes_of(other) <= minutes_of(leg)
+  }
+}
+
+// Three other legs can't take all of four drivers.
+proof fn one_is_left(request: Request, legs: [Leg], leg: Leg) {
+  require is_shortlist(request, legs) and has_no_place_for(request, legs, leg)
+  require every other in legs { other.end == leg.end }
+  claim make_up_for(request, legs, leg)
+
+  prove every rest: List<Leg> {
+    if rest.size < 4 and can_replace(request, leg, leg, rest) {
+      any offer in legs { can_replace(request, offer, leg, rest) }
+    }
+  } by {
+    if legs.size == 4 and minutes_of(legs[3]) <= minutes_of(leg) {
+      prove can_replace(request, legs[0], leg, rest)
+          or can_replace(request, legs[1], leg, rest)
+          or can_replace(request, legs[2], leg, rest)
+          or can_replace(request, legs[3], leg, rest) by {
+        cases rest.size
+      }
+    }
+  }
 }
 
 // Adds `leg` if it's among the cheapest, which come first. A driver takes up only one place.
 fn shortlist(request: Request, edit legs: List<Leg>, leg: Leg) {
-  place = legs.count(other => other.trip.minutes() <= leg.trip.minutes())
+  proved require is_shortlist(request, legs)
+  claim is_shortlist(request, legs)
+  claim every kept in legs { kept == leg or (old legs).has(kept) }
+  claim has_no_place_for(request, legs, leg)
+  claim every other: Leg {
+    if has_no_place_for(request, old legs, other) { has_no_place_for(request, legs, other) }
+  }
+
+  place = legs.find_where(other => other.trip.minutes() > leg.trip.minutes()) else legs.size
   if place >= max_legs { return }
 
   if legs.find_where(other => request.have_same_driver(other, leg)) is some(at) {

@@ -65,14 +65,20 @@ pub spec fn driver_of(request: Request, leg: Leg) -> Text? {
   request.standbys.get(leg.standby)?.driver
 }
 
+pub spec fn minutes_of(leg: Leg) -> Int { leg.trip.back_at - leg.trip.sets_off }
+
+pub spec fn have_different_drivers(request: Request, legs: [Leg]) -> Bool {
+  every i in 0..legs.size {
+    every j in 0..i { driver_of(request, legs[i]) != driver_of(request, legs[j]) }
+  }
+}
+
 // Each of the first `end` sections has exactly one driver, no other has any, and every leg is safe.
 // No driver has two legs, so the minutes that were checked for a leg are all that the relay takes.
 pub spec fn is_relay_to(request: Request, legs: [Leg], end: Int) -> Bool {
   (every leg in legs { is_safe(request, leg) and leg.end <= end })
     and (every at in 0..end { legs.count(leg => leg.first <= at < leg.end) == 1 })
-    and every i in 0..legs.size {
-      every j in 0..i { driver_of(request, legs[i]) != driver_of(request, legs[j]) }
-    }
+    and have_different_drivers(request, legs)
 }
 
 // No driver could safely drive the section, as part of any leg.

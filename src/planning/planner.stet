@@ -1,6 +1,6 @@
 // Finds one driver or a short relay for a route, or else names the sections that nobody can cover.
 import ./offers
-import ./promises { is_relay_to, is_safe, is_undrivable }
+import ./promises { end_of, is_relay_to, is_safe, is_short_relay, is_undrivable, total_minutes }
 import ./reasons { Reason }
 import ./relay
 import ./request { Leg, Request }
@@ -12,7 +12,17 @@ pub type Plan = covered(List<Leg>) | uncovered(List<Gap>)
 
 pub fn plan(request: Request) -> Plan {
   claim if result is :covered(legs) {
-    is_relay_to(request, legs, request.route.runs.size) and legs.size <= 4
+    is_relay_to(request, legs, request.route.runs.size) and is_short_relay(request, legs)
+  }
+
+  // If any short relay could drive the train, it's covered, by the fewest drivers and then in the
+  // fewest minutes.
+  claim every rival: List<Leg> {
+    if is_short_relay(request, rival) and end_of(rival) == request.route.runs.size {
+      result is :covered(legs)
+        and (legs.size < rival.size
+          or (legs.size == rival.size and total_minutes(legs) <= total_minutes(rival)))
+    }
   }
 
   claim if result is :uncovered(gaps) {
@@ -23,6 +33,21 @@ pub fn plan(request: Request) -> Plan {
   claim if result is :uncovered(gaps) {
     every gap in gaps {
       gap.reason == :no_relay or is_undrivable(request, gap.position)
+    }
+  }
+
+  // Every section that nobody could drive is named.
+  claim every position in 0..request.route.runs.size {
+    if is_undrivable(request, position) {
+      result is :uncovered(gaps)
+        and any gap in gaps { gap.position == position and gap.reason != :no_relay }
+    }
+  }
+
+  // No short relay gets the train through a section that's named.
+  claim every rival: List<Leg> {
+    if is_short_relay(request, rival) and result is :uncovered(gaps) {
+      every gap in gaps { end_of(rival) <= gap.position }
     }
   }
 
@@ -42,7 +67,17 @@ pub fn plan(request: Request) -> Plan {
     }
   }
 
-  if not gaps.is_empty() { return :uncovered(gaps) }
+  if not gaps.is_empty() {
+    prove every rival: List<Leg> {
+      if is_short_relay(request, rival) {
+        every gap in gaps { end_of(rival) <= gap.position }
+      }
+    } by {
+      drives_all_the_way(request, rival)
+    }
+
+    return :uncovered(gaps)
+  }
 
   best = relay.furthest(request, offered)
   if best.end == size { return :covered(best.legs) }
@@ -50,4 +85,15 @@ pub fn plan(request: Request) -> Plan {
     position: best.end + at,
     reason: :no_relay,
   }))
+}
+
+proof fn drives_all_the_way(request: Request, legs: [Leg]) {
+  require is_short_relay(request, legs)
+  claim every position in 0..end_of(legs) { not is_undrivable(request, position) }
+
+  prove every position in 0..end_of(legs) {
+    any leg in legs { leg.first <= position < leg.end }
+  } by {
+    cases legs.size
+  }
 }

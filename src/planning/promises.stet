@@ -73,6 +73,20 @@ pub spec fn have_different_drivers(request: Request, legs: [Leg]) -> Bool {
   }
 }
 
+// How many sections these legs get the train through.
+pub spec fn end_of(legs: [Leg]) -> Int {
+  if legs.size == 0 { 0 } else { legs[legs.size - 1].end }
+}
+
+pub spec fn total_minutes(legs: [Leg]) -> Int { legs.sum(leg => minutes_of(leg)) }
+
+// Up to four different drivers take the train from its origin, each from where the last left it.
+pub spec fn is_short_relay(request: Request, legs: [Leg]) -> Bool {
+  legs.size <= 4 and have_different_drivers(request, legs) and every at, leg in legs {
+    is_safe(request, leg) and leg.first == if at == 0 { 0 } else { legs[at - 1].end }
+  }
+}
+
 // Each of the first `end` sections has exactly one driver, no other has any, and every leg is safe.
 // No driver has two legs, so the minutes that were checked for a leg are all that the relay takes.
 pub spec fn is_relay_to(request: Request, legs: [Leg], end: Int) -> Bool {

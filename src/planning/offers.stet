@@ -155,21 +155,6 @@ proof fn one_is_left(request: Request, legs: [Leg], leg: Leg) {
   require is_shortlist(request, legs) and has_no_place_for(request, legs, leg)
   require every other in legs { other.end == leg.end }
   claim make_up_for(request, legs, leg)
-
-  prove every rest: List<Leg> {
-    if rest.size < 4 and can_replace(request, leg, leg, rest) {
-      any offer in legs { can_replace(request, offer, leg, rest) }
-    }
-  } by {
-    if legs.size == 4 and minutes_of(legs[3]) <= minutes_of(leg) {
-      prove can_replace(request, legs[0], leg, rest)
-          or can_replace(request, legs[1], leg, rest)
-          or can_replace(request, legs[2], leg, rest)
-          or can_replace(request, legs[3], leg, rest) by {
-        cases rest.size
-      }
-    }
-  }
 }
 
 // Adds `leg` if it's among the cheapest, which come first. A driver takes up only one place.

@@ -48,24 +48,15 @@ pub fn Outlook.new(offers: [List<Leg>]) -> Outlook {
   }
 
   for room in 1..max_legs {
-    invariant outlook.is_hopeful(offers, room)
-
     var scores = outlook.best[room - 1]
     for at, legs in offers {
-      invariant scores.size == offers.size + 1
-        and every from, score in scores { score.matches(from, 0) }
       invariant every from in 0..at {
         every leg in offers[from] { outlook.is_within(0, leg, room - 1, scores[from]) }
       }
 
-      for done, leg in legs {
+      for leg in legs {
         invariant scores.size == offers.size + 1
           and every from, score in scores { score.matches(from, 0) }
-        invariant every from in 0..at {
-          every other in offers[from] { outlook.is_within(0, other, room - 1, scores[from]) }
-        }
-
-        invariant every other in legs[..done] { outlook.is_within(0, other, room - 1, scores[at]) }
 
         score = outlook.after(0, leg, room - 1)
         if score.beats(scores[at]) { scores[at] = score }
@@ -112,11 +103,7 @@ pub proof fn never_exceeded(
   claim score.matches(end_of(legs), total_minutes(legs))
   decreases room
 
-  prove total_minutes(legs[..at + 1]) == total_minutes(legs[..at]) + minutes_of(legs[at])
-
   if at + 1 < legs.size {
-    prove offers[legs[at].end].has(legs[at + 1])
-    prove outlook.is_within(0, legs[at + 1], room - 1, outlook.best[room][legs[at].end])
     never_exceeded(outlook, offers, legs, at + 1, room - 1, score)
   }
 }

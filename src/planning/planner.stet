@@ -90,10 +90,4 @@ pub fn plan(request: Request) -> Plan {
 proof fn drives_all_the_way(request: Request, legs: [Leg]) {
   require is_short_relay(request, legs)
   claim every position in 0..end_of(legs) { not is_undrivable(request, position) }
-
-  prove every position in 0..end_of(legs) {
-    any leg in legs { leg.first <= position < leg.end }
-  } by {
-    cases legs.size
-  }
 }

@@ -84,12 +84,6 @@ pub fn furthest(request: Request, offers: [List<Leg>]) -> Relay {
   }
 
   prove every rival: List<Leg> {
-    if is_short_relay(request, rival) and are_offered(offers, rival) {
-      best.is_as_good_as(request, rival)
-    }
-  }
-
-  prove every rival: List<Leg> {
     if is_short_relay(request, rival) { best.is_as_good_as(request, rival) }
   } by {
     offers_suffice(request, offers, best, rival, 0)
@@ -115,19 +109,10 @@ proof fn offers_suffice(request: Request, offers: [List<Leg>], best: Relay, riva
 
   if at == rival.size { return }
   (leg, rest) = (rival[at], rival.without(at))
-  prove make_up_for(request, offers[leg.first], leg)
   prove can_replace(request, leg, leg, rest)
-  prove any offer in offers[leg.first] { can_replace(request, offer, leg, rest) }
   if offers[leg.first].first_where(offer => can_replace(request, offer, leg, rest)) is some(offer) {
     swapped = rival.with_item_at(at, offer)
-    prove every i in 0..rival.size {
-      if i != at { driver_of(request, rival[i]) != driver_of(request, offer) }
-    } by {
-      prove rival[i] == rest[if i < at { i } else { i - 1 }]
-    }
 
-    prove is_short_relay(request, swapped)
-    prove total_minutes(swapped) <= total_minutes(rival)
     offers_suffice(request, offers, best, swapped, at + 1)
   }
 }
@@ -165,7 +150,6 @@ fn search(
     // The longest legs come first, so once a last leg falls short, the others do too.
     if room == 1 and leg.end < best.end { break }
     if not outlook.after(partial.minutes, leg, room - 1).beats(best.score()) {
-      prove outlook.is_within(partial.minutes, leg, room - 1, best.score())
       prove every rival: List<Leg> {
         if goes_on_from(request, offers, partial, room, rival) and rival[partial.legs.size] == leg {
           best.matches(rival)
@@ -186,8 +170,6 @@ fn search(
       if goes_on_from(request, offers, partial, room, rival) and rival[partial.legs.size] == leg {
         best.matches(rival) or goes_on_from(request, offers, longer, room - 1, rival)
       }
-    } by {
-      prove longer.legs.is_prefix_of(rival)
     }
 
     // allow(deep-input): it goes one level deeper for each leg, and a relay has at most 4.

@@ -5,6 +5,23 @@ import server/idempotency_sql
 
 pub type Migrations {}
 
+// Nobody who has yet to set off is allowed less than this way now takes. It's part of two
+// migrations, so never edit it.
+const waiting_drivers_have_time: Literal = """
+  not exists (
+    select 1 from duty
+      join trip on trip.duty_id = duty.id
+      left join travel_time way
+        on way.from_station = old.from_station and way.to_station = old.to_station
+    where duty.station = old.from_station
+      and trip.sets_off_at > clock_timestamp() + interval '1 minute'
+      and (
+        (trip.from_station = old.to_station and (way.minutes is null
+          or trip.departs_at - trip.sets_off_at < interval '1 minute' * (5 + way.minutes)))
+        or (trip.to_station = old.to_station and (way.minutes is null
+          or trip.back_at - trip.arrives_at < interval '1 minute' * way.minutes))))
+  """
+
 // At startup the server runs any of these that it hasn't run before. To change a table, add a step
 // at the end, and never edit one that has run.
 pub Migrations is db.Schema {
@@ -178,6 +195,68 @@ pub Migrations is db.Schema {
       """
         status not in ('covered', 'completed') or not exists (
           select 1 from run where run.diversion_id = diversion.id and run.trip_id is null)
+        """,
+    ),
+
+    // A leg is one unbroken stretch of one train, from stop to stop, and is over before its trip.
+    db_rules.always(
+      "legs_go_from_stop_to_stop",
+      "trip",
+      """
+        (select count(*) = 0 or (
+            min(run.diversion_id) = max(run.diversion_id)
+            and count(*) = max(run.position) - min(run.position) + 1
+            and max(run.arrives_at) <= trip.back_at
+            and (array_agg(
+              run.starts_at_stop
+                and run.from_station = trip.from_station and run.departs_at = trip.departs_at
+              order by run.position))[1]
+            and (array_agg(
+              run.ends_at_stop
+                and run.to_station = trip.to_station and run.arrives_at = trip.arrives_at
+              order by run.position desc))[1])
+          from run where run.trip_id = trip.id)
+        """,
+    ),
+
+    // Each rule that reads the clock allows a minute, since the server goes by its own.
+    db_rules.on_insert(
+      "driver_can_get_there_and_back",
+      "trip",
+      """
+        new.sets_off_at > now() - interval '1 minute' and exists (
+          select 1 from duty
+            left join travel_time there
+              on there.from_station = duty.station and there.to_station = new.from_station
+            left join travel_time back
+              on back.from_station = duty.station and back.to_station = new.to_station
+          where duty.id = new.duty_id
+            and new.departs_at - new.sets_off_at >= interval '1 minute'
+              * (5 + case when duty.station = new.from_station then 0 else there.minutes end)
+            and new.back_at - new.arrives_at >= interval '1 minute'
+              * case when duty.station = new.to_station then 0 else back.minutes end)
+        """,
+    ),
+    db_rules.on_update("longer_way_releases_legs", "travel_time", waiting_drivers_have_time),
+    db_rules.on_delete("removed_way_releases_legs", "travel_time", waiting_drivers_have_time),
+
+    // What was checked as a trip was booked can't be changed afterward.
+    db_rules.on_update(
+      "trip_keeps_its_way_there",
+      "trip",
+      """
+        new.duty_id = old.duty_id and new.from_station = old.from_station
+          and new.departs_at - new.sets_off_at >= old.departs_at - old.sets_off_at
+        """,
+    ),
+    db_rules.on_update(
+      "duty_keeps_its_place",
+      "duty",
+      """
+        new.driver = old.driver and new.station = old.station and not exists (
+          select 1 from duty other
+          where other.driver = new.driver and other.id <> new.id
+            and other.ends_at > new.starts_at and other.starts_at < new.ends_at)
         """,
     ),
   ]

@@ -2,16 +2,29 @@ import keys
 import sql
 import server/scenarios
 import server/test_db
-import ./scenes { divert, stand_by, test_keys, with_roads }
+import ./scenes {
+  admin, divert, hire, set_travel, move_clock_to, post_duty, stand_by, test_keys, with_roads,
+}
 
 with scenarios, Keys, keys.KeyChecks = test_keys()
 
-fn is_refused(statement: Sql) -> Bool {
+// Sends the statements in one transaction, and returns why it was refused.
+fn refusal(statements: [Sql]) -> Text? {
   with db.Pool = db.new_pool(), db.Db = test_db.of_scene() {
-    db.transaction(tx => tx.execute(db.unchecked(statement))) catch _ { return true }
+    db.transaction(tx => {
+      for statement in statements { tx.execute(db.unchecked(statement)) }
+    }) catch e {
+      return "{e}"
+    }
   }
 
-  false
+  none
+}
+
+fn is_refused(statement: Sql) -> Bool { refusal([statement]) is not none }
+
+fn expect_broken(rule: Str, statements: [Sql]) {
+  expect (refusal(statements) else "it was committed").contains(rule)
 }
 
 test "the database refuses a write that would break a plan, whoever sends it" {
@@ -29,5 +42,97 @@ test "the database refuses a write that would break a plan, whoever sends it" {
     expect not is_refused(
       "update duty set minutes = 115, starts_at = '2027-03-01 09:55Z', ends_at = '2027-03-01 11:50Z'"
     )
+  })
+}
+
+// Ann waits at B, and drives all of a train that passes through B and stops at C. Her trip is from
+// 09:35 to 11:50. Bo waits at D, and nobody is booked for diversion 2, from B to C at 10:00.
+fn with_ann_booked(scene: fn()) {
+  with_roads(() => {
+    stand_by("ANN", "B", ["AB", "BC", "CD"])
+    _ = (divert("T1", "AbCD", 10), divert("T2", "BC", 10))
+    stand_by("BO", "D", ["BC"])
+    scene()
+  })
+}
+
+const uncover: Sql = "update diversion set status = 'uncovered'"
+
+test "a leg can only begin and end at a stop, where its trip says" {
+  with_ann_booked(() => {
+    rule = "legs_go_from_stop_to_stop"
+    expect_broken(rule, [uncover, "update run set trip_id = null where position = 0"])
+    expect_broken(rule, [uncover, "update run set trip_id = null where position = 1"])
+    expect_broken(rule, [uncover, "update run set trip_id = null where position = 2"])
+    expect_broken(rule, ["update run set starts_at_stop = false"])
+    expect_broken(rule, ["update run set trip_id = 1, reason = null"])
+    expect_broken(rule, ["update trip set back_at = '2027-03-01 11:29Z'"])
+    expect_broken(rule, [
+      uncover,
+      "update run set trip_id = null where position >= 1",
+      "update trip set to_station = 'B', arrives_at = '2027-03-01 10:30Z'",
+    ])
+
+    expect refusal([
+      uncover,
+      "update run set trip_id = null where position = 2",
+      "update trip set to_station = 'C', arrives_at = '2027-03-01 11:00Z'",
+    ]) is none
+  })
+}
+
+// Bo's trip for diversion 2, with not a minute to spare.
+const add_trip: Sql = """
+  insert into trip values
+    (9, 2, '2027-03-01 09:35Z', 'B', '2027-03-01 10:00Z', 'C', '2027-03-01 10:30Z', '2027-03-01 10:50Z')
+  """
+
+test "a trip can only be booked if its driver can get there and back" {
+  with_ann_booked(() => {
+    rule = "driver_can_get_there_and_back"
+    match each(0..6) {
+      0 => _ = set_travel("D", "B", 21)
+      1 => _ = set_travel("D", "C", 21)
+      2 => _ = admin().delete("/travel-times/D/B")
+      3 => _ = admin().delete("/travel-times/D/C")
+      4 => move_clock_to("09:36")
+      else => {
+        move_clock_to("09:34")
+        expect refusal([add_trip]) is none
+        return
+      }
+    }
+
+    expect_broken(rule, [add_trip])
+  })
+}
+
+test "a way can't grow or go while a driver who hasn't set off depends on it" {
+  with_ann_booked(() => {
+    longer = "longer_way_releases_legs"
+    expect_broken(longer, ["update travel_time set minutes = 21 where to_station = 'A'"])
+    expect_broken(longer, ["update travel_time set minutes = 21 where to_station = 'D'"])
+    expect_broken("removed_way_releases_legs", ["delete from travel_time where to_station = 'A'"])
+    expect_broken("removed_way_releases_legs", ["delete from travel_time where to_station = 'D'"])
+    expect not is_refused("update travel_time set minutes = 20")
+    expect not is_refused("delete from travel_time where to_station = 'C'")
+
+    move_clock_to("09:35")
+    expect not is_refused("delete from travel_time")
+  })
+}
+
+test "a booked trip can't be given less time, another driver or another place to wait" {
+  with_ann_booked(() => {
+    expect_broken("trip_keeps_its_way_there", ["update trip set sets_off_at = '2027-03-01 09:36Z'"])
+    expect_broken("trip_keeps_its_way_there", ["update trip set duty_id = 2"])
+    expect_broken("duty_keeps_its_place", ["update duty set station = 'C' where id = 1"])
+
+    hire("CY", [])
+    expect_broken("duty_keeps_its_place", ["update duty set driver = 'CY' where id = 1"])
+    _ = post_duty("ANN", "A", "20:00", "22:00", 60)
+    expect_broken("duty_keeps_its_place", [
+      "update duty set ends_at = '2027-03-01 20:01Z' where id = 1",
+    ])
   })
 }

@@ -3,6 +3,7 @@
 import sql { Row }
 import server/db { Tx }
 import server/row
+import ./calendar
 import ./planning/planner
 import ./planning/promises { is_safe }
 import ./planning/request { Leg, Request }
@@ -78,8 +79,11 @@ fn book(edit tx: Tx, diversion_id: Int, stretch: [StoredRun], request: Request, 
     returning id
     """))
 
+  // The database checks the driver's knowledge against these.
+  days = stretch[leg.first..leg.end].map(stored => calendar.date_of(stored.run.arrives_at.moment()))
   tx.must_change("""
-    update run set trip_id = {trip_id}
+    update run
+    set trip_id = {trip_id}, arrives_on = ({days}::date[])[position - {first.position}::int + 1]
     where diversion_id = {diversion_id} and position between {first.position} and {last.position}
     """)
 }

@@ -89,6 +89,8 @@ test "knowledge has to last past the railway's midnight" {
     scenarios.start(["TIME_ZONE=Europe/Paris"])
     expect gaps_of(divert("T1", "ABC", 22)) == ["BC route_not_known"]
     expect legs_of(divert("T2", "CBA", 22)) == ["ANN C-A"]
+    expect test_db.rows("select arrives_on from run where diversion_id = 2 order by position")
+      == [["2027-03-01"], ["2027-03-02"]]
   })
 }
 

@@ -6,8 +6,8 @@ import ./knowledge { Day }
 
 pub type RecentDate = Date where it.year >= 1970, "can't be before 1970"
 
-pub fn day_of(moment: Moment) -> Day {
-  settings.Given<Zone>.get().to_local(moment).date.day_number()
-}
+pub fn date_of(moment: Moment) -> Date { settings.Given<Zone>.get().to_local(moment).date }
+
+pub fn day_of(moment: Moment) -> Day { date_of(moment).day_number() }
 
 pub fn today() -> Day { day_of(Clock.now()) }

@@ -259,5 +259,62 @@ pub Migrations is db.Schema {
             and other.ends_at > new.starts_at and other.starts_at < new.ends_at)
         """,
     ),
+
+    // The railway's day on which the run arrives, as of when it was last booked. The database
+    // doesn't know the time zone, so with no day it takes the earliest that it could be.
+    db.step("add_run_arrives_on", "alter table run add arrives_on date"),
+    db_rules.on_insert("run_begins_with_no_driver", "run", "new.trip_id is null"),
+    db_rules.on_update(
+      "driver_knows_section_and_train",
+      "run",
+      """
+        (new.trip_id, new.section) is not distinct from (old.trip_id, old.section) or not exists (
+          select 1 from trip
+            join duty on duty.id = trip.duty_id
+            join diversion on diversion.id = new.diversion_id
+          where trip.id = new.trip_id and 2 > (
+            select count(*) from knowledge
+            where knowledge.driver = duty.driver
+              and (knowledge.subject, knowledge.code)
+                in (('section', new.section), ('train_type', diversion.train_type))
+              and knowledge.last_used_on + case knowledge.subject when 'section' then 180 else 365 end
+                >= greatest(new.arrives_on, (new.arrives_at at time zone 'UTC')::date - 1)))
+        """,
+    ),
+    db_rules.on_update("train_type_is_final", "diversion", "new.train_type = old.train_type"),
+    db_rules.on_update(
+      "last_use_never_goes_back",
+      "knowledge",
+      """
+        (new.driver, new.subject, new.code) = (old.driver, old.subject, old.code)
+          and new.last_used_on >= old.last_used_on
+        """,
+    ),
+    db_rules.on_delete(
+      "withdrawal_releases_unfinished_runs",
+      "knowledge",
+      """
+        not exists (
+          select 1 from duty
+            join trip on trip.duty_id = duty.id
+            join run on run.trip_id = trip.id
+            join diversion on diversion.id = run.diversion_id
+          where duty.driver = old.driver and duty.ends_at > clock_timestamp()
+            and run.arrives_at > clock_timestamp() + interval '1 minute'
+            and (old.subject, old.code)
+              in (('section', run.section), ('train_type', diversion.train_type)))
+        """,
+    ),
+    db_rules.on_update(
+      "finished_run_keeps_its_driver",
+      "run",
+      """
+        old.trip_id is null or new.trip_id is not distinct from old.trip_id or not exists (
+          select 1 from run later join diversion on diversion.id = later.diversion_id
+          where later.diversion_id = new.diversion_id and diversion.status <> 'canceled'
+            and later.position >= new.position and later.ends_at_stop
+            and later.arrives_at <= now() - interval '1 minute')
+        """,
+    ),
   ]
 }

@@ -3,7 +3,8 @@ import sql
 import server/scenarios
 import server/test_db
 import ./scenes {
-  admin, divert, hire, set_travel, move_clock_to, post_duty, stand_by, test_keys, with_roads,
+  admin, divert, lay_section, teach, hire, set_travel, move_clock_to, post_duty, stand_by,
+  test_keys, with_roads,
 }
 
 with scenarios, Keys, keys.KeyChecks = test_keys()
@@ -134,5 +135,90 @@ test "a booked trip can't be given less time, another driver or another place to
     expect_broken("duty_keeps_its_place", [
       "update duty set ends_at = '2027-03-01 20:01Z' where id = 1",
     ])
+  })
+}
+
+// Books Bo for diversion 2, as if it ran on that day of the railway's.
+fn booking_bo_on(day: Sql) -> Text? {
+  refusal([add_trip, day, "update run set trip_id = 9, reason = null where diversion_id = 2"])
+}
+
+test "a run can only be given to a driver who knows it and its train on its day" {
+  with_ann_booked(() => {
+    (what, oldest, lapsed) = each(
+      ("section/BC", "2026-09-02", "2026-09-01"),
+      ("train_type/TGV", "2026-03-01", "2026-02-28"),
+    )
+
+    on_march_1: Sql = "update run set arrives_on = '2027-03-01'"
+    on_march_2: Sql = "update run set arrives_on = '2027-03-02'"
+    rule = "driver_knows_section_and_train"
+
+    _ = admin().delete("/drivers/BO/knowledge/{what}")
+    expect (booking_bo_on(on_march_1) else "").contains(rule)
+    _ = teach("BO", what, lapsed)
+    expect (booking_bo_on(on_march_1) else "").contains(rule)
+    _ = teach("BO", what, oldest)
+    expect (booking_bo_on(on_march_2) else "").contains(rule)
+    expect booking_bo_on(on_march_1) is none
+  })
+}
+
+test "an older build, which saves no day, can only book what might be current" {
+  with_ann_booked(() => {
+    no_day: Sql = "update run set arrives_on = null"
+    _ = (
+      admin().delete("/drivers/BO/knowledge/section/BC"),
+      teach("BO", "section/BC", "2026-08-31"),
+    )
+    expect (booking_bo_on(no_day) else "").contains("driver_knows_section_and_train")
+    _ = teach("BO", "section/BC", "2026-09-01")
+    expect booking_bo_on(no_day) is none
+  })
+}
+
+test "what a driver was booked for can't be changed under them" {
+  with_ann_booked(() => {
+    _ = (lay_section("AB2", "A", "B"), admin().put("/train-types/ICE", `{"name":"ICE"}`))
+    expect_broken("driver_knows_section_and_train", [
+      "update run set section = 'AB2' where section = 'AB'",
+    ])
+    expect_broken("train_type_is_final", ["update diversion set train_type = 'ICE'"])
+    expect_broken("last_use_never_goes_back", ["update knowledge set last_used_on = '2027-01-31'"])
+    expect_broken("last_use_never_goes_back", [
+      "update knowledge set code = 'AB2' where code = 'AB'",
+    ])
+    expect_broken("run_begins_with_no_driver", [
+      add_trip,
+      "insert into run values (2, 1, 'BC', 'B', 'C', '2027-03-01 10:00Z', '2027-03-01 10:30Z', true, true, 9)",
+    ])
+  })
+}
+
+test "knowledge can't go while its driver keeps an unfinished section that needs it" {
+  with_ann_booked(() => {
+    rule = "withdrawal_releases_unfinished_runs"
+    move_clock_to("10:28")
+    expect_broken(rule, ["delete from knowledge where code = 'AB'"])
+    expect not is_refused("delete from knowledge where driver = 'BO'")
+
+    move_clock_to("10:30")
+    expect not is_refused("delete from knowledge where code = 'AB'")
+    expect_broken(rule, ["delete from knowledge where code = 'CD'"])
+    expect_broken(rule, ["delete from knowledge where code = 'TGV'"])
+  })
+}
+
+test "what a train has finished, up to its last stop, keeps its driver" {
+  with_ann_booked(() => {
+    release: Sql = "update run set trip_id = null"
+    if each(true, false) {
+      move_clock_to("10:59")  // It has passed B, and has yet to stop at C.
+      expect refusal([uncover, release]) is none
+    } else {
+      move_clock_to("11:01")
+      expect_broken("finished_run_keeps_its_driver", [uncover, release])
+      expect refusal(["update diversion set status = 'canceled'", release]) is none
+    }
   })
 }

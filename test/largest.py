@@ -63,7 +63,11 @@ with running() as server:
         from generate_series(1, {DRIVERS}) d""")
 
     teach("s between d % 100 - 30 and d % 100")
-    assert len(plan(server, "RELAY-OF-4")["legs"]) == 4
+    relay = plan(server, "RELAY-OF-4")
+    assert len(relay["legs"]) == 4
+
+    # The database wouldn't let `teach` take knowledge from drivers who are booked to use it.
+    server.call("POST", f"/diversions/{relay['id']}/cancel")
 
     # Only one driver knows the first section and the last, so nearly every relay looks hopeful.
     teach("case when d = 1 then s <> 50 else s between 1 and 98 end")

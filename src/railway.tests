@@ -1,0 +1,397 @@
+// Draws an evening on which several trains compete for a few drivers, while the clock runs past
+// midnight and the facts change. After each step the server has to agree with railway_model.tests.
+import json { Json }
+import keys
+import random { Rng }
+import time
+import server/scenarios { Reply, move_clock }
+import server/test_db
+import ./railway_model { Duty, Railway, Run, Train, Trip, day_of, lapse_days, way_between }
+import ./scenes { act_on, admin, hire, set_travel, teach, test_keys, today_at, with_railway }
+
+with scenarios, Keys, keys.KeyChecks = test_keys()
+
+const drivers: List<Text> = ["ANN", "BO", "CY", "DI", "ED"]
+const codes: List<Text> = ["AB", "BC", "CD", "TGV"]
+const stations: List<Text> = ["A", "B", "C", "D"]
+const ways: List<Text> = ["AB", "AC", "AD", "BC", "BD", "CD"]
+
+fn moment_at(minute: Int) -> Moment {
+  (time.parse(today_at("00:00")) else panic("it's a time")) + 1m * minute
+}
+
+fn date_on(day: Int) -> Text { time.format(moment_at(1440 * day))[..10] }
+
+fn path_of(code: Str) -> Text {
+  if code == "TGV" { "train_type/TGV" } else { "section/{code}" }
+}
+
+// ## What's compared
+
+data Leg {
+  driver: Text,
+  duty_id: Int,
+  sets_off_at: Moment,
+  departs_at: Moment,
+  arrives_at: Moment,
+  back_at: Moment,
+  duty_minutes: Int,
+  sections: List<Text>,
+}
+
+data Gap { from_station: Text, to_station: Text }
+data Diversion is Json { status: Text, legs: List<Leg>, uncovered: List<Gap> }
+data ListedDuty { id: Int, ends_at: Moment, minutes_left: Int }
+data Duties is Json { items: List<ListedDuty> }
+
+fn diversion_in(railway: Railway, train: Int) -> Diversion {
+  trips = railway.trips.filter(trip => trip.train == train and trip.first < trip.end)
+  Train { runs, status } = railway.trains[train]
+  Diversion {
+    status,
+    legs: trips.sorted_by(trip => trip.first).map(trip => Leg {
+      driver: railway.duty_of(trip).driver,
+      duty_id: trip.duty_id,
+      sets_off_at: moment_at(trip.sets_off),
+      departs_at: moment_at(runs[trip.first].departs),
+      arrives_at: moment_at(runs[trip.end - 1].arrives),
+      back_at: moment_at(trip.back_at),
+      duty_minutes: trip.minutes(),
+      sections: railway.runs_of(trip).map(run => run.section),
+    }),
+    uncovered: runs
+      .filter(run => run.is_named)
+      .map(run => Gap { from_station: run.from, to_station: run.to }),
+  }
+}
+
+fn expect_agreement(railway: Railway) {
+  for train in 0..railway.trains.size {
+    shown = json.decode<Diversion>(admin().get("/diversions/{train + 1}").body)
+    expect shown == diversion_in(railway, train)
+  }
+
+  expect json.decode<Duties>(admin().get("/duties").body).items
+    == railway.duties.filter(duty => duty.ends > railway.now + 1).map(duty => ListedDuty {
+      id: duty.id,
+      ends_at: moment_at(duty.ends),
+      minutes_left: railway.minutes_left(duty),
+    })
+
+  known = test_db.rows("select driver || ' ' || code || ' ' || last_used_on from knowledge")
+  expect known.filter_map(row => row[0]).sorted()
+    == railway.last_used.map((key, day) => "{key.0} {key.1} {date_on(day)}").sorted()
+}
+
+// What must never happen, whatever the rules for each step say.
+fn expect_no_harm(before: Railway, railway: Railway) {
+  expect railway.duties.all(duty => railway.minutes_left(duty) >= 0)
+  for at, trip in railway.trips {
+    (duty, runs) = (railway.duty_of(trip), railway.runs_of(trip))
+    expect runs.is_empty() or (runs[0].starts_at_stop and runs[runs.size - 1].ends_at_stop)
+    expect trip.sets_off <= railway.now or railway.has_time_to_travel(trip)
+    for run in runs.filter(run => run.arrives > railway.now) {
+      expect railway.can_drive(duty.driver, run) and run.arrives <= duty.ends
+    }
+
+    for other in railway.trips[..at] {
+      expect other.train != trip.train or max(other.first, trip.first) >= min(other.end, trip.end)
+      expect railway.duty_of(other).driver != duty.driver
+        or max(other.sets_off, trip.sets_off) >= min(other.back_at, trip.back_at)
+    }
+  }
+
+  for number, train in before.trains {
+    status = railway.trains[number].status
+    if status == "canceled" { continue }
+    expect (status == "uncovered") != railway.gaps_in(number).is_empty()
+
+    last_stop = train.runs.find_last_where(run => run.ends_at_stop and run.arrives <= railway.now)
+    for at in 0..=(last_stop else continue) {
+      expect railway.has_driver(number, at) == before.has_driver(number, at)
+    }
+  }
+}
+
+// ## The steps
+
+// Each step is taken on the server and in the model, and adds what came of it to `seen`.
+type Evening {
+  railway: Railway,
+  rng: Rng,
+  seen: Set<Text> = Set(),
+  hired: Int = 0,
+  released: List<Int> = [],
+}
+
+fn Evening.pick<T: Copy>(edit self, items: [T]) -> T? { @rng.choice(items) }
+
+fn Evening.one_of(edit self, names: [Text]) -> Text { names[@rng.below(names.size)] }
+
+// Most times are a multiple of 5 minutes or one off, so that they often meet a limit exactly.
+fn Evening.some_minutes(edit self, least: Int, most: Int) -> Int {
+  5 * @rng.between(least / 5, most / 5) + Int(@rng.below(4) == 0)
+}
+
+fn Evening.expect_released(edit self, reply: Reply, trains: List<Int>, cause: Str) {
+  expect reply.json_at("uncovered_diversions") == json.encode(trains.map(train => train + 1))
+  if trains.size > 0 { @seen.add("released by {cause}") }
+  if trains.size > 1 { @seen.add("several trains released") }
+  @released = trains
+}
+
+// Goes on to the minute before something is due, or to that minute.
+fn Evening.wait(edit self) {
+  due = @railway.trips.flat_map(
+    trip => @railway.runs_of(trip).map(run => run.arrives) + [trip.sets_off, trip.back_at]
+  )
+
+  (now, skipped) = (@railway.now, @rng.below(3))
+  next = due.filter(minute => minute > now).sorted().get(skipped) else now + 10
+  @railway.now = max(now + 1, next - @rng.below(2))
+  move_clock(moment_at(@railway.now) + 1s - Clock.now())
+}
+
+fn Evening.assess(edit self, driver: Text, code: Text) {
+  // Some of it is on its last day, and lapses at midnight.
+  day = if @rng.below(8) == 0 { -lapse_days(code) } else { -30 }
+  expect teach(driver, path_of(code), date_on(day)).status() == 204
+  @railway.assess(driver, code, day)
+}
+
+// Picks one of the latest trips, which are likely to be under way or still to come.
+fn Evening.pick_trip(edit self) -> Trip? { @pick(copy @railway.trips.last_items(3)) }
+
+fn Evening.withdraw(edit self) {
+  trip = @pick_trip() else return
+  (driver, code) = (@railway.duty_of(trip).driver, @one_of(codes))
+  if not @railway.last_used.has((driver, code)) { return }
+
+  reply = admin().delete("/drivers/{driver}/knowledge/{path_of(code)}")
+  @expect_released(reply, @railway.withdraw(driver, code), "a withdrawal")
+}
+
+fn Evening.report_drive(edit self) {
+  (driver, section, day) = (@one_of(drivers), @one_of(codes[..3]), day_of(@railway.now))
+  drive = json.object().put("day", date_on(day)).put("train_type", "TGV").put("sections", [section])
+  is_current = @railway.knows(driver, section, day) and @railway.knows(driver, "TGV", day)
+  expect admin().post("/drivers/{driver}/uses", drive.finish()).status()
+    == if is_current { 204 } else { 409 }
+
+  if is_current {
+    for code in [section, "TGV"] { @railway.assess(driver, code, day) }
+  }
+}
+
+fn Evening.add_duty(edit self, driver: Text, station: Text) {
+  last_end = @railway.duties.filter(duty => duty.driver == driver).map(duty => duty.ends).max()
+  starts = max(last_end else 0, @railway.now)
+  (ends, minutes) = (starts + @some_minutes(90, 360), @some_minutes(50, 250))
+
+  body = json.object().put("driver", driver).put("station", station).put("minutes", minutes)
+  id = admin()
+    .post(
+      "/duties",
+      body.put("starts_at", moment_at(starts)).put("ends_at", moment_at(ends)).finish(),
+    )
+    .int_at("id")
+  @railway.duties.push(Duty { id, driver, station, starts, ends, minutes })
+}
+
+fn Evening.end_duty(edit self) {
+  duty = @railway.duty_of(@pick_trip() else return)
+  reply = admin().post("/duties/{duty.id}/end", "")
+  @expect_released(reply, @railway.end_duty(duty.id), "an ended duty")
+  @add_duty(duty.driver, @one_of(stations))
+}
+
+fn Evening.change_travel(edit self, way: Text) {
+  (minutes, is_removed) = (@some_minutes(0, 20), @railway.travel.has(way) and @rng.below(5) == 0)
+  (from, to) = if @rng.below(2) == 0 { (way[..1], way[1..]) } else { (way[1..], way[..1]) }
+  reply = if is_removed {
+    admin().delete("/travel-times/{from}/{to}")
+  } else {
+    set_travel(from, to, minutes)
+  }
+
+  trains = @railway.set_travel(way, if is_removed { none } else { minutes })
+  @expect_released(reply, trains, "a travel time")
+}
+
+fn Evening.draw_route(edit self) -> List<Run> {
+  line = @one_of(["AB", "CBA", "BCD", "ABCD", "DCBA", "ABCDC", "BCDCBA"])
+  var runs = List<Run>(), departs = @railway.now + 1 + @some_minutes(15, 50), has_stopped = true
+  for at in 1..line.size {
+    (from, to) = (line[at - 1..at], line[at..at + 1])
+    (arrives, stops) = (departs + @some_minutes(5, 15), at == line.size - 1 or @rng.below(5) > 0)
+    runs.push(Run {
+      section: way_between(from, to),
+      from,
+      to,
+      departs,
+      arrives,
+      starts_at_stop: has_stopped,
+      ends_at_stop: stops,
+    })
+
+    departs = arrives + if stops { @some_minutes(5, 10) } else { 0 }
+    has_stopped = stops
+  }
+
+  runs
+}
+
+fn Evening.submit(edit self) {
+  (runs, train) = (@draw_route(), @railway.trains.size)
+  var calls = List<Text>()
+  for at, run in runs {
+    var call = json.object().put("via", run.section).put("station", run.to)
+    if run.ends_at_stop and runs.get(at + 1) is some(next) {
+      call = call.put("departs_at", moment_at(next.departs))
+    }
+
+    calls.push(call.put("arrives_at", moment_at(run.arrives)).finish())
+  }
+
+  body = json.object().put("train", "T{train}").put("train_type", "TGV").put("origin", runs[0].from)
+  reply = admin().post(
+    "/diversions",
+    body.put("departs_at", moment_at(runs[0].departs)).raw("calls", "[{calls.join(",")}]").finish(),
+  )
+
+  @railway.trains.push(Train { runs })
+  @expect_planned(reply, train)
+}
+
+// The plan has to be one of those that the model allows, and the model goes on from that one.
+fn Evening.expect_planned(edit self, reply: Reply, train: Int) {
+  (shown, outcomes) = (json.decode<Diversion>(reply.body), @railway.after_covering(train))
+  allowed = outcomes.map(railway => diversion_in(railway, train))
+  expect allowed.has(shown)
+
+  before = replace(edit @railway, outcomes[allowed.find(shown) else 0])
+  if before.trips.any(trip => not @railway.trips.has(trip)) { @seen.add("a leg moved") }
+  if shown.legs.size > 1 { @seen.add("a relay") }
+  for reason in ["already_booked", "not_enough_duty", "cannot_reach_in_time", "no_travel_time"] {
+    if reply.contains(reason) { @seen.add(reason) }
+  }
+}
+
+fn Evening.pick_train(edit self, statuses: [Str]) -> Int? {
+  numbers = List.filled_by(@railway.trains.size, train => train)
+  @pick(numbers.filter(train => statuses.has(@railway.trains[train].status)).last_items(2))
+}
+
+// Puts a new driver on duty where the run begins, who knows its section and perhaps others.
+fn Evening.call_out(edit self, run: Run) {
+  driver = "RELIEF-{@hired}"
+  @hired += 1
+  hire(driver, [])
+  for code in codes {
+    if code == "TGV" or code == run.section or @rng.below(3) == 0 { @assess(driver, code) }
+  }
+
+  @add_duty(driver, run.from)
+}
+
+// A driver who still has a leg may first learn more of the way, so that a handover can move.
+fn Evening.cover(edit self, train: Int) {
+  if @railway.trains[train].status != "uncovered" { return }
+  trips = @railway.trips.filter(trip => trip.train == train)
+  if @pick(trips) is some(trip) and @rng.below(2) == 0 {
+    for code in codes { @assess(@railway.duty_of(trip).driver, code) }
+  }
+
+  named = @railway.trains[train].runs.filter(run => run.is_named)
+  if @pick(named) is some(run) and @rng.below(2) == 0 { @call_out(run) }
+
+  @expect_planned(act_on(train + 1, "cover"), train)
+  is_under_way = trips.any(trip => trip.sets_off <= @railway.now)
+  if is_under_way and @railway.trains[train].status == "covered" { @seen.add("covered on the way") }
+}
+
+fn Evening.cancel(edit self) {
+  train = @pick_train(["uncovered", "covered"]) else return
+  expect act_on(train + 1, "cancel").status() == 200
+  @railway.cancel(train)
+}
+
+fn Evening.complete(edit self, train: Int) {
+  Train { runs, status } = @railway.trains[train]
+  (has_arrived, day) = (runs.all(run => run.arrives <= @railway.now), day_of(runs[0].arrives))
+  is_allowed = status == "completed" or (status == "covered" and has_arrived)
+  expect act_on(train + 1, "complete").status() == if is_allowed { 200 } else { 409 }
+
+  if status == "covered" and has_arrived {
+    @seen.add(
+      if runs.any(run => day_of(run.arrives) > day) { "completed overnight" } else { "completed" }
+    )
+    @railway.complete(train)
+  }
+}
+
+fn Evening.take_step(edit self) {
+  // A controller usually acts at once on a train that has lost a driver.
+  if @released.pop() is some(train) and @rng.below(4) > 0 { return @cover(train) }
+
+  match @rng.below(24) {
+    0..=4 => @wait()
+    5..=8 => if @railway.trains.size < 8 { @submit() } else { @wait() }
+    9..=12 => @cover(@pick_train(["uncovered"]) else return)
+    13 | 14 => @withdraw()
+    15 => @end_duty()
+    16 => @add_duty(@one_of(drivers), @one_of(stations))
+    17 | 18 => @change_travel(@one_of(ways))
+    19 | 20 => @assess(@one_of(drivers), @one_of(codes))
+    21 => @report_drive()
+    22 => @cancel()
+    else => @complete(@pick_train(["covered", "completed"]) else return)
+  }
+}
+
+// Returns the kinds of thing that happened.
+fn run_evening(seed: u64) -> Set<Text> {
+  var evening = Evening { railway: Railway { now: 9 * 60 + 30 }, rng: random.new(seed) }
+  with_railway(() => {
+    scenarios.start(["TIME_ZONE=Pacific/Auckland"])
+    evening.wait()
+    for way in ways { evening.change_travel(way) }
+    for driver in drivers {
+      hire(driver, [])
+      evening.add_duty(driver, evening.one_of(stations))
+      for code in codes {
+        if code == "TGV" or evening.rng.below(5) < 3 { evening.assess(driver, code) }
+      }
+    }
+
+    for _ in 0..50 {
+      before = copy evening.railway
+      evening.take_step()
+      expect_agreement(evening.railway)
+      expect_no_harm(before, evening.railway)
+    }
+
+    // By the next morning every train has arrived.
+    move_clock(12h)
+    evening.railway.now += 12 * 60
+    for train in 0..evening.railway.trains.size { evening.complete(train) }
+    expect_agreement(evening.railway)
+  })
+
+  evening.seen
+}
+
+test "the server agrees with the model on 24 evenings, which show every kind of event" {
+  set_time_limit(10m)
+  var evenings_with = Map<Text, Int>()
+  for seed in 0..24 {
+    for event in run_evening(u64(seed)) { evenings_with.increment(event) }
+  }
+
+  expect evenings_with.size == 13 and evenings_with.all((_, count) => count >= 3)
+}
+
+test "the server agrees with the model on any evening" (seed: u64) {
+  set_time_limit(2m)
+  _ = run_evening(seed)
+}

@@ -1,0 +1,261 @@
+// A plain model of the whole service, for railway.tests. It's written from SPEC.md, NOTES.md and
+// README.md, tries every relay, and calls none of the server's code.
+//
+// A time is a count of minutes from the start of 2027-03-01 in UTC. The clock is just after `now`.
+
+pub data Run {
+  section: Text,
+  from: Text,
+  to: Text,
+  departs: Int,
+  arrives: Int,
+  starts_at_stop: Bool,
+  ends_at_stop: Bool,
+  is_named: Bool = false,  // in the diversion's `uncovered`
+}
+
+pub data Train { runs: List<Run>, status: Text = "uncovered" }
+pub data Duty { id: Int, driver: Text, station: Text, starts: Int, ends: Int, minutes: Int }
+
+// The driver has `runs[first..end]` of the train, which may have been cut down to nothing.
+pub data Trip { duty_id: Int, train: Int, first: Int, end: Int, sets_off: Int, back_at: Int }
+
+pub data Railway {
+  now: Int,
+  last_used: Map<(Text, Text), Int> = Map(),  // the day, by driver and code
+  travel: Map<Text, Int> = Map(),             // by `way_between`
+  duties: List<Duty> = [],
+  trains: List<Train> = [],
+  trips: List<Trip> = [],
+}
+
+// Day 0 is March 1. The railway is in Auckland, where that ends at 11:00 in UTC.
+pub fn day_of(minute: Int) -> Int { (minute + 13 * 60) / 1440 }
+
+pub fn lapse_days(code: Str) -> Int {
+  if code == "TGV" { 365 } else { 180 }
+}
+
+pub fn way_between(one: Str, other: Str) -> Text {
+  if one < other { one + other } else { other + one }
+}
+
+pub fn Trip.minutes(self) -> Int { @back_at - @sets_off }
+
+pub fn Railway.duty_of(self, trip: Trip) -> Duty {
+  @duties.first_where(duty => duty.id == trip.duty_id) else panic("a trip has a duty")
+}
+
+pub fn Railway.runs_of(self, trip: Trip) -> List<Run> {
+  copy @trains[trip.train].runs[trip.first..trip.end]
+}
+
+pub fn Railway.has_driver(self, train: Int, at: Int) -> Bool {
+  @trips.any(trip => trip.train == train and trip.first <= at < trip.end)
+}
+
+pub fn Railway.minutes_left(self, duty: Duty) -> Int {
+  duty.minutes - @trips.filter(trip => trip.duty_id == duty.id).sum(trip => trip.minutes())
+}
+
+pub fn Railway.knows(self, driver: Text, code: Text, day: Int) -> Bool {
+  @last_used.get((driver, code)) is some(used) and day - used <= lapse_days(code)
+}
+
+pub fn Railway.can_drive(self, driver: Text, run: Run) -> Bool {
+  day = day_of(run.arrives)
+  @knows(driver, run.section, day) and @knows(driver, "TGV", day)
+}
+
+pub fn Railway.travel_between(self, one: Str, other: Str) -> Int? {
+  if one == other { 0 } else { @travel.get(way_between(one, other)) }
+}
+
+// ## Booking
+
+fn Railway.trip_for(self, duty: Duty, train: Int, first: Int, end: Int) -> Trip? {
+  runs = @trains[train].runs[first..end]
+  (boards, leaves) = (runs[0], runs[runs.size - 1])
+  if not boards.starts_at_stop or not leaves.ends_at_stop { return none }
+  if not runs.all(run => @can_drive(duty.driver, run)) { return none }
+
+  sets_off = boards.departs - 5 - (try @travel_between(duty.station, boards.from))
+  back_at = leaves.arrives + (try @travel_between(duty.station, leaves.to))
+  is_busy = @trips.any(
+    trip => trip.duty_id == duty.id and max(sets_off, trip.sets_off) < min(back_at, trip.back_at)
+  )
+
+  if sets_off <= @now or sets_off < duty.starts or back_at > duty.ends or is_busy { return none }
+  if back_at - sets_off > @minutes_left(duty) { return none }
+  Trip { duty_id: duty.id, train, first, end, sets_off, back_at }
+}
+
+// Returns the railway with `runs[from..to]` planned, once for each relay that's as good as any.
+fn Railway.with_gap_planned(self, train: Int, from: Int, to: Int) -> List<Railway> {
+  var possible = List<Trip>()
+  for duty in @duties {
+    for first in from..to {
+      for end in first + 1..=to {
+        possible.push(@trip_for(duty, train, first, end) else continue)
+      }
+    }
+  }
+
+  var relays = possible.filter(trip => trip.first == from).map(trip => List.filled(1, trip))
+  var next = 0
+  while next < relays.size {
+    relay = relays[next]
+    next += 1
+    for trip in possible {
+      is_new = relay.all(other => @duty_of(other).driver != @duty_of(trip).driver)
+      if is_new and relay.size < 4 and trip.first == end_of(relay) { relays.push(relay + [trip]) }
+    }
+  }
+
+  whole = relays.filter(relay => end_of(relay) == to)
+  if whole.map(cost_of).min() is some(best) {
+    return whole
+      .filter(relay => cost_of(relay) == best)
+      .map(relay => Railway { ..self, trips: @trips + relay })
+  }
+
+  gap = List.filled_by(to - from, at => from + at)
+  undrivable = gap.filter(at => not possible.any(trip => trip.first <= at < trip.end))
+  unreached = gap.filter(at => relays.all(relay => end_of(relay) <= at))
+  var railway = copy self
+  for at in if undrivable.is_empty() { unreached } else { undrivable } {
+    railway.trains[train].runs[at].is_named = true
+  }
+
+  [railway]
+}
+
+fn end_of(relay: List<Trip>) -> Int { relay[relay.size - 1].end }
+
+fn cost_of(relay: List<Trip>) -> (Int, Int) { (relay.size, relay.sum(trip => trip.minutes())) }
+
+// Returns each stretch that has no driver, as its first run and its end.
+pub fn Railway.gaps_in(self, train: Int) -> List<(Int, Int)> {
+  var gaps = List<(Int, Int)>()
+  for at in 0..@trains[train].runs.size {
+    if @has_driver(train, at) { continue }
+    if at == 0 or @has_driver(train, at - 1) { gaps.push((at, at)) }
+    gaps[gaps.size - 1].1 = at + 1
+  }
+
+  gaps
+}
+
+fn Railway.with_gaps_planned(self, train: Int, gaps: [(Int, Int)]) -> List<Railway> {
+  var outcomes: List<Railway> = [self]
+  for edit run in outcomes[0].trains[train].runs { run.is_named = false }
+  for (from, to) in gaps {
+    outcomes = outcomes.flat_map(railway => railway.with_gap_planned(train, from, to))
+  }
+
+  for edit railway in outcomes {
+    if railway.gaps_in(train).is_empty() { railway.trains[train].status = "covered" }
+  }
+
+  outcomes
+}
+
+// Returns all that covering the train may lead to, since two relays can be equally good.
+pub fn Railway.after_covering(self, train: Int) -> List<Railway> {
+  @with_gaps_planned(train, @gaps_in(train)).flat_map(filled => {
+    if filled.trains[train].status == "covered" { return List.filled(1, filled) }
+
+    var freed = copy filled
+    freed.trips.retain(trip => trip.train != train or trip.sets_off <= @now)
+    freed.with_gaps_planned(train, freed.gaps_in(train))
+      .map(moved => if moved.trains[train].status == "covered" { moved } else { filled })
+  })
+}
+
+// ## Other changes
+
+// Takes drivers off the runs that they can't drive any more. Returns the trains that lose one.
+fn Railway.release(edit self, is_lost: fn(Duty, Trip, Run) -> Bool) -> List<Int> {
+  var trains = List<Int>()
+  for at, trip in copy @trips {
+    (duty, runs) = (@duty_of(trip), @runs_of(trip))
+    lost = runs.find_where(run => run.arrives > @now and is_lost(duty, trip, run)) else continue
+    last_stop = runs[..lost].find_last_where(run => run.ends_at_stop and trip.sets_off <= @now)
+    @trips[at].end = trip.first + (last_stop else -1) + 1
+    for run in @trips[at].end..trip.end { @trains[trip.train].runs[run].is_named = true }
+    @trains[trip.train].status = "uncovered"
+    trains.push_unique(trip.train)
+  }
+
+  @refund()
+  trains.sorted()
+}
+
+fn Railway.refund(edit self) {
+  now = @now
+  @trips.retain(trip => trip.first < trip.end or trip.sets_off <= now)
+}
+
+pub fn Railway.withdraw(edit self, driver: Text, code: Text) -> List<Int> {
+  _ = @last_used.swap_remove((driver, code))
+  @release((duty, _, run) => duty.driver == driver and (code == "TGV" or code == run.section))
+}
+
+pub fn Railway.end_duty(edit self, id: Int) -> List<Int> {
+  (trains, ends) = (@release((duty, _, _) => duty.id == id), @now + 1)
+  @duties.retain(duty => duty.id != id or duty.starts < ends)
+  for edit duty in @duties {
+    if duty.id == id { duty.ends = min(duty.ends, ends) }
+  }
+
+  for edit trip in @trips {
+    if trip.duty_id == id { trip.back_at = min(trip.back_at, ends) }
+  }
+
+  trains
+}
+
+pub fn Railway.has_time_to_travel(self, trip: Trip) -> Bool {
+  (station, runs) = (@duty_of(trip).station, @runs_of(trip))
+  (boards, leaves) = (runs[0], runs[runs.size - 1])
+  @travel_between(station, boards.from) is some(there)
+    and trip.sets_off + there + 5 <= boards.departs
+    and @travel_between(station, leaves.to) is some(back)
+    and leaves.arrives + back <= trip.back_at
+}
+
+pub fn Railway.set_travel(edit self, way: Text, minutes: Int?) -> List<Int> {
+  if minutes is some(count) { @travel[way] = count } else { _ = @travel.swap_remove(way) }
+  late = @trips.filter(trip => trip.sets_off > @now and not @has_time_to_travel(trip))
+  @release((_, trip, _) => late.has(trip))
+}
+
+pub fn Railway.cancel(edit self, train: Int) {
+  for at, trip in copy @trips {
+    if trip.train == train and @runs_of(trip).any(run => run.arrives > @now) {
+      @trips[at].end = trip.first
+    }
+  }
+
+  @refund()
+  for edit run in @trains[train].runs { run.is_named = false }
+  @trains[train].status = "canceled"
+}
+
+pub fn Railway.assess(edit self, driver: Text, code: Text, day: Int) {
+  @last_used[(driver, code)] = max(day, @last_used.get((driver, code)) else day)
+}
+
+pub fn Railway.complete(edit self, train: Int) {
+  for trip in @trips.filter(trip => trip.train == train) {
+    driver = @duty_of(trip).driver
+    for run in @runs_of(trip) {
+      for code in [run.section, "TGV"] {
+        day = day_of(run.arrives)
+        if @knows(driver, code, day) { @assess(driver, code, day) }
+      }
+    }
+  }
+
+  @trains[train].status = "completed"
+}

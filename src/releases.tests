@@ -267,3 +267,25 @@ test "covering again doesn't move what a driver has kept, even if the train hasn
     expect legs_of(uncovered) == ["ANN A-C"] and gaps_of(uncovered) == ["CD cannot_reach_in_time"]
   })
 }
+
+test "a new travel time releases a driver until the minute when they set off" {
+  with_relay(() => {
+    (clock, released) = each(("09:54", "[1]"), ("09:55", "[]"))
+    move_clock_to(clock)
+    expect released_by(set_travel("A", "B", 99)) == released
+  })
+}
+
+test "a leg can be moved until its driver sets off, and not until the train leaves" {
+  with_roads(() => {
+    stand_by("ANN", "D", ["AB"])  // She sets off at 09:35.
+    stand_by("BO", "B", ["BC"])
+    _ = (divert("T1", "ABC", 10), admin().post("/duties/2/end", ""))
+    stand_by("CY", "A", ["AB", "BC"])
+    _ = admin().delete("/travel-times/A/B")  // So Cy can only board at A.
+
+    (clock, leg) = each(("09:34", "CY A-C"), ("09:35", "ANN A-B"))
+    move_clock_to(clock)
+    expect legs_of(act_on(1, "cover")) == [leg]
+  })
+}

@@ -19,7 +19,7 @@ type StillUncovered {}
 // Books the drivers that a diversion lacks, or notes why there are none. Those who are booked have
 // been told, so their legs only change if that's what it takes to cover the train.
 pub fn cover(edit tx: Tx, diversion_id: Int, train_type: Str) {
-  if fill_gaps(edit tx, diversion_id, train_type) { return }
+  if fill(edit tx, diversion_id, train_type, find_gaps(edit tx, diversion_id)) { return }
 
   now = times.now()
   movable = tx.all<Int>("""
@@ -31,18 +31,40 @@ pub fn cover(edit tx: Tx, diversion_id: Int, train_type: Str) {
   tx.savepoint(attempt => {
     attempt.execute("update run set trip_id = null where trip_id = any({movable})")
     refund(edit attempt, movable, now)
-    if not fill_gaps(edit attempt, diversion_id, train_type) { fail StillUncovered {} }
+    gaps = find_gaps(edit attempt, diversion_id)
+    fill_all(edit attempt, diversion_id, train_type, gaps) catch StillUncovered(e) {
+      // An earlier gap may have taken the only driver who could fill a later one.
+      if gaps.size < 2 { fail e }
+      fill_all(edit attempt, diversion_id, train_type, gaps.reversed())
+    }
   }) catch StillUncovered(_) {}
 }
 
-// Plans each stretch of the route that has no driver. Returns whether the train is now covered.
-fn fill_gaps(edit tx: Tx, diversion_id: Int, train_type: Str) -> Bool {
-  tx.execute("update run set reason = null where diversion_id = {diversion_id}")
+type Stretch = List<StoredRun>
+
+// Returns each stretch of the route that has no driver.
+fn find_gaps(edit tx: Tx, diversion_id: Int) -> List<Stretch> {
   runs =
     tx.all<StoredRun>("select * from run where diversion_id = {diversion_id} order by position")
+  var gaps = List<Stretch>()
   for stretch in runs.chunks_by(run => run.trip_id) {
-    if stretch[0].trip_id is none { cover_stretch(edit tx, diversion_id, train_type, stretch) }
+    if stretch[0].trip_id is none { gaps.push(copy stretch) }
   }
+
+  gaps
+}
+
+// Like `fill`, but fails and books nobody unless the train is covered.
+fn fill_all(edit tx: Tx, diversion_id: Int, train_type: Str, gaps: [Stretch]) {
+  tx.savepoint(attempt => {
+    if not fill(edit attempt, diversion_id, train_type, gaps) { fail StillUncovered {} }
+  })
+}
+
+// Plans each gap in turn. Returns whether the train is now covered.
+fn fill(edit tx: Tx, diversion_id: Int, train_type: Str, gaps: [Stretch]) -> Bool {
+  tx.execute("update run set reason = null where diversion_id = {diversion_id}")
+  for gap in gaps { cover_stretch(edit tx, diversion_id, train_type, gap) }
 
   changed = tx.execute_and_count("""
     update diversion set status = 'covered'

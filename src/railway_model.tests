@@ -167,8 +167,12 @@ pub fn Railway.after_covering(self, train: Int) -> List<Railway> {
 
     var freed = copy filled
     freed.trips.retain(trip => trip.train != train or trip.sets_off <= @now)
-    freed.with_gaps_planned(train, freed.gaps_in(train))
-      .map(moved => if moved.trains[train].status == "covered" { moved } else { filled })
+    gaps = freed.gaps_in(train)
+    freed.with_gaps_planned(train, gaps).flat_map(moved => {
+      if moved.trains[train].status == "covered" { return List.filled(1, moved) }
+      freed.with_gaps_planned(train, gaps.reversed())
+        .map(again => if again.trains[train].status == "covered" { again } else { filled })
+    })
   })
 }
 

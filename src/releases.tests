@@ -289,3 +289,22 @@ test "a leg can be moved until its driver sets off, and not until the train leav
     expect legs_of(act_on(1, "cover")) == [leg]
   })
 }
+
+test "an earlier gap doesn't take the only driver who could fill a later one" {
+  with_roads(() => {
+    _ = set_travel("D", "B", 80)
+    stand_by("ANN", "A", ["AB"])
+    stand_by("BO", "D", ["BC"])
+    stand_by("CY", "C", ["CD"])
+    expect legs_of(divert("T1", "ABCD", 10)) == ["ANN A-B", "BO B-C", "CY C-D"]
+
+    move_clock_to("09:10")  // Only Bo has set off.
+    for duty in [1, 3] { _ = admin().post("/duties/{duty}/end", "") }
+
+    // Di is the nearer to A, and has the minutes for either gap but not for both.
+    hire("DI", ["AB", "CD"])
+    _ = post_duty("DI", "A", "08:00", "20:00", 100)
+    stand_by("ED", "C", ["AB"])
+    expect_covered_by(["ED A-B", "BO B-C", "DI C-D"])
+  })
+}

@@ -2,7 +2,7 @@ import json
 import keys
 import server/access_test { Customer }
 import server/request_search
-import server/scenarios
+import server/scenarios { move_clock }
 import ./scenes { admin, diversion_body, new_account, test_keys, today_at, with_roads }
 
 with scenarios, Keys, keys.KeyChecks = test_keys()
@@ -22,13 +22,34 @@ fn set_up_team(name: Str) -> Customer {
     `{"day":"2027-02-02","train_type":"TGV","sections":["AB"]}`,
   )
 
-  duty = json.object().put("driver", driver).put("station", "A").put("minutes", 170)
+  duty = json.object().put("driver", driver).put("station", "A").put("minutes", 196)
   _ = controller.post(
     "/duties",
     duty.put("starts_at", today_at("08:00")).put("ends_at", today_at("20:00")).finish(),
   )
 
+  // A duty that's ended before it begins leaves room for the search to add it again.
+  evening = json.object().put("driver", driver).put("station", "B").put("minutes", 60)
+  ended = controller.post(
+    "/duties",
+    evening.put("starts_at", today_at("20:00")).put("ends_at", today_at("23:00")).finish(),
+  ).int_at("id")
+  _ = controller.post("/duties/{ended}/end", "")
+
+  _ = controller.delete("/travel-times/A/C")
   _ = controller.put("/travel-times/A/C", `{"minutes":20}`)
+
+  // A train that's over in a few minutes, so that it can be completed.
+  departs = Clock.now().round_up(1m) + 6m
+  call = json.object().put("via", "AB").put("station", "B").put("arrives_at", departs + 1m).finish()
+  short = json.object().put("train", driver).put("train_type", "TGV").put("origin", "A")
+  arrived = controller.post(
+    "/diversions",
+    short.put("departs_at", departs).raw("calls", "[{call}]").finish(),
+  ).int_at("id")
+  move_clock(9m)
+  expect controller.post("/diversions/{arrived}/complete", "").status() == 200
+
   canceled = controller.post("/diversions", diversion_body(driver, "ABC", 16)).int_at("id")
   _ = controller.post("/diversions/{canceled}/cancel", "")
   for (letters, hour) in [("ABC", 10), ("ABCD", 13)] {
@@ -51,8 +72,8 @@ test "each route refuses the wrong role" {
   access_test.run(with_roads, set_up_team, [:shared("/*")])
 }
 
-// A search takes about a minute, so this tries 2 of the library's 128 seeds.
-type Seed = u8 where it < 2
+// A search takes about a minute, so this tries 16 of the library's 128 seeds.
+type Seed = u8 where it < 16
 
 test "no sequence of requests breaks a rule of the database, or gets a 500" (seed: Seed) {
   set_time_limit(10m)

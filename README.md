@@ -10,7 +10,7 @@ Postgres 14 or later has to be installed.
     stet run        # serves http://127.0.0.1:8080, on a development database
     stet release    # or builds it into out/, to run on the Postgres that DATABASE_URL names
 
-Set TIME_ZONE to the railway's, such as `Europe/Paris`, or its days are those of UTC. HOST and PORT say where it listens, and HOSTS lists the names that it answers to.
+Set TIME_ZONE to the railway's, such as `Europe/Paris`, or its days are those of UTC. HOST and PORT say where it listens, and HOSTS lists the names that it answers to. Keep its clock within a minute of the database's, or a change that falls due between the two may get a 500.
 
 Then, in a shell with the same ADMIN_TOKEN and GNU `date`:
 
@@ -96,24 +96,41 @@ Each section in `uncovered` has a reason, which is that of the driver who came n
 
 ## What's proved, and what isn't
 
-**Proved** of the planner, for any route and any drivers that it's given ([promises.stet](src/planning/promises.stet) has the wording):
+**Proved** of each answer that the planner gives, for any route and any drivers that it's given ([planner.stet](src/planning/planner.stet) has the claims, and [promises.stet](src/planning/promises.stet) their terms):
 
-- In a plan, every section has exactly one driver, whose knowledge of it and of the train is current that day.
+- In a plan, every section has exactly one driver, whose knowledge of it and of the train is current that day. There are at most four drivers, and none has two legs.
 - Each leg begins and ends at a stop, and its driver can be there 5 minutes before the train leaves.
-- Each driver's trip fits within their duty and its remaining minutes, and overlaps none that's booked.
-- If there's no plan, at least one section is named. Nobody could have driven a section that's named for any reason but `no_relay`.
+- Each driver's trip fits within their duty and its remaining minutes, and overlaps none that's booked on that duty.
+- If any such relay exists, there's a plan. No relay has fewer drivers, or as many and fewer minutes.
+- If there's no plan, at least one section is named, and no such relay gets the train through any that is. The sections named for a reason other than `no_relay` are exactly those that nobody could drive.
 
-**Proved** of the part of a leg that's kept by a driver who has set off ([losses.stet](src/losses.stet)): it ends at a stop, has all that the train has finished up to its last stop, has no unfinished section that they can't drive, and is as long as that allows. Finding the legs that a change affects, and saving what's kept, are only tested.
+That's for one search, which is a whole new diversion or one gap of an old one. It doesn't say that a train with several gaps is covered whenever it could be, and [NOTES.md](NOTES.md) has two cases where it isn't. That the planner answers without a panic, and in time, is only tested.
 
-It's also proved that the route read from a timetable has the sections, stops and times that were submitted, and that the rule for a use never revives lapsed knowledge.
+**Proved** of the part of a leg that's kept by a driver who has set off ([losses.stet](src/losses.stet)): it ends at a stop, has all that the train has finished up to its last stop, has no unfinished section that they can't drive, and is as long as that allows.
 
-**Checked by the database at each commit:** a new duty overlaps no other of that driver's, and a new diversion no other of that train's. A duty's trips don't overlap, or go beyond its times or minutes. A covered diversion has a driver for each section.
+**Proved** of reading a timetable ([timetable.stet](src/timetable.stet)): it's read exactly when each section joins the stations on either side of it, time never goes backward, and each stop lasts at least a minute. The route then has the sections, stops and times that were submitted, with no break. Looking up the sections, and a diversion's other refusals, are only tested.
+
+It's also proved that the rule for a use never revives lapsed knowledge, and always renews what's current.
+
+**Checked by the database at each commit,** whichever route or program writes ([database.stet](src/database.stet)). No proof sees the SQL, so this is what guards the saved plans, by the rules' numbers in NOTES.md:
+
+| Rule | Check |
+|-|-|
+| 1 | A covered diversion has a driver for each section, and a section has room for only one |
+| 2 | A section is only given to a driver who knows it and the train on its day. The server says which day that is |
+| 3 | A leg is one unbroken stretch from stop to stop. A new trip allows for the way there, the handover and the way back, and doesn't set off in the past. ‡ A travel time can't outgrow a trip that hasn't begun ‡ |
+| 4 | A duty's trips don't go beyond its minutes |
+| 5 | A trip has one train. A duty's trips don't overlap or go beyond its times, and a driver's duties don't overlap |
+| 8 | What a train has finished, up to its last stop, keeps its driver unless the diversion is canceled ‡ |
+| 9 | Knowledge can't be withdrawn while its driver keeps an unfinished section that needs it, ‡ and a last use never moves earlier. A leg is over before its duty is |
+
+A new diversion also overlaps no other of that train's. Those marked ‡ go by the database's clock, and let an error of under a minute through. Knowledge and travel are checked when a driver is booked and when those facts change, so not for plans saved before these checks were added, or if a run's times are edited by hand.
 
 **Only tested:**
 
-- That a relay is found whenever there is one, with the fewest drivers and then the fewest minutes. A model that tries every relay agrees on thousands of small railways.
-- Loading the drivers from the database, working out each section's day, saving and showing a plan, and which reason is given.
-- Taking drivers off legs when facts change, and covering the rest again, with changes drawn at each stage of a journey.
-- Renewing knowledge, roles, controllers who act at once, and retries after crashes.
+- That the planner is given every driver who could help, which day each section is on, showing a plan, and which reason is given.
+- That a change releases no more than it has to, covering again, giving minutes back, and what completing renews. A plain model of the whole service predicts each step of drawn evenings, on which up to eight trains compete for drivers as the clock passes midnight ([railway.tests](src/railway.tests)). Another test draws changes at each stage of one journey.
+- Rule 7: who may say what a driver knows, and that each use goes through the proved rule.
+- Controllers who act at once, retries after crashes, and that generated requests get no 500 (16 seeds).
 
 The longest route is planned in 0.3 s among 1,000 drivers who each know a third of it, and in 2 to 4 s if they know all of it.

@@ -122,9 +122,9 @@ It's also proved that the rule for a use never revives lapsed knowledge, and alw
 | 4 | A duty's trips don't go beyond its minutes |
 | 5 | A trip has one train. A duty's trips don't overlap or go beyond its times, and a driver's duties don't overlap |
 | 8 | What a train has finished, up to its last stop, keeps its driver unless the diversion is canceled ‡ |
-| 9 | Knowledge can't be withdrawn while its driver keeps an unfinished section that needs it, ‡ and a last use never moves earlier. A leg is over before its duty is |
+| 9 | Knowledge can't be withdrawn while its driver keeps an unfinished section that needs it, ‡ and a last use never moves earlier. No leg goes beyond its duty |
 
-A new diversion also overlaps no other of that train's. Those marked ‡ go by the database's clock, and let an error of under a minute through. Knowledge and travel are checked when a driver is booked and when those facts change, so not for plans saved before these checks were added, or if a run's times are edited by hand.
+A new diversion also overlaps no other of that train's. The checks marked ‡ go by the database's clock, and pass over whatever is due within a minute of it. Knowledge and travel are checked when a driver is booked and when those facts change, so not for plans saved before these checks were added, or if a run's times are edited by hand.
 
 **Only tested:**
 

@@ -4,7 +4,7 @@
 
 **May covering again shorten the leg of a driver who has set off?** For now it never does, even for a leg that they've only kept part of, so rule 6 holds only around such legs. Say Ann keeps A to C, and Bo could take over at A or B but can't reach C in time. The train stays `uncovered` until a controller cancels it and submits the rest.
 
-**Is it enough to plan a train's gaps one at a time?** It only has several when a driver in the middle has set off. They're tried in both orders, each with its best relay, so rule 6 holds for each gap but not always for all together. If each gap's best relay takes a driver that the other can't do without, the train stays `uncovered`, though two slower relays might have covered it. Canceling and submitting the rest plans the route as a whole.
+**Is it enough to plan a train's gaps one at a time?** It only matters when a driver in the middle has set off. The gaps are tried in both orders, each with its best relay, so rule 6 holds for each gap but not always for all together. If each gap's best relay takes a driver that the other can't do without, the train stays `uncovered`, though two slower relays might have covered it. Canceling and submitting the rest plans the route as a whole.
 
 ## Rules that must always hold
 

@@ -4,7 +4,7 @@ import server/scenarios { Reply, move_clock }
 import ./scenes {
   act_on, admin, divert, gaps_of, legs_of, minutes_left, hire, post_duty, set_travel, stand_by,
   teach, test_keys, with_roads, with_railway, lay_roads, divert_with_long_stops, move_clock_to,
-  today_at, last_used, diversion_body,
+  today_at, last_used, diversion_body, lay_section,
 }
 
 with scenarios, Keys, keys.KeyChecks = test_keys()
@@ -306,5 +306,32 @@ test "an earlier gap doesn't take the only driver who could fill a later one" {
     _ = post_duty("DI", "A", "08:00", "20:00", 100)
     stand_by("ED", "C", ["AB"])
     expect_covered_by(["ED A-B", "BO B-C", "DI C-D"])
+  })
+}
+
+test "two gaps are covered even if each one's best relay takes a driver that the other needs" {
+  with_roads(() => {
+    _ = (admin().put("/stations/E", `{"name":"A station"}`), lay_section("DE", "D", "E"))
+    for station in ["A", "B", "C", "D"] { _ = set_travel(station, "E", 20) }
+    _ = set_travel("D", "B", 80)
+    stand_by("ANN", "A", ["AB"])
+    stand_by("BO", "D", ["BC"])
+    stand_by("CY", "C", ["CD", "DE"])
+    expect legs_of(divert("T1", "ABCDE", 10)) == ["ANN A-B", "BO B-C", "CY C-E"]
+
+    move_clock_to("09:10")  // Only Bo has set off.
+    for duty in [1, 3] { _ = admin().post("/duties/{duty}/end", "") }
+
+    // Each has the minutes for one section. Di is the nearest to AB, and Ed to DE.
+    for (driver, station, sections) in [
+      ("DI", "A", "AB CD"),
+      ("ED", "E", "AB DE"),
+      ("FAY", "A", "DE"),
+    ] {
+      hire(driver, sections.words().list())
+      _ = post_duty(driver, station, "08:00", "20:00", 100)
+    }
+
+    expect_covered_by(["ED A-B", "BO B-C", "DI C-D", "FAY D-E"])
   })
 }

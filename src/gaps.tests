@@ -1,0 +1,98 @@
+// Draws a train that loses its drivers on both sides of one who has set off, and relief drivers who
+// have the minutes for only part of it. It has to be covered whenever they could share it out. That
+// is judged by trying every way, and not by the order in which the server plans.
+import keys
+import random { Rng }
+import server/scenarios
+import ./scenes {
+  act_on, admin, divert, hire, lay_section, legs_of, move_clock_to, post_duty, set_travel, stand_by,
+  test_keys, with_railway,
+}
+
+with scenarios, Keys, keys.KeyChecks = test_keys()
+
+const line: Str = "ABCDEF"
+const sections: List<Str> = ["AB", "BC", "CD", "DE", "EF"]
+
+// A driver who has the minutes for one leg of up to `most` sections, and not for a second leg.
+data Relief { knows: List<Str>, most: Int }
+
+fn Relief.can_drive(self, positions: [Int]) -> Bool {
+  positions.size <= @most
+    and positions.all(at => @knows.has(sections[at]) and at - positions[0] < positions.size)
+}
+
+// Tries each way of giving every open section to one of the drivers.
+fn can_share_out(open: [Int], reliefs: [Relief]) -> Bool {
+  var ways: List<List<List<Int>>> = [List.filled(reliefs.size, List<Int>())]
+  for position in open {
+    ways = ways.flat_map(way => List.filled_by(reliefs.size, driver => {
+      var longer = copy way
+      longer[driver].push(position)
+      longer
+    }))
+  }
+
+  ways.any(way => List.filled_by(way.size, at => reliefs[at].can_drive(way[at])).all(can => can))
+}
+
+// Books Ann, Bo and Cy, with Bo on `sections[middle]`. Once he has set off, the others fall ill.
+fn leave_only_bo(middle: Int) {
+  for code in ["E", "F", "DEPOT", "FAR"] {
+    _ = admin().put("/stations/{code}", `{"name":"A station"}`)
+  }
+
+  _ = (lay_section("DE", "D", "E"), lay_section("EF", "E", "F"))
+  for at in 0..line.size { _ = set_travel("DEPOT", line[at..at + 1], 10) }
+  for at in [middle, middle + 1] { _ = set_travel("FAR", line[at..at + 1], 50 + 30 * middle) }
+
+  stand_by("ANN", "DEPOT", sections[..middle])
+  stand_by("BO", "FAR", [sections[middle]])
+  stand_by("CY", "DEPOT", sections[middle + 1..])
+  expect legs_of(divert("T1", line, 10)).size == 3
+
+  move_clock_to("09:10")
+  for duty in [1, 3] { _ = admin().post("/duties/{duty}/end", "") }
+}
+
+// Returns whether the train was covered.
+fn cover_both_gaps(edit rng: Rng) -> Bool {
+  middle = rng.between(1, 3)
+  open = [0, 1, 2, 3, 4].filter(at => at != middle)
+  var reliefs = List<Relief>()
+  for _ in 0..4 {
+    var knows = List<Str>()
+    for at in open {
+      if rng.below(5) < 3 { knows.push(sections[at]) }
+    }
+
+    reliefs.push(Relief { knows, most: if rng.below(8) == 0 { 2 } else { 1 } })
+  }
+
+  is_possible = can_share_out(open, reliefs)
+  with_railway(() => {
+    leave_only_bo(middle)
+    for at, relief in reliefs {
+      hire("RELIEF-{at}", relief.knows)
+      _ = post_duty("RELIEF-{at}", "DEPOT", "08:00", "20:00", 25 + 30 * relief.most)
+    }
+
+    expect act_on(1, "cover").text_at("status") == if is_possible { "covered" } else { "uncovered" }
+  })
+
+  is_possible
+}
+
+test "60 trains with two gaps are covered exactly when their drivers could share them out" {
+  set_time_limit(10m)
+  var rng = random.new(1), covered = 0
+  for _ in 0..60 { covered += Int(cover_both_gaps(edit rng)) }
+
+  expect 10 <= covered <= 50
+}
+
+test "any train with two gaps is covered exactly when its drivers could share it out" (seed: u64) {
+  set_time_limit(2m)
+  var rng = random.new(seed)
+  _ = cover_both_gaps(edit rng)
+}

@@ -12,6 +12,7 @@ fn cost(request: Request, driver: Standby, first: Int, end: Int) -> Int? {
   runs = request.route.runs[first..end]
   (boards, leaves) = (runs[0], runs[runs.size - 1])
   if not boards.starts_at_stop or not leaves.ends_at_stop { return none }
+  if runs[1..].any(run => run.follows_booked_leg) { return none }
 
   for run in runs {
     if run.day > (try driver.knowledge.sections.get(run.section)) + 180 { return none }
@@ -133,6 +134,12 @@ fn random_request(edit rng: Rng) -> Request {
   // The train runs into the next day at some point.
   var route = route_through(letters)
   for at in rng.below(line.size)..route.runs.size { route.runs[at].day = 1001 }
+
+  // Some routes are two gaps of one train.
+  if rng.below(4) == 0 {
+    edit run = route.runs[rng.below(route.runs.size)]
+    run.follows_booked_leg = run.starts_at_stop
+  }
 
   var standbys = List<Standby>()
   for at in 0..rng.below(13) {

@@ -60,6 +60,7 @@ pub fn starting_at(request: Request, first: Size) -> List<Leg> {
       }
     }
 
+    invariant every at in first + 1..last { not runs[at].follows_booked_leg }
     invariant are_shortest_first(offers) and every leg in offers { leg.end <= last }
     invariant every possible: Leg {
       if possible.first == first and is_safe(request, possible) {
@@ -70,6 +71,8 @@ pub fn starting_at(request: Request, first: Size) -> List<Leg> {
         }
       }
     }
+
+    if last > first and runs[last].follows_booked_leg { break }
 
     qualified.retain(
       index => request.standbys[index].is_qualified(request.route.train_type, runs[last])
@@ -88,6 +91,7 @@ fn cheapest_legs(request: Request, qualified: [Size], first: Size, end: Size) ->
   proved require first < end <= request.route.runs.size
   proved require request.route.runs[first].starts_at_stop
     and request.route.runs[end - 1].ends_at_stop
+  proved require every at in first + 1..end { not request.route.runs[at].follows_booked_leg }
   proved require every index in qualified {
     index < request.standbys.size and every at in first..end {
       is_current_on(request.standbys[index], request.route.train_type, request.route.runs[at])

@@ -13,6 +13,13 @@ test "a leg goes from stop to stop, as far as its driver knows the way" {
   expect offered("ABcDE", [waiting_at("B", "BCDE")], 0) == []
 }
 
+test "a leg doesn't go on past one that another driver has" {
+  var request = request_through("ABCDE", [waiting_at("A", "ABCDE")])
+  request.route.runs[2].follows_booked_leg = true
+  expect starting_at(request, 0).map(leg => Int(leg.end)) == [1, 2]
+  expect starting_at(request, 2).map(leg => Int(leg.end)) == [3, 4]
+}
+
 test "the four drivers with the shortest trips are offered, and the earlier wins a tie" {
   standbys = ["C", "C", "C", "C", "B", "A"].map(station => waiting_at(station, "ABC"))
   expect offered("AB", standbys, 0) == [(4, 1), (5, 1), (0, 1), (1, 1)]

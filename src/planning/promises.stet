@@ -58,6 +58,7 @@ pub spec fn is_safe(request: Request, leg: Leg) -> Bool {
 
   driver = request.standbys[leg.standby]
   can_make(driver, leg.trip, runs[leg.first], runs[leg.end - 1], request.now)
+    and (every at in leg.first + 1..leg.end { not runs[at].follows_booked_leg })
     and every at in leg.first..leg.end { is_current_on(driver, request.route.train_type, runs[at]) }
 }
 

@@ -17,6 +17,10 @@ pub data Run {
   day: Day,  // The day on which it arrives. What's current then was also current when it left.
   starts_at_stop: Bool,
   ends_at_stop: Bool,
+
+  // The route leaves out a leg just before this run, because it has its driver already. That leg
+  // goes from stop to stop, and nobody rides along through it.
+  follows_booked_leg: Bool = false,
 }
 
 pub data Route { train_type: Text, runs: List<Run> }

@@ -4,8 +4,6 @@
 
 **May covering again shorten the leg of a driver who has set off?** For now it never does, even for a leg that they've only kept part of, so rule 6 holds only around such legs. Say Ann keeps A to C, and Bo could take over at A or B but can't reach C in time. The train stays `uncovered` until a controller cancels it and submits the rest.
 
-**Is it enough to plan a train's gaps one at a time?** It only matters when a driver in the middle has set off. The gaps are tried in both orders, each with its best relay, so rule 6 holds for each gap but not always for all together. If each gap's best relay takes a driver that the other can't do without, the train stays `uncovered`, though two slower relays might have covered it. Canceling and submitting the rest plans the route as a whole.
-
 ## Rules that must always hold
 
 1. Every section of a covered train has exactly one driver.
@@ -40,4 +38,4 @@
 - A driver whose leg is cut short can ride on and go back as planned, so their `sets_off_at`, `back_at` and duty minutes stay, unless their duty was ended.
 - A longer or removed travel time releases only legs whose driver hasn't set off. If a driver is held up on the way, end their duty.
 - Ending a duty takes effect at the next whole minute, and releases its legs that aren't over. A trip that's under way ends then too. To move a driver or change their minutes, end the duty and add another.
-- Covering a diversion again first fills only its gaps, each with up to 4 drivers. If that fails, it also moves the legs of drivers who haven't set off, but only if the whole train is then covered. For that it tries the gaps from first to last, and then from last to first.
+- Covering a diversion again first fills only its gaps, each with up to 4 drivers. If that fails, it also moves the legs of drivers who haven't set off, but only if the whole train is then covered. For that it tries the gaps from first to last, then from last to first, and then all together, with up to 4 drivers among them.

@@ -104,7 +104,7 @@ Each section in `uncovered` has a reason, which is that of the driver who came n
 - If any such relay exists, there's a plan. No relay has fewer drivers, or as many and fewer minutes.
 - If there's no plan, at least one section is named, and no such relay gets the train through any that is. The sections named for a reason other than `no_relay` are exactly those that nobody could drive.
 
-That's for one search, which is a whole new diversion or one gap of an old one. It doesn't say that a train with several gaps is covered whenever it could be, and [NOTES.md](NOTES.md) has two cases where it isn't. That the planner answers without a panic, and in time, is only tested.
+That's for one search, which is a whole new diversion, one gap of an old one, or all of its gaps together. Covering again never changes the leg of a driver who has set off, so it can miss a plan that would ([NOTES.md](NOTES.md)). That the planner answers without a panic, and in time, is only tested.
 
 **Proved** of the part of a leg that's kept by a driver who has set off ([losses.stet](src/losses.stet)): it ends at a stop, has all that the train has finished up to its last stop, has no unfinished section that they can't drive, and is as long as that allows.
 
@@ -129,7 +129,7 @@ A new diversion also overlaps no other of that train's. The checks marked ‡ go
 **Only tested:**
 
 - That the planner is given every driver who could help, which day each section is on, showing a plan, and which reason is given.
-- That a change releases no more than it has to, covering again, giving minutes back, and what completing renews. A plain model of the whole service predicts each step of drawn evenings, on which up to eight trains compete for drivers as the clock passes midnight ([railway.tests](src/railway.tests)). Another test draws changes at each stage of one journey.
+- That a change releases no more than it has to, covering again, giving minutes back, and what completing renews. A plain model of the whole service predicts each step of drawn evenings, on which up to eight trains compete for drivers as the clock passes midnight ([railway.tests](src/railway.tests)). Other tests draw changes at each stage of one journey, and trains with two gaps.
 - Rule 7: who may say what a driver knows, and that each use goes through the proved rule.
 - Controllers who act at once, retries after crashes, and that generated requests get no 500 (16 seeds).
 

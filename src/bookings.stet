@@ -1,6 +1,5 @@
 // Books drivers for a diversion. Each leg is a row of `trip`, and each run names the trip that
 // drives it, so no section can have two drivers.
-import sql { Row }
 import server/db { Tx }
 import server/row
 import ./calendar
@@ -10,9 +9,7 @@ import ./planning/request { Leg, Request }
 import ./planning/route { Minute }
 import ./roster
 import ./times { Time }
-import ./timetable { TimedRun }
-
-pub data StoredRun is Row { position: Int, trip_id: Int?, run: TimedRun }
+import ./timetable { StoredRun }
 
 type StillUncovered {}
 
@@ -31,16 +28,27 @@ pub fn cover(edit tx: Tx, diversion_id: Int, train_type: Str) {
   tx.savepoint(attempt => {
     attempt.execute("update run set trip_id = null where trip_id = any({movable})")
     refund(edit attempt, movable, now)
-    gaps = find_gaps(edit attempt, diversion_id)
-    fill_all(edit attempt, diversion_id, train_type, gaps) catch StillUncovered(e) {
-      // An earlier gap may have taken the only driver who could fill a later one.
-      if gaps.size < 2 { fail e }
-      fill_all(edit attempt, diversion_id, train_type, gaps.reversed())
+    for stretches in ways_to_plan(find_gaps(edit attempt, diversion_id)) {
+      fill_all(edit attempt, diversion_id, train_type, stretches) catch StillUncovered(_) {
+        continue
+      }
+
+      return
     }
+
+    fail StillUncovered {}
   }) catch StillUncovered(_) {}
 }
 
+// The runs that one search plans.
 type Stretch = List<StoredRun>
+
+// Gaps that are planned in turn can each have a relay of their own, but one may take a driver that
+// another can't do without. Planning them as one finds any short relay that fills them all.
+fn ways_to_plan(gaps: [Stretch]) -> List<List<Stretch>> {
+  if gaps.size == 1 { return [copy gaps] }
+  [copy gaps, gaps.reversed(), [gaps.flat_map(gap => gap)]]
+}
 
 // Returns each stretch of the route that has no driver.
 fn find_gaps(edit tx: Tx, diversion_id: Int) -> List<Stretch> {
@@ -55,16 +63,16 @@ fn find_gaps(edit tx: Tx, diversion_id: Int) -> List<Stretch> {
 }
 
 // Like `fill`, but fails and books nobody unless the train is covered.
-fn fill_all(edit tx: Tx, diversion_id: Int, train_type: Str, gaps: [Stretch]) {
+fn fill_all(edit tx: Tx, diversion_id: Int, train_type: Str, stretches: [Stretch]) {
   tx.savepoint(attempt => {
-    if not fill(edit attempt, diversion_id, train_type, gaps) { fail StillUncovered {} }
+    if not fill(edit attempt, diversion_id, train_type, stretches) { fail StillUncovered {} }
   })
 }
 
-// Plans each gap in turn. Returns whether the train is now covered.
-fn fill(edit tx: Tx, diversion_id: Int, train_type: Str, gaps: [Stretch]) -> Bool {
+// Plans each stretch in turn. Returns whether the train is now covered.
+fn fill(edit tx: Tx, diversion_id: Int, train_type: Str, stretches: [Stretch]) -> Bool {
   tx.execute("update run set reason = null where diversion_id = {diversion_id}")
-  for gap in gaps { cover_stretch(edit tx, diversion_id, train_type, gap) }
+  for stretch in stretches { cover_stretch(edit tx, diversion_id, train_type, stretch) }
 
   changed = tx.execute_and_count("""
     update diversion set status = 'covered'
@@ -75,8 +83,7 @@ fn fill(edit tx: Tx, diversion_id: Int, train_type: Str, gaps: [Stretch]) -> Boo
 }
 
 fn cover_stretch(edit tx: Tx, diversion_id: Int, train_type: Str, stretch: [StoredRun]) {
-  runs = stretch.map(stored => stored.run)
-  request = roster.request_for(edit tx, train_type, runs, times.now().minute)
+  request = roster.request_for(edit tx, train_type, stretch, times.now().minute)
   match planner.plan(request) {
     :covered(legs) => for leg in legs { book(edit tx, diversion_id, stretch, request, leg) }
     :uncovered(gaps) => for gap in gaps {

@@ -90,44 +90,56 @@ fn Railway.trip_for(self, duty: Duty, train: Int, first: Int, end: Int) -> Trip?
   Trip { duty_id: duty.id, train, first, end, sets_off, back_at }
 }
 
-// Returns the railway with `runs[from..to]` planned, once for each relay that's as good as any.
-fn Railway.with_gap_planned(self, train: Int, from: Int, to: Int) -> List<Railway> {
+// Returns each trip that a driver could make within one of the gaps.
+fn Railway.possible_trips(self, train: Int, gaps: [(Int, Int)]) -> List<Trip> {
   var possible = List<Trip>()
   for duty in @duties {
-    for first in from..to {
-      for end in first + 1..=to {
-        possible.push(@trip_for(duty, train, first, end) else continue)
+    for (from, to) in gaps {
+      for first in from..to {
+        for end in first + 1..=to {
+          possible.push(@trip_for(duty, train, first, end) else continue)
+        }
       }
     }
   }
 
-  var relays = possible.filter(trip => trip.first == from).map(trip => List.filled(1, trip))
+  possible
+}
+
+// Returns the railway with one relay for all of `gaps`, once for each that's as good as any.
+fn Railway.with_one_relay(self, train: Int, gaps: [(Int, Int)]) -> List<Railway> {
+  (possible, open) = (@possible_trips(train, gaps), positions_in(gaps))
+  var relays = possible.filter(trip => trip.first == open[0]).map(trip => List.filled(1, trip))
   var next = 0
   while next < relays.size {
     relay = relays[next]
     next += 1
+    left_at = open.first_where(at => at >= end_of(relay)) else continue
     for trip in possible {
       is_new = relay.all(other => @duty_of(other).driver != @duty_of(trip).driver)
-      if is_new and relay.size < 4 and trip.first == end_of(relay) { relays.push(relay + [trip]) }
+      if is_new and relay.size < 4 and trip.first == left_at { relays.push(relay + [trip]) }
     }
   }
 
-  whole = relays.filter(relay => end_of(relay) == to)
+  whole = relays.filter(relay => open.all(at => at < end_of(relay)))
   if whole.map(cost_of).min() is some(best) {
     return whole
       .filter(relay => cost_of(relay) == best)
       .map(relay => Railway { ..self, trips: @trips + relay })
   }
 
-  gap = List.filled_by(to - from, at => from + at)
-  undrivable = gap.filter(at => not possible.any(trip => trip.first <= at < trip.end))
-  unreached = gap.filter(at => relays.all(relay => end_of(relay) <= at))
+  undrivable = open.filter(at => not possible.any(trip => trip.first <= at < trip.end))
+  unreached = open.filter(at => relays.all(relay => end_of(relay) <= at))
   var railway = copy self
   for at in if undrivable.is_empty() { unreached } else { undrivable } {
     railway.trains[train].runs[at].is_named = true
   }
 
   [railway]
+}
+
+fn positions_in(gaps: [(Int, Int)]) -> List<Int> {
+  gaps.flat_map(((from, to)) => List.filled_by(to - from, at => from + at))
 }
 
 fn end_of(relay: List<Trip>) -> Int { relay[relay.size - 1].end }
@@ -146,11 +158,12 @@ pub fn Railway.gaps_in(self, train: Int) -> List<(Int, Int)> {
   gaps
 }
 
-fn Railway.with_gaps_planned(self, train: Int, gaps: [(Int, Int)]) -> List<Railway> {
+// Each of `searches` lists the gaps that one relay is to fill.
+fn Railway.with_gaps_planned(self, train: Int, searches: [List<(Int, Int)>]) -> List<Railway> {
   var outcomes: List<Railway> = [self]
   for edit run in outcomes[0].trains[train].runs { run.is_named = false }
-  for (from, to) in gaps {
-    outcomes = outcomes.flat_map(railway => railway.with_gap_planned(train, from, to))
+  for gaps in searches {
+    outcomes = outcomes.flat_map(railway => railway.with_one_relay(train, gaps))
   }
 
   for edit railway in outcomes {
@@ -160,19 +173,25 @@ fn Railway.with_gaps_planned(self, train: Int, gaps: [(Int, Int)]) -> List<Railw
   outcomes
 }
 
+fn one_by_one(gaps: [(Int, Int)]) -> List<List<(Int, Int)>> { gaps.map(gap => List.filled(1, gap)) }
+
 // Returns all that covering the train may lead to, since two relays can be equally good.
 pub fn Railway.after_covering(self, train: Int) -> List<Railway> {
-  @with_gaps_planned(train, @gaps_in(train)).flat_map(filled => {
+  @with_gaps_planned(train, one_by_one(@gaps_in(train))).flat_map(filled => {
     if filled.trains[train].status == "covered" { return List.filled(1, filled) }
 
     var freed = copy filled
     freed.trips.retain(trip => trip.train != train or trip.sets_off <= @now)
     gaps = freed.gaps_in(train)
-    freed.with_gaps_planned(train, gaps).flat_map(moved => {
-      if moved.trains[train].status == "covered" { return List.filled(1, moved) }
-      freed.with_gaps_planned(train, gaps.reversed())
-        .map(again => if again.trains[train].status == "covered" { again } else { filled })
-    })
+    var outcomes = List<Railway>()
+    for searches in [one_by_one(gaps), one_by_one(gaps.reversed()), List.filled(1, gaps)] {
+      planned = freed.with_gaps_planned(train, searches)
+      covered = planned.filter(moved => moved.trains[train].status == "covered")
+      outcomes.extend(covered)
+      if covered.size == planned.size { return outcomes }
+    }
+
+    outcomes + [filled]
   })
 }
 

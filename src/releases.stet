@@ -3,12 +3,13 @@
 import json { Json }
 import sql
 import server/db { Tx }
-import ./bookings { StoredRun }
+import ./bookings
 import ./knowledge { Subject }
 import ./losses { Loss }
 import ./planning/reasons { Reason }
 import ./planning/standby { handover_minutes }
 import ./times { Time }
+import ./timetable { StoredRun }
 
 // The diversions that have lost a driver, which a controller has to cover again.
 pub data Released is Json { uncovered_diversions: List<Int> }

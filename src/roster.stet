@@ -8,7 +8,7 @@ import ./planning/request { Request }
 import ./planning/route { Minute, Minutes, Route, Run }
 import ./planning/standby { Standby, Trip }
 import ./times { Time }
-import ./timetable { TimedRun }
+import ./timetable { StoredRun, TimedRun }
 
 data DutyRow is Row {
   id: Int,
@@ -19,14 +19,22 @@ data DutyRow is Row {
   minutes: Minutes,
 }
 
-// Returns the request to cover `runs`, with everyone whose duty overlaps them.
-pub fn request_for(edit tx: Tx, train_type: Str, runs: [TimedRun], now: Minute) -> Request {
+// Returns the request to cover `runs`, with everyone whose duty overlaps them. They may be from
+// several gaps, in order.
+pub fn request_for(edit tx: Tx, train_type: Str, runs: [StoredRun], now: Minute) -> Request {
   require not runs.is_empty()
 
-  route = Route { train_type, runs: runs.map(for_planner) }
+  route = Route {
+    train_type,
+    runs: List.filled_by(runs.size, at => Run {
+      ..for_planner(runs[at].run),
+      follows_booked_leg: at > 0 and runs[at].position != runs[at - 1].position + 1,
+    }),
+  }
+
   duties = tx.all<DutyRow>("""
     select * from duty
-    where ends_at >= {runs[0].departs_at} and starts_at < {runs[runs.size - 1].arrives_at}
+    where ends_at >= {runs[0].run.departs_at} and starts_at < {runs[runs.size - 1].run.arrives_at}
     order by id
     """)
 

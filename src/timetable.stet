@@ -25,6 +25,8 @@ pub data TimedRun {
 
 pub TimedRun is Json, Row
 
+pub data StoredRun is Row { position: Int, trip_id: Int?, run: TimedRun }
+
 // Whether the section with this code lies between the two stations, either way round.
 spec fn lies_between(sections: Map<Text, Section>, code: Str, one: Str, other: Str) -> Bool {
   sections.get(code) is some(section)

@@ -124,7 +124,7 @@ test "a handover is moved if nothing else covers the train, and only then" {
     _ = admin().post("/duties/2/end", "")
     unchanged = act_on(1, "cover")
     expect legs_of(unchanged) == ["ANN A-B"] and minutes_left("ANN") == 425
-    expect gaps_of(unchanged) == ["BC already_booked", "CD route_not_known"]
+    expect gaps_of(unchanged) == ["CD route_not_known"]  // Ann's leg could be moved to take in BC.
 
     if each(true, false) {
       stand_by("CY", "C", ["CD"])

@@ -1,18 +1,29 @@
-// Draws a train that loses its drivers on both sides of one who has set off, and relief drivers who
-// have the minutes for only part of it. It has to be covered whenever they could share it out. That
-// is judged by trying every way, and not by the order in which the server plans.
+// Draws trains that lose some of their drivers, and covers them again. The answer is judged by who
+// could drive what, and not by the steps in which the server plans.
 import keys
 import random { Rng }
 import server/scenarios
 import ./scenes {
-  act_on, admin, divert, hire, lay_section, legs_of, move_clock_to, post_duty, set_travel, stand_by,
-  test_keys, with_railway,
+  act_on, admin, divert, gaps_of, teach, hire, lay_section, legs_of, move_clock_to, post_duty,
+  set_travel, stand_by, test_keys, with_railway,
 }
 
 with scenarios, Keys, keys.KeyChecks = test_keys()
 
 const line: Str = "ABCDEF"
 const sections: List<Str> = ["AB", "BC", "CD", "DE", "EF"]
+
+// Adds E and F to the line, and a depot that's 10 minutes from each of its stations.
+fn with_long_line(scene: fn()) {
+  with_railway(() => {
+    for code in ["E", "F", "DEPOT"] { _ = admin().put("/stations/{code}", `{"name":"A station"}`) }
+    _ = (lay_section("DE", "D", "E"), lay_section("EF", "E", "F"))
+    for at in 0..line.size { _ = set_travel("DEPOT", line[at..at + 1], 10) }
+    scene()
+  })
+}
+
+// ## Gaps on both sides of a driver who has set off
 
 // A driver who has the minutes for one leg of up to `most` sections, and not for a second leg.
 data Relief { knows: List<Str>, most: Int }
@@ -38,12 +49,7 @@ fn can_share_out(open: [Int], reliefs: [Relief]) -> Bool {
 
 // Books Ann, Bo and Cy, with Bo on `sections[middle]`. Once he has set off, the others fall ill.
 fn leave_only_bo(middle: Int) {
-  for code in ["E", "F", "DEPOT", "FAR"] {
-    _ = admin().put("/stations/{code}", `{"name":"A station"}`)
-  }
-
-  _ = (lay_section("DE", "D", "E"), lay_section("EF", "E", "F"))
-  for at in 0..line.size { _ = set_travel("DEPOT", line[at..at + 1], 10) }
+  _ = admin().put("/stations/FAR", `{"name":"A station"}`)
   for at in [middle, middle + 1] { _ = set_travel("FAR", line[at..at + 1], 50 + 30 * middle) }
 
   stand_by("ANN", "DEPOT", sections[..middle])
@@ -70,7 +76,7 @@ fn cover_both_gaps(edit rng: Rng) -> Bool {
   }
 
   is_possible = can_share_out(open, reliefs)
-  with_railway(() => {
+  with_long_line(() => {
     leave_only_bo(middle)
     for at, relief in reliefs {
       hire("RELIEF-{at}", relief.knows)
@@ -95,4 +101,48 @@ test "any train with two gaps is covered exactly when its drivers could share it
   set_time_limit(2m)
   var rng = random.new(seed)
   _ = cover_both_gaps(edit rng)
+}
+
+// ## Which sections are named
+
+// Ann, Bo and Cy share the train. Before it leaves one falls ill, and the others learn more of the
+// way, but not all of what that one had.
+fn name_what_nobody_knows(edit rng: Rng) {
+  (drivers, first) = (["ANN", "BO", "CY"], rng.between(1, 3))
+  (bounds, ill) = ([0, first, rng.between(first + 1, 4), 5], rng.below(3))
+  never_learned = sections[rng.between(bounds[ill], bounds[ill + 1] - 1)]
+  var unknown = copy sections[bounds[ill]..bounds[ill + 1]]
+
+  with_long_line(() => {
+    for at, driver in drivers {
+      stand_by(driver, "DEPOT", sections[bounds[at]..bounds[at + 1]])
+    }
+
+    legs = legs_of(divert("T1", line, 10))
+    _ = admin().post("/duties/{ill + 1}/end", "")
+
+    for driver in drivers.filter(driver => driver != drivers[ill]) {
+      for section in sections {
+        if section == never_learned or rng.below(2) == 0 { continue }
+        _ = teach(driver, "section/{section}", "2027-03-01")
+        unknown.retain(other => other != section)
+      }
+    }
+
+    uncovered = act_on(1, "cover")
+    expect gaps_of(uncovered) == unknown.map(section => "{section} route_not_known")
+    expect legs_of(uncovered) == legs.filter(leg => not leg.starts_with(drivers[ill]))
+  })
+}
+
+test "on 30 trains, covering again names just the sections that nobody could drive" {
+  set_time_limit(10m)
+  var rng = random.new(1)
+  for _ in 0..30 { name_what_nobody_knows(edit rng) }
+}
+
+test "on any train, covering again names just the sections that nobody could drive" (seed: u64) {
+  set_time_limit(2m)
+  var rng = random.new(seed)
+  name_what_nobody_knows(edit rng)
 }

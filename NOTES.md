@@ -39,3 +39,4 @@
 - A longer or removed travel time releases only legs whose driver hasn't set off. If a driver is held up on the way, end their duty.
 - Ending a duty takes effect at the next whole minute, and releases its legs that aren't over. A trip that's under way ends then too. To move a driver or change their minutes, end the duty and add another.
 - Covering a diversion again first fills only its gaps, each with up to 4 drivers. If that fails, it also moves the legs of drivers who haven't set off, but only if the whole train is then covered. For that it tries the gaps from first to last, then from last to first, and then all together, with up to 4 drivers among them.
+- If moving legs doesn't cover the train either, the sections named are those without a driver that are still the trouble with the legs moved. If there are none, they're those that stopped the gaps from being filled as they are.

@@ -89,7 +89,7 @@ Each section in `uncovered` has a reason, which is that of the driver who came n
 | `no_stop_for_handover` | Those who know both don't know all the way between the nearest stops |
 | `no_travel_time` | No travel time is recorded for their way there, or back |
 | `cannot_reach_in_time` | They would have to set off in the past, or before their duty |
-| `already_booked` | They have another train then |
+| `already_booked` | They have another trip then, which may be for this train |
 | `not_enough_duty` | They lack the minutes, or wouldn't be back when their duty ends |
 | `no_relay` | Each section has a possible driver, but no relay of up to four gets this far |
 | `driver_released` | Its driver was taken off it, and nobody has looked for another yet |

@@ -5,50 +5,71 @@ import server/row
 import ./calendar
 import ./planning/planner
 import ./planning/promises { is_safe }
+import ./planning/reasons { Reason }
 import ./planning/request { Leg, Request }
 import ./planning/route { Minute }
 import ./roster
 import ./times { Time }
 import ./timetable { StoredRun }
 
-type StillUncovered {}
+// A section that's named as uncovered, by its position in the diversion's whole route.
+data Trouble { position: Int, reason: Reason }
+
+type StillUncovered { troubles: List<Trouble> }
 
 // Books the drivers that a diversion lacks, or notes why there are none. Those who are booked have
 // been told, so their legs only change if that's what it takes to cover the train.
 pub fn cover(edit tx: Tx, diversion_id: Int, train_type: Str) {
-  if fill(edit tx, diversion_id, train_type, find_gaps(edit tx, diversion_id)) { return }
+  tx.execute("update run set reason = null where diversion_id = {diversion_id}")
+  var troubles = fill(edit tx, diversion_id, train_type, find_gaps(edit tx, diversion_id))
+  if not troubles.is_empty() {
+    troubles = move_legs(edit tx, diversion_id, train_type, troubles)
+  }
 
+  if troubles.is_empty() {
+    tx.must_change("update diversion set status = 'covered' where id = {diversion_id}")
+  }
+
+  for trouble in troubles {
+    tx.must_change("""
+      update run set reason = {trouble.reason}
+      where diversion_id = {diversion_id} and position = {trouble.position}
+      """)
+  }
+}
+
+// Plans afresh the legs of drivers who haven't set off, if that covers the train. Otherwise it
+// changes nothing, and returns what's still the trouble.
+fn move_legs(
+  edit tx: Tx,
+  diversion_id: Int,
+  train_type: Str,
+  take troubles: List<Trouble>,
+) -> List<Trouble> {
   now = times.now()
   movable = tx.all<Int>("""
     select distinct trip.id from run join trip on trip.id = run.trip_id
     where run.diversion_id = {diversion_id} and trip.sets_off_at >= {now}
     """)
-  if movable.is_empty() { return }
+  if movable.is_empty() { return troubles }
 
   tx.savepoint(attempt => {
     attempt.execute("update run set trip_id = null where trip_id = any({movable})")
     refund(edit attempt, movable, now)
-    for stretches in ways_to_plan(find_gaps(edit attempt, diversion_id)) {
-      fill_all(edit attempt, diversion_id, train_type, stretches) catch StillUncovered(_) {
-        continue
-      }
+    fill_all_gaps(edit attempt, diversion_id, train_type)
+  }) catch StillUncovered(moved) {
+    // A section isn't the trouble if moving a leg would have covered it. But one that has a driver
+    // can't be named, so if the new search got past every gap, the first answer stands.
+    open = find_gaps(edit tx, diversion_id).flat_map(gap => gap.map(run => run.position))
+    remaining = moved.troubles.filter(trouble => open.has(trouble.position))
+    return if remaining.is_empty() { troubles } else { remaining }
+  }
 
-      return
-    }
-
-    fail StillUncovered {}
-  }) catch StillUncovered(_) {}
+  []
 }
 
 // The runs that one search plans.
 type Stretch = List<StoredRun>
-
-// Gaps that are planned in turn can each have a relay of their own, but one may take a driver that
-// another can't do without. Planning them as one finds any short relay that fills them all.
-fn ways_to_plan(gaps: [Stretch]) -> List<List<Stretch>> {
-  if gaps.size == 1 { return [copy gaps] }
-  [copy gaps, gaps.reversed(), [gaps.flat_map(gap => gap)]]
-}
 
 // Returns each stretch of the route that has no driver.
 fn find_gaps(edit tx: Tx, diversion_id: Int) -> List<Stretch> {
@@ -62,37 +83,42 @@ fn find_gaps(edit tx: Tx, diversion_id: Int) -> List<Stretch> {
   gaps
 }
 
-// Like `fill`, but fails and books nobody unless the train is covered.
+// Gaps that are planned in turn can each have a relay of their own, but one may take a driver that
+// another can't do without. Planning them as one finds any short relay that fills them all.
+fn fill_all_gaps(edit tx: Tx, diversion_id: Int, train_type: Str) {
+  gaps = find_gaps(edit tx, diversion_id)
+  if gaps.size > 1 {
+    for in_turn in [copy gaps, gaps.reversed()] {
+      fill_all(edit tx, diversion_id, train_type, in_turn) catch StillUncovered(_) { continue }
+      return
+    }
+  }
+
+  fill_all(edit tx, diversion_id, train_type, [gaps.flat_map(gap => gap)])
+}
+
+// Like `fill`, but fails and books nobody unless every stretch is covered.
 fn fill_all(edit tx: Tx, diversion_id: Int, train_type: Str, stretches: [Stretch]) {
   tx.savepoint(attempt => {
-    if not fill(edit attempt, diversion_id, train_type, stretches) { fail StillUncovered {} }
+    troubles = fill(edit attempt, diversion_id, train_type, stretches)
+    if not troubles.is_empty() { fail StillUncovered { troubles } }
   })
 }
 
-// Plans each stretch in turn. Returns whether the train is now covered.
-fn fill(edit tx: Tx, diversion_id: Int, train_type: Str, stretches: [Stretch]) -> Bool {
-  tx.execute("update run set reason = null where diversion_id = {diversion_id}")
-  for stretch in stretches { cover_stretch(edit tx, diversion_id, train_type, stretch) }
-
-  changed = tx.execute_and_count("""
-    update diversion set status = 'covered'
-    where id = {diversion_id}
-      and not exists (select 1 from run where diversion_id = {diversion_id} and trip_id is null)
-    """)
-  changed == 1
-}
-
-fn cover_stretch(edit tx: Tx, diversion_id: Int, train_type: Str, stretch: [StoredRun]) {
-  request = roster.request_for(edit tx, train_type, stretch, times.now().minute)
-  match planner.plan(request) {
-    :covered(legs) => for leg in legs { book(edit tx, diversion_id, stretch, request, leg) }
-    :uncovered(gaps) => for gap in gaps {
-      tx.must_change("""
-        update run set reason = {gap.reason}
-        where diversion_id = {diversion_id} and position = {stretch[gap.position].position}
-        """)
+// Plans each stretch in turn, and books those that can be covered. Returns the others' troubles.
+fn fill(edit tx: Tx, diversion_id: Int, train_type: Str, stretches: [Stretch]) -> List<Trouble> {
+  var troubles = List<Trouble>()
+  for stretch in stretches {
+    request = roster.request_for(edit tx, train_type, stretch, times.now().minute)
+    match planner.plan(request) {
+      :covered(legs) => for leg in legs { book(edit tx, diversion_id, stretch, request, leg) }
+      :uncovered(gaps) => for gap in gaps {
+        troubles.push(Trouble { position: stretch[gap.position].position, reason: gap.reason })
+      }
     }
   }
+
+  troubles
 }
 
 fn book(edit tx: Tx, diversion_id: Int, stretch: [StoredRun], request: Request, leg: Leg) {

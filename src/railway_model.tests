@@ -183,7 +183,7 @@ pub fn Railway.after_covering(self, train: Int) -> List<Railway> {
     var freed = copy filled
     freed.trips.retain(trip => trip.train != train or trip.sets_off <= @now)
     gaps = freed.gaps_in(train)
-    var outcomes = List<Railway>()
+    var outcomes = List<Railway>(), planned = List<Railway>()
     for searches in [one_by_one(gaps), one_by_one(gaps.reversed()), List.filled(1, gaps)] {
       planned = freed.with_gaps_planned(train, searches)
       covered = planned.filter(moved => moved.trains[train].status == "covered")
@@ -191,8 +191,17 @@ pub fn Railway.after_covering(self, train: Int) -> List<Railway> {
       if covered.size == planned.size { return outcomes }
     }
 
-    outcomes + [filled]
+    outcomes + [filled.named_as_in(planned[0], train)]
   })
+}
+
+// Names just those of the sections without a driver that `other` names, if there are any.
+fn Railway.named_as_in(self, other: Railway, train: Int) -> Railway {
+  named = positions_in(@gaps_in(train)).filter(at => other.trains[train].runs[at].is_named)
+  var railway = copy self
+  if named.is_empty() { return railway }
+  for at, edit run in railway.trains[train].runs { run.is_named = named.has(at) }
+  railway
 }
 
 // ## Other changes

@@ -335,3 +335,19 @@ test "two gaps are covered even if each one's best relay takes a driver that the
     expect_covered_by(["ED A-B", "BO B-C", "DI C-D", "FAY D-E"])
   })
 }
+
+test "a gap is still named if moving a leg into it would only leave another" {
+  with_roads(() => {
+    stand_by("ANN", "A", ["AB"])
+    stand_by("BO", "B", ["BC"])
+    hire("CY", ["CD"])
+    _ = post_duty("CY", "C", "08:00", "20:00", 100)  // enough for AB or CD, but not for both
+    _ = (divert("T1", "ABCD", 10), admin().post("/duties/1/end", ""))
+    _ = teach("CY", "section/AB", "2027-03-01")
+
+    uncovered = act_on(1, "cover")
+    expect uncovered.text_at("status") == "uncovered"
+    expect legs_of(uncovered) == ["BO B-C", "CY C-D"]
+      and gaps_of(uncovered) == ["AB not_enough_duty"]
+  })
+}

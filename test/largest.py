@@ -1,6 +1,7 @@
 #!/usr/bin/env python3
 """Plans the longest route that's allowed, with a stop at each station and 1,000 drivers on duty,
 and covers it again when it loses its driver on the way."""
+import concurrent.futures
 import os
 import subprocess
 import threading
@@ -79,6 +80,15 @@ with running() as server:
     threading.Timer(1, server.pause, [4]).start()
     diversion = plan(server, "ALL-KNOW-ALL")
     [leg] = diversion["legs"]
+
+    # Another controller diverts a short train over and over, so each try at a slow plan conflicts.
+    with concurrent.futures.ThreadPoolExecutor(1) as pool:
+        slow = pool.submit(timed, "AMONG-OTHERS", server.divert, "AMONG-OTHERS", SECTIONS // 2, 300)
+        threading.Timer(0.2, server.pause, [3]).start()
+        while not slow.done():
+            server.call("POST", f"/diversions/{server.divert('SHORT', 1, 300)['id']}/cancel")
+    assert slow.result()["status"] == "covered"
+    server.call("POST", f"/diversions/{slow.result()['id']}/cancel")
 
     # The train has just left S10, and a section half an hour ahead is withdrawn from its driver.
     skip_to(330)

@@ -133,4 +133,4 @@ A new diversion also overlaps no other of that train's. The checks marked ‡ go
 - Rule 7: who may say what a driver knows, and that each use goes through the proved rule.
 - Controllers who act at once, retries after crashes, and that generated requests get no 500 (16 seeds).
 
-The longest route is planned in 0.3 s among 1,000 drivers who each know a third of it, and in 2 to 4 s if they know all of it.
+The longest route is planned in 0.3 s among 1,000 drivers who each know a third of it, and in 2 to 4 s if they know all of it. If other controllers' changes keep conflicting with a plan, all writes wait while it's made once more. A request that gets no turn in 30 s has a 503 and can be sent again, as about half did when 20 of the slowest were sent at once. While a plan takes over a second, `/healthz` may give a 503 too.

@@ -50,6 +50,9 @@ pub fn main() {
   // handler has checked is still true when it commits.
   var opened = db.open_from_settings(db.all_serializable())
   opened.idle_transaction_timeout = diversions.planning_limit  // It's idle while a plan is made.
+
+  // A plan that keeps conflicting with others gets to run alone, but only if it fits in this pause.
+  opened.max_write_pause = diversions.planning_limit
   opened.migrate<database.Migrations>()
 
   // Up to four cores serve requests. They share what's created above, and the database's

@@ -351,3 +351,20 @@ test "a gap is still named if moving a leg into it would only leave another" {
       and gaps_of(uncovered) == ["AB not_enough_duty"]
   })
 }
+
+test "a driver who knows both gaps isn't given one leg through that of a driver who has set off" {
+  with_roads(() => {
+    _ = set_travel("D", "B", 80)
+    stand_by("ANN", "A", ["AB"])
+    stand_by("BO", "D", ["BC"])
+    stand_by("CY", "C", ["CD"])
+    _ = divert("T1", "ABCD", 10)
+
+    move_clock_to("09:10")  // Only Bo has set off.
+    for duty in [1, 3] { _ = admin().post("/duties/{duty}/end", "") }
+
+    stand_by("DI", "A", ["AB", "BC", "CD"])
+    uncovered = act_on(1, "cover")
+    expect legs_of(uncovered) == ["DI A-B", "BO B-C"] and gaps_of(uncovered) == ["CD no_relay"]
+  })
+}

@@ -2,7 +2,18 @@
 
 ## Open questions
 
-**May covering again shorten the leg of a driver who has set off?** For now it never does, even for a leg that they've only kept part of, so rule 6 holds only around such legs. Say Ann keeps A to C, and Bo could take over at A or B but can't reach C in time. The train stays `uncovered` until a controller cancels it and submits the rest.
+**Should a longer way back count for a driver who has set off?** For now their trip keeps its times, so rules 3 and 4 go by the travel times as they were when they set off. Say Ann is driving A to B, and is due back at A at 10:50. The way back goes from 20 minutes to 90, and the reply lists nothing. She can still be booked from A at 11:00, though she can't be there before 12:00, and the 70 minutes aren't counted. The alternative is to lengthen the trip and release her later legs that no longer fit, which needs a rule for when that takes her past her minutes.
+
+**May covering again change the leg of a driver who has set off?** For now it never does, even for a leg that they've only kept part of, so rule 6 holds only around such legs.
+
+- It isn't shortened. Say Ann keeps A to C, and Bo could take over at A or B but can't reach C in time. The train stays `uncovered` until a controller cancels it and submits the rest.
+- It isn't lengthened. Say a trainer corrects Ann's date for C–D while she drives A to D, by withdrawing it and recording it again. She's on the train, knows the way and has the minutes, but C–D stays uncovered as `already_booked`, even after canceling and submitting the rest. A controller has to end her duty and add another at C.
+
+**Should a driver's duties leave time to get from one to the next?** For now a duty's station is taken on trust. One can end at A at 10:55 and the next begin at C at 10:55, and the driver can be booked from C at 11:00. The alternative is to refuse a duty that the travel times rule out.
+
+**Should a drive from before an assessment be refused?** Only the last use is kept, so any earlier day counts as current. A drive on a train type that the driver only learned later is accepted, and renews its sections. Refusing it would mean keeping the periods when each thing was known.
+
+**Should deleting account 1's token be refused?** It answers 204, but ADMIN_TOKEN goes on working until the setting is changed. The alternative is a 409 that says so.
 
 ## Rules that must always hold
 
@@ -30,7 +41,7 @@
 - Knowledge of a section holds in both directions, and so does a travel time. Travel times aren't chained: each pair of stations needs its own.
 - A section's ends can't be changed, and stations, sections, train types and drivers can't be deleted.
 - An assessment or a use can't be dated in the future, and never moves a last use earlier. To correct a date, withdraw the knowledge and record it again.
-- A reported drive is refused whole if any of it wasn't current that day.
+- A reported drive is refused whole if any of it isn't recorded as known, or had lapsed by that day. Rule 7 goes by that day too, so a late report can renew what shows as lapsed.
 - A diversion renews knowledge only when it's completed, which it can be once it's covered and due to have arrived. Legs of a canceled one have to be reported as ordinary driving.
 - Canceling a diversion or releasing a leg gives a driver their time and minutes back only if they haven't set off.
 - A section is finished once the train is due to have reached its end.

@@ -49,7 +49,7 @@ call POST /diversions/1/cover ''
 
 ## The API
 
-Send a token as `Authorization: Bearer …`. An admin may do everything, and all staff may read everything but the accounts. Times are RFC 3339, in whole minutes. Codes are capital letters, digits, `-` and `_`. A list has `items`, and a `next` to pass as `?after=`. A write can be retried safely under an `Idempotency-Key` header.
+Send a token as `Authorization: Bearer …`. ADMIN_TOKEN signs in as account 1 until the setting is changed, even if that account's token is replaced or deleted. An admin may do everything, and all staff may read everything but the accounts. Times are RFC 3339, in whole minutes. Codes are capital letters, digits, `-` and `_`. A list has `items`, and a `next` to pass as `?after=`. A write can be retried safely under an `Idempotency-Key` header.
 
 | Who | Route | Body |
 |-|-|-|
@@ -78,7 +78,7 @@ A call has `via` (the section), `station` and `arrives_at`. The train stops ther
 
 The kept part, if any, shows as a leg that ends at that stop, and completing the diversion renews it. Only the rest is `driver_released`.
 
-Nobody can take over between stops, so a train that has left a stop with no driver for that stretch stays `uncovered`. Cancel the diversion, and submit the rest of it from the next stop.
+Nobody can take over between stops, so a train that has left a stop with no driver for that stretch stays `uncovered`. Cancel the diversion, and submit the rest of it from the next stop. A driver who has set off stays booked after a cancel. To use them for the rest, end their duty and add another at the stop where they'll take the train.
 
 Each section in `uncovered` has a reason, which is that of the driver who came nearest:
 
@@ -110,7 +110,7 @@ That's for one search, which is a whole new diversion, one gap of an old one, or
 
 **Proved** of reading a timetable ([timetable.stet](src/timetable.stet)): it's read exactly when each section joins the stations on either side of it, time never goes backward, and each stop lasts at least a minute. The route then has the sections, stops and times that were submitted, with no break. Looking up the sections, and a diversion's other refusals, are only tested.
 
-It's also proved that the rule for a use never revives lapsed knowledge, and always renews what's current.
+It's also proved that a use counts exactly when it's dated no later than the knowledge's last current day, and never moves the last use earlier. So one that's reported late can bring back knowledge that shows as lapsed.
 
 **Checked by the database at each commit,** whichever route or program writes ([database.stet](src/database.stet)). No proof sees the SQL, so this is what guards the saved plans, by the rules' numbers in NOTES.md:
 
@@ -124,11 +124,11 @@ It's also proved that the rule for a use never revives lapsed knowledge, and alw
 | 8 | What a train has finished, up to its last stop, keeps its driver unless the diversion is canceled ‡ |
 | 9 | Knowledge can't be withdrawn while its driver keeps an unfinished section that needs it, ‡ and a last use never moves earlier. No leg goes beyond its duty |
 
-A new diversion also overlaps no other of that train's. The checks marked ‡ go by the database's clock, and pass over whatever is due within a minute of it. Knowledge and travel are checked when a driver is booked and when those facts change, so not for plans saved before these checks were added, or if a run's times are edited by hand.
+A new diversion also overlaps no other of that train's. The checks marked ‡ go by the database's clock, and pass over whatever is due within a minute of it. Knowledge and travel are checked when a driver is booked and when those facts change, so not for plans saved before these checks were added, or if a run's times or a trip's `back_at` are edited by hand.
 
 **Only tested:**
 
-- That the planner is given every driver who could help, which day each section is on, showing a plan, and which reason is given.
+- That the planner is given every driver who could help, which day each section is on, where each gap ends, showing a plan, and which reason is given.
 - That a change releases no more than it has to, covering again, giving minutes back, and what completing renews. A plain model of the whole service predicts each step of drawn evenings, on which up to eight trains compete for drivers as the clock passes midnight ([railway.tests](src/railway.tests)). Other tests draw changes at each stage of one journey, and trains with two gaps.
 - Rule 7: who may say what a driver knows, and that each use goes through the proved rule.
 - Controllers who act at once, retries after crashes, and that generated requests get no 500 (16 seeds).

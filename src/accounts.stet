@@ -39,7 +39,7 @@ fn add_account(_: Staff<Text>, edit tx: Tx, new: NewAccount) -> Created<Added> {
   )
 }
 
-// The account's last token stops working.
+// The account's last token stops working, but ADMIN_TOKEN doesn't.
 fn replace_token(_: Staff<Text>, edit tx: Tx, id: Int) -> http.Response {
   token = auth.new_token()
   tx.must_change("update account set token_hash = {token.hash} where id = {id}")

@@ -240,7 +240,8 @@ pub Migrations is db.Schema {
     db_rules.on_update("longer_way_releases_legs", "travel_time", waiting_drivers_have_time),
     db_rules.on_delete("removed_way_releases_legs", "travel_time", waiting_drivers_have_time),
 
-    // What was checked as a trip was booked can't be changed afterward.
+    // The way there can't be changed once it's checked. The way back can, since ending a duty cuts
+    // it short.
     db_rules.on_update(
       "trip_keeps_its_way_there",
       "trip",

@@ -26,7 +26,7 @@ pub fn is_current(subject: Subject, last_used: Day?, day: Day) -> Bool {
 pub fn after_use(subject: Subject, last_used: Day?, day: Day) -> Day? {
   spec lapse_days = if subject is :section { 180 } else { 365 }
 
-  // A use never revives what has lapsed, and always renews what hasn't.
+  // A use never revives what had lapsed by its day, and always renews what hadn't.
   claim (result is not none) == (last_used is some(used) and day - used <= lapse_days)
 
   // A use that's reported late takes nothing away.

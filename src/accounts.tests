@@ -1,5 +1,6 @@
 import keys
 import server/scenarios
+import server/test_db
 import ./scenes { admin, new_account, test_keys, with_server, with_token }
 
 with scenarios, Keys, keys.KeyChecks = test_keys()
@@ -22,5 +23,30 @@ test "a revoked token signs nobody in, and nor does a made-up one" {
     expect admin().delete("/accounts/2/token").status() == 204
     expect deputy.get("/accounts").status() == 401
     expect with_token("stranger", "a token that nobody was given").get("/accounts").status() == 401
+  })
+}
+
+test "the first admin's token can't be deleted or replaced, since it's a setting" {
+  with_server(() => {
+    for refused in [admin().delete("/accounts/1/token"), admin().post("/accounts/1/token", "")] {
+      expect refused.status() == 409 and refused.contains("ADMIN_TOKEN")
+    }
+
+    expect admin().get("/accounts").status() == 200
+    expect new_account("trainer").delete("/accounts/1/token").status() == 403
+  })
+}
+
+test "a token that an older build issued for the first admin signs nobody in" {
+  with_server(() => {
+    deputy = new_account("admin")
+    with db.Pool = db.new_pool(), db.Db = test_db.of_scene() {
+      db.transaction(tx => {
+        tx.execute("delete from account where id = 1")
+        tx.execute("update account set id = 1 where id = 2")
+      })
+    }
+
+    expect deputy.get("/accounts").status() == 401 and admin().get("/accounts").status() == 200
   })
 }

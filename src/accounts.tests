@@ -1,5 +1,5 @@
 import keys
-import server/scenarios
+import server/scenarios { TestClient }
 import server/test_db
 import ./scenes { admin, new_account, test_keys, with_server, with_token }
 
@@ -48,5 +48,36 @@ test "a token that an older build issued for the first admin signs nobody in" {
     }
 
     expect deputy.get("/accounts").status() == 401 and admin().get("/accounts").status() == 200
+  })
+}
+
+type AccountId = Int where 1 <= it <= 3
+data Change { account: AccountId, is_deletion: Bool }
+
+test "a token signs in until a change to it is said to have worked, and never after" (
+  changes: [Change; 4],
+) {
+  with_server(() => {
+    var held: List<(Int, TestClient, Bool)> = [
+      (1, admin(), true),
+      (2, new_account("admin"), true),
+      (3, new_account("trainer"), true),
+    ]
+
+    for number, change in changes {
+      path = "/accounts/{change.account}/token"
+      reply = if change.is_deletion { admin().delete(path) } else { admin().post(path, "") }
+      for edit token in held {
+        if token.0 == change.account and reply.status() < 300 { token.2 = false }
+      }
+
+      if reply.status() == 201 {
+        held.push((change.account, with_token("holder {number}", reply.text_at("token")), true))
+      }
+
+      for (_, holder, is_valid) in held {
+        expect holder.get("/stations").status() == if is_valid { 200 } else { 401 }
+      }
+    }
   })
 }

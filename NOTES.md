@@ -13,8 +13,6 @@
 
 **Should a drive from before an assessment be refused?** Only the last use is kept, so any earlier day counts as current. A drive on a train type that the driver only learned later is accepted, and renews its sections. Refusing it would mean keeping the periods when each thing was known.
 
-**Should deleting account 1's token be refused?** It answers 204, but ADMIN_TOKEN goes on working until the setting is changed. The alternative is a 409 that says so.
-
 ## Rules that must always hold
 
 1. Every section of a covered train has exactly one driver.

@@ -49,7 +49,7 @@ call POST /diversions/1/cover ''
 
 ## The API
 
-Send a token as `Authorization: Bearer …`. ADMIN_TOKEN signs in as account 1 until the setting is changed, even if that account's token is replaced or deleted. An admin may do everything, and all staff may read everything but the accounts. Times are RFC 3339, in whole minutes. Codes are capital letters, digits, `-` and `_`. A list has `items`, and a `next` to pass as `?after=`. A write can be retried safely under an `Idempotency-Key` header.
+Send a token as `Authorization: Bearer …`. ADMIN_TOKEN is the only token for account 1. To end it, change the setting, since replacing or deleting it gets a 409. An admin may do everything, and all staff may read everything but the accounts. Times are RFC 3339, in whole minutes. Codes are capital letters, digits, `-` and `_`. A list has `items`, and a `next` to pass as `?after=`. A write can be retried safely under an `Idempotency-Key` header.
 
 | Who | Route | Body |
 |-|-|-|

@@ -14,22 +14,23 @@ pub Role is Json
 pub Role is Row
 
 // A migration adds this account.
-const admin_id: Str = "1"
+pub const admin_id = 1
 
 data TokenOwner is Row { id: Int, role: Role }
 
-// The first admin's token is a setting. Every other is stored, as its hash.
+// The first admin's only token is a setting, even if an older build stored one. Every other is
+// stored, as its hash.
 pub fn sign_in(request: http.SignInRequest, admin_token: keys.Key) -> auth.SignIn<Text> {
   proof = auth.verify_key("ADMIN_TOKEN", request.bearer(), admin_token) catch e {
     return auth.key_unavailable(e)
   }
 
   if proof is not none {
-    return auth.by_proof_lookup(proof, _ => :found(copy admin_id, Int(Role.admin)))
+    return auth.by_proof_lookup(proof, _ => :found("{admin_id}", Int(Role.admin)))
   }
 
   auth.by_hash(request.bearer(), hash => {
-    owner = db.one<TokenOwner>("select id, role from account where token_hash = {hash}")
+    owner = db.one<TokenOwner>("select id, role from account where token_hash = {hash} and id <> {admin_id}")
       else return :unknown
     :found("{owner.id}", Int(owner.role))
   })

@@ -1,4 +1,5 @@
 // An admin adds accounts, and hands out their tokens.
+import error
 import json { Json }
 import sql { Row }
 import server/auth
@@ -39,13 +40,24 @@ fn add_account(_: Staff<Text>, edit tx: Tx, new: NewAccount) -> Created<Added> {
   )
 }
 
-// The account's last token stops working, but ADMIN_TOKEN doesn't.
+// The account's last token stops working.
 fn replace_token(_: Staff<Text>, edit tx: Tx, id: Int) -> http.Response {
+  refuse_first_admin(id)
   token = auth.new_token()
   tx.must_change("update account set token_hash = {token.hash} where id = {id}")
   http.json_with_token(201, "token", token)
 }
 
 fn revoke_token(_: Staff<Text>, edit tx: Tx, id: Int) {
+  refuse_first_admin(id)
   tx.must_change("update account set token_hash = null where id = {id}")
+}
+
+fn refuse_first_admin(id: Int) {
+  if id == access.admin_id {
+    fail error.conflict(
+      "This account's token is the ADMIN_TOKEN setting. Change the setting, and restart.",
+      code: "token_is_a_setting",
+    )
+  }
 }

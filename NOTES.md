@@ -9,10 +9,6 @@
 - It isn't shortened. Say Ann keeps A to C, and Bo could take over at A or B but can't reach C in time. The train stays `uncovered` until a controller cancels it and submits the rest.
 - It isn't lengthened. Say a trainer corrects Ann's date for C–D while she drives A to D, by withdrawing it and recording it again. She's on the train, knows the way and has the minutes, but C–D stays uncovered as `already_booked`, even after canceling and submitting the rest. A controller has to end her duty and add another at C.
 
-**Should a driver's duties leave time to get from one to the next?** For now a duty's station is taken on trust. One can end at A at 10:55 and the next begin at C at 10:55, and the driver can be booked from C at 11:00. The alternative is to refuse a duty that the travel times rule out.
-
-**Should a drive from before an assessment be refused?** Only the last use is kept, so any earlier day counts as current. A drive on a train type that the driver only learned later is accepted, and renews its sections. Refusing it would mean keeping the periods when each thing was known.
-
 ## Rules that must always hold
 
 1. Every section of a covered train has exactly one driver.
@@ -30,6 +26,7 @@
 - Knowledge of a section lapses 180 days after it was last used or assessed, and of a train type after 365. It's still current on that last day.
 - Days are the railway's, in the zone that TIME_ZONE names. A train that crosses midnight needs the knowledge on both days.
 - Duty minutes count the whole trip: travel from the station where the driver waits, the handover, the drive, and travel back. Waiting for a call is free, but the trip has to end within the duty.
+- A duty's station is taken on trust, even if the travel times leave no time to get there from the driver's last duty.
 - A driver is in time if they're on the platform 5 minutes before the train departs.
 - A short relay has at most 4 drivers, with one leg each even if they have two duties, and nobody rides along to drive again later. That limit is for each search, so covering again can exceed it.
 - The train's own driver is considered like any other, if a controller gives them a duty at the station where the diversion begins.
@@ -40,6 +37,7 @@
 - A section's ends can't be changed, and stations, sections, train types and drivers can't be deleted.
 - An assessment or a use can't be dated in the future, and never moves a last use earlier. To correct a date, withdraw the knowledge and record it again.
 - A reported drive is refused whole if any of it isn't recorded as known, or had lapsed by that day. Rule 7 goes by that day too, so a late report can renew what shows as lapsed.
+- A drive from before an assessment is accepted, since only the last use is kept.
 - A diversion renews knowledge only when it's completed, which it can be once it's covered and due to have arrived. Legs of a canceled one have to be reported as ordinary driving.
 - Canceling a diversion or releasing a leg gives a driver their time and minutes back only if they haven't set off.
 - A section is finished once the train is due to have reached its end.

@@ -1,7 +1,9 @@
 import keys
 import tasks
 import server/scenarios { move_clock }
-import ./scenes { admin, hire, new_account, post_duty, test_keys, with_railway }
+import ./scenes {
+  admin, divert, hire, legs_of, new_account, post_duty, test_keys, with_railway, with_roads,
+}
 
 with scenarios, Keys, keys.KeyChecks = test_keys()
 
@@ -40,5 +42,14 @@ test "a driver has one duty at a time, even if two are added at once" {
     expect statuses.sorted() == [201, 409]
     expect post_duty("ANN", "B", "15:59", "20:00", 60).status() == 409
     expect post_duty("ANN", "B", "16:00", "20:00", 60).status() == 201
+  })
+}
+
+test "a duty's station is taken on trust" {
+  with_roads(() => {
+    hire("ANN", ["CD"])
+    _ = post_duty("ANN", "A", "08:00", "10:55", 300)
+    expect post_duty("ANN", "C", "10:55", "20:00", 300).status() == 201
+    expect legs_of(divert("T1", "CD", 11)) == ["ANN C-D"]
   })
 }

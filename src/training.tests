@@ -84,3 +84,10 @@ test "driving doesn't bring back lapsed knowledge, or teach new" {
     expect last_used("ANN", "CD") is none
   })
 }
+
+test "a drive from before an assessment is accepted" {
+  with_railway(() => {
+    hire("ANN", ["AB"])
+    expect drive("2027-01-15", ["AB"]).status() == 204 and last_used("ANN", "AB") == "2027-02-01"
+  })
+}

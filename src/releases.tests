@@ -1,17 +1,13 @@
 import keys
 import tasks
-import server/scenarios { Reply, move_clock }
+import server/scenarios { move_clock }
 import ./scenes {
   act_on, admin, divert, gaps_of, legs_of, minutes_left, hire, post_duty, set_travel, stand_by,
   teach, test_keys, with_roads, with_railway, lay_roads, divert_with_long_stops, move_clock_to,
-  today_at, last_used, diversion_body, lay_section,
+  today_at, last_used, diversion_body, lay_section, released_by, shown, trip_of,
 }
 
 with scenarios, Keys, keys.KeyChecks = test_keys()
-
-fn shown(id: Int) -> Reply { admin().get("/diversions/{id}") }
-
-fn released_by(change: Reply) -> Text { change.json_at("uncovered_diversions") }
 
 // Ann takes diversion 1 from A to B, where Bo takes it on to D.
 fn with_relay(scene: fn()) {
@@ -147,12 +143,6 @@ fn with_ann_booked(letters: Str, scene: fn()) {
     _ = post_duty("BO", "B", "08:00", "16:00", 400)
     scene()
   })
-}
-
-fn trip_of(diversion: Reply, leg: Int) -> Text {
-  from = diversion.text_at("legs.{leg}.sets_off_at")
-  to = diversion.text_at("legs.{leg}.back_at")
-  "{from[11..16]} to {to[11..16]}, {diversion.int_at("legs.{leg}.duty_minutes")} minutes"
 }
 
 fn end_anns_duty() -> Text { released_by(admin().post("/duties/1/end", "")) }

@@ -154,6 +154,17 @@ pub fn gaps_of(diversion: Reply) -> List<Text> {
   })
 }
 
+// Returns the trip for one of a diversion's legs, as in "09:55 to 10:50, 55 minutes".
+pub fn trip_of(diversion: Reply, leg: Int) -> Text {
+  from = diversion.text_at("legs.{leg}.sets_off_at")
+  to = diversion.text_at("legs.{leg}.back_at")
+  "{from[11..16]} to {to[11..16]}, {diversion.int_at("legs.{leg}.duty_minutes")} minutes"
+}
+
+pub fn shown(id: Int) -> Reply { admin().get("/diversions/{id}") }
+
+pub fn released_by(change: Reply) -> Text { change.json_at("uncovered_diversions") }
+
 // `action` is cover, cancel or complete.
 pub fn act_on(diversion_id: Int, action: Str) -> Reply {
   admin().post("/diversions/{diversion_id}/{action}", "")

@@ -22,6 +22,25 @@ const waiting_drivers_have_time: Literal = """
           or trip.back_at - trip.arrives_at < interval '1 minute' * way.minutes))))
   """
 
+// Nobody who is still to get back by this way is allowed less than it now takes, unless that's all
+// the time or the minutes that their duty has. It's part of two migrations, so never edit it.
+const returning_drivers_have_time: Literal = """
+  not exists (
+    select 1 from duty
+      join trip on trip.duty_id = duty.id
+      left join travel_time way
+        on way.from_station = old.from_station and way.to_station = old.to_station
+    where duty.station = old.from_station
+      and coalesce(trip.furthest_station, trip.to_station) = old.to_station
+      and trip.back_at > clock_timestamp() + interval '1 minute'
+      and (way.minutes is null or trip.back_at - coalesce(trip.furthest_at, trip.arrives_at)
+        < interval '1 minute' * way.minutes)
+      and trip.back_at < duty.ends_at
+      and duty.minutes * 60 > (
+        select sum(extract(epoch from other.back_at - other.sets_off_at))
+        from trip other where other.duty_id = duty.id))
+  """
+
 // At startup the server runs any of these that it hasn't run before. To change a table, add a step
 // at the end, and never edit one that has run.
 pub Migrations is db.Schema {
@@ -317,5 +336,14 @@ pub Migrations is db.Schema {
             and later.arrives_at <= now() - interval '1 minute')
         """,
     ),
+
+    // The furthest stop that the driver has been booked to, and when the train is due there. They
+    // go back from there. Both are null until the leg's end is first moved.
+    db.step(
+      "add_trip_furthest_stop",
+      "alter table trip add furthest_station text references station, add furthest_at timestamptz",
+    ),
+    db_rules.on_update("longer_way_back_counts", "travel_time", returning_drivers_have_time),
+    db_rules.on_delete("removed_way_back_counts", "travel_time", returning_drivers_have_time),
   ]
 }

@@ -119,7 +119,30 @@ test "a way can't grow or go while a driver who hasn't set off depends on it" {
     expect not is_refused("delete from travel_time where to_station = 'C'")
 
     move_clock_to("09:35")
-    expect not is_refused("delete from travel_time")
+    expect not is_refused("delete from travel_time where to_station <> 'D'")
+  })
+}
+
+test "a way back can't grow or go unless it's counted, as far as the duty allows" {
+  with_ann_booked(() => {
+    move_clock_to("10:10")
+    if each(true, false) { _ = admin().delete("/drivers/ANN/knowledge/section/CD") }
+
+    longer: Sql = "update travel_time set minutes = 21 where to_station = 'D'"
+    removed: Sql = "delete from travel_time where to_station = 'D'"
+    expect_broken("longer_way_back_counts", [longer])
+    expect_broken("removed_way_back_counts", [removed])
+    expect not is_refused("delete from travel_time where to_station <> 'D'")
+
+    match each(0..4) {
+      0 => expect refusal([longer, "update trip set back_at = '2027-03-01 11:51Z'"]) is none
+      1 => expect refusal([removed, "update duty set minutes = 135"]) is none
+      2 => expect refusal([removed, "update duty set ends_at = '2027-03-01 11:50Z'"]) is none
+      else => {
+        move_clock_to("11:50")
+        expect not is_refused(removed)
+      }
+    }
   })
 }
 

@@ -94,6 +94,16 @@ fn expect_no_harm(before: Railway, railway: Railway) {
       expect railway.can_drive(duty.driver, run) and run.arrives <= duty.ends
     }
 
+    // Nobody is booked before they can be back, and nobody's way back goes uncounted while they
+    // have time and minutes left.
+    if railway.is_out(trip) {
+      due = railway.can_be_back_at(trip)
+      expect railway.trips.all(
+        other => other.duty_id != duty.id or not trip.sets_off < other.sets_off < due
+      )
+      expect due <= trip.back_at or trip.back_at == duty.ends or railway.minutes_left(duty) == 0
+    }
+
     for other in railway.trips[..at] {
       expect other.train != trip.train or max(other.first, trip.first) >= min(other.end, trip.end)
       expect railway.duty_of(other).driver != duty.driver
@@ -205,8 +215,9 @@ fn Evening.end_duty(edit self) {
   @add_duty(duty.driver, @one_of(stations))
 }
 
-fn Evening.change_travel(edit self, way: Text) {
-  (minutes, is_removed) = (@some_minutes(0, 20), @railway.travel.has(way) and @rng.below(5) == 0)
+fn Evening.change_travel(edit self, way: Text, longest: Int = 20) {
+  minutes = @some_minutes(0, longest)
+  is_removed = @railway.travel.has(way) and @rng.below(5) == 0
   (from, to) = if @rng.below(2) == 0 { (way[..1], way[1..]) } else { (way[1..], way[..1]) }
   reply = if is_removed {
     admin().delete("/travel-times/{from}/{to}")
@@ -214,8 +225,24 @@ fn Evening.change_travel(edit self, way: Text) {
     set_travel(from, to, minutes)
   }
 
-  trains = @railway.set_travel(way, if is_removed { none } else { minutes })
+  before = copy @railway
+  (trains, overrun) = @railway.set_travel(way, if is_removed { none } else { minutes })
   @expect_released(reply, trains, "a travel time")
+  expect reply.json_at("overrun_duties") == json.encode(overrun)
+
+  if not overrun.is_empty() { @seen.add("a duty overrun") }
+  if before.trips.any(trip => before.is_out(trip) and not @railway.trips.has(trip)) {
+    @seen.add("a longer way back")
+  }
+}
+
+// Changes the way back of a driver who has set off, and may then change it again.
+fn Evening.change_way_back(edit self) {
+  trip = @pick(@railway.trips.filter(trip => @railway.is_out(trip))) else return @wait()
+  (home, furthest) = (@railway.duty_of(trip).station, @railway.last_run_of(trip).to)
+  if home == furthest { return }
+  @change_travel(way_between(home, furthest), longest: 90)
+  if @rng.below(2) == 0 { @change_travel(way_between(home, furthest)) }
 }
 
 fn Evening.draw_route(edit self) -> List<Run> {
@@ -334,7 +361,7 @@ fn Evening.take_step(edit self) {
   // A controller usually acts at once on a train that has lost a driver.
   if @released.pop() is some(train) and @rng.below(4) > 0 { return @cover(train) }
 
-  match @rng.below(24) {
+  match @rng.below(26) {
     0..=4 => @wait()
     5..=8 => if @railway.trains.size < 8 { @submit() } else { @wait() }
     9..=12 => @cover(@pick_train(["uncovered"]) else return)
@@ -345,6 +372,7 @@ fn Evening.take_step(edit self) {
     19 | 20 => @assess(@one_of(drivers), @one_of(codes))
     21 => @report_drive()
     22 => @cancel()
+    23 | 24 => @change_way_back()
     else => @complete(@pick_train(["covered", "completed"]) else return)
   }
 }
@@ -388,7 +416,7 @@ test "the server agrees with the model on 24 evenings, which show every kind of 
     for event in run_evening(u64(seed)) { evenings_with.increment(event) }
   }
 
-  expect evenings_with.size == 13 and evenings_with.all((_, count) => count >= 3)
+  expect evenings_with.size == 15 and evenings_with.all((_, count) => count >= 3)
 }
 
 test "the server agrees with the model on any evening" (seed: u64) {

@@ -15,10 +15,28 @@ pub data Run {
 }
 
 pub data Train { runs: List<Run>, status: Text = "uncovered" }
-pub data Duty { id: Int, driver: Text, station: Text, starts: Int, ends: Int, minutes: Int }
 
-// The driver has `runs[first..end]` of the train, which may have been cut down to nothing.
-pub data Trip { duty_id: Int, train: Int, first: Int, end: Int, sets_off: Int, back_at: Int }
+pub data Duty {
+  id: Int,
+  driver: Text,
+  station: Text,
+  starts: Int,
+  ends: Int,
+  minutes: Int,
+  was_ended: Bool = false,
+}
+
+// The driver has `runs[first..end]` of the train, which may have been cut down to nothing. They
+// stay with it for `runs[first..furthest]`.
+pub data Trip {
+  duty_id: Int,
+  train: Int,
+  first: Int,
+  end: Int,
+  furthest: Int,
+  sets_off: Int,
+  back_at: Int,
+}
 
 pub data Railway {
   now: Int,
@@ -71,6 +89,19 @@ pub fn Railway.travel_between(self, one: Str, other: Str) -> Int? {
   if one == other { 0 } else { @travel.get(way_between(one, other)) }
 }
 
+pub fn Railway.last_run_of(self, trip: Trip) -> Run { @trains[trip.train].runs[trip.furthest - 1] }
+
+// Whether the driver has set off, and is neither back nor stood down.
+pub fn Railway.is_out(self, trip: Trip) -> Bool {
+  trip.sets_off <= @now < trip.back_at and not @duty_of(trip).was_ended
+}
+
+// Returns when the recorded times would have the driver back, which may be never.
+pub fn Railway.can_be_back_at(self, trip: Trip) -> Int {
+  last = @last_run_of(trip)
+  last.arrives + (@travel_between(@duty_of(trip).station, last.to) else 1_000_000)
+}
+
 // ## Booking
 
 fn Railway.trip_for(self, duty: Duty, train: Int, first: Int, end: Int) -> Trip? {
@@ -87,7 +118,7 @@ fn Railway.trip_for(self, duty: Duty, train: Int, first: Int, end: Int) -> Trip?
 
   if sets_off <= @now or sets_off < duty.starts or back_at > duty.ends or is_busy { return none }
   if back_at - sets_off > @minutes_left(duty) { return none }
-  Trip { duty_id: duty.id, train, first, end, sets_off, back_at }
+  Trip { duty_id: duty.id, train, first, end, furthest: end, sets_off, back_at }
 }
 
 // Returns each trip that a driver could make within one of the gaps.
@@ -237,7 +268,7 @@ pub fn Railway.end_duty(edit self, id: Int) -> List<Int> {
   (trains, ends) = (@release((duty, _, _) => duty.id == id), @now + 1)
   @duties.retain(duty => duty.id != id or duty.starts < ends)
   for edit duty in @duties {
-    if duty.id == id { duty.ends = min(duty.ends, ends) }
+    if duty.id == id { duty = Duty { ..duty, ends: min(duty.ends, ends), was_ended: true } }
   }
 
   for edit trip in @trips {
@@ -256,10 +287,29 @@ pub fn Railway.has_time_to_travel(self, trip: Trip) -> Bool {
     and leaves.arrives + back <= trip.back_at
 }
 
-pub fn Railway.set_travel(edit self, way: Text, minutes: Int?) -> List<Int> {
+// Returns the trains that lose a driver, and the duties that are overrun.
+pub fn Railway.set_travel(edit self, way: Text, minutes: Int?) -> (List<Int>, List<Int>) {
   if minutes is some(count) { @travel[way] = count } else { _ = @travel.swap_remove(way) }
   late = @trips.filter(trip => trip.sets_off > @now and not @has_time_to_travel(trip))
-  @release((_, trip, _) => late.has(trip))
+  var trains = @release((_, trip, _) => late.has(trip)), overrun = List<Int>()
+
+  for trip in @trips.filter(trip => @is_out(trip)) {
+    (duty, due) = (@duty_of(trip), @can_be_back_at(trip))
+    if way_between(duty.station, @last_run_of(trip).to) != way or due <= trip.back_at { continue }
+
+    later = @trips.filter(other => other.duty_id == duty.id and other.sets_off > trip.sets_off)
+    trains += @release((_, other, _) => later.has(other) and other.sets_off < due)
+    for latest in later.sorted_by(other => -other.sets_off) {
+      if @minutes_left(duty) >= due - trip.back_at { break }
+      trains += @release((_, other, _) => other == latest)
+    }
+
+    back_at = min(due, min(duty.ends, trip.back_at + @minutes_left(duty)))
+    @trips[@trips.find(trip) else panic("it's kept")].back_at = back_at
+    if back_at < due { overrun.push(duty.id) }
+  }
+
+  (Set.of(trains).keys().sorted(), overrun.sorted())
 }
 
 pub fn Railway.cancel(edit self, train: Int) {

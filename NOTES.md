@@ -2,8 +2,6 @@
 
 ## Open questions
 
-**Should a longer way back count for a driver who has set off?** For now their trip keeps its times, so rules 3 and 4 go by the travel times as they were when they set off. Say Ann is driving A to B, and is due back at A at 10:50. The way back goes from 20 minutes to 90, and the reply lists nothing. She can still be booked from A at 11:00, though she can't be there before 12:00, and the 70 minutes aren't counted. The alternative is to lengthen the trip and release her later legs that no longer fit, which needs a rule for when that takes her past her minutes.
-
 **May covering again change the leg of a driver who has set off?** For now it never does, even for a leg that they've only kept part of, so rule 6 holds only around such legs.
 
 - It isn't shortened. Say Ann keeps A to C, and Bo could take over at A or B but can't reach C in time. The train stays `uncovered` until a controller cancels it and submits the rest.
@@ -15,7 +13,7 @@
 2. Nobody is given a section or a train that they don't know on that day.
 3. Drivers only change where the train stops, and the relieving driver can get there in time.
 4. Nobody is given more than the duty minutes that they have left, even if controllers book at the same time.
-5. Nobody is booked for two trains at once.
+5. Nobody is booked for two trains at once, or for one before the recorded travel times let them be back from another on that duty.
 6. A train isn't left uncovered if a short relay could drive it. If none could, the controller is told which sections are the trouble.
 7. Only training staff say what a driver knows, and lapsed knowledge only comes back by a new assessment.
 8. A section that the train has finished, up to its last stop, never loses its driver or is named as uncovered because a duty ended or knowledge was withdrawn.
@@ -42,8 +40,11 @@
 - Canceling a diversion or releasing a leg gives a driver their time and minutes back only if they haven't set off.
 - A section is finished once the train is due to have reached its end.
 - Withdrawing knowledge releases a leg only if an unfinished section of it needs that knowledge.
-- A driver whose leg is cut short can ride on and go back as planned, so their `sets_off_at`, `back_at` and duty minutes stay, unless their duty was ended.
-- A longer or removed travel time releases only legs whose driver hasn't set off. If a driver is held up on the way, end their duty.
+- A driver who has set off stays with the train until it's due at the furthest stop that they've been booked to, and goes back from there, even if the leg is cut short or canceled. So their `sets_off_at`, `back_at` and duty minutes stay, unless their duty was ended. A trip that was cut short before that stop was recorded goes by its leg as it stands.
+- A longer or removed travel time releases only legs whose driver hasn't set off. If a driver is held up on the way there, end their duty.
+- From when a driver sets off until their `back_at`, or until their duty is ended, a way back that takes longer than the trip allows moves `back_at` later, and the extra minutes count. A removed way is endless, and a shorter one gives nothing back.
+- The driver then loses the later legs of that duty that need that way themselves, then those that the trip overlaps, and then the latest first until the minutes fit.
+- If the trip still passes the duty's minutes or its end, it's counted up to whichever comes first. The duty is listed in `overrun_duties` each time that the way is set to more than what's counted.
 - Ending a duty takes effect at the next whole minute, and releases its legs that aren't over. A trip that's under way ends then too. To move a driver or change their minutes, end the duty and add another.
 - Covering a diversion again first fills only its gaps, each with up to 4 drivers. If that fails, it also moves the legs of drivers who haven't set off, but only if the whole train is then covered. For that it tries the gaps from first to last, then from last to first, and then all together, with up to 4 drivers among them.
 - If moving legs doesn't cover the train either, the sections named are those without a driver that are still the trouble with the legs moved. If there are none, they're those that stopped the gaps from being filled as they are.

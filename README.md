@@ -78,6 +78,8 @@ A call has `via` (the section), `station` and `arrives_at`. The train stops ther
 
 The kept part, if any, shows as a leg that ends at that stop, and completing the diversion renews it. Only the rest is `driver_released`.
 
+A longer or removed way back also keeps a driver who has set off out for longer, which can take them off their later legs. If they can't get back within their duty's minutes or before its end, the reply lists that duty in `overrun_duties`, for a controller to step in.
+
 Nobody can take over between stops, so a train that has left a stop with no driver for that stretch stays `uncovered`. Cancel the diversion, and submit the rest of it from the next stop. A driver who has set off stays booked after a cancel. To use them for the rest, end their duty and add another at the stop where they'll take the train.
 
 Each section in `uncovered` has a reason, which is that of the driver who came nearest:

@@ -10,7 +10,7 @@ import ./planning/request { Leg, Request }
 import ./planning/route { Minute }
 import ./roster
 import ./times { Time }
-import ./timetable { StoredRun }
+import ./timetable { StoredRun, TimedRun }
 
 // A section that's named as uncovered, by its position in the diversion's whole route.
 data Trouble { position: Int, reason: Reason }
@@ -140,6 +140,17 @@ fn book(edit tx: Tx, diversion_id: Int, stretch: [StoredRun], request: Request, 
     update run
     set trip_id = {trip_id}, arrives_on = ({days}::date[])[position - {first.position}::int + 1]
     where diversion_id = {diversion_id} and position between {first.position} and {last.position}
+    """)
+}
+
+// Moves the end of a leg whose driver has set off. They still go back from the furthest stop that
+// they've been booked to.
+pub fn end_leg_with(edit tx: Tx, trip_id: Int, last: TimedRun) {
+  tx.must_change("""
+    update trip set to_station = {last.to_station}, arrives_at = {last.arrives_at},
+      furthest_station = coalesce(furthest_station, to_station),
+      furthest_at = coalesce(furthest_at, arrives_at)
+    where id = {trip_id}
     """)
 }
 

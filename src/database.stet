@@ -345,5 +345,8 @@ pub Migrations is db.Schema {
     ),
     db_rules.on_update("longer_way_back_counts", "travel_time", returning_drivers_have_time),
     db_rules.on_delete("removed_way_back_counts", "travel_time", returning_drivers_have_time),
+
+    // Whether a controller ended the duty, as against its running out.
+    db.step("add_duty_was_ended", "alter table duty add was_ended boolean not null default false"),
   ]
 }

@@ -88,7 +88,7 @@ fn end_duty(_: Controller, edit tx: Tx, id: Int) -> Released {
     tx.must_change("delete from duty where id = {id}")
   } else {
     tx.execute("update trip set back_at = {now} where duty_id = {id} and back_at > {now}")
-    tx.execute("update duty set ends_at = {now} where id = {id} and ends_at > {now}")
+    tx.execute("update duty set ends_at = least(ends_at, {now}), was_ended = true where id = {id}")
   }
 
   released

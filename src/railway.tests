@@ -392,7 +392,7 @@ fn run_evening(seed: u64) -> Set<Text> {
       }
     }
 
-    for _ in 0..50 {
+    for _ in 0..55 {
       before = copy evening.railway
       evening.take_step()
       expect_agreement(evening.railway)
@@ -409,14 +409,15 @@ fn run_evening(seed: u64) -> Set<Text> {
   evening.seen
 }
 
-test "the server agrees with the model on 24 evenings, which show every kind of event" {
+test "the server agrees with the model on 40 evenings, which show every kind of event" {
   set_time_limit(10m)
   var evenings_with = Map<Text, Int>()
-  for seed in 0..24 {
+  for seed in 0..40 {
     for event in run_evening(u64(seed)) { evenings_with.increment(event) }
   }
 
-  expect evenings_with.size == 15 and evenings_with.all((_, count) => count >= 3)
+  expect evenings_with.size == 15
+  expect evenings_with.keys().filter(event => evenings_with.get(event) is some(1 | 2)) == []
 }
 
 test "the server agrees with the model on any evening" (seed: u64) {

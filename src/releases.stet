@@ -1,15 +1,17 @@
 // Takes drivers off their legs when the facts that a plan rested on change. The change itself is
 // never refused, and the other drivers of the relay stay booked.
 import json { Json }
-import sql
+import sql { Row }
 import server/db { Tx }
 import ./bookings
 import ./knowledge { Subject }
 import ./losses { Loss }
 import ./planning/reasons { Reason }
-import ./planning/standby { handover_minutes }
+import ./planning/route { Minute }
+import ./planning/standby { Trip, handover_minutes }
 import ./times { Time }
 import ./timetable { StoredRun }
+import ./way_back { Delay }
 
 // The diversions that have lost a driver, which a controller has to cover again.
 pub data Released is Json { uncovered_diversions: List<Int> }
@@ -46,12 +48,7 @@ fn cut_short(edit tx: Tx, trip_id: Int, loss: Loss, now: Time) {
     where trip_id = {trip_id} and position = any({leg[kept..].map(stored => stored.position)})
     """)
 
-  if leg[..kept].last() is some(last) {
-    tx.must_change("""
-      update trip set to_station = {last.run.to_station}, arrives_at = {last.run.arrives_at}
-      where id = {trip_id}
-      """)
-  }
+  if leg[..kept].last() is some(last) { bookings.end_leg_with(edit tx, trip_id, last.run) }
 }
 
 // Releases each of the driver's legs that still needs the knowledge.
@@ -79,12 +76,16 @@ pub fn for_ended_duty(edit tx: Tx, duty_id: Int, now: Time) -> Released {
   release(edit tx, trip_ids, :every_section, now)
 }
 
-// Releases each trip that hasn't begun and allows less than `minutes` between these stations. With
-// none, there's no longer a way between them.
-pub fn for_travel_time(edit tx: Tx, one: Str, other: Str, minutes: Int?) -> Released {
-  now = times.now()
-  travel = minutes.map(count => 1m * count)
-  trip_ids = tx.all<Int>("""
+// The reply to a new travel time. It also lists the duties whose driver can't get back within them.
+pub data Retimed is Json { uncovered_diversions: List<Int>, overrun_duties: List<Int> }
+
+// Gives effect to a time of `minutes` between these stations. With none, there's no longer a way
+// between them.
+pub fn for_travel_time(edit tx: Tx, one: Str, other: Str, minutes: Int?) -> Retimed {
+  (now, travel) = (times.now(), minutes.map(count => 1m * count))
+
+  // Trips that haven't begun are released if they allow less than that.
+  var lost = tx.all<Int>("""
     select trip.id
     from trip join duty on duty.id = trip.duty_id,
       lateral (values
@@ -95,5 +96,67 @@ pub fn for_travel_time(edit tx: Tx, one: Str, other: Str, minutes: Int?) -> Rele
       and (duty.station, way.station) in (({one}, {other}), ({other}, {one}))
       and ({travel}::interval is null or way.allowed < {travel}::interval)
     """)
-  release(edit tx, trip_ids, :every_section, now)
+
+  // Those that have begun are lengthened instead, if it's their way back.
+  delayed = tx.all<Returning>("""
+    select trip.id, trip.duty_id, trip.sets_off_at, furthest.arrives_at, duty.ends_at,
+      duty.minutes - (
+        select coalesce(sum(extract(epoch from earlier.back_at - earlier.sets_off_at)) / 60, 0)::bigint
+        from trip earlier where earlier.duty_id = duty.id and earlier.sets_off_at < trip.sets_off_at
+      ) as minutes
+    from trip join duty on duty.id = trip.duty_id,
+      lateral (values
+        (coalesce(trip.furthest_station, trip.to_station), coalesce(trip.furthest_at, trip.arrives_at))
+      ) as furthest (station, arrives_at)
+    where trip.sets_off_at < {now} and trip.back_at >= {now}
+      and duty.ends_at >= {now} and not duty.was_ended
+      and (duty.station, furthest.station) in (({one}, {other}), ({other}, {one}))
+      and ({travel}::interval is null or trip.back_at - furthest.arrives_at < {travel}::interval)
+    order by duty.id
+    """)
+
+  var overrun_duties = List<Int>()
+  for trip in delayed {
+    if lengthen(edit tx, trip, minutes, edit lost).is_overrun { overrun_duties.push(trip.duty_id) }
+  }
+
+  released = release(edit tx, lost, :every_section, now)
+  Retimed { uncovered_diversions: released.uncovered_diversions, overrun_duties }
+}
+
+// A trip whose driver has set off, and isn't back.
+data Returning is Row {
+  id: Int,
+  duty_id: Int,
+  sets_off_at: Time,
+  arrives_at: Time,  // at their furthest stop
+  ends_at: Time,
+  minutes: Int,  // what the duty's earlier trips have left
+}
+
+data LaterTrip is Row { id: Int, sets_off_at: Time, back_at: Time }
+
+// Counts a way back of `minutes`, and adds to `lost` the duty's later trips that no longer fit.
+fn lengthen(edit tx: Tx, trip: Returning, minutes: Int?, edit lost: List<Int>) -> Delay {
+  later = tx.all<LaterTrip>("""
+    select * from trip
+    where duty_id = {trip.duty_id} and sets_off_at > {trip.sets_off_at} and id <> all({lost})
+    order by sets_off_at
+    """)
+
+  delay = way_back.delay(
+    trip.sets_off_at.minute,
+    minutes.map(count => trip.arrives_at.minute + count),
+    later.map(next => Trip { sets_off: next.sets_off_at.minute, back_at: next.back_at.minute }),
+    trip.minutes,
+    trip.ends_at.minute,
+  )
+
+  back_at = Time { minute: Minute(delay.back_at) }
+  tx.must_change("update trip set back_at = {back_at} where id = {trip.id}")
+  for at, next in later {
+    if not delay.first <= at < delay.end { lost.push(next.id) }
+  }
+
+  delay
 }

@@ -107,7 +107,7 @@ test "a longer way there or back releases a leg, and a shorter one doesn't" {
   })
 }
 
-test "a new travel time leaves alone a driver who has set off" {
+test "a new travel time leaves a driver who has set off their leg" {
   with_relay(() => {
     move_clock(56m)
     expect released_by(set_travel("A", "B", 99)) == "[]"

@@ -10,7 +10,7 @@ import ./names { Code }
 import ./network
 import ./paging { Paging }
 import ./planning/route { Minutes }
-import ./releases { Released }
+import ./releases { Retimed }
 
 pub fn add_routes(edit router: http.Router<Text>) {
   router.query("GET /travel-times/:from", list_travel_times)
@@ -34,7 +34,7 @@ fn list_travel_times(
 data Allowance is Json { minutes: Minutes }
 
 // A time holds both ways, and has a row for each.
-fn put_travel_time(_: Controller, edit tx: Tx, from: Code, to: Code, given: Allowance) -> Released {
+fn put_travel_time(_: Controller, edit tx: Tx, from: Code, to: Code, given: Allowance) -> Retimed {
   if not network.has_station(edit tx, from) or not network.has_station(edit tx, to) {
     fail error.not_found()
   }
@@ -50,7 +50,7 @@ fn put_travel_time(_: Controller, edit tx: Tx, from: Code, to: Code, given: Allo
   releases.for_travel_time(edit tx, from, to, given.minutes)
 }
 
-fn delete_travel_time(_: Controller, edit tx: Tx, from: Code, to: Code) -> Released {
+fn delete_travel_time(_: Controller, edit tx: Tx, from: Code, to: Code) -> Retimed {
   tx.must_change(
     "delete from travel_time where (from_station, to_station) in (({from}, {to}), ({to}, {from}))"
   )

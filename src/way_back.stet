@@ -8,6 +8,31 @@ pub data Delay { back_at: Int, is_overrun: Bool, first: Size, end: Size }
 // duty has `minutes` for this trip and the `later` ones, which are in order, and it's over at
 // `ends`.
 pub fn delay(sets_off: Int, due: Int?, later: [Trip], minutes: Int, ends: Int) -> Delay {
+  // The whole way back is counted, or else all that the duty has, and then it's overrun.
+  claim result.back_at <= ends and result.back_at - sets_off <= minutes
+  claim result.is_overrun == (due is not some(time) or time > ends or time - sets_off > minutes)
+  claim if result.is_overrun {
+    result.back_at == ends or result.back_at - sets_off == minutes
+  } else {
+    due == result.back_at
+  }
+
+  // The driver keeps no trip that they can't be back for, or haven't the minutes for.
+  claim result.first <= result.end <= later.size
+  claim every trip in later[result.first..result.end] {
+    due is some(time) and time <= trip.sets_off
+  }
+
+  claim result.back_at - sets_off + minutes_of(later[result.first..result.end]) <= minutes
+
+  // Unless the duty is overrun, they lose no more than that takes.
+  claim if not result.is_overrun {
+    (result.first == 0 or later[result.first - 1].sets_off < result.back_at)
+      and every end in result.end + 1..=later.size {
+        result.back_at - sets_off + minutes_of(later[result.first..end]) > minutes
+      }
+  }
+
   limit = min(ends, sets_off + minutes)
   overrun = Delay { back_at: limit, is_overrun: true, first: 0, end: 0 }
   back_at = due else return overrun
@@ -22,3 +47,5 @@ pub fn delay(sets_off: Int, due: Int?, later: [Trip], minutes: Int, ends: Int) -
 
   Delay { back_at, is_overrun: false, first, end }
 }
+
+spec fn minutes_of(trips: [Trip]) -> Int { trips.sum(trip => trip.back_at - trip.sets_off) }

@@ -116,6 +116,14 @@ fn expect_no_harm(before: Railway, railway: Railway) {
     if status == "canceled" { continue }
     expect (status == "uncovered") != railway.gaps_in(number).is_empty()
 
+    // Nobody is given a section once the train has left the stop before it.
+    for at, run in train.runs {
+      left_at = train.runs[..=at].last_where(earlier => earlier.starts_at_stop)?.departs else 0
+      if left_at <= before.now and railway.duty_on(number, at) is some(duty_id) {
+        expect before.duty_on(number, at) == duty_id
+      }
+    }
+
     last_stop = train.runs.find_last_where(run => run.ends_at_stop and run.arrives <= railway.now)
     for at in 0..=(last_stop else continue) {
       expect railway.has_driver(number, at) == before.has_driver(number, at)
@@ -130,6 +138,7 @@ type Evening {
   railway: Railway,
   rng: Rng,
   seen: Set<Text> = Set(),
+  moves: Set<Text> = Set(),  // how the legs of drivers who had set off were changed
   hired: Int = 0,
   released: List<Int> = [],
 }
@@ -193,10 +202,10 @@ fn Evening.report_drive(edit self) {
   }
 }
 
-fn Evening.add_duty(edit self, driver: Text, station: Text) {
+fn Evening.add_duty(edit self, driver: Text, station: Text, least: Int = 50) {
   last_end = @railway.duties.filter(duty => duty.driver == driver).map(duty => duty.ends).max()
   starts = max(last_end else 0, @railway.now)
-  (ends, minutes) = (starts + @some_minutes(90, 360), @some_minutes(50, 250))
+  (ends, minutes) = (starts + @some_minutes(least + 40, 360), @some_minutes(least, 250))
 
   body = json.object().put("driver", driver).put("station", station).put("minutes", minutes)
   id = admin()
@@ -247,7 +256,11 @@ fn Evening.change_way_back(edit self) {
 
 fn Evening.draw_route(edit self) -> List<Run> {
   line = @one_of(["AB", "CBA", "BCD", "ABCD", "DCBA", "ABCDC", "BCDCBA"])
-  var runs = List<Run>(), departs = @railway.now + 1 + @some_minutes(15, 50), has_stopped = true
+  @draw_runs(line, @railway.now + 1 + @some_minutes(15, 50))
+}
+
+fn Evening.draw_runs(edit self, line: Str, leaves_at: Int) -> List<Run> {
+  var runs = List<Run>(), departs = leaves_at, has_stopped = true
   for at in 1..line.size {
     (from, to) = (line[at - 1..at], line[at..at + 1])
     (arrives, stops) = (departs + @some_minutes(5, 15), at == line.size - 1 or @rng.below(5) > 0)
@@ -268,8 +281,8 @@ fn Evening.draw_route(edit self) -> List<Run> {
   runs
 }
 
-fn Evening.submit(edit self) {
-  (runs, train) = (@draw_route(), @railway.trains.size)
+fn Evening.submit(edit self, runs: List<Run>) {
+  train = @railway.trains.size
   var calls = List<Text>()
   for at, run in runs {
     var call = json.object().put("via", run.section).put("station", run.to)
@@ -297,11 +310,41 @@ fn Evening.expect_planned(edit self, reply: Reply, train: Int) {
   expect allowed.has(shown)
 
   before = replace(edit @railway, outcomes[allowed.find(shown) else 0])
-  if before.trips.any(trip => not @railway.trips.has(trip)) { @seen.add("a leg moved") }
+  if before.trips.any(trip => trip.sets_off > before.now and not @railway.trips.has(trip)) {
+    @seen.add("a leg moved")
+  }
+
+  @note_moved_ends(before)
   if shown.legs.size > 1 { @seen.add("a relay") }
   for reason in ["already_booked", "not_enough_duty", "cannot_reach_in_time", "no_travel_time"] {
     if reply.contains(reason) { @seen.add(reason) }
   }
+}
+
+fn Evening.note_moved_ends(edit self, before: Railway) {
+  var moved = 0
+  for was in before.trips.filter(
+    trip => trip.sets_off <= before.now and not @railway.trips.has(trip)
+  ) {
+    trip = @railway.trips.first_where(
+      trip => (trip.duty_id, trip.sets_off) == (was.duty_id, was.sets_off)
+    ) else panic("a driver who has set off keeps their trip")
+    @moves.add(
+      if trip.end > was.furthest {
+        "beyond"
+      } else if trip.end > was.end {
+        "back"
+      } else {
+        "shorter"
+      }
+    )
+    if trip.end == trip.first { @moves.add("to nothing") }
+    if was.end == was.first { @moves.add("from nothing") }
+    if trip.back_at < was.back_at { @moves.add("back sooner") }
+    moved += 1
+  }
+
+  if moved > 1 { @moves.add("several") }
 }
 
 fn Evening.pick_train(edit self, statuses: [Str]) -> Int? {
@@ -363,7 +406,7 @@ fn Evening.take_step(edit self) {
 
   match @rng.below(26) {
     0..=4 => @wait()
-    5..=8 => if @railway.trains.size < 8 { @submit() } else { @wait() }
+    5..=8 => if @railway.trains.size < 8 { @submit(@draw_route()) } else { @wait() }
     9..=12 => @cover(@pick_train(["uncovered"]) else return)
     13 | 14 => @withdraw()
     15 => @end_duty()
@@ -377,12 +420,33 @@ fn Evening.take_step(edit self) {
   }
 }
 
-// Returns the kinds of thing that happened.
-fn run_evening(seed: u64) -> Set<Text> {
+fn Evening.check(edit self, step: fn(edit Evening)) {
+  before = copy @railway
+  step(edit self)
+  expect_agreement(@railway)
+  expect_no_harm(before, @railway)
+}
+
+fn with_evening(seed: u64, scene: fn(edit Evening)) -> Evening {
   var evening = Evening { railway: Railway { now: 9 * 60 + 30 }, rng: random.new(seed) }
   with_railway(() => {
     scenarios.start(["TIME_ZONE=Pacific/Auckland"])
     evening.wait()
+    scene(edit evening)
+
+    // By the next morning every train has arrived.
+    move_clock(12h)
+    evening.railway.now += 12 * 60
+    for train in 0..evening.railway.trains.size { evening.complete(train) }
+    expect_agreement(evening.railway)
+  })
+
+  evening
+}
+
+// Returns the kinds of thing that happened.
+fn run_evening(seed: u64) -> Set<Text> {
+  with_evening(seed, evening => {
     for way in ways { evening.change_travel(way) }
     for driver in drivers {
       hire(driver, [])
@@ -392,21 +456,8 @@ fn run_evening(seed: u64) -> Set<Text> {
       }
     }
 
-    for _ in 0..55 {
-      before = copy evening.railway
-      evening.take_step()
-      expect_agreement(evening.railway)
-      expect_no_harm(before, evening.railway)
-    }
-
-    // By the next morning every train has arrived.
-    move_clock(12h)
-    evening.railway.now += 12 * 60
-    for train in 0..evening.railway.trains.size { evening.complete(train) }
-    expect_agreement(evening.railway)
-  })
-
-  evening.seen
+    for _ in 0..55 { evening.check(same => same.take_step()) }
+  }).seen
 }
 
 test "the server agrees with the model on 40 evenings, which show every kind of event" {
@@ -423,4 +474,65 @@ test "the server agrees with the model on 40 evenings, which show every kind of 
 test "the server agrees with the model on any evening" (seed: u64) {
   set_time_limit(2m)
   _ = run_evening(seed)
+}
+
+// ## One long journey, whose drivers set off early
+
+// Takes part of a leg from one of the first train's drivers, who may be given it back.
+fn Evening.upset_first_train(edit self) {
+  trips = @railway.trips.filter(trip => trip.train == 0 and trip.first < trip.end)
+  trip = @pick(trips.filter(trip => @railway.last_run_of(trip).arrives > @railway.now)) else return
+  (duty, runs) = (@railway.duty_of(trip), @railway.runs_of(trip))
+  if @rng.below(3) == 0 {
+    reply = admin().post("/duties/{duty.id}/end", "")
+    return @expect_released(reply, @railway.end_duty(duty.id), "an ended duty")
+  }
+
+  code = runs[@rng.below(runs.size)].section
+  if not @railway.last_used.has((duty.driver, code)) { return }
+  reply = admin().delete("/drivers/{duty.driver}/knowledge/{path_of(code)}")
+  @expect_released(reply, @railway.withdraw(duty.driver, code), "a withdrawal")
+  if @rng.below(2) == 0 { @assess(duty.driver, code) }
+}
+
+// Returns how the legs of drivers who had set off were changed.
+fn run_journey(seed: u64) -> Set<Text> {
+  with_evening(seed, evening => {
+    for way in ways { evening.change_travel(way, longest: 50) }
+    for at, driver in drivers {
+      hire(driver, [])
+      evening.add_duty(driver, evening.one_of(stations), least: 150)
+      for code in ["TGV", codes[at % 3]] { evening.assess(driver, code) }
+    }
+
+    line = evening.one_of(["ABCD", "ABCDC", "DCBABC"])
+    evening.submit(evening.draw_runs(line, evening.railway.now + 60))
+    evening.cover(0)
+    for _ in 0..8 {
+      evening.check(same => match same.rng.below(8) {
+        0 => same.submit(same.draw_route())
+        1 => same.change_way_back()
+        else => same.wait()
+      })
+
+      evening.check(same => same.upset_first_train())
+      for _ in 0..3 { evening.check(same => same.cover(0)) }
+    }
+  }).moves
+}
+
+test "the server agrees with the model on 60 journeys, whose legs' ends move in every way" {
+  set_time_limit(10m)
+  var journeys_with = Map<Text, Int>()
+  for seed in 0..60 {
+    for move in run_journey(u64(seed)) { journeys_with.increment(move) }
+  }
+
+  expect journeys_with.size == 7
+  expect journeys_with.keys().filter(move => journeys_with.get(move) is some(1 | 2)) == []
+}
+
+test "the server agrees with the model on any journey" (seed: u64) {
+  set_time_limit(2m)
+  _ = run_journey(seed)
 }

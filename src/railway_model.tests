@@ -68,9 +68,11 @@ pub fn Railway.runs_of(self, trip: Trip) -> List<Run> {
   copy @trains[trip.train].runs[trip.first..trip.end]
 }
 
-pub fn Railway.has_driver(self, train: Int, at: Int) -> Bool {
-  @trips.any(trip => trip.train == train and trip.first <= at < trip.end)
+pub fn Railway.duty_on(self, train: Int, at: Int) -> Int? {
+  @trips.first_where(trip => trip.train == train and trip.first <= at < trip.end)?.duty_id
 }
+
+pub fn Railway.has_driver(self, train: Int, at: Int) -> Bool { @duty_on(train, at) is not none }
 
 pub fn Railway.minutes_left(self, duty: Duty) -> Int {
   duty.minutes - @trips.filter(trip => trip.duty_id == duty.id).sum(trip => trip.minutes())
@@ -137,11 +139,9 @@ fn Railway.possible_trips(self, train: Int, gaps: [(Int, Int)]) -> List<Trip> {
   possible
 }
 
-// Returns the railway with one relay for all of `gaps`, once for each that's as good as any.
-fn Railway.with_one_relay(self, train: Int, gaps: [(Int, Int)]) -> List<Railway> {
-  (possible, open) = (@possible_trips(train, gaps), positions_in(gaps))
-  var relays = possible.filter(trip => trip.first == open[0]).map(trip => List.filled(1, trip))
-  var next = 0
+// Returns each relay of up to four drivers that begins with the first of the `open` runs.
+fn Railway.relays_from(self, possible: [Trip], open: [Int]) -> List<List<Trip>> {
+  var relays: List<List<Trip>> = [[]], next = 0
   while next < relays.size {
     relay = relays[next]
     next += 1
@@ -152,6 +152,13 @@ fn Railway.with_one_relay(self, train: Int, gaps: [(Int, Int)]) -> List<Railway>
     }
   }
 
+  relays
+}
+
+// Returns the railway with one relay for all of `gaps`, once for each that's as good as any.
+fn Railway.with_one_relay(self, train: Int, gaps: [(Int, Int)]) -> List<Railway> {
+  (possible, open) = (@possible_trips(train, gaps), positions_in(gaps))
+  relays = @relays_from(possible, open)
   whole = relays.filter(relay => open.all(at => at < end_of(relay)))
   if whole.map(cost_of).min() is some(best) {
     return whole
@@ -173,7 +180,7 @@ fn positions_in(gaps: [(Int, Int)]) -> List<Int> {
   gaps.flat_map(((from, to)) => List.filled_by(to - from, at => from + at))
 }
 
-fn end_of(relay: List<Trip>) -> Int { relay[relay.size - 1].end }
+fn end_of(relay: List<Trip>) -> Int { relay.last()?.end else 0 }
 
 fn cost_of(relay: List<Trip>) -> (Int, Int) { (relay.size, relay.sum(trip => trip.minutes())) }
 
@@ -222,7 +229,7 @@ pub fn Railway.after_covering(self, train: Int) -> List<Railway> {
       if covered.size == planned.size { return outcomes }
     }
 
-    outcomes + [filled.named_as_in(planned[0], train)]
+    outcomes + filled.named_as_in(planned[0], train).with_ends_moved(train)
   })
 }
 
@@ -233,6 +240,86 @@ fn Railway.named_as_in(self, other: Railway, train: Int) -> Railway {
   if named.is_empty() { return railway }
   for at, edit run in railway.trains[train].runs { run.is_named = named.has(at) }
   railway
+}
+
+// ## Moving the ends of legs that are under way
+
+// Returns the run that begins at the first stop that the train isn't yet due to have left.
+fn Railway.next_stop(self, train: Int) -> Int? {
+  @trains[train].runs.find_where(run => run.starts_at_stop and run.departs > @now)
+}
+
+fn Railway.can_move(self, trip: Trip) -> Bool {
+  @is_out(trip)
+    and @last_run_of(trip).arrives > @now
+    and @next_stop(trip.train) is some(stop)
+    and stop <= trip.end
+}
+
+fn Railway.ending_at(self, trip: Trip, end: Int) -> Trip? {
+  (duty, runs) = (@duty_of(trip), @trains[trip.train].runs)
+  if end < (try @next_stop(trip.train)) { return none }
+  if end > trip.first and not runs[end - 1].ends_at_stop { return none }
+  if end > trip.end and not runs[trip.end..end].all(run => @can_drive(duty.driver, run)) { return none }
+  if end <= trip.furthest { return Trip { ..trip, end } }
+
+  back_at = runs[end - 1].arrives + (try @travel_between(duty.station, runs[end - 1].to))
+  is_busy = @trips.any(other => other.duty_id == duty.id and trip.sets_off < other.sets_off < back_at)
+  if is_busy or back_at > duty.ends or back_at - trip.back_at > @minutes_left(duty) { return none }
+  Trip { ..trip, end, furthest: end, back_at }
+}
+
+// Returns the railway once for each way to end the train's legs that gives no run two drivers.
+fn Railway.with_any_ends(self, train: Int) -> List<Railway> {
+  var railways: List<Railway> = [self]
+  for at, trip in @trips {
+    if trip.train != train or not @can_move(trip) { continue }
+    ends = positions_in([(trip.first, @trains[train].runs.size + 1)])
+    railways = railways.flat_map(railway => ends.filter_map(end => {
+      var moved = copy railway
+      moved.trips[at] = try @ending_at(trip, end)
+      moved
+    }))
+  }
+
+  railways.filter(railway => {
+    driven = positions_in(railway.trips.filter(trip => trip.train == train).map(trip => (trip.first, trip.end)))
+    Set.of(driven).size == driven.size
+  })
+}
+
+// Tries every end for each leg that's under way, with every relay of other drivers for the rest.
+fn Railway.with_ends_moved(self, train: Int) -> List<Railway> {
+  var freed = copy self
+  freed.trips.retain(trip => trip.train != train or trip.sets_off <= @now)
+  moving = @trips.filter(trip => trip.train == train and @can_move(trip)).map(trip => @duty_of(trip).driver)
+  if moving.is_empty() { return [self] }
+
+  var covered = List<((Int, Int), Railway)>(), undrivable = positions_in(@gaps_in(train)), unreached = copy undrivable
+  for moved in freed.with_any_ends(train) {
+    open = positions_in(moved.gaps_in(train))
+    possible = moved.possible_trips(train, moved.gaps_in(train)).filter(trip => not moving.has(@duty_of(trip).driver))
+    undrivable.retain(at => open.has(at) and not possible.any(trip => trip.first <= at < trip.end))
+    for relay in moved.relays_from(possible, open) {
+      if open.first_where(at => at >= end_of(relay)) is some(stuck) {
+        unreached.retain(at => at >= stuck)
+      } else {
+        railway = Railway { ..copy moved, trips: moved.trips + relay }
+        covered.push(((relay.size, railway.trips.sum(trip => trip.minutes())), railway))
+      }
+    }
+  }
+
+  if covered.map(pair => pair.0).min() is some(best) {
+    return covered.filter(pair => pair.0 == best).flat_map(pair => pair.1.with_gaps_planned(train, []))
+  }
+
+  var named = copy self
+  for at, edit run in named.trains[train].runs {
+    run.is_named = if undrivable.is_empty() { unreached.has(at) } else { undrivable.has(at) and run.is_named }
+  }
+
+  [@named_as_in(named, train)]
 }
 
 // ## Other changes

@@ -80,9 +80,9 @@ pub fn plan(request: Request) -> Plan {
   }
 
   best = relay.furthest(request, offered)
-  if best.end == size { return :covered(best.legs) }
-  :uncovered(List.filled_by(size - best.end, at => Gap {
-    position: best.end + at,
+  if best.score.end == size { return :covered(best.legs) }
+  :uncovered(List.filled_by(size - best.score.end, at => Gap {
+    position: best.score.end + at,
     reason: :no_relay,
   }))
 }

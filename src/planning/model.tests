@@ -3,9 +3,9 @@
 import random { Rng }
 import ./planner
 import ./request { Request }
-import ./route { Minute, Minutes }
+import ./route { Minute, Minutes, Run }
 import ./samples { route_through, waiting_at }
-import ./standby { Standby, Trip }
+import ./standby { Standby, Trip, UnderWay }
 
 // Returns the duty minutes that `driver` would spend on `runs[first..end]`, if they may drive it.
 fn cost(request: Request, driver: Standby, first: Int, end: Int) -> Int? {
@@ -17,6 +17,11 @@ fn cost(request: Request, driver: Standby, first: Int, end: Int) -> Int? {
   for run in runs {
     if run.day > (try driver.knowledge.sections.get(run.section)) + 180 { return none }
     if run.day > (try driver.knowledge.train_types.get("TGV")) + 365 { return none }
+  }
+
+  if driver.under_way is some(under_way) {
+    if first != under_way.first or boards.departs < request.now { return none }
+    return extra_cost(driver, under_way, leaves)
   }
 
   out = if boards.from == driver.station { 0 } else { try driver.travel.get(boards.from) }
@@ -33,6 +38,21 @@ fn cost(request: Request, driver: Standby, first: Int, end: Int) -> Int? {
   if spent <= driver.minutes { to - from } else { none }
 }
 
+// Returns how many more minutes the driver's first trip would take if its leg ended with `last`.
+fn extra_cost(driver: Standby, under_way: UnderWay, last: Run) -> Int? {
+  if last.arrives <= under_way.furthest { return 0 }
+
+  back = if last.to == driver.station { 0 } else { try driver.travel.get(last.to) }
+  (own, later, to) = (driver.booked[0], driver.booked[1..], last.arrives + back)
+  spent = to - own.sets_off + later.sum(trip => trip.back_at - trip.sets_off)
+  if to > driver.ends or spent > driver.minutes or later.any(trip => trip.sets_off < to) {
+    return none
+  }
+
+  to - own.back_at
+}
+
+// `drivers` leaves out those who are under way.
 data Partial { drivers: List<Text>, end: Int, minutes: Int }
 
 // Returns every relay of up to four drivers that begins at the origin, however far it gets.
@@ -42,10 +62,12 @@ fn all_relays(request: Request) -> List<Partial> {
     so_far = relays[next]
     next += 1
     for standby in request.standbys {
-      if so_far.drivers.size == 4 or so_far.drivers.has(standby.driver) { continue }
+      var drivers = copy so_far.drivers
+      if standby.under_way is none { drivers.push(standby.driver) }
+      if drivers.size > 4 or Set.of(drivers).size < drivers.size { continue }
       for end in so_far.end + 1..=request.route.runs.size {
         minutes = so_far.minutes + (cost(request, standby, so_far.end, end) else continue)
-        relays.push(Partial { drivers: so_far.drivers + [standby.driver], end, minutes })
+        relays.push(Partial { drivers, end, minutes })
       }
     }
   }
@@ -80,8 +102,13 @@ fn compare(request: Request) -> Text {
         expect cost(request, driver, leg.first, leg.end) == leg.trip.back_at - leg.trip.sets_off
       }
 
-      expect best == (legs.size, legs.sum(leg => leg.trip.back_at - leg.trip.sets_off))
-      "relay of {legs.size}"
+      called_out = legs.count(leg => request.standbys[leg.standby].under_way is none)
+      expect best == (called_out, legs.sum(leg => leg.trip.back_at - leg.trip.sets_off))
+      if called_out == legs.size {
+        "relay of {legs.size}"
+      } else {
+        "under way, with {called_out} more"
+      }
     }
     :uncovered(gaps) => {
       expect best is none
@@ -151,6 +178,44 @@ fn random_request(edit rng: Rng) -> Request {
   Request { route, standbys, now: Minute(570 + 5 * rng.below(7)) }
 }
 
+// Adds drivers who have set off, some of whose legs have been cut short.
+fn with_some_under_way(edit rng: Rng, take request: Request) -> Request {
+  runs = copy request.route.runs
+  line = "ABCDEFGH".first_bytes(runs.size + 1)
+  for at in 0..rng.between(1, 4) {
+    first = rng.below(runs.size)
+    furthest = min(first + rng.below(2), runs.size - 1)
+    own = Trip { sets_off: 560, back_at: runs[furthest].arrives + 10 * rng.below(4) }
+    var driver = Standby {
+      ..waiting_at("Z", line[first..].first_bytes(2 + rng.below(3))),
+      driver: "out {at}",
+      ends: Minute(own.back_at + 5 * rng.below(12)),
+      minutes: Minutes(own.back_at - own.sets_off + 5 + 5 * rng.below(12)),
+      booked: [own],
+      under_way: UnderWay {
+        first: Size(first),
+        end: Size(rng.between(first, furthest + 1)),
+        furthest: runs[furthest].arrives,
+        back_at: Minute(own.back_at),
+      },
+    }
+
+    for station in driver.travel.keys() {
+      driver.travel[station] = Minutes(5 * rng.below(5) + rng.below(2))
+      if rng.below(8) == 0 { _ = driver.travel.swap_remove(station) }
+    }
+
+    if rng.below(3) == 0 {
+      sets_off = own.back_at + 5 * rng.below(6)
+      driver.booked.push(Trip { sets_off, back_at: sets_off + 5 })
+    }
+
+    request.standbys.push(driver)
+  }
+
+  request
+}
+
 test "the planner agrees with the model on 5,000 railways, which show every kind of answer" {
   set_time_limit(120s)
   var rng = random.new(1), kinds = Map<Text, Int>()
@@ -161,5 +226,19 @@ test "the planner agrees with the model on 5,000 railways, which show every kind
 
 test "the planner agrees with the model on any railway" (seed: u64) {
   var rng = random.new(seed)
-  _ = compare(random_request(edit rng))
+  request = random_request(edit rng)
+  _ = (compare(request), compare(with_some_under_way(edit rng, request)))
+}
+
+test "it agrees on 20,000 railways with legs under way, which need from 0 to 4 more drivers" {
+  set_time_limit(120s)
+  var rng = random.new(1), kinds = Map<Text, Int>()
+  for _ in 0..20_000 {
+    request = random_request(edit rng)
+    kinds.increment(compare(with_some_under_way(edit rng, request)))
+  }
+
+  for more in 0..=4 {
+    expect kinds.get("under way, with {more} more") is some(count) and count >= 5
+  }
 }

@@ -1,12 +1,15 @@
 // Lists the legs that a relay could be made of.
-import ./promises { driver_of, have_different_drivers, is_current_on, is_safe, minutes_of }
+import ./promises {
+  clash, driver_of, is_called_out, have_different_drivers, is_current_on, is_safe, minutes_of,
+}
 import ./request { Leg, Request, max_legs }
 
 // Whether `offer` can take the place of `leg`, in a relay whose other legs are `rest`.
 pub spec fn can_replace(request: Request, offer: Leg, leg: Leg, rest: [Leg]) -> Bool {
   offer.end == leg.end
     and minutes_of(offer) <= minutes_of(leg)
-    and every other in rest { driver_of(request, other) != driver_of(request, offer) }
+    and is_called_out(request, offer) == is_called_out(request, leg)
+    and every other in rest { not clash(request, other, offer) }
 }
 
 // Whether one of `offers` can take the place of `leg`, whichever short relay that's in.
@@ -18,17 +21,10 @@ pub spec fn make_up_for(request: Request, offers: [Leg], leg: Leg) -> Bool {
   }
 }
 
-pub spec fn are_shortest_first(legs: [Leg]) -> Bool {
-  every i in 0..legs.size {
-    every j in 0..i { legs[j].end <= legs[i].end }
-  }
-}
-
-// Returns the legs that begin with `runs[first]`, shortest first.
+// Returns the legs that begin with `runs[first]`. Of two that are as good, the later is preferred.
 pub fn starting_at(request: Request, first: Size) -> List<Leg> {
   require first < request.route.runs.size
   claim every leg in result { leg.first == first and is_safe(request, leg) }
-  claim are_shortest_first(result)
 
   // Leaving out a leg never rules out a relay, or makes one take longer.
   claim every possible: Leg {
@@ -43,6 +39,41 @@ pub fn starting_at(request: Request, first: Size) -> List<Leg> {
       any leg in result { leg.end == possible.end }
     }
   }
+
+  new_legs(request, first) + moved_legs(request, first)
+}
+
+// Returns each leg from `runs[first]` that a driver who is under way could have. Those that end
+// nearest to where they do now come last.
+fn moved_legs(request: Request, first: Size) -> List<Leg> {
+  require first < request.route.runs.size
+
+  runs = request.route.runs
+  var legs = List<Leg>()
+  if not runs[first].starts_at_stop or runs[first].departs < request.now { return legs }
+
+  for standby, driver in request.standbys {
+    under_way = driver.under_way else continue
+    if under_way.first != first { continue }
+
+    for last in first..runs.size {
+      if last > first and runs[last].follows_booked_leg { break }
+      if not driver.is_qualified(request.route.train_type, runs[last]) { break }
+      if not runs[last].ends_at_stop { continue }
+
+      trip = driver.extension_for(under_way, runs[last]) else continue
+      if driver.obstacle_to_adding(trip) is none {
+        legs.push(Leg { standby, first, end: last + 1, trip })
+      }
+    }
+  }
+
+  legs.sorted_by(leg => -(leg.end - (request.standbys[leg.standby].under_way?.end else 0)).abs())
+}
+
+// Returns the legs from `runs[first]` that drivers could be called out for, shortest first.
+fn new_legs(request: Request, first: Size) -> List<Leg> {
+  require first < request.route.runs.size
 
   runs = request.route.runs
   var offers = List<Leg>()
@@ -61,7 +92,6 @@ pub fn starting_at(request: Request, first: Size) -> List<Leg> {
     }
 
     invariant every at in first + 1..last { not runs[at].follows_booked_leg }
-    invariant are_shortest_first(offers) and every leg in offers { leg.end <= last }
     invariant every possible: Leg {
       if possible.first == first and is_safe(request, possible) {
         if possible.end <= last {
@@ -124,6 +154,7 @@ fn cheapest_legs(request: Request, qualified: [Size], first: Size, end: Size) ->
     }
 
     driver = request.standbys[index]
+    if driver.under_way is not none { continue }
     trip = driver.trip_for(request.route.runs[first], request.route.runs[end - 1]) else continue
     if driver.obstacle_to(trip, request.now) is not none { continue }
 

@@ -1,6 +1,6 @@
 // Finds one driver or a short relay for a route, or else names the sections that nobody can cover.
 import ./offers
-import ./promises { end_of, is_relay_to, is_safe, is_short_relay, is_undrivable, total_minutes }
+import ./promises { end_of, is_as_cheap, is_relay_to, is_safe, is_short_relay, is_undrivable }
 import ./reasons { Reason }
 import ./relay
 import ./request { Leg, Request }
@@ -15,13 +15,11 @@ pub fn plan(request: Request) -> Plan {
     is_relay_to(request, legs, request.route.runs.size) and is_short_relay(request, legs)
   }
 
-  // If any short relay could drive the train, it's covered, by the fewest drivers and then in the
-  // fewest minutes.
+  // If any short relay could drive the train, it's covered, by the fewest drivers who are called
+  // out and then in the fewest minutes.
   claim every rival: List<Leg> {
     if is_short_relay(request, rival) and end_of(rival) == request.route.runs.size {
-      result is :covered(legs)
-        and (legs.size < rival.size
-          or (legs.size == rival.size and total_minutes(legs) <= total_minutes(rival)))
+      result is :covered(legs) and is_as_cheap(request, legs, rival)
     }
   }
 

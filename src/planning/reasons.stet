@@ -3,7 +3,7 @@ import json { Json }
 import sql { Row }
 import ./request { Request }
 import ./route { Minute, Run }
-import ./standby { Standby }
+import ./standby { Obstacle, Standby }
 
 pub type Reason =
   | route_not_known       // Nobody on duty knows the section that day.
@@ -39,6 +39,9 @@ pub fn why_undrivable(request: Request, at: Size) -> Reason {
 
     reason = reason_for(driver, runs[first], runs[last], request.now)
     if Int(reason) > Int(nearest) { nearest = reason }
+
+    further = reason_of(obstacle_to_going_on(request, driver, last) else continue)
+    if Int(further) > Int(nearest) { nearest = further }
   }
 
   nearest
@@ -46,9 +49,25 @@ pub fn why_undrivable(request: Request, at: Size) -> Reason {
 
 fn reason_for(driver: Standby, first: Run, last: Run, now: Minute) -> Reason {
   trip = driver.trip_for(first, last) else return :no_travel_time
-  match driver.obstacle_to(trip, now) else panic("a driver with no obstacle is offered") {
-    :cannot_reach_in_time => :cannot_reach_in_time
-    :already_booked => :already_booked
-    :not_enough_duty => :not_enough_duty
+  if driver.obstacle_to(trip, now) is some(obstacle) { return reason_of(obstacle) }
+  if driver.under_way is none { panic("a driver with no obstacle is offered") }
+  :already_booked
+}
+
+// Returns what stops a driver who is under way, and knows the way there and back, from staying on
+// to drive `runs[last]`.
+fn obstacle_to_going_on(request: Request, driver: Standby, last: Size) -> Obstacle? {
+  (under_way, route) = (try driver.under_way, request.route)
+  if under_way.first > last { return none }
+  if not route.runs[under_way.first..=last].all(run => driver.is_qualified(route.train_type, run)) {
+    return none
   }
+
+  driver.obstacle_to_adding(try driver.extension_for(under_way, route.runs[last]))
+}
+
+table reason_of(obstacle: Obstacle) -> Reason {
+  :cannot_reach_in_time => :cannot_reach_in_time
+  :already_booked       => :already_booked
+  :not_enough_duty      => :not_enough_duty
 }

@@ -1,21 +1,17 @@
 // Joins legs into the best relay, working back from the end of the route.
 import ./offers { make_up_for }
-import ./promises { end_of, is_relay_to, is_safe, is_short_relay, total_minutes }
+import ./promises { end_of, is_as_cheap, is_relay_to, is_safe, is_short_relay }
 import ./request { Leg, Request, max_legs }
 
-// How far a relay gets the train, and what that takes.
+// How far a relay gets the train, how many drivers it calls out, and the minutes that it adds.
 pub data Score { end: Size, drivers: Int = 0, minutes: Int = 0 }
 
 fn Score.beats(self, other: Score) -> Bool {
   (other.end, @drivers, @minutes) < (@end, other.drivers, other.minutes)
 }
 
-// Legs that follow on from one another.
-pub data Relay { legs: List<Leg> = [], score: Score }
-
-fn Relay.needs_driver_of(self, request: Request, leg: Leg) -> Bool {
-  @legs.any(own => request.have_same_driver(own, leg))
-}
+// Legs that follow on from one another. Those in `called_out` have a driver who isn't under way.
+pub data Relay { legs: List<Leg> = [], called_out: List<Leg> = [], score: Score }
 
 // `onward[at][room]` has relays of up to `room` drivers that begin with `runs[at]`. Whichever
 // drivers it took to get there, one of them is the best that the others can do.
@@ -45,10 +41,7 @@ pub fn furthest(request: Request, offers: [List<Leg>]) -> Relay {
   claim every rival: List<Leg> {
     if is_short_relay(request, rival) {
       end_of(rival) < result.score.end
-        or (end_of(rival) == result.score.end
-          and (result.legs.size < rival.size
-            or (result.legs.size == rival.size
-              and total_minutes(result.legs) <= total_minutes(rival))))
+        or (end_of(rival) == result.score.end and is_as_cheap(request, result.legs, rival))
     }
   }
 
@@ -71,11 +64,13 @@ fn alternatives(
   room: Int,
   taken: [Leg],
 ) -> List<Relay> {
+  decreases max_legs - room - taken.size
+
   best = best_from(request, offers, onward, at, room, taken)
   var relays: List<Relay> = [copy best]
   if taken.size + room >= max_legs { return relays }
 
-  for leg in best.legs {
+  for leg in best.called_out {
     // allow(deep-input): it goes one level deeper for each driver, and a relay has at most 4.
     relays.append(alternatives(request, offers, onward, at, room, taken + [leg]))
   }
@@ -93,23 +88,30 @@ fn best_from(
   taken: [Leg],
 ) -> Relay {
   var best = Relay { score: Score { end: at } }
-  if at == offers.size or room == 0 { return best }
+  if at == offers.size { return best }
 
   for leg in reverse offers[at] {
-    if taken.any(other => request.have_same_driver(other, leg)) { continue }
+    called_out: List<Leg> = if request.calls_out(leg) { [leg] } else { [] }
+    if called_out.size > room or share_a_driver(request, called_out, taken) { continue }
 
-    for rest in onward[leg.end][room - 1] {
+    for rest in onward[leg.end][room - called_out.size] {
       score = Score {
         end: rest.score.end,
-        drivers: rest.score.drivers + 1,
-        minutes: rest.score.minutes + leg.trip.minutes(),
+        drivers: called_out.size + rest.score.drivers,
+        minutes: leg.trip.minutes() + rest.score.minutes,
       }
 
-      if not score.beats(best.score) or rest.needs_driver_of(request, leg) { continue }
-      if taken.any(other => rest.needs_driver_of(request, other)) { continue }
-      best = Relay { legs: [leg] + rest.legs, score }
+      if score.beats(best.score)
+          and not share_a_driver(request, rest.called_out, called_out)
+          and not share_a_driver(request, rest.called_out, taken) {
+        best = Relay { legs: [leg] + rest.legs, called_out: called_out + rest.called_out, score }
+      }
     }
   }
 
   best
+}
+
+fn share_a_driver(request: Request, legs: [Leg], others: [Leg]) -> Bool {
+  legs.any(leg => others.any(other => request.have_same_driver(leg, other)))
 }

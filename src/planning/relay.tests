@@ -1,6 +1,6 @@
 import ./offers
 import ./samples { request_through, waiting_at }
-import ./standby { Standby }
+import ./standby { Standby, UnderWay }
 
 // Returns each leg's driver, and where it ends.
 fn found(letters: Str, standbys: List<Standby>) -> List<(Int, Int)> {
@@ -30,4 +30,33 @@ test "the best driver for the first leg is kept for a later one, if nobody else 
 test "a relay has at most four drivers" {
   standbys = ["AB", "BC", "CD", "DE", "EF"].map(line => waiting_at(line[..1], line))
   expect found("ABCDEF", standbys) == [(0, 1), (1, 2), (2, 3), (3, 4)]
+}
+
+// A driver who is booked for `runs[first..end]`, and stays with the train to the end of the line.
+fn under_way(line: Str, first: Size, end: Size) -> Standby {
+  Standby {
+    ..waiting_at("Z", line),
+    under_way: UnderWay { first, end, furthest: 900, back_at: 920 },
+  }
+}
+
+test "drivers who are under way don't count among the four" {
+  others = ["BC", "CD", "EF", "FG"].map(line => waiting_at(line[..1], line))
+  expect found("ABCDEFG", [under_way("AB", 0, 1), under_way("DE", 3, 4)] + others)
+    == [(0, 1), (2, 2), (3, 3), (1, 4), (4, 5), (5, 6)]
+}
+
+test "a leg that's under way keeps its end, if moving it would be no better" {
+  end = each(Size(1), Size(2))
+  expect found("ABCDE", [under_way("ABCD", 0, end), under_way("ABCDE", end, 3)])
+    == [(0, end), (1, 4)]
+}
+
+test "many legs under way are searched quickly, even if one driver is wanted twice" {
+  line = "ABCDEFGHIJKLMNOPQRSTUVWXYZ"
+  var standbys = List.filled_by(22, at => under_way(line[..23], at, at + 1))
+  var ann = waiting_at("A", line)
+  _ = ann.knowledge.sections.swap_remove("XY")
+  standbys += [ann, waiting_at("X", "XY")]
+  expect found(line, standbys).last() == (23, 24)
 }

@@ -15,6 +15,15 @@ fn Trip.overlaps(self, other: Trip) -> Bool {
   @sets_off < other.back_at and other.sets_off < @back_at
 }
 
+// A trip for this train that its driver has set off on. They're still to join the train, or with
+// it.
+pub data UnderWay {
+  first: Size,       // Their leg goes on with this run of the route, or else ends before it.
+  end: Size,         // where it ends for now
+  furthest: Minute,  // when the train is due at the furthest stop that they've been booked to
+  back_at: Minute,
+}
+
 // A driver who has several duties is a Standby for each.
 pub data Standby {
   driver: Text,
@@ -26,6 +35,8 @@ pub data Standby {
   booked: List<Trip>,
   knowledge: Knowledge,
   travel: Map<Text, Minutes>,  // between `station` and each other one, either way
+  // It's among those `booked`, and is the only leg that they can have.
+  under_way: UnderWay? = none,
 }
 
 pub fn Standby.knows_section(self, run: Run) -> Bool {
@@ -47,10 +58,26 @@ pub fn Standby.trip_for(self, first: Run, last: Run) -> Trip? {
   Trip { sets_off: first.departs - handover_minutes - out, back_at: last.arrives + back }
 }
 
+// Returns what's added to a trip that's under way if its leg ends with `last`, which is from when
+// the driver was due back until they would be. That's under 0 minutes if they would be back sooner.
+pub fn Standby.extension_for(self, under_way: UnderWay, last: Run) -> Trip? {
+  back_at = if last.arrives <= under_way.furthest {
+    under_way.back_at
+  } else {
+    last.arrives + try @travel_to(last.to)
+  }
+
+  Trip { sets_off: under_way.back_at, back_at }
+}
+
 pub type Obstacle = cannot_reach_in_time | already_booked | not_enough_duty
 
 pub fn Standby.obstacle_to(self, trip: Trip, now: Minute) -> Obstacle? {
   if trip.sets_off < max(now, @starts) { return :cannot_reach_in_time }
+  @obstacle_to_adding(trip)
+}
+
+pub fn Standby.obstacle_to_adding(self, trip: Trip) -> Obstacle? {
   if @booked.any(other => other.overlaps(trip)) { return :already_booked }
 
   minutes_left = @minutes - @booked.sum(other => other.minutes())

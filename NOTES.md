@@ -2,10 +2,7 @@
 
 ## Open questions
 
-**May covering again change the leg of a driver who has set off?** For now it never does, even for a leg that they've only kept part of, so rule 6 holds only around such legs.
-
-- It isn't shortened. Say Ann keeps A to C, and Bo could take over at A or B but can't reach C in time. The train stays `uncovered` until a controller cancels it and submits the rest.
-- It isn't lengthened. Say a trainer corrects Ann's date for C–D while she drives A to D, by withdrawing it and recording it again. She's on the train, knows the way and has the minutes, but C–D stays uncovered as `already_booked`, even after canceling and submitting the rest. A controller has to end her duty and add another at C.
+**When does a driver who waits at the handover set off?** Case 4 of the ticket on legs that are under way has Cy, who waits at C, set off at 10:55 for a train that leaves C at 11:05. The service says 11:00, by the rule below that a driver is in time 5 minutes before the train departs. That rule also gives the ticket's other times, such as Bo's 10:35 in case 6, so 10:55 is taken to be a slip.
 
 ## Rules that must always hold
 
@@ -14,10 +11,11 @@
 3. Drivers only change where the train stops, and the relieving driver can get there in time.
 4. Nobody is given more than the duty minutes that they have left, even if controllers book at the same time.
 5. Nobody is booked for two trains at once, or for one before the recorded travel times let them be back from another on that duty.
-6. A train isn't left uncovered if a short relay could drive it. If none could, the controller is told which sections are the trouble.
+6. A train isn't left uncovered if a short relay could drive it, or its drivers who have set off could with up to four others. Otherwise the controller is told which sections are the trouble.
 7. Only training staff say what a driver knows, and lapsed knowledge only comes back by a new assessment.
 8. A section that the train has finished, up to its last stop, never loses its driver or is named as uncovered because a duty ended or knowledge was withdrawn.
 9. Nobody keeps an unfinished section that they no longer know, or that lies beyond their duty.
+10. Moving a leg's end never changes who drove a section, or gives anyone more than they know or have the minutes for.
 
 ## Other rules
 
@@ -47,4 +45,7 @@
 - If the trip still passes the duty's minutes or its end, it's counted up to whichever comes first. The duty is listed in `overrun_duties` each time that the way is set to more than what's counted.
 - Ending a duty takes effect at the next whole minute, and releases its legs that aren't over. A trip that's under way ends then too. To move a driver or change their minutes, end the duty and add another.
 - Covering a diversion again first fills only its gaps, each with up to 4 drivers. If that fails, it also moves the legs of drivers who haven't set off, but only if the whole train is then covered. For that it tries the gaps from first to last, then from last to first, and then all together, with up to 4 drivers among them.
-- If moving legs doesn't cover the train either, the sections named are those without a driver that are still the trouble with the legs moved. If there are none, they're those that stopped the gaps from being filled as they are.
+- If that fails too, it also moves the ends of the legs whose drivers have set off, with up to 4 other drivers for the rest, but only if the whole train is then covered. The plan has the fewest other drivers, and then the fewest duty minutes. If plans are as good, a leg ends as near as it can to where it did.
+- Such a leg keeps its driver, first station and `sets_off_at`. It can shrink to nothing, or grow back from nothing, but drivers only change at stops that the train isn't yet due to have left. Its driver gets no second leg from that search, on any duty.
+- A leg only grows while its driver is still to join the train or is with it, and their duty hasn't been ended. No other train loses a driver for it. Beyond their furthest stop, `back_at` and the minutes are worked out afresh, and may be less. Otherwise they stay, even if the duty is overrun.
+- If moving legs or their ends doesn't cover the train either, the sections named are those without a driver that are still the trouble with them moved. If there are none, they're those that stopped the search before.

@@ -30,8 +30,9 @@ pub fn sign_in(request: http.SignInRequest, admin_token: keys.Key) -> auth.SignI
   }
 
   auth.by_hash(request.bearer(), hash => {
-    owner = db.one<TokenOwner>("select id, role from account where token_hash = {hash} and id <> {admin_id}")
-      else return :unknown
+    owner = db.one<TokenOwner>(
+      "select id, role from account where token_hash = {hash} and id <> {admin_id}"
+    ) else return :unknown
     :found("{owner.id}", Int(owner.role))
   })
 }

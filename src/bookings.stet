@@ -8,7 +8,7 @@ import ./planning/promises { is_safe }
 import ./planning/reasons { Reason }
 import ./planning/request { Leg, Request }
 import ./planning/route { Minute }
-import ./roster
+import ./roster { BegunLeg }
 import ./times { Time }
 import ./timetable { StoredRun, TimedRun }
 
@@ -24,6 +24,10 @@ pub fn cover(edit tx: Tx, diversion_id: Int, train_type: Str) {
   var troubles = fill(edit tx, diversion_id, train_type, find_gaps(edit tx, diversion_id))
   if not troubles.is_empty() {
     troubles = move_legs(edit tx, diversion_id, train_type, troubles)
+  }
+
+  if not troubles.is_empty() {
+    troubles = move_ends(edit tx, diversion_id, train_type, troubles)
   }
 
   if troubles.is_empty() {
@@ -47,25 +51,90 @@ fn move_legs(
   take troubles: List<Trouble>,
 ) -> List<Trouble> {
   now = times.now()
-  movable = tx.all<Int>("""
-    select distinct trip.id from run join trip on trip.id = run.trip_id
-    where run.diversion_id = {diversion_id} and trip.sets_off_at >= {now}
-    """)
+  movable = waiting_trips(edit tx, diversion_id, now)
   if movable.is_empty() { return troubles }
 
   tx.savepoint(attempt => {
-    attempt.execute("update run set trip_id = null where trip_id = any({movable})")
-    refund(edit attempt, movable, now)
+    unbook(edit attempt, movable, now)
     fill_all_gaps(edit attempt, diversion_id, train_type)
   }) catch StillUncovered(moved) {
-    // A section isn't the trouble if moving a leg would have covered it. But one that has a driver
-    // can't be named, so if the new search got past every gap, the first answer stands.
-    open = find_gaps(edit tx, diversion_id).flat_map(gap => gap.map(run => run.position))
-    remaining = moved.troubles.filter(trouble => open.has(trouble.position))
-    return if remaining.is_empty() { troubles } else { remaining }
+    return still_the_trouble(edit tx, diversion_id, troubles, moved.troubles)
   }
 
   []
+}
+
+// Like `move_legs`, but it also moves the ends of the legs whose drivers have set off.
+fn move_ends(
+  edit tx: Tx,
+  diversion_id: Int,
+  train_type: Str,
+  take troubles: List<Trouble>,
+) -> List<Trouble> {
+  (now, runs) = (times.now(), runs_of(edit tx, diversion_id))
+
+  // Who drives is settled up to the first stop that the train isn't yet due to have left.
+  next_stop = runs.find_where(
+    stored => stored.run.starts_at_stop and stored.run.departs_at.minute >= now.minute
+  ) else return troubles
+  moving = roster.begun_legs(edit tx, diversion_id, now).filter(leg => leg.end >= next_stop)
+  if moving.is_empty() { return troubles }
+
+  tx.savepoint(attempt => {
+    unbook(edit attempt, waiting_trips(edit attempt, diversion_id, now), now)
+    for leg in moving {
+      attempt.execute(
+        "update run set trip_id = null where trip_id = {leg.trip_id} and position >= {next_stop}"
+      )
+      if leg.first < next_stop {
+        end_leg_with(edit attempt, leg.trip_id, runs[next_stop - 1].run)
+      }
+    }
+
+    rest = find_gaps(edit attempt, diversion_id).flat_map(gap => gap)
+    fill_all(edit attempt, diversion_id, train_type, [rest], moving)
+  }) catch StillUncovered(moved) {
+    // That search gave those drivers no second trip, so it may lack a driver where the others
+    // didn't.
+    found = moved.troubles.filter(
+      trouble => trouble.reason == :no_relay
+        or troubles.any(other => other.position == trouble.position)
+    )
+    return still_the_trouble(edit tx, diversion_id, troubles, found)
+  }
+
+  []
+}
+
+// A section isn't the trouble if moving a leg would have covered it. But one that has a driver
+// can't be named, so if the search with the legs `moved` got past every gap, the answer from
+// `before` stands.
+fn still_the_trouble(
+  edit tx: Tx,
+  diversion_id: Int,
+  before: [Trouble],
+  moved: [Trouble],
+) -> List<Trouble> {
+  open = find_gaps(edit tx, diversion_id).flat_map(gap => gap.map(run => run.position))
+  remaining = moved.filter(trouble => open.has(trouble.position))
+  if remaining.is_empty() { copy before } else { remaining }
+}
+
+// Returns the diversion's trips whose drivers haven't set off.
+fn waiting_trips(edit tx: Tx, diversion_id: Int, now: Time) -> List<Int> {
+  tx.all<Int>("""
+    select distinct trip.id from run join trip on trip.id = run.trip_id
+    where run.diversion_id = {diversion_id} and trip.sets_off_at >= {now}
+    """)
+}
+
+fn unbook(edit tx: Tx, trip_ids: [Int], now: Time) {
+  tx.execute("update run set trip_id = null where trip_id = any({trip_ids})")
+  refund(edit tx, trip_ids, now)
+}
+
+fn runs_of(edit tx: Tx, diversion_id: Int) -> List<StoredRun> {
+  tx.all<StoredRun>("select * from run where diversion_id = {diversion_id} order by position")
 }
 
 // The runs that one search plans.
@@ -73,8 +142,7 @@ type Stretch = List<StoredRun>
 
 // Returns each stretch of the route that has no driver.
 fn find_gaps(edit tx: Tx, diversion_id: Int) -> List<Stretch> {
-  runs =
-    tx.all<StoredRun>("select * from run where diversion_id = {diversion_id} order by position")
+  runs = runs_of(edit tx, diversion_id)
   var gaps = List<Stretch>()
   for stretch in runs.chunks_by(run => run.trip_id) {
     if stretch[0].trip_id is none { gaps.push(copy stretch) }
@@ -98,18 +166,30 @@ fn fill_all_gaps(edit tx: Tx, diversion_id: Int, train_type: Str) {
 }
 
 // Like `fill`, but fails and books nobody unless every stretch is covered.
-fn fill_all(edit tx: Tx, diversion_id: Int, train_type: Str, stretches: [Stretch]) {
+fn fill_all(
+  edit tx: Tx,
+  diversion_id: Int,
+  train_type: Str,
+  stretches: [Stretch],
+  moving: [BegunLeg] = [],
+) {
   tx.savepoint(attempt => {
-    troubles = fill(edit attempt, diversion_id, train_type, stretches)
+    troubles = fill(edit attempt, diversion_id, train_type, stretches, moving)
     if not troubles.is_empty() { fail StillUncovered { troubles } }
   })
 }
 
 // Plans each stretch in turn, and books those that can be covered. Returns the others' troubles.
-fn fill(edit tx: Tx, diversion_id: Int, train_type: Str, stretches: [Stretch]) -> List<Trouble> {
+fn fill(
+  edit tx: Tx,
+  diversion_id: Int,
+  train_type: Str,
+  stretches: [Stretch],
+  moving: [BegunLeg] = [],
+) -> List<Trouble> {
   var troubles = List<Trouble>()
   for stretch in stretches {
-    request = roster.request_for(edit tx, train_type, stretch, times.now().minute)
+    request = roster.request_for(edit tx, train_type, stretch, moving, times.now().minute)
     match planner.plan(request) {
       :covered(legs) => for leg in legs { book(edit tx, diversion_id, stretch, request, leg) }
       :uncovered(gaps) => for gap in gaps {
@@ -125,14 +205,22 @@ fn book(edit tx: Tx, diversion_id: Int, stretch: [StoredRun], request: Request, 
   proved require is_safe(request, leg)
 
   (first, last) = (stretch[leg.first], stretch[leg.end - 1])
-  trip_id = row.required(tx.execute_one<Int>("""
-    insert into trip (duty_id, sets_off_at, from_station, departs_at, to_station, arrives_at, back_at)
-    values (
-      {request.standbys[leg.standby].duty_id}, {Time { minute: Minute(leg.trip.sets_off) }},
-      {first.run.from_station}, {first.run.departs_at}, {last.run.to_station}, {last.run.arrives_at},
-      {Time { minute: Minute(leg.trip.back_at) }})
-    returning id
-    """))
+  (driver, back_at) = (request.standbys[leg.standby], Time { minute: Minute(leg.trip.back_at) })
+  trip_id = if driver.under_way is some(under_way) {
+    tx.must_change("update trip set back_at = {back_at} where id = {under_way.trip_id}")
+    end_leg_with(edit tx, under_way.trip_id, last.run)
+    under_way.trip_id
+  } else {
+    row.required(tx.execute_one<Int>("""
+      insert into trip
+        (diversion_id, duty_id, sets_off_at, from_station, departs_at, to_station, arrives_at, back_at)
+      values (
+        {diversion_id}, {driver.duty_id}, {Time { minute: Minute(leg.trip.sets_off) }},
+        {first.run.from_station}, {first.run.departs_at}, {last.run.to_station}, {last.run.arrives_at},
+        {back_at})
+      returning id
+      """))
+  }
 
   // The database checks the driver's knowledge against these.
   days = stretch[leg.first..leg.end].map(stored => calendar.date_of(stored.run.arrives_at.moment()))
@@ -143,13 +231,14 @@ fn book(edit tx: Tx, diversion_id: Int, stretch: [StoredRun], request: Request, 
     """)
 }
 
-// Moves the end of a leg whose driver has set off. They still go back from the furthest stop that
+// Moves the end of a leg whose driver has set off. They go back from the furthest stop that
 // they've been booked to.
 pub fn end_leg_with(edit tx: Tx, trip_id: Int, last: TimedRun) {
   tx.must_change("""
     update trip set to_station = {last.to_station}, arrives_at = {last.arrives_at},
-      furthest_station = coalesce(furthest_station, to_station),
-      furthest_at = coalesce(furthest_at, arrives_at)
+      furthest_at = greatest(furthest_at, arrives_at, {last.arrives_at}),
+      furthest_station = case when {last.arrives_at} > coalesce(furthest_at, arrives_at)
+        then {last.to_station} else coalesce(furthest_station, to_station) end
     where id = {trip_id}
     """)
 }

@@ -348,5 +348,46 @@ pub Migrations is db.Schema {
 
     // Whether a controller ended the duty, as against its running out.
     db.step("add_duty_was_ended", "alter table duty add was_ended boolean not null default false"),
+
+    // So that a leg that has shrunk to nothing can grow back. An older build's trip may have none.
+    db.step(
+      "add_trip_diversion",
+      """
+        alter table trip add diversion_id bigint references diversion;
+        create index trip_by_diversion on trip (diversion_id);
+        update trip set diversion_id = (select min(diversion_id) from run where trip_id = trip.id)
+        where back_at > now()
+        """,
+    ),
+    db_rules.on_update(
+      "driver_takes_over_before_train_leaves",
+      "run",
+      """
+        new.trip_id is null or new.trip_id is not distinct from old.trip_id
+          or now() - interval '1 minute' < (
+            select max(stop.departs_at) from run stop
+            where stop.diversion_id = new.diversion_id and stop.position <= new.position
+              and stop.starts_at_stop)
+        """,
+    ),
+
+    // A leg only goes beyond its furthest stop if its driver is still with the train, and has time
+    // to get back from the new one.
+    db_rules.on_update(
+      "longer_leg_has_a_way_back",
+      "trip",
+      """
+        new.arrives_at <= coalesce(old.furthest_at, old.arrives_at) or exists (
+          select 1 from duty
+            left join travel_time back
+              on back.from_station = duty.station and back.to_station = new.to_station
+          where duty.id = new.duty_id and not duty.was_ended
+            and coalesce(old.furthest_at, old.arrives_at) > now() - interval '1 minute'
+            and coalesce(new.furthest_station, new.to_station) = new.to_station
+            and coalesce(new.furthest_at, new.arrives_at) = new.arrives_at
+            and new.back_at - new.arrives_at >= interval '1 minute'
+              * case when duty.station = new.to_station then 0 else back.minutes end)
+        """,
+    ),
   ]
 }

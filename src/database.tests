@@ -2,9 +2,10 @@ import keys
 import sql
 import server/scenarios
 import server/test_db
+import ./main as server
 import ./scenes {
-  admin, divert, lay_section, teach, hire, set_travel, move_clock_to, post_duty, stand_by,
-  test_keys, with_roads,
+  act_on, divert_with_long_stops, shown, trip_of, admin, divert, lay_section, teach, hire,
+  set_travel, move_clock_to, post_duty, stand_by, test_keys, with_roads,
 }
 
 with scenarios, Keys, keys.KeyChecks = test_keys()
@@ -243,5 +244,82 @@ test "what a train has finished, up to its last stop, keeps its driver" {
       expect_broken("finished_run_keeps_its_driver", [uncover, release])
       expect refusal(["update diversion set status = 'canceled'", release]) is none
     }
+  })
+}
+
+test "a run can't be given a driver once the train has left the stop before it" {
+  with_ann_booked(() => {
+    move_clock_to("10:10")
+    _ = admin().delete("/drivers/ANN/knowledge/section/CD")
+    _ = teach("ANN", "section/CD", "2027-03-01")
+    grow_back: List<Sql> = [
+      "update run set trip_id = 1, reason = null where diversion_id = 1",
+      "update trip set to_station = 'D', arrives_at = '2027-03-01 11:30Z'",
+    ]
+
+    if each(true, false) {
+      move_clock_to("11:01")
+      expect refusal(grow_back) is none
+    } else {
+      move_clock_to("11:03")
+      expect_broken("driver_takes_over_before_train_leaves", grow_back)
+    }
+  })
+}
+
+test "a leg can only go beyond its furthest stop if its driver is with the train, and can get back" {
+  with_roads(() => {
+    stand_by("ANN", "A", ["AB"])
+    stand_by("BO", "B", ["BC"])
+    _ = (divert_with_long_stops("ABC"), teach("ANN", "section/BC", "2027-03-01"))
+    _ = admin().post("/duties/2/end", "")
+    move_clock_to("10:10")
+
+    grow: List<Sql> = [
+      "update run set trip_id = 1, reason = null",
+      "update trip set to_station = 'C', arrives_at = '2027-03-01 11:00Z', back_at = '2027-03-01 11:20Z'",
+    ]
+
+    match each(0..6) {
+      0 => _ = set_travel("A", "C", 21)
+      1 => _ = admin().delete("/travel-times/A/C")
+      2 => move_clock_to("10:21")
+      3 => expect not is_refused("update duty set was_ended = true")
+      4 => expect not is_refused("update trip set furthest_station = 'B', furthest_at = arrives_at")
+      else => {
+        expect refusal(grow) is none
+        return
+      }
+    }
+
+    expect_broken("longer_leg_has_a_way_back", grow)
+  })
+}
+
+// Ann set off at 08:55 for A to B, and knows the rest of the way, which has no driver.
+const older_builds_rows: Sql = """
+  insert into station values ('A', 'A'), ('B', 'B'), ('C', 'C');
+  insert into section values ('AB', 'A', 'B'), ('BC', 'B', 'C');
+  insert into train_type values ('TGV', 'TGV');
+  insert into travel_time values ('A', 'B', 20), ('B', 'A', 20), ('A', 'C', 20), ('C', 'A', 20);
+  insert into driver values ('ANN', 'Ann');
+  insert into knowledge values ('ANN', 'train_type', 'TGV', '2027-02-01'),
+    ('ANN', 'section', 'AB', '2027-02-01'), ('ANN', 'section', 'BC', '2027-02-01');
+  insert into duty values (1, 'ANN', 'A', '2027-03-01 08:00Z', '2027-03-01 20:00Z', 400);
+  insert into diversion values (1, 'T1', 'TGV', 'uncovered', '2027-03-01 09:00Z', '2027-03-01 10:00Z');
+  insert into run values
+    (1, 0, 'AB', 'A', 'B', '2027-03-01 09:00Z', '2027-03-01 09:20Z', true, true),
+    (1, 1, 'BC', 'B', 'C', '2027-03-01 09:30Z', '2027-03-01 10:00Z', true, true);
+  insert into trip values
+    (1, 1, '2027-03-01 08:55Z', 'A', '2027-03-01 09:00Z', 'B', '2027-03-01 09:20Z', '2027-03-01 09:40Z');
+  update run set trip_id = 1 where position = 0
+  """
+
+test "a trip that was saved before its furthest stop was recorded goes by its leg" {
+  older = Migrations.steps[..30]  // those before add_trip_furthest_stop
+  test_db.run(server.main, older, inserts: [older_builds_rows], () => {
+    _ = set_travel("A", "B", 30)
+    expect trip_of(shown(1), 0) == "08:55 to 09:50, 55 minutes"
+    expect trip_of(act_on(1, "cover"), 0) == "08:55 to 10:20, 85 minutes"
   })
 }

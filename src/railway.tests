@@ -167,7 +167,11 @@ fn Evening.wait(edit self) {
 
   (now, skipped) = (@railway.now, @rng.below(3))
   next = due.filter(minute => minute > now).sorted().get(skipped) else now + 10
-  @railway.now = max(now + 1, next - @rng.below(2))
+  @wait_until(max(now + 1, next - @rng.below(2)))
+}
+
+fn Evening.wait_until(edit self, minute: Int) {
+  @railway.now = minute
   move_clock(moment_at(@railway.now) + 1s - Clock.now())
 }
 
@@ -226,16 +230,19 @@ fn Evening.end_duty(edit self) {
 
 fn Evening.change_travel(edit self, way: Text, longest: Int = 20) {
   minutes = @some_minutes(0, longest)
-  is_removed = @railway.travel.has(way) and @rng.below(5) == 0
+  @set_travel(way, if @railway.travel.has(way) and @rng.below(5) == 0 { none } else { minutes })
+}
+
+fn Evening.set_travel(edit self, way: Text, minutes: Int?) {
   (from, to) = if @rng.below(2) == 0 { (way[..1], way[1..]) } else { (way[1..], way[..1]) }
-  reply = if is_removed {
-    admin().delete("/travel-times/{from}/{to}")
+  reply = if minutes is some(count) {
+    set_travel(from, to, count)
   } else {
-    set_travel(from, to, minutes)
+    admin().delete("/travel-times/{from}/{to}")
   }
 
   before = copy @railway
-  (trains, overrun) = @railway.set_travel(way, if is_removed { none } else { minutes })
+  (trains, overrun) = @railway.set_travel(way, minutes)
   @expect_released(reply, trains, "a travel time")
   expect reply.json_at("overrun_duties") == json.encode(overrun)
 
@@ -353,7 +360,7 @@ fn Evening.pick_train(edit self, statuses: [Str]) -> Int? {
 }
 
 // Puts a new driver on duty where the run begins, who knows its section and perhaps others.
-fn Evening.call_out(edit self, run: Run) {
+fn Evening.call_out(edit self, run: Run, least: Int = 50) -> Text {
   driver = "RELIEF-{@hired}"
   @hired += 1
   hire(driver, [])
@@ -361,7 +368,8 @@ fn Evening.call_out(edit self, run: Run) {
     if code == "TGV" or code == run.section or @rng.below(3) == 0 { @assess(driver, code) }
   }
 
-  @add_duty(driver, run.from)
+  @add_duty(driver, run.from, least)
+  driver
 }
 
 // A driver who still has a leg may first learn more of the way, so that a handover can move.
@@ -373,7 +381,7 @@ fn Evening.cover(edit self, train: Int) {
   }
 
   named = @railway.trains[train].runs.filter(run => run.is_named)
-  if @pick(named) is some(run) and @rng.below(2) == 0 { @call_out(run) }
+  if @pick(named) is some(run) and @rng.below(2) == 0 { _ = @call_out(run) }
 
   @expect_planned(act_on(train + 1, "cover"), train)
   is_under_way = trips.any(trip => trip.sets_off <= @railway.now)
@@ -495,36 +503,63 @@ fn Evening.upset_first_train(edit self) {
   if @rng.below(2) == 0 { @assess(duty.driver, code) }
 }
 
+// Puts a new driver on duty at a stop before the first train's gap, who knows all the way but can't
+// get to the gap's own station.
+fn Evening.call_out_earlier(edit self) {
+  runs = copy @railway.trains[0].runs
+  (gap, _) = @railway.gaps_in(0).first() else return
+  boards = @pick(runs[..gap].filter(run => run.starts_at_stop and run.departs > @railway.now + 5))
+    else return
+  way = way_between(boards.from, runs[gap].from)
+  if not @railway.travel.has(way) or boards.from == runs[gap].from { return }
+
+  @set_travel(way, none)
+  driver = @call_out(boards, least: 150)
+  for code in codes { @assess(driver, code) }
+}
+
+fn Evening.press_on(edit self, tries: Int) {
+  for _ in 0..tries {
+    if @railway.trains[0].status == "uncovered" { @check(same => same.cover(0)) }
+  }
+}
+
 // Returns how the legs of drivers who had set off were changed.
 fn run_journey(seed: u64) -> Set<Text> {
   with_evening(seed, evening => {
-    for way in ways { evening.change_travel(way, longest: 50) }
-    for at, driver in drivers {
+    for way in ways { evening.set_travel(way, evening.some_minutes(20, 60)) }
+    for at, driver in drivers[..4] {
       hire(driver, [])
-      evening.add_duty(driver, evening.one_of(stations), least: 150)
-      for code in ["TGV", codes[at % 3]] { evening.assess(driver, code) }
+      evening.add_duty(driver, evening.one_of(stations), least: 200)
+      for code in codes {
+        if code != codes[at % 3] { evening.assess(driver, code) }
+      }
     }
 
-    line = evening.one_of(["ABCD", "ABCDC", "DCBABC"])
-    evening.submit(evening.draw_runs(line, evening.railway.now + 60))
-    evening.cover(0)
-    for _ in 0..8 {
+    leaves_at = evening.railway.now + 70
+    evening.submit(evening.draw_runs(evening.one_of(["ABCD", "ABCDC", "DCBABC"]), leaves_at))
+    evening.press_on(3)
+    for round in 0..7 {
+      evening.check(same => same.wait_until(leaves_at - 15 + 8 * round))
+      evening.check(same => same.upset_first_train())
       evening.check(same => match same.rng.below(8) {
-        0 => same.submit(same.draw_route())
-        1 => same.change_way_back()
-        else => same.wait()
+        0..=3 => same.call_out_earlier()
+        4 | 5 => if same.railway.trips.any(trip => same.railway.is_out(trip)) {
+          same.change_way_back()
+        }
+        6 => same.submit(same.draw_route())
+        else => same.upset_first_train()
       })
 
-      evening.check(same => same.upset_first_train())
-      for _ in 0..3 { evening.check(same => same.cover(0)) }
+      evening.press_on(3)
     }
   }).moves
 }
 
-test "the server agrees with the model on 60 journeys, whose legs' ends move in every way" {
+test "the server agrees with the model on 80 journeys, whose legs' ends move in every way" {
   set_time_limit(10m)
   var journeys_with = Map<Text, Int>()
-  for seed in 0..60 {
+  for seed in 0..80 {
     for move in run_journey(u64(seed)) { journeys_with.increment(move) }
   }
 

@@ -260,11 +260,15 @@ fn Railway.ending_at(self, trip: Trip, end: Int) -> Trip? {
   (duty, runs) = (@duty_of(trip), @trains[trip.train].runs)
   if end < (try @next_stop(trip.train)) { return none }
   if end > trip.first and not runs[end - 1].ends_at_stop { return none }
-  if end > trip.end and not runs[trip.end..end].all(run => @can_drive(duty.driver, run)) { return none }
+  if end > trip.end and not runs[trip.end..end].all(run => @can_drive(duty.driver, run)) {
+    return none
+  }
+
   if end <= trip.furthest { return Trip { ..trip, end } }
 
   back_at = runs[end - 1].arrives + (try @travel_between(duty.station, runs[end - 1].to))
-  is_busy = @trips.any(other => other.duty_id == duty.id and trip.sets_off < other.sets_off < back_at)
+  is_busy =
+    @trips.any(other => other.duty_id == duty.id and trip.sets_off < other.sets_off < back_at)
   if is_busy or back_at > duty.ends or back_at - trip.back_at > @minutes_left(duty) { return none }
   Trip { ..trip, end, furthest: end, back_at }
 }
@@ -283,7 +287,9 @@ fn Railway.with_any_ends(self, train: Int) -> List<Railway> {
   }
 
   railways.filter(railway => {
-    driven = positions_in(railway.trips.filter(trip => trip.train == train).map(trip => (trip.first, trip.end)))
+    driven = positions_in(
+      railway.trips.filter(trip => trip.train == train).map(trip => (trip.first, trip.end))
+    )
     Set.of(driven).size == driven.size
   })
 }
@@ -292,13 +298,18 @@ fn Railway.with_any_ends(self, train: Int) -> List<Railway> {
 fn Railway.with_ends_moved(self, train: Int) -> List<Railway> {
   var freed = copy self
   freed.trips.retain(trip => trip.train != train or trip.sets_off <= @now)
-  moving = @trips.filter(trip => trip.train == train and @can_move(trip)).map(trip => @duty_of(trip).driver)
+  moving = @trips
+    .filter(trip => trip.train == train and @can_move(trip))
+    .map(trip => @duty_of(trip).driver)
   if moving.is_empty() { return [self] }
 
-  var covered = List<((Int, Int), Railway)>(), undrivable = positions_in(@gaps_in(train)), unreached = copy undrivable
+  var covered = List<((Int, Int), Railway)>()
+  var undrivable = positions_in(@gaps_in(train))
+  var unreached = copy undrivable
   for moved in freed.with_any_ends(train) {
     open = positions_in(moved.gaps_in(train))
-    possible = moved.possible_trips(train, moved.gaps_in(train)).filter(trip => not moving.has(@duty_of(trip).driver))
+    possible = moved.possible_trips(train, moved.gaps_in(train))
+      .filter(trip => not moving.has(@duty_of(trip).driver))
     undrivable.retain(at => open.has(at) and not possible.any(trip => trip.first <= at < trip.end))
     for relay in moved.relays_from(possible, open) {
       if open.first_where(at => at >= end_of(relay)) is some(stuck) {
@@ -311,12 +322,18 @@ fn Railway.with_ends_moved(self, train: Int) -> List<Railway> {
   }
 
   if covered.map(pair => pair.0).min() is some(best) {
-    return covered.filter(pair => pair.0 == best).flat_map(pair => pair.1.with_gaps_planned(train, []))
+    return covered
+      .filter(pair => pair.0 == best)
+      .flat_map(pair => pair.1.with_gaps_planned(train, []))
   }
 
   var named = copy self
   for at, edit run in named.trains[train].runs {
-    run.is_named = if undrivable.is_empty() { unreached.has(at) } else { undrivable.has(at) and run.is_named }
+    run.is_named = if undrivable.is_empty() {
+      unreached.has(at)
+    } else {
+      undrivable.has(at) and run.is_named
+    }
   }
 
   [@named_as_in(named, train)]
@@ -355,7 +372,9 @@ pub fn Railway.end_duty(edit self, id: Int) -> List<Int> {
   (trains, ends) = (@release((duty, _, _) => duty.id == id), @now + 1)
   @duties.retain(duty => duty.id != id or duty.starts < ends)
   for edit duty in @duties {
-    if duty.id == id { duty = Duty { ..duty, ends: min(duty.ends, ends), was_ended: true } }
+    if duty.id == id {
+      duty = Duty { ..duty, ends: min(duty.ends, ends), was_ended: true }
+    }
   }
 
   for edit trip in @trips {

@@ -249,12 +249,12 @@ test "a leg that's cut short twice at once, as it's being covered, ends at the e
   })
 }
 
-test "covering again doesn't move what a driver has kept, even if the train hasn't reached it" {
+test "covering again can shorten what a driver has kept, if the train hasn't reached it" {
   with_ann_booked("ABCD", () => {
     move_clock_to("10:10")
     _ = (withdraw_from_ann("section/CD"), set_travel("B", "C", 60))  // Bo can only board at B.
-    uncovered = act_on(1, "cover")
-    expect legs_of(uncovered) == ["ANN A-C"] and gaps_of(uncovered) == ["CD cannot_reach_in_time"]
+    expect_covered_by(["ANN A-B", "BO B-D"])
+    expect trip_of(shown(1), 0) == "09:55 to 11:30, 95 minutes"
   })
 }
 
@@ -266,7 +266,7 @@ test "a new travel time releases a driver until the minute when they set off" {
   })
 }
 
-test "a leg can be moved until its driver sets off, and not until the train leaves" {
+test "a leg that's moved away gives its minutes back only until its driver sets off" {
   with_roads(() => {
     stand_by("ANN", "D", ["AB"])  // She sets off at 09:35.
     stand_by("BO", "B", ["BC"])
@@ -274,9 +274,9 @@ test "a leg can be moved until its driver sets off, and not until the train leav
     stand_by("CY", "A", ["AB", "BC"])
     _ = admin().delete("/travel-times/A/B")  // So Cy can only board at A.
 
-    (clock, leg) = each(("09:34", "CY A-C"), ("09:35", "ANN A-B"))
+    (clock, left) = each(("09:34", 480), ("09:35", 405))
     move_clock_to(clock)
-    expect legs_of(act_on(1, "cover")) == [leg]
+    expect legs_of(act_on(1, "cover")) == ["CY A-C"] and minutes_left("ANN") == left
   })
 }
 
@@ -353,8 +353,11 @@ test "a driver who knows both gaps isn't given one leg through that of a driver 
     move_clock_to("09:10")  // Only Bo has set off.
     for duty in [1, 3] { _ = admin().post("/duties/{duty}/end", "") }
 
-    stand_by("DI", "A", ["AB", "BC", "CD"])
+    stand_by("DI", "A", ["AB", "CD"])
     uncovered = act_on(1, "cover")
     expect legs_of(uncovered) == ["DI A-B", "BO B-C"] and gaps_of(uncovered) == ["CD no_relay"]
+
+    _ = teach("DI", "section/BC", "2027-03-01")  // Now she can take Bo's leg too.
+    expect_covered_by(["DI A-D"])
   })
 }

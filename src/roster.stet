@@ -6,7 +6,7 @@ import ./calendar
 import ./knowledge { Knowledge, Subject }
 import ./planning/request { Request }
 import ./planning/route { Minute, Minutes, Route, Run }
-import ./planning/standby { Standby, Trip }
+import ./planning/standby { Standby, Trip, UnderWay }
 import ./times { Time }
 import ./timetable { StoredRun, TimedRun }
 
@@ -19,9 +19,52 @@ data DutyRow is Row {
   minutes: Minutes,
 }
 
+// The leg of a driver who has set off, which has the diversion's positions `first..end`.
+pub data BegunLeg is Row {
+  duty_id: Int,
+  trip_id: Int,
+  first: Int,
+  end: Int,
+  furthest_at: Time,
+  back_at: Time,
+}
+
+// Returns the legs whose drivers have set off, and are still to join the train or are with it.
+pub fn begun_legs(edit tx: Tx, diversion_id: Int, now: Time) -> List<BegunLeg> {
+  // A stop lasts at least a minute, so its time tells it from the others.
+  tx.all<BegunLeg>("""
+    select trip.duty_id, trip.id as trip_id, boards.position as first,
+      boards.position + (select count(*) from run where run.trip_id = trip.id) as "end",
+      coalesce(trip.furthest_at, trip.arrives_at) as furthest_at, trip.back_at
+    from trip
+      join duty on duty.id = trip.duty_id
+      join run boards on boards.diversion_id = trip.diversion_id
+        and boards.starts_at_stop and boards.departs_at = trip.departs_at
+    where trip.diversion_id = {diversion_id} and not duty.was_ended
+      and trip.sets_off_at < {now} and coalesce(trip.furthest_at, trip.arrives_at) >= {now}
+    """)
+}
+
+// `runs` leaves out what the driver is sure to keep, so the leg goes on with the next of them.
+fn BegunLeg.within(self, runs: [StoredRun]) -> UnderWay {
+  UnderWay {
+    trip_id: @trip_id,
+    first: runs.count(stored => stored.position < @first),
+    end: runs.count(stored => stored.position < @end),
+    furthest: @furthest_at.minute,
+    back_at: @back_at.minute,
+  }
+}
+
 // Returns the request to cover `runs`, with everyone whose duty overlaps them. They may be from
-// several gaps, in order.
-pub fn request_for(edit tx: Tx, train_type: Str, runs: [StoredRun], now: Minute) -> Request {
+// several gaps, in order. A driver whose leg is among those `moving` can have no other.
+pub fn request_for(
+  edit tx: Tx,
+  train_type: Str,
+  runs: [StoredRun],
+  moving: [BegunLeg],
+  now: Minute,
+) -> Request {
   require not runs.is_empty()
 
   route = Route {
@@ -32,9 +75,12 @@ pub fn request_for(edit tx: Tx, train_type: Str, runs: [StoredRun], now: Minute)
     }),
   }
 
+  under_way = moving.map(leg => leg.duty_id)
   duties = tx.all<DutyRow>("""
     select * from duty
     where ends_at >= {runs[0].run.departs_at} and starts_at < {runs[runs.size - 1].run.arrives_at}
+      and (id = any({under_way})
+        or driver not in (select driver from duty where id = any({under_way})))
     order by id
     """)
 
@@ -51,6 +97,7 @@ pub fn request_for(edit tx: Tx, train_type: Str, runs: [StoredRun], now: Minute)
     booked: booked.get(duty.id) else [],
     knowledge: known.get(duty.driver) else Knowledge {},
     travel: travel.get(duty.station) else Map(),
+    under_way: moving.first_where(leg => leg.duty_id == duty.id).map(leg => leg.within(runs)),
   })
 
   Request { route, standbys, now }

@@ -50,7 +50,9 @@ test "a driver who is with the train takes it further, and completing renews tha
     covered = act_on(1, "cover")
     expect covered.text_at("status") == "covered" and legs_of(covered) == ["ANN A-C", "CY C-D"]
     expect trip_of(covered, 0) == "09:55 to 11:20, 85 minutes"
-    expect trip_of(covered, 1) == "10:55 to 11:40, 45 minutes"
+
+    // Cy waits at C, which it leaves at 11:05.
+    expect trip_of(covered, 1) == "11:00 to 11:40, 40 minutes"
 
     move_clock_to("11:20")
     expect act_on(1, "complete").status() == 200 and last_used("ANN", "AB") == "2027-03-01"

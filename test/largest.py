@@ -46,7 +46,7 @@ def skip_to(minute):
 
     run_sql(f"""
         update duty set {earlier("starts_at", "ends_at")};
-        update trip set {earlier("sets_off_at", "departs_at", "arrives_at", "back_at")};
+        update trip set {earlier("sets_off_at", "departs_at", "arrives_at", "furthest_at", "back_at")};
         update run set {earlier("departs_at", "arrives_at")};
         update diversion set {earlier("departs_at", "arrives_at")}""")
 

@@ -193,6 +193,7 @@ fn with_some_under_way(edit rng: Rng, take request: Request) -> Request {
       minutes: Minutes(own.back_at - own.sets_off + 5 + 5 * rng.below(12)),
       booked: [own],
       under_way: UnderWay {
+        trip_id: at,
         first: Size(first),
         end: Size(rng.between(first, furthest + 1)),
         furthest: runs[furthest].arrives,

@@ -36,7 +36,7 @@ test "a relay has at most four drivers" {
 fn under_way(line: Str, first: Size, end: Size) -> Standby {
   Standby {
     ..waiting_at("Z", line),
-    under_way: UnderWay { first, end, furthest: 900, back_at: 920 },
+    under_way: UnderWay { trip_id: 1, first, end, furthest: 900, back_at: 920 },
   }
 }
 

@@ -18,6 +18,7 @@ fn Trip.overlaps(self, other: Trip) -> Bool {
 // A trip for this train that its driver has set off on. They're still to join the train, or with
 // it.
 pub data UnderWay {
+  trip_id: Int,
   first: Size,       // Their leg goes on with this run of the route, or else ends before it.
   end: Size,         // where it ends for now
   furthest: Minute,  // when the train is due at the furthest stop that they've been booked to

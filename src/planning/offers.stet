@@ -3,6 +3,7 @@ import ./promises {
   clash, driver_of, is_called_out, have_different_drivers, is_current_on, is_safe, minutes_of,
 }
 import ./request { Leg, Request, max_legs }
+import ./standby { UnderWay }
 
 // Whether `offer` can take the place of `leg`, in a relay whose other legs are `rest`.
 pub spec fn can_replace(request: Request, offer: Leg, leg: Leg, rest: [Leg]) -> Bool {
@@ -19,6 +20,10 @@ pub spec fn make_up_for(request: Request, offers: [Leg], leg: Leg) -> Bool {
       any offer in offers { can_replace(request, offer, leg, rest) }
     }
   }
+}
+
+spec fn is_new(request: Request, leg: Leg) -> Bool {
+  is_safe(request, leg) and is_called_out(request, leg)
 }
 
 // Returns the legs that begin with `runs[first]`. Of two that are as good, the later is preferred.
@@ -47,33 +52,83 @@ pub fn starting_at(request: Request, first: Size) -> List<Leg> {
 // nearest to where they do now come last.
 fn moved_legs(request: Request, first: Size) -> List<Leg> {
   require first < request.route.runs.size
+  claim every leg in result { leg.first == first and is_safe(request, leg) }
+  claim every possible: Leg {
+    if possible.first == first
+        and is_safe(request, possible)
+        and not is_called_out(request, possible) {
+      any leg in result { can_replace(request, leg, possible, []) }
+    }
+  }
 
-  runs = request.route.runs
   var legs = List<Leg>()
-  if not runs[first].starts_at_stop or runs[first].departs < request.now { return legs }
-
   for standby, driver in request.standbys {
-    under_way = driver.under_way else continue
-    if under_way.first != first { continue }
-
-    for last in first..runs.size {
-      if last > first and runs[last].follows_booked_leg { break }
-      if not driver.is_qualified(request.route.train_type, runs[last]) { break }
-      if not runs[last].ends_at_stop { continue }
-
-      trip = driver.extension_for(under_way, runs[last]) else continue
-      if driver.obstacle_to_adding(trip) is none {
-        legs.push(Leg { standby, first, end: last + 1, trip })
+    invariant every leg in legs { leg.first == first and is_safe(request, leg) }
+    invariant every possible: Leg {
+      if possible.first == first
+          and is_safe(request, possible)
+          and not is_called_out(request, possible)
+          and possible.standby < standby {
+        any leg in legs { can_replace(request, leg, possible, []) }
       }
+    }
+
+    if driver.under_way is some(under_way) and under_way.first == first {
+      legs.append(each_end(request, standby, under_way))
     }
   }
 
   legs.sorted_by(leg => -(leg.end - (request.standbys[leg.standby].under_way?.end else 0)).abs())
 }
 
+// Returns the leg of a driver who is under way, once with each end that it could have.
+fn each_end(request: Request, standby: Size, under_way: UnderWay) -> List<Leg> {
+  proved require standby < request.standbys.size
+    and request.standbys[standby].under_way == under_way
+  proved require under_way.first < request.route.runs.size
+  claim every leg in result { leg.standby == standby and is_safe(request, leg) }
+  claim every possible: Leg {
+    if possible.standby == standby and is_safe(request, possible) {
+      any leg in result { can_replace(request, leg, possible, []) }
+    }
+  }
+
+  (runs, driver, first) = (request.route.runs[..], request.standbys[standby], under_way.first)
+  var legs = List<Leg>()
+  if not runs[first].starts_at_stop or runs[first].departs < request.now { return legs }
+
+  for last in first..runs.size {
+    invariant every at in first..last { is_current_on(driver, request.route.train_type, runs[at]) }
+    invariant every at in first + 1..last { not runs[at].follows_booked_leg }
+    invariant every leg in legs { leg.standby == standby and is_safe(request, leg) }
+    invariant every possible: Leg {
+      if possible.standby == standby and is_safe(request, possible) and possible.end <= last {
+        any leg in legs { can_replace(request, leg, possible, []) }
+      }
+    }
+
+    if last > first and runs[last].follows_booked_leg { break }
+    if not driver.is_qualified(request.route.train_type, runs[last]) { break }
+    if not runs[last].ends_at_stop { continue }
+
+    trip = driver.extension_for(under_way, runs[last]) else continue
+    if driver.obstacle_to_adding(trip) is none {
+      legs.push(Leg { standby, first, end: last + 1, trip })
+    }
+  }
+
+  legs
+}
+
 // Returns the legs from `runs[first]` that drivers could be called out for, shortest first.
 fn new_legs(request: Request, first: Size) -> List<Leg> {
   require first < request.route.runs.size
+  claim every leg in result { leg.first == first and is_safe(request, leg) }
+  claim every possible: Leg {
+    if possible.first == first and is_new(request, possible) {
+      make_up_for(request, result, possible) and any leg in result { leg.end == possible.end }
+    }
+  }
 
   runs = request.route.runs
   var offers = List<Leg>()
@@ -93,7 +148,7 @@ fn new_legs(request: Request, first: Size) -> List<Leg> {
 
     invariant every at in first + 1..last { not runs[at].follows_booked_leg }
     invariant every possible: Leg {
-      if possible.first == first and is_safe(request, possible) {
+      if possible.first == first and is_new(request, possible) {
         if possible.end <= last {
           make_up_for(request, offers, possible) and any leg in offers { leg.end == possible.end }
         } else {
@@ -129,11 +184,11 @@ fn cheapest_legs(request: Request, qualified: [Size], first: Size, end: Size) ->
   }
 
   claim every leg in result {
-    leg.first == first and leg.end == end and is_safe(request, leg)
+    leg.first == first and leg.end == end and is_new(request, leg)
   }
 
   claim every possible: Leg {
-    if possible.first == first and possible.end == end and is_safe(request, possible) {
+    if possible.first == first and possible.end == end and is_new(request, possible) {
       if qualified.has(possible.standby) {
         result.size > 0 and make_up_for(request, result, possible)
       }
@@ -144,11 +199,11 @@ fn cheapest_legs(request: Request, qualified: [Size], first: Size, end: Size) ->
   for done, index in qualified {
     invariant is_shortlist(request, legs)
     invariant every leg in legs {
-      leg.first == first and leg.end == end and is_safe(request, leg)
+      leg.first == first and leg.end == end and is_new(request, leg)
     }
 
     invariant every possible: Leg {
-      if possible.first == first and possible.end == end and is_safe(request, possible) {
+      if possible.first == first and possible.end == end and is_new(request, possible) {
         if qualified[..done].has(possible.standby) { has_no_place_for(request, legs, possible) }
       }
     }
@@ -162,7 +217,9 @@ fn cheapest_legs(request: Request, qualified: [Size], first: Size, end: Size) ->
   }
 
   prove every possible: Leg {
-    if possible.end == end and has_no_place_for(request, legs, possible) {
+    if possible.end == end
+        and is_called_out(request, possible)
+        and has_no_place_for(request, legs, possible) {
       make_up_for(request, legs, possible)
     }
   } by {
@@ -173,9 +230,12 @@ fn cheapest_legs(request: Request, qualified: [Size], first: Size, end: Size) ->
 }
 
 spec fn is_shortlist(request: Request, legs: [Leg]) -> Bool {
-  legs.size <= 4 and have_different_drivers(request, legs) and every i in 0..legs.size {
-    every j in 0..i { minutes_of(legs[j]) <= minutes_of(legs[i]) }
-  }
+  legs.size <= 4
+    and (every leg in legs { is_called_out(request, leg) })
+    and have_different_drivers(request, legs)
+    and every i in 0..legs.size {
+      every j in 0..i { minutes_of(legs[j]) <= minutes_of(legs[i]) }
+    }
 }
 
 // The list has a leg that's as cheap from the same driver, or from four.
@@ -188,13 +248,14 @@ spec fn has_no_place_for(request: Request, legs: [Leg], leg: Leg) -> Bool {
 // Three other legs can't take all of four drivers.
 proof fn one_is_left(request: Request, legs: [Leg], leg: Leg) {
   require is_shortlist(request, legs) and has_no_place_for(request, legs, leg)
+  require is_called_out(request, leg)
   require every other in legs { other.end == leg.end }
   claim make_up_for(request, legs, leg)
 }
 
 // Adds `leg` if it's among the cheapest, which come first. A driver takes up only one place.
 fn shortlist(request: Request, edit legs: List<Leg>, leg: Leg) {
-  proved require is_shortlist(request, legs)
+  proved require is_shortlist(request, legs) and is_called_out(request, leg)
   claim is_shortlist(request, legs)
   claim every kept in legs { kept == leg or (old legs).has(kept) }
   claim has_no_place_for(request, legs, leg)

@@ -16,3 +16,8 @@ pub fn Request.have_same_driver(self, one: Leg, other: Leg) -> Bool {
 }
 
 pub fn Request.calls_out(self, leg: Leg) -> Bool { @standbys[leg.standby].under_way is none }
+
+// Whether `leg` calls out a driver that one of `called_out` does.
+pub fn Request.calls_out_again(self, leg: Leg, called_out: [Leg]) -> Bool {
+  @calls_out(leg) and called_out.any(other => @have_same_driver(leg, other))
+}

@@ -63,7 +63,6 @@ fn moved_legs(request: Request, first: Size) -> List<Leg> {
 
   var legs = List<Leg>()
   for standby, driver in request.standbys {
-    invariant every leg in legs { leg.first == first and is_safe(request, leg) }
     invariant every possible: Leg {
       if possible.first == first
           and is_safe(request, possible)

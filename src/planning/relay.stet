@@ -54,8 +54,6 @@ pub fn furthest(request: Request, offers: [List<Leg>]) -> Relay {
 
   var onward: Onward = List.filled(offers.size + 1, [])
   for at in reverse 1..offers.size + 1 {
-    invariant is_filled_from(request, onward, at)
-
     var by_room = List<List<Relay>>()
     for room in 0..max_legs + 1 {
       invariant by_room.size == room
@@ -94,7 +92,6 @@ fn alternatives(
   if taken.size + room >= max_legs { return relays }
 
   for done, leg in best.called_out {
-    invariant relays.has(best) and every relay in relays { relay.is_sound(request, at, room) }
     invariant every other in best.called_out[..done] {
       suffice(request, relays, at, room, taken + [other])
     }
@@ -143,7 +140,6 @@ fn best_from(
   }
 
   for tried, leg in reverse offers[at] {
-    invariant best.is_sound(request, at, room) and avoid(request, best.legs, taken)
     invariant best.score.matches(at, 0, 0)
     invariant every other in offers[at][tried..] {
       best.score.matches_all_after(request, onward, other, room, taken)

@@ -1,6 +1,6 @@
 #!/usr/bin/env python3
 """Plans the longest route that's allowed, with a stop at each station and 1,000 drivers on duty,
-and covers it again when it loses its driver on the way."""
+covers it again when it loses its driver on the way, and takes away everyone's way back."""
 import concurrent.futures
 import os
 import subprocess
@@ -90,6 +90,9 @@ with running() as server:
     assert slow.result()["status"] == "covered"
     server.call("POST", f"/diversions/{slow.result()['id']}/cancel")
 
+    drive = {"day": str(TODAY.date()), "train_type": "TGV", "sections": [f"X{at % 100}" for at in range(500)]}
+    server.call("POST", "/drivers/D1/uses", drive)
+
     # The train has just left S10, and a section half an hour ahead is withdrawn from its driver.
     skip_to(330)
     path = f"/diversions/{diversion['id']}"
@@ -97,9 +100,31 @@ with running() as server:
     covered = timed("covering again", server.call, "POST", f"{path}/cover")
     assert [leg["to_station"] for leg in covered["legs"]] == ["S20", "S100"]
 
+    # Nobody knows the last section any more, so every way to cover the train is tried in vain.
+    server.call("DELETE", f"/drivers/{covered['legs'][1]['driver']}/knowledge/section/X99")
+    run_sql("delete from knowledge where code = 'X99'")
+    uncovered = timed("moving ends in vain", server.call, "POST", f"{path}/cover")["uncovered"]
+    assert [(gap["section"], gap["reason"]) for gap in uncovered] == [("X99", "route_not_known")]
+
+    # The first driver is still with the train, and is assessed on what they lack.
+    for section in ["X20", "X99"]:
+        server.call("PUT", f"/drivers/{leg['driver']}/knowledge/section/{section}", {"assessed_on": str(TODAY.date())})
+    [whole] = timed("moving ends", server.call, "POST", f"{path}/cover")["legs"]
+    assert all(whole[key] == leg[key] for key in ["driver", "sections", "duty_minutes"])
+
     # The clock is real, so the train may have reached S11 by now.
     timed("ending the duty", server.call, "POST", f"/duties/{leg['duty_id']}/end")
     assert server.call("GET", path)["legs"][0]["sections"][:10] == [f"X{at}" for at in range(10)]
 
-    drive = {"day": str(TODAY.date()), "train_type": "TGV", "sections": [f"X{at % 100}" for at in range(500)]}
-    server.call("POST", "/drivers/D1/uses", drive)
+    # Every driver is out on the first of five trips from S0 to S1 when that way is removed.
+    run_sql(f"""
+        insert into duty (driver, station, starts_at, ends_at, minutes)
+        select code, 'S0', '{later_at(0)}', '{later_at(900)}', 600 from driver;
+        insert into trip (duty_id, sets_off_at, from_station, departs_at, to_station, arrives_at, back_at)
+        select id, start, 'S0', start + '5 min', 'S1', start + '10 min', start + '100 min'
+        from duty, generate_series(starts_at, starts_at + '400 min', '100 min') start
+        where starts_at = '{later_at(0)}';
+        analyze duty, trip""")
+    skip_to(20)
+    overrun = timed("removing a way back", server.call, "DELETE", "/travel-times/S0/S1")["overrun_duties"]
+    assert len(overrun) == DRIVERS and overrun == sorted(overrun)

@@ -1,6 +1,6 @@
 // Lists the legs that a relay could be made of.
 import ./promises {
-  clash, driver_of, is_called_out, have_different_drivers, is_current_on, is_safe, minutes_of,
+  clash, driver_of, have_different_drivers, is_called_out, is_current_on, is_safe, minutes_of,
 }
 import ./request { Leg, Request, max_legs }
 import ./standby { UnderWay }

@@ -2,7 +2,7 @@
 
 ## Open questions
 
-**When does a driver who waits at the handover set off?** Case 4 of the ticket on legs that are under way has Cy, who waits at C, set off at 10:55 for a train that leaves C at 11:05. The service says 11:00, by the rule below that a driver is in time 5 minutes before the train departs. That rule also gives the ticket's other times, such as Bo's 10:35 in case 6, so 10:55 is taken to be a slip.
+**Which minute is "now" for a driver who starts back?** Ending a duty takes effect at the next whole minute, but the retiming ticket's cases 3 and 4 have Ann start back at 10:22 and 09:57, the minutes in which the train is retimed. The service follows the cases, so at 10:22:40 she starts back at 10:22. That can leave up to 59 seconds uncounted.
 
 ## Rules that must always hold
 
@@ -16,6 +16,9 @@
 8. A section that the train has finished, up to its last stop, never loses its driver or is named as uncovered because a duty ended or knowledge was withdrawn.
 9. Nobody keeps an unfinished section that they no longer know, or that lies beyond their duty.
 10. Moving a leg's end never changes who drove a section, or gives anyone more than they know or have the minutes for.
+11. After a retime, nobody keeps an unfinished section that they can't reach, don't know that day, or haven't the duty for.
+12. A driver who can still drive their leg of the retimed train keeps it.
+13. A retime that's refused, or that changes no time, changes nothing.
 
 ## Other rules
 
@@ -28,7 +31,7 @@
 - The train's own driver is considered like any other, if a controller gives them a duty at the station where the diversion begins.
 - The plan has the fewest drivers, and then the fewest duty minutes. It's booked as it's submitted, so trains are served in the order that they come.
 - If a new diversion can't be covered in full, nobody is booked for any of it. It stays `uncovered` until a controller covers or cancels it.
-- A diversion can't depart in the past, and its first and last stations are stops. To change its times, cancel it and submit what's left of it.
+- A new diversion can't depart in the past, and its first and last stations are stops. To change its route or its stops, cancel it and submit what's left of it.
 - Knowledge of a section holds in both directions, and so does a travel time. Travel times aren't chained: each pair of stations needs its own.
 - A section's ends can't be changed, and stations, sections, train types and drivers can't be deleted.
 - An assessment or a use can't be dated in the future, and never moves a last use earlier. To correct a date, withdraw the knowledge and record it again.
@@ -38,7 +41,7 @@
 - Canceling a diversion or releasing a leg gives a driver their time and minutes back only if they haven't set off.
 - A section is finished once the train is due to have reached its end.
 - Withdrawing knowledge releases a leg only if an unfinished section of it needs that knowledge.
-- A driver who has set off stays with the train until it's due at the furthest stop that they've been booked to, and goes back from there, even if the leg is cut short or canceled. So their `sets_off_at`, `back_at` and duty minutes stay, unless their duty was ended. A trip that was cut short before that stop was recorded goes by its leg as it stands.
+- A driver who has set off stays with the train until it's due at the furthest stop that they've been booked to, and goes back from there, even if the leg is cut short or canceled. So their `sets_off_at`, `back_at` and duty minutes stay, unless their duty was ended or the train is retimed. A trip that was cut short before that stop was recorded goes by its leg as it stands.
 - A longer or removed travel time releases only legs whose driver hasn't set off. If a driver is held up on the way there, end their duty.
 - From when a driver sets off until their `back_at`, or until their duty is ended, a way back that takes longer than the trip allows moves `back_at` later, and the extra minutes count. A removed way is endless, and a shorter one gives nothing back.
 - The driver then loses the later legs of that duty that need that way themselves, then those that the trip overlaps, and then the latest first until the minutes fit.
@@ -47,5 +50,20 @@
 - Covering a diversion again first fills only its gaps, each with up to 4 drivers. If that fails, it also moves the legs of drivers who haven't set off, but only if the whole train is then covered. For that it tries the gaps from first to last, then from last to first, and then all together, with up to 4 drivers among them.
 - If that fails too, it also moves the ends of the legs whose drivers have set off, with up to 4 other drivers for the rest, but only if the whole train is then covered. The plan has the fewest other drivers, and then the fewest duty minutes. If plans are as good, a leg ends as near as it can to where it did.
 - Such a leg keeps its driver, first station and `sets_off_at`. It can shrink to nothing, or grow back from nothing, but drivers only change at stops that the train isn't yet due to have left. Its driver gets no second leg from that search, on any duty.
-- A leg only grows while its driver is still to join the train or is with it, and their duty hasn't been ended. No other train loses a driver for it. Beyond their furthest stop, `back_at` and the minutes are worked out afresh, and may be less. Otherwise they stay, even if the duty is overrun.
+- A leg only grows while its driver is still to join the train or is with it, and their duty hasn't been ended. No other train loses a driver for it. Beyond their furthest stop, `back_at` and the minutes are worked out afresh, and may be less. Otherwise they stay, even if the duty is overrun, but the train has to reach the leg's end within their duty and their minutes.
 - If moving legs or their ends doesn't cover the train either, the sections named are those without a driver that are still the trouble with them moved. If there are none, they're those that stopped the search before.
+
+### Retiming
+
+- A retime keeps the sections, stations and stops. No time can be changed to one in the past, but one that has passed can be put off. Everything then goes by the new times, including which sections are finished.
+- It's refused if the diversion is completed or canceled, whatever the times, or would overlap another of that train's.
+- It's also refused if it puts off a furthest stop that its driver had reached, and their duty is over or they've set off on another trip, even for this train. An ended duty's trip stays as it is, so that only stands in the way if a section that they kept is put off.
+- Legs are judged from first to last. Lost sections are `driver_released`, and nobody is booked for them until a controller covers the train again.
+- A driver who hasn't set off has their trip worked out afresh if any time within their leg changes. They keep the leg if they could be booked for it now, and otherwise lose all of it. Until its turn such a leg takes none of their time or minutes, and no other leg gives way to it.
+- A driver who has set off keeps their `sets_off_at`. If the arrival at their furthest stop changes, either way, `back_at` and the minutes are worked out afresh from it.
+- If that trip doesn't fit their duty, even without its later legs, they get off at the last stop, after their first and not yet left, from which they can be back within their minutes and their duty. If none will do, they get off at the next stop, which may be the one where the train stands.
+- If that next stop is their first, or the train now leaves it too early for them, they turn back without boarding. That leg never grows back and later retimes leave its trip alone, but they can be booked afresh for when they're back.
+- Their way there takes as long as their trip allowed for it, or the recorded time if that's now less.
+- Where they get off or turn back becomes their furthest stop, and they lose the leg beyond it. They start back when they reach it, or now if that's later, and a longer way back counts from then. A trip takes at least a minute.
+- Their later legs then give way, and a trip that's still too long is overrun, both as for a longer way back. The duty is listed by each retime that works its trip out afresh and finds it too long.
+- They keep their leg up to the last stop before the first unfinished section that they don't know on its new day, or that the train doesn't finish within their duty and their minutes.

@@ -133,7 +133,7 @@ fn unbook(edit tx: Tx, trip_ids: [Int], now: Time) {
   refund(edit tx, trip_ids, now)
 }
 
-fn runs_of(edit tx: Tx, diversion_id: Int) -> List<StoredRun> {
+pub fn runs_of(edit tx: Tx, diversion_id: Int) -> List<StoredRun> {
   tx.all<StoredRun>("select * from run where diversion_id = {diversion_id} order by position")
 }
 

@@ -389,5 +389,16 @@ pub Migrations is db.Schema {
               * case when duty.station = new.to_station then 0 else back.minutes end)
         """,
     ),
+    db_rules.on_update(
+      "retimed_diversion_overlaps_no_other",
+      "diversion",
+      """
+        (new.departs_at, new.arrives_at) = (old.departs_at, old.arrives_at) or not exists (
+          select 1 from diversion other
+          where other.train = new.train and other.id <> new.id and other.status <> 'canceled'
+            and other.arrives_at >= new.departs_at and other.departs_at <= new.arrives_at)
+        """,
+      message: "That train has another diversion at that time. Retime or cancel that one first.",
+    ),
   ]
 }

@@ -14,6 +14,8 @@ import ./network
 import ./paging { Paging }
 import ./planning/reasons { Reason }
 import ./refusals { invalid }
+import ./releases { Retimed }
+import ./retiming
 import ./times { Time }
 import ./timetable { Calls, TimedRun }
 import ./usage
@@ -26,6 +28,7 @@ pub fn add_routes(edit router: http.Router<Text>) {
   router.query("GET /diversions/:id", show_diversion)
   router.change_then("POST /diversions/:id/cancel", cancel, show_changed)
   router.change_then("POST /diversions/:id/complete", complete, show_changed)
+  router.change_then("PUT /diversions/:id/times", retime, show_retimed)
 
   router.with(http.Options { cpu: planning_limit }, planning => {
     planning.change_then("POST /diversions", submit, show_new)
@@ -165,6 +168,32 @@ fn cover(_: Controller, edit tx: Tx, id: Int) -> Changed {
   }
 
   changed(id)
+}
+
+data NewTimes is Json { departs_at: Time, calls: Calls }
+
+// The lists say what this request did, so a repeat gets them as they were.
+data Retime is Json { id: Int, lists: Retimed }
+data RetimeView is Json { detail: format.Flat<Detail>, lists: format.Flat<Retimed> }
+
+fn retime(_: Controller, edit tx: Tx, id: Int, new: NewTimes) -> http.Noted<db.NoNote, Retime> {
+  diversion = find(edit tx, id)
+  match diversion.status {
+    :uncovered | :covered => {}
+    :completed | :canceled => fail wrong_status(diversion.status)
+  }
+
+  (before, now) = (bookings.runs_of(edit tx, id), times.now())
+  sections = network.find_sections(edit tx, new.calls.map(call => call.via))
+  after = timetable.runs(before[0].run.from_station, new.departs_at, new.calls, sections)
+  timetable.check_new_times(before.map(stored => stored.run), after, now)
+
+  lists = retiming.apply(edit tx, id, before, after)
+  http.Noted { note: (), reply: Retime { id, lists } }
+}
+
+fn show_retimed(_: Controller, edit tx: Tx, done: Retime) -> RetimeView? {
+  RetimeView { detail: format.Flat(detail(edit tx, done.id)), lists: format.Flat(done.lists) }
 }
 
 fn cancel(_: Controller, edit tx: Tx, id: Int) -> Changed {

@@ -76,7 +76,8 @@ pub fn for_ended_duty(edit tx: Tx, duty_id: Int, now: Time) -> Released {
   release(edit tx, trip_ids, :every_section, now)
 }
 
-// The reply to a new travel time. It also lists the duties whose driver can't get back within them.
+// The reply to a new travel time, or a train's new times. It also lists the duties whose driver
+// can't get back within them.
 pub data Retimed is Json { uncovered_diversions: List<Int>, overrun_duties: List<Int> }
 
 // Gives effect to a time of `minutes` between these stations. With none, there's no longer a way

@@ -135,3 +135,41 @@ pub fn runs(
 
   found
 }
+
+spec fn goes_the_same_way(one: TimedRun, other: TimedRun) -> Bool {
+  one.section == other.section
+    and one.to_station == other.to_station
+    and one.ends_at_stop == other.ends_at_stop
+}
+
+// Fails with 400 unless `after` is the same route, with no time changed to one in the past.
+pub fn check_new_times(before: [TimedRun], after: [TimedRun], now: Time) {
+  claim succeeds
+    == (after.size == before.size and every at, run in after {
+      goes_the_same_way(run, before[at])
+        and (run.departs_at == before[at].departs_at or run.departs_at.minute >= now.minute)
+        and (run.arrives_at == before[at].arrives_at or run.arrives_at.minute >= now.minute)
+    })
+
+  if after.size != before.size {
+    fail invalid("calls", "must be as many as before", "route_differs")
+  }
+
+  for at, run in after {
+    was = before[at]
+    if run.section != was.section
+        or run.to_station != was.to_station
+        or run.ends_at_stop != was.ends_at_stop {
+      fail invalid("calls[{at}]", "must keep its section, station and stop", "route_differs")
+    }
+
+    if run.departs_at != was.departs_at and run.departs_at.minute < now.minute {
+      field = if at == 0 { "departs_at" } else { "calls[{at - 1}].departs_at" }
+      fail invalid(field, "is in the past", "in_the_past")
+    }
+
+    if run.arrives_at != was.arrives_at and run.arrives_at.minute < now.minute {
+      fail invalid("calls[{at}].arrives_at", "is in the past", "in_the_past")
+    }
+  }
+}

@@ -128,7 +128,7 @@ fn waiting_trips(edit tx: Tx, diversion_id: Int, now: Time) -> List<Int> {
     """)
 }
 
-fn unbook(edit tx: Tx, trip_ids: [Int], now: Time) {
+pub fn unbook(edit tx: Tx, trip_ids: [Int], now: Time) {
   tx.execute("update run set trip_id = null where trip_id = any({trip_ids})")
   refund(edit tx, trip_ids, now)
 }
@@ -199,6 +199,21 @@ fn fill(
   }
 
   troubles
+}
+
+// Books the driver on this duty for all of `stretch`, and returns false if they can't drive it.
+pub fn book_duty(
+  edit tx: Tx,
+  diversion_id: Int,
+  train_type: Str,
+  stretch: [StoredRun],
+  duty_id: Int,
+  now: Time,
+) -> Bool {
+  request = roster.request_for_duty(edit tx, duty_id, train_type, stretch, now.minute)
+  :covered(legs) = planner.plan(request) else return false
+  for leg in legs { book(edit tx, diversion_id, stretch, request, leg) }
+  true
 }
 
 fn book(edit tx: Tx, diversion_id: Int, stretch: [StoredRun], request: Request, leg: Leg) {

@@ -188,7 +188,7 @@ fn retime(_: Controller, edit tx: Tx, id: Int, new: NewTimes) -> http.Noted<db.N
   after = timetable.runs(before[0].run.from_station, new.departs_at, new.calls, sections)
   timetable.check_new_times(before.map(stored => stored.run), after, now)
 
-  lists = retiming.apply(edit tx, id, before, after)
+  lists = retiming.apply(edit tx, id, diversion.train_type, before, after, now)
   http.Noted { note: (), reply: Retime { id, lists } }
 }
 

@@ -3,6 +3,7 @@ import keys
 import server/access_test { Customer }
 import server/request_search
 import server/scenarios { move_clock }
+import ./retiming_scenes { times_of }
 import ./scenes { admin, diversion_body, new_account, test_keys, today_at, with_roads }
 
 with scenarios, Keys, keys.KeyChecks = test_keys()
@@ -51,6 +52,7 @@ fn set_up_team(name: Str) -> Customer {
   expect controller.post("/diversions/{arrived}/complete", "").status() == 200
 
   canceled = controller.post("/diversions", diversion_body(driver, "ABC", 16)).int_at("id")
+  _ = controller.put("/diversions/{canceled}/times", times_of("ABC", "16:10 16:40 16:42 17:10"))
   _ = controller.post("/diversions/{canceled}/cancel", "")
   for (letters, hour) in [("ABC", 10), ("ABCD", 13)] {
     _ = controller.post("/diversions", diversion_body(driver, letters, hour))

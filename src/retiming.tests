@@ -4,7 +4,8 @@ import ./retiming_scenes {
   lists_in, on_time, put_off, retime, stored_plans, submit, times_of, with_ann_and_cy,
 }
 import ./scenes {
-  act_on, admin, lay_section, move_clock_to, new_account, shown, test_keys, today_at, with_roads,
+  act_on, admin, gaps_of, hire, lay_section, legs_of, minutes_left, move_clock_to, new_account,
+  post_duty, set_travel, shown, teach, test_keys, today_at, trip_of, with_roads,
 }
 
 with scenarios, Keys, keys.KeyChecks = test_keys()
@@ -85,5 +86,87 @@ test "a retime that changes no time changes nothing" {
     move_clock_to(each("09:00", "10:22", "12:00"))
     before = stored_plans()
     expect lists_in(retime(on_time)) == "uncovered [], overrun []" and stored_plans() == before
+  })
+}
+
+// ## Drivers who haven't set off
+
+test "their trips are worked out afresh" {
+  with_ann_and_cy(400, "C", () => {
+    reply = retime(put_off("10:00", 20))
+    expect reply.text_at("status") == "covered" and lists_in(reply) == "uncovered [], overrun []"
+    expect trip_of(reply, 0) == "10:15 to 11:25, 70 minutes"
+    expect trip_of(reply, 1) == "11:05 to 11:50, 45 minutes"
+  })
+}
+
+test "only a leg whose times change goes by a way that has got shorter" {
+  with_ann_and_cy(400, "C", () => {
+    _ = (set_travel("A", "C", 10), set_travel("C", "D", 10))
+    reply = retime("10:00 10:21 10:25 10:45 10:50 11:10")
+    expect trip_of(reply, 0) == "09:55 to 10:55, 60 minutes"
+    expect trip_of(reply, 1) == "10:45 to 11:30, 45 minutes"
+  })
+}
+
+test "a driver sets off sooner for a train that's brought forward, unless it's too late to" {
+  with_ann_and_cy(400, "D", () => {
+    (clock, left) = each(("10:20", 400 - 49), ("10:21", 400))
+    move_clock_to(clock)
+    reply = retime("10:00 10:20 10:25 10:45 10:46 11:10")
+    expect minutes_left("CY") == left
+    expect gaps_of(reply).is_empty() == (left < 400)
+  })
+}
+
+test "a driver loses all of a leg that they lack the minutes for, and nobody else is booked" {
+  with_ann_and_cy(75, "C", () => {
+    hire("BO", ["AB", "BC"])
+    _ = post_duty("BO", "B", "08:00", "20:00", 400)
+    expect trip_of(retime(put_off("10:45", 5)), 0) == "09:55 to 11:10, 75 minutes"
+
+    reply = retime(put_off("10:45", 6))
+    expect reply.text_at("status") == "uncovered" and lists_in(reply) == "uncovered [1], overrun []"
+    expect gaps_of(reply) == ["AB driver_released", "BC driver_released"]
+    expect legs_of(reply) == ["CY C-D"] and minutes_left("ANN") == 75
+    expect legs_of(retime(on_time)) == ["CY C-D"]
+    expect legs_of(act_on(1, "cover")) == ["ANN A-C", "CY C-D"]
+  })
+}
+
+test "no other train loses a driver who hasn't set off" {
+  with_ann_and_cy(400, "C", () => {
+    _ = submit("T2", "CD", "11:40 12:00")
+    expect lists_in(retime(put_off("10:00", 5))) == "uncovered [], overrun []"
+    expect lists_in(retime(put_off("10:00", 6))) == "uncovered [1], overrun []"
+    expect legs_of(shown(1)) == ["ANN A-C"] and legs_of(shown(2)) == ["CY C-D"]
+  })
+}
+
+test "a driver's two legs of one train are judged in order, and not against their old times" {
+  with_roads(() => {
+    clocks = "10:00 10:20 10:25 10:45 11:30 11:50"
+    for (driver, station, section) in [("ANN", "A", "AB"), ("BO", "B", "BC"), ("CY", "C", "CD")] {
+      hire(driver, [section])
+      _ = post_duty(driver, station, "08:00", "20:00", 400)
+    }
+
+    _ = (submit("T1", "ABCD", clocks), teach("ANN", "section/CD", "2027-03-01"))
+    _ = admin().post("/duties/3/end", "")
+    expect legs_of(act_on(1, "cover")) == ["ANN A-B", "BO B-C", "ANN C-D"]
+
+    expect lists_in(retime(put_off("10:00", 60, clocks))) == "uncovered [], overrun []"
+    expect legs_of(retime("11:00 11:20 11:25 11:45 11:50 12:10")) == ["ANN A-B", "BO B-C"]
+  })
+}
+
+test "a repeat is told what the retime did, and is shown the diversion as it is now" {
+  with_ann_and_cy(75, "C", () => {
+    controller = admin().with_header("idempotency-key", "k")
+    body = times_of("ABCD", put_off("10:45", 6))
+    _ = (controller.put("/diversions/1/times", body), retime(on_time))
+    repeat = controller.put("/diversions/1/times", body)
+    expect lists_in(repeat) == "uncovered [1], overrun []"
+    expect repeat.text_at("arrives_at") == today_at("11:10")
   })
 }

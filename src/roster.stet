@@ -2,6 +2,7 @@
 import sql { Row }
 import time { Date }
 import server/db { Tx }
+import server/row
 import ./calendar
 import ./knowledge { Knowledge, Subject }
 import ./planning/request { Request }
@@ -67,14 +68,6 @@ pub fn request_for(
 ) -> Request {
   require not runs.is_empty()
 
-  route = Route {
-    train_type,
-    runs: List.filled_by(runs.size, at => Run {
-      ..for_planner(runs[at].run),
-      follows_booked_leg: at > 0 and runs[at].position != runs[at - 1].position + 1,
-    }),
-  }
-
   under_way = moving.map(leg => leg.duty_id)
   duties = tx.all<DutyRow>("""
     select * from duty
@@ -83,6 +76,36 @@ pub fn request_for(
         or driver not in (select driver from duty where id = any({under_way})))
     order by id
     """)
+  request_among(edit tx, duties, train_type, runs, moving, now)
+}
+
+// Like `request_for`, with only the driver on this duty.
+pub fn request_for_duty(
+  edit tx: Tx,
+  duty_id: Int,
+  train_type: Str,
+  runs: [StoredRun],
+  now: Minute,
+) -> Request {
+  duty = row.required(tx.one<DutyRow>("select * from duty where id = {duty_id}"))
+  request_among(edit tx, [duty], train_type, runs, [], now)
+}
+
+fn request_among(
+  edit tx: Tx,
+  duties: [DutyRow],
+  train_type: Str,
+  runs: [StoredRun],
+  moving: [BegunLeg],
+  now: Minute,
+) -> Request {
+  route = Route {
+    train_type,
+    runs: List.filled_by(runs.size, at => Run {
+      ..for_planner(runs[at].run),
+      follows_booked_leg: at > 0 and runs[at].position != runs[at - 1].position + 1,
+    }),
+  }
 
   booked = booked_trips(edit tx, duties)
   known = knowledge_of(edit tx, duties, route)

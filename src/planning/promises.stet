@@ -11,7 +11,7 @@ pub spec fn is_current_on(driver: Standby, train_type: Text, run: Run) -> Bool {
     and run.day - train_used <= 365
 }
 
-spec fn travel_minutes(driver: Standby, station: Text) -> Int? {
+pub spec fn travel_minutes(driver: Standby, station: Text) -> Int? {
   if station == driver.station { return 0 }
   if driver.travel.get(station) is some(minutes) { minutes } else { none }
 }

@@ -48,7 +48,7 @@ pub fn Standby.is_qualified(self, train_type: Str, run: Run) -> Bool {
   @knows_section(run) and @knowledge.knows(:train_type, train_type, run.day)
 }
 
-fn Standby.travel_to(self, station: Str) -> Minutes? {
+pub fn Standby.travel_to(self, station: Str) -> Minutes? {
   if station == @station { 0 } else { @travel.get(station) }
 }
 

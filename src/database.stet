@@ -400,5 +400,70 @@ pub Migrations is db.Schema {
         """,
       message: "That train has another diversion at that time. Retime or cancel that one first.",
     ),
+    db_rules.on_update(
+      "retimed_run_is_known_on_its_day",
+      "run",
+      """
+        new.arrives_at = old.arrives_at or not exists (
+          select 1 from run saved
+            join trip on trip.id = saved.trip_id
+            join duty on duty.id = trip.duty_id
+            join diversion on diversion.id = saved.diversion_id
+          where saved.diversion_id = new.diversion_id and saved.position = new.position and 2 > (
+            select count(*) from knowledge
+            where knowledge.driver = duty.driver
+              and (knowledge.subject, knowledge.code)
+                in (('section', saved.section), ('train_type', diversion.train_type))
+              and knowledge.last_used_on + case knowledge.subject when 'section' then 180 else 365 end
+                >= greatest(saved.arrives_on, (saved.arrives_at at time zone 'UTC')::date - 1)))
+        """,
+    ),
+
+    // How long the way there takes. It's null until the train is retimed after the driver has set
+    // off, since until then it's all the time that the trip has before the handover.
+    db.step("add_trip_minutes_there", "alter table trip add minutes_there int"),
+
+    // A train that makes up time can take back the driver's wait, but not their way there.
+    db_rules.drop("trip_keeps_its_way_there"),
+    db_rules.on_update(
+      "trip_keeps_its_way_there_if_retimed",
+      "trip",
+      """
+        new.duty_id = old.duty_id and new.from_station = old.from_station
+          and case when new.minutes_there is null
+            then new.departs_at - new.sets_off_at >= old.departs_at - old.sets_off_at
+            else new.departs_at - new.sets_off_at >= interval '1 minute' * (5 + new.minutes_there)
+              and new.minutes_there >= least(
+                coalesce(old.minutes_there, extract(epoch from old.departs_at - old.sets_off_at) / 60 - 5),
+                (select there.minutes from duty join travel_time there on there.from_station = duty.station
+                  where duty.id = new.duty_id and there.to_station = new.from_station))
+            end
+        """,
+    ),
+
+    // When a furthest stop or its time changes, the way back from it is counted, unless the trip
+    // takes all the time or the minutes that its duty has.
+    db_rules.on_update(
+      "new_furthest_stop_has_a_way_back",
+      "trip",
+      """
+        new.furthest_at is null
+          or (new.furthest_station, new.furthest_at) = (
+            coalesce(old.furthest_station, old.to_station), coalesce(old.furthest_at, old.arrives_at))
+          or not exists (
+            select 1 from trip saved
+              join duty on duty.id = saved.duty_id
+              left join travel_time back
+                on back.from_station = duty.station and back.to_station = saved.furthest_station
+            where saved.id = new.id
+              and (saved.back_at - saved.furthest_at >= interval '1 minute'
+                * case when duty.station = saved.furthest_station then 0 else back.minutes end)
+                is not true
+              and saved.back_at < duty.ends_at
+              and duty.minutes * 60 > (
+                select sum(extract(epoch from other.back_at - other.sets_off_at))
+                from trip other where other.duty_id = duty.id))
+        """,
+    ),
   ]
 }

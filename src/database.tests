@@ -296,6 +296,44 @@ test "a leg can only go beyond its furthest stop if its driver is with the train
   })
 }
 
+test "a run can only be retimed to a day on which its driver knows it" {
+  with_ann_booked(() => {
+    later: Sql = "update run set arrives_at = '2027-03-01 10:29Z' where section = 'AB'"
+    expect_broken("retimed_run_is_known_on_its_day", [
+      later,
+      "update run set arrives_on = '2027-08-01'",
+    ])
+    expect refusal([later, "update run set arrives_on = '2027-07-31'"]) is none
+  })
+}
+
+test "a train that leaves earlier can take a driver's wait, but not their way there" {
+  with_ann_booked(() => {
+    rule = "trip_keeps_its_way_there_if_retimed"
+    earlier: List<Sql> = [
+      "update run set departs_at = '2027-03-01 09:59Z' where section = 'AB'",
+      "update trip set departs_at = '2027-03-01 09:59Z', minutes_there = 19",
+    ]
+
+    expect_broken(rule, earlier)
+    expect_broken(rule, ["update trip set minutes_there = 21"])
+    _ = set_travel("A", "B", 19)
+    expect refusal(earlier) is none
+  })
+}
+
+test "a furthest stop can't be put off unless the way back is counted, as far as the duty allows" {
+  with_ann_booked(() => {
+    later: Sql = "update trip set furthest_station = 'D', furthest_at = '2027-03-01 11:31Z'"
+    expect_broken("new_furthest_stop_has_a_way_back", [later])
+    match each(0..3) {
+      0 => expect refusal([later, "update trip set back_at = '2027-03-01 11:51Z'"]) is none
+      1 => expect refusal([later, "update duty set minutes = 135"]) is none
+      else => expect refusal([later, "update duty set ends_at = '2027-03-01 11:50Z'"]) is none
+    }
+  })
+}
+
 // Ann set off at 08:55 for A to B, and knows the rest of the way, which has no driver.
 const older_builds_rows: Sql = """
   insert into station values ('A', 'A'), ('B', 'B'), ('C', 'C');

@@ -338,7 +338,8 @@ pub Migrations is db.Schema {
     ),
 
     // The furthest stop that the driver has been booked to, and when the train is due there. They
-    // go back from there. Both are null until the leg's end is first moved.
+    // go back from there. Both are null until the leg's end is first moved. If a retime has them
+    // get off or turn back, the time is when they start back.
     db.step(
       "add_trip_furthest_stop",
       "alter table trip add furthest_station text references station, add furthest_at timestamptz",

@@ -17,7 +17,7 @@ import ./way_back { Delay }
 pub data Released is Json { uncovered_diversions: List<Int> }
 
 // A driver who hasn't set off loses the whole leg, and one who has loses only its end.
-fn release(edit tx: Tx, trip_ids: [Int], loss: Loss, now: Time) -> Released {
+pub fn release(edit tx: Tx, trip_ids: [Int], loss: Loss, now: Time) -> Released {
   ids = tx.all<Int>(
     "select distinct diversion_id from run where trip_id = any({trip_ids}) order by diversion_id"
   )
@@ -118,7 +118,9 @@ pub fn for_travel_time(edit tx: Tx, one: Str, other: Str, minutes: Int?) -> Reti
 
   var overrun_duties = List<Int>()
   for trip in delayed {
-    if lengthen(edit tx, trip, minutes, edit lost).is_overrun { overrun_duties.push(trip.duty_id) }
+    if count_way_back(edit tx, trip, minutes, edit lost).is_overrun {
+      overrun_duties.push(trip.duty_id)
+    }
   }
 
   released = release(edit tx, lost, :every_section, now)
@@ -126,11 +128,11 @@ pub fn for_travel_time(edit tx: Tx, one: Str, other: Str, minutes: Int?) -> Reti
 }
 
 // A trip whose driver has set off, and isn't back.
-data Returning is Row {
+pub data Returning is Row {
   id: Int,
   duty_id: Int,
   sets_off_at: Time,
-  arrives_at: Time,  // at their furthest stop
+  arrives_at: Time,  // when they start back from their furthest stop
   ends_at: Time,
   minutes: Int,  // what the duty's earlier trips have left
 }
@@ -138,7 +140,7 @@ data Returning is Row {
 data LaterTrip is Row { id: Int, sets_off_at: Time, back_at: Time }
 
 // Counts a way back of `minutes`, and adds to `lost` the duty's later trips that no longer fit.
-fn lengthen(edit tx: Tx, trip: Returning, minutes: Int?, edit lost: List<Int>) -> Delay {
+pub fn count_way_back(edit tx: Tx, trip: Returning, minutes: Int?, edit lost: List<Int>) -> Delay {
   later = tx.all<LaterTrip>("""
     select * from trip
     where duty_id = {trip.duty_id} and sets_off_at > {trip.sets_off_at} and id <> all({lost})

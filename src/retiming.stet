@@ -5,9 +5,16 @@ import server/db { Tx }
 import ./bookings
 import ./calendar
 import ./planning/reasons { Reason }
-import ./releases { Retimed }
+import ./planning/route { Minute }
+import ./planning/standby { handover_minutes }
+import ./releases { Retimed, Returning }
+import ./ride { Ride }
+import ./roster
 import ./times { Time }
 import ./timetable { StoredRun, TimedRun }
+
+// The train, at its new times. Each run still names the trip that had it before.
+data Train { diversion_id: Int, train_type: Text, runs: List<StoredRun> }
 
 // `after` has the new times for each of the runs `before`.
 pub fn apply(
@@ -19,36 +26,196 @@ pub fn apply(
   now: Time,
 ) -> Retimed {
   changed = before.filter(stored => stored.run != after[stored.position])
-  waiting = tx.all<Waiting>("""
-    select id, duty_id from trip
-    where id = any({changed.filter_map(stored => stored.trip_id)}) and sets_off_at >= {now}
-    order by departs_at
-    """)
+  trips = trips_to_judge(edit tx, diversion_id, before, changed, now)
+  save_times(edit tx, diversion_id, before, after)
+  train = Train { diversion_id, train_type, runs: bookings.runs_of(edit tx, diversion_id) }
 
-  if changed.any(stored => stored.trip_id is some(id) and not waiting.any(trip => trip.id == id)) {
-    fail error.conflict("A leg whose driver has set off can't be retimed yet.")
+  // These all go first, so that no leg is judged against another's old times. A driver sets off for
+  // their legs in order, so the legs of each duty are still judged from first to last.
+  waiting = trips.filter(trip => trip.saved.sets_off_at.minute >= now.minute)
+  bookings.unbook(edit tx, waiting.map(trip => trip.saved.id), now)
+
+  var lists = Retimed { uncovered_diversions: [], overrun_duties: [] }
+  for trip in trips.filter(trip => trip.saved.sets_off_at.minute < now.minute) {
+    has_new_arrival =
+      after[trip.furthest - 1].arrives_at != before[trip.furthest - 1].run.arrives_at
+    judge_begun(edit tx, train, trip, has_new_arrival, now, edit lists)
   }
 
-  save_times(edit tx, diversion_id, before, after)
-  runs = bookings.runs_of(edit tx, diversion_id)
-
-  // These all go first, so that no leg is judged against another's old times.
-  bookings.unbook(edit tx, waiting.map(trip => trip.id), now)
-
-  var uncovered_diversions = List<Int>()
   for trip in waiting {
-    leg = runs.filter(stored => stored.trip_id == trip.id)
-    if not bookings.book_duty(edit tx, diversion_id, train_type, leg, trip.duty_id, now) {
+    leg = train.runs[trip.first..trip.end]
+    if not bookings.book_duty(edit tx, diversion_id, train_type, leg, trip.saved.duty_id, now) {
       release_runs(edit tx, diversion_id, leg)
-      uncovered_diversions.push_unique(diversion_id)
+      lists.uncovered_diversions.push(diversion_id)
     }
   }
 
-  Retimed { uncovered_diversions, overrun_duties: [] }
+  Retimed {
+    uncovered_diversions: Set.of(lists.uncovered_diversions).keys().sorted(),
+    overrun_duties: lists.overrun_duties.sorted(),
+  }
 }
 
-// A trip whose driver hasn't set off.
-data Waiting is Row { id: Int, duty_id: Int }
+data SavedTrip is Row {
+  id: Int,
+  duty_id: Int,
+  sets_off_at: Time,
+  minutes_there: Int,
+  departs_at: Time,
+  furthest_at: Time,
+  was_ended: Bool,     // of its duty
+  has_moved_on: Bool,  // Its duty is over, or its driver has set off on a later trip.
+}
+
+// The driver has `runs[first..end]`, and stays with the train for `runs[first..furthest]`.
+data PlacedTrip { saved: SavedTrip, first: Size, end: Size, furthest: Size }
+
+// Returns the trips that any of the `changed` runs are part of, from first to last. Fails with 409
+// if one's driver would be put back on the train, and can't be.
+fn trips_to_judge(
+  edit tx: Tx,
+  diversion_id: Int,
+  runs: [StoredRun],
+  changed: [StoredRun],
+  now: Time,
+) -> List<PlacedTrip> {
+  // An older build's trip may not name its diversion.
+  all_saved = tx.all<SavedTrip>("""
+    select trip.id, trip.duty_id, trip.sets_off_at, trip.departs_at, duty.was_ended,
+      coalesce(trip.furthest_at, trip.arrives_at) as furthest_at,
+      least(there.minutes, coalesce(trip.minutes_there,
+        extract(epoch from trip.departs_at - trip.sets_off_at) / 60 - {handover_minutes}))::bigint
+        as minutes_there,
+      duty.ends_at < {now} or exists (
+        select 1 from trip later
+        where later.duty_id = duty.id and later.sets_off_at > trip.sets_off_at and later.sets_off_at < {now}
+      ) as has_moved_on
+    from trip
+      join duty on duty.id = trip.duty_id
+      left join travel_time there
+        on there.from_station = duty.station and there.to_station = trip.from_station
+    where trip.diversion_id = {diversion_id} or trip.id = any({runs.filter_map(stored => stored.trip_id)})
+    order by trip.departs_at, trip.id
+    """)
+
+  var trips = List<PlacedTrip>()
+  for saved in all_saved {
+    // An ended duty's trip stays as it is, and has only what the train had finished.
+    if saved.was_ended {
+      if changed.any(stored => stored.trip_id == saved.id) { fail cannot_be_put_back(saved) }
+      continue
+    }
+
+    trip = place(saved, runs)
+    if not changed.any(stored => trip.first <= stored.position < trip.furthest) { continue }
+    if saved.has_moved_on and saved.furthest_at.minute < now.minute {
+      fail cannot_be_put_back(saved)
+    }
+
+    trips.push(trip)
+  }
+
+  trips
+}
+
+fn cannot_be_put_back(trip: SavedTrip) -> error.Error {
+  error.conflict(
+    "That would put the driver on duty {trip.duty_id} back on the train, but that duty is over or they've set off again.",
+    code: "driver_has_left",
+  )
+}
+
+// A stop lasts at least a minute, so its time tells it from the others. `furthest_at` is later than
+// the arrival if the driver got off while the train stood there.
+fn place(saved: SavedTrip, runs: [StoredRun]) -> PlacedTrip {
+  first = runs.find_where(
+    stored => stored.run.starts_at_stop and stored.run.departs_at == saved.departs_at
+  ) else panic("a trip begins at one of its train's stops")
+  last = runs.find_last_where(
+    stored => stored.run.ends_at_stop and stored.run.arrives_at.minute <= saved.furthest_at.minute
+  ) else panic("a trip ends at one of its train's stops")
+  PlacedTrip {
+    saved,
+    first,
+    end: first + runs.count(stored => stored.trip_id == saved.id),
+    furthest: last + 1,
+  }
+}
+
+// Judges the trip of a driver who has set off, and adds what comes of it to `lists`.
+fn judge_begun(
+  edit tx: Tx,
+  train: Train,
+  trip: PlacedTrip,
+  has_new_arrival: Bool,
+  now: Time,
+  edit lists: Retimed,
+) {
+  (saved, runs) = (trip.saved, train.runs[trip.first..trip.furthest])
+  request = roster.request_for_duty(edit tx, saved.duty_id, train.train_type, runs, now.minute)
+  ride = Ride {
+    driver: request.standbys[0],
+    route: request.route,
+    sets_off: saved.sets_off_at.minute,
+    on_platform: saved.sets_off_at.minute + saved.minutes_there,
+    now: now.minute,
+    this_minute: min(now.minute, times.this_minute().minute),
+  }
+
+  is_afresh = has_new_arrival or not ride.is_in_time()
+  stop = if is_afresh { ride.last_stop() } else { runs.size }
+  station = ride.station_at(stop)
+  starts_back = if is_afresh {
+    Time { minute: Minute(ride.starts_back_from(stop)) }
+  } else {
+    saved.furthest_at
+  }
+
+  // The furthest stop is saved first, or the database would take a later arrival for a longer leg.
+  tx.must_change(
+    "update trip set furthest_station = {station}, furthest_at = {starts_back} where id = {saved.id}"
+  )
+
+  leg = runs[..trip.end - trip.first]
+  kept = ride.runs_kept(min(leg.size, stop))
+  last = leg[..kept].last()
+
+  // A trip that's turned back is no longer this train's, so its leg never grows back.
+  tx.must_change("""
+    update trip set minutes_there = {saved.minutes_there},
+      diversion_id = case when {stop > 0} then {train.diversion_id} end,
+      departs_at = case when {stop > 0} then {runs[0].run.departs_at} else departs_at end,
+      to_station = coalesce({last?.run.to_station}, furthest_station),
+      arrives_at = coalesce({last?.run.arrives_at}, furthest_at)
+    where id = {saved.id}
+    """)
+
+  if kept < leg.size {
+    release_runs(edit tx, train.diversion_id, leg[kept..])
+    lists.uncovered_diversions.push(train.diversion_id)
+  }
+
+  if not is_afresh { return }
+
+  returning = Returning {
+    id: saved.id,
+    duty_id: saved.duty_id,
+    sets_off_at: saved.sets_off_at,
+    arrives_at: starts_back,
+    ends_at: Time { minute: ride.driver.ends },
+    minutes: ride.minutes(),
+  }
+
+  var lost = List<Int>()
+  delay = releases.count_way_back(edit tx, returning, ride.driver.travel_to(station), edit lost)
+  if delay.is_overrun { lists.overrun_duties.push(saved.duty_id) }
+  lists.uncovered_diversions += releases.release(
+    edit tx,
+    lost,
+    :every_section,
+    now,
+  ).uncovered_diversions
+}
 
 fn release_runs(edit tx: Tx, diversion_id: Int, lost: [StoredRun]) {
   tx.must_change("update diversion set status = 'uncovered' where id = {diversion_id}")

@@ -20,6 +20,11 @@ pub Time is FromText {
 
 pub fn Time.moment(self) -> Moment { Moment.from_seconds(@minute * 60) }
 
+// Returns the minute that the clock shows.
+pub fn this_minute() -> Time {
+  Time { minute: Minute(Clock.now().round_down(1m).seconds() / 60) }
+}
+
 // Returns the first minute that isn't in the past. So something has happened if it's before this.
 pub fn now() -> Time {
   Time { minute: Minute(Clock.now().round_up(1m).seconds() / 60) }

@@ -1,4 +1,4 @@
-// What comes of a longer way back, for a driver who has set off.
+// What comes of a longer way back or a retimed train, for a driver who has set off.
 import ./planning/standby { Trip }
 
 // The driver is counted as out until `back_at`, and keeps `later[first..end]` of their later trips.

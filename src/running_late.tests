@@ -222,3 +222,20 @@ test "a driver is put back on the train, unless they've since set off for anothe
     }
   })
 }
+
+test "covering again doesn't give a leg back to a stop that's beyond the driver's minutes" {
+  with_ann_and_cy(75, "C", () => {
+    move_clock_to("10:26")
+    expect lists_in(retime(put_off("10:45", 30))) == "uncovered [1], overrun [1]"
+
+    // It turns out that the train is still at B.
+    expect lists_in(retime("10:00 10:20 10:55 11:15 11:20 11:40")) == no_harm
+    uncovered = act_on(1, "cover")
+    expect legs_of(uncovered) == ["ANN A-B", "CY C-D"]
+    expect gaps_of(uncovered) == ["BC not_enough_duty"]
+
+    // Once it makes up the time, she's still aboard and can take it on.
+    expect lists_in(retime("10:00 10:20 10:30 10:50 10:55 11:15")) == no_harm
+    expect legs_of(act_on(1, "cover")) == ["ANN A-C", "CY C-D"]
+  })
+}

@@ -40,7 +40,7 @@ fn cost(request: Request, driver: Standby, first: Int, end: Int) -> Int? {
 
 // Returns how many more minutes the driver's first trip would take if its leg ended with `last`.
 fn extra_cost(driver: Standby, under_way: UnderWay, last: Run) -> Int? {
-  if last.arrives <= under_way.furthest { return 0 }
+  if last.arrives <= under_way.furthest and last.arrives <= under_way.back_at { return 0 }
 
   back = if last.to == driver.station { 0 } else { try driver.travel.get(last.to) }
   (own, later, to) = (driver.booked[0], driver.booked[1..], last.arrives + back)
@@ -209,6 +209,13 @@ fn with_some_under_way(edit rng: Rng, take request: Request) -> Request {
     if rng.below(3) == 0 {
       sets_off = own.back_at + 5 * rng.below(6)
       driver.booked.push(Trip { sets_off, back_at: sets_off + 5 })
+    }
+
+    // A late train has overrun some of their duties.
+    if rng.below(8) == 0 and edit driver.under_way is some(under_way) {
+      under_way.back_at = Minute(under_way.furthest - rng.below(2))
+      driver.booked = [Trip { ..own, back_at: under_way.back_at }]
+      driver.ends = under_way.back_at
     }
 
     request.standbys.push(driver)

@@ -53,7 +53,8 @@ pub spec fn can_make(driver: Standby, trip: Trip, first: Run, last: Run, now: In
 }
 
 // Whether a driver who has set off can drive from the start of `first` to the end of `last`, with
-// `added` on the end of their trip. Up to their furthest stop, the trip stays as it is.
+// `added` on the end of their trip. Up to their furthest stop, the trip stays as it is if it lasts
+// until the train is there.
 spec fn can_go_on(
   driver: Standby,
   under_way: UnderWay,
@@ -68,7 +69,8 @@ spec fn can_go_on(
     and added.sets_off == under_way.back_at
     and has_minutes_for(driver, added)
     and is_free_for(driver, added)
-    and if last.arrives <= under_way.furthest {
+    and last.arrives <= added.back_at
+    and if last.arrives <= under_way.furthest and last.arrives <= under_way.back_at {
       added.back_at == under_way.back_at and added.back_at <= driver.ends
     } else {
       gets_back_in_time(driver, added, last)

@@ -62,7 +62,8 @@ pub fn Standby.trip_for(self, first: Run, last: Run) -> Trip? {
 // Returns what's added to a trip that's under way if its leg ends with `last`, which is from when
 // the driver was due back until they would be. That's under 0 minutes if they would be back sooner.
 pub fn Standby.extension_for(self, under_way: UnderWay, last: Run) -> Trip? {
-  back_at = if last.arrives <= under_way.furthest {
+  // A late train can reach their furthest stop after all that an overrun trip counts.
+  back_at = if last.arrives <= min(under_way.furthest, under_way.back_at) {
     under_way.back_at
   } else {
     last.arrives + try @travel_to(last.to)

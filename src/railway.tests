@@ -6,7 +6,8 @@ import random { Rng }
 import time
 import server/scenarios { Reply, move_clock }
 import server/test_db
-import ./railway_model { Duty, Railway, Run, Train, Trip, day_of, lapse_days, way_between }
+import ./railway_model { Duty, Railway, Refused, Run, Train, Trip, day_of, lapse_days, way_between }
+import ./retiming_scenes { stored_plans }
 import ./scenes { act_on, admin, hire, set_travel, teach, test_keys, today_at, with_railway }
 
 with scenarios, Keys, keys.KeyChecks = test_keys()
@@ -91,7 +92,8 @@ fn expect_no_harm(before: Railway, railway: Railway) {
     expect runs.is_empty() or (runs[0].starts_at_stop and runs[runs.size - 1].ends_at_stop)
     expect trip.sets_off <= railway.now or railway.has_time_to_travel(trip)
     for run in runs.filter(run => run.arrives > railway.now) {
-      expect railway.can_drive(duty.driver, run) and run.arrives <= duty.ends
+      expect railway.can_drive(duty.driver, run) and run.arrives <= min(duty.ends, trip.back_at)
+      expect trip.sets_off + trip.minutes_there + 5 <= runs[0].departs
     }
 
     // Nobody is booked before they can be back, and nobody's way back goes uncounted while they
@@ -111,10 +113,9 @@ fn expect_no_harm(before: Railway, railway: Railway) {
     }
   }
 
-  for number, train in before.trains {
-    status = railway.trains[number].status
-    if status == "canceled" { continue }
-    expect (status == "uncovered") != railway.gaps_in(number).is_empty()
+  for number, train in railway.trains[..before.trains.size] {
+    if train.status == "canceled" { continue }
+    expect (train.status == "uncovered") != railway.gaps_in(number).is_empty()
 
     // Nobody is given a section once the train has left the stop before it.
     for at, run in train.runs {
@@ -138,7 +139,8 @@ type Evening {
   railway: Railway,
   rng: Rng,
   seen: Set<Text> = Set(),
-  moves: Set<Text> = Set(),  // how the legs of drivers who had set off were changed
+  moves: Set<Text> = Set(),    // how the legs of drivers who had set off were changed
+  retimes: Set<Text> = Set(),  // what came of giving trains new times
   hired: Int = 0,
   released: List<Int> = [],
 }
@@ -255,7 +257,7 @@ fn Evening.set_travel(edit self, way: Text, minutes: Int?) {
 // Changes the way back of a driver who has set off, and may then change it again.
 fn Evening.change_way_back(edit self) {
   trip = @pick(@railway.trips.filter(trip => @railway.is_out(trip))) else return @wait()
-  (home, furthest) = (@railway.duty_of(trip).station, @railway.last_run_of(trip).to)
+  (home, furthest) = (@railway.duty_of(trip).station, @railway.furthest_station(trip))
   if home == furthest { return }
   @change_travel(way_between(home, furthest), longest: 90)
   if @rng.below(2) == 0 { @change_travel(way_between(home, furthest)) }
@@ -288,8 +290,7 @@ fn Evening.draw_runs(edit self, line: Str, leaves_at: Int) -> List<Run> {
   runs
 }
 
-fn Evening.submit(edit self, runs: List<Run>) {
-  train = @railway.trains.size
+fn times_of(runs: [Run]) -> json.Writer {
   var calls = List<Text>()
   for at, run in runs {
     var call = json.object().put("via", run.section).put("station", run.to)
@@ -300,11 +301,13 @@ fn Evening.submit(edit self, runs: List<Run>) {
     calls.push(call.put("arrives_at", moment_at(run.arrives)).finish())
   }
 
-  body = json.object().put("train", "T{train}").put("train_type", "TGV").put("origin", runs[0].from)
-  reply = admin().post(
-    "/diversions",
-    body.put("departs_at", moment_at(runs[0].departs)).raw("calls", "[{calls.join(",")}]").finish(),
-  )
+  json.object().put("departs_at", moment_at(runs[0].departs)).raw("calls", "[{calls.join(",")}]")
+}
+
+fn Evening.submit(edit self, runs: List<Run>) {
+  train = @railway.trains.size
+  body = times_of(runs).put("train", "T{train}").put("train_type", "TGV")
+  reply = admin().post("/diversions", body.put("origin", runs[0].from).finish())
 
   @railway.trains.push(Train { runs })
   @expect_planned(reply, train)
@@ -570,4 +573,129 @@ test "the server agrees with the model on 80 journeys, whose legs' ends move in 
 test "the server agrees with the model on any journey" (seed: u64) {
   set_time_limit(2m)
   _ = run_journey(seed)
+}
+
+// ## An evening of late trains
+
+// Moves the train's times from one of them on, and sometimes only a few. They may then be out of
+// order, or in the past.
+fn Evening.draw_times(edit self, train: Int) -> List<Run> {
+  var runs = copy @railway.trains[train].runs
+  next = runs.find_where(run => run.arrives > @railway.now) else runs.size
+  from = if @rng.below(4) == 0 {
+    @rng.below(2 * runs.size)
+  } else {
+    max(0, 2 * next - 1 + @rng.below(3))
+  }
+
+  until = if @rng.below(4) == 0 { from + 1 + @rng.below(3) } else { 2 * runs.size }
+  minutes = if @rng.below(3) == 0 {
+    -@some_minutes(0, 10)
+  } else {
+    @some_minutes(0, 15 + 45 * @rng.below(2))
+  }
+
+  for at in 0..runs.size {
+    if from <= 2 * at < until { runs[at].departs += minutes }
+    if from <= 2 * at + 1 < until { runs[at].arrives += minutes }
+    if not runs[at].starts_at_stop { runs[at].departs = runs[at - 1].arrives }
+  }
+
+  runs
+}
+
+fn Evening.retime(edit self, train: Int) {
+  (runs, before, stored) = (@draw_times(train), copy @railway, stored_plans())
+  reply = admin().put("/diversions/{train + 1}/times", times_of(runs).finish())
+  (trains, overrun) = @railway.retime(train, runs) catch Refused { status } {
+    expect reply.status() == status and stored_plans() == stored
+    @retimes.add(reply.text_at("code"))
+    return
+  }
+
+  @expect_released(reply, trains, "a retime")
+  expect reply.json_at("overrun_duties") == json.encode(overrun)
+  expect json.decode<Diversion>(reply.body) == diversion_in(@railway, train)
+  if runs == before.trains[train].runs { expect stored_plans() == stored }
+
+  if not overrun.is_empty() { @retimes.add("overrun") }
+  if trains.any(other => other != train) { @retimes.add("another train gave way") }
+  for was in before.trips.filter(trip => trip.train == train and not @railway.trips.has(trip)) {
+    @retimes.add(outcome_of(was, before, @railway))
+  }
+}
+
+fn outcome_of(was: Trip, before: Railway, after: Railway) -> Text {
+  same = after.trips.filter(
+    trip => (trip.duty_id, trip.train, trip.first) == (was.duty_id, was.train, was.first)
+  )
+  if was.sets_off > before.now {
+    return if same.any(trip => trip.sets_off > before.now) {
+      "booked afresh"
+    } else {
+      "not booked afresh"
+    }
+  }
+
+  trip = same.first_where(trip => trip.sets_off == was.sets_off) else panic("they keep their trip")
+  if trip.furthest == trip.first {
+    departs = after.trains[trip.train].runs[trip.first].departs
+    if trip.sets_off + trip.minutes_there + 5 > departs {
+      "too late to board"
+    } else {
+      "turned back"
+    }
+  } else if trip.furthest < was.furthest {
+    if after.last_run_of(trip).arrives < after.now { "got off at once" } else { "got off early" }
+  } else if trip.end < was.end {
+    "rode on"
+  } else if before.last_run_of(was).arrives <= before.now {
+    "put back"
+  } else if trip.back_at < was.back_at {
+    "back sooner"
+  } else {
+    "stayed on"
+  }
+}
+
+// Returns the kinds of thing that its retimes did.
+fn run_late_evening(seed: u64) -> Set<Text> {
+  with_evening(seed, evening => {
+    for way in ways { evening.set_travel(way, evening.some_minutes(5, 30)) }
+    for driver in drivers {
+      hire(driver, [])
+      evening.add_duty(driver, evening.one_of(stations), least: 80)
+      for code in codes {
+        if code == "TGV" or evening.rng.below(5) < 4 { evening.assess(driver, code) }
+      }
+    }
+
+    for _ in 0..2 { evening.submit(evening.draw_route()) }
+    for _ in 0..50 {
+      evening.check(same => match same.rng.below(10) {
+        0..=3 => {
+          trip = same.pick(same.railway.trips.filter(trip => trip.back_at + 30 > same.railway.now))
+          same.retime(trip?.train else same.rng.below(same.railway.trains.size))
+        }
+        4 | 5 => same.wait()
+        else => same.take_step()
+      })
+    }
+  }).retimes
+}
+
+test "the server agrees with the model on 60 late evenings, whose retimes do all that they can" {
+  set_time_limit(10m)
+  var evenings_with = Map<Text, Int>()
+  for seed in 0..60 {
+    for event in run_late_evening(u64(seed)) { evenings_with.increment(event) }
+  }
+
+  expect evenings_with.size == 16
+  expect evenings_with.keys().filter(event => evenings_with.get(event) is some(1 | 2)) == []
+}
+
+test "the server agrees with the model on any late evening" (seed: u64) {
+  set_time_limit(2m)
+  _ = run_late_evening(seed)
 }

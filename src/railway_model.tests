@@ -27,7 +27,7 @@ pub data Duty {
 }
 
 // The driver has `runs[first..end]` of the train, which may have been cut down to nothing. They
-// stay with it for `runs[first..furthest]`.
+// stay with it for `runs[first..furthest]`, which is nothing if they've turned back.
 pub data Trip {
   duty_id: Int,
   train: Int,
@@ -36,6 +36,8 @@ pub data Trip {
   furthest: Int,
   sets_off: Int,
   back_at: Int,
+  minutes_there: Int,
+  not_back_before: Int = 0,  // They don't start back before this.
 }
 
 pub data Railway {
@@ -93,6 +95,14 @@ pub fn Railway.travel_between(self, one: Str, other: Str) -> Int? {
 
 pub fn Railway.last_run_of(self, trip: Trip) -> Run { @trains[trip.train].runs[trip.furthest - 1] }
 
+pub fn Railway.furthest_station(self, trip: Trip) -> Text {
+  if trip.furthest == trip.first {
+    @trains[trip.train].runs[trip.first].from
+  } else {
+    @last_run_of(trip).to
+  }
+}
+
 // Whether the driver has set off, and is neither back nor stood down.
 pub fn Railway.is_out(self, trip: Trip) -> Bool {
   trip.sets_off <= @now < trip.back_at and not @duty_of(trip).was_ended
@@ -100,8 +110,9 @@ pub fn Railway.is_out(self, trip: Trip) -> Bool {
 
 // Returns when the recorded times would have the driver back, which may be never.
 pub fn Railway.can_be_back_at(self, trip: Trip) -> Int {
-  last = @last_run_of(trip)
-  last.arrives + (@travel_between(@duty_of(trip).station, last.to) else 1_000_000)
+  arrives = if trip.furthest == trip.first { 0 } else { @last_run_of(trip).arrives }
+  way_back = @travel_between(@duty_of(trip).station, @furthest_station(trip)) else 1_000_000
+  max(arrives, trip.not_back_before) + way_back
 }
 
 // ## Booking
@@ -112,7 +123,8 @@ fn Railway.trip_for(self, duty: Duty, train: Int, first: Int, end: Int) -> Trip?
   if not boards.starts_at_stop or not leaves.ends_at_stop { return none }
   if not runs.all(run => @can_drive(duty.driver, run)) { return none }
 
-  sets_off = boards.departs - 5 - (try @travel_between(duty.station, boards.from))
+  minutes_there = try @travel_between(duty.station, boards.from)
+  sets_off = boards.departs - 5 - minutes_there
   back_at = leaves.arrives + (try @travel_between(duty.station, leaves.to))
   is_busy = @trips.any(
     trip => trip.duty_id == duty.id and max(sets_off, trip.sets_off) < min(back_at, trip.back_at)
@@ -120,7 +132,7 @@ fn Railway.trip_for(self, duty: Duty, train: Int, first: Int, end: Int) -> Trip?
 
   if sets_off <= @now or sets_off < duty.starts or back_at > duty.ends or is_busy { return none }
   if back_at - sets_off > @minutes_left(duty) { return none }
-  Trip { duty_id: duty.id, train, first, end, furthest: end, sets_off, back_at }
+  Trip { duty_id: duty.id, train, first, end, furthest: end, sets_off, back_at, minutes_there }
 }
 
 // Returns each trip that a driver could make within one of the gaps.
@@ -250,7 +262,9 @@ fn Railway.next_stop(self, train: Int) -> Int? {
 }
 
 fn Railway.can_move(self, trip: Trip) -> Bool {
-  @is_out(trip)
+  trip.sets_off <= @now
+    and not @duty_of(trip).was_ended
+    and trip.furthest > trip.first
     and @last_run_of(trip).arrives > @now
     and @next_stop(trip.train) is some(stop)
     and stop <= trip.end
@@ -264,6 +278,7 @@ fn Railway.ending_at(self, trip: Trip, end: Int) -> Trip? {
     return none
   }
 
+  if trip.end < end <= trip.furthest and runs[end - 1].arrives > trip.back_at { return none }
   if end <= trip.furthest { return Trip { ..trip, end } }
 
   back_at = runs[end - 1].arrives + (try @travel_between(duty.station, runs[end - 1].to))
@@ -401,21 +416,26 @@ pub fn Railway.set_travel(edit self, way: Text, minutes: Int?) -> (List<Int>, Li
 
   for trip in @trips.filter(trip => @is_out(trip)) {
     (duty, due) = (@duty_of(trip), @can_be_back_at(trip))
-    if way_between(duty.station, @last_run_of(trip).to) != way or due <= trip.back_at { continue }
-
-    later = @trips.filter(other => other.duty_id == duty.id and other.sets_off > trip.sets_off)
-    trains += @release((_, other, _) => later.has(other) and other.sets_off < due)
-    for latest in later.sorted_by(other => -other.sets_off) {
-      if @minutes_left(duty) >= due - trip.back_at { break }
-      trains += @release((_, other, _) => other == latest)
-    }
-
-    back_at = min(due, min(duty.ends, trip.back_at + @minutes_left(duty)))
-    @trips[@trips.find(trip) else panic("it's kept")].back_at = back_at
-    if back_at < due { overrun.push(duty.id) }
+    if way_between(duty.station, @furthest_station(trip)) != way or due <= trip.back_at { continue }
+    if not @count_way_back(trip, edit trains) { overrun.push(duty.id) }
   }
 
   (Set.of(trains).keys().sorted(), overrun.sorted())
+}
+
+// Adds the trains that lose the driver for it, and returns false if the duty is overrun.
+fn Railway.count_way_back(edit self, trip: Trip, edit trains: List<Int>) -> Bool {
+  (duty, due) = (@duty_of(trip), @can_be_back_at(trip))
+  later = @trips.filter(other => other.duty_id == duty.id and other.sets_off > trip.sets_off)
+  trains += @release((_, other, _) => later.has(other) and other.sets_off < due)
+  for latest in later.sorted_by(other => -other.sets_off) {
+    if @minutes_left(duty) >= due - trip.back_at { break }
+    trains += @release((_, other, _) => other == latest)
+  }
+
+  back_at = min(due, min(duty.ends, trip.back_at + @minutes_left(duty)))
+  @trips[@trips.find(trip) else panic("it's kept")].back_at = back_at
+  back_at == due
 }
 
 pub fn Railway.cancel(edit self, train: Int) {
@@ -446,4 +466,114 @@ pub fn Railway.complete(edit self, train: Int) {
   }
 
   @trains[train].status = "completed"
+}
+
+// ## Retiming
+
+pub data Refused { status: Int }
+
+fn times_in(runs: [Run]) -> List<Int> { runs.flat_map(run => [run.departs, run.arrives]) }
+
+fn Railway.check_retime(self, train: Int, after: [Run]) {
+  Train { runs, status } = @trains[train]
+  if status == "completed" or status == "canceled" { fail Refused { status: 409 } }
+
+  was = times_in(runs)
+  for at, time in times_in(after) {
+    if time != was[at] and time <= @now { fail Refused { status: 400 } }
+  }
+
+  for at, run in after {
+    is_early =
+      run.starts_at_stop and after.get(at - 1) is some(last) and run.departs <= last.arrives
+    if is_early or run.arrives < run.departs { fail Refused { status: 400 } }
+  }
+
+  for trip in @trips.filter(trip => trip.train == train) {
+    duty = @duty_of(trip)
+    rides_to = if duty.was_ended { trip.end } else { trip.furthest }
+    is_put_back =
+      rides_to > trip.first and runs[rides_to - 1].arrives <= @now < after[rides_to - 1].arrives
+    has_set_off_again = @trips.any(
+      other => @duty_of(other).driver == duty.driver and trip.sets_off < other.sets_off <= @now
+    )
+    if is_put_back and (duty.was_ended or duty.ends <= @now or has_set_off_again) {
+      fail Refused { status: 409 }
+    }
+  }
+}
+
+// Returns the trains that lose a driver, and the duties that are overrun.
+pub fn Railway.retime(edit self, train: Int, after: List<Run>) -> (List<Int>, List<Int>) {
+  @check_retime(train, after)
+  before = replace(edit @trains[train].runs, after)
+  changed = @trips.filter(trip => {
+    trip.train == train
+      and not @duty_of(trip).was_ended
+      and before[trip.first..trip.furthest] != after[trip.first..trip.furthest]
+  })
+
+  now = @now
+  @trips.retain(trip => trip.sets_off <= now or not changed.has(trip))
+  var trains = List<Int>(), overrun = List<Int>()
+  for was in changed.sorted_by(trip => trip.first) {
+    var kept = was.first
+    if was.sets_off <= @now {
+      has_new_arrival = before[was.furthest - 1].arrives != after[was.furthest - 1].arrives
+      (trip, is_afresh) = @retimed_trip(was, has_new_arrival)
+      @trips[@trips.find(was) else panic("it's kept")] = trip
+      if is_afresh and not @count_way_back(trip, edit trains) { overrun.push(was.duty_id) }
+      kept = trip.end
+    } else if @trip_for(@duty_of(was), train, was.first, was.end) is some(trip) {
+      @trips.push(trip)
+      kept = trip.end
+    }
+
+    for at in kept..was.end {
+      @trains[train].runs[at].is_named = true
+      @trains[train].status = "uncovered"
+      trains.push(train)
+    }
+  }
+
+  (Set.of(trains).keys().sorted(), overrun.sorted())
+}
+
+// Returns the trip of a driver who has set off, and whether its way back is to be counted afresh.
+fn Railway.retimed_trip(self, was: Trip, has_new_arrival: Bool) -> (Trip, Bool) {
+  (duty, runs) = (@duty_of(was), @trains[was.train].runs)
+  earlier = @trips.filter(other => other.duty_id == duty.id and other.sets_off < was.sets_off)
+  limit = min(duty.ends, was.sets_off + duty.minutes - earlier.sum(other => other.minutes()))
+
+  var trip = was
+  if @travel_between(duty.station, runs[was.first].from) is some(minutes) {
+    trip.minutes_there = min(minutes, was.minutes_there)
+  }
+
+  is_late = trip.sets_off + trip.minutes_there + 5 > runs[trip.first].departs
+  if is_late {
+    trip.furthest = trip.first
+  } else if has_new_arrival and @can_be_back_at(trip) > limit {
+    not_left = positions_in([(trip.first, trip.furthest)])
+      .filter(at => runs[at].starts_at_stop and runs[at].departs > @now)
+    trip.not_back_before = @now
+    trip.furthest = not_left.last_where(
+      at => at > trip.first and @can_be_back_at(Trip { ..trip, furthest: at }) <= limit
+    ) else (not_left.first() else trip.furthest)
+  }
+
+  if trip.furthest == trip.first {
+    trip.not_back_before = max(@now, trip.sets_off + max(trip.minutes_there, 1))
+  }
+
+  trip.end = min(trip.end, trip.furthest)
+  while trip.end > trip.first
+      and not (runs[trip.end - 1].ends_at_stop
+        and @runs_of(trip).all(
+          run => run.arrives <= @now or (@can_drive(duty.driver, run) and run.arrives <= limit)
+        )) {
+    trip.end -= 1
+  }
+
+  (trip, is_late or has_new_arrival)
 }

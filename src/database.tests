@@ -3,6 +3,7 @@ import sql
 import server/scenarios
 import server/test_db
 import ./main as server
+import ./retiming_scenes { retime }
 import ./scenes {
   act_on, divert_with_long_stops, shown, trip_of, admin, divert, lay_section, teach, hire,
   set_travel, move_clock_to, post_duty, stand_by, test_keys, with_roads,
@@ -359,5 +360,13 @@ test "a trip that was saved before its furthest stop was recorded goes by its le
     _ = set_travel("A", "B", 30)
     expect trip_of(shown(1), 0) == "08:55 to 09:50, 55 minutes"
     expect trip_of(act_on(1, "cover"), 0) == "08:55 to 10:20, 85 minutes"
+  })
+}
+
+test "a trip that an older build saved is retimed, even if it doesn't name its diversion" {
+  test_db.run(server.main, Migrations.steps[..30], inserts: [older_builds_rows], () => {
+    expect not is_refused("update trip set diversion_id = null")
+    expect trip_of(retime("09:05 09:30 09:40 10:10", "ABC"), 0) == "08:55 to 09:50, 55 minutes"
+    expect trip_of(act_on(1, "cover"), 0) == "08:55 to 10:30, 95 minutes"
   })
 }

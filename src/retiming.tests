@@ -5,7 +5,7 @@ import ./retiming_scenes {
 }
 import ./scenes {
   act_on, admin, gaps_of, hire, lay_section, legs_of, minutes_left, move_clock_to, new_account,
-  post_duty, set_travel, shown, teach, test_keys, today_at, trip_of, with_roads,
+  post_duty, set_travel, shown, stand_by, teach, test_keys, today_at, trip_of, with_roads,
 }
 
 with scenarios, Keys, keys.KeyChecks = test_keys()
@@ -168,5 +168,19 @@ test "a repeat is told what the retime did, and is shown the diversion as it is 
     repeat = controller.put("/diversions/1/times", body)
     expect lists_in(repeat) == "uncovered [1], overrun []"
     expect repeat.text_at("arrives_at") == today_at("11:10")
+  })
+}
+
+test "whatever fails, a retry retimes the whole train and says who it lost" {
+  set_time_limit(10m)
+  with_roads(() => {
+    stand_by("ANN", "A", ["AB"])
+    _ = submit("T1", "AB", "18:00 18:20")
+    controller = admin().with_header("idempotency-key", "k")
+    body = times_of("AB", "19:30 19:50")
+    _ = simulate(() => controller.put("/diversions/1/times", body))
+    reply = controller.put("/diversions/1/times", body)
+    expect lists_in(reply) == "uncovered [1], overrun []" and minutes_left("ANN") == 480
+    expect reply.text_at("route.0.departs_at") == today_at("19:30")
   })
 }

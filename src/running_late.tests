@@ -1,14 +1,15 @@
 // Retiming a train whose drivers have set off. retiming_scenes.tests has its times.
 import json
 import keys
+import tasks
 import server/scenarios
 import server/test_db
 import ./retiming_scenes {
-  lists_in, on_time, put_off, retime, stored_plans, submit, with_ann_and_cy,
+  lists_in, on_time, put_off, retime, stored_plans, submit, times_of, with_ann_and_cy,
 }
 import ./scenes {
   act_on, admin, gaps_of, hire, legs_of, minutes_left, move_clock_to, post_duty, set_travel, shown,
-  teach, test_keys, trip_of, with_roads,
+  teach, test_keys, today_at, trip_of, with_roads,
 }
 
 with scenarios, Keys, keys.KeyChecks = test_keys()
@@ -237,5 +238,30 @@ test "covering again doesn't give a leg back to a stop that's beyond the driver'
     // Once it makes up the time, she's still aboard and can take it on.
     expect lists_in(retime("10:00 10:20 10:30 10:50 10:55 11:15")) == no_harm
     expect legs_of(act_on(1, "cover")) == ["ANN A-C", "CY C-D"]
+  })
+}
+
+test "a driver isn't left on a train that's submitted while two controllers retime theirs" {
+  with_ann_and_cy(400, "C", () => {
+    move_clock_to("09:57")
+    replies = tasks.map_index(3, at => match at {
+      0 => submit("T2", "AB", "11:15 11:35")
+      1 => retime(put_off("10:00", 20))
+      else => retime(put_off("10:00", 30))
+    })
+
+    expect replies.map(reply => reply.status()) == [201, 200, 200] and legs_of(shown(2)) == []
+    is_later = shown(1).text_at("departs_at") == today_at("10:30")
+    expect minutes_left("ANN") == if is_later { 300 } else { 310 }
+  })
+}
+
+test "a train can be put off to the last minute that there is" {
+  with_ann_and_cy(400, "C", () => {
+    scenarios.start(["TIME_ZONE=Pacific/Auckland"])
+    move_clock_to(each("09:00", "10:46"))
+    body = times_of("ABCD", on_time).replace("2027-03-01T11:10", "9999-12-31T23:59")
+    reply = admin().put("/diversions/1/times", body)
+    expect legs_of(reply) == ["ANN A-C"] and lists_in(reply) == "uncovered [1], overrun []"
   })
 }

@@ -1,7 +1,9 @@
 #!/usr/bin/env python3
 """Plans the longest route that's allowed, with a stop at each station and 1,000 drivers on duty,
-covers it again when it loses its driver on the way, and takes away everyone's way back."""
+covers it again when it loses its driver on the way, takes away everyone's way back, and retimes a
+train that has a driver for each section."""
 import concurrent.futures
+import datetime
 import os
 import subprocess
 import threading
@@ -49,6 +51,34 @@ def skip_to(minute):
         update trip set {earlier("sets_off_at", "departs_at", "arrives_at", "furthest_at", "back_at")};
         update run set {earlier("departs_at", "arrives_at")};
         update diversion set {earlier("departs_at", "arrives_at")}""")
+
+
+def put_off(server, diversion, minutes):
+    """Adds the minutes to each time of a train that hasn't left, and stops everywhere."""
+    def later(text):
+        moment = datetime.datetime.fromisoformat(text.replace("Z", "+00:00"))
+        return (moment + datetime.timedelta(minutes=minutes)).isoformat()
+
+    path = f"/diversions/{diversion['id']}"
+    route = server.call("GET", path)["route"]
+    calls = [{"via": run["section"], "station": run["to_station"], "arrives_at": later(run["arrives_at"])} for run in route]
+    for call, run in zip(calls, route[1:]):
+        call["departs_at"] = later(run["departs_at"])
+    return server.call("PUT", f"{path}/times", {"departs_at": later(route[0]["departs_at"]), "calls": calls})
+
+
+def book_each_section(diversion):
+    """Gives each section to the driver who waits where it begins, and has them all set off early."""
+    run_sql(f"""
+        update run set trip_id = null, reason = null where diversion_id = {diversion['id']};
+        delete from trip where diversion_id = {diversion['id']};
+        insert into trip (diversion_id, duty_id, sets_off_at, from_station, departs_at, to_station, arrives_at, back_at)
+        select diversion_id, duty.id, '{later_at(200)}', from_station, departs_at, to_station, arrives_at, arrives_at + '70 min'
+        from run join duty on duty.station = from_station and starts_at = '{later_at(0)}'
+        where diversion_id = {diversion['id']};
+        update run set trip_id = trip.id from trip
+        where (trip.diversion_id, trip.from_station) = (run.diversion_id, run.from_station)
+          and run.diversion_id = {diversion['id']}""")
 
 
 with running() as server:
@@ -128,3 +158,21 @@ with running() as server:
     skip_to(20)
     overrun = timed("removing a way back", server.call, "DELETE", "/travel-times/S0/S1")["overrun_duties"]
     assert len(overrun) == DRIVERS and overrun == sorted(overrun)
+
+    server.call("PUT", "/travel-times/S0/S1", {"minutes": 10})
+    run_sql(f"""
+        insert into knowledge select code, 'section', 'X99', current_date from driver on conflict do nothing;
+        insert into duty (driver, station, starts_at, ends_at, minutes)
+        select 'D' || d, 'S' || d - 1, '{later_at(0)}', '{later_at(900)}', 600
+        from generate_series(1, {SECTIONS}) d""")
+    diversion = server.divert("LATE", SECTIONS, 300)
+    assert len(timed("retiming one leg", put_off, server, diversion, 5)["legs"]) == 1
+
+    book_each_section(diversion)
+    assert len(timed("retiming 100 legs", put_off, server, diversion, 5)["legs"]) == SECTIONS
+
+    book_each_section(diversion)
+    skip_to(210)
+    assert len(timed("retiming 100 who have set off", put_off, server, diversion, 5)["legs"]) == SECTIONS
+    too_late = timed("turning 100 back", put_off, server, diversion, 600)
+    assert (too_late["legs"], too_late["overrun_duties"]) == ([], [])

@@ -209,12 +209,8 @@ fn judge_begun(
   var lost = List<Int>()
   delay = releases.count_way_back(edit tx, returning, ride.driver.travel_to(station), edit lost)
   if delay.is_overrun { lists.overrun_duties.push(saved.duty_id) }
-  lists.uncovered_diversions += releases.release(
-    edit tx,
-    lost,
-    :every_section,
-    now,
-  ).uncovered_diversions
+  released = releases.release(edit tx, lost, :every_section, now)
+  lists.uncovered_diversions += released.uncovered_diversions
 }
 
 fn release_runs(edit tx: Tx, diversion_id: Int, lost: [StoredRun]) {

@@ -187,10 +187,10 @@ test "a train that's put off after it was due to leave can be covered, and an en
   })
 }
 
-fn expect_refused(clocks: Str) {
+fn expect_refused(clocks: Str, duty_id: Int = 1) {
   (before, refused) = (stored_plans(), retime(clocks))
   expect refused.status() == 409 and refused.text_at("code") == "driver_has_left"
-  expect stored_plans() == before
+  expect refused.contains("on duty {duty_id} ") and stored_plans() == before
 }
 
 test "a driver whose duty was ended isn't put back on the train" {
@@ -205,7 +205,7 @@ test "a driver whose duty was ended isn't put back on the train" {
 test "a driver whose duty has run out isn't put back on the train" {
   with_ann_and_cy(400, "C", () => {
     move_clock_to("20:00")
-    expect_refused(put_off("11:10", 600))
+    expect_refused(put_off("11:10", 600), duty_id: 2)
   })
 }
 

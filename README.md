@@ -66,6 +66,7 @@ Send a token as `Authorization: Bearer …`. ADMIN_TOKEN is the only token for a
 | | `POST /duties/:id/end`, to stand a driver down † | |
 | | `POST /diversions` | `train`, `train_type`, `origin`, `departs_at`, and 1 to 100 `calls` |
 | | `POST /diversions/:id/cover`, `/cancel` or `/complete` | |
+| | `PUT /diversions/:id/times`, for a train that's late or early | `departs_at`, and the same `calls` with new times |
 
 `GET` works on `/accounts`, `/stations`, `/sections`, `/train-types`, `/drivers`, `/drivers/:driver/knowledge`, `/travel-times/:from`, `/duties?driver=`, `/diversions?status=`, `/diversions/:id` and `/healthz`.
 
@@ -82,7 +83,9 @@ A longer or removed way back also keeps a driver who has set off out for longer,
 
 If nothing else covers a train, covering again may end the leg of a driver who has set off at an earlier or a later stop, or give back what they had lost. So tell each driver what `legs` then shows. One who is left with nothing is no longer shown, but still rides to their furthest stop.
 
-Nobody can take over between stops, so a train that has left a stop with no driver for that stretch stays `uncovered`. Cancel the diversion, and submit the rest of it from the next stop. A driver who has set off stays booked after a cancel. To use them for the rest, end their duty and add another at the stop where they'll take the train.
+Retiming replies with the diversion, the `uncovered_diversions` that lost a driver, and any `overrun_duties`. A driver who hasn't set off gets new times, or loses the leg if they couldn't be booked for it now. One who has set off waits, which counts, and their later legs give way. If their duty can't stretch to it, they get off early or turn back. They also turn back if the train now leaves too early for them. So tell each driver what `legs` then shows, and cover the listed trains again. A time that has passed can be put off, but it's a 409 `driver_has_left` if that would put back on the train a driver whose duty is over, or who has set off again.
+
+Nobody can take over between stops, so a train that's due to have left a stop with no driver for that stretch stays `uncovered`. If it's still there, retime it and cover it again. Otherwise cancel the diversion, and submit the rest of it from the next stop. A driver who has set off stays booked after a cancel. To use them for the rest, end their duty and add another at the stop where they'll take the train.
 
 Each section in `uncovered` has a reason, which is that of the driver who came nearest:
 
@@ -104,18 +107,20 @@ Each section in `uncovered` has a reason, which is that of the driver who came n
 
 - In a plan, every section has exactly one driver, whose knowledge of it and of the train is current that day. At most four drivers are called out, besides those whose legs are under way. Nobody is called out twice, and no duty has two legs.
 - Each leg begins and ends at a stop, and a driver who is called out can be there 5 minutes before the train leaves.
-- A leg that's under way goes on from where the planner is told that it does, and only if the train hasn't left that stop. Up to the driver's furthest stop their trip stays as it is, and beyond it the trip allows for the way back.
+- A leg that's under way goes on from where the planner is told that it does, and only if the train hasn't left that stop. Up to the driver's furthest stop their trip stays as it is, if it lasts until the train gets there. Otherwise the trip allows for the way back.
 - Each driver's trip, or what's added to it, fits within their duty and its remaining minutes, and overlaps none that's booked on that duty.
 - If any such relay exists, there's a plan. No relay calls out fewer drivers, or as many and takes fewer minutes.
 - If there's no plan, at least one section is named, and no such relay gets the train through any that is. The sections named for a reason other than `no_relay` are exactly those that nobody could drive.
 
-That's for one search, which is a whole new diversion, one gap of an old one, all of its gaps together, or those and the rest of its legs that are under way. That the planner answers without a panic, and in time, is only tested.
+That's for one search, which is a whole new diversion, one gap of an old one, all of its gaps together, or those and the rest of its legs that are under way. It's also how a retimed leg is judged if its driver hasn't set off, with only their duty to choose from. That the planner answers without a panic, and in time, is only tested.
 
-**Proved** of a longer way back ([way_back.stet](src/way_back.stet)): all of it is counted, or else the duty is overrun and the trip is counted up to its minutes or its end, whichever comes first. The driver keeps no later trip that begins before they can be back, or that they lack the minutes for. Unless the duty is overrun, they lose only those up to the last that overlaps, and as few of the latest as it takes. Finding the trips that it applies to, and their furthest stops, is only tested.
+**Proved** of a way back that's longer, or counted afresh after a retime ([way_back.stet](src/way_back.stet)): all of it is counted, or else the duty is overrun and the trip is counted up to its minutes or its end, whichever comes first. The driver keeps no later trip that begins before they can be back, or that they lack the minutes for. Unless the duty is overrun, they lose only those up to the last that overlaps, and as few of the latest as it takes. Finding the trips that it applies to, and their furthest stops, is only tested.
 
 **Proved** of the part of a leg that's kept by a driver who has set off ([losses.stet](src/losses.stet)): it ends at a stop, has all that the train has finished up to its last stop, has no unfinished section that they can't drive, and is as long as that allows.
 
-**Proved** of reading a timetable ([timetable.stet](src/timetable.stet)): it's read exactly when each section joins the stations on either side of it, time never goes backward, and each stop lasts at least a minute. The route then has the sections, stops and times that were submitted, with no break. Looking up the sections, and a diversion's other refusals, are only tested.
+**Proved** of a driver who has set off for a retimed train ([ride.stet](src/ride.stet)): they turn back if they can't be on the platform 5 minutes before it leaves. Otherwise, of the stops that it hasn't left, they get off at the last that they can be back from within their duty and minutes, or at the next if none will do. What they keep of the leg up to there ends at a stop, has no unfinished section that they don't know that day or that ends beyond their duty or minutes, and is as long as that allows. Which trips are worked out afresh, when each driver reaches the platform, and when they start back are only tested.
+
+**Proved** of reading a timetable ([timetable.stet](src/timetable.stet)): it's read exactly when each section joins the stations on either side of it, time never goes backward, and each stop lasts at least a minute. The route then has the sections, stops and times that were submitted, with no break. New times for a diversion are then accepted exactly when the sections, stations and stops are as before, and no time is changed to one in the past. Looking up the sections, and a diversion's other refusals, are only tested.
 
 It's also proved that a use counts exactly when it's dated no later than the knowledge's last current day, and never moves the last use earlier. So one that's reported late can bring back knowledge that shows as lapsed.
 
@@ -124,22 +129,23 @@ It's also proved that a use counts exactly when it's dated no later than the kno
 | Rule | Check |
 |-|-|
 | 1 | A covered diversion has a driver for each section, and a section has room for only one |
-| 2 | A section is only given to a driver who knows it and the train on its day. The server says which day that is |
-| 3 | A leg is one unbroken stretch from stop to stop. A new trip allows for the way there, the handover and the way back, and doesn't set off in the past. ‡ A travel time can't outgrow a trip that hasn't begun ‡ |
+| 2 | A section is only given to a driver, or retimed with one, if they know it and the train on its day. The server says which day that is |
+| 3 | A leg is one unbroken stretch from stop to stop. A new trip allows for the way there, the handover and the way back, and doesn't set off in the past. ‡ A travel time can't outgrow a trip that hasn't begun. ‡ A retimed trip still allows for the way there and the handover |
 | 4 | A duty's trips don't go beyond its minutes |
-| 5 | A trip has one train. A duty's trips don't overlap or go beyond its times, and a driver's duties don't overlap. A way back can't outgrow a trip that isn't over, unless that takes all the time or minutes that its duty has ‡ |
+| 5 | A trip has one train. A duty's trips don't overlap or go beyond its times, and a driver's duties don't overlap. A way back can't outgrow a trip that isn't over, unless that takes all the time or minutes that its duty has. ‡ Nor can a new furthest stop, or a new time for it |
 | 8 | What a train has finished, up to its last stop, keeps its driver unless the diversion is canceled ‡ |
 | 9 | Knowledge can't be withdrawn while its driver keeps an unfinished section that needs it, ‡ and a last use never moves earlier. No leg goes beyond its duty |
 | 10 | No section is given a driver once the train has left the stop before it. ‡ A leg only goes beyond its furthest stop if its driver is still with the train, ‡ isn't stood down, and has time for the way back |
 
-A new diversion also overlaps no other of that train's. The checks marked ‡ go by the database's clock, and pass over whatever is due within a minute of it. Knowledge and travel are checked when a driver is booked and when those facts change, so not for plans saved before these checks were added, or if a run's times or a trip's `back_at` or furthest stop are edited by hand.
+A new or retimed diversion also overlaps no other of that train's. The checks marked ‡ go by the database's clock, and pass over whatever is due within a minute of it. Knowledge and travel are checked when a driver is booked and when those facts change, so not for plans saved before these checks were added, or if a trip's `back_at` or a run's day is edited by hand. Rule 11 is guarded by the checks for rules 2, 3 and 9.
 
 **Only tested:**
 
 - That the planner is given every driver who could help, which day each section is on, where each gap ends, which legs are under way and may move, saving and showing a plan, and which reason is given.
 - That a change releases no more than it has to, covering again, giving minutes back, and what completing renews. A plain model of the whole service predicts each step of drawn evenings, on which up to eight trains compete for drivers as the clock passes midnight ([railway.tests](src/railway.tests)). The same model tries every end for each leg that's under way, on drawn journeys that keep losing their drivers. Other tests draw changes at each stage of one journey, and trains with two gaps.
+- Of a retime: which legs it judges and in what order, saving them, its 409s for a closed diversion or a driver who has left, that a leg that's turned back never grows back, and rule 13. The same model predicts each retime of drawn evenings on which trains run late and early.
 - Rule 7: who may say what a driver knows, and that each use goes through the proved rule.
 - That a token stops working when it's said to.
 - Controllers who act at once, retries after crashes, and that generated requests get no 500 (16 seeds).
 
-The longest route is planned in 0.3 s among 1,000 drivers who each know a third of it, and in 2 to 4 s if they know all of it. Covering it again can take several such searches. Removing the way back of 1,000 drivers at once takes 2 s. If other controllers' changes keep conflicting with a plan, all writes wait while it's made once more. A request that gets no turn in 30 s has a 503 and can be sent again, as about half did when 20 of the slowest were sent at once. While a plan takes over a second, `/healthz` may give a 503 too.
+The longest route is planned in 0.3 s among 1,000 drivers who each know a third of it, and in 2 to 4 s if they know all of it. Covering it again can take several such searches. Removing the way back of 1,000 drivers at once takes 2 to 3 s, and retiming a train with 100 legs takes under 1 s. If other controllers' changes keep conflicting with a plan, all writes wait while it's made once more. A request that gets no turn in 30 s has a 503 and can be sent again, as about half did when 20 of the slowest were sent at once. While a plan takes over a second, `/healthz` may give a 503 too.

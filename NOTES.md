@@ -2,7 +2,9 @@
 
 ## Open questions
 
-**Which minute is "now" for a driver who starts back?** Ending a duty takes effect at the next whole minute, but the retiming ticket's cases 3 and 4 have Ann start back at 10:22 and 09:57, the minutes in which the train is retimed. The service follows the cases, so at 10:22:40 she starts back at 10:22. That can leave up to 59 seconds uncounted.
+**Should a longer period bring back knowledge that has already lapsed?** The ticket has a section's period apply at once, but rule 7 says that only a new assessment brings lapsed knowledge back. The service keeps rule 7, so a driver who last used a section 200 days ago stays lapsed when it goes from 180 to 365. That also means that setting 30 by mistake isn't undone by setting 300: those who lapsed in between have to be assessed, or have the knowledge withdrawn and recorded again.
+
+**Should a shorter period take drivers off trains that they're already booked for?** The ticket doesn't say. Rules 2 and 9 call for it, so it does, and the reply also has `uncovered_diversions`.
 
 ## Rules that must always hold
 
@@ -13,16 +15,18 @@
 5. Nobody is booked for two trains at once, or for one before the recorded travel times let them be back from another on that duty.
 6. A train isn't left uncovered if a short relay could drive it, or its drivers who have set off could with up to four others. Otherwise the controller is told which sections are the trouble.
 7. Only training staff say what a driver knows, and lapsed knowledge only comes back by a new assessment.
-8. A section that the train has finished, up to its last stop, never loses its driver or is named as uncovered because a duty ended or knowledge was withdrawn.
+8. A section that the train has finished, up to its last stop, never loses its driver or is named as uncovered because a duty ended, knowledge was withdrawn or a period was shortened.
 9. Nobody keeps an unfinished section that they no longer know, or that lies beyond their duty.
 10. Moving a leg's end never changes who drove a section, or gives anyone more than they know or have the minutes for.
 11. After a retime, nobody keeps an unfinished section that they can't reach, don't know that day, or haven't the duty for.
 12. A driver who can still drive their leg of the retimed train keeps it.
 13. A retime that's refused, or that changes no time, changes nothing.
+14. The `current_until` that a trainer is shown is the last day for which that driver can be booked on that section.
+15. Setting a section's period changes no `last_used_on`, and nothing about anyone's knowledge of another section or of a train type.
 
 ## Other rules
 
-- Knowledge of a section lapses 180 days after it was last used or assessed, and of a train type after 365. It's still current on that last day.
+- Knowledge of a section lasts for that section's period from when it was last used or assessed, and of a train type for 365 days. It's still current on that last day.
 - Days are the railway's, in the zone that TIME_ZONE names. A train that crosses midnight needs the knowledge on both days.
 - Duty minutes count the whole trip: travel from the station where the driver waits, the handover, the drive, and travel back. Waiting for a call is free, but the trip has to end within the duty.
 - A duty's station is taken on trust, even if the travel times leave no time to get there from the driver's last duty.
@@ -53,6 +57,14 @@
 - A leg only grows while its driver is still to join the train or is with it, and their duty hasn't been ended. No other train loses a driver for it. Beyond their furthest stop, `back_at` and the minutes are worked out afresh, and may be less. Otherwise they stay, even if the duty is overrun, but the train has to reach the leg's end within their duty and their minutes.
 - If moving legs or their ends doesn't cover the train either, the sections named are those without a driver that are still the trouble with them moved. If there are none, they're those that stopped the search before.
 
+### A section's period
+
+- It's 180 days until a trainer sets it, to between 30 and 730. Putting the section again leaves it as it is.
+- A new period applies at once, even to an earlier drive that's reported or completed afterward. So a drive on a day that's now beyond the period renews nothing of that section.
+- A shorter period releases a leg only if the train has yet to finish that section, and is due to on a day when the driver's knowledge has now lapsed. The leg is then lost or cut short from there, as if the knowledge were withdrawn. A longer one books nobody until a controller covers the train again.
+- Knowledge that has lapsed when the period is made longer keeps the period that it lapsed under, and so its `current_until`. A period that's shorter still does apply to it.
+- It gets the section's period again from an assessment that's dated after its last use, or from a late report of a drive that would have kept it current, under the period that it kept, until the day that the period was made longer.
+
 ### Retiming
 
 - A retime keeps the sections, stations and stops. No time can be changed to one in the past, but one that has passed can be put off. Everything then goes by the new times, including which sections are finished.
@@ -64,6 +76,6 @@
 - If that trip doesn't fit their duty, even without its later legs, they get off at the last stop, after their first and not yet left, from which they can be back within their minutes and their duty. If none will do, they get off at the next stop, which may be the one where the train stands.
 - If that next stop is their first, or the train now leaves it too early for them, they turn back without boarding. That leg never grows back and later retimes leave its trip alone, but they can be booked afresh for when they're back.
 - Their way there takes as long as their trip allowed for it, or the recorded time if that's now less.
-- Where they get off or turn back becomes their furthest stop, and they lose the leg beyond it. They start back when they reach it, or now if that's later, and a longer way back counts from then. A trip takes at least a minute.
+- Where they get off or turn back becomes their furthest stop, and they lose the leg beyond it. They start back when they reach it, or in the minute that the clock shows if that's later, and a longer way back counts from then. A trip takes at least a minute.
 - Their later legs then give way, and a trip that's still too long is overrun, both as for a longer way back. The duty is listed by each retime that works its trip out afresh and finds it too long.
 - They keep their leg up to the last stop before the first unfinished section that they don't know on its new day, or that the train doesn't finish within their duty and their minutes.

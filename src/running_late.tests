@@ -250,7 +250,8 @@ test "a driver isn't left on a train that's submitted while two controllers reti
       else => retime(put_off("10:00", 30))
     })
 
-    expect replies.map(reply => reply.status()) == [201, 200, 200] and legs_of(shown(2)) == []
+    expect replies.map(reply => reply.status()) == [201, 200, 200]
+    expect legs_of(shown(replies[0].int_at("id"))) == []
     is_later = shown(1).text_at("departs_at") == today_at("10:30")
     expect minutes_left("ANN") == if is_later { 300 } else { 310 }
   })

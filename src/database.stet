@@ -466,5 +466,9 @@ pub Migrations is db.Schema {
                 from trip other where other.duty_id = duty.id))
         """,
     ),
+    db.step(
+      "add_section_lapse_days",
+      "alter table section add lapse_days int not null default 180 check (lapse_days between 30 and 730)",
+    ),
   ]
 }

@@ -370,3 +370,10 @@ test "a trip that an older build saved is retimed, even if it doesn't name its d
     expect trip_of(act_on(1, "cover"), 0) == "08:55 to 10:30, 95 minutes"
   })
 }
+
+test "a section that an older build saved has a period of 180 days" {
+  test_db.run(server.main, Migrations.steps[..30], inserts: [older_builds_rows], () => {
+    expect admin().get("/sections").int_at("items.0.lapse_days") == 180
+    expect admin().get("/drivers/ANN/knowledge").text_at("items.0.current_until") == "2027-07-31"
+  })
+}

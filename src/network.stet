@@ -5,6 +5,7 @@ import sql { Row }
 import server/db { Page, Tx }
 import server/http { SignedIn, Staff }
 import server/verbs { Verbs }
+import ./knowledge { LapseDays }
 import ./names { Code, Name }
 import ./paging { Paging }
 import ./refusals { invalid }
@@ -43,7 +44,12 @@ pub fn has_station(edit tx: Tx, code: Str) -> Bool {
 
 // The track between two stations, in either direction. Two lines between the same stations are
 // different sections.
-pub data Section is Json, Row { code: Text, from_station: Text, to_station: Text }
+pub data Section is Json, Row {
+  code: Text,
+  from_station: Text,
+  to_station: Text,
+  lapse_days: LapseDays,
+}
 
 pub fn Section.joins(self, one: Str, other: Str) -> Bool {
   (@from_station == one and @to_station == other) or (@from_station == other and @to_station == one)

@@ -1,10 +1,10 @@
 // Gathers what the planner has to know about the drivers who are on duty.
 import sql { Row }
-import time { Date }
 import server/db { Tx }
 import server/row
 import ./calendar
-import ./knowledge { Knowledge, Subject }
+import ./entries { Entry }
+import ./knowledge { Knowledge }
 import ./planning/request { Request }
 import ./planning/route { Minute, Minutes, Route, Run }
 import ./planning/standby { Standby, Trip, UnderWay }
@@ -153,20 +153,18 @@ fn booked_trips(edit tx: Tx, duties: [DutyRow]) -> Map<Int, List<Trip>> {
   by_duty
 }
 
-data KnowledgeRow is Row { driver: Text, subject: Subject, code: Text, last_used_on: Date }
-
 // Returns what each driver knows of this route and its train.
 fn knowledge_of(edit tx: Tx, duties: [DutyRow], route: Route) -> Map<Text, Knowledge> {
   (drivers, sections) = (duties.map(duty => duty.driver), route.runs.map(run => run.section))
-  rows = tx.all<KnowledgeRow>("""
-    select * from knowledge
+  rows = tx.all<Entry>("""
+    select * from {entries.all()} entry
     where driver = any({drivers}) and (code = any({sections}) or code = {route.train_type})
     """)
 
   var by_driver = Map<Text, Knowledge>()
   for known in rows {
     by_driver.get_or_insert(known.driver, Knowledge {})
-      .record(known.subject, known.code, known.last_used_on.day_number())
+      .record(known.period(), known.code, known.last_used_on.day_number())
   }
 
   by_driver

@@ -1,13 +1,14 @@
 // The routes by which training staff record drivers, and what they know.
 import error
 import json { Json }
-import sql { Row }
+import sql
 import time { Date }
 import server/db { Page, Tx }
 import server/http { SignedIn }
 import server/verbs { Verbs }
 import ./access { Trainer }
 import ./calendar { RecentDate }
+import ./entries { Entry }
 import ./knowledge { Subject }
 import ./names { Code }
 import ./network { Named, Naming }
@@ -41,8 +42,6 @@ pub fn has_driver(edit tx: Tx, code: Str) -> Bool {
   tx.one<Text>("select code from driver where code = {code}") is not none
 }
 
-data Entry is Row { subject: Subject, code: Text, last_used_on: Date }
-
 data EntryView is Json {
   subject: Subject,
   code: Text,
@@ -51,22 +50,23 @@ data EntryView is Json {
   is_current: Bool,
 }
 
-fn Entry.view(self, today: knowledge.Day) -> EntryView {
+fn view_of(entry: Entry, today: knowledge.Day) -> EntryView {
   EntryView {
-    subject: @subject,
-    code: @code,
-    last_used_on: @last_used_on,
-    current_until: @last_used_on.plus_days(@subject.lapse_days) else panic("a use is in the past"),
-    is_current: knowledge.is_current(@subject, @last_used_on.day_number(), today),
+    subject: entry.subject,
+    code: entry.code,
+    last_used_on: entry.last_used_on,
+    current_until: entry.last_used_on.plus_days(entry.period().days())
+      else panic("a use is in the past"),
+    is_current: entry.is_current(today),
   }
 }
 
 fn list_knowledge(_: SignedIn<Text>, edit tx: Tx, driver: Code, paging: Paging) -> Page<EntryView> {
   if not has_driver(edit tx, driver) { fail error.not_found() }
-  entries: sql.Rows<Entry> = "select * from knowledge where driver = {driver}"
+  known = entries.all().where("driver = {driver}")
   today = calendar.today()
-  page = tx.page<Entry>(entries, "subject, code", paging.page())
-  Page { items: page.items.map(entry => entry.view(today)), next: page.next }
+  page = tx.page<Entry>(known, "subject, code", paging.page())
+  Page { items: page.items.map(entry => view_of(entry, today)), next: page.next }
 }
 
 data Assessment is Json { assessed_on: RecentDate }

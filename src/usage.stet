@@ -3,18 +3,20 @@ import sql { Row }
 import time { Date }
 import server/db { Tx }
 import ./calendar
+import ./entries { Entry }
 import ./knowledge { Day, Subject }
 import ./times { Time }
 
 // Returns false, and changes nothing, if the driver didn't know the subject on that day.
 pub fn record(edit tx: Tx, driver: Str, subject: Subject, code: Str, day: Day) -> Bool {
-  last_used = tx.one<Date>("""
-    select last_used_on from knowledge
+  entry = tx.one<Entry>("""
+    select * from {entries.all()} entry
     where driver = {driver} and subject = {subject} and code = {code}
     """)
+    else return false
 
   renewed =
-    knowledge.after_use(subject, last_used.map(date => date.day_number()), day) else return false
+    knowledge.after_use(entry.period(), entry.last_used_on.day_number(), day) else return false
   tx.must_change("""
     update knowledge set last_used_on = {Date.from_day_number(renewed)}
     where driver = {driver} and subject = {subject} and code = {code}

@@ -1,6 +1,7 @@
 // Compares the planner with a slow model that tries every driver on every stretch. The model is
 // written from SPEC.md and NOTES.md, and calls none of the planner's code.
 import random { Rng }
+import ../knowledge { LapseDays }
 import ./planner
 import ./request { Request }
 import ./route { Minute, Minutes, Run }
@@ -15,7 +16,8 @@ fn cost(request: Request, driver: Standby, first: Int, end: Int) -> Int? {
   if runs[1..].any(run => run.follows_booked_leg) { return none }
 
   for run in runs {
-    if run.day > (try driver.knowledge.sections.get(run.section)) + 180 { return none }
+    section = try driver.knowledge.sections.get(run.section)
+    if run.day > section.last_used + section.lapse_days { return none }
     if run.day > (try driver.knowledge.train_types.get("TGV")) + 365 { return none }
   }
 
@@ -130,7 +132,10 @@ fn random_driver(edit rng: Rng, line: Str) -> Standby {
   if rng.below(4) == 0 { driver = waiting_at("Z", line) }
 
   for section in driver.knowledge.sections.keys() {
-    if rng.below(4) == 0 { driver.knowledge.sections[section] = 819 + rng.below(3) }
+    if rng.below(4) == 0 {
+      days = LapseDays(rng.between(30, 730))
+      driver.knowledge.record(:section(days), section, 999 - days + rng.below(3))
+    }
   }
 
   if rng.below(8) == 0 { driver.knowledge.train_types["TGV"] = 634 + rng.below(3) }

@@ -5,8 +5,8 @@ import ./route { Run }
 import ./standby { Standby, Trip, UnderWay }
 
 pub spec fn is_current_on(driver: Standby, train_type: Text, run: Run) -> Bool {
-  driver.knowledge.sections.get(run.section) is some(section_used)
-    and run.day - section_used <= 180
+  driver.knowledge.sections.get(run.section) is some(section)
+    and run.day - section.last_used <= section.lapse_days
     and driver.knowledge.train_types.get(train_type) is some(train_used)
     and run.day - train_used <= 365
 }

@@ -28,7 +28,7 @@ pub fn route_through(letters: Str) -> Route {
 pub fn waiting_at(station: Str, line: Str) -> Standby {
   var knowledge = Knowledge {}, travel = Map<Text, Minutes>()
   knowledge.record(:train_type, "TGV", 1000)
-  for at in 1..line.size { knowledge.record(:section, line[at - 1..at + 1], 1000) }
+  for at in 1..line.size { knowledge.record(:section(180), line[at - 1..at + 1], 1000) }
   for at in 0..line.size { travel[line[at..at + 1]] = 20 }
 
   Standby {

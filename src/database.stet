@@ -470,5 +470,58 @@ pub Migrations is db.Schema {
       "add_section_lapse_days",
       "alter table section add lapse_days int not null default 180 check (lapse_days between 30 and 730)",
     ),
+
+    // Knowledge that has lapsed when its section's period is made longer keeps the period that it
+    // had, and notes that day. Both are null for any other.
+    db.step(
+      "add_knowledge_kept_days",
+      """
+        alter table knowledge add kept_days int check (kept_days between 30 and 730),
+          add lengthened_on date, add check ((kept_days is null) = (lengthened_on is null))
+        """,
+    ),
+
+    // These two take the place of rules that gave every section 180 days.
+    db_rules.on_update(
+      "driver_knows_section_and_train_by_period",
+      "run",
+      """
+        (new.trip_id, new.section) is not distinct from (old.trip_id, old.section) or not exists (
+          select 1 from trip
+            join duty on duty.id = trip.duty_id
+            join diversion on diversion.id = new.diversion_id
+            join section on section.code = new.section
+          where trip.id = new.trip_id and 2 > (
+            select count(*) from knowledge
+            where knowledge.driver = duty.driver
+              and (knowledge.subject, knowledge.code)
+                in (('section', new.section), ('train_type', diversion.train_type))
+              and knowledge.last_used_on + case knowledge.subject
+                  when 'section' then least(knowledge.kept_days, section.lapse_days) else 365 end
+                >= greatest(new.arrives_on, (new.arrives_at at time zone 'UTC')::date - 1)))
+        """,
+    ),
+    db_rules.on_update(
+      "retimed_run_is_known_by_period",
+      "run",
+      """
+        new.arrives_at = old.arrives_at or not exists (
+          select 1 from run saved
+            join trip on trip.id = saved.trip_id
+            join duty on duty.id = trip.duty_id
+            join diversion on diversion.id = saved.diversion_id
+            join section on section.code = saved.section
+          where saved.diversion_id = new.diversion_id and saved.position = new.position and 2 > (
+            select count(*) from knowledge
+            where knowledge.driver = duty.driver
+              and (knowledge.subject, knowledge.code)
+                in (('section', saved.section), ('train_type', diversion.train_type))
+              and knowledge.last_used_on + case knowledge.subject
+                  when 'section' then least(knowledge.kept_days, section.lapse_days) else 365 end
+                >= greatest(saved.arrives_on, (saved.arrives_at at time zone 'UTC')::date - 1)))
+        """,
+    ),
+    db_rules.drop("driver_knows_section_and_train"),
+    db_rules.drop("retimed_run_is_known_on_its_day"),
   ]
 }

@@ -6,7 +6,7 @@ import ./main as server
 import ./retiming_scenes { retime }
 import ./scenes {
   act_on, divert_with_long_stops, shown, trip_of, admin, divert, lay_section, teach, hire,
-  set_travel, move_clock_to, post_duty, stand_by, test_keys, with_roads,
+  set_travel, move_clock_to, post_duty, stand_by, test_keys, with_roads, set_period,
 }
 
 with scenarios, Keys, keys.KeyChecks = test_keys()
@@ -170,11 +170,14 @@ fn booking_bo_on(day: Sql) -> Text? {
 
 test "a run can only be given to a driver who knows it and its train on its day" {
   with_ann_booked(() => {
-    (what, oldest, lapsed) = each(
-      ("section/BC", "2026-09-02", "2026-09-01"),
-      ("train_type/TGV", "2026-03-01", "2026-02-28"),
+    (what, days, oldest, lapsed) = each(
+      ("section/BC", 180, "2026-09-02", "2026-09-01"),
+      ("section/BC", 30, "2027-01-30", "2027-01-29"),
+      ("section/BC", 730, "2025-03-01", "2025-02-28"),
+      ("train_type/TGV", 180, "2026-03-01", "2026-02-28"),
     )
 
+    _ = set_period("BC", days)
     on_march_1: Sql = "update run set arrives_on = '2027-03-01'"
     on_march_2: Sql = "update run set arrives_on = '2027-03-02'"
     rule = "driver_knows_section_and_train"
@@ -300,11 +303,16 @@ test "a leg can only go beyond its furthest stop if its driver is with the train
 test "a run can only be retimed to a day on which its driver knows it" {
   with_ann_booked(() => {
     later: Sql = "update run set arrives_at = '2027-03-01 10:29Z' where section = 'AB'"
-    expect_broken("retimed_run_is_known_on_its_day", [
+    expect_broken("retimed_run_is_known_by_period", [
       later,
       "update run set arrives_on = '2027-08-01'",
     ])
     expect refusal([later, "update run set arrives_on = '2027-07-31'"]) is none
+
+    _ = set_period("AB", 179)
+    expect_broken("retimed_run_is_known_by_period", [
+      "update run set arrives_at = '2027-03-01 10:28Z' where section = 'AB'",
+    ])
   })
 }
 

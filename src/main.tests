@@ -18,6 +18,7 @@ fn set_up_team(name: Str) -> Customer {
   }
 
   _ = trainer.delete("/drivers/{driver}/knowledge/section/CD")
+  _ = trainer.put("/sections/BC/lapse", `{"days":90}`)
   _ = trainer.post(
     "/drivers/{driver}/uses",
     `{"day":"2027-02-02","train_type":"TGV","sections":["AB"]}`,
@@ -64,7 +65,7 @@ fn set_up_team(name: Str) -> Customer {
     staff_only: ["/accounts/*"],
     refused: [
       (controller, "POST PUT DELETE /drivers/* /stations/* /sections/* /train-types/*"),
-      (trainer, "POST PUT DELETE /* except /drivers/*"),
+      (trainer, "POST PUT DELETE /* except /drivers/* /sections/:code/lapse"),
     ],
   }
 }

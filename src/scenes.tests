@@ -57,6 +57,10 @@ pub fn teach(driver: Str, what: Str, date: Str) -> Reply {
   admin().put("/drivers/{driver}/knowledge/{what}", json.object().put("assessed_on", date).finish())
 }
 
+pub fn set_period(section: Str, days: Int) -> Reply {
+  admin().put("/sections/{section}/lapse", json.object().put("days", days).finish())
+}
+
 // Adds a driver who was assessed on the TGV and on `sections` a month ago, or on nothing if
 // there are none.
 pub fn hire(driver: Str, sections: [Str]) {

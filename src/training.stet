@@ -1,15 +1,16 @@
-// The routes by which training staff record drivers, and what they know.
+// The routes by which training staff record drivers, what they know, and how long that lasts.
 import error
 import json { Json }
 import sql
 import time { Date }
 import server/db { Page, Tx }
 import server/http { SignedIn }
+import server/row_ids
 import server/verbs { Verbs }
 import ./access { Trainer }
 import ./calendar { RecentDate }
 import ./entries { Entry }
-import ./knowledge { Subject }
+import ./knowledge { LapseDays, Subject }
 import ./names { Code }
 import ./network { Named, Naming }
 import ./paging { Paging }
@@ -24,6 +25,7 @@ pub fn add_routes(edit router: http.Router<Text>) {
   router.change("PUT /drivers/:driver/knowledge/:subject/:code", assess)
   router.change("DELETE /drivers/:driver/knowledge/:subject/:code", withdraw)
   router.change("POST /drivers/:driver/uses", record_drive)
+  router.change("PUT /sections/:code/lapse", set_period)
 }
 
 fn list_drivers(_: SignedIn<Text>, paging: Paging) -> Page<Named> {
@@ -123,4 +125,14 @@ fn record_drive(_: Trainer, edit tx: Tx, driver: Code, drive: Drive) {
 fn not_current(field: Str) -> error.Error {
   refusal = error.conflict("wasn't current that day, so it needs an assessment", "not_current")
   error.with_field(refusal, field)
+}
+
+data NewPeriod is Json { days: LapseDays }
+
+data PeriodView is Json { code: Text, lapse_days: LapseDays }
+PeriodView is row_ids.Searchable { skip code }  // A section is never deleted.
+
+fn set_period(_: Trainer, edit tx: Tx, code: Code, new: NewPeriod) -> PeriodView {
+  tx.must_change("update section set lapse_days = {new.days} where code = {code}")
+  PeriodView { code, lapse_days: new.days }
 }

@@ -1,0 +1,197 @@
+// How long knowledge of a section lasts. Each scene begins at 08:00 on 1 June 2027.
+import json
+import keys
+import time
+import server/scenarios { Reply, kill, move_clock, start }
+import ./retiming_scenes { times_of }
+import ./scenes {
+  act_on, admin, gaps_of, hire, last_used, lay_section, legs_of, new_account, released_by,
+  set_period, teach, test_keys, with_roads,
+}
+
+with scenarios, Keys, keys.KeyChecks = test_keys()
+
+// `day` is in 2027, as in "06-01".
+fn go_to(day: Str, clock: Str) {
+  moment = time.parse("2027-{day}T{clock}:00Z") else panic("it's a time")
+  move_clock(moment - Clock.now().round_down(1m))
+}
+
+// Ann was assessed on 1 April for the TGV, AB and BC.
+fn with_ann(scene: fn()) {
+  with_roads(() => {
+    go_to("06-01", "08:00")
+    hire("ANN", [])
+    for what in ["train_type/TGV", "section/AB", "section/BC"] {
+      expect teach("ANN", what, "2027-04-01").status() == 204
+    }
+
+    scene()
+  })
+}
+
+// Adds a driver who was assessed for the TGV on 1 April, and for BC on `date`.
+fn hire_for_bc(driver: Str, date: Str) {
+  hire(driver, [])
+  expect teach(driver, "train_type/TGV", "2027-04-01").status() == 204
+  expect teach(driver, "section/BC", date).status() == 204
+}
+
+// The driver waits at A for 20 hours from 08:00 that day.
+fn put_on_duty(driver: Str, day: Str) {
+  starts = time.parse("2027-{day}T08:00:00Z") else panic("it's a time")
+  duty = json.object().put("driver", driver).put("station", "A").put("minutes", 400)
+  body = duty.put("starts_at", starts).put("ends_at", starts + 20h).finish()
+  expect admin().post("/duties", body).status() == 201
+}
+
+const usual_times = "10:00 10:20 10:25 10:45"
+
+// Like `times_of`, for a train that leaves on `day`.
+fn times_on(day: Str, stations: Str, clocks: Str) -> Text {
+  next = (time.parse("2027-{day}T00:00:00Z") else panic("it's a day")) + 24h
+  times_of(stations, clocks)
+    .replace("2027-03-01", "2027-{day}")
+    .replace("2027-03-02", time.format(next)[..10])
+}
+
+fn submit_on(day: Str, stations: Str = "ABC", clocks: Str = usual_times) -> Reply {
+  head = json.object().put("train", stations).put("train_type", "TGV").put("origin", stations[..1])
+  times = times_on(day, stations, clocks)
+  admin().post("/diversions", "{head.finish().trim_suffix("}")},{times[1..]}")
+}
+
+fn report_bc(driver: Str, date: Str) -> Reply {
+  drive = json.object().put("day", date).put("train_type", "TGV").put("sections", ["BC"])
+  admin().post("/drivers/{driver}/uses", drive.finish())
+}
+
+// Returns those of AB, BC and CD.
+fn periods() -> List<Int> {
+  sections = admin().get("/sections")
+  List.filled_by(3, at => sections.int_at("items.{at}.lapse_days"))
+}
+
+// Returns what a trainer is shown, as in "current until 2027-06-30" or "lapsed after 2027-05-31".
+fn standing(driver: Str, code: Str) -> Text {
+  known = admin().get("/drivers/{driver}/knowledge")
+  for at in 0..known.int_at("items.size") {
+    if known.text_at("items.{at}.code") != code { continue }
+    state = if known.json_at("items.{at}.is_current") == "true" {
+      "current until"
+    } else {
+      "lapsed after"
+    }
+
+    return "{state} {known.text_at("items.{at}.current_until")}"
+  }
+
+  "not known"
+}
+
+// ## The ticket's cases
+
+test "a period is 180 until it's set, and outlasts putting the section again and a restart" {
+  with_ann(() => {
+    expect periods() == [180, 180, 180]
+    reply = new_account("trainer").put("/sections/BC/lapse", `{"days":90}`)
+    expect reply.status() == 200
+    expect reply.text_at("code") == "BC" and reply.int_at("lapse_days") == 90
+    expect periods() == [180, 90, 180]
+
+    expect lay_section("BC", "B", "C").status() == 204 and periods() == [180, 90, 180]
+    kill()
+    start([])
+    expect periods() == [180, 90, 180]
+  })
+}
+
+test "a shorter period brings forward the last day for that section alone" {
+  with_ann(() => {
+    for code in ["AB", "BC"] { expect standing("ANN", code) == "current until 2027-09-28" }
+    _ = set_period("BC", 90)
+    expect standing("ANN", "BC") == "current until 2027-06-30"
+    expect standing("ANN", "AB") == "current until 2027-09-28"
+    expect standing("ANN", "TGV") == "current until 2028-03-31"
+    for code in ["AB", "BC", "TGV"] { expect last_used("ANN", code) == "2027-04-01" }
+
+    for day in ["06-30", "07-01"] { put_on_duty("ANN", day) }
+    expect legs_of(submit_on("06-30")) == ["ANN A-C"]
+    too_late = submit_on("07-01")
+    expect too_late.text_at("status") == "uncovered" and gaps_of(too_late) == ["BC route_not_known"]
+  })
+}
+
+test "a longer period lets a driver be booked beyond 180 days, on that section alone" {
+  with_ann(() => {
+    _ = set_period("BC", 365)
+    expect standing("ANN", "BC") == "current until 2028-03-31"
+
+    put_on_duty("ANN", "10-15")
+    whole = submit_on("10-15")
+    expect whole.text_at("status") == "uncovered" and gaps_of(whole) == ["AB route_not_known"]
+    expect legs_of(submit_on("10-15", "BC", "10:25 10:45")) == ["ANN B-C"]
+  })
+}
+
+test "a period applies to those who are assessed later, and decides whether a drive counts" {
+  with_ann(() => {
+    _ = set_period("BC", 90)
+    hire_for_bc("BO", "2027-03-03")
+    hire_for_bc("CY", "2027-03-02")
+    expect standing("BO", "BC") == "current until 2027-06-01"
+    expect standing("CY", "BC") == "lapsed after 2027-05-31"
+
+    expect report_bc("BO", "2027-06-01").status() == 204
+    expect standing("BO", "BC") == "current until 2027-08-30"
+    refused = report_bc("CY", "2027-06-01")
+    expect refused.status() == 409 and refused.text_at("code") == "not_current"
+  })
+}
+
+test "completing a diversion renews each section for its own period" {
+  with_ann(() => {
+    _ = set_period("BC", 90)
+    put_on_duty("ANN", "06-01")
+    _ = submit_on("06-01")
+    go_to("06-01", "10:46")
+    expect act_on(1, "complete").status() == 200
+    expect standing("ANN", "AB") == "current until 2027-11-28"
+    expect standing("ANN", "BC") == "current until 2027-08-30"
+  })
+}
+
+test "a train that's put off until after the period's last day loses its driver" {
+  with_ann(() => {
+    _ = set_period("BC", 90)
+    put_on_duty("ANN", "06-30")
+    expect legs_of(submit_on("06-30", "ABC", "23:00 23:20 23:25 23:45")) == ["ANN A-C"]
+    reply = admin().put("/diversions/1/times", times_on("06-30", "ABC", "23:20 23:40 23:45 24:05"))
+    expect legs_of(reply) == [] and released_by(reply) == "[1]"
+  })
+}
+
+test "a trainer or an admin can set 30 to 730 days, on a section that's on record" {
+  with_ann(() => {
+    trainer = new_account("trainer")
+    for caller in [trainer, admin()] {
+      expect caller.put("/sections/CD/lapse", `{"days":30}`).int_at("lapse_days") == 30
+      expect caller.put("/sections/CD/lapse", `{"days":730}`).int_at("lapse_days") == 730
+    }
+
+    for body in [
+      `{"days":29}`,
+      `{"days":731}`,
+      `{"days":90.5}`,
+      `{"days":"90"}`,
+      `{"days":null}`,
+      `{}`,
+    ] {
+      expect trainer.put("/sections/CD/lapse", body).status() == 400
+    }
+
+    expect new_account("controller").put("/sections/CD/lapse", `{"days":90}`).status() == 403
+    expect trainer.put("/sections/XY/lapse", `{"days":90}`).status() == 404
+    expect periods() == [180, 180, 730]
+  })
+}

@@ -523,5 +523,18 @@ pub Migrations is db.Schema {
     ),
     db_rules.drop("driver_knows_section_and_train"),
     db_rules.drop("retimed_run_is_known_on_its_day"),
+
+    // The database doesn't know the time zone, so this takes the earliest day that it could be.
+    db_rules.on_update(
+      "longer_period_revives_nothing",
+      "section",
+      """
+        new.lapse_days <= old.lapse_days or not exists (
+          select 1 from knowledge
+          where knowledge.subject = 'section' and knowledge.code = new.code
+            and least(knowledge.kept_days, new.lapse_days) > old.lapse_days
+            and knowledge.last_used_on + old.lapse_days < (now() at time zone 'UTC')::date - 1)
+        """,
+    ),
   ]
 }

@@ -237,6 +237,21 @@ test "knowledge can't go while its driver keeps an unfinished section that needs
   })
 }
 
+test "a period can only be made longer if what has lapsed stays lapsed, and that can't be booked" {
+  with_ann_booked(() => {
+    _ = (
+      admin().delete("/drivers/BO/knowledge/section/BC"),
+      teach("BO", "section/BC", "2026-08-31"),
+    )
+    expect_broken("longer_period_revives_nothing", ["update section set lapse_days = 181"])
+    expect not is_refused("update section set lapse_days = 181 where code <> 'BC'")
+
+    expect set_period("BC", 365).status() == 200
+    refused = booking_bo_on("update run set arrives_on = '2027-03-01'")
+    expect (refused else "").contains("driver_knows_section_and_train")
+  })
+}
+
 test "what a train has finished, up to its last stop, keeps its driver" {
   with_ann_booked(() => {
     release: Sql = "update run set trip_id = null"

@@ -2,6 +2,7 @@
 // it's to be shown, renewed or booked on, so that those can't disagree.
 import sql { Row }
 import time { Date }
+import server/db { Tx }
 import ./knowledge { Day, LapseDays, Period, Subject }
 
 pub data Entry is Row {
@@ -9,12 +10,13 @@ pub data Entry is Row {
   subject: Subject,
   code: Text,
   last_used_on: Date,
-  lapse_days: LapseDays?,  // of a section
+  lapse_days: LapseDays?,  // for a section: its period, or a shorter one that this has kept
+  lengthened_on: Date?,    // when it missed a longer period, by having lapsed
 }
 
 pub fn all() -> sql.Rows<Entry> {
   """
-    select knowledge.*, section.lapse_days
+    select knowledge.*, least(knowledge.kept_days, section.lapse_days) as lapse_days
     from knowledge left join section on knowledge.subject = 'section' and section.code = knowledge.code
     """
 }
@@ -28,4 +30,14 @@ pub fn Entry.period(self) -> Period {
 
 pub fn Entry.is_current(self, day: Day) -> Bool {
   knowledge.is_current(@period(), @last_used_on.day_number(), day)
+}
+
+// Has the knowledge that has lapsed under the section's period of `days` keep that period, or a
+// shorter one that it has kept before. A longer one would otherwise bring it back unassessed.
+pub fn keep_lapsed(edit tx: Tx, section: Str, days: LapseDays, today: Day) {
+  date = Date.from_day_number(today)
+  tx.execute("""
+    update knowledge set kept_days = least(kept_days, {days}), lengthened_on = {date}
+    where subject = 'section' and code = {section} and last_used_on + {days}::int < {date}
+    """)
 }

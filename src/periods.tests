@@ -195,3 +195,88 @@ test "a trainer or an admin can set 30 to 730 days, on a section that's on recor
     expect periods() == [180, 180, 730]
   })
 }
+
+// ## A longer period, and knowledge that has lapsed
+
+test "a longer period reaches knowledge on its last day, and doesn't bring back what has lapsed" {
+  with_ann(() => {
+    hire_for_bc("BO", "2026-12-03")
+    hire_for_bc("CY", "2026-12-02")
+    _ = set_period("BC", 365)
+    expect standing("BO", "BC") == "current until 2027-12-03"
+    expect standing("CY", "BC") == "lapsed after 2027-05-31"
+      and last_used("CY", "BC") == "2026-12-02"
+
+    put_on_duty("CY", "06-01")
+    expect gaps_of(submit_on("06-01", "BC", "10:25 10:45")) == ["BC route_not_known"]
+    expect report_bc("CY", "2027-06-01").text_at("code") == "not_current"
+
+    // Sending the old assessment again isn't a new one.
+    expect teach("CY", "section/BC", each("2026-12-01", "2026-12-02")).status() == 204
+    expect standing("CY", "BC") == "lapsed after 2027-05-31"
+
+    _ = teach("CY", "section/BC", "2027-06-01")
+    expect standing("CY", "BC") == "current until 2028-05-31"
+    expect legs_of(act_on(1, "cover")) == ["CY B-C"]
+  })
+}
+
+test "what has lapsed keeps the shortest period that it has had since" {
+  with_ann(() => {
+    for (days, last_day) in [
+      (60, "05-31"),
+      (180, "05-31"),
+      (730, "05-31"),
+      (30, "05-01"),
+      (45, "05-01"),
+      (180, "05-01"),
+    ] {
+      expect set_period("BC", days).status() == 200
+      expect standing("ANN", "BC") == "lapsed after 2027-{last_day}"
+    }
+  })
+}
+
+test "whether knowledge has lapsed by then goes by the railway's day" {
+  with_ann(() => {
+    _ = set_period("BC", 61)
+    (zone, day, clock, expected) = each(
+      ("Europe/Paris", "06-01", "22:00", "lapsed after 2027-06-01"),
+      ("America/New_York", "06-02", "03:58", "current until 2027-06-30"),
+    )
+
+    start(["TIME_ZONE={zone}"])
+    go_to(day, clock)
+    expect set_period("BC", 90).status() == 200 and standing("ANN", "BC") == expected
+  })
+}
+
+test "a drive comes to the same whether it's reported before the period is made longer, or after" {
+  with_ann(() => {
+    (driven_on, expected) = each(
+      ("2027-03-01", "lapsed after 2027-05-11"),
+      ("2027-04-21", "lapsed after 2027-05-31"),
+      ("2027-04-22", "current until 2028-04-21"),
+      ("2027-05-11", "current until 2028-05-10"),
+      ("2027-05-12", "lapsed after 2027-05-11"),
+    )
+
+    is_late = each(false, true)
+    _ = set_period("BC", 40)
+    if not is_late { _ = report_bc("ANN", driven_on) }
+    _ = set_period("BC", 365)
+    go_to("08-01", "08:00")
+    if is_late { _ = report_bc("ANN", driven_on) }
+    expect standing("ANN", "BC") == expected
+  })
+}
+
+test "a section's period doesn't touch a train type that has the same code" {
+  with_ann(() => {
+    _ = lay_section("TGV", "A", "D")
+    for days in [30, 730] {
+      expect set_period("TGV", days).status() == 200
+      expect standing("ANN", "TGV") == "current until 2028-03-31"
+    }
+  })
+}

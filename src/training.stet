@@ -85,7 +85,8 @@ fn assess(_: Trainer, edit tx: Tx, driver: Code, subject: Subject, code: Code, g
   tx.execute("""
     insert into knowledge values ({driver}, {subject}, {code}, {given.assessed_on})
     on conflict (driver, subject, code)
-    do update set last_used_on = greatest(knowledge.last_used_on, excluded.last_used_on)
+    do update set last_used_on = excluded.last_used_on, kept_days = null, lengthened_on = null
+    where excluded.last_used_on > knowledge.last_used_on
     """)
 }
 
@@ -133,6 +134,11 @@ data PeriodView is Json { code: Text, lapse_days: LapseDays }
 PeriodView is row_ids.Searchable { skip code }  // A section is never deleted.
 
 fn set_period(_: Trainer, edit tx: Tx, code: Code, new: NewPeriod) -> PeriodView {
+  section = error.found(network.find_sections(edit tx, [code]).get(code))
+  if new.days > section.lapse_days {
+    entries.keep_lapsed(edit tx, code, section.lapse_days, calendar.today())
+  }
+
   tx.must_change("update section set lapse_days = {new.days} where code = {code}")
   PeriodView { code, lapse_days: new.days }
 }

@@ -21,6 +21,16 @@ pub fn record(edit tx: Tx, driver: Str, subject: Subject, code: Str, day: Day) -
     update knowledge set last_used_on = {Date.from_day_number(renewed)}
     where driver = {driver} and subject = {subject} and code = {code}
     """)
+
+  // A late report can show that it hadn't lapsed after all when its period was made longer.
+  if entry.lengthened_on is some(date)
+      and knowledge.is_current(entry.period(), renewed, date.day_number()) {
+    tx.must_change("""
+      update knowledge set kept_days = null, lengthened_on = null
+      where driver = {driver} and subject = {subject} and code = {code}
+      """)
+  }
+
   true
 }
 
@@ -34,7 +44,8 @@ pub fn record_diversion(edit tx: Tx, diversion_id: Int, train_type: Str) {
     """)
 
   for run in driven {
-    // Knowledge that a trainer has withdrawn since the train ran stays withdrawn.
+    // Knowledge that a trainer has withdrawn since the train ran stays withdrawn, and what has
+    // lapsed under a shorter period stays lapsed.
     day = calendar.day_of(run.arrives_at.moment())
     _ = record(edit tx, run.driver, :section, run.section, day)
     _ = record(edit tx, run.driver, :train_type, train_type, day)

@@ -524,7 +524,7 @@ pub Migrations is db.Schema {
     db_rules.drop("driver_knows_section_and_train"),
     db_rules.drop("retimed_run_is_known_on_its_day"),
 
-    // The database doesn't know the time zone, so this takes the earliest day that it could be.
+    // The database doesn't know the time zone, so these two take the earliest day that it could be.
     db_rules.on_update(
       "longer_period_revives_nothing",
       "section",
@@ -534,6 +534,21 @@ pub Migrations is db.Schema {
           where knowledge.subject = 'section' and knowledge.code = new.code
             and least(knowledge.kept_days, new.lapse_days) > old.lapse_days
             and knowledge.last_used_on + old.lapse_days < (now() at time zone 'UTC')::date - 1)
+        """,
+    ),
+    db_rules.on_update(
+      "shorter_period_releases_unfinished_runs",
+      "section",
+      """
+        new.lapse_days >= old.lapse_days or not exists (
+          select 1 from duty
+            join trip on trip.duty_id = duty.id
+            join run on run.trip_id = trip.id
+            join knowledge on knowledge.driver = duty.driver
+          where run.section = new.code and knowledge.subject = 'section' and knowledge.code = new.code
+            and duty.ends_at > clock_timestamp()
+            and run.arrives_at > clock_timestamp() + interval '1 minute'
+            and knowledge.last_used_on + new.lapse_days < (run.arrives_at at time zone 'UTC')::date - 1)
         """,
     ),
   ]

@@ -237,6 +237,25 @@ test "knowledge can't go while its driver keeps an unfinished section that needs
   })
 }
 
+test "a period can't be made so short that a driver keeps an unfinished section that has lapsed" {
+  with_ann_booked(() => {
+    _ = (
+      admin().delete("/drivers/BO/knowledge/section/BC"),
+      teach("BO", "section/BC", "2027-01-01"),
+    )
+    expect act_on(2, "cover").text_at("legs.0.driver") == "BO"
+
+    // That's 59 days ago, and the database allows one for the time zone.
+    expect not is_refused("update section set lapse_days = 58")
+    expect_broken("shorter_period_releases_unfinished_runs", ["update section set lapse_days = 57"])
+    expect not is_refused("update section set lapse_days = 30 where code <> 'BC'")
+
+    move_clock_to("10:30")
+    expect not is_refused("update section set lapse_days = 30")
+    expect is_refused("update section set lapse_days = 29")
+  })
+}
+
 test "a period can only be made longer if what has lapsed stays lapsed, and that can't be booked" {
   with_ann_booked(() => {
     _ = (

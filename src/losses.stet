@@ -2,8 +2,9 @@
 import ./times { Time }
 import ./timetable { TimedRun }
 
-// What the driver can't drive from now on.
-pub type Loss = every_section | section(Text)
+// What the driver can't drive from now on. A leg can cross a section on either side of midnight, so
+// `section_from` is only the runs over it that end at that time or later.
+pub type Loss = every_section | section(Text) | section_from(Text, Time)
 
 // Returns how many of the leg's first runs the driver keeps.
 pub fn runs_kept(leg: [TimedRun], loss: Loss, now: Time) -> Size {
@@ -40,10 +41,15 @@ fn Loss.includes(self, run: TimedRun) -> Bool {
   match self {
     :every_section => true
     :section(code) => run.section == code
+    :section_from(code, time) => run.section == code and run.arrives_at.minute >= time.minute
   }
 }
 
 spec fn is_forbidden(run: TimedRun, loss: Loss, now: Time) -> Bool {
   not run.arrives_at.minute < now.minute
-    and (loss == :every_section or loss == :section(run.section))
+    and (loss == :every_section
+      or loss == :section(run.section)
+      or (loss is :section_from(code, time)
+        and code == run.section
+        and time.minute <= run.arrives_at.minute))
 }

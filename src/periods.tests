@@ -1,12 +1,13 @@
 // How long knowledge of a section lasts. Each scene begins at 08:00 on 1 June 2027.
 import json
 import keys
+import tasks
 import time
 import server/scenarios { Reply, kill, move_clock, start }
-import ./retiming_scenes { times_of }
+import ./retiming_scenes { stored_plans, times_of }
 import ./scenes {
   act_on, admin, gaps_of, hire, last_used, lay_section, legs_of, new_account, released_by,
-  set_period, teach, test_keys, with_roads,
+  set_period, teach, test_keys, with_roads, shown, minutes_left, trip_of,
 }
 
 with scenarios, Keys, keys.KeyChecks = test_keys()
@@ -278,5 +279,98 @@ test "a section's period doesn't touch a train type that has the same code" {
       expect set_period("TGV", days).status() == 200
       expect standing("ANN", "TGV") == "current until 2028-03-31"
     }
+  })
+}
+
+// ## A shorter period, and drivers who are booked
+
+test "a shorter period takes a driver off the trains after their last day, and no others" {
+  with_ann(() => {
+    for day in ["06-30", "07-01", "07-02", "07-03"] { put_on_duty("ANN", day) }
+    _ = (submit_on("06-30"), submit_on("07-03"), submit_on("07-01"))
+    _ = submit_on("07-02", "AB", "10:00 10:20")
+
+    before = stored_plans()
+    expect released_by(set_period("BC", 93)) == "[]" and stored_plans() == before
+    expect released_by(set_period("BC", 90)) == "[2,3]"
+    expect legs_of(shown(1)) == ["ANN A-C"] and legs_of(shown(4)) == ["ANN A-B"]
+    expect shown(3).text_at("status") == "uncovered"
+    expect gaps_of(shown(3)) == ["AB driver_released", "BC driver_released"]
+    expect gaps_of(act_on(3, "cover")) == ["BC route_not_known"]
+
+    // It hasn't lapsed yet, so a longer period reaches her.
+    expect released_by(set_period("BC", 91)) == "[]" and legs_of(shown(3)) == []
+    expect legs_of(act_on(3, "cover")) == ["ANN A-C"]
+  })
+}
+
+test "a driver loses what they would if the knowledge were withdrawn" {
+  with_ann(() => {
+    put_on_duty("ANN", "06-01")
+    _ = submit_on("06-01")
+    (clock, released, legs, left) = each(
+      ("09:54", "[1]", "", 400),
+      ("09:55", "[1]", "ANN A-B", 330),
+      ("10:44", "[1]", "ANN A-B", 330),
+      ("10:45", "[]", "ANN A-C", 330),
+    )
+
+    go_to("06-01", clock)
+    expect released_by(set_period("BC", 60)) == released
+    expect legs_of(shown(1)).join(",") == legs and minutes_left("ANN") == left
+  })
+}
+
+test "completing a diversion doesn't bring back what has lapsed since the train ran" {
+  with_ann(() => {
+    put_on_duty("ANN", "06-01")
+    _ = submit_on("06-01")
+    go_to("06-01", "10:46")
+    _ = set_period("BC", 60)
+    expect act_on(1, "complete").status() == 200
+    expect standing("ANN", "AB") == "current until 2027-11-28"
+    expect standing("ANN", "BC") == "lapsed after 2027-05-31"
+  })
+}
+
+test "a driver who crosses the section on either side of midnight keeps it on their last day" {
+  with_ann(() => {
+    put_on_duty("ANN", "06-01")
+    _ = submit_on("06-01", "ABCBC", "23:00 23:20 23:25 23:59 24:01 24:20 24:25 24:45")
+    go_to("06-01", "23:10")
+    expect released_by(set_period("BC", 61)) == "[1]"
+    expect shown(1).json_at("legs.0.sections") == `["AB","BC"]`
+    expect gaps_of(shown(1)) == ["BC driver_released", "BC driver_released"]
+    expect trip_of(shown(1), 0) == "22:55 to 01:05, 130 minutes"
+  })
+}
+
+test "a repeated request gets the same list, and doesn't set the period again" {
+  with_ann(() => {
+    put_on_duty("ANN", "07-01")
+    _ = submit_on("07-01")
+    trainer = new_account("trainer").with_header("idempotency-key", "shorten-bc")
+    first = trainer.put("/sections/BC/lapse", `{"days":90}`)
+    expect first.body == `{"code":"BC","lapse_days":90,"uncovered_diversions":[1]}`
+
+    _ = set_period("BC", 100)
+    expect trainer.put("/sections/BC/lapse", `{"days":90}`).body == first.body
+    expect periods() == [180, 100, 180]
+  })
+}
+
+test "a driver isn't left on a train that's submitted while two trainers set the period" {
+  with_ann(() => {
+    put_on_duty("ANN", "06-01")
+    statuses = simulate(only: [], () => {
+      tasks.map_index(3, at => match at {
+        0 => submit_on("06-01").status()
+        1 => set_period("BC", 60).status()
+        else => set_period("BC", 365).status()
+      })
+    })
+
+    expect statuses == [201, 200, 200] and standing("ANN", "BC") == "lapsed after 2027-05-31"
+    expect legs_of(shown(admin().get("/diversions").int_at("items.0.id"))) == []
   })
 }

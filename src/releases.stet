@@ -4,6 +4,8 @@ import json { Json }
 import sql { Row }
 import server/db { Tx }
 import ./bookings
+import ./calendar
+import ./entries { Entry }
 import ./knowledge { Subject }
 import ./losses { Loss }
 import ./planning/reasons { Reason }
@@ -17,7 +19,7 @@ import ./way_back { Delay }
 pub data Released is Json { uncovered_diversions: List<Int> }
 
 // A driver who hasn't set off loses the whole leg, and one who has loses only its end.
-pub fn release(edit tx: Tx, trip_ids: [Int], loss: Loss, now: Time) -> Released {
+pub fn release(edit tx: Tx, trip_ids: [Int], loss_for: fn(Int) -> Loss, now: Time) -> Released {
   ids = tx.all<Int>(
     "select distinct diversion_id from run where trip_id = any({trip_ids}) order by diversion_id"
   )
@@ -27,7 +29,7 @@ pub fn release(edit tx: Tx, trip_ids: [Int], loss: Loss, now: Time) -> Released 
   )
 
   begun = tx.all<Int>("select id from trip where id = any({trip_ids}) and sets_off_at < {now}")
-  for trip_id in begun { cut_short(edit tx, trip_id, loss, now) }
+  for trip_id in begun { cut_short(edit tx, trip_id, loss_for(trip_id), now) }
 
   tx.execute("""
     update run set trip_id = null, reason = {Reason.driver_released}
@@ -67,13 +69,42 @@ pub fn for_withdrawn_knowledge(edit tx: Tx, driver: Str, subject: Subject, code:
       join diversion on diversion.id = run.diversion_id
     where duty.driver = {driver} and duty.ends_at >= {now} and run.arrives_at >= {now} and {needs_it}
     """)
-  release(edit tx, trip_ids, if subject is :section { :section(code) } else { :every_section }, now)
+  loss: Loss = if subject is :section { :section(code) } else { :every_section }
+  release(edit tx, trip_ids, _ => loss, now)
+}
+
+data BookedRun is Row { trip_id: Int, arrives_at: Time, entry: Entry }
+
+// Releases each leg that's still to finish the section, on a day when its driver's knowledge of it
+// has now lapsed.
+pub fn for_shorter_period(edit tx: Tx, section: Str) -> Released {
+  now = times.now()
+  runs = tx.all<BookedRun>("""
+    select run.trip_id, run.arrives_at, entry.*
+    from duty
+      join trip on trip.duty_id = duty.id
+      join run on run.trip_id = trip.id
+      join {entries.all()} entry
+        on entry.driver = duty.driver and entry.subject = 'section' and entry.code = run.section
+    where duty.ends_at >= {now} and run.arrives_at >= {now} and run.section = {section}
+    order by run.arrives_at
+    """)
+
+  var lost = Map<Int, Loss>()
+  for run in runs {
+    if not run.entry.is_current(calendar.day_of(run.arrives_at.moment()))
+        and not lost.has(run.trip_id) {
+      lost[run.trip_id] = :section_from(section, run.arrives_at)
+    }
+  }
+
+  release(edit tx, lost.keys(), id => lost.get(id) else panic("it's one of the keys"), now)
 }
 
 // Releases each leg of the duty that isn't over.
 pub fn for_ended_duty(edit tx: Tx, duty_id: Int, now: Time) -> Released {
   trip_ids = tx.all<Int>("select id from trip where duty_id = {duty_id} and arrives_at >= {now}")
-  release(edit tx, trip_ids, :every_section, now)
+  release(edit tx, trip_ids, _ => :every_section, now)
 }
 
 // The reply to a new travel time, or a train's new times. It also lists the duties whose driver
@@ -123,7 +154,7 @@ pub fn for_travel_time(edit tx: Tx, one: Str, other: Str, minutes: Int?) -> Reti
     }
   }
 
-  released = release(edit tx, lost, :every_section, now)
+  released = release(edit tx, lost, _ => :every_section, now)
   Retimed { uncovered_diversions: released.uncovered_diversions, overrun_duties }
 }
 

@@ -209,7 +209,7 @@ fn judge_begun(
   var lost = List<Int>()
   delay = releases.count_way_back(edit tx, returning, ride.driver.travel_to(station), edit lost)
   if delay.is_overrun { lists.overrun_duties.push(saved.duty_id) }
-  released = releases.release(edit tx, lost, :every_section, now)
+  released = releases.release(edit tx, lost, _ => :every_section, now)
   lists.uncovered_diversions += released.uncovered_diversions
 }
 

@@ -130,7 +130,7 @@ fn not_current(field: Str) -> error.Error {
 
 data NewPeriod is Json { days: LapseDays }
 
-data PeriodView is Json { code: Text, lapse_days: LapseDays }
+data PeriodView is Json { code: Text, lapse_days: LapseDays, uncovered_diversions: List<Int> }
 PeriodView is row_ids.Searchable { skip code }  // A section is never deleted.
 
 fn set_period(_: Trainer, edit tx: Tx, code: Code, new: NewPeriod) -> PeriodView {
@@ -140,5 +140,11 @@ fn set_period(_: Trainer, edit tx: Tx, code: Code, new: NewPeriod) -> PeriodView
   }
 
   tx.must_change("update section set lapse_days = {new.days} where code = {code}")
-  PeriodView { code, lapse_days: new.days }
+  uncovered_diversions: List<Int> = if new.days < section.lapse_days {
+    releases.for_shorter_period(edit tx, code).uncovered_diversions
+  } else {
+    []
+  }
+
+  PeriodView { code, lapse_days: new.days, uncovered_diversions }
 }

@@ -6,9 +6,11 @@ import random { Rng }
 import time
 import server/scenarios { Reply, move_clock }
 import server/test_db
-import ./railway_model { Duty, Railway, Refused, Run, Train, Trip, day_of, lapse_days, way_between }
+import ./railway_model { Duty, Railway, Refused, Run, Train, Trip, day_of, way_between }
 import ./retiming_scenes { stored_plans }
-import ./scenes { act_on, admin, hire, set_travel, teach, test_keys, today_at, with_railway }
+import ./scenes {
+  act_on, admin, hire, set_period, set_travel, teach, test_keys, today_at, with_railway,
+}
 
 with scenarios, Keys, keys.KeyChecks = test_keys()
 
@@ -141,6 +143,7 @@ type Evening {
   seen: Set<Text> = Set(),
   moves: Set<Text> = Set(),    // how the legs of drivers who had set off were changed
   retimes: Set<Text> = Set(),  // what came of giving trains new times
+  lapses: Set<Text> = Set(),   // what came of giving sections new periods
   hired: Int = 0,
   released: List<Int> = [],
 }
@@ -179,7 +182,7 @@ fn Evening.wait_until(edit self, minute: Int) {
 
 fn Evening.assess(edit self, driver: Text, code: Text) {
   // Some of it is on its last day, and lapses at midnight.
-  day = if @rng.below(8) == 0 { -lapse_days(code) } else { -30 }
+  day = if @rng.below(8) == 0 { -@railway.lapse_days(code) } else { -30 }
   expect teach(driver, path_of(code), date_on(day)).status() == 204
   @railway.assess(driver, code, day)
 }
@@ -698,4 +701,86 @@ test "the server agrees with the model on 60 late evenings, whose retimes do all
 test "the server agrees with the model on any late evening" (seed: u64) {
   set_time_limit(2m)
   _ = run_late_evening(seed)
+}
+
+// ## An evening on which sections' periods change
+
+data Standing { code: Text, current_until: Text, is_current: Bool }
+data Standings is Json { items: List<Standing> }
+
+// The model books by these same days.
+fn expect_same_last_days(railway: Railway) {
+  for driver in drivers {
+    for shown in json.decode<Standings>(admin().get("/drivers/{driver}/knowledge").body).items {
+      expect railway.current_until(driver, shown.code).map(date_on) == shown.current_until
+      expect railway.knows(driver, shown.code, day_of(railway.now)) == shown.is_current
+    }
+  }
+}
+
+// Most knowledge is 30 to 32 days old, so it often lapses at once, or at midnight.
+fn Evening.change_period(edit self) {
+  (section, days, before) =
+    (@one_of(codes[..3]), [30, 31, 32, 33, 730][@rng.below(5)], copy @railway)
+  trains = @railway.set_period(section, days)
+  @expect_released(set_period(section, days), trains, "a period")
+
+  today = day_of(before.now)
+  for (driver, code), used in before.last_used {
+    if before.knows(driver, code, today) { continue }
+    expect not @railway.knows(driver, code, today)
+    if code == section and today <= used + days { @lapses.add("stayed lapsed") }
+  }
+
+  if trains.size > 1 { @lapses.add("several trains released") }
+  for trip in before.trips.filter(trip => not @railway.trips.has(trip)) {
+    @lapses.add(if trip.sets_off > before.now { "a leg lost" } else { "a leg cut short" })
+    if @railway.knows(before.duty_of(trip).driver, section, today) {
+      @lapses.add("lost after midnight")
+    }
+  }
+}
+
+// Returns the kinds of thing that its new periods did.
+fn run_lapsing_evening(seed: u64) -> Set<Text> {
+  with_evening(seed, evening => {
+    for way in ways { evening.set_travel(way, evening.some_minutes(5, 20)) }
+    for driver in drivers {
+      hire(driver, [])
+      evening.add_duty(driver, evening.one_of(stations), least: 120)
+      for code in codes {
+        day = -30 - evening.rng.below(3)
+        expect teach(driver, path_of(code), date_on(day)).status() == 204
+        evening.railway.assess(driver, code, day)
+      }
+    }
+
+    for _ in 0..3 { evening.submit(evening.draw_route()) }
+    for _ in 0..40 {
+      evening.check(same => match same.rng.below(10) {
+        0..=2 => same.change_period()
+        3 => same.retime(same.rng.below(same.railway.trains.size))
+        4 | 5 => same.wait()
+        else => same.take_step()
+      })
+
+      expect_same_last_days(evening.railway)
+    }
+  }).lapses
+}
+
+test "the server agrees with the model on 30 evenings whose new periods do all that they can" {
+  set_time_limit(10m)
+  var evenings_with = Map<Text, Int>()
+  for seed in 0..30 {
+    for event in run_lapsing_evening(u64(seed)) { evenings_with.increment(event) }
+  }
+
+  expect evenings_with.size == 5
+  expect evenings_with.keys().filter(event => evenings_with.get(event) is some(1 | 2)) == []
+}
+
+test "the server agrees with the model on any evening of new periods" (seed: u64) {
+  set_time_limit(2m)
+  _ = run_lapsing_evening(seed)
 }

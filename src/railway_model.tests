@@ -43,7 +43,10 @@ pub data Trip {
 pub data Railway {
   now: Int,
   last_used: Map<(Text, Text), Int> = Map(),  // the day, by driver and code
-  travel: Map<Text, Int> = Map(),             // by `way_between`
+  periods: Map<Text, Int> = Map(),            // of the sections that have been given one
+  // the last day of what had lapsed when that was done
+  lapsed_after: Map<(Text, Text), Int> = Map(),
+  travel: Map<Text, Int> = Map(),  // by `way_between`
   duties: List<Duty> = [],
   trains: List<Train> = [],
   trips: List<Trip> = [],
@@ -52,8 +55,8 @@ pub data Railway {
 // Day 0 is March 1. The railway is in Auckland, where that ends at 11:00 in UTC.
 pub fn day_of(minute: Int) -> Int { (minute + 13 * 60) / 1440 }
 
-pub fn lapse_days(code: Str) -> Int {
-  if code == "TGV" { 365 } else { 180 }
+pub fn Railway.lapse_days(self, code: Str) -> Int {
+  if code == "TGV" { 365 } else { @periods.get(code) else 180 }
 }
 
 pub fn way_between(one: Str, other: Str) -> Text {
@@ -80,8 +83,13 @@ pub fn Railway.minutes_left(self, duty: Duty) -> Int {
   duty.minutes - @trips.filter(trip => trip.duty_id == duty.id).sum(trip => trip.minutes())
 }
 
+pub fn Railway.current_until(self, driver: Text, code: Text) -> Int? {
+  last_day = (try @last_used.get((driver, code))) + @lapse_days(code)
+  min(last_day, @lapsed_after.get((driver, code)) else last_day)
+}
+
 pub fn Railway.knows(self, driver: Text, code: Text, day: Int) -> Bool {
-  @last_used.get((driver, code)) is some(used) and day - used <= lapse_days(code)
+  @current_until(driver, code) is some(last_day) and day <= last_day
 }
 
 pub fn Railway.can_drive(self, driver: Text, run: Run) -> Bool {
@@ -451,7 +459,24 @@ pub fn Railway.cancel(edit self, train: Int) {
 }
 
 pub fn Railway.assess(edit self, driver: Text, code: Text, day: Int) {
-  @last_used[(driver, code)] = max(day, @last_used.get((driver, code)) else day)
+  if @last_used.get((driver, code)) is some(used) and day <= used { return }
+  @last_used[(driver, code)] = day
+  _ = @lapsed_after.swap_remove((driver, code))
+}
+
+// Returns the trains that lose a driver.
+pub fn Railway.set_period(edit self, section: Text, days: Int) -> List<Int> {
+  for (driver, code) in @last_used.keys() {
+    if code == section
+        and @current_until(driver, code) is some(last_day)
+        and last_day < day_of(@now) {
+      @lapsed_after[(driver, code)] = last_day
+    }
+  }
+
+  @periods[section] = days
+  after = copy self
+  @release((duty, _, run) => not after.can_drive(duty.driver, run))
 }
 
 pub fn Railway.complete(edit self, train: Int) {

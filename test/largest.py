@@ -1,7 +1,7 @@
 #!/usr/bin/env python3
 """Plans the longest route that's allowed, with a stop at each station and 1,000 drivers on duty,
-covers it again when it loses its driver on the way, takes away everyone's way back, and retimes a
-train that has a driver for each section."""
+covers it again when it loses its driver on the way, takes away everyone's way back, retimes a
+train that has a driver for each section, and has everyone's knowledge of a section lapse."""
 import concurrent.futures
 import datetime
 import os
@@ -176,3 +176,27 @@ with running() as server:
     assert len(timed("retiming 100 who have set off", put_off, server, diversion, 5)["legs"]) == SECTIONS
     too_late = timed("turning 100 back", put_off, server, diversion, 600)
     assert (too_late["legs"], too_late["overrun_duties"]) == ([], [])
+
+    # Every driver has set off for a train of their own over X0, which they last used 100 days ago.
+    run_sql(f"""
+        delete from knowledge where code = 'X0';
+        insert into knowledge select code, 'section', 'X0', current_date - 100 from driver""")
+    run_sql(f"""
+        insert into duty (driver, station, starts_at, ends_at, minutes)
+        select code, 'S0', '{later_at(0)}', '{later_at(900)}', 600 from driver;
+        insert into diversion
+        select id, driver, 'TGV', 'covered', '{later_at(60)}', '{later_at(70)}' from duty where starts_at = '{later_at(0)}';
+        insert into run
+        select id, 0, 'X0', 'S0', 'S1', departs_at, arrives_at, true, true from diversion where departs_at = '{later_at(60)}';
+        insert into trip (diversion_id, duty_id, sets_off_at, from_station, departs_at, to_station, arrives_at, back_at)
+        select id, id, '{later_at(0)}', 'S0', departs_at, 'S1', arrives_at, '{later_at(80)}'
+        from diversion where departs_at = '{later_at(60)}';
+        update run set trip_id = trip.id from trip
+        where trip.diversion_id = run.diversion_id and run.departs_at = '{later_at(60)}';
+        analyze""")
+    skip_to(20)
+    shorter = timed("a shorter period", server.call, "PUT", "/sections/X0/lapse", {"days": 30})
+    assert len(shorter["uncovered_diversions"]) == DRIVERS
+    timed("a longer period", server.call, "PUT", "/sections/X0/lapse", {"days": 730})
+    known = timed("listing knowledge", server.call, "GET", "/drivers/D1/knowledge?limit=100")["items"]
+    assert [entry["code"] for entry in known if not entry["is_current"]] == ["X0"]

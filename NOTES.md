@@ -59,7 +59,7 @@
 
 ### A section's period
 
-- It's 180 days until a trainer sets it, to between 30 and 730. Putting the section again leaves it as it is.
+- It's 180 days until a trainer sets it, to between 30 and 730. Putting the section again leaves it as it is. It can outlast a driver's knowledge of the train type, which a booking still needs too.
 - A new period applies at once, even to an earlier drive that's reported or completed afterward. So a drive on a day that's now beyond the period renews nothing of that section.
 - A shorter period releases a leg only if the train has yet to finish that section, and is due to on a day when the driver's knowledge has now lapsed. The leg is then lost or cut short from there, as if the knowledge were withdrawn. A longer one books nobody until a controller covers the train again.
 - Knowledge that has lapsed when the period is made longer keeps the period that it lapsed under, and so its `current_until`. A period that's shorter still does apply to it.

@@ -61,6 +61,7 @@ Send a token as `Authorization: Bearer …`. ADMIN_TOKEN is the only token for a
 | | `PUT /drivers/:driver/knowledge/:subject/:code`, where the subject is `section` or `train_type` | `assessed_on` |
 | | `DELETE` the same path, to withdraw it † | |
 | | `POST /drivers/:driver/uses`, for ordinary driving | `day`, `train_type`, `sections` |
+| | `PUT /sections/:code/lapse`, for how long knowledge of it lasts unused † | `days`, from 30 to 730 |
 | Controller | `PUT` or `DELETE /travel-times/:from/:to` † | `minutes` |
 | | `POST /duties` | `driver`, `station`, `starts_at`, `ends_at`, and the duty `minutes` that they have left |
 | | `POST /duties/:id/end`, to stand a driver down † | |
@@ -76,8 +77,11 @@ A call has `via` (the section), `station` and `arrives_at`. The train stops ther
 
 - If their duty is ended, they keep it up to the last stop that the train is due to have reached.
 - If knowledge is withdrawn, they keep it up to the last stop before the first unfinished section that needs that knowledge.
+- A shorter period does the same, where the train would finish that section after their knowledge has lapsed.
 
 The kept part, if any, shows as a leg that ends at that stop, and completing the diversion renews it. Only the rest is `driver_released`.
+
+A section's period is its `lapse_days`, in `GET /sections` and in the reply to setting it. It's 180 until it's set, and a train type's is always 365. A new period applies at once, but **a longer one doesn't bring back knowledge that has already lapsed,** even if a shorter one made it lapse a moment ago. Those drivers need a new assessment.
 
 A longer or removed way back also keeps a driver who has set off out for longer, which can take them off their later legs. If they can't get back within their duty's minutes or before its end, the reply lists that duty in `overrun_duties`, for a controller to step in.
 
@@ -105,7 +109,7 @@ Each section in `uncovered` has a reason, which is that of the driver who came n
 
 **Proved** of each answer that the planner gives, for any route and any drivers that it's given ([planner.stet](src/planning/planner.stet) has the claims, and [promises.stet](src/planning/promises.stet) their terms):
 
-- In a plan, every section has exactly one driver, whose knowledge of it and of the train is current that day. At most four drivers are called out, besides those whose legs are under way. Nobody is called out twice, and no duty has two legs.
+- In a plan, every section has exactly one driver, whose knowledge of it and of the train is current that day, by the period that the planner is given for the section and 365 days for the train. At most four drivers are called out, besides those whose legs are under way. Nobody is called out twice, and no duty has two legs.
 - Each leg begins and ends at a stop, and a driver who is called out can be there 5 minutes before the train leaves.
 - A leg that's under way goes on from where the planner is told that it does, and only if the train hasn't left that stop. Up to the driver's furthest stop their trip stays as it is, if it lasts until the train gets there. Otherwise the trip allows for the way back.
 - Each driver's trip, or what's added to it, fits within their duty and its remaining minutes, and overlaps none that's booked on that duty.
@@ -122,22 +126,23 @@ That's for one search, which is a whole new diversion, one gap of an old one, al
 
 **Proved** of reading a timetable ([timetable.stet](src/timetable.stet)): it's read exactly when each section joins the stations on either side of it, time never goes backward, and each stop lasts at least a minute. The route then has the sections, stops and times that were submitted, with no break. New times for a diversion are then accepted exactly when the sections, stations and stops are as before, and no time is changed to one in the past. Looking up the sections, and a diversion's other refusals, are only tested.
 
-It's also proved that a use counts exactly when it's dated no later than the knowledge's last current day, and never moves the last use earlier. So one that's reported late can bring back knowledge that shows as lapsed.
+It's also proved that a use counts exactly when it's dated no later than the last day of the period that it's judged by, and never moves the last use earlier. So one that's reported late can bring back knowledge that shows as lapsed.
 
 **Checked by the database at each commit,** whichever route or program writes ([database.stet](src/database.stet)). No proof sees the SQL, so this is what guards the saved plans, by the rules' numbers in NOTES.md:
 
 | Rule | Check |
 |-|-|
 | 1 | A covered diversion has a driver for each section, and a section has room for only one |
-| 2 | A section is only given to a driver, or retimed with one, if they know it and the train on its day. The server says which day that is |
+| 2 | A section is only given to a driver, or retimed with one, if they know it and the train on its day. That goes by the section's period, or the shorter one that their knowledge lapsed under. The server says which day that is |
 | 3 | A leg is one unbroken stretch from stop to stop. A new trip allows for the way there, the handover and the way back, and doesn't set off in the past. ‡ A travel time can't outgrow a trip that hasn't begun. ‡ A retimed trip still allows for the way there and the handover |
 | 4 | A duty's trips don't go beyond its minutes |
 | 5 | A trip has one train. A duty's trips don't overlap or go beyond its times, and a driver's duties don't overlap. A way back can't outgrow a trip that isn't over, unless that takes all the time or minutes that its duty has. ‡ Nor can a new furthest stop, or a new time for it |
+| 7 | A period can't be made longer unless the knowledge that has lapsed keeps its old one § |
 | 8 | What a train has finished, up to its last stop, keeps its driver unless the diversion is canceled ‡ |
-| 9 | Knowledge can't be withdrawn while its driver keeps an unfinished section that needs it, ‡ and a last use never moves earlier. No leg goes beyond its duty |
+| 9 | Knowledge can't be withdrawn while its driver keeps an unfinished section that needs it, ‡ and a last use never moves earlier. A period can't be made so short that a driver's knowledge lapses before they finish that section. ‡ § No leg goes beyond its duty |
 | 10 | No section is given a driver once the train has left the stop before it. ‡ A leg only goes beyond its furthest stop if its driver is still with the train, ‡ isn't stood down, and has time for the way back |
 
-A new or retimed diversion also overlaps no other of that train's. The checks marked ‡ go by the database's clock, and pass over whatever is due within a minute of it. Knowledge and travel are checked when a driver is booked and when those facts change, so not for plans saved before these checks were added, or if a trip's `back_at` or a run's day is edited by hand. Rule 11 is guarded by the checks for rules 2, 3 and 9.
+A new or retimed diversion also overlaps no other of that train's. The checks marked ‡ go by the database's clock, and pass over whatever is due within a minute of it. Those marked § go by the day before UTC's, since the database doesn't know the time zone. Knowledge and travel are checked when a driver is booked and when those facts change, so not for plans saved before these checks were added, or if a trip's `back_at` or a run's day is edited by hand. Rule 11 is guarded by the checks for rules 2, 3 and 9.
 
 **Only tested:**
 
@@ -145,7 +150,8 @@ A new or retimed diversion also overlaps no other of that train's. The checks ma
 - That a change releases no more than it has to, covering again, giving minutes back, and what completing renews. A plain model of the whole service predicts each step of drawn evenings, on which up to eight trains compete for drivers as the clock passes midnight ([railway.tests](src/railway.tests)). The same model tries every end for each leg that's under way, on drawn journeys that keep losing their drivers. Other tests draw changes at each stage of one journey, and trains with two gaps.
 - Of a retime: which legs it judges and in what order, saving them, its 409s for a closed diversion or a driver who has left, that a leg that's turned back never grows back, and rule 13. The same model predicts each retime of drawn evenings on which trains run late and early.
 - Rule 7: who may say what a driver knows, and that each use goes through the proved rule.
+- Of a section's period: that plans, uses and `current_until` are all given the right one (rule 14), which legs a shorter one releases and from where, when lapsed knowledge gets a longer one, and rule 15. The model predicts drawn evenings on which periods change, and examples cover drives that are reported late.
 - That a token stops working when it's said to.
 - Controllers who act at once, retries after crashes, and that generated requests get no 500 (16 seeds).
 
-The longest route is planned in 0.3 s among 1,000 drivers who each know a third of it, and in 2 to 4 s if they know all of it. Covering it again can take several such searches. Removing the way back of 1,000 drivers at once takes 2 to 3 s, and retiming a train with 100 legs takes under 1 s. If other controllers' changes keep conflicting with a plan, all writes wait while it's made once more. A request that gets no turn in 30 s has a 503 and can be sent again, as about half did when 20 of the slowest were sent at once. While a plan takes over a second, `/healthz` may give a 503 too.
+The longest route is planned in 0.3 s among 1,000 drivers who each know a third of it, and in 2 to 4 s if they know all of it. Covering it again can take several such searches. Removing the way back of 1,000 drivers at once takes 2 to 3 s, and retiming a train with 100 legs takes under 1 s, as does a shorter period that releases 1,000 drivers. If other controllers' changes keep conflicting with a plan, all writes wait while it's made once more. A request that gets no turn in 30 s has a 503 and can be sent again, as about half did when 20 of the slowest were sent at once. While a plan takes over a second, `/healthz` may give a 503 too.

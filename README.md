@@ -107,26 +107,48 @@ Each section in `uncovered` has a reason, which is that of the driver who came n
 
 ## What's proved, and what isn't
 
-**Proved** of each answer that the planner gives, for any route and any drivers that it's given ([planner.stet](src/planning/planner.stet) has the claims, and [promises.stet](src/planning/promises.stet) their terms):
+The proofs cover the decisions below, each made from the facts that it's given. Looking up those facts, choosing which trips a change applies to, and saving and showing the answer aren't proved. The database checks some of that, and the rest is only tested.
 
-- In a plan, every section has exactly one driver, whose knowledge of it and of the train is current that day, by the period that the planner is given for the section and 365 days for the train. At most four drivers are called out, besides those whose legs are under way. Nobody is called out twice, and no duty has two legs.
-- Each leg begins and ends at a stop, and a driver who is called out can be there 5 minutes before the train leaves.
-- A leg that's under way goes on from where the planner is told that it does, and only if the train hasn't left that stop. Up to the driver's furthest stop their trip stays as it is, if it lasts until the train gets there. Otherwise the trip allows for the way back.
-- Each driver's trip, or what's added to it, fits within their duty and its remaining minutes, and overlaps none that's booked on that duty.
-- If any such relay exists, there's a plan. No relay calls out fewer drivers, or as many and takes fewer minutes.
-- If there's no plan, at least one section is named, and no such relay gets the train through any that is. The sections named for a reason other than `no_relay` are exactly those that nobody could drive.
+**Proved of each search for drivers** ([planner.stet](src/planning/planner.stet) has the claims, and [promises.stet](src/planning/promises.stet) their terms):
 
-That's for one search, which is a whole new diversion, one gap of an old one, all of its gaps together, or those and the rest of its legs that are under way. It's also how a retimed leg is judged if its driver hasn't set off, with only their duty to choose from. That the planner answers without a panic, and in time, is only tested.
+- In a plan, every section has exactly one driver, whose knowledge of it and of the train is current that day.
+- At most four drivers are called out, besides those who have already set off. Nobody is called out twice, and no duty has two legs.
+- Each leg begins and ends at a stop, and a driver who is called out can be there from their duty's station 5 minutes before the train leaves.
+- The leg of a driver who has set off only goes on from a stop that the train hasn't left. Their trip stays as it is if the leg ends by their furthest stop, and the trip lasts until then. Otherwise it allows for the way back from the new end.
+- Each driver's trip, or what's added to it, fits within their duty and its remaining minutes, and overlaps no other on that duty.
+- If any relay meets these rules, there's a plan. No relay calls out fewer drivers, or as many and takes fewer minutes.
+- If there's no plan, at least one section is named, and no such relay gets the train through a named section. Those with a reason other than `no_relay` are exactly those that nobody could drive.
 
-**Proved** of a way back that's longer, or counted afresh after a retime ([way_back.stet](src/way_back.stet)): all of it is counted, or else the duty is overrun and the trip is counted up to its minutes or its end, whichever comes first. The driver keeps no later trip that begins before they can be back, or that they lack the minutes for. Unless the duty is overrun, they lose only those up to the last that overlaps, and as few of the latest as it takes. Finding the trips that it applies to, and their furthest stops, is only tested.
+A new diversion takes one search. So does each retimed leg whose driver hasn't set off, with only their duty to choose from. Covering again can take several, so the train may end up with more than four drivers, or with one driver twice. How those searches are combined, and which sections are then named, is only tested. So is that a search ends in time and without a panic.
 
-**Proved** of the part of a leg that's kept by a driver who has set off ([losses.stet](src/losses.stet)): it ends at a stop, has all that the train has finished up to its last stop, has no unfinished section that they can't drive, and is as long as that allows.
+**Proved when a driver who has set off will be back later,** because of a longer way back or a retime ([way_back.stet](src/way_back.stet)):
 
-**Proved** of a driver who has set off for a retimed train ([ride.stet](src/ride.stet)): they turn back if they can't be on the platform 5 minutes before it leaves. Otherwise, of the stops that it hasn't left, they get off at the last that they can be back from within their duty and minutes, or at the next if none will do. What they keep of the leg up to there ends at a stop, has no unfinished section that they don't know that day or that ends beyond their duty or minutes, and is as long as that allows. Which trips are worked out afresh, when each driver reaches the platform, and when they start back are only tested.
+- Their whole way back is counted. If that doesn't fit, the duty is overrun, and the trip is counted up to the duty's minutes or its end, whichever comes first.
+- On that duty, they keep no later trip that begins before they can be back, or that they lack the minutes for. **Trips on their next duty aren't looked at,** and stay booked even if they can't be back for them.
+- Unless the duty is overrun, they lose only the trips up to the last one that overlaps, and then as few of the latest as it takes.
 
-**Proved** of reading a timetable ([timetable.stet](src/timetable.stet)): it's read exactly when each section joins the stations on either side of it, time never goes backward, and each stop lasts at least a minute. The route then has the sections, stops and times that were submitted, with no break. New times for a diversion are then accepted exactly when the sections, stations and stops are as before, and no time is changed to one in the past. Looking up the sections, and a diversion's other refusals, are only tested.
+**Proved when a driver who has set off loses part of a leg,** because their duty is ended, knowledge is withdrawn or a period is shortened ([losses.stet](src/losses.stet)):
 
-It's also proved that a use counts exactly when it's dated no later than the last day of the period that it's judged by, and never moves the last use earlier. So one that's reported late can bring back knowledge that shows as lapsed.
+- They keep all that the train has finished, up to its last stop.
+- They keep the leg up to the last stop before the first unfinished section that the change takes from them, and no further.
+
+**Proved when a train is retimed after its driver has set off** ([ride.stet](src/ride.stet)):
+
+- They turn back if they can't be on the platform 5 minutes before it leaves.
+- Otherwise, if it reaches their furthest stop at a new time, they get off at the last stop up to there from which they can be back within their duty and minutes. That's never an earlier stop that the train has left. If none will do, they get off at the next.
+- Up to where they get off, they keep the leg as far as the last stop before the first unfinished section that they don't know that day, or that ends beyond their duty or minutes.
+
+When they reach the platform, and when they start back, are only tested.
+
+**Proved of a timetable** ([timetable.stet](src/timetable.stet)):
+
+- It's valid exactly when each section joins the stations on either side of it, time never goes backward, and each stop lasts at least a minute.
+- The route then has the sections, stops and times that were submitted, with no break.
+- A valid timetable can replace a diversion's times exactly when its sections, stations and stops are as before, and no time is changed to one in the past.
+
+A diversion's other refusals are only tested.
+
+**Proved of a drive** ([knowledge.stet](src/knowledge.stet)): it counts exactly when the driver's knowledge is on record and hadn't lapsed by the day of the drive, and it never moves their last use earlier. So one that's reported late can bring back knowledge that shows as lapsed.
 
 **Checked by the database at each commit,** whichever route or program writes ([database.stet](src/database.stet)). No proof sees the SQL, so this is what guards the saved plans, by the rules' numbers in NOTES.md:
 

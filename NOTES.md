@@ -2,9 +2,7 @@
 
 ## Open questions
 
-**Should a longer period bring back knowledge that has already lapsed?** The ticket has a section's period apply at once, but rule 7 says that only a new assessment brings lapsed knowledge back. The service keeps rule 7, so a driver who last used a section 200 days ago stays lapsed when it goes from 180 to 365. That also means that setting 30 by mistake isn't undone by setting 300: those who lapsed in between have to be assessed, or have the knowledge withdrawn and recorded again.
-
-**Should a shorter period take drivers off trains that they're already booked for?** The ticket doesn't say. Rules 2 and 9 call for it, so it does, and the reply also has `uncovered_diversions`.
+None.
 
 ## Rules that must always hold
 

@@ -1,0 +1,64 @@
+// A driver whose duty is overrun, and the legs of their later duties.
+import keys
+import server/scenarios
+import ./retiming_scenes { lists_in, retime, submit }
+import ./scenes {
+  act_on, admin, gaps_of, hire, legs_of, move_clock_to, post_duty, set_travel, shown, test_keys,
+  trip_of, with_roads,
+}
+
+with scenarios, Keys, keys.KeyChecks = test_keys()
+
+// Ann waits at B, on one duty until 11:00 and on another from then. It's 10:10, and she's driving
+// diversion 1 to C. Diversions 2 and 3 are hers too, and leave B at 11:05 and 13:05.
+fn with_two_duties(scene: fn()) {
+  with_roads(() => {
+    hire("ANN", ["AB", "BC"])
+    _ = (post_duty("ANN", "B", "08:00", "11:00", 400), post_duty("ANN", "B", "11:00", "20:00", 400))
+    expect legs_of(submit("T1", "BC", "10:00 10:20")) == ["ANN B-C"]
+    expect legs_of(submit("T2", "BA", "11:05 11:25")) == ["ANN B-A"]
+    expect legs_of(submit("T3", "BA", "13:05 13:25")) == ["ANN B-A"]
+    move_clock_to("10:10")
+    scene()
+  })
+}
+
+fn statuses() -> List<Text> { List.filled_by(3, at => shown(at + 1).text_at("status")) }
+
+test "a late driver loses what they can't be back for on their next duty, and can't be booked for it" {
+  with_two_duties(() => {
+    reply = retime("10:00 10:58", "BC")
+    expect lists_in(reply) == "uncovered [2], overrun [1]"
+    expect trip_of(reply, 0) == "09:55 to 11:00, 65 minutes"
+    expect statuses() == ["covered", "uncovered", "covered"]
+
+    expect gaps_of(act_on(2, "cover")) == ["AB already_booked"]
+    expect gaps_of(submit("T4", "BA", "11:22 11:42")) == ["AB already_booked"]
+    expect legs_of(submit("T5", "BA", "11:23 11:43")) == ["ANN B-A"]
+  })
+}
+
+test "a longer way back counts after the duty's hours, and ending the duty frees its driver" {
+  with_two_duties(() => {
+    _ = retime("10:00 10:58", "BC")
+    move_clock_to("11:05")
+    expect lists_in(set_travel("B", "C", 40)) == "uncovered [], overrun [1]"
+    expect gaps_of(submit("T4", "BA", "11:42 12:02")) == ["AB already_booked"]
+
+    expect admin().post("/duties/1/end", "").status() == 200
+    expect legs_of(act_on(4, "cover")) == ["ANN B-A"] and shown(1).text_at("status") == "covered"
+  })
+}
+
+test "a longer way back takes the legs of the next duty that it reaches, and a removed one doesn't" {
+  with_two_duties(() => {
+    match each(0..3) {
+      0 => expect lists_in(set_travel("B", "C", 90)) == "uncovered [2], overrun [1]"
+      1 => expect lists_in(set_travel("B", "C", 40)) == "uncovered [], overrun []"
+      else => {
+        expect lists_in(admin().delete("/travel-times/B/C")) == "uncovered [], overrun [1]"
+        expect statuses() == ["covered", "covered", "covered"]
+      }
+    }
+  })
+}

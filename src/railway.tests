@@ -144,8 +144,10 @@ type Evening {
   moves: Set<Text> = Set(),    // how the legs of drivers who had set off were changed
   retimes: Set<Text> = Set(),  // what came of giving trains new times
   lapses: Set<Text> = Set(),   // what came of giving sections new periods
+  mishaps: Set<Text> = Set(),  // what came of drivers who couldn't be there
   hired: Int = 0,
   released: List<Int> = [],
+  overrun: List<Int> = [],  // the duties that a reply has listed, while their drivers are out
 }
 
 fn Evening.pick<T: Copy>(edit self, items: [T]) -> T? { @rng.choice(items) }
@@ -212,9 +214,14 @@ fn Evening.report_drive(edit self) {
 }
 
 fn Evening.add_duty(edit self, driver: Text, station: Text, least: Int = 50) {
+  (length, minutes) = (@some_minutes(least + 40, 360), @some_minutes(least, 250))
+  @add_next_duty(driver, station, length, minutes)
+}
+
+fn Evening.add_next_duty(edit self, driver: Text, station: Text, length: Int, minutes: Int) {
   last_end = @railway.duties.filter(duty => duty.driver == driver).map(duty => duty.ends).max()
   starts = max(last_end else 0, @railway.now)
-  (ends, minutes) = (starts + @some_minutes(least + 40, 360), @some_minutes(least, 250))
+  ends = starts + length
 
   body = json.object().put("driver", driver).put("station", station).put("minutes", minutes)
   id = admin()
@@ -250,6 +257,7 @@ fn Evening.set_travel(edit self, way: Text, minutes: Int?) {
   (trains, overrun) = @railway.set_travel(way, minutes)
   @expect_released(reply, trains, "a travel time")
   expect reply.json_at("overrun_duties") == json.encode(overrun)
+  @overrun += overrun
 
   if not overrun.is_empty() { @seen.add("a duty overrun") }
   if before.trips.any(trip => before.is_out(trip) and not @railway.trips.has(trip)) {
@@ -439,6 +447,28 @@ fn Evening.check(edit self, step: fn(edit Evening)) {
   step(edit self)
   expect_agreement(@railway)
   expect_no_harm(before, @railway)
+  @expect_nobody_needed_while_out()
+}
+
+// Nobody has to set off, on any duty, before the recorded times let them be back from an overrun
+// one, unless it was ended.
+fn Evening.expect_nobody_needed_while_out(edit self) {
+  railway = copy @railway
+  for duty in railway.duties.filter(duty => @overrun.has(duty.id)) {
+    last = railway.trips
+        .filter(trip => trip.duty_id == duty.id and trip.sets_off <= railway.now)
+        .max_by(trip => trip.sets_off)
+      else panic("only a trip that has begun overruns")
+    back = railway.starts_back(last) + (railway.way_back(last) else 0)
+    if duty.was_ended or back <= max(railway.now, last.back_at) {
+      @overrun.retain(id => id != duty.id)
+      continue
+    }
+
+    expect railway.trips.all(
+      trip => railway.duty_of(trip).driver != duty.driver or not railway.now < trip.sets_off < back
+    )
+  }
 }
 
 fn with_evening(seed: u64, scene: fn(edit Evening)) -> Evening {
@@ -618,6 +648,7 @@ fn Evening.retime(edit self, train: Int) {
 
   @expect_released(reply, trains, "a retime")
   expect reply.json_at("overrun_duties") == json.encode(overrun)
+  @overrun += overrun
   expect json.decode<Diversion>(reply.body) == diversion_in(@railway, train)
   if runs == before.trains[train].runs { expect stored_plans() == stored }
 
@@ -783,4 +814,69 @@ test "the server agrees with the model on 30 evenings whose new periods do all t
 test "the server agrees with the model on any evening of new periods" (seed: u64) {
   set_time_limit(2m)
   _ = run_lapsing_evening(seed)
+}
+
+// ## An evening with no time to spare
+
+// Returns what came of drivers who couldn't be there.
+fn run_tight_evening(seed: u64) -> Set<Text> {
+  with_evening(seed, evening => {
+    for way in ways { evening.set_travel(way, evening.some_minutes(5, 20)) }
+    for driver in drivers { hire(driver, []) }
+    for driver in drivers[..3] {
+      for code in codes { evening.assess(driver, code) }
+      for length in [evening.some_minutes(70, 100), evening.some_minutes(50, 90), 300] {
+        evening.add_next_duty(driver, evening.one_of(stations), length, 200)
+      }
+    }
+
+    for later in [30, 35, 110, 130, 190] {
+      line = evening.one_of(["AB", "DC", "CBA", "BCD"])
+      evening.submit(evening.draw_runs(line, evening.railway.now + later))
+    }
+
+    for _ in 0..40 {
+      before = copy evening.railway
+      evening.check(same => match same.rng.below(10) {
+        0..=1 => {
+          trip = same.pick(same.railway.trips.filter(trip => same.railway.is_out(trip)))
+          same.retime(trip?.train else same.rng.below(same.railway.trains.size))
+        }
+        2..=3 => same.change_way_back()
+        4 | 5 => same.wait()
+        else => same.take_step()
+      })
+
+      evening.note_mishaps(before)
+    }
+  }).mishaps
+}
+
+fn Evening.note_mishaps(edit self, before: Railway) {
+  after = copy @railway
+  for duty in after.duties.filter(duty => @overrun.has(duty.id)) {
+    if duty.ends <= after.now { @mishaps.add("out after the duty's hours") }
+    if before.trips.any(trip => {
+      later = before.duty_of(trip)
+      later.driver == duty.driver and later.starts >= duty.ends and not after.trips.has(trip)
+    }) {
+      @mishaps.add("a later duty's leg lost")
+    }
+  }
+}
+
+test "the server agrees with the model on 40 tight evenings, which show every kind of mishap" {
+  set_time_limit(10m)
+  var evenings_with = Map<Text, Int>()
+  for seed in 0..40 {
+    for event in run_tight_evening(u64(seed)) { evenings_with.increment(event) }
+  }
+
+  expect evenings_with.size == 2
+  expect evenings_with.keys().filter(event => evenings_with.get(event) is some(1 | 2)) == []
+}
+
+test "the server agrees with the model on any tight evening" (seed: u64) {
+  set_time_limit(2m)
+  _ = run_tight_evening(seed)
 }

@@ -116,11 +116,18 @@ pub fn Railway.is_out(self, trip: Trip) -> Bool {
   trip.sets_off <= @now < trip.back_at and not @duty_of(trip).was_ended
 }
 
+pub fn Railway.starts_back(self, trip: Trip) -> Int {
+  arrives = if trip.furthest == trip.first { 0 } else { @last_run_of(trip).arrives }
+  max(arrives, trip.not_back_before)
+}
+
+pub fn Railway.way_back(self, trip: Trip) -> Int? {
+  @travel_between(@duty_of(trip).station, @furthest_station(trip))
+}
+
 // Returns when the recorded times would have the driver back, which may be never.
 pub fn Railway.can_be_back_at(self, trip: Trip) -> Int {
-  arrives = if trip.furthest == trip.first { 0 } else { @last_run_of(trip).arrives }
-  way_back = @travel_between(@duty_of(trip).station, @furthest_station(trip)) else 1_000_000
-  max(arrives, trip.not_back_before) + way_back
+  @starts_back(trip) + (@way_back(trip) else 1_000_000)
 }
 
 // ## Booking

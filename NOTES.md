@@ -2,7 +2,7 @@
 
 ## Open questions
 
-None.
+**Should a shorter way back free an overrun driver sooner for their later duties?** A shorter way gives a trip nothing back, but the ticket has them out "until they can really be back", by the recorded times. The service goes by the time that's now on record, so a mistyped 2000 that's corrected doesn't keep them off tomorrow's trains. Their `back_at` and minutes stay.
 
 ## Rules that must always hold
 
@@ -21,6 +21,7 @@ None.
 13. A retime that's refused, or that changes no time, changes nothing.
 14. The `current_until` that a trainer is shown is the last day for which that driver can be booked on that section.
 15. Setting a section's period changes no `last_used_on`, and nothing about anyone's knowledge of another section or of a train type.
+16. Nobody has to set off before the recorded times let them be back from an overrun duty, unless it was ended.
 
 ## Other rules
 
@@ -48,6 +49,8 @@ None.
 - From when a driver sets off until their `back_at`, or until their duty is ended, a way back that takes longer than the trip allows moves `back_at` later, and the extra minutes count. A removed way is endless, and a shorter one gives nothing back.
 - The driver then loses the later legs of that duty that need that way themselves, then those that the trip overlaps, and then the latest first until the minutes fit.
 - If the trip still passes the duty's minutes or its end, it's counted up to whichever comes first. The duty is listed in `overrun_duties` each time that the way is set to more than what's counted.
+- A driver whose duty is overrun is out until the way back that's now on record would get them back, or with none until they get off the train. On their later duties they lose each leg that they've yet to set off for and would have to before then, and booking one is `already_booked`.
+- A longer way back still counts for them until the latest time that they've been expected back, even after the duty's hours. A retime that works their trip out afresh works that time out afresh too. Ending the overrun duty frees them at any time.
 - Ending a duty takes effect at the next whole minute, and releases its legs that aren't over. A trip that's under way ends then too. To move a driver or change their minutes, end the duty and add another.
 - Covering a diversion again first fills only its gaps, each with up to 4 drivers. If that fails, it also moves the legs of drivers who haven't set off, but only if the whole train is then covered. For that it tries the gaps from first to last, then from last to first, and then all together, with up to 4 drivers among them.
 - If that fails too, it also moves the ends of the legs whose drivers have set off, with up to 4 other drivers for the rest, but only if the whole train is then covered. The plan has the fewest other drivers, and then the fewest duty minutes. If plans are as good, a leg ends as near as it can to where it did.

@@ -85,6 +85,8 @@ A section's period is its `lapse_days`, in `GET /sections` and in the reply to s
 
 A longer or removed way back also keeps a driver who has set off out for longer, which can take them off their later legs. If they can't get back within their duty's minutes or before its end, the reply lists that duty in `overrun_duties`, for a controller to step in.
 
+A driver whose duty is overrun is out until the recorded times let them be back, and a longer way back counts until then. They lose each leg of a later duty that they'd have to set off for sooner, and can't be booked for one. Ending the overrun duty frees them, even after its hours. **With no way back on record, they only count as out until they get off the train,** so they keep later legs that they may not be back for.
+
 If nothing else covers a train, covering again may end the leg of a driver who has set off at an earlier or a later stop, or give back what they had lost. So tell each driver what `legs` then shows. One who is left with nothing is no longer shown, but still rides to their furthest stop.
 
 Retiming replies with the diversion, the `uncovered_diversions` that lost a driver, and any `overrun_duties`. A driver who hasn't set off gets new times, or loses the leg if they couldn't be booked for it now. One who has set off waits, which counts, and their later legs give way. If their duty can't stretch to it, they get off early or turn back. They also turn back if the train now leaves too early for them. So tell each driver what `legs` then shows, and cover the listed trains again. A time that has passed can be put off, but it's a 409 `driver_has_left` if that would put back on the train a driver whose duty is over, or who has set off again.
@@ -100,7 +102,7 @@ Each section in `uncovered` has a reason, which is that of the driver who came n
 | `no_stop_for_handover` | Those who know both don't know all the way between the nearest stops |
 | `no_travel_time` | No travel time is recorded for their way there, or back |
 | `cannot_reach_in_time` | They would have to set off in the past, or before their duty |
-| `already_booked` | They have another trip then, which may be for this train |
+| `already_booked` | They have another trip then, which may be for this train, or are still out on an overrun duty |
 | `not_enough_duty` | They lack the minutes, or wouldn't be back when their duty ends |
 | `no_relay` | Each section has a possible driver, but no relay of up to four gets this far |
 | `driver_released` | Its driver was taken off it, and nobody has looked for another yet |
@@ -113,7 +115,7 @@ The proofs cover the decisions below, each made from the facts that it's given. 
 
 - In a plan, every section has exactly one driver, whose knowledge of it and of the train is current that day.
 - At most four drivers are called out, besides those who have already set off. Nobody is called out twice, and no duty has two legs.
-- Each leg begins and ends at a stop, and a driver who is called out can be there from their duty's station 5 minutes before the train leaves.
+- Each leg begins and ends at a stop, and a driver who is called out can be there from their duty's station 5 minutes before the train leaves, without setting off before they're back from an overrun duty. When that is, is only tested.
 - The leg of a driver who has set off only goes on from a stop that the train hasn't left. Their trip stays as it is if the leg ends by their furthest stop, and the trip lasts until then. Otherwise it allows for the way back from the new end.
 - Each driver's trip, or what's added to it, fits within their duty and its remaining minutes, and overlaps no other on that duty.
 - If any relay meets these rules, there's a plan. No relay calls out fewer drivers, or as many and takes fewer minutes.
@@ -124,7 +126,7 @@ A new diversion takes one search. So does each retimed leg whose driver hasn't s
 **Proved when a driver who has set off will be back later,** because of a longer way back or a retime ([way_back.stet](src/way_back.stet)):
 
 - Their whole way back is counted. If that doesn't fit, the duty is overrun, and the trip is counted up to the duty's minutes or its end, whichever comes first.
-- On that duty, they keep no later trip that begins before they can be back, or that they lack the minutes for. **Trips on their next duty aren't looked at,** and stay booked even if they can't be back for them.
+- On that duty, they keep no later trip that begins before they can be back, or that they lack the minutes for. What they lose on later duties is outside this proof.
 - Unless the duty is overrun, they lose only the trips up to the last one that overlaps, and then as few of the latest as it takes.
 
 **Proved when a driver who has set off loses part of a leg,** because their duty is ended, knowledge is withdrawn or a period is shortened ([losses.stet](src/losses.stet)):
@@ -163,6 +165,7 @@ A diversion's other refusals are only tested.
 | 8 | What a train has finished, up to its last stop, keeps its driver unless the diversion is canceled ‡ |
 | 9 | Knowledge can't be withdrawn while its driver keeps an unfinished section that needs it, ‡ and a last use never moves earlier. A period can't be made so short that a driver's knowledge lapses before they finish that section. ‡ § No leg goes beyond its duty |
 | 10 | No section is given a driver once the train has left the stop before it. ‡ A leg only goes beyond its furthest stop if its driver is still with the train, ‡ isn't stood down, and has time for the way back |
+| 16 | A new trip doesn't set off before its driver is back from an overrun duty that wasn't ended. When a trip is noted as overrun, or as later still, its driver keeps no trip on a later duty that has yet to set off and would before then ‡ |
 
 A new or retimed diversion also overlaps no other of that train's. The checks marked ‡ go by the database's clock, and pass over whatever is due within a minute of it. Those marked § go by the day before UTC's, since the database doesn't know the time zone. Knowledge and travel are checked when a driver is booked and when those facts change, so not for plans saved before these checks were added, or if a trip's `back_at` or a run's day is edited by hand. Rule 11 is guarded by the checks for rules 2, 3 and 9.
 
@@ -171,6 +174,7 @@ A new or retimed diversion also overlaps no other of that train's. The checks ma
 - That the planner is given every driver who could help, which day each section is on, where each gap ends, which legs are under way and may move, saving and showing a plan, and which reason is given.
 - That a change releases no more than it has to, covering again, giving minutes back, and what completing renews. A plain model of the whole service predicts each step of drawn evenings, on which up to eight trains compete for drivers as the clock passes midnight ([railway.tests](src/railway.tests)). The same model tries every end for each leg that's under way, on drawn journeys that keep losing their drivers. Other tests draw changes at each stage of one journey, and trains with two gaps.
 - Of a retime: which legs it judges and in what order, saving them, its 409s for a closed diversion or a driver who has left, that a leg that's turned back never grows back, and rule 13. The same model predicts each retime of drawn evenings on which trains run late and early.
+- That an overrun is noted, and until when (rule 16). The same model predicts drawn evenings of short duties, one straight after another.
 - Rule 7: who may say what a driver knows, and that each use goes through the proved rule.
 - Of a section's period: that plans, uses and `current_until` are all given the right one (rule 14), which legs a shorter one releases and from where, when lapsed knowledge gets a longer one, and rule 15. The model predicts drawn evenings on which periods change, and examples cover drives that are reported late.
 - That a token stops working when it's said to.

@@ -247,13 +247,14 @@ fn book(edit tx: Tx, diversion_id: Int, stretch: [StoredRun], request: Request, 
 }
 
 // Moves the end of a leg whose driver has set off. They go back from the furthest stop that
-// they've been booked to.
+// they've been booked to, and a new one is always within their duty.
 pub fn end_leg_with(edit tx: Tx, trip_id: Int, last: TimedRun) {
   tx.must_change("""
     update trip set to_station = {last.to_station}, arrives_at = {last.arrives_at},
       furthest_at = greatest(furthest_at, arrives_at, {last.arrives_at}),
       furthest_station = case when {last.arrives_at} > coalesce(furthest_at, arrives_at)
-        then {last.to_station} else coalesce(furthest_station, to_station) end
+        then {last.to_station} else coalesce(furthest_station, to_station) end,
+      out_until = case when {last.arrives_at} <= coalesce(furthest_at, arrives_at) then out_until end
     where id = {trip_id}
     """)
 }

@@ -551,5 +551,55 @@ pub Migrations is db.Schema {
             and knowledge.last_used_on + new.lapse_days < (run.arrives_at at time zone 'UTC')::date - 1)
         """,
     ),
+
+    // For a trip that overruns its duty, the latest that the recorded times have had its driver
+    // back since it was last worked out afresh. It's null for any other.
+    db.step(
+      "add_trip_out_until",
+      """
+        alter table trip add out_until timestamptz;
+        create index trip_by_out_until on trip (out_until) where out_until is not null;
+        update trip set out_until = overrun.due
+        from (
+          select trip.id, coalesce(trip.furthest_at, trip.arrives_at)
+            + interval '1 minute' * coalesce(back.minutes, 0) as due
+          from trip
+            join duty on duty.id = trip.duty_id
+            left join travel_time back on back.from_station = duty.station
+              and back.to_station = coalesce(trip.furthest_station, trip.to_station)
+          where not duty.was_ended and (trip.back_at = duty.ends_at or duty.minutes * 60 = (
+            select sum(extract(epoch from other.back_at - other.sets_off_at))
+            from trip other where other.duty_id = duty.id and other.sets_off_at <= trip.sets_off_at))
+        ) overrun
+        where overrun.id = trip.id and overrun.due > greatest(trip.back_at, now())
+        """,
+    ),
+    db_rules.on_insert(
+      "driver_is_back_from_overrun_duty",
+      "trip",
+      """
+        not exists (
+          select 1 from duty later
+            join duty on duty.driver = later.driver and duty.ends_at < later.ends_at
+            join trip on trip.duty_id = duty.id
+            left join travel_time back on back.from_station = duty.station
+              and back.to_station = coalesce(trip.furthest_station, trip.to_station)
+          where later.id = new.duty_id and not duty.was_ended and trip.out_until > new.sets_off_at
+            and coalesce(trip.furthest_at, trip.arrives_at)
+              + interval '1 minute' * coalesce(back.minutes, 0) > new.sets_off_at)
+        """,
+    ),
+    db_rules.on_update(
+      "overrun_releases_later_duties_legs",
+      "trip",
+      """
+        new.out_until is null or new.out_until is not distinct from old.out_until or not exists (
+          select 1 from duty
+            join duty later on later.driver = duty.driver and later.ends_at > duty.ends_at
+            join trip on trip.duty_id = later.id
+          where duty.id = new.duty_id and not duty.was_ended and trip.sets_off_at < new.out_until
+            and trip.sets_off_at > clock_timestamp() + interval '1 minute')
+        """,
+    ),
   ]
 }

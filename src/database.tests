@@ -3,10 +3,10 @@ import sql
 import server/scenarios
 import server/test_db
 import ./main as server
-import ./retiming_scenes { retime }
+import ./retiming_scenes { retime, submit }
 import ./scenes {
   act_on, divert_with_long_stops, shown, trip_of, admin, divert, lay_section, teach, hire,
-  set_travel, move_clock_to, post_duty, stand_by, test_keys, with_roads, set_period,
+  set_travel, move_clock_to, post_duty, stand_by, test_keys, with_roads, set_period, gaps_of,
 }
 
 with scenarios, Keys, keys.KeyChecks = test_keys()
@@ -377,6 +377,26 @@ test "a furthest stop can't be put off unless the way back is counted, as far as
   })
 }
 
+test "a driver who is still out on an overrun duty can't have a trip on a later one" {
+  with_roads(() => {
+    hire("ANN", ["BC"])
+    _ = (post_duty("ANN", "B", "08:00", "11:00", 400), post_duty("ANN", "B", "11:00", "20:00", 400))
+    _ = (divert("T1", "BC", 10), divert("T2", "BC", 15))
+    move_clock_to("10:10")
+    later: Sql = "update trip set out_until = '2027-03-01 14:56Z' where id = 1"
+    expect_broken("overrun_releases_later_duties_legs", [later])
+
+    at_noon: Sql = """
+      insert into trip values
+        (9, 2, '2027-03-01 12:00Z', 'B', '2027-03-01 12:05Z', 'B', '2027-03-01 12:30Z', '2027-03-01 12:30Z')
+      """
+    _ = set_travel("B", "C", 91)
+    expect_broken("driver_is_back_from_overrun_duty", [at_noon])
+    _ = if each(true, false) { set_travel("B", "C", 90) } else { admin().post("/duties/1/end", "") }
+    expect not is_refused(at_noon)
+  })
+}
+
 // Ann set off at 08:55 for A to B, and knows the rest of the way, which has no driver.
 const older_builds_rows: Sql = """
   insert into station values ('A', 'A'), ('B', 'B'), ('C', 'C');
@@ -417,5 +437,19 @@ test "a section that an older build saved has a period of 180 days" {
   test_db.run(server.main, Migrations.steps[..30], inserts: [older_builds_rows], () => {
     expect admin().get("/sections").int_at("items.0.lapse_days") == 180
     expect admin().get("/drivers/ANN/knowledge").text_at("items.0.current_until") == "2027-07-31"
+  })
+}
+
+test "a driver whose duty an older build left overrun can't be booked until they're back" {
+  overrun: Sql = """
+    select nextval('duty_id_seq'), nextval('diversion_id_seq'), nextval('trip_id_seq');
+    update duty set ends_at = '2027-03-01 09:40Z';
+    with late as (update run set arrives_at = '2027-03-01 09:25Z' where position = 0)
+    update trip set arrives_at = '2027-03-01 09:25Z'
+    """
+  test_db.run(server.main, Migrations.steps[..30], inserts: [older_builds_rows, overrun], () => {
+    _ = post_duty("ANN", "A", "09:40", "20:00", 400)
+    expect gaps_of(submit("T2", "AB", "09:49 10:09")) == ["AB already_booked"]
+    expect trip_of(submit("T3", "AB", "09:50 10:10"), 0) == "09:45 to 10:30, 45 minutes"
   })
 }

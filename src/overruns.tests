@@ -1,7 +1,8 @@
 // A driver whose duty is overrun, and the legs of their later duties.
 import keys
+import tasks
 import server/scenarios
-import ./retiming_scenes { lists_in, retime, submit }
+import ./retiming_scenes { lists_in, retime, submit, times_of }
 import ./scenes {
   act_on, admin, gaps_of, hire, legs_of, move_clock_to, post_duty, set_travel, shown, test_keys,
   trip_of, with_roads,
@@ -60,5 +61,78 @@ test "a longer way back takes the legs of the next duty that it reaches, and a r
         expect statuses() == ["covered", "covered", "covered"]
       }
     }
+  })
+}
+
+test "a longer way back counts until the driver can really be back" {
+  with_two_duties(() => {
+    _ = retime("10:00 10:58", "BC")
+    (clock, lists) =
+      each(("11:17", "uncovered [3], overrun [1]"), ("11:18", "uncovered [], overrun []"))
+    move_clock_to(clock)
+    expect lists_in(set_travel("B", "C", 200)) == lists
+    expect legs_of(submit("T4", "BA", "12:00 12:20")).is_empty() == (clock == "11:17")
+  })
+}
+
+test "a driver is out for as long as the way that's now on record takes" {
+  with_two_duties(() => {
+    _ = retime("10:00 10:58", "BC")
+    move_clock_to("11:05")
+    _ = if each(true, false) {
+      set_travel("B", "C", 2)
+    } else {
+      admin().delete("/travel-times/B/C")
+    }
+
+    expect legs_of(submit("T4", "BA", "11:15 11:35")) == ["ANN B-A"]
+
+    move_clock_to("11:06")
+    expect lists_in(set_travel("B", "C", 20)) == "uncovered [4], overrun [1]"
+  })
+}
+
+test "with no way back on record, a driver is out until they get off the train" {
+  with_two_duties(() => {
+    _ = admin().delete("/travel-times/B/C")
+    expect lists_in(retime("10:00 11:30", "BC")) == "uncovered [1,2], overrun [1]"
+    expect gaps_of(submit("T4", "BA", "11:34 11:54")) == ["AB already_booked"]
+    expect legs_of(submit("T5", "BA", "11:35 11:55")) == ["ANN B-A"]
+  })
+}
+
+test "a train that makes up the time frees its driver, and a later leg can't be retimed to before then" {
+  with_two_duties(() => {
+    _ = retime("10:00 10:58", "BC")
+    earlier = admin().put("/diversions/3/times", times_of("BA", "11:22 11:42"))
+    expect lists_in(earlier) == "uncovered [3], overrun []"
+
+    expect lists_in(retime("10:00 10:40", "BC")) == "uncovered [], overrun []"
+    expect legs_of(act_on(2, "cover")) == ["ANN B-A"]
+    move_clock_to("11:01")
+    expect lists_in(set_travel("B", "C", 200)) == "uncovered [], overrun []"
+  })
+}
+
+test "a driver whose train is put off to the last minute that there is loses every later leg" {
+  with_two_duties(() => {
+    body = times_of("BC", "10:00 10:58").replace("2027-03-01T10:58", "9999-12-31T23:59")
+    expect lists_in(admin().put("/diversions/1/times", body)) == "uncovered [1,2,3], overrun [1]"
+    expect gaps_of(act_on(3, "cover")) == ["AB already_booked"]
+  })
+}
+
+test "a driver isn't left on a train that's submitted as their earlier duty is overrun" {
+  with_two_duties(() => {
+    replies = simulate(only: [], () => {
+      tasks.map_index(3, at => match at {
+        0 => submit("T4", "BA", "11:50 12:10")
+        1 => retime("10:00 10:58", "BC")
+        else => set_travel("B", "C", 60)
+      })
+    })
+
+    expect replies.map(reply => reply.status()) == [201, 200, 200]
+    expect legs_of(shown(replies[0].int_at("id"))) == []
   })
 }

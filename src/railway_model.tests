@@ -38,6 +38,7 @@ pub data Trip {
   back_at: Int,
   minutes_there: Int,
   not_back_before: Int = 0,  // They don't start back before this.
+  out_until: Int = 0,        // If it's overrun, the latest that they've been expected back.
 }
 
 pub data Railway {
@@ -113,7 +114,7 @@ pub fn Railway.furthest_station(self, trip: Trip) -> Text {
 
 // Whether the driver has set off, and is neither back nor stood down.
 pub fn Railway.is_out(self, trip: Trip) -> Bool {
-  trip.sets_off <= @now < trip.back_at and not @duty_of(trip).was_ended
+  trip.sets_off <= @now < max(trip.back_at, trip.out_until) and not @duty_of(trip).was_ended
 }
 
 pub fn Railway.starts_back(self, trip: Trip) -> Int {
@@ -128,6 +129,17 @@ pub fn Railway.way_back(self, trip: Trip) -> Int? {
 // Returns when the recorded times would have the driver back, which may be never.
 pub fn Railway.can_be_back_at(self, trip: Trip) -> Int {
   @starts_back(trip) + (@way_back(trip) else 1_000_000)
+}
+
+// Returns when the driver can be back from the duties before this one that are overrun.
+fn Railway.free_from(self, duty: Duty) -> Int {
+  @trips
+    .filter(trip => {
+      earlier = @duty_of(trip)
+      earlier.driver == duty.driver and earlier.ends <= duty.starts and not earlier.was_ended
+    })
+    .map(trip => min(trip.out_until, @starts_back(trip) + (@way_back(trip) else 0)))
+    .max() else 0
 }
 
 // ## Booking
@@ -146,7 +158,7 @@ fn Railway.trip_for(self, duty: Duty, train: Int, first: Int, end: Int) -> Trip?
   )
 
   if sets_off <= @now or sets_off < duty.starts or back_at > duty.ends or is_busy { return none }
-  if back_at - sets_off > @minutes_left(duty) { return none }
+  if back_at - sets_off > @minutes_left(duty) or sets_off < @free_from(duty) { return none }
   Trip { duty_id: duty.id, train, first, end, furthest: end, sets_off, back_at, minutes_there }
 }
 
@@ -300,7 +312,7 @@ fn Railway.ending_at(self, trip: Trip, end: Int) -> Trip? {
   is_busy =
     @trips.any(other => other.duty_id == duty.id and trip.sets_off < other.sets_off < back_at)
   if is_busy or back_at > duty.ends or back_at - trip.back_at > @minutes_left(duty) { return none }
-  Trip { ..trip, end, furthest: end, back_at }
+  Trip { ..trip, end, furthest: end, back_at, out_until: 0 }
 }
 
 // Returns the railway once for each way to end the train's legs that gives no run two drivers.
@@ -449,8 +461,14 @@ fn Railway.count_way_back(edit self, trip: Trip, edit trains: List<Int>) -> Bool
   }
 
   back_at = min(due, min(duty.ends, trip.back_at + @minutes_left(duty)))
-  @trips[@trips.find(trip) else panic("it's kept")].back_at = back_at
-  back_at == due
+  at = @trips.find(trip) else panic("it's kept")
+  @trips[at].back_at = back_at
+  if back_at == due { return true }
+
+  @trips[at].out_until = max(trip.out_until, @starts_back(trip) + (@way_back(trip) else 0))
+  missed = @trips.filter(other => @now < other.sets_off < @free_from(@duty_of(other)))
+  trains += @release((_, other, _) => missed.has(other))
+  false
 }
 
 pub fn Railway.cancel(edit self, train: Int) {
@@ -607,5 +625,6 @@ fn Railway.retimed_trip(self, was: Trip, has_new_arrival: Bool) -> (Trip, Bool) 
     trip.end -= 1
   }
 
+  if is_late or has_new_arrival { trip.out_until = 0 }
   (trip, is_late or has_new_arrival)
 }

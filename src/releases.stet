@@ -8,6 +8,7 @@ import ./calendar
 import ./entries { Entry }
 import ./knowledge { Subject }
 import ./losses { Loss }
+import ./overruns
 import ./planning/reasons { Reason }
 import ./planning/route { Minute }
 import ./planning/standby { Trip, handover_minutes }
@@ -140,8 +141,7 @@ pub fn for_travel_time(edit tx: Tx, one: Str, other: Str, minutes: Int?) -> Reti
       lateral (values
         (coalesce(trip.furthest_station, trip.to_station), coalesce(trip.furthest_at, trip.arrives_at))
       ) as furthest (station, arrives_at)
-    where trip.sets_off_at < {now} and trip.back_at >= {now}
-      and duty.ends_at >= {now} and not duty.was_ended
+    where trip.id in (select id from {still_out(now)} still_out)
       and (duty.station, furthest.station) in (({one}, {other}), ({other}, {one}))
       and ({travel}::interval is null or trip.back_at - furthest.arrives_at < {travel}::interval)
     order by duty.id
@@ -154,8 +154,23 @@ pub fn for_travel_time(edit tx: Tx, one: Str, other: Str, minutes: Int?) -> Reti
     }
   }
 
+  lost += overruns.missed_trips(edit tx, overrun_duties, now)
   released = release(edit tx, lost, _ => :every_section, now)
   Retimed { uncovered_diversions: released.uncovered_diversions, overrun_duties }
+}
+
+data TripId is Row { id: Int }
+
+// The trips whose drivers have set off, and are neither back nor stood down.
+fn still_out(now: Time) -> sql.Rows<TripId> {
+  """
+    select trip.id from trip join duty on duty.id = trip.duty_id
+    where trip.sets_off_at < {now} and trip.back_at >= {now}
+      and duty.ends_at >= {now} and not duty.was_ended
+    union all
+    select trip.id from trip join duty on duty.id = trip.duty_id
+    where trip.out_until >= {now} and not duty.was_ended
+    """
 }
 
 // A trip whose driver has set off, and isn't back.
@@ -188,6 +203,7 @@ pub fn count_way_back(edit tx: Tx, trip: Returning, minutes: Int?, edit lost: Li
 
   back_at = Time { minute: Minute(delay.back_at) }
   tx.must_change("update trip set back_at = {back_at} where id = {trip.id}")
+  if delay.is_overrun { overruns.record(edit tx, trip.id, trip.arrives_at, minutes) }
   for at, next in later {
     if not delay.first <= at < delay.end { lost.push(next.id) }
   }

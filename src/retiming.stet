@@ -4,6 +4,7 @@ import sql { Row }
 import server/db { Tx }
 import ./bookings
 import ./calendar
+import ./overruns
 import ./planning/reasons { Reason }
 import ./planning/route { Minute }
 import ./planning/standby { handover_minutes }
@@ -172,9 +173,11 @@ fn judge_begun(
   }
 
   // The furthest stop is saved first, or the database would take a later arrival for a longer leg.
-  tx.must_change(
-    "update trip set furthest_station = {station}, furthest_at = {starts_back} where id = {saved.id}"
-  )
+  tx.must_change("""
+    update trip set furthest_station = {station}, furthest_at = {starts_back},
+      out_until = case when not {is_afresh} then out_until end
+    where id = {saved.id}
+    """)
 
   leg = runs[..trip.end - trip.first]
   kept = ride.runs_kept(min(leg.size, stop))
@@ -208,7 +211,11 @@ fn judge_begun(
 
   var lost = List<Int>()
   delay = releases.count_way_back(edit tx, returning, ride.driver.travel_to(station), edit lost)
-  if delay.is_overrun { lists.overrun_duties.push(saved.duty_id) }
+  if delay.is_overrun {
+    lists.overrun_duties.push(saved.duty_id)
+    lost += overruns.missed_trips(edit tx, [saved.duty_id], now)
+  }
+
   released = releases.release(edit tx, lost, _ => :every_section, now)
   lists.uncovered_diversions += released.uncovered_diversions
 }

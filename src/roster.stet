@@ -5,6 +5,7 @@ import server/row
 import ./calendar
 import ./entries { Entry }
 import ./knowledge { Knowledge }
+import ./overruns
 import ./planning/request { Request }
 import ./planning/route { Minute, Minutes, Route, Run }
 import ./planning/standby { Standby, Trip, UnderWay }
@@ -110,6 +111,7 @@ fn request_among(
   booked = booked_trips(edit tx, duties)
   known = knowledge_of(edit tx, duties, route)
   travel = travel_times(edit tx, duties, route)
+  out_until = overruns.out_until(edit tx, duties.map(duty => duty.id), Time { minute: now })
   standbys = duties.map(duty => Standby {
     driver: duty.driver,
     duty_id: duty.id,
@@ -121,6 +123,7 @@ fn request_among(
     knowledge: known.get(duty.driver) else Knowledge {},
     travel: travel.get(duty.station) else Map(),
     under_way: moving.first_where(leg => leg.duty_id == duty.id).map(leg => leg.within(runs)),
+    out_until: out_until.get(duty.id),
   })
 
   Request { route, standbys, now }

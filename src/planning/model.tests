@@ -30,6 +30,7 @@ fn cost(request: Request, driver: Standby, first: Int, end: Int) -> Int? {
   back = if leaves.to == driver.station { 0 } else { try driver.travel.get(leaves.to) }
   (from, to) = (boards.departs - 5 - out, leaves.arrives + back)
   if from < request.now or from < driver.starts or to > driver.ends { return none }
+  if from < (driver.out_until else 0) { return none }
 
   var spent = to - from
   for trip in driver.booked {
@@ -145,6 +146,7 @@ fn random_driver(edit rng: Rng, line: Str) -> Standby {
   }
 
   if rng.below(4) == 0 { driver.starts = Minute(580 + 5 * rng.below(12)) }
+  if rng.below(8) == 0 { driver.out_until = 580 + 5 * rng.below(12) }
   if rng.below(4) == 0 { driver.ends = Minute(620 + 5 * rng.below(12)) }
   if rng.below(3) == 0 { driver.minutes = Minutes(20 + 5 * rng.below(12)) }
   if rng.below(4) == 0 {

@@ -17,11 +17,12 @@ pub spec fn travel_minutes(driver: Standby, station: Text) -> Int? {
 }
 
 // The train stops there, and the driver can be on the platform 5 minutes before it leaves without
-// setting off in the past or before their duty.
+// setting off in the past, before their duty, or while they're still out on an earlier one.
 spec fn boards_in_time(driver: Standby, trip: Trip, run: Run, now: Int) -> Bool {
   run.starts_at_stop
     and trip.sets_off >= now
     and trip.sets_off >= driver.starts
+    and (driver.out_until is not some(back) or trip.sets_off >= back)
     and travel_minutes(driver, run.from) is some(minutes)
     and trip.sets_off + minutes + 5 <= run.departs
 }

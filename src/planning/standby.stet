@@ -38,6 +38,7 @@ pub data Standby {
   travel: Map<Text, Minutes>,  // between `station` and each other one, either way
   // It's among those `booked`, and is the only leg that they can have.
   under_way: UnderWay? = none,
+  out_until: Int? = none,  // when they can be back from an earlier duty that's overrun
 }
 
 pub fn Standby.knows_section(self, run: Run) -> Bool {
@@ -76,6 +77,7 @@ pub type Obstacle = cannot_reach_in_time | already_booked | not_enough_duty
 
 pub fn Standby.obstacle_to(self, trip: Trip, now: Minute) -> Obstacle? {
   if trip.sets_off < max(now, @starts) { return :cannot_reach_in_time }
+  if @out_until is some(back) and trip.sets_off < back { return :already_booked }
   @obstacle_to_adding(trip)
 }
 

@@ -1,0 +1,54 @@
+// Drivers who are still out on a duty that's overrun, and so late for their later ones. A trip is
+// only counted as far as its duty allows, so its `back_at` doesn't show that.
+import sql { Row }
+import server/db { Tx }
+import ./times { Time }
+
+// Notes that the driver starts back at `from`, by a way of `minutes`. With no way on record, they
+// only count as out until then.
+pub fn record(edit tx: Tx, trip_id: Int, from: Time, minutes: Int?) {
+  tx.must_change("""
+    update trip
+    set out_until = greatest(out_until, {from}::timestamptz + {1m * (minutes else 0)}::interval)
+    where id = {trip_id}
+    """)
+}
+
+// The driver of `duty_id` is out on the earlier `overrun_id` until the minute `until`.
+data LateStart is Row { duty_id: Int, overrun_id: Int, until: Int }
+
+// The way back takes as long as was noted, or the recorded time if that's now less.
+fn late_starts(now: Time) -> sql.Rows<LateStart> {
+  """
+    select later.id as duty_id, duty.id as overrun_id,
+      (extract(epoch from least(
+        trip.out_until,
+        coalesce(trip.furthest_at, trip.arrives_at) + interval '1 minute' * coalesce(back.minutes, 0)
+      )) / 60)::bigint as until
+    from trip
+      join duty on duty.id = trip.duty_id
+      join duty later on later.driver = duty.driver and later.ends_at > duty.ends_at
+      left join travel_time back on back.from_station = duty.station
+        and back.to_station = coalesce(trip.furthest_station, trip.to_station)
+    where trip.out_until > {now} and not duty.was_ended
+    """
+}
+
+// Returns the minute until which the driver is out, for those of these duties where they are.
+pub fn out_until(edit tx: Tx, duty_ids: [Int], now: Time) -> Map<Int, Int> {
+  starts = tx.all<LateStart>("""
+    select distinct on (duty_id) * from {late_starts(now)} late
+    where duty_id = any({duty_ids}) order by duty_id, until desc
+    """)
+  Map.of(starts, late => (late.duty_id, late.until))
+}
+
+// Returns the trips on later duties that the drivers of these overrun ones can't be back for.
+pub fn missed_trips(edit tx: Tx, overrun_ids: [Int], now: Time) -> List<Int> {
+  if overrun_ids.is_empty() { return [] }
+  tx.all<Int>("""
+    select trip.id from {late_starts(now)} late join trip on trip.duty_id = late.duty_id
+    where late.overrun_id = any({overrun_ids})
+      and trip.sets_off_at >= {now} and trip.sets_off_at < to_timestamp(60 * late.until)
+    """)
+}

@@ -29,3 +29,39 @@ test "a way that was too short during one retime doesn't get a driver to an earl
     expect lists_in(reply) == leg_lost and legs_of(reply) == []
   })
 }
+
+// ## Any run of changes
+
+type Way = Int where 0 <= it <= 90
+type Delay = Int where 0 <= it <= 70
+type Change = way(Way) | departure(Delay) | arrival(Delay)
+
+fn clock_at(minute: Int) -> Text { "{(minute / 60).zero_pad(2)}:{(minute % 60).zero_pad(2)}" }
+
+// Cy set off at minute 595. Each change is made 7 minutes after the last, while he's on his way.
+test "a driver who is on their way keeps their leg only while the recorded time gets them there" (
+  changes: [Change; 6],
+) {
+  with_cy_on_his_way(() => {
+    var way = 60, departs = 660, length = 20
+    for at, change in changes {
+      now = 600 + 7 * at
+      move_clock_to(clock_at(now))
+      if departs <= now { break }
+      match change {
+        :way(minutes) => way = minutes
+        :departure(minutes) => departs = now + 1 + minutes
+        :arrival(minutes) => length = minutes
+      }
+
+      if change is :way(_) {
+        expect set_travel("B", "C", way).status() == 200
+        continue
+      }
+
+      reply = retime("{clock_at(departs)} {clock_at(departs + length)}", "BC")
+      if legs_of(reply).is_empty() { break }
+      expect 595 + min(way, 60) + 5 <= departs
+    }
+  })
+}

@@ -76,7 +76,7 @@
 - A driver who has set off keeps their `sets_off_at`. If the arrival at their furthest stop changes, either way, `back_at` and the minutes are worked out afresh from it.
 - If that trip doesn't fit their duty, even without its later legs, they get off at the last stop, after their first and not yet left, from which they can be back within their minutes and their duty. If none will do, they get off at the next stop, which may be the one where the train stands.
 - If that next stop is their first, or the train now leaves it too early for them, they turn back without boarding. That leg never grows back and later retimes leave its trip alone, but they can be booked afresh for when they're back.
-- Their way there takes as long as their trip allowed for it, or the recorded time if that's now less.
+- Their way there takes as long as their trip allowed for it, or the recorded time if that's now less. What the trip allows never shrinks, and a driver whose train has left with them was in time.
 - Where they get off or turn back becomes their furthest stop, and they lose the leg beyond it. They start back when they reach it, or in the minute that the clock shows if that's later, and a longer way back counts from then. A trip takes at least a minute.
 - Their later legs then give way, and a trip that's still too long is overrun, both as for a longer way back. The duty is listed by each retime that works its trip out afresh and finds it too long.
 - They keep their leg up to the last stop before the first unfinished section that they don't know on its new day, or that the train doesn't finish within their duty and their minutes.

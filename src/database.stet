@@ -601,5 +601,28 @@ pub Migrations is db.Schema {
             and trip.sets_off_at > clock_timestamp() + interval '1 minute')
         """,
     ),
+
+    // What a trip allows for the way there never shrinks. A train can leave sooner than that if the
+    // recorded time is less, and a trip that's turned back has no train to be in time for.
+    db_rules.on_update(
+      "trip_keeps_its_way_there_in_full",
+      "trip",
+      """
+        new.duty_id = old.duty_id and new.from_station = old.from_station and (
+          select way.allowed >= way.was and (
+            (new.diversion_id is null and new.furthest_station = new.from_station) is true
+            or (way.allowed = way.was
+              and new.departs_at - new.sets_off_at = old.departs_at - old.sets_off_at)
+            or new.departs_at - new.sets_off_at >= interval '1 minute' * (5 + least(way.allowed, (
+              select there.minutes from duty join travel_time there on there.from_station = duty.station
+              where duty.id = new.duty_id and there.to_station = new.from_station
+                and way.allowed = way.was))))
+          from (select
+            coalesce(old.minutes_there, extract(epoch from old.departs_at - old.sets_off_at) / 60 - 5) as was,
+            coalesce(new.minutes_there, extract(epoch from new.departs_at - new.sets_off_at) / 60 - 5) as allowed
+          ) way)
+        """,
+    ),
+    db_rules.drop("trip_keeps_its_way_there_if_retimed"),
   ]
 }

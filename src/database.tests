@@ -352,15 +352,16 @@ test "a run can only be retimed to a day on which its driver knows it" {
 
 test "a train that leaves earlier can take a driver's wait, but not their way there" {
   with_ann_booked(() => {
-    rule = "trip_keeps_its_way_there_if_retimed"
+    rule = "trip_keeps_its_way_there_in_full"
     earlier: List<Sql> = [
       "update run set departs_at = '2027-03-01 09:59Z' where section = 'AB'",
-      "update trip set departs_at = '2027-03-01 09:59Z', minutes_there = 19",
+      "update trip set departs_at = '2027-03-01 09:59Z', minutes_there = 20",
     ]
 
     expect_broken(rule, earlier)
     expect_broken(rule, ["update trip set minutes_there = 21"])
     _ = set_travel("A", "B", 19)
+    expect_broken(rule, ["update trip set minutes_there = 19"])
     expect refusal(earlier) is none
   })
 }

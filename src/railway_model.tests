@@ -36,7 +36,8 @@ pub data Trip {
   furthest: Int,
   sets_off: Int,
   back_at: Int,
-  minutes_there: Int,
+  allowed_there: Int,
+  minutes_there: Int,  // as of when the way was last looked at
   not_back_before: Int = 0,  // They don't start back before this.
   out_until: Int = 0,        // If it's overrun, the latest that they've been expected back.
 }
@@ -159,7 +160,17 @@ fn Railway.trip_for(self, duty: Duty, train: Int, first: Int, end: Int) -> Trip?
 
   if sets_off <= @now or sets_off < duty.starts or back_at > duty.ends or is_busy { return none }
   if back_at - sets_off > @minutes_left(duty) or sets_off < @free_from(duty) { return none }
-  Trip { duty_id: duty.id, train, first, end, furthest: end, sets_off, back_at, minutes_there }
+  Trip {
+    duty_id: duty.id,
+    train,
+    first,
+    end,
+    furthest: end,
+    sets_off,
+    back_at,
+    allowed_there: minutes_there,
+    minutes_there,
+  }
 }
 
 // Returns each trip that a driver could make within one of the gaps.
@@ -596,8 +607,9 @@ fn Railway.retimed_trip(self, was: Trip, has_new_arrival: Bool) -> (Trip, Bool) 
   limit = min(duty.ends, was.sets_off + duty.minutes - earlier.sum(other => other.minutes()))
 
   var trip = was
-  if @travel_between(duty.station, runs[was.first].from) is some(minutes) {
-    trip.minutes_there = min(minutes, was.minutes_there)
+  if runs[was.first].departs > @now {
+    recorded = @travel_between(duty.station, runs[was.first].from)
+    trip.minutes_there = min(recorded else was.allowed_there, was.allowed_there)
   }
 
   is_late = trip.sets_off + trip.minutes_there + 5 > runs[trip.first].departs

@@ -13,6 +13,7 @@ import ./ride { Ride }
 import ./roster
 import ./times { Time }
 import ./timetable { StoredRun, TimedRun }
+import ./way_there { WayThere }
 
 // The train, at its new times. Each run still names the trip that had it before.
 data Train { diversion_id: Int, train_type: Text, runs: List<StoredRun> }
@@ -84,17 +85,14 @@ fn trips_to_judge(
   all_saved = tx.all<SavedTrip>("""
     select trip.id, trip.duty_id, trip.sets_off_at, trip.departs_at, duty.was_ended,
       coalesce(trip.furthest_at, trip.arrives_at) as furthest_at,
-      least(there.minutes, coalesce(trip.minutes_there,
-        extract(epoch from trip.departs_at - trip.sets_off_at) / 60 - {handover_minutes}))::bigint
+      coalesce(trip.minutes_there,
+        extract(epoch from trip.departs_at - trip.sets_off_at) / 60 - {handover_minutes})::bigint
         as minutes_there,
       duty.ends_at < {now} or exists (
         select 1 from trip later
         where later.duty_id = duty.id and later.sets_off_at > trip.sets_off_at and later.sets_off_at < {now}
       ) as has_moved_on
-    from trip
-      join duty on duty.id = trip.duty_id
-      left join travel_time there
-        on there.from_station = duty.station and there.to_station = trip.from_station
+    from trip join duty on duty.id = trip.duty_id
     where trip.diversion_id = {diversion_id} or trip.id = any({runs.filter_map(stored => stored.trip_id)})
     order by trip.departs_at, trip.id
     """)
@@ -154,11 +152,19 @@ fn judge_begun(
 ) {
   (saved, runs) = (trip.saved, train.runs[trip.first..trip.furthest])
   request = roster.request_for_duty(edit tx, saved.duty_id, train.train_type, runs, now.minute)
+  there = WayThere {
+    sets_off: saved.sets_off_at.minute,
+    allowed: saved.minutes_there,
+    recorded: request.standbys[0].travel_to(runs[0].run.from_station),
+    departs: runs[0].run.departs_at.minute,
+    now: now.minute,
+  }
+
   ride = Ride {
     driver: request.standbys[0],
     route: request.route,
     sets_off: saved.sets_off_at.minute,
-    on_platform: saved.sets_off_at.minute + saved.minutes_there,
+    on_platform: there.on_platform(),
     now: now.minute,
     this_minute: min(now.minute, times.this_minute().minute),
   }

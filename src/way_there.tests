@@ -30,6 +30,17 @@ test "a way that was too short during one retime doesn't get a driver to an earl
   })
 }
 
+test "a driver who caught their train by a shorter way isn't turned back once it has left" {
+  with_cy_on_his_way(() => {
+    _ = set_travel("B", "C", 6)
+    expect lists_in(retime("10:30 10:50", "BC")) == no_harm
+    move_clock_to("10:30")
+    expect lists_in(set_travel("B", "C", 60)) == no_harm
+    reply = retime("10:30 10:55", "BC")
+    expect lists_in(reply) == no_harm and trip_of(reply, 0) == "09:55 to 10:55, 60 minutes"
+  })
+}
+
 // ## Any run of changes
 
 type Way = Int where 0 <= it <= 90

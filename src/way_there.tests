@@ -3,7 +3,8 @@ import keys
 import server/scenarios
 import ./retiming_scenes { lists_in, retime, submit }
 import ./scenes {
-  hire, legs_of, move_clock_to, post_duty, set_travel, shown, test_keys, trip_of, with_roads,
+  admin, gaps_of, minutes_left, hire, legs_of, move_clock_to, post_duty, set_travel, shown,
+  test_keys, trip_of, with_roads,
 }
 
 with scenarios, Keys, keys.KeyChecks = test_keys()
@@ -38,6 +39,66 @@ test "a driver who caught their train by a shorter way isn't turned back once it
     expect lists_in(set_travel("B", "C", 60)) == no_harm
     reply = retime("10:30 10:55", "BC")
     expect lists_in(reply) == no_harm and trip_of(reply, 0) == "09:55 to 10:55, 60 minutes"
+  })
+}
+
+// ## A longer way
+
+// Ann waits at A, and sets off at 09:35 for diversion 1, which leaves B at 10:00.
+fn with_ann_booked(scene: fn()) {
+  with_roads(() => {
+    hire("ANN", ["AB", "BC"])
+    _ = post_duty("ANN", "A", "08:00", "20:00", 400)
+    expect trip_of(submit("T1", "BC", "10:00 10:20"), 0) == "09:35 to 10:40, 65 minutes"
+    scene()
+  })
+}
+
+test "a driver whose way there grows too long loses the leg, and turns back at the stop" {
+  with_ann_booked(() => {
+    move_clock_to(each("09:37", "09:54"))
+    expect lists_in(set_travel("A", "B", 120)) == leg_lost
+    expect gaps_of(shown(1)) == ["BC driver_released"] and minutes_left("ANN") == 160
+  })
+}
+
+test "a driver whose way there is removed loses the leg, and their duty is overrun" {
+  with_ann_booked(() => {
+    move_clock_to("09:37")
+    expect lists_in(admin().delete("/travel-times/A/B")) == "uncovered [1], overrun [1]"
+    expect minutes_left("ANN") == 0
+  })
+}
+
+test "a longer way doesn't count once the time that the trip allows for it is up" {
+  with_ann_booked(() => {
+    move_clock_to(each("09:55", "09:56"))
+    expect lists_in(set_travel("A", "B", 120)) == no_harm and legs_of(shown(1)) == ["ANN B-C"]
+    expect lists_in(retime("10:00 10:21", "BC")) == no_harm
+  })
+}
+
+test "a driver who is still in time keeps the leg, and their trip then allows the longer way" {
+  with_ann_booked(() => {
+    move_clock_to("09:36")
+    _ = retime("10:30 10:50", "BC")
+    move_clock_to("09:37")
+    if each(true, false) {
+      expect lists_in(set_travel("A", "B", 51)) == leg_lost
+    } else {
+      expect lists_in(set_travel("A", "B", 50)) == no_harm
+      expect trip_of(shown(1), 0) == "09:35 to 11:10, 95 minutes"
+      expect lists_in(retime("10:29 10:49", "BC")) == leg_lost
+    }
+  })
+}
+
+test "a way that's put back to what the trip allows takes the leg that only a shorter one reached" {
+  with_cy_on_his_way(() => {
+    _ = (set_travel("B", "C", 6), retime("11:00 11:21", "BC"))
+    expect legs_of(retime("10:30 10:50", "BC")) == ["CY B-C"]
+    move_clock_to(each("10:00", "10:29"))
+    expect lists_in(set_travel("B", "C", 60)) == leg_lost and minutes_left("CY") == 280
   })
 }
 

@@ -98,6 +98,13 @@ fn expect_no_harm(before: Railway, railway: Railway) {
       expect trip.sets_off + trip.minutes_there + 5 <= runs[0].departs
     }
 
+    // A driver who is on their way keeps no leg that the recorded times don't let them reach.
+    if runs.first() is some(boards)
+        and railway.now < min(trip.sets_off + trip.allowed_there, boards.departs) {
+      expect railway.travel_between(duty.station, boards.from) is some(minutes)
+        and trip.sets_off + minutes + 5 <= boards.departs
+    }
+
     // Nobody is booked before they can be back, and nobody's way back goes uncounted while they
     // have time and minutes left.
     if railway.is_out(trip) {
@@ -272,6 +279,15 @@ fn Evening.change_way_back(edit self) {
   if home == furthest { return }
   @change_travel(way_between(home, furthest), longest: 90)
   if @rng.below(2) == 0 { @change_travel(way_between(home, furthest)) }
+}
+
+// Changes the way there of a driver who has set off, and may then change it again.
+fn Evening.change_way_there(edit self) {
+  trip = @pick(@railway.trips.filter(trip => @railway.is_out(trip))) else return @wait()
+  (home, stop) = (@railway.duty_of(trip).station, @railway.trains[trip.train].runs[trip.first].from)
+  if home == stop { return }
+  @change_travel(way_between(home, stop), longest: 45)
+  if @rng.below(2) == 0 { @change_travel(way_between(home, stop), longest: 90) }
 }
 
 fn Evening.draw_route(edit self) -> List<Run> {
@@ -844,6 +860,7 @@ fn run_tight_evening(seed: u64) -> Set<Text> {
         }
         2..=3 => same.change_way_back()
         4 | 5 => same.wait()
+        6 => same.change_way_there()
         else => same.take_step()
       })
 

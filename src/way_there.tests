@@ -111,7 +111,7 @@ type Change = way(Way) | departure(Delay) | arrival(Delay)
 fn clock_at(minute: Int) -> Text { "{(minute / 60).zero_pad(2)}:{(minute % 60).zero_pad(2)}" }
 
 // Cy set off at minute 595. Each change is made 7 minutes after the last, while he's on his way.
-test "a driver who is on their way keeps their leg only while the recorded time gets them there" (
+test "a driver who is on their way keeps their leg exactly while the recorded time gets them there" (
   changes: [Change; 6],
 ) {
   with_cy_on_his_way(() => {
@@ -126,14 +126,16 @@ test "a driver who is on their way keeps their leg only while the recorded time 
         :arrival(minutes) => length = minutes
       }
 
-      if change is :way(_) {
-        expect set_travel("B", "C", way).status() == 200
-        continue
+      reply = if change is :way(_) {
+        set_travel("B", "C", way)
+      } else {
+        retime("{clock_at(departs)} {clock_at(departs + length)}", "BC")
       }
 
-      reply = retime("{clock_at(departs)} {clock_at(departs + length)}", "BC")
-      if legs_of(reply).is_empty() { break }
-      expect 595 + min(way, 60) + 5 <= departs
+      is_in_time = 595 + way + 5 <= departs
+      expect legs_of(shown(1)).is_empty() != is_in_time
+      expect lists_in(reply) == if is_in_time { no_harm } else { leg_lost }
+      if not is_in_time { break }
     }
   })
 }

@@ -22,6 +22,7 @@
 14. The `current_until` that a trainer is shown is the last day for which that driver can be booked on that section.
 15. Setting a section's period changes no `last_used_on`, and nothing about anyone's knowledge of another section or of a train type.
 16. Nobody has to set off before the recorded times let them be back from an overrun duty, unless it was ended.
+17. A driver who is on their way never keeps a leg that the recorded times don't let them reach.
 
 ## Other rules
 
@@ -45,7 +46,10 @@
 - A section is finished once the train is due to have reached its end.
 - Withdrawing knowledge releases a leg only if an unfinished section of it needs that knowledge.
 - A driver who has set off stays with the train until it's due at the furthest stop that they've been booked to, and goes back from there, even if the leg is cut short or canceled. So their `sets_off_at`, `back_at` and duty minutes stay, unless their duty was ended or the train is retimed. A trip that was cut short before that stop was recorded goes by its leg as it stands.
-- A longer or removed travel time releases only legs whose driver hasn't set off. If a driver is held up on the way there, end their duty.
+- A longer or removed travel time releases each leg that needs it and whose driver hasn't set off.
+- A driver who has set off is on their way until the time that their trip allows for the way there is up, or the train has left. Until then, the recorded time counts in full from `sets_off_at`, and the trip allows that much if it's longer. If they're no longer in time, they lose the leg and turn back, as after a retime. That holds even if the leg was already lost or canceled.
+- A removed way there is endless, so the leg is lost and the duty overrun. If it's recorded again, the driver counts as reaching the stop no sooner than the train was due to leave.
+- For a driver who has turned back, a longer way there counts in the same way, going by when the train was then due to leave. A shorter one gives nothing back.
 - From when a driver sets off until their `back_at`, or until their duty is ended, a way back that takes longer than the trip allows moves `back_at` later, and the extra minutes count. A removed way is endless, and a shorter one gives nothing back.
 - The driver then loses the later legs of that duty that need that way themselves, then those that the trip overlaps, and then the latest first until the minutes fit.
 - If the trip still passes the duty's minutes or its end, it's counted up to whichever comes first. The duty is listed in `overrun_duties` each time that the way is set to more than what's counted.
@@ -76,7 +80,7 @@
 - A driver who has set off keeps their `sets_off_at`. If the arrival at their furthest stop changes, either way, `back_at` and the minutes are worked out afresh from it.
 - If that trip doesn't fit their duty, even without its later legs, they get off at the last stop, after their first and not yet left, from which they can be back within their minutes and their duty. If none will do, they get off at the next stop, which may be the one where the train stands.
 - If that next stop is their first, or the train now leaves it too early for them, they turn back without boarding. That leg never grows back and later retimes leave its trip alone, but they can be booked afresh for when they're back.
-- Their way there takes as long as their trip allowed for it, or the recorded time if that's now less. What the trip allows never shrinks, and a driver whose train has left with them was in time.
+- Once they're no longer on their way, their way there took as long as their trip allowed for it, or the recorded time if that's now less. What the trip allows never shrinks, and a driver whose train has left with them was in time.
 - Where they get off or turn back becomes their furthest stop, and they lose the leg beyond it. They start back when they reach it, or in the minute that the clock shows if that's later, and a longer way back counts from then. A trip takes at least a minute.
 - Their later legs then give way, and a trip that's still too long is overrun, both as for a longer way back. The duty is listed by each retime that works its trip out afresh and finds it too long.
 - They keep their leg up to the last stop before the first unfinished section that they don't know on its new day, or that the train doesn't finish within their duty and their minutes.

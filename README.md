@@ -83,6 +83,8 @@ The kept part, if any, shows as a leg that ends at that stop, and completing the
 
 A section's period is its `lapse_days`, in `GET /sections` and in the reply to setting it. It's 180 until it's set, and a train type's is always 365. A new period applies at once, but **a longer one doesn't bring back knowledge that has already lapsed,** even if a shorter one made it lapse a moment ago. Those drivers need a new assessment.
 
+Nobody knows how far a driver who has set off has got, so there's one rule for their way there. **Until the time that their trip allows for it is up, or the train has left, a longer way counts in full from `sets_off_at`,** and the trip then allows that much. A driver who is still in time keeps the leg. One who isn't loses it, and turns back on reaching the stop. A removed way is endless, so the leg is lost and the duty overrun.
+
 A longer or removed way back also keeps a driver who has set off out for longer, which can take them off their later legs. If they can't get back within their duty's minutes or before its end, the reply lists that duty in `overrun_duties`, for a controller to step in.
 
 A driver whose duty is overrun is out until the recorded times let them be back, and a longer way back counts until then. They lose each leg of a later duty that they'd have to set off for sooner, and can't be booked for one. Ending the overrun duty frees them, even after its hours. **With no way back on record, they only count as out until they get off the train,** so they keep later legs that they may not be back for.
@@ -140,7 +142,14 @@ A new diversion takes one search. So does each retimed leg whose driver hasn't s
 - Otherwise, if it reaches their furthest stop at a new time, they get off at the last stop up to there from which they can be back within their duty and minutes. That's never an earlier stop that the train has left. If none will do, they get off at the next.
 - Up to where they get off, they keep the leg as far as the last stop before the first unfinished section that they don't know that day, or that ends beyond their duty or minutes.
 
-When they reach the platform, and when they start back, are only tested.
+When they start back is only tested.
+
+**Proved of when a driver who has set off reaches the platform,** after a retime or a new travel time ([way_there.stet](src/way_there.stet)):
+
+- While they're on their way, they're in time exactly if the recorded time, counted from when they set off, has them there 5 minutes before the train leaves.
+- Once the time that their trip allows is up, they're in time if either that or the recorded time has them there. They always are if the train has left.
+
+Keeping what the trip allows, and turning a late driver back after a new travel time, are only tested.
 
 **Proved of a timetable** ([timetable.stet](src/timetable.stet)):
 
@@ -158,7 +167,7 @@ A diversion's other refusals are only tested.
 |-|-|
 | 1 | A covered diversion has a driver for each section, and a section has room for only one |
 | 2 | A section is only given to a driver, or retimed with one, if they know it and the train on its day. That goes by the section's period, or the shorter one that their knowledge lapsed under. The server says which day that is |
-| 3 | A leg is one unbroken stretch from stop to stop. A new trip allows for the way there, the handover and the way back, and doesn't set off in the past. ‡ A travel time can't outgrow a trip that hasn't begun. ‡ A retimed trip still allows for the way there and the handover |
+| 3 | A leg is one unbroken stretch from stop to stop. A new trip allows for the way there, the handover and the way back, and doesn't set off in the past. ‡ A travel time can't outgrow a trip that hasn't begun. ‡ What a trip allows for the way there never shrinks. Unless it's turned back, a retimed trip has time for the handover and for that, or for the recorded time if that's less |
 | 4 | A duty's trips don't go beyond its minutes |
 | 5 | A trip has one train. A duty's trips don't overlap or go beyond its times, and a driver's duties don't overlap. A way back can't outgrow a trip that isn't over, unless that takes all the time or minutes that its duty has. ‡ Nor can a new furthest stop, or a new time for it |
 | 7 | A period can't be made longer unless the knowledge that has lapsed keeps its old one § |
@@ -166,6 +175,7 @@ A diversion's other refusals are only tested.
 | 9 | Knowledge can't be withdrawn while its driver keeps an unfinished section that needs it, ‡ and a last use never moves earlier. A period can't be made so short that a driver's knowledge lapses before they finish that section. ‡ § No leg goes beyond its duty |
 | 10 | No section is given a driver once the train has left the stop before it. ‡ A leg only goes beyond its furthest stop if its driver is still with the train, ‡ isn't stood down, and has time for the way back |
 | 16 | A new trip doesn't set off before its driver is back from an overrun duty that wasn't ended. When a trip is noted as overrun, or as later still, its driver keeps no trip on a later duty that has yet to set off and would before then ‡ |
+| 17 | A travel time can't be made longer or removed while a driver who is on that way keeps a leg that it's too long for ‡ |
 
 A new or retimed diversion also overlaps no other of that train's. The checks marked ‡ go by the database's clock, and pass over whatever is due within a minute of it. Those marked § go by the day before UTC's, since the database doesn't know the time zone. Knowledge and travel are checked when a driver is booked and when those facts change, so not for plans saved before these checks were added, or if a trip's `back_at` or a run's day is edited by hand. Rule 11 is guarded by the checks for rules 2, 3 and 9.
 

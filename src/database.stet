@@ -41,6 +41,23 @@ const returning_drivers_have_time: Literal = """
         from trip other where other.duty_id = duty.id))
   """
 
+// Nobody who is on this way to their train keeps a leg that it now takes too long for. It's part of
+// two migrations, so never edit it.
+const outbound_drivers_have_time: Literal = """
+  not exists (
+    select 1 from duty
+      join trip on trip.duty_id = duty.id
+      join run on run.trip_id = trip.id
+      left join travel_time way
+        on way.from_station = old.from_station and way.to_station = old.to_station
+    where duty.station = old.from_station and duty.ends_at > now()
+      and trip.from_station = old.to_station and trip.sets_off_at < clock_timestamp()
+      and clock_timestamp() + interval '1 minute' < least(trip.departs_at, coalesce(
+        trip.sets_off_at + interval '1 minute' * trip.minutes_there, trip.departs_at - interval '5 minutes'))
+      and (way.minutes is null
+        or trip.departs_at - trip.sets_off_at < interval '1 minute' * (5 + way.minutes)))
+  """
+
 // At startup the server runs any of these that it hasn't run before. To change a table, add a step
 // at the end, and never edit one that has run.
 pub Migrations is db.Schema {
@@ -624,5 +641,7 @@ pub Migrations is db.Schema {
         """,
     ),
     db_rules.drop("trip_keeps_its_way_there_if_retimed"),
+    db_rules.on_update("longer_way_there_counts", "travel_time", outbound_drivers_have_time),
+    db_rules.on_delete("removed_way_there_counts", "travel_time", outbound_drivers_have_time),
   ]
 }

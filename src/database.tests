@@ -120,8 +120,18 @@ test "a way can't grow or go while a driver who hasn't set off depends on it" {
     expect not is_refused("update travel_time set minutes = 20")
     expect not is_refused("delete from travel_time where to_station = 'C'")
 
-    move_clock_to("09:35")
+    move_clock_to("09:55")
     expect not is_refused("delete from travel_time where to_station <> 'D'")
+  })
+}
+
+test "a way can't grow or go while a driver who is on it keeps a leg that it's too long for" {
+  with_ann_booked(() => {
+    move_clock_to(each("09:35", "09:53"))
+    longer: Sql = "update travel_time set minutes = 21 where to_station = 'A'"
+    expect_broken("longer_way_there_counts", [longer])
+    expect_broken("removed_way_there_counts", ["delete from travel_time where to_station = 'A'"])
+    expect refusal([longer, uncover, "update run set trip_id = null"]) is none
   })
 }
 

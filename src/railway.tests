@@ -281,12 +281,17 @@ fn Evening.change_way_back(edit self) {
   if @rng.below(2) == 0 { @change_travel(way_between(home, furthest)) }
 }
 
-// Changes the way there of a driver who has set off, and may then change it again.
+// Changes the way there of a driver who is on it, and may then change it again.
+// Their train may first be put off, so that they have time to spare.
 fn Evening.change_way_there(edit self) {
-  trip = @pick(@railway.trips.filter(trip => @railway.is_out(trip))) else return @wait()
+  on_the_way = @railway.trips.filter(
+    trip => trip.sets_off <= @railway.now < trip.sets_off + trip.allowed_there
+  )
+  trip = @pick(on_the_way) else return @wait()
+  if @rng.below(2) == 0 { @retime_to(trip.train, @put_off(trip.train, 15)) }
+
   (home, stop) = (@railway.duty_of(trip).station, @railway.trains[trip.train].runs[trip.first].from)
-  if home == stop { return }
-  @change_travel(way_between(home, stop), longest: 45)
+  @set_travel(way_between(home, stop), min(trip.allowed_there, 90) + @some_minutes(0, 15))
   if @rng.below(2) == 0 { @change_travel(way_between(home, stop), longest: 90) }
 }
 
@@ -565,6 +570,16 @@ fn Evening.call_out_earlier(edit self) {
   way = way_between(boards.from, runs[gap].from)
   if not @railway.travel.has(way) or boards.from == runs[gap].from { return }
 
+  // That would turn back anyone who is on the way, and leave fewer legs to move.
+  if @railway.trips.any(trip => {
+    stop = @railway.trains[trip.train].runs[trip.first].from
+    trip.sets_off <= @railway.now
+      and @railway.is_on_the_way(trip)
+      and way_between(@railway.duty_of(trip).station, stop) == way
+  }) {
+    return
+  }
+
   @set_travel(way, none)
   driver = @call_out(boards, least: 150)
   for code in codes { @assess(driver, code) }
@@ -653,8 +668,20 @@ fn Evening.draw_times(edit self, train: Int) -> List<Run> {
   runs
 }
 
-fn Evening.retime(edit self, train: Int) {
-  (runs, before, stored) = (@draw_times(train), copy @railway, stored_plans())
+fn Evening.retime(edit self, train: Int) { @retime_to(train, @draw_times(train)) }
+
+// Returns the train's runs, with `minutes` added to each time that's still to come.
+fn Evening.put_off(self, train: Int, minutes: Int) -> List<Run> {
+  now = @railway.now
+  @railway.trains[train].runs.map(run => Run {
+    ..run,
+    departs: run.departs + if run.departs > now { minutes } else { 0 },
+    arrives: run.arrives + if run.arrives > now { minutes } else { 0 },
+  })
+}
+
+fn Evening.retime_to(edit self, train: Int, runs: List<Run>) {
+  (before, stored) = (copy @railway, stored_plans())
   reply = admin().put("/diversions/{train + 1}/times", times_of(runs).finish())
   (trains, overrun) = @railway.retime(train, runs) catch Refused { status } {
     expect reply.status() == status and stored_plans() == stored
@@ -859,8 +886,8 @@ fn run_tight_evening(seed: u64) -> Set<Text> {
           same.retime(trip?.train else same.rng.below(same.railway.trains.size))
         }
         2..=3 => same.change_way_back()
-        4 | 5 => same.wait()
-        6 => same.change_way_there()
+        4 => same.wait()
+        5 | 6 => same.change_way_there()
         else => same.take_step()
       })
 
@@ -871,6 +898,23 @@ fn run_tight_evening(seed: u64) -> Set<Text> {
 
 fn Evening.note_mishaps(edit self, before: Railway) {
   after = copy @railway
+  for was in before.trips.filter(trip => trip.sets_off <= before.now) {
+    trip = after.trips.first_where(
+      trip => (trip.duty_id, trip.sets_off) == (was.duty_id, was.sets_off)
+    ) else panic("a driver who has set off keeps their trip")
+    if trip.allowed_there > was.allowed_there {
+      @mishaps.add(
+        if trip.furthest > trip.first {
+          "still in time"
+        } else if was.furthest > was.first {
+          "turned back"
+        } else {
+          "turned back later still"
+        }
+      )
+    }
+  }
+
   for duty in after.duties.filter(duty => @overrun.has(duty.id)) {
     if duty.ends <= after.now { @mishaps.add("out after the duty's hours") }
     if before.trips.any(trip => {
@@ -889,7 +933,7 @@ test "the server agrees with the model on 40 tight evenings, which show every ki
     for event in run_tight_evening(u64(seed)) { evenings_with.increment(event) }
   }
 
-  expect evenings_with.size == 2
+  expect evenings_with.size == 5
   expect evenings_with.keys().filter(event => evenings_with.get(event) is some(1 | 2)) == []
 }
 

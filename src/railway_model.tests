@@ -39,6 +39,7 @@ pub data Trip {
   allowed_there: Int,
   minutes_there: Int,  // as of when the way was last looked at
   not_back_before: Int = 0,  // They don't start back before this.
+  train_left_at: Int = 0,    // If they've turned back, when the train was then due to leave.
   out_until: Int = 0,        // If it's overrun, the latest that they've been expected back.
 }
 
@@ -452,13 +453,57 @@ pub fn Railway.set_travel(edit self, way: Text, minutes: Int?) -> (List<Int>, Li
   late = @trips.filter(trip => trip.sets_off > @now and not @has_time_to_travel(trip))
   var trains = @release((_, trip, _) => late.has(trip)), overrun = List<Int>()
 
-  for trip in @trips.filter(trip => @is_out(trip)) {
+  for was in @trips.filter(trip => @is_out(trip)) {
+    trip = @with_way_there(was, way, edit trains)
     (duty, due) = (@duty_of(trip), @can_be_back_at(trip))
-    if way_between(duty.station, @furthest_station(trip)) != way or due <= trip.back_at { continue }
+    is_counted = due <= trip.back_at and trip.furthest == was.furthest
+    if way_between(duty.station, @furthest_station(trip)) != way or is_counted { continue }
     if not @count_way_back(trip, edit trains) { overrun.push(duty.id) }
   }
 
   (Set.of(trains).keys().sorted(), overrun.sorted())
+}
+
+pub fn Railway.is_on_the_way(self, trip: Trip) -> Bool {
+  departs = if trip.furthest == trip.first {
+    trip.train_left_at
+  } else {
+    @trains[trip.train].runs[trip.first].departs
+  }
+
+  @now < min(trip.sets_off + trip.allowed_there, departs)
+}
+
+// Counts the recorded time in full, if the driver is on this way to their train, and returns the
+// trip as it then is.
+fn Railway.with_way_there(edit self, was: Trip, way: Text, edit trains: List<Int>) -> Trip {
+  (home, boards) = (@duty_of(was).station, @trains[was.train].runs[was.first])
+  if way_between(home, boards.from) != way or not @is_on_the_way(was) { return was }
+
+  recorded = @travel_between(home, boards.from)
+  var trip = Trip { ..was, allowed_there: max(was.allowed_there, recorded else 1_000_000) }
+  if was.furthest == was.first {
+    trip.not_back_before = max(was.not_back_before, was.sets_off + (recorded else 0))
+  } else {
+    trip.minutes_there = recorded else max(was.allowed_there, boards.departs - was.sets_off)
+    reaches = trip.sets_off + trip.minutes_there
+    if reaches + 5 > boards.departs {
+      trains += @release((_, other, _) => other == was)
+      trip = Trip {
+        ..trip,
+        end: was.first,
+        furthest: was.first,
+        not_back_before: max(@now, reaches),
+        train_left_at: boards.departs,
+        out_until: 0,
+      }
+    }
+  }
+
+  at = @trips.find_where(other => (other.duty_id, other.sets_off) == (was.duty_id, was.sets_off))
+    else panic("it's kept")
+  @trips[at] = trip
+  trip
 }
 
 // Adds the trains that lose the driver for it, and returns false if the duty is overrun.
@@ -610,6 +655,11 @@ fn Railway.retimed_trip(self, was: Trip, has_new_arrival: Bool) -> (Trip, Bool) 
   if runs[was.first].departs > @now {
     recorded = @travel_between(duty.station, runs[was.first].from)
     trip.minutes_there = min(recorded else was.allowed_there, was.allowed_there)
+    if @is_on_the_way(was) {
+      trip.minutes_there =
+        recorded else max(was.allowed_there, runs[was.first].departs - was.sets_off)
+      trip.allowed_there = max(was.allowed_there, recorded else 1_000_000)
+    }
   }
 
   is_late = trip.sets_off + trip.minutes_there + 5 > runs[trip.first].departs
@@ -626,6 +676,7 @@ fn Railway.retimed_trip(self, was: Trip, has_new_arrival: Bool) -> (Trip, Bool) 
 
   if trip.furthest == trip.first {
     trip.not_back_before = max(@now, trip.sets_off + max(trip.minutes_there, 1))
+    trip.train_left_at = runs[trip.first].departs
   }
 
   trip.end = min(trip.end, trip.furthest)

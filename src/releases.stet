@@ -15,6 +15,7 @@ import ./planning/standby { Trip, handover_minutes }
 import ./times { Time }
 import ./timetable { StoredRun }
 import ./way_back { Delay }
+import ./way_there { WayThere }
 
 // The diversions that have lost a driver, which a controller has to cover again.
 pub data Released is Json { uncovered_diversions: List<Int> }
@@ -130,7 +131,12 @@ pub fn for_travel_time(edit tx: Tx, one: Str, other: Str, minutes: Int?) -> Reti
       and ({travel}::interval is null or way.allowed < {travel}::interval)
     """)
 
-  // Those that have begun are lengthened instead, if it's their way back.
+  // Those that have begun are turned back if it's their way there, and it's now too long.
+  out = still_out(edit tx, now)
+  turned_back = count_ways_there(edit tx, out, one, other, minutes, now)
+  lost += turned_back
+
+  // They're lengthened if it's their way back.
   delayed = tx.all<Returning>("""
     select trip.id, trip.duty_id, trip.sets_off_at, furthest.arrives_at, duty.ends_at,
       duty.minutes - (
@@ -141,9 +147,10 @@ pub fn for_travel_time(edit tx: Tx, one: Str, other: Str, minutes: Int?) -> Reti
       lateral (values
         (coalesce(trip.furthest_station, trip.to_station), coalesce(trip.furthest_at, trip.arrives_at))
       ) as furthest (station, arrives_at)
-    where trip.id in (select id from {still_out(now)} still_out)
+    where trip.id = any({out})
       and (duty.station, furthest.station) in (({one}, {other}), ({other}, {one}))
-      and ({travel}::interval is null or trip.back_at - furthest.arrives_at < {travel}::interval)
+      and ({travel}::interval is null or trip.back_at - furthest.arrives_at < {travel}::interval
+        or trip.id = any({turned_back}))
     order by duty.id
     """)
 
@@ -159,18 +166,89 @@ pub fn for_travel_time(edit tx: Tx, one: Str, other: Str, minutes: Int?) -> Reti
   Retimed { uncovered_diversions: released.uncovered_diversions, overrun_duties }
 }
 
-data TripId is Row { id: Int }
-
-// The trips whose drivers have set off, and are neither back nor stood down.
-fn still_out(now: Time) -> sql.Rows<TripId> {
-  """
+// Returns the trips whose drivers have set off, and are neither back nor stood down.
+fn still_out(edit tx: Tx, now: Time) -> List<Int> {
+  tx.all<Int>("""
     select trip.id from trip join duty on duty.id = trip.duty_id
     where trip.sets_off_at < {now} and trip.back_at >= {now}
       and duty.ends_at >= {now} and not duty.was_ended
     union all
     select trip.id from trip join duty on duty.id = trip.duty_id
     where trip.out_until >= {now} and not duty.was_ended
+    """)
+}
+
+// How long `trip` allows for the way there.
+pub fn minutes_there() -> sql.Fragment<WayThere> {
+  """
+    coalesce(trip.minutes_there,
+      extract(epoch from trip.departs_at - trip.sets_off_at) / 60 - {handover_minutes})::bigint
     """
+}
+
+data Outbound is Row {
+  id: Int,
+  sets_off_at: Time,
+  minutes_there: Int,
+  departs_at: Time,
+  has_turned_back: Bool,
+}
+
+// Counts a way of `minutes` for those of the trips `out` that are on it to their trains. Returns
+// those that it turns back, whose legs are still to be released and whose ways back are still to be
+// counted.
+fn count_ways_there(
+  edit tx: Tx,
+  out: [Int],
+  one: Str,
+  other: Str,
+  minutes: Int?,
+  now: Time,
+) -> List<Int> {
+  outbound = tx.all<Outbound>("""
+    select trip.id, trip.sets_off_at, {minutes_there()} as minutes_there, trip.departs_at,
+      (trip.diversion_id is null and trip.furthest_station = trip.from_station) is true
+        as has_turned_back
+    from trip join duty on duty.id = trip.duty_id
+    where trip.id = any({out})
+      and (duty.station, trip.from_station) in (({one}, {other}), ({other}, {one}))
+    """)
+
+  var turned_back = List<Int>()
+  for trip in outbound {
+    there = WayThere {
+      sets_off: trip.sets_off_at.minute,
+      allowed: trip.minutes_there,
+      recorded: minutes,
+      departs: trip.departs_at.minute,
+      now: now.minute,
+    }
+
+    if not there.is_under_way() { continue }
+
+    reaches = Time { minute: Minute(there.on_platform()) }
+    if trip.has_turned_back {
+      tx.must_change("""
+        update trip set minutes_there = {there.allows()},
+          furthest_at = greatest(furthest_at, case when {minutes is not none} then {reaches}::timestamptz end)
+        where id = {trip.id}
+        """)
+    } else if reaches.minute + handover_minutes <= there.departs {
+      tx.must_change("update trip set minutes_there = {there.allows()} where id = {trip.id}")
+    } else {
+      // It's no longer this train's trip, so its leg never grows back.
+      starts_back = Time { minute: max(reaches.minute, times.this_minute().minute) }
+      tx.must_change("""
+        update trip set minutes_there = {there.allows()}, diversion_id = null, out_until = null,
+          furthest_station = from_station, furthest_at = {starts_back},
+          to_station = from_station, arrives_at = least(arrives_at, {starts_back})
+        where id = {trip.id}
+        """)
+      turned_back.push(trip.id)
+    }
+  }
+
+  turned_back
 }
 
 // A trip whose driver has set off, and isn't back.

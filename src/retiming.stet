@@ -7,7 +7,6 @@ import ./calendar
 import ./overruns
 import ./planning/reasons { Reason }
 import ./planning/route { Minute }
-import ./planning/standby { handover_minutes }
 import ./releases { Retimed, Returning }
 import ./ride { Ride }
 import ./roster
@@ -85,9 +84,7 @@ fn trips_to_judge(
   all_saved = tx.all<SavedTrip>("""
     select trip.id, trip.duty_id, trip.sets_off_at, trip.departs_at, duty.was_ended,
       coalesce(trip.furthest_at, trip.arrives_at) as furthest_at,
-      coalesce(trip.minutes_there,
-        extract(epoch from trip.departs_at - trip.sets_off_at) / 60 - {handover_minutes})::bigint
-        as minutes_there,
+      {releases.minutes_there()} as minutes_there,
       duty.ends_at < {now} or exists (
         select 1 from trip later
         where later.duty_id = duty.id and later.sets_off_at > trip.sets_off_at and later.sets_off_at < {now}
@@ -191,9 +188,9 @@ fn judge_begun(
 
   // A trip that's turned back is no longer this train's, so its leg never grows back.
   tx.must_change("""
-    update trip set minutes_there = {saved.minutes_there},
+    update trip set minutes_there = {there.allows()},
       diversion_id = case when {stop > 0} then {train.diversion_id} end,
-      departs_at = case when {stop > 0} then {runs[0].run.departs_at} else departs_at end,
+      departs_at = {runs[0].run.departs_at},
       to_station = coalesce({last?.run.to_station}, furthest_station),
       arrives_at = coalesce({last?.run.arrives_at}, furthest_at)
     where id = {saved.id}

@@ -131,11 +131,20 @@ test "a leg that's turned back never grows back, even if the train is on time ag
 
 test "a train that makes up time keeps a driver who is there by then, by the shorter of their ways" {
   with_ann_and_cy(400, "D", () => {
-    (way, sooner) = each((20, 0), (90, 0), (15, 5))
+    (way, sooner) = each((20, 0), (15, 5))
     move_clock_to("10:30")
     _ = (retime(put_off("10:45", 30)), set_travel("C", "D", way))
     expect lists_in(retime(put_off("10:45", -sooner))) == no_harm
     expect lists_in(retime(put_off("10:45", -sooner - 1))) == "uncovered [1], overrun []"
+  })
+}
+
+test "a train that makes up time keeps a driver who was there before their way grew" {
+  with_ann_and_cy(400, "D", () => {
+    move_clock_to("10:45")
+    _ = (retime(put_off("10:45", 30)), set_travel("C", "D", 90))
+    expect lists_in(retime("10:00 10:20 10:25 10:46 10:50 11:10")) == no_harm
+    expect lists_in(retime("10:00 10:20 10:25 10:46 10:49 11:10")) == "uncovered [1], overrun []"
   })
 }
 

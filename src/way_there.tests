@@ -1,9 +1,10 @@
 // A driver who is on their way to the train, when that way or the train's times change.
 import keys
+import tasks
 import server/scenarios
 import ./retiming_scenes { lists_in, retime, submit }
 import ./scenes {
-  admin, gaps_of, minutes_left, hire, legs_of, move_clock_to, post_duty, set_travel, shown,
+  act_on, admin, gaps_of, minutes_left, hire, legs_of, move_clock_to, post_duty, set_travel, shown,
   test_keys, trip_of, with_roads,
 }
 
@@ -99,6 +100,70 @@ test "a way that's put back to what the trip allows takes the leg that only a sh
     expect legs_of(retime("10:30 10:50", "BC")) == ["CY B-C"]
     move_clock_to(each("10:00", "10:29"))
     expect lists_in(set_travel("B", "C", 60)) == leg_lost and minutes_left("CY") == 280
+  })
+}
+
+test "a way that grows again counts until the longer time is up, or the train has left" {
+  with_ann_booked(() => {
+    move_clock_to("09:37")
+    _ = set_travel("A", "B", 120)
+    (clock, left) = each(("09:59", 400 - 2 * 130), ("10:00", 400 - 120 - 130))
+    move_clock_to(clock)
+    expect lists_in(set_travel("A", "B", 130)) == no_harm and minutes_left("ANN") == left
+  })
+}
+
+test "a driver who has turned back gets nothing back from a shorter way" {
+  with_ann_booked(() => {
+    move_clock_to("09:37")
+    is_removed = each(false, true)
+    _ = if is_removed { admin().delete("/travel-times/A/B") } else { set_travel("A", "B", 120) }
+    expect lists_in(set_travel("A", "B", 20)) == no_harm
+    expect legs_of(act_on(1, "cover")) == []
+    expect minutes_left("ANN") == if is_removed { 0 } else { 160 }
+  })
+}
+
+test "a driver whose leg is already lost or canceled turns back too, and no train is listed" {
+  with_ann_booked(() => {
+    move_clock_to("09:37")
+    is_canceled = each(false, true)
+    _ = if is_canceled {
+      act_on(1, "cancel")
+    } else {
+      admin().delete("/drivers/ANN/knowledge/section/BC")
+    }
+
+    expect lists_in(set_travel("A", "B", 21)) == no_harm and minutes_left("ANN") == 400 - 42
+    expect shown(1).text_at("status") == if is_canceled { "canceled" } else { "uncovered" }
+  })
+}
+
+test "a driver who turns back loses the legs that they can't be back for, on any duty" {
+  with_ann_booked(() => {
+    _ = post_duty("ANN", "B", "20:00", "23:00", 400)
+    for (train, clocks) in [("T2", "13:00 13:20"), ("T3", "21:19 21:39"), ("T4", "22:10 22:30")] {
+      expect legs_of(submit(train, "CB", clocks)) == ["ANN C-B"]
+    }
+
+    move_clock_to("09:37")
+    expect lists_in(set_travel("A", "B", 340)) == "uncovered [1,2,3], overrun [1]"
+  })
+}
+
+test "a driver isn't left on a train that's brought forward as their way there grows" {
+  with_ann_booked(() => {
+    move_clock_to("09:36")
+    _ = retime("10:30 10:50", "BC")
+    replies = simulate(only: [], () => {
+      tasks.map_index(2, at => if at == 0 {
+        retime("10:10 10:30", "BC")
+      } else {
+        set_travel("A", "B", 40)
+      })
+    })
+
+    expect replies.map(lists_in).sorted() == [leg_lost, no_harm] and legs_of(shown(1)) == []
   })
 }
 

@@ -2,7 +2,7 @@
 // 10:25, and reaches C at 10:45.
 import keys
 import server/scenarios
-import ./retiming_scenes { lists_in, put_off, retime, submit }
+import ./retiming_scenes { clock_at, lists_in, put_off, retime, submit }
 import ./scenes {
   act_on, admin, gaps_of, hire, last_used, legs_of, minutes_left, move_clock_to, post_duty, teach,
   test_keys, trip_of, with_roads,
@@ -56,5 +56,33 @@ test "a train that left without its driver stays uncovered" {
     uncovered = act_on(1, "cover")
     expect uncovered.text_at("status") == "uncovered" and legs_of(uncovered) == []
     expect gaps_of(uncovered).has("AB cannot_reach_in_time")
+  })
+}
+
+type Mistake = late_times | lost_train_type
+type Offset = Int where 0 <= it <= 40
+
+test "a mistake that's put right gives the train back, unless it left or arrived in between" (
+  mistake: Mistake,
+  made: Offset,
+  noticed: Offset,
+) {
+  (from, until) = (600 + made, 600 + made + noticed / 4)
+  is_between_stops = not 620 <= from < 625
+  is_in_time = not [620, 625, 645].any(minute => from < minute <= until)
+  with_ann_booked(() => {
+    move_clock_to(clock_at(from))
+    _ = match mistake {
+      :late_times => retime(put_off(clock_at(from + 1), 600, on_time), "ABC")
+      :lost_train_type => admin().delete("/drivers/ANN/knowledge/train_type/TGV")
+    }
+
+    expect act_on(1, "cover").text_at("status") == "uncovered"
+    move_clock_to(clock_at(until))
+    _ = (retime(on_time, "ABC"), teach("ANN", "train_type/TGV", "2027-02-01"))
+
+    // If a train is put off for that long at a stop, its driver goes home from there.
+    is_hers = is_in_time and (is_between_stops or mistake != :late_times)
+    expect (legs_of(act_on(1, "cover")) == ["ANN A-C"]) == is_hers
   })
 }

@@ -30,13 +30,12 @@ fn minute_of(clock: Str) -> Int {
     + (clock[3..].to_int() else panic("and a minute"))
 }
 
+pub fn clock_at(minute: Int) -> Text { "{(minute / 60).zero_pad(2)}:{(minute % 60).zero_pad(2)}" }
+
 // Returns `clocks` with `minutes` added to the time `from`, and to every later one.
 pub fn put_off(from: Str, minutes: Int, clocks: Str = on_time) -> Text {
   clocks.words()
-    .map(clock => {
-      minute = minute_of(clock) + if clock < from { 0 } else { minutes }
-      "{(minute / 60).zero_pad(2)}:{(minute % 60).zero_pad(2)}"
-    })
+    .map(clock => clock_at(minute_of(clock) + if clock < from { 0 } else { minutes }))
     .join(" ")
 }
 

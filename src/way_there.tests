@@ -2,7 +2,7 @@
 import keys
 import tasks
 import server/scenarios
-import ./retiming_scenes { lists_in, retime, submit }
+import ./retiming_scenes { clock_at, lists_in, retime, submit }
 import ./scenes {
   act_on, admin, gaps_of, minutes_left, hire, legs_of, move_clock_to, post_duty, set_travel, shown,
   test_keys, trip_of, with_roads,
@@ -172,8 +172,6 @@ test "a driver isn't left on a train that's brought forward as their way there g
 type Way = Int where 0 <= it <= 90
 type Delay = Int where 0 <= it <= 70
 type Change = way(Way) | departure(Delay) | arrival(Delay)
-
-fn clock_at(minute: Int) -> Text { "{(minute / 60).zero_pad(2)}:{(minute % 60).zero_pad(2)}" }
 
 // Cy set off at minute 595. Each change is made 7 minutes after the last, while he's on his way.
 test "a driver who is on their way keeps their leg exactly while the recorded time gets them there" (

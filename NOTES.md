@@ -23,6 +23,7 @@
 15. Setting a section's period changes no `last_used_on`, and nothing about anyone's knowledge of another section or of a train type.
 16. Nobody has to set off before the recorded times let them be back from an overrun duty, unless it was ended.
 17. A driver who is on their way never keeps a leg that the recorded times don't let them reach.
+18. Between stops, a train only gets back the driver that it left with.
 
 ## Other rules
 
@@ -56,7 +57,8 @@
 - A driver whose duty is overrun is out until the way back that's now on record would get them back, or with none until they get off the train. On their later duties they lose each leg that they've yet to set off for and would have to before then, and booking one is `already_booked`.
 - A longer way back still counts for them until the latest time that they've been expected back, even after the duty's hours. A retime that works their trip out afresh works that time out afresh too. Ending the overrun duty frees them at any time.
 - Ending a duty takes effect at the next whole minute, and releases its legs that aren't over. A trip that's under way ends then too. To move a driver or change their minutes, end the duty and add another.
-- Covering a diversion again first fills only its gaps, each with up to 4 drivers. If that fails, it also moves the legs of drivers who haven't set off, but only if the whole train is then covered. For that it tries the gaps from first to last, then from last to first, and then all together, with up to 4 drivers among them.
+- Covering a diversion again first gives the stretch that the train is on, from one stop to the next, back to the driver that it left with, whether or not the rest can be covered. They have to be still with it on the same trip, know all of the stretch, and reach its end within their duty and their minutes. It's too late once the train is due at that stop, and a departure that's put off no longer counts as having left.
+- It then fills only its gaps, each with up to 4 drivers. If that fails, it also moves the legs of drivers who haven't set off, but only if the whole train is then covered. For that it tries the gaps from first to last, then from last to first, and then all together, with up to 4 drivers among them.
 - If that fails too, it also moves the ends of the legs whose drivers have set off, with up to 4 other drivers for the rest, but only if the whole train is then covered. The plan has the fewest other drivers, and then the fewest duty minutes. If plans are as good, a leg ends as near as it can to where it did.
 - Such a leg keeps its driver, first station and `sets_off_at`. It can shrink to nothing, or grow back from nothing, but drivers only change at stops that the train isn't yet due to have left. Its driver gets no second leg from that search, on any duty.
 - A leg only grows while its driver is still to join the train or is with it, and their duty hasn't been ended. No other train loses a driver for it. Beyond their furthest stop, `back_at` and the minutes are worked out afresh, and may be less. Otherwise they stay, even if the duty is overrun, but the train has to reach the leg's end within their duty and their minutes.

@@ -93,7 +93,7 @@ If nothing else covers a train, covering again may end the leg of a driver who h
 
 Retiming replies with the diversion, the `uncovered_diversions` that lost a driver, and any `overrun_duties`. A driver who hasn't set off gets new times, or loses the leg if they couldn't be booked for it now. One who has set off waits, which counts, and their later legs give way. If their duty can't stretch to it, they get off early or turn back. They also turn back if the train now leaves too early for them. So tell each driver what `legs` then shows, and cover the listed trains again. A time that has passed can be put off, but it's a 409 `driver_has_left` if that would put back on the train a driver whose duty is over, or who has set off again.
 
-Nobody can take over between stops, so a train that's due to have left a stop with no driver for that stretch stays `uncovered`. If it's still there, retime it and cover it again. Otherwise cancel the diversion, and submit the rest of it from the next stop. A driver who has set off stays booked after a cancel. To use them for the rest, end their duty and add another at the stop where they'll take the train.
+If a driver loses a train between stops, as by a mistyped retime, put that right and cover it again before it's due at the next. They get that stretch back if they're still with the train, know it and have the duty for it, and their leg can then go on as any other. Nobody else can take over between stops, so a train that's due to have left a stop with no driver for that stretch stays `uncovered`. If it's still there, retime it and cover it again. Otherwise cancel the diversion, and submit the rest of it from the next stop. A driver who has set off stays booked after a cancel. To use them for the rest, end their duty and add another at the stop where they'll take the train.
 
 Each section in `uncovered` has a reason, which is that of the driver who came nearest:
 
@@ -173,9 +173,10 @@ A diversion's other refusals are only tested.
 | 7 | A period can't be made longer unless the knowledge that has lapsed keeps its old one § |
 | 8 | What a train has finished, up to its last stop, keeps its driver unless the diversion is canceled ‡ |
 | 9 | Knowledge can't be withdrawn while its driver keeps an unfinished section that needs it, ‡ and a last use never moves earlier. A period can't be made so short that a driver's knowledge lapses before they finish that section. ‡ § No leg goes beyond its duty |
-| 10 | No section is given a driver once the train has left the stop before it. ‡ A leg only goes beyond its furthest stop if its driver is still with the train, ‡ isn't stood down, and has time for the way back |
+| 10 | A leg only goes beyond its furthest stop if its driver is still with the train, ‡ isn't stood down, and has time for the way back |
 | 16 | A new trip doesn't set off before its driver is back from an overrun duty that wasn't ended. When a trip is noted as overrun, or as later still, its driver keeps no trip on a later duty that has yet to set off and would before then ‡ |
 | 17 | A travel time can't be made longer or removed while a driver who is on that way keeps a leg that it's too long for ‡ |
+| 18 | Once the train has left a stop, what follows is only given to the trip that had it then, and only until the next stop ‡ |
 
 A new or retimed diversion also overlaps no other of that train's. The checks marked ‡ go by the database's clock, and pass over whatever is due within a minute of it. Those marked § go by the day before UTC's, since the database doesn't know the time zone. Knowledge and travel are checked when a driver is booked and when those facts change, so not for plans saved before these checks were added, or if a trip's `back_at` or a run's day is edited by hand. Rule 11 is guarded by the checks for rules 2, 3 and 9.
 
@@ -185,6 +186,7 @@ A new or retimed diversion also overlaps no other of that train's. The checks ma
 - That a change releases no more than it has to, covering again, giving minutes back, and what completing renews. A plain model of the whole service predicts each step of drawn evenings, on which up to eight trains compete for drivers as the clock passes midnight ([railway.tests](src/railway.tests)). The same model tries every end for each leg that's under way, on drawn journeys that keep losing their drivers. Other tests draw changes at each stage of one journey, and trains with two gaps.
 - Of a retime: which legs it judges and in what order, saving them, its 409s for a closed diversion or a driver who has left, that a leg that's turned back never grows back, and rule 13. The same model predicts each retime of drawn evenings on which trains run late and early.
 - That an overrun is noted, and until when (rule 16). The same model predicts drawn evenings of short duties, one straight after another.
+- That covering again does give a driver back the stretch that the train is on. The model predicts that too, and another test draws mistakes at each minute of a journey.
 - Rule 7: who may say what a driver knows, and that each use goes through the proved rule.
 - Of a section's period: that plans, uses and `current_until` are all given the right one (rule 14), which legs a shorter one releases and from where, when lapsed knowledge gets a longer one, and rule 15. The model predicts drawn evenings on which periods change, and examples cover drives that are reported late.
 - That a token stops working when it's said to.

@@ -1,11 +1,12 @@
 // A train that loses its driver between stops. It leaves A at 10:00, stops at B from 10:20 to
 // 10:25, and reaches C at 10:45.
 import keys
+import tasks
 import server/scenarios
 import ./retiming_scenes { clock_at, lists_in, put_off, retime, submit }
 import ./scenes {
   act_on, admin, gaps_of, hire, last_used, legs_of, minutes_left, move_clock_to, post_duty, teach,
-  test_keys, trip_of, with_roads,
+  shown, test_keys, trip_of, with_roads,
 }
 
 with scenarios, Keys, keys.KeyChecks = test_keys()
@@ -56,6 +57,76 @@ test "a train that left without its driver stays uncovered" {
     uncovered = act_on(1, "cover")
     expect uncovered.text_at("status") == "uncovered" and legs_of(uncovered) == []
     expect gaps_of(uncovered).has("AB cannot_reach_in_time")
+  })
+}
+
+test "a driver gets the stretch back even if nobody can go on, and another can then take over" {
+  with_ann_booked(() => {
+    withdraw_at("10:05", "AB")
+    withdraw_at("10:05", "BC")
+    expect legs_of(act_on(1, "cover")) == []
+
+    record_again_at("10:10", "AB")
+    uncovered = act_on(1, "cover")
+    expect legs_of(uncovered) == ["ANN A-B"] and gaps_of(uncovered) == ["BC route_not_known"]
+    expect trip_of(uncovered, 0) == "09:55 to 11:05, 70 minutes"
+
+    hire("BO", ["AB", "BC"])
+    _ = post_duty("BO", "B", "08:00", "20:00", 400)
+    expect legs_of(act_on(1, "cover")) == ["ANN A-B", "BO B-C"]
+  })
+}
+
+test "a driver only gets the stretch back if the train finishes it within their duty" {
+  with_ann_booked(() => {
+    move_clock_to("10:10")
+    _ = retime(put_off("10:20", 600, on_time), "ABC")
+    (arrives, legs) = each(("16:35", "ANN A-B"), ("16:36", ""))
+    expect lists_in(retime("10:00 {arrives} 17:00 17:20", "ABC")) == "uncovered [], overrun [1]"
+    expect legs_of(act_on(1, "cover")).join(",") == legs
+
+    // Standing her down is final.
+    _ = (retime(on_time, "ABC"), admin().post("/duties/1/end", ""))
+    _ = post_duty("ANN", "A", "10:11", "20:00", 400)
+    expect legs_of(act_on(1, "cover")) == []
+  })
+}
+
+test "a train that turns out not to have left, and then leaves with nobody, stays uncovered" {
+  with_ann_booked(() => {
+    withdraw_at("10:02", "AB")
+    _ = retime("10:05 10:20 10:25 10:45", "ABC")
+    record_again_at("10:10", "AB")
+    expect legs_of(act_on(1, "cover")) == []
+  })
+}
+
+test "a driver who is aboard isn't given a stretch that the train left with someone else" {
+  with_ann_booked(() => {
+    hire("BO", ["BC"])
+    _ = post_duty("BO", "B", "08:00", "20:00", 400)
+    withdraw_at("10:10", "BC")
+    expect legs_of(act_on(1, "cover")) == ["ANN A-B", "BO B-C"]
+
+    record_again_at("10:30", "BC")
+    _ = admin().delete("/drivers/BO/knowledge/section/BC")
+    expect legs_of(act_on(1, "cover")) == ["ANN A-B"]
+    _ = teach("BO", "section/BC", "2027-02-01")
+    expect legs_of(act_on(1, "cover")) == ["ANN A-B", "BO B-C"]
+  })
+}
+
+test "a driver isn't given the stretch back as her knowledge of it is withdrawn" {
+  with_ann_booked(() => {
+    move_clock_to("10:10")
+    _ = (retime(put_off("10:20", 600, on_time), "ABC"), retime(on_time, "ABC"))
+    statuses = tasks.map_index(3, at => if at == 1 {
+      admin().delete("/drivers/ANN/knowledge/section/AB").status()
+    } else {
+      act_on(1, "cover").status()
+    })
+
+    expect statuses == [200, 200, 200] and legs_of(shown(1)) == []
   })
 }
 

@@ -1,5 +1,6 @@
 // Books drivers for a diversion. Each leg is a row of `trip`, and each run names the trip that
 // drives it, so no section can have two drivers.
+import sql { Row }
 import server/db { Tx }
 import server/row
 import ./calendar
@@ -21,6 +22,7 @@ type StillUncovered { troubles: List<Trouble> }
 // been told, so their legs only change if that's what it takes to cover the train.
 pub fn cover(edit tx: Tx, diversion_id: Int, train_type: Str) {
   tx.execute("update run set reason = null where diversion_id = {diversion_id}")
+  give_back(edit tx, diversion_id, train_type)
   var troubles = fill(edit tx, diversion_id, train_type, find_gaps(edit tx, diversion_id))
   if not troubles.is_empty() {
     troubles = move_legs(edit tx, diversion_id, train_type, troubles)
@@ -40,6 +42,32 @@ pub fn cover(edit tx: Tx, diversion_id: Int, train_type: Str) {
       where diversion_id = {diversion_id} and position = {trouble.position}
       """)
   }
+}
+
+data LeftWith is Row { position: Size, left_with: Int }
+
+// Gives the stretch that the train is on back to the driver that it left with, if they're still
+// with it, know it and have the duty for it. Their trip stays as it is.
+fn give_back(edit tx: Tx, diversion_id: Int, train_type: Str) {
+  stop = tx.one<LeftWith>("""
+    select position, left_with from run
+    where diversion_id = {diversion_id} and trip_id is null and left_with is not null
+    order by position desc limit 1
+    """)
+    else return
+
+  (now, runs) = (times.now(), runs_of(edit tx, diversion_id))
+  legs = roster.begun_legs(edit tx, diversion_id, now)
+  leg = legs.first_where(leg => leg.trip_id == stop.left_with) else return
+  rest = runs[stop.position..]
+  last = rest.find_where(stored => stored.run.ends_at_stop) else panic("a route ends at a stop")
+  if not now.minute <= rest[last].run.arrives_at.minute <= leg.back_at.minute { return }
+
+  request = roster.request_for_duty(edit tx, leg.duty_id, train_type, rest[..=last], now.minute)
+  if not request.route.runs.all(run => request.standbys[0].is_qualified(train_type, run)) { return }
+
+  end_leg_with(edit tx, leg.trip_id, rest[last].run)
+  give_runs(edit tx, diversion_id, rest[..=last], leg.trip_id)
 }
 
 // Plans afresh the legs of drivers who haven't set off, if that covers the train. Otherwise it
@@ -237,8 +265,14 @@ fn book(edit tx: Tx, diversion_id: Int, stretch: [StoredRun], request: Request, 
       """))
   }
 
+  give_runs(edit tx, diversion_id, stretch[leg.first..leg.end], trip_id)
+}
+
+fn give_runs(edit tx: Tx, diversion_id: Int, runs: [StoredRun], trip_id: Int) {
+  (first, last) = (runs[0], runs[runs.size - 1])
+
   // The database checks the driver's knowledge against these.
-  days = stretch[leg.first..leg.end].map(stored => calendar.date_of(stored.run.arrives_at.moment()))
+  days = runs.map(stored => calendar.date_of(stored.run.arrives_at.moment()))
   tx.must_change("""
     update run
     set trip_id = {trip_id}, arrives_on = ({days}::date[])[position - {first.position}::int + 1]

@@ -643,5 +643,36 @@ pub Migrations is db.Schema {
     db_rules.drop("trip_keeps_its_way_there_if_retimed"),
     db_rules.on_update("longer_way_there_counts", "travel_time", outbound_drivers_have_time),
     db_rules.on_delete("removed_way_there_counts", "travel_time", outbound_drivers_have_time),
+
+    // For a run that begins at a stop, the trip that had it when the train left, if that has since
+    // lost it. It's null again if the train turns out not to have left.
+    db.step("add_run_left_with", "alter table run add left_with bigint"),
+    db_rules.on_update(
+      "train_left_with_its_driver",
+      "run",
+      """
+        new.left_with is null or (new.departs_at = old.departs_at and (
+          new.left_with is not distinct from old.left_with
+          or (new.left_with is not distinct from old.trip_id
+            and new.departs_at < clock_timestamp() + interval '1 minute')))
+        """,
+    ),
+    db_rules.on_update(
+      "only_its_driver_between_stops",
+      "run",
+      """
+        new.trip_id is null or new.trip_id is not distinct from old.trip_id or (
+          select stop.departs_at > now() - interval '1 minute' or (
+            stop.left_with is not distinct from new.trip_id and now() - interval '1 minute' < (
+              select min(ahead.arrives_at) from run ahead
+              where ahead.diversion_id = new.diversion_id and ahead.position >= new.position
+                and ahead.ends_at_stop))
+          from run stop
+          where stop.diversion_id = new.diversion_id and stop.position <= new.position
+            and stop.starts_at_stop
+          order by stop.position desc limit 1)
+        """,
+    ),
+    db_rules.drop("driver_takes_over_before_train_leaves"),
   ]
 }

@@ -310,7 +310,40 @@ test "a run can't be given a driver once the train has left the stop before it" 
       expect refusal(grow_back) is none
     } else {
       move_clock_to("11:03")
-      expect_broken("driver_takes_over_before_train_leaves", grow_back)
+      expect_broken("only_its_driver_between_stops", grow_back)
+    }
+  })
+}
+
+test "between stops, a run can only be given back to the driver that the train left with" {
+  with_ann_booked(() => {
+    withdrawn_at = each("09:59", "10:00")
+    move_clock_to(withdrawn_at)
+    _ = (
+      admin().delete("/drivers/ANN/knowledge/section/AB"),
+      teach("ANN", "section/AB", "2027-03-01"),
+    )
+    give_back: List<Sql> = [
+      "update run set trip_id = 1, reason = null where diversion_id = 1 and position < 2",
+      "update trip set to_station = 'C', arrives_at = '2027-03-01 11:00Z'",
+    ]
+
+    clock = each("10:59", "11:01")
+    move_clock_to(clock)
+    if withdrawn_at == "09:59" {
+      expect_broken("train_left_with_its_driver", [
+        "update run set left_with = 1 where position = 0",
+      ])
+    } else {
+      expect_broken("train_left_with_its_driver", [
+        "update run set departs_at = '2027-03-01 10:01Z' where section = 'AB'",
+      ])
+    }
+
+    if withdrawn_at == "10:00" and clock == "10:59" {
+      expect refusal(give_back) is none
+    } else {
+      expect_broken("only_its_driver_between_stops", give_back)
     }
   })
 }

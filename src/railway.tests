@@ -126,11 +126,12 @@ fn expect_no_harm(before: Railway, railway: Railway) {
     if train.status == "canceled" { continue }
     expect (train.status == "uncovered") != railway.gaps_in(number).is_empty()
 
-    // Nobody is given a section once the train has left the stop before it.
+    // Once the train has left a stop, only the driver that it left with is given what follows.
     for at, run in train.runs {
       left_at = train.runs[..=at].last_where(earlier => earlier.starts_at_stop)?.departs else 0
       if left_at <= before.now and railway.duty_on(number, at) is some(duty_id) {
         expect before.duty_on(number, at) == duty_id
+          or before.left_with.get((number, left_at))?.0 == duty_id
       }
     }
 
@@ -185,7 +186,7 @@ fn Evening.wait(edit self) {
 }
 
 fn Evening.wait_until(edit self, minute: Int) {
-  @railway.now = minute
+  @railway.wait_until(minute)
   move_clock(moment_at(@railway.now) + 1s - Clock.now())
 }
 
@@ -281,17 +282,20 @@ fn Evening.change_way_back(edit self) {
   if @rng.below(2) == 0 { @change_travel(way_between(home, furthest)) }
 }
 
-// Changes the way there of a driver who is on it, and may then change it again.
+// Changes the way there of a driver who is on it or is next to be, and may then change it again.
 // Their train may first be put off, so that they have time to spare.
 fn Evening.change_way_there(edit self) {
-  on_the_way = @railway.trips.filter(
-    trip => trip.sets_off <= @railway.now < trip.sets_off + trip.allowed_there
+  is_any = @rng.below(4) == 0  // even one who has turned back
+  ahead = @railway.trips.filter(
+    trip => (trip.furthest > trip.first or is_any)
+      and max(trip.sets_off, @railway.now) < trip.sets_off + trip.allowed_there
   )
-  trip = @pick(on_the_way) else return @wait()
-  if @rng.below(2) == 0 { @retime_to(trip.train, @put_off(trip.train, 15)) }
+  trip = copy ahead.min_by(trip => trip.sets_off) else return @wait()
+  if trip.sets_off > @railway.now { @wait_until(trip.sets_off) }
+  if @rng.below(4) > 0 { @retime_to(trip.train, @put_off(trip.train, 10)) }
 
   (home, stop) = (@railway.duty_of(trip).station, @railway.trains[trip.train].runs[trip.first].from)
-  @set_travel(way_between(home, stop), min(trip.allowed_there, 90) + @some_minutes(0, 15))
+  @set_travel(way_between(home, stop), min(trip.allowed_there, 90) + 1 + @some_minutes(0, 10))
   if @rng.below(2) == 0 { @change_travel(way_between(home, stop), longest: 90) }
 }
 
@@ -861,6 +865,21 @@ test "the server agrees with the model on any evening of new periods" (seed: u64
 
 // ## An evening with no time to spare
 
+// Puts a train that's under way off by hours, at once puts it back, and covers it again.
+fn Evening.mistype_times(edit self) {
+  trip = @pick(@railway.trips.filter(trip => @railway.is_out(trip))) else return @wait()
+  for minutes in [600, -600] { @retime_to(trip.train, @put_off(trip.train, minutes)) }
+
+  before = copy @railway
+  @cover(trip.train)
+  for at, run in before.trains[trip.train].runs {
+    if run.departs <= before.now
+        and @railway.has_driver(trip.train, at) != before.has_driver(trip.train, at) {
+      @mishaps.add("given back between stops")
+    }
+  }
+}
+
 // Returns what came of drivers who couldn't be there.
 fn run_tight_evening(seed: u64) -> Set<Text> {
   with_evening(seed, evening => {
@@ -880,7 +899,7 @@ fn run_tight_evening(seed: u64) -> Set<Text> {
 
     for _ in 0..40 {
       before = copy evening.railway
-      evening.check(same => match same.rng.below(10) {
+      evening.check(same => match same.rng.below(11) {
         0..=1 => {
           trip = same.pick(same.railway.trips.filter(trip => same.railway.is_out(trip)))
           same.retime(trip?.train else same.rng.below(same.railway.trains.size))
@@ -888,6 +907,7 @@ fn run_tight_evening(seed: u64) -> Set<Text> {
         2..=3 => same.change_way_back()
         4 => same.wait()
         5 | 6 => same.change_way_there()
+        7 => same.mistype_times()
         else => same.take_step()
       })
 
@@ -898,10 +918,10 @@ fn run_tight_evening(seed: u64) -> Set<Text> {
 
 fn Evening.note_mishaps(edit self, before: Railway) {
   after = copy @railway
-  for was in before.trips.filter(trip => trip.sets_off <= before.now) {
+  for was in before.trips.filter(trip => trip.sets_off <= after.now) {
     trip = after.trips.first_where(
       trip => (trip.duty_id, trip.sets_off) == (was.duty_id, was.sets_off)
-    ) else panic("a driver who has set off keeps their trip")
+    ) else continue
     if trip.allowed_there > was.allowed_there {
       @mishaps.add(
         if trip.furthest > trip.first {
@@ -933,7 +953,7 @@ test "the server agrees with the model on 40 tight evenings, which show every ki
     for event in run_tight_evening(u64(seed)) { evenings_with.increment(event) }
   }
 
-  expect evenings_with.size == 5
+  expect evenings_with.size == 6
   expect evenings_with.keys().filter(event => evenings_with.get(event) is some(1 | 2)) == []
 }
 

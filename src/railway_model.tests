@@ -53,6 +53,18 @@ pub data Railway {
   duties: List<Duty> = [],
   trains: List<Train> = [],
   trips: List<Trip> = [],
+  // the duty and start of the trip that a train had, by the train and the time when it left a stop
+  left_with: Map<(Int, Int), (Int, Int)> = Map(),
+}
+
+pub fn Railway.wait_until(edit self, minute: Int) {
+  for trip in copy @trips {
+    for run in @runs_of(trip).filter(run => run.starts_at_stop and @now < run.departs <= minute) {
+      @left_with[(trip.train, run.departs)] = (trip.duty_id, trip.sets_off)
+    }
+  }
+
+  @now = minute
 }
 
 // Day 0 is March 1. The railway is in Auckland, where that ends at 11:00 in UTC.
@@ -264,8 +276,35 @@ fn Railway.with_gaps_planned(self, train: Int, searches: [List<(Int, Int)>]) -> 
 
 fn one_by_one(gaps: [(Int, Int)]) -> List<List<(Int, Int)>> { gaps.map(gap => List.filled(1, gap)) }
 
+// Gives the stretch that the train is on to the driver that it left with, if they can have it.
+fn Railway.with_driver_back(self, train: Int) -> Railway {
+  runs = @trains[train].runs
+  var railway = copy self
+  first = runs.find_last_where(run => run.starts_at_stop and run.departs <= @now) else return railway
+  end = @next_stop(train) else runs.size
+  for edit trip in railway.trips {
+    duty = @duty_of(trip)
+    earlier = @trips.filter(other => other.duty_id == duty.id and other.sets_off < trip.sets_off)
+    limit = min(duty.ends, trip.sets_off + duty.minutes - earlier.sum(other => other.minutes()))
+    if @left_with.get((train, runs[first].departs)) == (duty.id, trip.sets_off)
+        and not @has_driver(train, first)
+        and not duty.was_ended
+        and end <= trip.furthest
+        and @now < runs[end - 1].arrives <= limit
+        and runs[first..end].all(run => @can_drive(duty.driver, run)) {
+      trip.end = end
+    }
+  }
+
+  railway
+}
+
 // Returns all that covering the train may lead to, since two relays can be equally good.
 pub fn Railway.after_covering(self, train: Int) -> List<Railway> {
+  @with_driver_back(train).after_searching(train)
+}
+
+fn Railway.after_searching(self, train: Int) -> List<Railway> {
   @with_gaps_planned(train, one_by_one(@gaps_in(train))).flat_map(filled => {
     if filled.trains[train].status == "covered" { return List.filled(1, filled) }
 

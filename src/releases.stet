@@ -34,12 +34,21 @@ pub fn release(edit tx: Tx, trip_ids: [Int], loss_for: fn(Int) -> Loss, now: Tim
   for trip_id in begun { cut_short(edit tx, trip_id, loss_for(trip_id), now) }
 
   tx.execute("""
-    update run set trip_id = null, reason = {Reason.driver_released}
+    update run set {without_driver(now)}
     where trip_id = any({trip_ids}) and trip_id <> all({begun})
     """)
 
   bookings.refund(edit tx, trip_ids, now)
   Released { uncovered_diversions: ids }
+}
+
+// What's set on a run that loses its driver. If the train has left with them, that's noted, so that
+// they can be given it back.
+pub fn without_driver(now: Time) -> sql.Fragment<StoredRun> {
+  """
+    trip_id = null, reason = {Reason.driver_released},
+    left_with = case when starts_at_stop and departs_at < {now} then trip_id end
+    """
 }
 
 // Ends the leg at an earlier stop. The trip takes as long as before, since the driver can ride on
@@ -48,7 +57,7 @@ fn cut_short(edit tx: Tx, trip_id: Int, loss: Loss, now: Time) {
   leg = tx.all<StoredRun>("select * from run where trip_id = {trip_id} order by position")
   kept = losses.runs_kept(leg.map(stored => stored.run), loss, now)
   tx.execute("""
-    update run set trip_id = null, reason = {Reason.driver_released}
+    update run set {without_driver(now)}
     where trip_id = {trip_id} and position = any({leg[kept..].map(stored => stored.position)})
     """)
 

@@ -5,7 +5,6 @@ import server/db { Tx }
 import ./bookings
 import ./calendar
 import ./overruns
-import ./planning/reasons { Reason }
 import ./planning/route { Minute }
 import ./releases { Retimed, Returning }
 import ./ride { Ride }
@@ -46,7 +45,7 @@ pub fn apply(
   for trip in waiting {
     leg = train.runs[trip.first..trip.end]
     if not bookings.book_duty(edit tx, diversion_id, train_type, leg, trip.saved.duty_id, now) {
-      release_runs(edit tx, diversion_id, leg)
+      release_runs(edit tx, diversion_id, leg, now)
       lists.uncovered_diversions.push(diversion_id)
     }
   }
@@ -197,7 +196,7 @@ fn judge_begun(
     """)
 
   if kept < leg.size {
-    release_runs(edit tx, train.diversion_id, leg[kept..])
+    release_runs(edit tx, train.diversion_id, leg[kept..], now)
     lists.uncovered_diversions.push(train.diversion_id)
   }
 
@@ -223,10 +222,10 @@ fn judge_begun(
   lists.uncovered_diversions += released.uncovered_diversions
 }
 
-fn release_runs(edit tx: Tx, diversion_id: Int, lost: [StoredRun]) {
+fn release_runs(edit tx: Tx, diversion_id: Int, lost: [StoredRun], now: Time) {
   tx.must_change("update diversion set status = 'uncovered' where id = {diversion_id}")
   tx.must_change("""
-    update run set trip_id = null, reason = {Reason.driver_released}
+    update run set {releases.without_driver(now)}
     where diversion_id = {diversion_id} and position = any({lost.map(stored => stored.position)})
     """)
 }
@@ -243,7 +242,8 @@ fn save_times(edit tx: Tx, diversion_id: Int, before: [StoredRun], after: [Timed
     if run == before[position].run { continue }
     tx.must_change("""
       update run set departs_at = {run.departs_at}, arrives_at = {run.arrives_at},
-        arrives_on = {calendar.date_of(run.arrives_at.moment())}
+        arrives_on = {calendar.date_of(run.arrives_at.moment())},
+        left_with = case when departs_at = {run.departs_at} then left_with end
       where diversion_id = {diversion_id} and position = {position}
       """)
   }

@@ -157,7 +157,7 @@ fn with_date_corrected(clock: Str, section: Str, scene: fn()) {
 }
 
 test "a leg grows back, even from nothing, with the same times" {
-  (clock, section) = each(("09:57", "AB"), ("11:02", "CD"), ("11:04", "CD"))
+  (clock, section) = each(("09:57", "AB"), ("11:02", "CD"), ("11:04", "CD"), ("11:05", "CD"))
   with_date_corrected(clock, section, () => {
     covered = act_on(1, "cover")
     expect covered.text_at("status") == "covered" and legs_of(covered) == ["ANN A-D"]
@@ -165,8 +165,9 @@ test "a leg grows back, even from nothing, with the same times" {
   })
 }
 
-test "a leg doesn't grow back once the train has left the stop" {
-  with_date_corrected(each("11:05", "11:06"), "CD", () => {
+test "a leg doesn't grow back once the train has left the stop without its driver" {
+  with_date_corrected("11:04", "CD", () => {
+    move_clock_to(each("11:05", "11:06"))
     uncovered = act_on(1, "cover")
     expect uncovered.text_at("status") == "uncovered" and legs_of(uncovered) == ["ANN A-C"]
   })

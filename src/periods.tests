@@ -272,6 +272,28 @@ test "a drive comes to the same whether it's reported before the period is made 
   })
 }
 
+test "a late report renews knowledge through each longer period that it would have reached" {
+  with_ann(() => {
+    (driven_on, reported_on, expected) = each(
+      ("2027-06-25", "08-01", "current until 2028-06-24"),
+      ("2027-06-09", "08-01", "lapsed after 2027-07-09"),
+      ("2027-06-25", "08-25", "lapsed after 2027-08-24"),
+    )
+
+    _ = set_period("BC", 30)
+    for what in ["train_type/TGV", "section/BC"] { _ = teach("ANN", what, "2027-06-01") }
+    go_to("07-10", "08:00")
+    _ = set_period("BC", 60)
+    go_to(reported_on, "08:00")
+    _ = set_period("BC", 365)
+    expect report_bc("ANN", driven_on).status() == 204 and standing("ANN", "BC") == expected
+
+    put_on_duty("ANN", reported_on)
+    is_booked = legs_of(submit_on(reported_on, "BC", "10:25 10:45")) == ["ANN B-C"]
+    expect is_booked == expected.starts_with("current")
+  })
+}
+
 test "a section's period doesn't touch a train type that has the same code" {
   with_ann(() => {
     _ = lay_section("TGV", "A", "D")

@@ -294,6 +294,32 @@ test "a late report renews knowledge through each longer period that it would ha
   })
 }
 
+type Days = Int where 0 <= it <= 40
+data Lengthening { after: Days, adds: Days }
+
+test "a drive comes to the same whenever it's reported, however often the period is made longer" (
+  driven_after: Days,
+  lengthenings: [Lengthening; 4],
+) {
+  with_ann(() => {
+    var days = 30
+    _ = set_period("BC", days)
+    for driver in ["PROMPT", "LATE"] { hire_for_bc(driver, "2027-06-01") }
+
+    move_clock(24h * driven_after)
+    driven_on = time.format(Clock.now())[..10]
+    status = report_bc("PROMPT", driven_on).status()
+    for step in lengthenings {
+      move_clock(24h * step.after)
+      days += step.adds
+      expect set_period("BC", days).status() == 200
+    }
+
+    expect report_bc("LATE", driven_on).status() == status
+    expect standing("LATE", "BC") == standing("PROMPT", "BC")
+  })
+}
+
 test "a section's period doesn't touch a train type that has the same code" {
   with_ann(() => {
     _ = lay_section("TGV", "A", "D")

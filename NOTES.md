@@ -70,7 +70,8 @@
 - A new period applies at once, even to an earlier drive that's reported or completed afterward. So a drive on a day that's now beyond the period renews nothing of that section.
 - A shorter period releases a leg only if the train has yet to finish that section, and is due to on a day when the driver's knowledge has now lapsed. The leg is then lost or cut short from there, as if the knowledge were withdrawn. A longer one books nobody until a controller covers the train again.
 - Knowledge that has lapsed when the period is made longer keeps the period that it lapsed under, and so its `current_until`. A period that's shorter still does apply to it.
-- It gets the section's period again from an assessment that's dated after its last use, or from a late report of a drive that would have kept it current, under the period that it kept, until the day that the period was made longer.
+- It gets the section's period again from an assessment that's dated after its last use.
+- However often the period has been made longer since a drive, a late report of it gives the `current_until` that a prompt one would have. So the knowledge gets each longer period until one that it had still lapsed before.
 
 ### Retiming
 

@@ -81,7 +81,7 @@ A call has `via` (the section), `station` and `arrives_at`. The train stops ther
 
 The kept part, if any, shows as a leg that ends at that stop, and completing the diversion renews it. Only the rest is `driver_released`.
 
-A section's period is its `lapse_days`, in `GET /sections` and in the reply to setting it. It's 180 until it's set, and a train type's is always 365. A new period applies at once, but **a longer one doesn't bring back knowledge that has already lapsed,** even if a shorter one made it lapse a moment ago. Those drivers need a new assessment.
+A section's period is its `lapse_days`, in `GET /sections` and in the reply to setting it. It's 180 until it's set, and a train type's is always 365. A new period applies at once, but **a longer one doesn't bring back knowledge that has already lapsed,** even if a shorter one made it lapse a moment ago. Those drivers need a new assessment, or a late report of a drive that kept them current. However often the period has been made longer since, that gives the `current_until` that reporting it at once would have.
 
 Nobody knows how far a driver who has set off has got, so there's one rule for their way there. **Until the time that their trip allows for it is up, or the train has left, a longer way counts in full from `sets_off_at`,** and the trip then allows that much. A driver who is still in time keeps the leg. One who isn't loses it, and turns back on reaching the stop. A removed way is endless, so the leg is lost and the duty overrun.
 
@@ -188,7 +188,7 @@ A new or retimed diversion also overlaps no other of that train's. The checks ma
 - That an overrun is noted, and until when (rule 16). The same model predicts drawn evenings of short duties, one straight after another.
 - That covering again does give a driver back the stretch that the train is on. The model predicts that too, and another test draws mistakes at each minute of a journey.
 - Rule 7: who may say what a driver knows, and that each use goes through the proved rule.
-- Of a section's period: that plans, uses and `current_until` are all given the right one (rule 14), which legs a shorter one releases and from where, when lapsed knowledge gets a longer one, and rule 15. The model predicts drawn evenings on which periods change, and examples cover drives that are reported late.
+- Of a section's period: that plans, uses and `current_until` are all given the right one (rule 14), which legs a shorter one releases and from where, when lapsed knowledge gets a longer one, and rule 15. The model predicts drawn evenings on which periods change, and another test compares late reports with prompt ones as a period keeps growing.
 - That a token stops working when it's said to.
 - Controllers who act at once, retries after crashes, and that generated requests get no 500 (16 seeds).
 

@@ -674,5 +674,21 @@ pub Migrations is db.Schema {
         """,
     ),
     db_rules.drop("driver_takes_over_before_train_leaves"),
+
+    // Each period under which the knowledge had lapsed when it was made longer, and the last day
+    // that happened. `knowledge` has the shortest that it's still lapsed under, with its day.
+    db.step(
+      "create_kept_period",
+      """
+        create table kept_period (
+          driver text not null,
+          subject text not null,
+          code text not null,
+          days int not null,
+          lengthened_on date not null,
+          primary key (driver, subject, code, days),
+          foreign key (driver, subject, code) references knowledge on delete cascade)
+        """,
+    ),
   ]
 }

@@ -497,3 +497,22 @@ test "a driver whose duty an older build left overrun can't be booked until they
     expect trip_of(submit("T3", "AB", "09:50 10:10"), 0) == "09:45 to 10:30, 45 minutes"
   })
 }
+
+test "knowledge that an older build left lapsed stays so, unless a late report reaches that day" {
+  rows: Sql = """
+    insert into station values ('B', 'B'), ('C', 'C');
+    insert into section values ('BC', 'B', 'C', 60);
+    insert into driver values ('ANN', 'Ann');
+    insert into knowledge values ('ANN', 'train_type', 'TGV', '2026-12-01', null, null),
+      ('ANN', 'section', 'BC', '2026-12-01', 30, '2027-01-20')
+    """
+  older = Migrations.steps[..62]  // those before create_kept_period
+  test_db.run(server.main, older, inserts: [rows], () => {
+    _ = set_period("BC", 365)
+    (day, until) =
+      each(("2026-12-20", "2027-01-19"), ("2026-12-21", "2027-02-19"), ("2026-12-31", "2027-12-31"))
+    drive = `{"day":"DAY","train_type":"TGV","sections":["BC"]}`.replace("DAY", day)
+    expect admin().post("/drivers/ANN/uses", drive).status() == 204
+    expect admin().get("/drivers/ANN/knowledge").text_at("items.0.current_until") == until
+  })
+}

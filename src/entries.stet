@@ -37,7 +37,30 @@ pub fn Entry.is_current(self, day: Day) -> Bool {
 pub fn keep_lapsed(edit tx: Tx, section: Str, days: LapseDays, today: Day) {
   date = Date.from_day_number(today)
   tx.execute("""
-    update knowledge set kept_days = least(kept_days, {days}), lengthened_on = {date}
+    insert into kept_period
+    select driver, subject, code, {days}, {date} from knowledge
     where subject = 'section' and code = {section} and last_used_on + {days}::int < {date}
+    on conflict (driver, subject, code, days) do update set lengthened_on = excluded.lengthened_on
+    """)
+
+  tx.execute("""
+    update knowledge set kept_days = {days}, lengthened_on = {date}
+    where subject = 'section' and code = {section} and last_used_on + {days}::int < {date}
+      and (kept_days is null or kept_days >= {days})
+    """)
+}
+
+// A late report can show that the knowledge hadn't lapsed after all when its period was made
+// longer. It then keeps the shortest period that it did lapse under, if there is one.
+pub fn catch_up(edit tx: Tx, entry: Entry) {
+  if entry.lengthened_on is none { return }
+  tx.execute("""
+    update knowledge set (kept_days, lengthened_on) = (
+      select kept.days, kept.lengthened_on from kept_period kept
+      where (kept.driver, kept.subject, kept.code) = (knowledge.driver, knowledge.subject, knowledge.code)
+        and knowledge.last_used_on + kept.days < kept.lengthened_on
+      order by kept.days limit 1)
+    where driver = {entry.driver} and subject = {entry.subject} and code = {entry.code}
+      and last_used_on + kept_days >= lengthened_on
     """)
 }

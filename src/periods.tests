@@ -294,6 +294,19 @@ test "a late report renews knowledge through each longer period that it would ha
   })
 }
 
+test "a new assessment, or recording it again, leaves nothing of the periods that it lapsed under" {
+  with_ann(() => {
+    _ = (set_period("BC", 30), set_period("BC", 100))
+    if each(true, false) { _ = admin().delete("/drivers/ANN/knowledge/section/BC") }
+    _ = teach("ANN", "section/BC", "2027-04-02")
+    go_to("07-20", "08:00")
+    _ = set_period("BC", 365)
+    expect standing("ANN", "BC") == "lapsed after 2027-07-11"
+    _ = report_bc("ANN", "2027-04-20")
+    expect standing("ANN", "BC") == "current until 2028-04-19"
+  })
+}
+
 type Days = Int where 0 <= it <= 40
 data Lengthening { after: Days, adds: Days }
 

@@ -83,10 +83,13 @@ fn assess(_: Trainer, edit tx: Tx, driver: Code, subject: Subject, code: Code, g
   if not exists or not has_driver(edit tx, driver) { fail error.not_found() }
   refuse_future("assessed_on", given.assessed_on)
   tx.execute("""
-    insert into knowledge values ({driver}, {subject}, {code}, {given.assessed_on})
-    on conflict (driver, subject, code)
-    do update set last_used_on = excluded.last_used_on, kept_days = null, lengthened_on = null
-    where excluded.last_used_on > knowledge.last_used_on
+    with assessed as (
+      insert into knowledge values ({driver}, {subject}, {code}, {given.assessed_on})
+      on conflict (driver, subject, code)
+      do update set last_used_on = excluded.last_used_on, kept_days = null, lengthened_on = null
+      where excluded.last_used_on > knowledge.last_used_on
+      returning driver, subject, code)
+    delete from kept_period where (driver, subject, code) in (select * from assessed)
     """)
 }
 

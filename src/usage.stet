@@ -22,15 +22,7 @@ pub fn record(edit tx: Tx, driver: Str, subject: Subject, code: Str, day: Day) -
     where driver = {driver} and subject = {subject} and code = {code}
     """)
 
-  // A late report can show that it hadn't lapsed after all when its period was made longer.
-  if entry.lengthened_on is some(date)
-      and knowledge.is_current(entry.period(), renewed, date.day_number()) {
-    tx.must_change("""
-      update knowledge set kept_days = null, lengthened_on = null
-      where driver = {driver} and subject = {subject} and code = {code}
-      """)
-  }
-
+  entries.catch_up(edit tx, entry)
   true
 }
 

@@ -610,7 +610,7 @@ pub Migrations is db.Schema {
       "overrun_releases_later_duties_legs",
       "trip",
       """
-        new.out_until is null or new.out_until is not distinct from old.out_until or not exists (
+        new.out_until is null or (new.out_until <= old.out_until) is true or not exists (
           select 1 from duty
             join duty later on later.driver = duty.driver and later.ends_at > duty.ends_at
             join trip on trip.duty_id = later.id
@@ -651,7 +651,7 @@ pub Migrations is db.Schema {
       "train_left_with_its_driver",
       "run",
       """
-        new.left_with is null or (new.departs_at = old.departs_at and (
+        new.left_with is null or (new.departs_at <= old.departs_at and (
           new.left_with is not distinct from old.left_with
           or (new.left_with is not distinct from old.trip_id
             and new.departs_at < clock_timestamp() + interval '1 minute')))

@@ -4,19 +4,11 @@ covers it again when it loses its driver on the way, takes away everyone's way b
 train that has a driver for each section, and has everyone's knowledge of a section lapse."""
 import concurrent.futures
 import datetime
-import os
-import subprocess
 import threading
-import time
 
-from service import TODAY, later_at, running
+from service import TODAY, book_everyone, later_at, run_sql, running, skip_to, timed
 
 SECTIONS, DRIVERS = 100, 1000
-
-
-def run_sql(statements):
-    command = ["psql", os.environ["DATABASE_URL"], "-q", "-v", "ON_ERROR_STOP=1", "-c", statements]
-    subprocess.run(command, check=True)
 
 
 def teach(condition):
@@ -29,28 +21,8 @@ def teach(condition):
         analyze knowledge, duty, travel_time""")
 
 
-def timed(name, call, *args):
-    began = time.monotonic()
-    reply = call(*args)
-    print(f"{name} took {time.monotonic() - began:.2f} s")
-    return reply
-
-
 def plan(server, train):
     return timed(train, server.divert, train, SECTIONS, 300)
-
-
-def skip_to(minute):
-    """Moves all that's booked earlier, so that it's now `later_at(minute)`."""
-    def earlier(*columns):
-        shift = f"(timestamptz '{later_at(minute)}' - date_trunc('minute', now()))"
-        return ", ".join(f"{column} = {column} - {shift}" for column in columns)
-
-    run_sql(f"""
-        update duty set {earlier("starts_at", "ends_at")};
-        update trip set {earlier("sets_off_at", "departs_at", "arrives_at", "furthest_at", "back_at")};
-        update run set {earlier("departs_at", "arrives_at")};
-        update diversion set {earlier("departs_at", "arrives_at")}""")
 
 
 def put_off(server, diversion, minutes):
@@ -181,19 +153,7 @@ with running() as server:
     run_sql(f"""
         delete from knowledge where code = 'X0';
         insert into knowledge select code, 'section', 'X0', current_date - 100 from driver""")
-    run_sql(f"""
-        insert into duty (driver, station, starts_at, ends_at, minutes)
-        select code, 'S0', '{later_at(0)}', '{later_at(900)}', 600 from driver;
-        insert into diversion
-        select id, driver, 'TGV', 'covered', '{later_at(60)}', '{later_at(70)}' from duty where starts_at = '{later_at(0)}';
-        insert into run
-        select id, 0, 'X0', 'S0', 'S1', departs_at, arrives_at, true, true from diversion where departs_at = '{later_at(60)}';
-        insert into trip (diversion_id, duty_id, sets_off_at, from_station, departs_at, to_station, arrives_at, back_at)
-        select id, id, '{later_at(0)}', 'S0', departs_at, 'S1', arrives_at, '{later_at(80)}'
-        from diversion where departs_at = '{later_at(60)}';
-        update run set trip_id = trip.id from trip
-        where trip.diversion_id = run.diversion_id and run.departs_at = '{later_at(60)}';
-        analyze""")
+    book_everyone(0, 0)
     skip_to(20)
     shorter = timed("a shorter period", server.call, "PUT", "/sections/X0/lapse", {"days": 30})
     assert len(shorter["uncovered_diversions"]) == DRIVERS

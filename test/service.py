@@ -1,4 +1,5 @@
-"""Starts copies of the built server for the scripts beside this file, and calls them."""
+"""Starts copies of the built server for the scripts beside this file, calls them, and edits
+their database."""
 import contextlib
 import datetime
 import json
@@ -16,6 +17,51 @@ TODAY = datetime.datetime.now(datetime.timezone.utc).replace(hour=0, minute=0, s
 def later_at(minute):
     """Returns a time on the day after tomorrow, which is still to come however long a script takes."""
     return (TODAY + datetime.timedelta(days=2, minutes=minute)).isoformat()
+
+
+def run_sql(statements):
+    command = ["psql", os.environ["DATABASE_URL"], "-q", "-v", "ON_ERROR_STOP=1", "-c", statements]
+    subprocess.run(command, check=True)
+
+
+def timed(name, call, *args):
+    began = time.monotonic()
+    reply = call(*args)
+    print(f"{name} took {time.monotonic() - began:.2f} s")
+    return reply
+
+
+def skip_to(minute):
+    """Moves all that's booked earlier, so that it's now `later_at(minute)`."""
+    def earlier(*columns):
+        shift = f"(timestamptz '{later_at(minute)}' - date_trunc('minute', now()))"
+        return ", ".join(f"{column} = {column} - {shift}" for column in columns)
+
+    run_sql(f"""
+        update duty set {earlier("starts_at", "ends_at")};
+        update trip set {earlier("sets_off_at", "departs_at", "arrives_at", "furthest_at", "back_at", "out_until")};
+        update run set {earlier("departs_at", "arrives_at")};
+        update diversion set {earlier("departs_at", "arrives_at")}""")
+
+
+def book_everyone(section, starts):
+    """Puts every driver on duty at S0, with a train of their own over the section an hour later.
+    They set off for it at once."""
+    starts_at, departs_at, arrives_at, back_at, ends_at = (later_at(starts + at) for at in [0, 60, 70, 140, 600])
+    ends = f"'S{section}', 'S{section + 1}'"
+    run_sql(f"""
+        insert into duty (driver, station, starts_at, ends_at, minutes)
+        select code, 'S0', '{starts_at}', '{ends_at}', 600 from driver;
+        insert into diversion
+        select id, driver, 'TGV', 'covered', '{departs_at}', '{arrives_at}' from duty where starts_at = '{starts_at}';
+        insert into run
+        select id, 0, 'X{section}', {ends}, departs_at, arrives_at, true, true from diversion where departs_at = '{departs_at}';
+        insert into trip (diversion_id, duty_id, sets_off_at, from_station, to_station, departs_at, arrives_at, back_at)
+        select id, id, '{starts_at}', {ends}, departs_at, arrives_at, '{back_at}'
+        from diversion where departs_at = '{departs_at}';
+        update run set trip_id = trip.id from trip
+        where trip.diversion_id = run.diversion_id and run.departs_at = '{departs_at}';
+        analyze""")
 
 
 class Server:

@@ -2,7 +2,7 @@
 
 ## Open questions
 
-**Should a shorter way back free an overrun driver sooner for their later duties?** A shorter way gives a trip nothing back, but the ticket has them out "until they can really be back", by the recorded times. The service goes by the time that's now on record, so a mistyped 2000 that's corrected doesn't keep them off tomorrow's trains. Their `back_at` and minutes stay.
+**Should a shorter way back free an overrun driver sooner for their later duties?** A shorter way gives a trip nothing back, but the ticket has them out "until they can really be back", by the recorded times. The service goes by the time that's now on record, so a way back that's mistyped as 2000 and corrected doesn't keep them off tomorrow's trains. Their `back_at` and minutes stay, and so does the time that a driver who has turned back takes to reach the stop.
 
 ## Rules that must always hold
 
@@ -46,7 +46,7 @@
 - Canceling a diversion or releasing a leg gives a driver their time and minutes back only if they haven't set off.
 - A section is finished once the train is due to have reached its end.
 - Withdrawing knowledge releases a leg only if an unfinished section of it needs that knowledge.
-- A driver who has set off stays with the train until it's due at the furthest stop that they've been booked to, and goes back from there, even if the leg is cut short or canceled. So their `sets_off_at`, `back_at` and duty minutes stay, unless their duty was ended or the train is retimed. A trip that was cut short before that stop was recorded goes by its leg as it stands.
+- A driver who has set off stays with the train until it's due at the furthest stop that they've been booked to, and goes back from there, even if the leg is cut short or canceled. So their `sets_off_at`, `back_at` and duty minutes stay, unless their duty was ended, the train is retimed or their way there or back gets longer. A trip that was cut short before that stop was recorded goes by its leg as it stands.
 - A longer or removed travel time releases each leg that needs it and whose driver hasn't set off.
 - A driver who has set off is on their way until the time that their trip allows for the way there is up, or the train has left. Until then, the recorded time counts in full from `sets_off_at`, and the trip allows that much if it's longer. If they're no longer in time, they lose the leg and turn back, as after a retime. That holds even if the leg was already lost or canceled.
 - A removed way there is endless, so the leg is lost and the duty overrun. If it's recorded again, the driver counts as reaching the stop no sooner than the train was due to leave.
@@ -57,7 +57,7 @@
 - A driver whose duty is overrun is out until the way back that's now on record would get them back, or with none until they get off the train. On their later duties they lose each leg that they've yet to set off for and would have to before then, and booking one is `already_booked`.
 - A longer way back still counts for them until the latest time that they've been expected back, even after the duty's hours. A retime that works their trip out afresh works that time out afresh too. Ending the overrun duty frees them at any time.
 - Ending a duty takes effect at the next whole minute, and releases its legs that aren't over. A trip that's under way ends then too. To move a driver or change their minutes, end the duty and add another.
-- Covering a diversion again first gives the stretch that the train is on, from one stop to the next, back to the driver that it left with, whether or not the rest can be covered. They have to be still with it on the same trip, know all of the stretch, and reach its end within their duty and their minutes. It's too late once the train is due at that stop, and a departure that's put off no longer counts as having left.
+- Covering a diversion again first gives the stretch that the train is on, from one stop to the next, back to the driver that it left with, whether or not the rest can be covered. They have to be still with it on the same trip, know all of the stretch, and reach its end within their duty and their minutes. It's too late once the train is due at that stop, and a departure that's put off no longer counts as having left. A stretch that was lost before this was recorded isn't given back.
 - It then fills only its gaps, each with up to 4 drivers. If that fails, it also moves the legs of drivers who haven't set off, but only if the whole train is then covered. For that it tries the gaps from first to last, then from last to first, and then all together, with up to 4 drivers among them.
 - If that fails too, it also moves the ends of the legs whose drivers have set off, with up to 4 other drivers for the rest, but only if the whole train is then covered. The plan has the fewest other drivers, and then the fewest duty minutes. If plans are as good, a leg ends as near as it can to where it did.
 - Such a leg keeps its driver, first station and `sets_off_at`. It can shrink to nothing, or grow back from nothing, but drivers only change at stops that the train isn't yet due to have left. Its driver gets no second leg from that search, on any duty.
@@ -71,7 +71,7 @@
 - A shorter period releases a leg only if the train has yet to finish that section, and is due to on a day when the driver's knowledge has now lapsed. The leg is then lost or cut short from there, as if the knowledge were withdrawn. A longer one books nobody until a controller covers the train again.
 - Knowledge that has lapsed when the period is made longer keeps the period that it lapsed under, and so its `current_until`. A period that's shorter still does apply to it.
 - It gets the section's period again from an assessment that's dated after its last use.
-- However often the period has been made longer since a drive, a late report of it gives the `current_until` that a prompt one would have. So the knowledge gets each longer period until one that it had still lapsed before.
+- However often the period has been made longer since a drive, a late report of it gives the `current_until` that a prompt one would have. So the knowledge gets each longer period until one that it had still lapsed before. Knowledge that had missed several before each was recorded has to reach the last of them under its shortest period.
 
 ### Retiming
 

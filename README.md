@@ -117,7 +117,7 @@ The proofs cover the decisions below, each made from the facts that it's given. 
 
 - In a plan, every section has exactly one driver, whose knowledge of it and of the train is current that day.
 - At most four drivers are called out, besides those who have already set off. Nobody is called out twice, and no duty has two legs.
-- Each leg begins and ends at a stop, and a driver who is called out can be there from their duty's station 5 minutes before the train leaves, without setting off before they're back from an overrun duty. When that is, is only tested.
+- Each leg begins and ends at a stop, and a driver who is called out can be there from their duty's station 5 minutes before the train leaves, without setting off before they're back from an overrun duty. Working out when they're back is only tested.
 - The leg of a driver who has set off only goes on from a stop that the train hasn't left. Their trip stays as it is if the leg ends by their furthest stop, and the trip lasts until then. Otherwise it allows for the way back from the new end.
 - Each driver's trip, or what's added to it, fits within their duty and its remaining minutes, and overlaps no other on that duty.
 - If any relay meets these rules, there's a plan. No relay calls out fewer drivers, or as many and takes fewer minutes.
@@ -178,18 +178,18 @@ A diversion's other refusals are only tested.
 | 17 | A travel time can't be made longer or removed while a driver who is on that way keeps a leg that it's too long for ‡ |
 | 18 | Once the train has left a stop, what follows is only given to the trip that had it then, and only until the next stop ‡ |
 
-A new or retimed diversion also overlaps no other of that train's. The checks marked ‡ go by the database's clock, and pass over whatever is due within a minute of it. Those marked § go by the day before UTC's, since the database doesn't know the time zone. Knowledge and travel are checked when a driver is booked and when those facts change, so not for plans saved before these checks were added, or if a trip's `back_at` or a run's day is edited by hand. Rule 11 is guarded by the checks for rules 2, 3 and 9.
+A new or retimed diversion also overlaps no other of that train's. The checks marked ‡ go by the database's clock, and pass over whatever is due within a minute of it. Those marked § go by the day before UTC's, since the database doesn't know the time zone. Knowledge and travel are checked when a driver is booked and when those facts change, so not for plans saved before these checks were added, or if a trip's `back_at` or a run's day is edited by hand. Rule 11 is guarded by the checks for rules 2, 3 and 9. A leg that already broke rule 16 or 17 when those checks were added stays booked until it's judged again, as by setting that travel time.
 
 **Only tested:**
 
 - That the planner is given every driver who could help, which day each section is on, where each gap ends, which legs are under way and may move, saving and showing a plan, and which reason is given.
 - That a change releases no more than it has to, covering again, giving minutes back, and what completing renews. A plain model of the whole service predicts each step of drawn evenings, on which up to eight trains compete for drivers as the clock passes midnight ([railway.tests](src/railway.tests)). The same model tries every end for each leg that's under way, on drawn journeys that keep losing their drivers. Other tests draw changes at each stage of one journey, and trains with two gaps.
 - Of a retime: which legs it judges and in what order, saving them, its 409s for a closed diversion or a driver who has left, that a leg that's turned back never grows back, and rule 13. The same model predicts each retime of drawn evenings on which trains run late and early.
-- That an overrun is noted, and until when (rule 16). The same model predicts drawn evenings of short duties, one straight after another.
+- That an overrun is noted, until when, and that a way that's put back to its longer time releases legs again (rule 16). The same model predicts drawn evenings of short duties, one straight after another.
 - That covering again does give a driver back the stretch that the train is on. The model predicts that too, and another test draws mistakes at each minute of a journey.
 - Rule 7: who may say what a driver knows, and that each use goes through the proved rule.
 - Of a section's period: that plans, uses and `current_until` are all given the right one (rule 14), which legs a shorter one releases and from where, when lapsed knowledge gets a longer one, and rule 15. The model predicts drawn evenings on which periods change, and another test compares late reports with prompt ones as a period keeps growing.
 - That a token stops working when it's said to.
 - Controllers who act at once, retries after crashes, and that generated requests get no 500 (16 seeds).
 
-The longest route is planned in 0.3 s among 1,000 drivers who each know a third of it, and in 2 to 4 s if they know all of it. Covering it again can take several such searches. Removing the way back of 1,000 drivers at once takes 2 to 3 s, and retiming a train with 100 legs takes under 1 s, as does a shorter period that releases 1,000 drivers. If other controllers' changes keep conflicting with a plan, all writes wait while it's made once more. A request that gets no turn in 30 s has a 503 and can be sent again, as about half did when 20 of the slowest were sent at once. While a plan takes over a second, `/healthz` may give a 503 too.
+The longest route is planned in 0.3 s among 1,000 drivers who each know a third of it, and in 2 to 4 s if they know all of it. Covering it again can take several such searches. Removing the way back of 1,000 drivers at once takes 2 to 3 s, and turning 1,000 back on their way there about 4 s. Retiming a train with 100 legs takes under 1 s, as does a shorter period that releases 1,000 drivers. If other controllers' changes keep conflicting with a plan, all writes wait while it's made once more. A request that gets no turn in 30 s has a 503 and can be sent again, as about half did when 20 of the slowest were sent at once. While a plan takes over a second, `/healthz` may give a 503 too.

@@ -37,7 +37,7 @@ pub data Trip {
   sets_off: Int,
   back_at: Int,
   allowed_there: Int,
-  minutes_there: Int,  // as of when the way was last looked at
+  minutes_there: Int,        // as of when the way was last looked at
   not_back_before: Int = 0,  // They don't start back before this.
   train_left_at: Int = 0,    // If they've turned back, when the train was then due to leave.
   out_until: Int = 0,        // If it's overrun, the latest that they've been expected back.
@@ -148,12 +148,13 @@ pub fn Railway.can_be_back_at(self, trip: Trip) -> Int {
 // Returns when the driver can be back from the duties before this one that are overrun.
 fn Railway.free_from(self, duty: Duty) -> Int {
   @trips
-    .filter(trip => {
-      earlier = @duty_of(trip)
-      earlier.driver == duty.driver and earlier.ends <= duty.starts and not earlier.was_ended
-    })
-    .map(trip => min(trip.out_until, @starts_back(trip) + (@way_back(trip) else 0)))
-    .max() else 0
+      .filter(trip => {
+        earlier = @duty_of(trip)
+        earlier.driver == duty.driver and earlier.ends <= duty.starts and not earlier.was_ended
+      })
+      .map(trip => min(trip.out_until, @starts_back(trip) + (@way_back(trip) else 0)))
+      .max()
+    else 0
 }
 
 // ## Booking
@@ -280,7 +281,8 @@ fn one_by_one(gaps: [(Int, Int)]) -> List<List<(Int, Int)>> { gaps.map(gap => Li
 fn Railway.with_driver_back(self, train: Int) -> Railway {
   runs = @trains[train].runs
   var railway = copy self
-  first = runs.find_last_where(run => run.starts_at_stop and run.departs <= @now) else return railway
+  first =
+    runs.find_last_where(run => run.starts_at_stop and run.departs <= @now) else return railway
   end = @next_stop(train) else runs.size
   for edit trip in railway.trips {
     duty = @duty_of(trip)

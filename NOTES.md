@@ -1,29 +1,22 @@
 # Notes
 
-## Open questions
-
-**Should a shorter way back free an overrun driver sooner for their later duties?** A shorter way gives a trip nothing back, but the ticket has them out "until they can really be back", by the recorded times. The service goes by the time that's now on record, so a way back that's mistyped as 2000 and corrected doesn't keep them off tomorrow's trains. Their `back_at` and minutes stay, and so does the time that a driver who has turned back takes to reach the stop.
+There are no open questions.
 
 ## Rules that must always hold
 
 1. Every section of a covered train has exactly one driver.
-2. Nobody is given a section or a train that they don't know on that day.
-3. Drivers only change where the train stops, and the relieving driver can get there in time.
-4. Nobody is given more than the duty minutes that they have left, even if controllers book at the same time.
-5. Nobody is booked for two trains at once, or for one before the recorded travel times let them be back from another on that duty.
-6. A train isn't left uncovered if a short relay could drive it, or its drivers who have set off could with up to four others. Otherwise the controller is told which sections are the trouble.
-7. Only training staff say what a driver knows, and lapsed knowledge only comes back by a new assessment.
-8. A section that the train has finished, up to its last stop, never loses its driver or is named as uncovered because a duty ended, knowledge was withdrawn or a period was shortened.
-9. Nobody keeps an unfinished section that they no longer know, or that lies beyond their duty.
-10. Moving a leg's end never changes who drove a section, or gives anyone more than they know or have the minutes for.
-11. After a retime, nobody keeps an unfinished section that they can't reach, don't know that day, or haven't the duty for.
-12. A driver who can still drive their leg of the retimed train keeps it.
-13. A retime that's refused, or that changes no time, changes nothing.
-14. The `current_until` that a trainer is shown is the last day for which that driver can be booked on that section.
-15. Setting a section's period changes no `last_used_on`, and nothing about anyone's knowledge of another section or of a train type.
-16. Nobody has to set off before the recorded times let them be back from an overrun duty, unless it was ended.
-17. A driver who is on their way never keeps a leg that the recorded times don't let them reach.
-18. Between stops, a train only gets back the driver that it left with.
+2. Whatever changes, nobody is given or keeps an unfinished section unless they know it and its train on its day, and the train finishes it within their duty.
+3. Drivers only change where the train stops. Between stops, a train only gets back the driver that it left with.
+4. Nobody is given or keeps a leg that they can't reach in time. For a driver who is on their way, that goes by the travel time that's now on record.
+5. Nobody is given more than the duty minutes that they have left, even if controllers book at the same time.
+6. Nobody is booked for two trains at once, or has to set off before the recorded times let them be back from an earlier trip, on that duty or on an overrun one that wasn't ended.
+7. A train isn't left uncovered if a short relay could drive it, or its drivers who have set off could with up to four others. Otherwise the controller is told which sections are the trouble.
+8. A section that the train has finished, up to its last stop, never loses its driver or is named as uncovered because a duty ended, knowledge was withdrawn or a period was shortened. Moving a leg's end never changes who drove a section.
+9. A driver who can still drive their leg of a retimed train keeps it.
+10. A retime that's refused, or that changes no time, changes nothing.
+11. Only training staff say what a driver knows, and lapsed knowledge only comes back by a new assessment.
+12. The `current_until` that a trainer is shown is the last day for which that driver can be booked on that section.
+13. Setting a section's period changes no `last_used_on`, and nothing about anyone's knowledge of another section or of a train type.
 
 ## Other rules
 
@@ -40,7 +33,7 @@
 - Knowledge of a section holds in both directions, and so does a travel time. Travel times aren't chained: each pair of stations needs its own.
 - A section's ends can't be changed, and stations, sections, train types and drivers can't be deleted.
 - An assessment or a use can't be dated in the future, and never moves a last use earlier. To correct a date, withdraw the knowledge and record it again.
-- A reported drive is refused whole if any of it isn't recorded as known, or had lapsed by that day. Rule 7 goes by that day too, so a late report can renew what shows as lapsed.
+- A reported drive is refused whole if any of it isn't recorded as known, or had lapsed by that day. Rule 11 goes by that day too, so a late report can renew what shows as lapsed.
 - A drive from before an assessment is accepted, since only the last use is kept.
 - A diversion renews knowledge only when it's completed, which it can be once it's covered and due to have arrived. Legs of a canceled one have to be reported as ordinary driving.
 - Canceling a diversion or releasing a leg gives a driver their time and minutes back only if they haven't set off.
@@ -54,12 +47,12 @@
 - From when a driver sets off until their `back_at`, or until their duty is ended, a way back that takes longer than the trip allows moves `back_at` later, and the extra minutes count. A removed way is endless, and a shorter one gives nothing back.
 - The driver then loses the later legs of that duty that need that way themselves, then those that the trip overlaps, and then the latest first until the minutes fit.
 - If the trip still passes the duty's minutes or its end, it's counted up to whichever comes first. The duty is listed in `overrun_duties` each time that the way is set to more than what's counted.
-- A driver whose duty is overrun is out until the way back that's now on record would get them back, or with none until they get off the train. On their later duties they lose each leg that they've yet to set off for and would have to before then, and booking one is `already_booked`.
+- A driver whose duty is overrun is out until the way back that's now on record would get them back, or with none until they get off the train. So a shorter way frees them sooner, though their `back_at` and minutes stay, and so does the time that a driver who has turned back takes to reach the stop. On their later duties they lose each leg that they've yet to set off for and would have to before then, and booking one is `already_booked`.
 - A longer way back still counts for them until the latest time that they've been expected back, even after the duty's hours. A retime that works their trip out afresh works that time out afresh too. Ending the overrun duty frees them at any time.
 - Ending a duty takes effect at the next whole minute, and releases its legs that aren't over. A trip that's under way ends then too. To move a driver or change their minutes, end the duty and add another.
 - Covering a diversion again first gives the stretch that the train is on, from one stop to the next, back to the driver that it left with, whether or not the rest can be covered. They have to be still with it on the same trip, know all of the stretch, and reach its end within their duty and their minutes. It's too late once the train is due at that stop, and a departure that's put off no longer counts as having left. A stretch that was lost before this was recorded isn't given back.
 - It then fills only its gaps, each with up to 4 drivers. If that fails, it also moves the legs of drivers who haven't set off, but only if the whole train is then covered. For that it tries the gaps from first to last, then from last to first, and then all together, with up to 4 drivers among them.
-- If that fails too, it also moves the ends of the legs whose drivers have set off, with up to 4 other drivers for the rest, but only if the whole train is then covered. The plan has the fewest other drivers, and then the fewest duty minutes. If plans are as good, a leg ends as near as it can to where it did.
+- If that fails too, it also moves the ends of the legs whose drivers have set off, with up to 4 other drivers for the rest, but only if the whole train is then covered. The plan has the fewest other drivers, and then the fewest duty minutes. Between plans that are as good, it prefers to end each leg near where it did, but that isn't promised, and a driver may lose the whole leg.
 - Such a leg keeps its driver, first station and `sets_off_at`. It can shrink to nothing, or grow back from nothing, but drivers only change at stops that the train isn't yet due to have left. Its driver gets no second leg from that search, on any duty.
 - A leg only grows while its driver is still to join the train or is with it, and their duty hasn't been ended. No other train loses a driver for it. Beyond their furthest stop, `back_at` and the minutes are worked out afresh, and may be less. Otherwise they stay, even if the duty is overrun, but the train has to reach the leg's end within their duty and their minutes.
 - If moving legs or their ends doesn't cover the train either, the sections named are those without a driver that are still the trouble with them moved. If there are none, they're those that stopped the search before.

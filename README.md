@@ -166,29 +166,25 @@ A diversion's other refusals are only tested.
 | Rule | Check |
 |-|-|
 | 1 | A covered diversion has a driver for each section, and a section has room for only one |
-| 2 | A section is only given to a driver, or retimed with one, if they know it and the train on its day. That goes by the section's period, or the shorter one that their knowledge lapsed under. The server says which day that is |
-| 3 | A leg is one unbroken stretch from stop to stop. A new trip allows for the way there, the handover and the way back, and doesn't set off in the past. ‡ A travel time can't outgrow a trip that hasn't begun. ‡ What a trip allows for the way there never shrinks. Unless it's turned back, a retimed trip has time for the handover and for that, or for the recorded time if that's less |
-| 4 | A duty's trips don't go beyond its minutes |
-| 5 | A trip has one train. A duty's trips don't overlap or go beyond its times, and a driver's duties don't overlap. A way back can't outgrow a trip that isn't over, unless that takes all the time or minutes that its duty has. ‡ Nor can a new furthest stop, or a new time for it |
-| 7 | A period can't be made longer unless the knowledge that has lapsed keeps its old one § |
+| 2 | A section is only given to a driver, or retimed with one, if they know it and the train on its day. Knowledge can't be withdrawn, ‡ or a period made too short, ‡ § while its driver keeps an unfinished section that needs it. A last use never moves earlier, and no leg goes beyond its duty |
+| 3 | A leg is one unbroken stretch from stop to stop. Once the train has left a stop, what follows is only given to the trip that had it then, and only until the next stop ‡ |
+| 4 | A new trip allows for the way there, the handover and the way back, and doesn't set off in the past. ‡ What it allows for the way there never shrinks. Unless it's turned back, a retimed trip has time for the handover and for that, or for the recorded time if that's less. A travel time can't outgrow a trip that hasn't begun, or the leg of a driver who is on that way. ‡ A leg only goes beyond its furthest stop if its driver is still with the train, ‡ isn't stood down, and has time for the way back |
+| 5 | A duty's trips don't go beyond its minutes |
+| 6 | A trip has one train. A duty's trips don't overlap or go beyond its times, and a driver's duties don't overlap. A way back can't outgrow a trip that isn't over, unless that takes all the time or minutes that its duty has. ‡ Nor can a new furthest stop, or a new time for it. No trip on a later duty is booked, or left to set off, ‡ before its driver is back from an overrun one that wasn't ended |
 | 8 | What a train has finished, up to its last stop, keeps its driver unless the diversion is canceled ‡ |
-| 9 | Knowledge can't be withdrawn while its driver keeps an unfinished section that needs it, ‡ and a last use never moves earlier. A period can't be made so short that a driver's knowledge lapses before they finish that section. ‡ § No leg goes beyond its duty |
-| 10 | A leg only goes beyond its furthest stop if its driver is still with the train, ‡ isn't stood down, and has time for the way back |
-| 16 | A new trip doesn't set off before its driver is back from an overrun duty that wasn't ended. When a trip is noted as overrun, or as later still, its driver keeps no trip on a later duty that has yet to set off and would before then ‡ |
-| 17 | A travel time can't be made longer or removed while a driver who is on that way keeps a leg that it's too long for ‡ |
-| 18 | Once the train has left a stop, what follows is only given to the trip that had it then, and only until the next stop ‡ |
+| 11 | A period can't be made longer unless the knowledge that has lapsed keeps its old one § |
 
-A new or retimed diversion also overlaps no other of that train's. The checks marked ‡ go by the database's clock, and pass over whatever is due within a minute of it. Those marked § go by the day before UTC's, since the database doesn't know the time zone. Knowledge and travel are checked when a driver is booked and when those facts change, so not for plans saved before these checks were added, or if a trip's `back_at` or a run's day is edited by hand. Rule 11 is guarded by the checks for rules 2, 3 and 9. A leg that already broke rule 16 or 17 when those checks were added stays booked until it's judged again, as by setting that travel time.
+A new or retimed diversion also overlaps no other of that train's. The checks marked ‡ go by the database's clock, and pass over whatever is due within a minute of it. Those marked § go by the day before UTC's, since the database doesn't know the time zone. Knowledge and travel are checked when a driver is booked and when those facts change, so not for plans saved before these checks were added, or if a trip's `back_at` or a run's day is edited by hand. A leg that already broke rule 4 or 6 when the checks on ways there and overruns were added stays booked until it's judged again, as by setting that travel time.
 
 **Only tested:**
 
 - That the planner is given every driver who could help, which day each section is on, where each gap ends, which legs are under way and may move, saving and showing a plan, and which reason is given.
 - That a change releases no more than it has to, covering again, giving minutes back, and what completing renews. A plain model of the whole service predicts each step of drawn evenings, on which up to eight trains compete for drivers as the clock passes midnight ([railway.tests](src/railway.tests)). The same model tries every end for each leg that's under way, on drawn journeys that keep losing their drivers. Other tests draw changes at each stage of one journey, and trains with two gaps.
-- Of a retime: which legs it judges and in what order, saving them, its 409s for a closed diversion or a driver who has left, that a leg that's turned back never grows back, and rule 13. The same model predicts each retime of drawn evenings on which trains run late and early.
-- That an overrun is noted, until when, and that a way that's put back to its longer time releases legs again (rule 16). The same model predicts drawn evenings of short duties, one straight after another.
+- Of a retime: which legs it judges and in what order, saving them, its 409s for a closed diversion or a driver who has left, that a leg that's turned back never grows back, and rule 10. The same model predicts each retime of drawn evenings on which trains run late and early.
+- That an overrun is noted, until when, and that a way that's put back to its longer time releases legs again (rule 6). The same model predicts drawn evenings of short duties, one straight after another.
 - That covering again does give a driver back the stretch that the train is on. The model predicts that too, and another test draws mistakes at each minute of a journey.
-- Rule 7: who may say what a driver knows, and that each use goes through the proved rule.
-- Of a section's period: that plans, uses and `current_until` are all given the right one (rule 14), which legs a shorter one releases and from where, when lapsed knowledge gets a longer one, and rule 15. The model predicts drawn evenings on which periods change, and another test compares late reports with prompt ones as a period keeps growing.
+- Rule 11: who may say what a driver knows, and that each use goes through the proved rule.
+- Of a section's period: that plans, uses and `current_until` are all given the right one (rule 12), which legs a shorter one releases and from where, when lapsed knowledge gets a longer one, and rule 13. The model predicts drawn evenings on which periods change, and another test compares late reports with prompt ones as a period keeps growing.
 - That a token stops working when it's said to.
 - Controllers who act at once, retries after crashes, and that generated requests get no 500 (16 seeds).
 

@@ -174,6 +174,8 @@ pub Migrations is db.Schema {
         """,
       message: "That train is already diverted at that time. Cancel that diversion first.",
     ),
+
+    // trips.stet says what each of this table's columns means today, and when it's null.
     db.step(
       "create_trip",
       """
@@ -354,9 +356,7 @@ pub Migrations is db.Schema {
         """,
     ),
 
-    // The furthest stop that the driver has been booked to, and when the train is due there. They
-    // go back from there. Both are null until the leg's end is first moved. If a retime has them
-    // get off or turn back, the time is when they start back.
+    // Where and when the driver starts back.
     db.step(
       "add_trip_furthest_stop",
       "alter table trip add furthest_station text references station, add furthest_at timestamptz",
@@ -367,7 +367,7 @@ pub Migrations is db.Schema {
     // Whether a controller ended the duty, as against its running out.
     db.step("add_duty_was_ended", "alter table duty add was_ended boolean not null default false"),
 
-    // So that a leg that has shrunk to nothing can grow back. An older build's trip may have none.
+    // So that a leg that has shrunk to nothing can grow back.
     db.step(
       "add_trip_diversion",
       """
@@ -437,8 +437,7 @@ pub Migrations is db.Schema {
         """,
     ),
 
-    // How long the way there takes. It's null until the train is retimed after the driver has set
-    // off, since until then it's all the time that the trip has before the handover.
+    // How long the trip allows for the way there.
     db.step("add_trip_minutes_there", "alter table trip add minutes_there int"),
 
     // A train that makes up time can take back the driver's wait, but not their way there.
@@ -569,8 +568,7 @@ pub Migrations is db.Schema {
         """,
     ),
 
-    // For a trip that overruns its duty, the latest that the recorded times have had its driver
-    // back since it was last worked out afresh. It's null for any other.
+    // Until when the driver of a trip that overruns its duty is out.
     db.step(
       "add_trip_out_until",
       """

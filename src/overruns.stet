@@ -3,6 +3,7 @@
 import sql { Row }
 import server/db { Tx }
 import ./times { Time }
+import ./trips
 
 // Notes that the driver starts back at `from`, by a way of `minutes`. With no way on record, they
 // only count as out until then.
@@ -20,17 +21,15 @@ data LateStart is Row { duty_id: Int, overrun_id: Int, until: Int }
 // The way back takes as long as was noted, or the recorded time if that's now less.
 fn late_starts(now: Time) -> sql.Rows<LateStart> {
   """
-    select later.id as duty_id, duty.id as overrun_id,
+    select later.id as duty_id, trip.duty_id as overrun_id,
       (extract(epoch from least(
-        trip.out_until,
-        coalesce(trip.furthest_at, trip.arrives_at) + interval '1 minute' * coalesce(back.minutes, 0)
+        trip.out_until, trip.starts_back_at + interval '1 minute' * coalesce(back.minutes, 0)
       )) / 60)::bigint as until
-    from trip
-      join duty on duty.id = trip.duty_id
-      join duty later on later.driver = duty.driver and later.ends_at > duty.ends_at
-      left join travel_time back on back.from_station = duty.station
-        and back.to_station = coalesce(trip.furthest_station, trip.to_station)
-    where trip.out_until > {now} and not duty.was_ended
+    from {trips.all()} trip
+      join duty later on later.driver = trip.driver and later.ends_at > trip.duty_ends_at
+      left join travel_time back
+        on back.from_station = trip.duty_station and back.to_station = trip.furthest_station
+    where trip.out_until > {now} and not trip.duty_was_ended
     """
 }
 

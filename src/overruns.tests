@@ -119,6 +119,9 @@ test "a driver whose train is put off to the last minute that there is loses eve
     body = times_of("BC", "10:00 10:58").replace("2027-03-01T10:58", "9999-12-31T23:59")
     expect lists_in(admin().put("/diversions/1/times", body)) == "uncovered [1,2,3], overrun [1]"
     expect gaps_of(act_on(3, "cover")) == ["AB already_booked"]
+
+    // She's out until after the year 9999, and her trip can still be read.
+    expect lists_in(set_travel("B", "C", 30)) == "uncovered [], overrun [1]"
   })
 }
 

@@ -14,8 +14,8 @@ import ./planning/route { Minute }
 import ./planning/standby { Trip, handover_minutes }
 import ./times { Time }
 import ./timetable { StoredRun }
+import ./trips { SavedTrip }
 import ./way_back { Delay }
-import ./way_there { WayThere }
 
 // The diversions that have lost a driver, which a controller has to cover again.
 pub data Released is Json { uncovered_diversions: List<Int> }
@@ -147,20 +147,17 @@ pub fn for_travel_time(edit tx: Tx, one: Str, other: Str, minutes: Int?) -> Reti
 
   // They're lengthened if it's their way back.
   delayed = tx.all<Returning>("""
-    select trip.id, trip.duty_id, trip.sets_off_at, furthest.arrives_at, duty.ends_at,
-      duty.minutes - (
+    select trip.id, trip.duty_id, trip.sets_off_at, trip.starts_back_at, trip.duty_ends_at as ends_at,
+      trip.duty_minutes - (
         select coalesce(sum(extract(epoch from earlier.back_at - earlier.sets_off_at)) / 60, 0)::bigint
-        from trip earlier where earlier.duty_id = duty.id and earlier.sets_off_at < trip.sets_off_at
+        from trip earlier where earlier.duty_id = trip.duty_id and earlier.sets_off_at < trip.sets_off_at
       ) as minutes
-    from trip join duty on duty.id = trip.duty_id,
-      lateral (values
-        (coalesce(trip.furthest_station, trip.to_station), coalesce(trip.furthest_at, trip.arrives_at))
-      ) as furthest (station, arrives_at)
+    from {trips.all()} trip
     where trip.id = any({out})
-      and (duty.station, furthest.station) in (({one}, {other}), ({other}, {one}))
-      and ({travel}::interval is null or trip.back_at - furthest.arrives_at < {travel}::interval
+      and (trip.duty_station, trip.furthest_station) in (({one}, {other}), ({other}, {one}))
+      and ({travel}::interval is null or trip.back_at - trip.starts_back_at < {travel}::interval
         or trip.id = any({turned_back}))
-    order by duty.id
+    order by trip.duty_id
     """)
 
   var overrun_duties = List<Int>()
@@ -187,22 +184,6 @@ fn still_out(edit tx: Tx, now: Time) -> List<Int> {
     """)
 }
 
-// How long `trip` allows for the way there.
-pub fn minutes_there() -> sql.Fragment<WayThere> {
-  """
-    coalesce(trip.minutes_there,
-      extract(epoch from trip.departs_at - trip.sets_off_at) / 60 - {handover_minutes})::bigint
-    """
-}
-
-data Outbound is Row {
-  id: Int,
-  sets_off_at: Time,
-  minutes_there: Int,
-  departs_at: Time,
-  has_turned_back: Bool,
-}
-
 // Counts a way of `minutes` for those of the trips `out` that are on it to their trains. Returns
 // those that it turns back, whose legs are still to be released and whose ways back are still to be
 // counted.
@@ -214,25 +195,14 @@ fn count_ways_there(
   minutes: Int?,
   now: Time,
 ) -> List<Int> {
-  outbound = tx.all<Outbound>("""
-    select trip.id, trip.sets_off_at, {minutes_there()} as minutes_there, trip.departs_at,
-      (trip.diversion_id is null and trip.furthest_station = trip.from_station) is true
-        as has_turned_back
-    from trip join duty on duty.id = trip.duty_id
-    where trip.id = any({out})
-      and (duty.station, trip.from_station) in (({one}, {other}), ({other}, {one}))
+  outbound = tx.all<SavedTrip>("""
+    select * from {trips.all()} trip
+    where id = any({out}) and (duty_station, from_station) in (({one}, {other}), ({other}, {one}))
     """)
 
   var turned_back = List<Int>()
   for trip in outbound {
-    there = WayThere {
-      sets_off: trip.sets_off_at.minute,
-      allowed: trip.minutes_there,
-      recorded: minutes,
-      departs: trip.departs_at.minute,
-      now: now.minute,
-    }
-
+    there = trip.way_there(minutes, trip.departs_at, now)
     if not there.is_under_way() { continue }
 
     reaches = Time { minute: Minute(there.on_platform()) }
@@ -265,7 +235,7 @@ pub data Returning is Row {
   id: Int,
   duty_id: Int,
   sets_off_at: Time,
-  arrives_at: Time,  // when they start back from their furthest stop
+  starts_back_at: Time,
   ends_at: Time,
   minutes: Int,  // what the duty's earlier trips have left
 }
@@ -282,7 +252,7 @@ pub fn count_way_back(edit tx: Tx, trip: Returning, minutes: Int?, edit lost: Li
 
   delay = way_back.delay(
     trip.sets_off_at.minute,
-    minutes.map(count => trip.arrives_at.minute + count),
+    minutes.map(count => trip.starts_back_at.minute + count),
     later.map(next => Trip { sets_off: next.sets_off_at.minute, back_at: next.back_at.minute }),
     trip.minutes,
     trip.ends_at.minute,
@@ -290,7 +260,10 @@ pub fn count_way_back(edit tx: Tx, trip: Returning, minutes: Int?, edit lost: Li
 
   back_at = Time { minute: Minute(delay.back_at) }
   tx.must_change("update trip set back_at = {back_at} where id = {trip.id}")
-  if delay.is_overrun { overruns.record(edit tx, trip.id, trip.arrives_at, minutes) }
+  if delay.is_overrun {
+    overruns.record(edit tx, trip.id, trip.starts_back_at, minutes)
+  }
+
   for at, next in later {
     if not delay.first <= at < delay.end { lost.push(next.id) }
   }

@@ -11,7 +11,7 @@ import ./ride { Ride }
 import ./roster
 import ./times { Time }
 import ./timetable { StoredRun, TimedRun }
-import ./way_there { WayThere }
+import ./trips { SavedTrip }
 
 // The train, at its new times. Each run still names the trip that had it before.
 data Train { diversion_id: Int, train_type: Text, runs: List<StoredRun> }
@@ -26,17 +26,17 @@ pub fn apply(
   now: Time,
 ) -> Retimed {
   changed = before.filter(stored => stored.run != after[stored.position])
-  trips = trips_to_judge(edit tx, diversion_id, before, changed, now)
+  to_judge = trips_to_judge(edit tx, diversion_id, before, changed, now)
   save_times(edit tx, diversion_id, before, after)
   train = Train { diversion_id, train_type, runs: bookings.runs_of(edit tx, diversion_id) }
 
   // These all go first, so that no leg is judged against another's old times. A driver sets off for
   // their legs in order, so the legs of each duty are still judged from first to last.
-  waiting = trips.filter(trip => trip.saved.sets_off_at.minute >= now.minute)
+  waiting = to_judge.filter(trip => trip.saved.sets_off_at.minute >= now.minute)
   bookings.unbook(edit tx, waiting.map(trip => trip.saved.id), now)
 
   var lists = Retimed { uncovered_diversions: [], overrun_duties: [] }
-  for trip in trips.filter(trip => trip.saved.sets_off_at.minute < now.minute) {
+  for trip in to_judge.filter(trip => trip.saved.sets_off_at.minute < now.minute) {
     has_new_arrival =
       after[trip.furthest - 1].arrives_at != before[trip.furthest - 1].run.arrives_at
     judge_begun(edit tx, train, trip, has_new_arrival, now, edit lists)
@@ -56,19 +56,11 @@ pub fn apply(
   }
 }
 
-data SavedTrip is Row {
-  id: Int,
-  duty_id: Int,
-  sets_off_at: Time,
-  minutes_there: Int,
-  departs_at: Time,
-  furthest_at: Time,
-  was_ended: Bool,     // of its duty
-  has_moved_on: Bool,  // Its duty is over, or its driver has set off on a later trip.
-}
-
 // The driver has `runs[first..end]`, and stays with the train for `runs[first..furthest]`.
 data PlacedTrip { saved: SavedTrip, first: Size, end: Size, furthest: Size }
+
+// A driver has moved on if their duty is over, or they've set off on a later trip.
+data TrainsTrip is Row { saved: SavedTrip, has_moved_on: Bool }
 
 // Returns the trips that any of the `changed` runs are part of, from first to last. Fails with 409
 // if one's driver would be put back on the train, and can't be.
@@ -80,37 +72,37 @@ fn trips_to_judge(
   now: Time,
 ) -> List<PlacedTrip> {
   // An older build's trip may not name its diversion.
-  all_saved = tx.all<SavedTrip>("""
-    select trip.id, trip.duty_id, trip.sets_off_at, trip.departs_at, duty.was_ended,
-      coalesce(trip.furthest_at, trip.arrives_at) as furthest_at,
-      {releases.minutes_there()} as minutes_there,
-      duty.ends_at < {now} or exists (
+  all_saved = tx.all<TrainsTrip>("""
+    select trip.*,
+      trip.duty_ends_at < {now} or exists (
         select 1 from trip later
-        where later.duty_id = duty.id and later.sets_off_at > trip.sets_off_at and later.sets_off_at < {now}
+        where later.duty_id = trip.duty_id and later.sets_off_at > trip.sets_off_at and later.sets_off_at < {now}
       ) as has_moved_on
-    from trip join duty on duty.id = trip.duty_id
+    from {trips.all()} trip
     where trip.diversion_id = {diversion_id} or trip.id = any({runs.filter_map(stored => stored.trip_id)})
     order by trip.departs_at, trip.id
     """)
 
-  var trips = List<PlacedTrip>()
-  for saved in all_saved {
+  var placed = List<PlacedTrip>()
+  for found in all_saved {
+    saved = found.saved
+
     // An ended duty's trip stays as it is, and has only what the train had finished.
-    if saved.was_ended {
+    if saved.duty_was_ended {
       if changed.any(stored => stored.trip_id == saved.id) { fail cannot_be_put_back(saved) }
       continue
     }
 
     trip = place(saved, runs)
     if not changed.any(stored => trip.first <= stored.position < trip.furthest) { continue }
-    if saved.has_moved_on and saved.furthest_at.minute < now.minute {
+    if found.has_moved_on and saved.starts_back_at.minute < now.minute {
       fail cannot_be_put_back(saved)
     }
 
-    trips.push(trip)
+    placed.push(trip)
   }
 
-  trips
+  placed
 }
 
 fn cannot_be_put_back(trip: SavedTrip) -> error.Error {
@@ -120,14 +112,15 @@ fn cannot_be_put_back(trip: SavedTrip) -> error.Error {
   )
 }
 
-// A stop lasts at least a minute, so its time tells it from the others. `furthest_at` is later than
-// the arrival if the driver got off while the train stood there.
+// A stop lasts at least a minute, so its time tells it from the others. The driver starts back
+// after the arrival if they got off while the train stood there.
 fn place(saved: SavedTrip, runs: [StoredRun]) -> PlacedTrip {
   first = runs.find_where(
     stored => stored.run.starts_at_stop and stored.run.departs_at == saved.departs_at
   ) else panic("a trip begins at one of its train's stops")
   last = runs.find_last_where(
-    stored => stored.run.ends_at_stop and stored.run.arrives_at.minute <= saved.furthest_at.minute
+    stored => stored.run.ends_at_stop
+      and stored.run.arrives_at.minute <= saved.starts_back_at.minute
   ) else panic("a trip ends at one of its train's stops")
   PlacedTrip {
     saved,
@@ -148,13 +141,8 @@ fn judge_begun(
 ) {
   (saved, runs) = (trip.saved, train.runs[trip.first..trip.furthest])
   request = roster.request_for_duty(edit tx, saved.duty_id, train.train_type, runs, now.minute)
-  there = WayThere {
-    sets_off: saved.sets_off_at.minute,
-    allowed: saved.minutes_there,
-    recorded: request.standbys[0].travel_to(runs[0].run.from_station),
-    departs: runs[0].run.departs_at.minute,
-    now: now.minute,
-  }
+  there =
+    saved.way_there(request.standbys[0].travel_to(saved.from_station), runs[0].run.departs_at, now)
 
   ride = Ride {
     driver: request.standbys[0],
@@ -171,7 +159,7 @@ fn judge_begun(
   starts_back = if is_afresh {
     Time { minute: Minute(ride.starts_back_from(stop)) }
   } else {
-    saved.furthest_at
+    saved.starts_back_at
   }
 
   // The furthest stop is saved first, or the database would take a later arrival for a longer leg.
@@ -206,7 +194,7 @@ fn judge_begun(
     id: saved.id,
     duty_id: saved.duty_id,
     sets_off_at: saved.sets_off_at,
-    arrives_at: starts_back,
+    starts_back_at: starts_back,
     ends_at: Time { minute: ride.driver.ends },
     minutes: ride.minutes(),
   }

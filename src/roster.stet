@@ -11,6 +11,7 @@ import ./planning/route { Minute, Minutes, Route, Run }
 import ./planning/standby { Standby, Trip, UnderWay }
 import ./times { Time }
 import ./timetable { StoredRun, TimedRun }
+import ./trips
 
 data DutyRow is Row {
   id: Int,
@@ -27,7 +28,7 @@ pub data BegunLeg is Row {
   trip_id: Int,
   first: Int,
   end: Int,
-  furthest_at: Time,
+  starts_back_at: Time,
   back_at: Time,
 }
 
@@ -37,13 +38,12 @@ pub fn begun_legs(edit tx: Tx, diversion_id: Int, now: Time) -> List<BegunLeg> {
   tx.all<BegunLeg>("""
     select trip.duty_id, trip.id as trip_id, boards.position as first,
       boards.position + (select count(*) from run where run.trip_id = trip.id) as "end",
-      coalesce(trip.furthest_at, trip.arrives_at) as furthest_at, trip.back_at
-    from trip
-      join duty on duty.id = trip.duty_id
+      trip.starts_back_at, trip.back_at
+    from {trips.all()} trip
       join run boards on boards.diversion_id = trip.diversion_id
         and boards.starts_at_stop and boards.departs_at = trip.departs_at
-    where trip.diversion_id = {diversion_id} and not duty.was_ended
-      and trip.sets_off_at < {now} and coalesce(trip.furthest_at, trip.arrives_at) >= {now}
+    where trip.diversion_id = {diversion_id} and not trip.duty_was_ended
+      and trip.sets_off_at < {now} and trip.starts_back_at >= {now}
     """)
 }
 
@@ -53,7 +53,7 @@ fn BegunLeg.within(self, runs: [StoredRun]) -> UnderWay {
     trip_id: @trip_id,
     first: runs.count(stored => stored.position < @first),
     end: runs.count(stored => stored.position < @end),
-    furthest: @furthest_at.minute,
+    furthest: @starts_back_at.minute,
     back_at: @back_at.minute,
   }
 }

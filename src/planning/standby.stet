@@ -21,7 +21,7 @@ pub data UnderWay {
   trip_id: Int,
   first: Size,       // Their leg goes on with this run of the route, or else ends before it.
   end: Size,         // where it ends for now
-  furthest: Minute,  // when the train is due at the furthest stop that they've been booked to
+  furthest: Minute,  // when they start back from their furthest stop
   back_at: Minute,
 }
 

@@ -2,7 +2,6 @@
 // drives it, so no section can have two drivers.
 import sql { Row }
 import server/db { Tx }
-import server/row
 import ./calendar
 import ./planning/planner
 import ./planning/promises { is_safe }
@@ -11,7 +10,8 @@ import ./planning/request { Leg, Request }
 import ./planning/route { Minute }
 import ./roster { BegunLeg }
 import ./times { Time }
-import ./timetable { StoredRun, TimedRun }
+import ./timetable { StoredRun }
+import ./trips
 
 // A section that's named as uncovered, by its position in the diversion's whole route.
 data Trouble { position: Int, reason: Reason }
@@ -66,7 +66,7 @@ fn give_back(edit tx: Tx, diversion_id: Int, train_type: Str) {
   request = roster.request_for_duty(edit tx, leg.duty_id, train_type, rest[..=last], now.minute)
   if not request.route.runs.all(run => request.standbys[0].is_qualified(train_type, run)) { return }
 
-  end_leg_with(edit tx, leg.trip_id, rest[last].run)
+  trips.end_leg_with(edit tx, leg.trip_id, rest[last].run)
   give_runs(edit tx, diversion_id, rest[..=last], leg.trip_id)
 }
 
@@ -115,7 +115,7 @@ fn move_ends(
         "update run set trip_id = null where trip_id = {leg.trip_id} and position >= {next_stop}"
       )
       if leg.first < next_stop {
-        end_leg_with(edit attempt, leg.trip_id, runs[next_stop - 1].run)
+        trips.end_leg_with(edit attempt, leg.trip_id, runs[next_stop - 1].run)
       }
     }
 
@@ -158,7 +158,7 @@ fn waiting_trips(edit tx: Tx, diversion_id: Int, now: Time) -> List<Int> {
 
 pub fn unbook(edit tx: Tx, trip_ids: [Int], now: Time) {
   tx.execute("update run set trip_id = null where trip_id = any({trip_ids})")
-  refund(edit tx, trip_ids, now)
+  trips.refund(edit tx, trip_ids, now)
 }
 
 pub fn runs_of(edit tx: Tx, diversion_id: Int) -> List<StoredRun> {
@@ -248,21 +248,13 @@ fn book(edit tx: Tx, diversion_id: Int, stretch: [StoredRun], request: Request, 
   proved require is_safe(request, leg)
 
   (first, last) = (stretch[leg.first], stretch[leg.end - 1])
-  (driver, back_at) = (request.standbys[leg.standby], Time { minute: Minute(leg.trip.back_at) })
+  driver = request.standbys[leg.standby]
   trip_id = if driver.under_way is some(under_way) {
-    tx.must_change("update trip set back_at = {back_at} where id = {under_way.trip_id}")
-    end_leg_with(edit tx, under_way.trip_id, last.run)
+    trips.count_until(edit tx, under_way.trip_id, Time { minute: Minute(leg.trip.back_at) })
+    trips.end_leg_with(edit tx, under_way.trip_id, last.run)
     under_way.trip_id
   } else {
-    row.required(tx.execute_one<Int>("""
-      insert into trip
-        (diversion_id, duty_id, sets_off_at, from_station, departs_at, to_station, arrives_at, back_at)
-      values (
-        {diversion_id}, {driver.duty_id}, {Time { minute: Minute(leg.trip.sets_off) }},
-        {first.run.from_station}, {first.run.departs_at}, {last.run.to_station}, {last.run.arrives_at},
-        {back_at})
-      returning id
-      """))
+    trips.add(edit tx, diversion_id, driver.duty_id, leg.trip, first.run, last.run)
   }
 
   give_runs(edit tx, diversion_id, stretch[leg.first..leg.end], trip_id)
@@ -280,19 +272,6 @@ fn give_runs(edit tx: Tx, diversion_id: Int, runs: [StoredRun], trip_id: Int) {
     """)
 }
 
-// Moves the end of a leg whose driver has set off. They go back from the furthest stop that
-// they've been booked to, and a new one is always within their duty.
-pub fn end_leg_with(edit tx: Tx, trip_id: Int, last: TimedRun) {
-  tx.must_change("""
-    update trip set to_station = {last.to_station}, arrives_at = {last.arrives_at},
-      furthest_at = greatest(furthest_at, arrives_at, {last.arrives_at}),
-      furthest_station = case when {last.arrives_at} > coalesce(furthest_at, arrives_at)
-        then {last.to_station} else coalesce(furthest_station, to_station) end,
-      out_until = case when {last.arrives_at} <= coalesce(furthest_at, arrives_at) then out_until end
-    where id = {trip_id}
-    """)
-}
-
 // Frees the drivers whose legs aren't over.
 pub fn cancel(edit tx: Tx, diversion_id: Int) {
   now = times.now()
@@ -305,10 +284,5 @@ pub fn cancel(edit tx: Tx, diversion_id: Int) {
     update run set trip_id = null, reason = null
     where diversion_id = {diversion_id} and (trip_id is null or trip_id = any({trip_ids}))
     """)
-  refund(edit tx, trip_ids, now)
-}
-
-// A driver who has set off isn't waiting any more, so their trip keeps its time and its minutes.
-pub fn refund(edit tx: Tx, trip_ids: [Int], now: Time) {
-  tx.execute("delete from trip where id = any({trip_ids}) and sets_off_at >= {now}")
+  trips.refund(edit tx, trip_ids, now)
 }

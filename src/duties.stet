@@ -15,6 +15,7 @@ import ./refusals { invalid }
 import ./releases { Released }
 import ./times { Time }
 import ./training
+import ./trips
 
 pub fn add_routes(edit router: http.Router<Text>) {
   router.read("GET /duties", list_duties)
@@ -87,7 +88,7 @@ fn end_duty(_: Controller, edit tx: Tx, id: Int) -> Released {
   if starts_at.minute >= now.minute {
     tx.must_change("delete from duty where id = {id}")
   } else {
-    tx.execute("update trip set back_at = {now} where duty_id = {id} and back_at > {now}")
+    trips.stand_down(edit tx, id, now)
     tx.execute("update duty set ends_at = least(ends_at, {now}), was_ended = true where id = {id}")
   }
 

@@ -5,16 +5,6 @@ import server/db { Tx }
 import ./times { Time }
 import ./trips
 
-// Notes that the driver starts back at `from`, by a way of `minutes`. With no way on record, they
-// only count as out until then.
-pub fn record(edit tx: Tx, trip_id: Int, from: Time, minutes: Int?) {
-  tx.must_change("""
-    update trip
-    set out_until = greatest(out_until, {from}::timestamptz + {1m * (minutes else 0)}::interval)
-    where id = {trip_id}
-    """)
-}
-
 // The driver of `duty_id` is out on the earlier `overrun_id` until the minute `until`.
 data LateStart is Row { duty_id: Int, overrun_id: Int, until: Int }
 

@@ -3,7 +3,6 @@
 import json { Json }
 import sql { Row }
 import server/db { Tx }
-import ./bookings
 import ./calendar
 import ./entries { Entry }
 import ./knowledge { Subject }
@@ -38,7 +37,7 @@ pub fn release(edit tx: Tx, trip_ids: [Int], loss_for: fn(Int) -> Loss, now: Tim
     where trip_id = any({trip_ids}) and trip_id <> all({begun})
     """)
 
-  bookings.refund(edit tx, trip_ids, now)
+  trips.refund(edit tx, trip_ids, now)
   Released { uncovered_diversions: ids }
 }
 
@@ -61,7 +60,7 @@ fn cut_short(edit tx: Tx, trip_id: Int, loss: Loss, now: Time) {
     where trip_id = {trip_id} and position = any({leg[kept..].map(stored => stored.position)})
     """)
 
-  if leg[..kept].last() is some(last) { bookings.end_leg_with(edit tx, trip_id, last.run) }
+  if leg[..kept].last() is some(last) { trips.end_leg_with(edit tx, trip_id, last.run) }
 }
 
 // Releases each of the driver's legs that still needs the knowledge.
@@ -207,22 +206,12 @@ fn count_ways_there(
 
     reaches = Time { minute: Minute(there.on_platform()) }
     if trip.has_turned_back {
-      tx.must_change("""
-        update trip set minutes_there = {there.allows()},
-          furthest_at = greatest(furthest_at, case when {minutes is not none} then {reaches}::timestamptz end)
-        where id = {trip.id}
-        """)
+      trips.turn_back_later(edit tx, trip.id, there, if minutes is none { none } else { reaches })
     } else if reaches.minute + handover_minutes <= there.departs {
-      tx.must_change("update trip set minutes_there = {there.allows()} where id = {trip.id}")
+      trips.allow_for_way_there(edit tx, trip.id, there)
     } else {
-      // It's no longer this train's trip, so its leg never grows back.
-      starts_back = Time { minute: max(reaches.minute, times.this_minute().minute) }
-      tx.must_change("""
-        update trip set minutes_there = {there.allows()}, diversion_id = null, out_until = null,
-          furthest_station = from_station, furthest_at = {starts_back},
-          to_station = from_station, arrives_at = least(arrives_at, {starts_back})
-        where id = {trip.id}
-        """)
+      starts_back_at = Time { minute: max(reaches.minute, times.this_minute().minute) }
+      trips.turn_back(edit tx, trip.id, there, starts_back_at)
       turned_back.push(trip.id)
     }
   }
@@ -258,12 +247,8 @@ pub fn count_way_back(edit tx: Tx, trip: Returning, minutes: Int?, edit lost: Li
     trip.ends_at.minute,
   )
 
-  back_at = Time { minute: Minute(delay.back_at) }
-  tx.must_change("update trip set back_at = {back_at} where id = {trip.id}")
-  if delay.is_overrun {
-    overruns.record(edit tx, trip.id, trip.starts_back_at, minutes)
-  }
-
+  trips.count_until(edit tx, trip.id, Time { minute: Minute(delay.back_at) })
+  if delay.is_overrun { trips.note_overrun(edit tx, trip.id, minutes) }
   for at, next in later {
     if not delay.first <= at < delay.end { lost.push(next.id) }
   }

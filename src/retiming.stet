@@ -162,26 +162,17 @@ fn judge_begun(
     saved.starts_back_at
   }
 
-  // The furthest stop is saved first, or the database would take a later arrival for a longer leg.
-  tx.must_change("""
-    update trip set furthest_station = {station}, furthest_at = {starts_back},
-      out_until = case when not {is_afresh} then out_until end
-    where id = {saved.id}
-    """)
-
   leg = runs[..trip.end - trip.first]
   kept = ride.runs_kept(min(leg.size, stop))
-  last = leg[..kept].last()
+  if stop == 0 {
+    trips.turn_back(edit tx, saved.id, there, starts_back)
+  } else {
+    if is_afresh {
+      trips.start_back_from(edit tx, saved.id, station, starts_back)
+    }
 
-  // A trip that's turned back is no longer this train's, so its leg never grows back.
-  tx.must_change("""
-    update trip set minutes_there = {there.allows()},
-      diversion_id = case when {stop > 0} then {train.diversion_id} end,
-      departs_at = {runs[0].run.departs_at},
-      to_station = coalesce({last?.run.to_station}, furthest_station),
-      arrives_at = coalesce({last?.run.arrives_at}, furthest_at)
-    where id = {saved.id}
-    """)
+    trips.retime_leg(edit tx, saved.id, train.diversion_id, there, leg[..kept].last()?.run)
+  }
 
   if kept < leg.size {
     release_runs(edit tx, train.diversion_id, leg[kept..], now)

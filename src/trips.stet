@@ -22,10 +22,14 @@
 //   the trip, and then only its runs say whose it is.
 //
 // The rules in database.stet depend on those nulls, and so do older builds. Other code should read
-// `all`, which fills them in.
-import sql { Row }
-import ./planning/standby { handover_minutes }
+// `all`, which fills them in, and only this file writes a trip.
+import sql { Row, Sql }
+import server/db { Tx }
+import server/row
+import ./planning/route { Minute }
+import ./planning/standby { Trip, handover_minutes }
 import ./times { Time }
+import ./timetable { TimedRun }
 import ./way_there { WayThere }
 
 // A trip, and the duty that it's on.
@@ -49,6 +53,9 @@ pub data SavedTrip is Row {
   duty_was_ended: Bool,
 }
 
+const furthest_station: Sql = "coalesce(trip.furthest_station, trip.to_station)"
+const starts_back_at: Sql = "coalesce(trip.furthest_at, trip.arrives_at)"
+
 pub fn all() -> sql.Rows<SavedTrip> {
   """
     select trip.id, trip.duty_id, trip.diversion_id, trip.sets_off_at,
@@ -56,8 +63,7 @@ pub fn all() -> sql.Rows<SavedTrip> {
         extract(epoch from trip.departs_at - trip.sets_off_at) / 60 - {handover_minutes})::bigint
         as minutes_there,
       trip.from_station, trip.departs_at,
-      coalesce(trip.furthest_station, trip.to_station) as furthest_station,
-      coalesce(trip.furthest_at, trip.arrives_at) as starts_back_at,
+      {furthest_station} as furthest_station, {starts_back_at} as starts_back_at,
       trip.back_at, trip.out_until,
       (trip.diversion_id is null and trip.furthest_station = trip.from_station) is true
         as has_turned_back,
@@ -76,4 +82,116 @@ pub fn SavedTrip.way_there(self, recorded: Int?, departs_at: Time, now: Time) ->
     departs: departs_at.minute,
     now: now.minute,
   }
+}
+
+// ## Booking
+
+// Saves a trip to drive from the start of one run to the end of another, and returns its id.
+pub fn add(
+  edit tx: Tx,
+  diversion_id: Int,
+  duty_id: Int,
+  trip: Trip,
+  first: TimedRun,
+  last: TimedRun,
+) -> Int {
+  row.required(tx.execute_one<Int>("""
+    insert into trip
+      (diversion_id, duty_id, sets_off_at, from_station, departs_at, to_station, arrives_at, back_at)
+    values (
+      {diversion_id}, {duty_id}, {Time { minute: Minute(trip.sets_off) }},
+      {first.from_station}, {first.departs_at}, {last.to_station}, {last.arrives_at},
+      {Time { minute: Minute(trip.back_at) }})
+    returning id
+    """))
+}
+
+// A driver who has set off isn't waiting any more, so their trip keeps its time and its minutes.
+pub fn refund(edit tx: Tx, trip_ids: [Int], now: Time) {
+  tx.execute("delete from trip where id = any({trip_ids}) and sets_off_at >= {now}")
+}
+
+// ## The way there
+
+pub fn allow_for_way_there(edit tx: Tx, trip_id: Int, there: WayThere) {
+  tx.must_change("update trip set minutes_there = {there.allows()} where id = {trip_id}")
+}
+
+// The driver won't board, and starts back from their first stop at `time`. It's no longer this
+// train's trip, so its leg never grows back.
+pub fn turn_back(edit tx: Tx, trip_id: Int, there: WayThere, time: Time) {
+  // The database would take a later `arrives_at` for a longer leg.
+  tx.must_change("""
+    update trip set diversion_id = null, out_until = null,
+      minutes_there = {there.allows()}, departs_at = {Time { minute: Minute(there.departs) }},
+      furthest_station = from_station, furthest_at = {time},
+      to_station = from_station, arrives_at = least(arrives_at, {time})
+    where id = {trip_id}
+    """)
+}
+
+// For a driver who is to turn back, and is still on their way to the stop. They start back no
+// sooner than `time`, if there is one.
+pub fn turn_back_later(edit tx: Tx, trip_id: Int, there: WayThere, time: Time?) {
+  tx.must_change("""
+    update trip set minutes_there = {there.allows()}, furthest_at = greatest(furthest_at, {time})
+    where id = {trip_id}
+    """)
+}
+
+// ## With the train
+
+// Moves the end of a leg whose driver has set off. They go back from the furthest stop that
+// they've been booked to, and a new one is always within their duty.
+pub fn end_leg_with(edit tx: Tx, trip_id: Int, last: TimedRun) {
+  tx.must_change("""
+    update trip set to_station = {last.to_station}, arrives_at = {last.arrives_at},
+      furthest_at = greatest(furthest_at, arrives_at, {last.arrives_at}),
+      furthest_station = case when {last.arrives_at} > {starts_back_at}
+        then {last.to_station} else {furthest_station} end,
+      out_until = case when {last.arrives_at} <= {starts_back_at} then out_until end
+    where id = {trip_id}
+    """)
+}
+
+// The driver gets off a retimed train here, and their way back has to be counted afresh. Call this
+// before `retime_leg`, or the database would take a later arrival for a longer leg.
+pub fn start_back_from(edit tx: Tx, trip_id: Int, station: Str, time: Time) {
+  tx.must_change("""
+    update trip set furthest_station = {station}, furthest_at = {time}, out_until = null
+    where id = {trip_id}
+    """)
+}
+
+// Gives a retimed train's times to a driver who stays with it. `last` is the last run that they
+// keep, if there is one. This also names the diversion, in case an older build didn't.
+pub fn retime_leg(edit tx: Tx, trip_id: Int, diversion_id: Int, there: WayThere, last: TimedRun?) {
+  tx.must_change("""
+    update trip set diversion_id = {diversion_id},
+      minutes_there = {there.allows()}, departs_at = {Time { minute: Minute(there.departs) }},
+      furthest_station = {furthest_station}, furthest_at = {starts_back_at},
+      to_station = coalesce({last?.to_station}, {furthest_station}),
+      arrives_at = coalesce({last?.arrives_at}, {starts_back_at})
+    where id = {trip_id}
+    """)
+}
+
+// ## The way back
+
+pub fn count_until(edit tx: Tx, trip_id: Int, back_at: Time) {
+  tx.must_change("update trip set back_at = {back_at} where id = {trip_id}")
+}
+
+// Notes that the trip overruns its duty, with a way back of `minutes`. With no way on record, the
+// driver only counts as out until they start back.
+pub fn note_overrun(edit tx: Tx, trip_id: Int, minutes: Int?) {
+  tx.must_change("""
+    update trip set out_until = greatest(out_until, {starts_back_at} + {1m * (minutes else 0)}::interval)
+    where id = {trip_id}
+    """)
+}
+
+// Ends the trip that's under way on a duty that's being ended.
+pub fn stand_down(edit tx: Tx, duty_id: Int, now: Time) {
+  tx.execute("update trip set back_at = {now} where duty_id = {duty_id} and back_at > {now}")
 }

@@ -19,48 +19,52 @@ import ./way_back { Delay }
 // The diversions that have lost a driver, which a controller has to cover again.
 pub data Released is Json { uncovered_diversions: List<Int> }
 
-// A driver who hasn't set off loses the whole leg, and one who has loses only its end.
+// A driver who hasn't set off loses the whole leg. One who has loses only its end, and their trip
+// takes as long as before, since they can ride on and go back as planned.
 pub fn release(edit tx: Tx, trip_ids: [Int], loss_for: fn(Int) -> Loss, now: Time) -> Released {
-  ids = tx.all<Int>(
-    "select distinct diversion_id from run where trip_id = any({trip_ids}) order by diversion_id"
+  runs = tx.all<StoredRun>(
+    "select * from run where trip_id = any({trip_ids}) order by trip_id, position"
   )
+  begun =
+    Set.of(tx.all<Int>("select id from trip where id = any({trip_ids}) and sets_off_at < {now}"))
 
-  tx.execute(
-    "update diversion set status = 'uncovered' where id = any({ids}) and status = 'covered'"
-  )
+  var lost = List<StoredRun>()
+  for leg in runs.chunks_by(stored => stored.trip_id) {
+    trip_id = leg[0].trip_id else panic("it's one of the trips")
+    kept = if begun.has(trip_id) {
+      losses.runs_kept(leg.map(stored => stored.run), loss_for(trip_id), now)
+    } else {
+      0
+    }
 
-  begun = tx.all<Int>("select id from trip where id = any({trip_ids}) and sets_off_at < {now}")
-  for trip_id in begun { cut_short(edit tx, trip_id, loss_for(trip_id), now) }
+    if leg[..kept].last() is some(last) { trips.end_leg_with(edit tx, trip_id, last.run) }
+    lost.extend(leg[kept..])
+  }
 
-  tx.execute("""
-    update run set {without_driver(now)}
-    where trip_id = any({trip_ids}) and trip_id <> all({begun})
-    """)
-
+  released = release_runs(edit tx, lost, now)
   trips.refund(edit tx, trip_ids, now)
-  Released { uncovered_diversions: ids }
+  released
 }
 
-// What's set on a run that loses its driver. If the train has left with them, that's noted, so that
-// they can be given it back.
-pub fn without_driver(now: Time) -> sql.Fragment<StoredRun> {
-  """
-    trip_id = null, reason = {Reason.driver_released},
-    left_with = case when starts_at_stop and departs_at < {now} then trip_id end
-    """
-}
+// Leaves these runs without a driver, and their trips as they are. If the train has left a stop
+// with that driver, that's noted, so that they can be given the stretch back.
+pub fn release_runs(edit tx: Tx, runs: [StoredRun], now: Time) -> Released {
+  if runs.is_empty() { return Released { uncovered_diversions: [] } }
 
-// Ends the leg at an earlier stop. The trip takes as long as before, since the driver can ride on
-// and go back as planned.
-fn cut_short(edit tx: Tx, trip_id: Int, loss: Loss, now: Time) {
-  leg = tx.all<StoredRun>("select * from run where trip_id = {trip_id} order by position")
-  kept = losses.runs_kept(leg.map(stored => stored.run), loss, now)
-  tx.execute("""
-    update run set {without_driver(now)}
-    where trip_id = {trip_id} and position = any({leg[kept..].map(stored => stored.position)})
+  (ids, positions) = (runs.map(stored => stored.diversion_id), runs.map(stored => stored.position))
+  tx.must_change("""
+    update run set trip_id = null, reason = {Reason.driver_released},
+      left_with = case when starts_at_stop and departs_at < {now} then trip_id end
+    where (diversion_id, position) in (select * from unnest({ids}::int8[], {positions}::int8[]))
     """)
 
-  if leg[..kept].last() is some(last) { trips.end_leg_with(edit tx, trip_id, last.run) }
+  uncovered_diversions = Set.of(ids).keys().sorted()
+  tx.execute("""
+    update diversion set status = 'uncovered'
+    where id = any({uncovered_diversions}) and status = 'covered'
+    """)
+
+  Released { uncovered_diversions }
 }
 
 // Releases each of the driver's legs that still needs the knowledge.

@@ -45,8 +45,7 @@ pub fn apply(
   for trip in waiting {
     leg = train.runs[trip.first..trip.end]
     if not bookings.book_duty(edit tx, diversion_id, train_type, leg, trip.saved.duty_id, now) {
-      release_runs(edit tx, diversion_id, leg, now)
-      lists.uncovered_diversions.push(diversion_id)
+      lists.uncovered_diversions += releases.release_runs(edit tx, leg, now).uncovered_diversions
     }
   }
 
@@ -174,11 +173,11 @@ fn judge_begun(
     trips.retime_leg(edit tx, saved.id, train.diversion_id, there, leg[..kept].last()?.run)
   }
 
-  if kept < leg.size {
-    release_runs(edit tx, train.diversion_id, leg[kept..], now)
-    lists.uncovered_diversions.push(train.diversion_id)
-  }
-
+  lists.uncovered_diversions += releases.release_runs(
+    edit tx,
+    leg[kept..],
+    now,
+  ).uncovered_diversions
   if not is_afresh { return }
 
   returning = Returning {
@@ -199,14 +198,6 @@ fn judge_begun(
 
   released = releases.release(edit tx, lost, _ => :every_section, now)
   lists.uncovered_diversions += released.uncovered_diversions
-}
-
-fn release_runs(edit tx: Tx, diversion_id: Int, lost: [StoredRun], now: Time) {
-  tx.must_change("update diversion set status = 'uncovered' where id = {diversion_id}")
-  tx.must_change("""
-    update run set {releases.without_driver(now)}
-    where diversion_id = {diversion_id} and position = any({lost.map(stored => stored.position)})
-    """)
 }
 
 // The database refuses times that overlap another diversion of the same train.

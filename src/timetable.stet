@@ -25,7 +25,7 @@ pub data TimedRun {
 
 pub TimedRun is Json, Row
 
-pub data StoredRun is Row { position: Int, trip_id: Int?, run: TimedRun }
+pub data StoredRun is Row { diversion_id: Int, position: Int, trip_id: Int?, run: TimedRun }
 
 // Whether the section with this code lies between the two stations, either way round.
 spec fn lies_between(sections: Map<Text, Section>, code: Str, one: Str, other: Str) -> Bool {

@@ -9,12 +9,12 @@ import server/row
 import server/verbs { Verbs }
 import ./access { Controller }
 import ./bookings
+import ./delays { Disruption }
 import ./names { Code }
 import ./network
 import ./paging { Paging }
 import ./planning/reasons { Reason }
 import ./refusals { invalid }
-import ./releases { Retimed }
 import ./retiming
 import ./times { Time }
 import ./timetable { Calls, TimedRun }
@@ -173,8 +173,8 @@ fn cover(_: Controller, edit tx: Tx, id: Int) -> Changed {
 data NewTimes is Json { departs_at: Time, calls: Calls }
 
 // The lists say what this request did, so a repeat gets them as they were.
-data Retime is Json { id: Int, lists: Retimed }
-data RetimeView is Json { detail: format.Flat<Detail>, lists: format.Flat<Retimed> }
+data Retime is Json { id: Int, lists: Disruption }
+data RetimeView is Json { detail: format.Flat<Detail>, lists: format.Flat<Disruption> }
 
 fn retime(_: Controller, edit tx: Tx, id: Int, new: NewTimes) -> http.Noted<db.NoNote, Retime> {
   diversion = find(edit tx, id)

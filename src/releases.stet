@@ -7,14 +7,10 @@ import ./calendar
 import ./entries { Entry }
 import ./knowledge { Subject }
 import ./losses { Loss }
-import ./overruns
 import ./planning/reasons { Reason }
-import ./planning/route { Minute }
-import ./planning/standby { Trip, handover_minutes }
 import ./times { Time }
 import ./timetable { StoredRun }
-import ./trips { SavedTrip }
-import ./way_back { Delay }
+import ./trips
 
 // The diversions that have lost a driver, which a controller has to cover again.
 pub data Released is Json { uncovered_diversions: List<Int> }
@@ -119,143 +115,4 @@ pub fn for_shorter_period(edit tx: Tx, section: Str) -> Released {
 pub fn for_ended_duty(edit tx: Tx, duty_id: Int, now: Time) -> Released {
   trip_ids = tx.all<Int>("select id from trip where duty_id = {duty_id} and arrives_at >= {now}")
   release(edit tx, trip_ids, _ => :every_section, now)
-}
-
-// The reply to a new travel time, or a train's new times. It also lists the duties whose driver
-// can't get back within them.
-pub data Retimed is Json { uncovered_diversions: List<Int>, overrun_duties: List<Int> }
-
-// Gives effect to a time of `minutes` between these stations. With none, there's no longer a way
-// between them.
-pub fn for_travel_time(edit tx: Tx, one: Str, other: Str, minutes: Int?) -> Retimed {
-  (now, travel) = (times.now(), minutes.map(count => 1m * count))
-
-  // Trips that haven't begun are released if they allow less than that.
-  var lost = tx.all<Int>("""
-    select trip.id
-    from trip join duty on duty.id = trip.duty_id,
-      lateral (values
-        (trip.from_station, trip.departs_at - trip.sets_off_at - {1m * handover_minutes}::interval),
-        (trip.to_station, trip.back_at - trip.arrives_at)
-      ) as way (station, allowed)
-    where trip.sets_off_at >= {now}
-      and (duty.station, way.station) in (({one}, {other}), ({other}, {one}))
-      and ({travel}::interval is null or way.allowed < {travel}::interval)
-    """)
-
-  // Those that have begun are turned back if it's their way there, and it's now too long.
-  out = still_out(edit tx, now)
-  turned_back = count_ways_there(edit tx, out, one, other, minutes, now)
-  lost += turned_back
-
-  // They're lengthened if it's their way back.
-  delayed = tx.all<Returning>("""
-    select trip.id, trip.duty_id, trip.sets_off_at, trip.starts_back_at, trip.duty_ends_at as ends_at,
-      trip.duty_minutes - (
-        select coalesce(sum(extract(epoch from earlier.back_at - earlier.sets_off_at)) / 60, 0)::bigint
-        from trip earlier where earlier.duty_id = trip.duty_id and earlier.sets_off_at < trip.sets_off_at
-      ) as minutes
-    from {trips.all()} trip
-    where trip.id = any({out})
-      and (trip.duty_station, trip.furthest_station) in (({one}, {other}), ({other}, {one}))
-      and ({travel}::interval is null or trip.back_at - trip.starts_back_at < {travel}::interval
-        or trip.id = any({turned_back}))
-    order by trip.duty_id
-    """)
-
-  var overrun_duties = List<Int>()
-  for trip in delayed {
-    if count_way_back(edit tx, trip, minutes, edit lost).is_overrun {
-      overrun_duties.push(trip.duty_id)
-    }
-  }
-
-  lost += overruns.missed_trips(edit tx, overrun_duties, now)
-  released = release(edit tx, lost, _ => :every_section, now)
-  Retimed { uncovered_diversions: released.uncovered_diversions, overrun_duties }
-}
-
-// Returns the trips whose drivers have set off, and are neither back nor stood down.
-fn still_out(edit tx: Tx, now: Time) -> List<Int> {
-  tx.all<Int>("""
-    select trip.id from trip join duty on duty.id = trip.duty_id
-    where trip.sets_off_at < {now} and trip.back_at >= {now}
-      and duty.ends_at >= {now} and not duty.was_ended
-    union all
-    select trip.id from trip join duty on duty.id = trip.duty_id
-    where trip.out_until >= {now} and not duty.was_ended
-    """)
-}
-
-// Counts a way of `minutes` for those of the trips `out` that are on it to their trains. Returns
-// those that it turns back, whose legs are still to be released and whose ways back are still to be
-// counted.
-fn count_ways_there(
-  edit tx: Tx,
-  out: [Int],
-  one: Str,
-  other: Str,
-  minutes: Int?,
-  now: Time,
-) -> List<Int> {
-  outbound = tx.all<SavedTrip>("""
-    select * from {trips.all()} trip
-    where id = any({out}) and (duty_station, from_station) in (({one}, {other}), ({other}, {one}))
-    """)
-
-  var turned_back = List<Int>()
-  for trip in outbound {
-    there = trip.way_there(minutes, trip.departs_at, now)
-    if not there.is_under_way() { continue }
-
-    reaches = Time { minute: Minute(there.on_platform()) }
-    if trip.has_turned_back {
-      trips.turn_back_later(edit tx, trip.id, there, if minutes is none { none } else { reaches })
-    } else if reaches.minute + handover_minutes <= there.departs {
-      trips.allow_for_way_there(edit tx, trip.id, there)
-    } else {
-      starts_back_at = Time { minute: max(reaches.minute, times.this_minute().minute) }
-      trips.turn_back(edit tx, trip.id, there, starts_back_at)
-      turned_back.push(trip.id)
-    }
-  }
-
-  turned_back
-}
-
-// A trip whose driver has set off, and isn't back.
-pub data Returning is Row {
-  id: Int,
-  duty_id: Int,
-  sets_off_at: Time,
-  starts_back_at: Time,
-  ends_at: Time,
-  minutes: Int,  // what the duty's earlier trips have left
-}
-
-data LaterTrip is Row { id: Int, sets_off_at: Time, back_at: Time }
-
-// Counts a way back of `minutes`, and adds to `lost` the duty's later trips that no longer fit.
-pub fn count_way_back(edit tx: Tx, trip: Returning, minutes: Int?, edit lost: List<Int>) -> Delay {
-  later = tx.all<LaterTrip>("""
-    select * from trip
-    where duty_id = {trip.duty_id} and sets_off_at > {trip.sets_off_at} and id <> all({lost})
-    order by sets_off_at
-    """)
-
-  delay = way_back.delay(
-    trip.sets_off_at.minute,
-    minutes.map(count => trip.starts_back_at.minute + count),
-    later.map(next => Trip { sets_off: next.sets_off_at.minute, back_at: next.back_at.minute }),
-    trip.minutes,
-    trip.ends_at.minute,
-  )
-
-  trips.count_until(edit tx, trip.id, Time { minute: Minute(delay.back_at) })
-  if delay.is_overrun { trips.note_overrun(edit tx, trip.id, minutes) }
-  for at, next in later {
-    if not delay.first <= at < delay.end { lost.push(next.id) }
-  }
-
-  delay
 }

@@ -4,14 +4,15 @@ import sql { Row }
 import server/db { Tx }
 import ./bookings
 import ./calendar
-import ./overruns
+import ./delays { Disruption, Returning }
 import ./planning/route { Minute }
-import ./releases { Retimed, Returning }
+import ./releases
 import ./ride { Ride }
 import ./roster
 import ./times { Time }
 import ./timetable { StoredRun, TimedRun }
 import ./trips { SavedTrip }
+import ./way_there { WayThere }
 
 // The train, at its new times. Each run still names the trip that had it before.
 data Train { diversion_id: Int, train_type: Text, runs: List<StoredRun> }
@@ -24,7 +25,7 @@ pub fn apply(
   before: [StoredRun],
   after: [TimedRun],
   now: Time,
-) -> Retimed {
+) -> Disruption {
   changed = before.filter(stored => stored.run != after[stored.position])
   to_judge = trips_to_judge(edit tx, diversion_id, before, changed, now)
   save_times(edit tx, diversion_id, before, after)
@@ -35,31 +36,36 @@ pub fn apply(
   waiting = to_judge.filter(trip => trip.saved.sets_off_at.minute >= now.minute)
   bookings.unbook(edit tx, waiting.map(trip => trip.saved.id), now)
 
-  var lists = Retimed { uncovered_diversions: [], overrun_duties: [] }
+  var uncovered = Set<Int>(), overrun = List<Int>()
   for trip in to_judge.filter(trip => trip.saved.sets_off_at.minute < now.minute) {
     has_new_arrival =
       after[trip.furthest - 1].arrives_at != before[trip.furthest - 1].run.arrives_at
-    judge_begun(edit tx, train, trip, has_new_arrival, now, edit lists)
+    verdict = judge_begun(edit tx, train, trip, has_new_arrival, now)
+    save_verdict(edit tx, diversion_id, trip.saved.id, verdict)
+    uncovered.extend(releases.release_runs(edit tx, verdict.lost, now).uncovered_diversions)
+
+    if verdict.returning is some(driver) {
+      disruption = delays.count_ways_back(edit tx, [driver], [], now)
+      uncovered.extend(disruption.uncovered_diversions)
+      overrun += disruption.overrun_duties
+    }
   }
 
   for trip in waiting {
     leg = train.runs[trip.first..trip.end]
     if not bookings.book_duty(edit tx, diversion_id, train_type, leg, trip.saved.duty_id, now) {
-      lists.uncovered_diversions += releases.release_runs(edit tx, leg, now).uncovered_diversions
+      uncovered.extend(releases.release_runs(edit tx, leg, now).uncovered_diversions)
     }
   }
 
-  Retimed {
-    uncovered_diversions: Set.of(lists.uncovered_diversions).keys().sorted(),
-    overrun_duties: lists.overrun_duties.sorted(),
-  }
+  Disruption { uncovered_diversions: uncovered.keys().sorted(), overrun_duties: overrun.sorted() }
 }
 
 // The driver has `runs[first..end]`, and stays with the train for `runs[first..furthest]`.
 data PlacedTrip { saved: SavedTrip, first: Size, end: Size, furthest: Size }
 
 // A driver has moved on if their duty is over, or they've set off on a later trip.
-data TrainsTrip is Row { saved: SavedTrip, has_moved_on: Bool }
+data FoundTrip is Row { saved: SavedTrip, has_moved_on: Bool }
 
 // Returns the trips that any of the `changed` runs are part of, from first to last. Fails with 409
 // if one's driver would be put back on the train, and can't be.
@@ -71,7 +77,7 @@ fn trips_to_judge(
   now: Time,
 ) -> List<PlacedTrip> {
   // An older build's trip may not name its diversion.
-  all_saved = tx.all<TrainsTrip>("""
+  all_found = tx.all<FoundTrip>("""
     select trip.*,
       trip.duty_ends_at < {now} or exists (
         select 1 from trip later
@@ -83,7 +89,7 @@ fn trips_to_judge(
     """)
 
   var placed = List<PlacedTrip>()
-  for found in all_saved {
+  for found in all_found {
     saved = found.saved
 
     // An ended duty's trip stays as it is, and has only what the train had finished.
@@ -129,22 +135,28 @@ fn place(saved: SavedTrip, runs: [StoredRun]) -> PlacedTrip {
   }
 }
 
-// Judges the trip of a driver who has set off, and adds what comes of it to `lists`.
+// What the new times mean for a driver who has set off.
+data Verdict {
+  there: WayThere,
+  turns_back: Bool,
+  returning: Returning?,  // It's none if they start back where and when they were to.
+  last_kept: TimedRun?,
+  lost: List<StoredRun>,
+}
+
 fn judge_begun(
   edit tx: Tx,
   train: Train,
   trip: PlacedTrip,
   has_new_arrival: Bool,
   now: Time,
-  edit lists: Retimed,
-) {
+) -> Verdict {
   (saved, runs) = (trip.saved, train.runs[trip.first..trip.furthest])
   request = roster.request_for_duty(edit tx, saved.duty_id, train.train_type, runs, now.minute)
-  there =
-    saved.way_there(request.standbys[0].travel_to(saved.from_station), runs[0].run.departs_at, now)
-
+  driver = request.standbys[0]
+  there = saved.way_there(driver.travel_to(saved.from_station), runs[0].run.departs_at, now)
   ride = Ride {
-    driver: request.standbys[0],
+    driver,
     route: request.route,
     sets_off: saved.sets_off_at.minute,
     on_platform: there.on_platform(),
@@ -154,50 +166,36 @@ fn judge_begun(
 
   is_afresh = has_new_arrival or not ride.is_in_time()
   stop = if is_afresh { ride.last_stop() } else { runs.size }
-  station = ride.station_at(stop)
-  starts_back = if is_afresh {
-    Time { minute: Minute(ride.starts_back_from(stop)) }
-  } else {
-    saved.starts_back_at
-  }
-
   leg = runs[..trip.end - trip.first]
   kept = ride.runs_kept(min(leg.size, stop))
-  if stop == 0 {
-    trips.turn_back(edit tx, saved.id, there, starts_back)
-  } else {
-    if is_afresh {
-      trips.start_back_from(edit tx, saved.id, station, starts_back)
+  Verdict {
+    there,
+    turns_back: stop == 0,
+    returning: if is_afresh { returning_from(ride, stop, saved) } else { none },
+    last_kept: leg[..kept].last()?.run,
+    lost: copy leg[kept..],
+  }
+}
+
+fn returning_from(ride: Ride, stop: Size, saved: SavedTrip) -> Returning {
+  station = ride.station_at(stop)
+  starts_back_at = Time { minute: Minute(ride.starts_back_from(stop)) }
+  Returning {
+    trip: SavedTrip { ..saved, furthest_station: station, starts_back_at },
+    minutes: ride.driver.travel_to(station),
+  }
+}
+
+fn save_verdict(edit tx: Tx, diversion_id: Int, trip_id: Int, verdict: Verdict) {
+  if verdict.returning?.trip is some(trip) {
+    if verdict.turns_back {
+      return trips.turn_back(edit tx, trip_id, verdict.there, trip.starts_back_at)
     }
 
-    trips.retime_leg(edit tx, saved.id, train.diversion_id, there, leg[..kept].last()?.run)
+    trips.start_back_from(edit tx, trip_id, trip.furthest_station, trip.starts_back_at)
   }
 
-  lists.uncovered_diversions += releases.release_runs(
-    edit tx,
-    leg[kept..],
-    now,
-  ).uncovered_diversions
-  if not is_afresh { return }
-
-  returning = Returning {
-    id: saved.id,
-    duty_id: saved.duty_id,
-    sets_off_at: saved.sets_off_at,
-    starts_back_at: starts_back,
-    ends_at: Time { minute: ride.driver.ends },
-    minutes: ride.minutes(),
-  }
-
-  var lost = List<Int>()
-  delay = releases.count_way_back(edit tx, returning, ride.driver.travel_to(station), edit lost)
-  if delay.is_overrun {
-    lists.overrun_duties.push(saved.duty_id)
-    lost += overruns.missed_trips(edit tx, [saved.duty_id], now)
-  }
-
-  released = releases.release(edit tx, lost, _ => :every_section, now)
-  lists.uncovered_diversions += released.uncovered_diversions
+  trips.retime_leg(edit tx, trip_id, diversion_id, verdict.there, verdict.last_kept)
 }
 
 // The database refuses times that overlap another diversion of the same train.

@@ -1,7 +1,7 @@
 // What comes of a train's new times, for a driver who has set off.
 import ./planning/promises { is_current_on, travel_minutes }
 import ./planning/route { Minute, Route, Run }
-import ./planning/standby { Standby, handover_minutes }
+import ./planning/standby { Standby, handover_minutes, minutes_left_at }
 
 // A place on the ride is the number of runs before it, so 0 is the driver's first stop.
 pub data Ride {
@@ -13,13 +13,10 @@ pub data Ride {
   this_minute: Minute,  // the one that the clock shows
 }
 
-// Returns what the duty's earlier trips have left for this one.
-pub fn Ride.minutes(self) -> Int {
-  @driver.minutes
-    - @driver.booked.sum(trip => if trip.sets_off < @sets_off { trip.minutes() } else { 0 })
+// Returns until when the driver can stay out, if their later trips give way.
+fn Ride.limit(self) -> Int {
+  min(@driver.ends, @sets_off + minutes_left_at(@sets_off, @driver.minutes, @driver.booked))
 }
-
-fn Ride.limit(self) -> Int { min(@driver.ends, @sets_off + @minutes()) }
 
 pub fn Ride.is_in_time(self) -> Bool {
   require not @route.runs.is_empty()

@@ -6,11 +6,12 @@ import server/db { Page, Tx }
 import server/http { SignedIn }
 import server/verbs { Verbs }
 import ./access { Controller }
+import ./delays { Disruption }
 import ./names { Code }
 import ./network
 import ./paging { Paging }
 import ./planning/route { Minutes }
-import ./releases { Retimed }
+import ./travel_changes { Way }
 
 pub fn add_routes(edit router: http.Router<Text>) {
   router.query("GET /travel-times/:from", list_travel_times)
@@ -34,7 +35,13 @@ fn list_travel_times(
 data Allowance is Json { minutes: Minutes }
 
 // A time holds both ways, and has a row for each.
-fn put_travel_time(_: Controller, edit tx: Tx, from: Code, to: Code, given: Allowance) -> Retimed {
+fn put_travel_time(
+  _: Controller,
+  edit tx: Tx,
+  from: Code,
+  to: Code,
+  given: Allowance,
+) -> Disruption {
   if not network.has_station(edit tx, from) or not network.has_station(edit tx, to) {
     fail error.not_found()
   }
@@ -47,12 +54,12 @@ fn put_travel_time(_: Controller, edit tx: Tx, from: Code, to: Code, given: Allo
     insert into travel_time values ({from}, {to}, {given.minutes}), ({to}, {from}, {given.minutes})
     on conflict (from_station, to_station) do update set minutes = excluded.minutes
     """)
-  releases.for_travel_time(edit tx, from, to, given.minutes)
+  travel_changes.apply(edit tx, Way { one: from, other: to, minutes: given.minutes })
 }
 
-fn delete_travel_time(_: Controller, edit tx: Tx, from: Code, to: Code) -> Retimed {
+fn delete_travel_time(_: Controller, edit tx: Tx, from: Code, to: Code) -> Disruption {
   tx.must_change(
     "delete from travel_time where (from_station, to_station) in (({from}, {to}), ({to}, {from}))"
   )
-  releases.for_travel_time(edit tx, from, to, none)
+  travel_changes.apply(edit tx, Way { one: from, other: to, minutes: none })
 }

@@ -15,6 +15,11 @@ fn Trip.overlaps(self, other: Trip) -> Bool {
   @sets_off < other.back_at and other.sets_off < @back_at
 }
 
+// Returns what the trips that set off before `time` leave of a duty's `minutes`.
+pub fn minutes_left_at(time: Int, minutes: Int, booked: [Trip]) -> Int {
+  minutes - booked.sum(trip => if trip.sets_off < time { trip.minutes() } else { 0 })
+}
+
 // A trip for this train that its driver has set off on. They're still to join the train, or with
 // it.
 pub data UnderWay {

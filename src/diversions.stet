@@ -9,6 +9,7 @@ import server/row
 import server/verbs { Verbs }
 import ./access { Controller }
 import ./bookings
+import ./covering
 import ./delays { Disruption }
 import ./names { Code }
 import ./network
@@ -150,7 +151,7 @@ fn submit(_: Controller, edit tx: Tx, new: NewDiversion) -> Changed {
     run: runs[position],
   }))
 
-  bookings.cover(edit tx, id, new.train_type)
+  covering.cover(edit tx, id, new.train_type)
   changed(id)
 }
 
@@ -162,7 +163,7 @@ fn wrong_status(status: Status) -> error.Error {
 fn cover(_: Controller, edit tx: Tx, id: Int) -> Changed {
   diversion = find(edit tx, id)
   match diversion.status {
-    :uncovered => bookings.cover(edit tx, id, diversion.train_type)
+    :uncovered => covering.cover(edit tx, id, diversion.train_type)
     :covered => {}
     :completed | :canceled => fail wrong_status(diversion.status)
   }

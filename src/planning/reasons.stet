@@ -5,6 +5,9 @@ import ./request { Request }
 import ./route { Minute, Run }
 import ./standby { Obstacle, Standby }
 
+// The order matters. From `route_not_known` to `not_enough_duty`, each is a hurdle that a driver
+// only meets once they've cleared those above it, and the last that any driver gets to is the one
+// given.
 pub type Reason =
   | route_not_known       // Nobody on duty knows the section that day.
   | train_not_known       // Those who do don't know the train.
@@ -18,6 +21,8 @@ pub type Reason =
 
 pub Reason is Json
 pub Reason is Row
+
+fn Reason.comes_nearer_than(self, other: Reason) -> Bool { Int(self) > Int(other) }
 
 // Returns what stops the driver who comes nearest to being able to drive `runs[at]`. It's only for
 // a section that no leg is offered for.
@@ -38,10 +43,10 @@ pub fn why_undrivable(request: Request, at: Size) -> Reason {
     if not runs[first..=last].all(run => driver.is_qualified(train_type, run)) { continue }
 
     reason = reason_for(driver, runs[first], runs[last], request.now)
-    if Int(reason) > Int(nearest) { nearest = reason }
+    if reason.comes_nearer_than(nearest) { nearest = reason }
 
     further = reason_of(obstacle_to_going_on(request, driver, last) else continue)
-    if Int(further) > Int(nearest) { nearest = further }
+    if further.comes_nearer_than(nearest) { nearest = further }
   }
 
   nearest

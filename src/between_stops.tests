@@ -3,15 +3,14 @@
 import keys
 import tasks
 import server/scenarios
-import ./retiming_scenes { clock_at, lists_in, put_off, retime, submit }
+import ./retiming_scenes { lists_in }
 import ./scenes {
-  act_on, admin, gaps_of, hire, last_used, legs_of, minutes_left, move_clock_to, post_duty, teach,
-  shown, test_keys, trip_of, with_roads,
+  act_on, admin, clock_at, gaps_of, hire, last_used, legs_of, minutes_left, move_clock_to,
+  post_duty, shown, teach, test_keys, trip_of, with_roads,
 }
+import ./timetable_scenes { on_time, put_off, retime, submit }
 
 with scenarios, Keys, keys.KeyChecks = test_keys()
-
-const on_time = "10:00 10:20 10:25 10:45"
 
 // Ann waits at A, and is booked for all of it.
 fn with_ann_booked(scene: fn()) {
@@ -36,7 +35,7 @@ fn record_again_at(clock: Str, section: Str) {
 test "a driver gets their train back once a mistyped retime is corrected" {
   with_ann_booked(() => {
     move_clock_to("10:10")
-    expect legs_of(retime(put_off("10:20", 600, on_time), "ABC")) == []
+    expect legs_of(retime(put_off("10:20", 600), "ABC")) == []
     expect act_on(1, "cover").text_at("status") == "uncovered"
 
     expect lists_in(retime(on_time, "ABC")) == "uncovered [], overrun []"
@@ -80,7 +79,7 @@ test "a driver gets the stretch back even if nobody can go on, and another can t
 test "a driver only gets the stretch back if the train finishes it within their duty" {
   with_ann_booked(() => {
     move_clock_to("10:10")
-    _ = retime(put_off("10:20", 600, on_time), "ABC")
+    _ = retime(put_off("10:20", 600), "ABC")
     (arrives, legs) = each(("16:35", "ANN A-B"), ("16:36", ""))
     expect lists_in(retime("10:00 {arrives} 17:00 17:20", "ABC")) == "uncovered [], overrun [1]"
     expect legs_of(act_on(1, "cover")).join(",") == legs
@@ -119,7 +118,7 @@ test "a driver who is aboard isn't given a stretch that the train left with some
 test "a driver isn't given the stretch back as her knowledge of it is withdrawn" {
   with_ann_booked(() => {
     move_clock_to("10:10")
-    _ = (retime(put_off("10:20", 600, on_time), "ABC"), retime(on_time, "ABC"))
+    _ = (retime(put_off("10:20", 600), "ABC"), retime(on_time, "ABC"))
     statuses = tasks.map_index(3, at => if at == 1 {
       admin().delete("/drivers/ANN/knowledge/section/AB").status()
     } else {
@@ -144,7 +143,7 @@ test "a mistake that's put right gives the train back, unless it left or arrived
   with_ann_booked(() => {
     move_clock_to(clock_at(from))
     _ = match mistake {
-      :late_times => retime(put_off(clock_at(from + 1), 600, on_time), "ABC")
+      :late_times => retime(put_off(clock_at(from + 1), 600), "ABC")
       :lost_train_type => admin().delete("/drivers/ANN/knowledge/train_type/TGV")
     }
 

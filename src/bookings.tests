@@ -3,9 +3,10 @@ import tasks
 import server/scenarios
 import server/test_db
 import ./scenes {
-  admin, diversion_body, divert, new_account, gaps_of, hire, legs_of, post_duty, set_travel,
-  stand_by, teach, test_keys, with_railway, with_roads,
+  admin, gaps_of, hire, legs_of, new_account, post_duty, set_travel, stand_by, teach, test_keys,
+  with_railway, with_roads,
 }
+import ./timetable_scenes { Timetable, divert, half_hourly }
 
 with scenarios, Keys, keys.KeyChecks = test_keys()
 
@@ -97,7 +98,8 @@ test "knowledge has to last past the railway's midnight" {
 fn statuses_at_once(trains: [(Str, Int)]) -> List<Text> {
   controllers = [new_account("controller"), new_account("controller"), new_account("controller")]
   replies = tasks.map_index(trains.size, at => {
-    controllers[at].post("/diversions", diversion_body(trains[at].0, "AB", trains[at].1))
+    (train, hour) = trains[at]
+    controllers[at].post("/diversions", Timetable("AB", half_hourly(hour)).as_new(train))
   })
 
   replies
@@ -137,7 +139,7 @@ test "whatever fails, a retry books the whole relay once" {
     stand_by("ANN", "A", ["AB"])
     stand_by("BO", "B", ["BC"])
     controller = admin().with_header("idempotency-key", "k")
-    body = diversion_body("T1", "ABC", 18)
+    body = Timetable("ABC", half_hourly(18)).as_new("T1")
     _ = simulate(() => controller.post("/diversions", body))
     expect legs_of(controller.post("/diversions", body)) == ["ANN A-B", "BO B-C"]
     expect test_db.rows("select count(*) from trip") == [["2"]]

@@ -3,11 +3,11 @@ import sql
 import server/scenarios
 import server/test_db
 import ./main as server
-import ./retiming_scenes { retime, submit }
 import ./scenes {
-  act_on, divert_with_long_stops, shown, trip_of, admin, divert, lay_section, teach, hire,
-  set_travel, move_clock_to, post_duty, stand_by, test_keys, with_roads, set_period, gaps_of,
+  act_on, admin, gaps_of, hire, lay_section, move_clock_to, post_duty, set_period, set_travel,
+  shown, stand_by, teach, test_keys, trip_of, with_roads,
 }
+import ./timetable_scenes { divert, long_stops, retime, submit }
 
 with scenarios, Keys, keys.KeyChecks = test_keys()
 
@@ -352,7 +352,7 @@ test "a leg can only go beyond its furthest stop if its driver is with the train
   with_roads(() => {
     stand_by("ANN", "A", ["AB"])
     stand_by("BO", "B", ["BC"])
-    _ = (divert_with_long_stops("ABC"), teach("ANN", "section/BC", "2027-03-01"))
+    _ = (submit("T1", "ABC", long_stops), teach("ANN", "section/BC", "2027-03-01"))
     _ = admin().post("/duties/2/end", "")
     move_clock_to("10:10")
 

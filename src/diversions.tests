@@ -1,9 +1,10 @@
 import keys
 import server/scenarios { move_clock }
 import ./scenes {
-  act_on, admin, diversion_body, divert, gaps_of, last_used, legs_of, minutes_left, new_account,
-  stand_by, test_keys, with_railway, with_roads,
+  act_on, admin, gaps_of, last_used, legs_of, minutes_left, new_account, stand_by, test_keys,
+  with_railway, with_roads,
 }
+import ./timetable_scenes { Timetable, divert, half_hourly }
 
 with scenarios, Keys, keys.KeyChecks = test_keys()
 
@@ -31,24 +32,24 @@ test "a diversion is stored as a run over each section" {
 
 test "a timetable that can't be run is refused, with the field at fault" {
   with_railway(() => {
-    for (good, bad, field) in [
-      (`"TGV"`, `"ICE"`, "train_type"),
-      (`"origin":"A"`, `"origin":"C"`, "calls[0].via"),
-      (`"BC"`, `"XY"`, "calls[1].via"),
-      (`"BC"`, `"CD"`, "calls[1].via"),
-      ("T10:00", "T08:59", "departs_at"),
-      ("T10:00:00", "T10:00:30", "departs_at"),
-      ("T10:30", "T09:59", "calls[0].arrives_at"),
-      ("T10:32", "T10:30", "calls[0].departs_at"),
-      ("T11:00", "T10:31", "calls[1].arrives_at"),
+    good = Timetable("ABC", half_hourly(10))
+    for (bad, train_type, field) in [
+      (copy good, "ICE", "train_type"),
+      (good.but(times => times.origin = "C"), "TGV", "calls[0].via"),
+      (good.but(times => times.calls[1].via = "XY"), "TGV", "calls[1].via"),
+      (good.but(times => times.calls[1].via = "CD"), "TGV", "calls[1].via"),
+      (good.but(times => times.departs_at += 30s), "TGV", "departs_at"),
+      (Timetable("ABC", "08:59 10:30 10:32 11:00"), "TGV", "departs_at"),
+      (Timetable("ABC", "10:00 09:59 10:32 11:00"), "TGV", "calls[0].arrives_at"),
+      (Timetable("ABC", "10:00 10:30 10:30 11:00"), "TGV", "calls[0].departs_at"),
+      (Timetable("ABC", "10:00 10:30 10:32 10:31"), "TGV", "calls[1].arrives_at"),
     ] {
-      refused = admin().post("/diversions", diversion_body("T1", "ABC", 10).replace(good, bad))
+      refused = admin().post("/diversions", bad.as_new("T1", train_type))
       expect refused.status() == 400 and refused.text_at("field") == field
     }
 
     expect divert("T1", "A", 10).text_at("field") == "calls"
-    expect new_account("trainer").post("/diversions", diversion_body("T1", "AB", 10)).status()
-      == 403
+    expect new_account("trainer").post("/diversions", good.as_new("T1")).status() == 403
     expect admin().get("/diversions").int_at("items.size") == 0
   })
 }

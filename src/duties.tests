@@ -2,8 +2,9 @@ import keys
 import tasks
 import server/scenarios { move_clock }
 import ./scenes {
-  admin, divert, hire, legs_of, new_account, post_duty, test_keys, with_railway, with_roads,
+  admin, hire, legs_of, new_account, post_duty, test_keys, with_railway, with_roads,
 }
+import ./timetable_scenes { divert }
 
 with scenarios, Keys, keys.KeyChecks = test_keys()
 

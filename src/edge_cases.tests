@@ -2,11 +2,11 @@
 import json
 import keys
 import server/scenarios { Reply }
-import ./retiming_scenes { submit, times_of }
 import ./scenes {
-  act_on, admin, gaps_of, hire, last_used, lay_section, legs_of, minutes_left, post_duty,
+  act_on, admin, gaps_of, hire, last_used, lay_section, legs_of, minutes_left, moment_of, post_duty,
   released_by, set_travel, shown, teach, test_keys, today_at, trip_of, with_roads,
 }
+import ./timetable_scenes { Timetable, submit }
 
 with scenarios, Keys, keys.KeyChecks = test_keys()
 
@@ -19,14 +19,11 @@ fn with_only_ann(scene: fn()) {
   })
 }
 
-fn submit_from_a(times: Str) -> Reply {
-  admin().post("/diversions", `{"train":"T1","train_type":"TGV","origin":"A",` + times[1..])
-}
-
 test "two sections between the same stations are known apart" {
   with_only_ann(() => {
     expect lay_section("AB-FAST", "A", "B").status() == 204
-    uncovered = submit_from_a(times_of("AB", "10:00 10:20").replace(`"AB"`, `"AB-FAST"`))
+    fast = Timetable("AB", "10:00 10:20").but(times => times.calls[0].via = "AB-FAST")
+    uncovered = admin().post("/diversions", fast.as_new("T1"))
     expect uncovered.text_at("status") == "uncovered"
     expect gaps_of(uncovered) == ["AB-FAST route_not_known"]
 
@@ -47,7 +44,9 @@ test "a leg that ends where it began needs no travel time" {
 
 test "a section can take no time, and a departure from the last call is ignored" {
   with_only_ann(() => {
-    covered = submit("T1", "AB", "10:00 10:00 10:30")
+    timetable =
+      Timetable("AB", "10:00 10:00").but(times => times.calls[0].departs_at = moment_of("10:30"))
+    covered = admin().post("/diversions", timetable.as_new("T1"))
     expect covered.status() == 201 and covered.text_at("arrives_at") == today_at("10:00")
     expect trip_of(covered, 0) == "09:55 to 10:20, 25 minutes" and minutes_left("ANN") == 375
   })
@@ -55,10 +54,7 @@ test "a section can take no time, and a departure from the last call is ignored"
 
 test "times on either side of the change to summer time are shown and counted in UTC" {
   with_only_ann(() => {
-    duty = json.object().put("driver", "ANN").put("station", "A").put("minutes", 400)
-    hours = duty.put("starts_at", "2027-03-28T00:00:00Z").put("ends_at", "2027-03-28T20:00:00Z")
-    expect admin().post("/duties", hours.finish()).status() == 201
-
+    expect post_duty("ANN", "A", "00:00", "20:00", 400, "2027-03-28").status() == 201
     covered = admin().post(
       "/diversions",
       """

@@ -4,9 +4,10 @@ import keys
 import random { Rng }
 import server/scenarios
 import ./scenes {
-  act_on, admin, divert, gaps_of, teach, hire, lay_section, legs_of, move_clock_to, post_duty,
-  set_travel, stand_by, test_keys, with_railway,
+  act_on, admin, gaps_of, hire, lay_section, legs_of, move_clock_to, post_duty, set_travel,
+  stand_by, teach, test_keys, with_railway,
 }
+import ./timetable_scenes { divert }
 
 with scenarios, Keys, keys.KeyChecks = test_keys()
 

@@ -3,8 +3,8 @@ import keys
 import server/access_test { Customer }
 import server/request_search
 import server/scenarios { move_clock }
-import ./retiming_scenes { times_of }
-import ./scenes { admin, diversion_body, new_account, test_keys, today_at, with_roads }
+import ./scenes { admin, new_account, test_keys, today_at, with_roads }
+import ./timetable_scenes { Call, Timetable, half_hourly }
 
 with scenarios, Keys, keys.KeyChecks = test_keys()
 
@@ -43,20 +43,18 @@ fn set_up_team(name: Str) -> Customer {
 
   // A train that's over in a few minutes, so that it can be completed.
   departs = Clock.now().round_up(1m) + 6m
-  call = json.object().put("via", "AB").put("station", "B").put("arrives_at", departs + 1m).finish()
-  short = json.object().put("train", driver).put("train_type", "TGV").put("origin", "A")
-  arrived = controller.post(
-    "/diversions",
-    short.put("departs_at", departs).raw("calls", "[{call}]").finish(),
-  ).int_at("id")
+  call = Call { via: "AB", station: "B", arrives_at: departs + 1m, departs_at: none }
+  short = Timetable { origin: "A", departs_at: departs, calls: [call] }
+  arrived = controller.post("/diversions", short.as_new(driver)).int_at("id")
   move_clock(9m)
   expect controller.post("/diversions/{arrived}/complete", "").status() == 200
 
-  canceled = controller.post("/diversions", diversion_body(driver, "ABC", 16)).int_at("id")
-  _ = controller.put("/diversions/{canceled}/times", times_of("ABC", "16:10 16:40 16:42 17:10"))
+  (planned, late) = (Timetable("ABC", half_hourly(16)), Timetable("ABC", "16:10 16:40 16:42 17:10"))
+  canceled = controller.post("/diversions", planned.as_new(driver)).int_at("id")
+  _ = controller.put("/diversions/{canceled}/times", late.as_new_times())
   _ = controller.post("/diversions/{canceled}/cancel", "")
   for (letters, hour) in [("ABC", 10), ("ABCD", 13)] {
-    _ = controller.post("/diversions", diversion_body(driver, letters, hour))
+    _ = controller.post("/diversions", Timetable(letters, half_hourly(hour)).as_new(driver))
   }
 
   Customer {

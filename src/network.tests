@@ -1,7 +1,7 @@
 import keys
 import server/scenarios { anonymous }
 import server/test_db
-import ./scenes { admin, new_account, lay_section, test_keys, with_railway, with_server }
+import ./scenes { admin, lay_section, new_account, test_keys, with_railway, with_server }
 
 with scenarios, Keys, keys.KeyChecks = test_keys()
 

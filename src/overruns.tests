@@ -2,11 +2,12 @@
 import keys
 import tasks
 import server/scenarios
-import ./retiming_scenes { lists_in, retime, submit, times_of }
+import ./retiming_scenes { lists_in }
 import ./scenes {
-  act_on, admin, gaps_of, hire, legs_of, move_clock_to, post_duty, set_travel, shown, test_keys,
-  trip_of, with_roads,
+  act_on, admin, gaps_of, hire, legs_of, moment_of, move_clock_to, post_duty, set_travel, shown,
+  test_keys, trip_of, with_roads,
 }
+import ./timetable_scenes { Timetable, on_time, retime, submit }
 
 with scenarios, Keys, keys.KeyChecks = test_keys()
 
@@ -104,7 +105,7 @@ test "with no way back on record, a driver is out until they get off the train" 
 test "a train that makes up the time frees its driver, and a later leg can't be retimed to before then" {
   with_two_duties(() => {
     _ = retime("10:00 10:58", "BC")
-    earlier = admin().put("/diversions/3/times", times_of("BA", "11:22 11:42"))
+    earlier = admin().put("/diversions/3/times", Timetable("BA", "11:22 11:42").as_new_times())
     expect lists_in(earlier) == "uncovered [3], overrun []"
 
     expect lists_in(retime("10:00 10:40", "BC")) == "uncovered [], overrun []"
@@ -116,7 +117,9 @@ test "a train that makes up the time frees its driver, and a later leg can't be 
 
 test "a driver whose train is put off to the last minute that there is loses every later leg" {
   with_two_duties(() => {
-    body = times_of("BC", "10:00 10:58").replace("2027-03-01T10:58", "9999-12-31T23:59")
+    last_minute = moment_of("23:59", "9999-12-31")
+    body =
+      Timetable("BC", on_time).but(times => times.calls[0].arrives_at = last_minute).as_new_times()
     expect lists_in(admin().put("/diversions/1/times", body)) == "uncovered [1,2,3], overrun [1]"
     expect gaps_of(act_on(3, "cover")) == ["AB already_booked"]
 

@@ -4,24 +4,19 @@ import keys
 import tasks
 import time
 import server/scenarios { Reply, kill, move_clock, start }
-import ./retiming_scenes { stored_plans, times_of }
+import ./retiming_scenes { stored_plans }
 import ./scenes {
-  act_on, admin, gaps_of, hire, last_used, lay_section, legs_of, new_account, released_by,
-  set_period, teach, test_keys, with_roads, shown, minutes_left, trip_of,
+  act_on, admin, gaps_of, hire, last_used, lay_section, legs_of, minutes_left, move_clock_to,
+  new_account, post_duty, released_by, set_period, shown, teach, test_keys, trip_of, with_roads,
 }
+import ./timetable_scenes { on_time, retime, submit }
 
 with scenarios, Keys, keys.KeyChecks = test_keys()
-
-// `day` is in 2027, as in "06-01".
-fn go_to(day: Str, clock: Str) {
-  moment = time.parse("2027-{day}T{clock}:00Z") else panic("it's a time")
-  move_clock(moment - Clock.now().round_down(1m))
-}
 
 // Ann was assessed on 1 April for the TGV, AB and BC.
 fn with_ann(scene: fn()) {
   with_roads(() => {
-    go_to("06-01", "08:00")
+    move_clock_to("08:00", "2027-06-01")
     hire("ANN", [])
     for what in ["train_type/TGV", "section/AB", "section/BC"] {
       expect teach("ANN", what, "2027-04-01").status() == 204
@@ -39,27 +34,8 @@ fn hire_for_bc(driver: Str, date: Str) {
 }
 
 // The driver waits at A for 20 hours from 08:00 that day.
-fn put_on_duty(driver: Str, day: Str) {
-  starts = time.parse("2027-{day}T08:00:00Z") else panic("it's a time")
-  duty = json.object().put("driver", driver).put("station", "A").put("minutes", 400)
-  body = duty.put("starts_at", starts).put("ends_at", starts + 20h).finish()
-  expect admin().post("/duties", body).status() == 201
-}
-
-const usual_times = "10:00 10:20 10:25 10:45"
-
-// Like `times_of`, for a train that leaves on `day`.
-fn times_on(day: Str, stations: Str, clocks: Str) -> Text {
-  next = (time.parse("2027-{day}T00:00:00Z") else panic("it's a day")) + 24h
-  times_of(stations, clocks)
-    .replace("2027-03-01", "2027-{day}")
-    .replace("2027-03-02", time.format(next)[..10])
-}
-
-fn submit_on(day: Str, stations: Str = "ABC", clocks: Str = usual_times) -> Reply {
-  head = json.object().put("train", stations).put("train_type", "TGV").put("origin", stations[..1])
-  times = times_on(day, stations, clocks)
-  admin().post("/diversions", "{head.finish().trim_suffix("}")},{times[1..]}")
+fn add_long_duty(driver: Str, day: Str) {
+  expect post_duty(driver, "A", "08:00", "28:00", 400, day).status() == 201
 }
 
 fn report_bc(driver: Str, date: Str) -> Reply {
@@ -116,9 +92,9 @@ test "a shorter period brings forward the last day for that section alone" {
     expect standing("ANN", "TGV") == "current until 2028-03-31"
     for code in ["AB", "BC", "TGV"] { expect last_used("ANN", code) == "2027-04-01" }
 
-    for day in ["06-30", "07-01"] { put_on_duty("ANN", day) }
-    expect legs_of(submit_on("06-30")) == ["ANN A-C"]
-    too_late = submit_on("07-01")
+    for day in ["2027-06-30", "2027-07-01"] { add_long_duty("ANN", day) }
+    expect legs_of(submit("T1", "ABC", on_time, "2027-06-30")) == ["ANN A-C"]
+    too_late = submit("T1", "ABC", on_time, "2027-07-01")
     expect too_late.text_at("status") == "uncovered" and gaps_of(too_late) == ["BC route_not_known"]
   })
 }
@@ -128,10 +104,10 @@ test "a longer period lets a driver be booked beyond 180 days, on that section a
     _ = set_period("BC", 365)
     expect standing("ANN", "BC") == "current until 2028-03-31"
 
-    put_on_duty("ANN", "10-15")
-    whole = submit_on("10-15")
+    add_long_duty("ANN", "2027-10-15")
+    whole = submit("T1", "ABC", on_time, "2027-10-15")
     expect whole.text_at("status") == "uncovered" and gaps_of(whole) == ["AB route_not_known"]
-    expect legs_of(submit_on("10-15", "BC", "10:25 10:45")) == ["ANN B-C"]
+    expect legs_of(submit("T2", "BC", "10:25 10:45", "2027-10-15")) == ["ANN B-C"]
   })
 }
 
@@ -153,9 +129,9 @@ test "a period applies to those who are assessed later, and decides whether a dr
 test "completing a diversion renews each section for its own period" {
   with_ann(() => {
     _ = set_period("BC", 90)
-    put_on_duty("ANN", "06-01")
-    _ = submit_on("06-01")
-    go_to("06-01", "10:46")
+    add_long_duty("ANN", "2027-06-01")
+    _ = submit("T1", "ABC", on_time, "2027-06-01")
+    move_clock_to("10:46", "2027-06-01")
     expect act_on(1, "complete").status() == 200
     expect standing("ANN", "AB") == "current until 2027-11-28"
     expect standing("ANN", "BC") == "current until 2027-08-30"
@@ -165,9 +141,9 @@ test "completing a diversion renews each section for its own period" {
 test "a train that's put off until after the period's last day loses its driver" {
   with_ann(() => {
     _ = set_period("BC", 90)
-    put_on_duty("ANN", "06-30")
-    expect legs_of(submit_on("06-30", "ABC", "23:00 23:20 23:25 23:45")) == ["ANN A-C"]
-    reply = admin().put("/diversions/1/times", times_on("06-30", "ABC", "23:20 23:40 23:45 24:05"))
+    add_long_duty("ANN", "2027-06-30")
+    expect legs_of(submit("T1", "ABC", "23:00 23:20 23:25 23:45", "2027-06-30")) == ["ANN A-C"]
+    reply = retime("23:20 23:40 23:45 24:05", "ABC", "2027-06-30")
     expect legs_of(reply) == [] and released_by(reply) == "[1]"
   })
 }
@@ -208,8 +184,8 @@ test "a longer period reaches knowledge on its last day, and doesn't bring back 
     expect standing("CY", "BC") == "lapsed after 2027-05-31"
       and last_used("CY", "BC") == "2026-12-02"
 
-    put_on_duty("CY", "06-01")
-    expect gaps_of(submit_on("06-01", "BC", "10:25 10:45")) == ["BC route_not_known"]
+    add_long_duty("CY", "2027-06-01")
+    expect gaps_of(submit("T2", "BC", "10:25 10:45", "2027-06-01")) == ["BC route_not_known"]
     expect report_bc("CY", "2027-06-01").text_at("code") == "not_current"
 
     // Sending the old assessment again isn't a new one.
@@ -225,15 +201,15 @@ test "a longer period reaches knowledge on its last day, and doesn't bring back 
 test "what has lapsed keeps the shortest period that it has had since" {
   with_ann(() => {
     for (days, last_day) in [
-      (60, "05-31"),
-      (180, "05-31"),
-      (730, "05-31"),
-      (30, "05-01"),
-      (45, "05-01"),
-      (180, "05-01"),
+      (60, "2027-05-31"),
+      (180, "2027-05-31"),
+      (730, "2027-05-31"),
+      (30, "2027-05-01"),
+      (45, "2027-05-01"),
+      (180, "2027-05-01"),
     ] {
       expect set_period("BC", days).status() == 200
-      expect standing("ANN", "BC") == "lapsed after 2027-{last_day}"
+      expect standing("ANN", "BC") == "lapsed after {last_day}"
     }
   })
 }
@@ -242,12 +218,12 @@ test "whether knowledge has lapsed by then goes by the railway's day" {
   with_ann(() => {
     _ = set_period("BC", 61)
     (zone, day, clock, expected) = each(
-      ("Europe/Paris", "06-01", "22:00", "lapsed after 2027-06-01"),
-      ("America/New_York", "06-02", "03:58", "current until 2027-06-30"),
+      ("Europe/Paris", "2027-06-01", "22:00", "lapsed after 2027-06-01"),
+      ("America/New_York", "2027-06-02", "03:58", "current until 2027-06-30"),
     )
 
     start(["TIME_ZONE={zone}"])
-    go_to(day, clock)
+    move_clock_to(clock, day)
     expect set_period("BC", 90).status() == 200 and standing("ANN", "BC") == expected
   })
 }
@@ -266,7 +242,7 @@ test "a drive comes to the same whether it's reported before the period is made 
     _ = set_period("BC", 40)
     if not is_late { _ = report_bc("ANN", driven_on) }
     _ = set_period("BC", 365)
-    go_to("08-01", "08:00")
+    move_clock_to("08:00", "2027-08-01")
     if is_late { _ = report_bc("ANN", driven_on) }
     expect standing("ANN", "BC") == expected
   })
@@ -275,21 +251,21 @@ test "a drive comes to the same whether it's reported before the period is made 
 test "a late report renews knowledge through each longer period that it would have reached" {
   with_ann(() => {
     (driven_on, reported_on, expected) = each(
-      ("2027-06-25", "08-01", "current until 2028-06-24"),
-      ("2027-06-09", "08-01", "lapsed after 2027-07-09"),
-      ("2027-06-25", "08-25", "lapsed after 2027-08-24"),
+      ("2027-06-25", "2027-08-01", "current until 2028-06-24"),
+      ("2027-06-09", "2027-08-01", "lapsed after 2027-07-09"),
+      ("2027-06-25", "2027-08-25", "lapsed after 2027-08-24"),
     )
 
     _ = set_period("BC", 30)
     for what in ["train_type/TGV", "section/BC"] { _ = teach("ANN", what, "2027-06-01") }
-    go_to("07-10", "08:00")
+    move_clock_to("08:00", "2027-07-10")
     _ = set_period("BC", 60)
-    go_to(reported_on, "08:00")
+    move_clock_to("08:00", reported_on)
     _ = set_period("BC", 365)
     expect report_bc("ANN", driven_on).status() == 204 and standing("ANN", "BC") == expected
 
-    put_on_duty("ANN", reported_on)
-    is_booked = legs_of(submit_on(reported_on, "BC", "10:25 10:45")) == ["ANN B-C"]
+    add_long_duty("ANN", reported_on)
+    is_booked = legs_of(submit("T2", "BC", "10:25 10:45", reported_on)) == ["ANN B-C"]
     expect is_booked == expected.starts_with("current")
   })
 }
@@ -299,7 +275,7 @@ test "a new assessment, or recording it again, leaves nothing of the periods tha
     _ = (set_period("BC", 30), set_period("BC", 100))
     if each(true, false) { _ = admin().delete("/drivers/ANN/knowledge/section/BC") }
     _ = teach("ANN", "section/BC", "2027-04-02")
-    go_to("07-20", "08:00")
+    move_clock_to("08:00", "2027-07-20")
     _ = set_period("BC", 365)
     expect standing("ANN", "BC") == "lapsed after 2027-07-11"
     _ = report_bc("ANN", "2027-04-20")
@@ -347,9 +323,16 @@ test "a section's period doesn't touch a train type that has the same code" {
 
 test "a shorter period takes a driver off the trains after their last day, and no others" {
   with_ann(() => {
-    for day in ["06-30", "07-01", "07-02", "07-03"] { put_on_duty("ANN", day) }
-    _ = (submit_on("06-30"), submit_on("07-03"), submit_on("07-01"))
-    _ = submit_on("07-02", "AB", "10:00 10:20")
+    for day in ["2027-06-30", "2027-07-01", "2027-07-02", "2027-07-03"] {
+      add_long_duty("ANN", day)
+    }
+
+    _ = (
+      submit("T1", "ABC", on_time, "2027-06-30"),
+      submit("T1", "ABC", on_time, "2027-07-03"),
+      submit("T1", "ABC", on_time, "2027-07-01"),
+    )
+    _ = submit("T2", "AB", "10:00 10:20", "2027-07-02")
 
     before = stored_plans()
     expect released_by(set_period("BC", 93)) == "[]" and stored_plans() == before
@@ -367,8 +350,8 @@ test "a shorter period takes a driver off the trains after their last day, and n
 
 test "a driver loses what they would if the knowledge were withdrawn" {
   with_ann(() => {
-    put_on_duty("ANN", "06-01")
-    _ = submit_on("06-01")
+    add_long_duty("ANN", "2027-06-01")
+    _ = submit("T1", "ABC", on_time, "2027-06-01")
     (clock, released, legs, left) = each(
       ("09:54", "[1]", "", 400),
       ("09:55", "[1]", "ANN A-B", 330),
@@ -376,7 +359,7 @@ test "a driver loses what they would if the knowledge were withdrawn" {
       ("10:45", "[]", "ANN A-C", 330),
     )
 
-    go_to("06-01", clock)
+    move_clock_to(clock, "2027-06-01")
     expect released_by(set_period("BC", 60)) == released
     expect legs_of(shown(1)).join(",") == legs and minutes_left("ANN") == left
   })
@@ -384,9 +367,9 @@ test "a driver loses what they would if the knowledge were withdrawn" {
 
 test "completing a diversion doesn't bring back what has lapsed since the train ran" {
   with_ann(() => {
-    put_on_duty("ANN", "06-01")
-    _ = submit_on("06-01")
-    go_to("06-01", "10:46")
+    add_long_duty("ANN", "2027-06-01")
+    _ = submit("T1", "ABC", on_time, "2027-06-01")
+    move_clock_to("10:46", "2027-06-01")
     _ = set_period("BC", 60)
     expect act_on(1, "complete").status() == 200
     expect standing("ANN", "AB") == "current until 2027-11-28"
@@ -396,9 +379,9 @@ test "completing a diversion doesn't bring back what has lapsed since the train 
 
 test "a driver who crosses the section on either side of midnight keeps it on their last day" {
   with_ann(() => {
-    put_on_duty("ANN", "06-01")
-    _ = submit_on("06-01", "ABCBC", "23:00 23:20 23:25 23:59 24:01 24:20 24:25 24:45")
-    go_to("06-01", "23:10")
+    add_long_duty("ANN", "2027-06-01")
+    _ = submit("T1", "ABCBC", "23:00 23:20 23:25 23:59 24:01 24:20 24:25 24:45", "2027-06-01")
+    move_clock_to("23:10", "2027-06-01")
     expect released_by(set_period("BC", 61)) == "[1]"
     expect shown(1).json_at("legs.0.sections") == `["AB","BC"]`
     expect gaps_of(shown(1)) == ["BC driver_released", "BC driver_released"]
@@ -408,8 +391,8 @@ test "a driver who crosses the section on either side of midnight keeps it on th
 
 test "a repeated request gets the same list, and doesn't set the period again" {
   with_ann(() => {
-    put_on_duty("ANN", "07-01")
-    _ = submit_on("07-01")
+    add_long_duty("ANN", "2027-07-01")
+    _ = submit("T1", "ABC", on_time, "2027-07-01")
     trainer = new_account("trainer").with_header("idempotency-key", "shorten-bc")
     first = trainer.put("/sections/BC/lapse", `{"days":90}`)
     expect first.body == `{"code":"BC","lapse_days":90,"uncovered_diversions":[1]}`
@@ -422,10 +405,10 @@ test "a repeated request gets the same list, and doesn't set the period again" {
 
 test "a driver isn't left on a train that's submitted while two trainers set the period" {
   with_ann(() => {
-    put_on_duty("ANN", "06-01")
+    add_long_duty("ANN", "2027-06-01")
     statuses = simulate(only: [], () => {
       tasks.map_index(3, at => match at {
-        0 => submit_on("06-01").status()
+        0 => submit("T1", "ABC", on_time, "2027-06-01").status()
         1 => set_period("BC", 60).status()
         else => set_period("BC", 365).status()
       })

@@ -9,8 +9,9 @@ import server/test_db
 import ./railway_model { Duty, Railway, Refused, Run, Train, Trip, day_of, way_between }
 import ./retiming_scenes { stored_plans }
 import ./scenes {
-  act_on, admin, hire, set_period, set_travel, teach, test_keys, today_at, with_railway,
+  act_on, admin, hire, moment_of, set_period, set_travel, teach, test_keys, with_railway,
 }
+import ./timetable_scenes { Call, Timetable }
 
 with scenarios, Keys, keys.KeyChecks = test_keys()
 
@@ -19,9 +20,7 @@ const codes: List<Text> = ["AB", "BC", "CD", "TGV"]
 const stations: List<Text> = ["A", "B", "C", "D"]
 const ways: List<Text> = ["AB", "AC", "AD", "BC", "BD", "CD"]
 
-fn moment_at(minute: Int) -> Moment {
-  (time.parse(today_at("00:00")) else panic("it's a time")) + 1m * minute
-}
+fn moment_at(minute: Int) -> Moment { moment_of("00:00") + 1m * minute }
 
 fn date_on(day: Int) -> Text { time.format(moment_at(1440 * day))[..10] }
 
@@ -326,24 +325,24 @@ fn Evening.draw_runs(edit self, line: Str, leaves_at: Int) -> List<Run> {
   runs
 }
 
-fn times_of(runs: [Run]) -> json.Writer {
-  var calls = List<Text>()
-  for at, run in runs {
-    var call = json.object().put("via", run.section).put("station", run.to)
-    if run.ends_at_stop and runs.get(at + 1) is some(next) {
-      call = call.put("departs_at", moment_at(next.departs))
-    }
+fn timetable_of(runs: [Run]) -> Timetable {
+  calls = List.filled_by(runs.size, at => Call {
+    via: runs[at].section,
+    station: runs[at].to,
+    arrives_at: moment_at(runs[at].arrives),
+    departs_at: if runs[at].ends_at_stop {
+      runs.get(at + 1).map(next => moment_at(next.departs))
+    } else {
+      none
+    },
+  })
 
-    calls.push(call.put("arrives_at", moment_at(run.arrives)).finish())
-  }
-
-  json.object().put("departs_at", moment_at(runs[0].departs)).raw("calls", "[{calls.join(",")}]")
+  Timetable { origin: runs[0].from, departs_at: moment_at(runs[0].departs), calls }
 }
 
 fn Evening.submit(edit self, runs: List<Run>) {
   train = @railway.trains.size
-  body = times_of(runs).put("train", "T{train}").put("train_type", "TGV")
-  reply = admin().post("/diversions", body.put("origin", runs[0].from).finish())
+  reply = admin().post("/diversions", timetable_of(runs).as_new("T{train}"))
 
   @railway.trains.push(Train { runs })
   @expect_planned(reply, train)
@@ -686,7 +685,7 @@ fn Evening.put_off(self, train: Int, minutes: Int) -> List<Run> {
 
 fn Evening.retime_to(edit self, train: Int, runs: List<Run>) {
   (before, stored) = (copy @railway, stored_plans())
-  reply = admin().put("/diversions/{train + 1}/times", times_of(runs).finish())
+  reply = admin().put("/diversions/{train + 1}/times", timetable_of(runs).as_new_times())
   (trains, overrun) = @railway.retime(train, runs) catch Refused { status } {
     expect reply.status() == status and stored_plans() == stored
     @retimes.add(reply.text_at("code"))

@@ -2,10 +2,11 @@ import keys
 import tasks
 import server/scenarios { move_clock }
 import ./scenes {
-  act_on, admin, divert, gaps_of, legs_of, minutes_left, hire, post_duty, set_travel, stand_by,
-  teach, test_keys, with_roads, with_railway, lay_roads, divert_with_long_stops, move_clock_to,
-  today_at, last_used, diversion_body, lay_section, released_by, shown, trip_of,
+  act_on, admin, gaps_of, hire, last_used, lay_roads, lay_section, legs_of, minutes_left,
+  move_clock_to, post_duty, released_by, set_travel, shown, stand_by, teach, test_keys, today_at,
+  trip_of, with_railway, with_roads,
 }
+import ./timetable_scenes { divert, long_stops, submit }
 
 with scenarios, Keys, keys.KeyChecks = test_keys()
 
@@ -139,7 +140,7 @@ fn with_ann_booked(letters: Str, scene: fn()) {
     lay_roads(10)
     for driver in ["ANN", "BO"] { hire(driver, ["AB", "BC", "CD"]) }
     _ = post_duty("ANN", "A", "08:00", "16:00", 400)
-    expect trip_of(divert_with_long_stops(letters), 0) == "09:55 to 11:30, 95 minutes"
+    expect trip_of(submit("T1", letters, long_stops), 0) == "09:55 to 11:30, 95 minutes"
     _ = post_duty("BO", "B", "08:00", "16:00", 400)
     scene()
   })
@@ -218,8 +219,7 @@ test "nobody takes over between stops, but the rest can be submitted again" {
     expect gaps_of(uncovered) == ["BC cannot_reach_in_time"] and minutes_left("BO") == 400
 
     expect legs_of(act_on(1, "cancel")) == ["ANN A-B"]
-    rest = diversion_body("T1", "CD", 11).replace("T11:00", "T11:05").replace("T11:30", "T11:20")
-    expect legs_of(admin().post("/diversions", rest)) == ["BO C-D"]
+    expect legs_of(submit("T1", "CD", "11:05 11:20")) == ["BO C-D"]
   })
 }
 

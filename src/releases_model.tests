@@ -5,9 +5,9 @@ import keys
 import time
 import server/scenarios { Reply }
 import ./scenes {
-  act_on, admin, divert_with_long_stops, lay_roads, move_clock_to, stand_by, teach, test_keys,
-  today_at, with_railway,
+  act_on, admin, lay_roads, move_clock_to, stand_by, teach, test_keys, today_at, with_railway,
 }
+import ./timetable_scenes { long_stops, submit }
 
 with scenarios, Keys, keys.KeyChecks = test_keys()
 
@@ -177,7 +177,7 @@ test "a driver loses only what they have to, and the rest can be covered again" 
     lay_roads(10)
     stand_by("ANN", "A", ["AB", "BC", "CD"][..journey.ann_knows])
     stand_by("BO", "B", ["BC", "CD"])
-    var diversion = read(divert_with_long_stops(journey.letters))
+    var diversion = read(submit("T1", journey.letters, long_stops))
     expect diversion.status == "covered"
 
     for number, step in steps.sorted_by(step => step.at.clock) {

@@ -1,12 +1,11 @@
 import keys
 import server/scenarios
-import ./retiming_scenes {
-  lists_in, on_time, put_off, retime, stored_plans, submit, times_of, with_ann_and_cy,
-}
+import ./retiming_scenes { lists_in, stored_plans, with_ann_and_cy }
 import ./scenes {
   act_on, admin, gaps_of, hire, lay_section, legs_of, minutes_left, move_clock_to, new_account,
   post_duty, set_travel, shown, stand_by, teach, test_keys, today_at, trip_of, with_roads,
 }
+import ./timetable_scenes { Timetable, on_time, put_off, retime, submit }
 
 with scenarios, Keys, keys.KeyChecks = test_keys()
 
@@ -29,26 +28,27 @@ test "other sections, stations or stops are refused, as are times out of order o
   with_ann_and_cy(400, "C", () => {
     _ = lay_section("AB2", "A", "B")
     move_clock_to("10:22")
-    (late, before) = (times_of("ABCD", put_off("10:25", 20)), stored_plans())
-    for (body, field) in [
-      (times_of("ABC", "10:00 10:20 10:25 10:45"), "calls"),
-      (times_of("ABCDC", "{on_time} 11:15 11:35"), "calls"),
-      (times_of("ABCB", on_time), "calls[2]"),
-      (late.replace(`,"departs_at":"2027-03-01T10:45:00.000Z"`, ""), "calls[0]"),
-      (late.replace(`"AB"`, `"AB2"`), "calls[0]"),
-      (late.replace(`"AB"`, `"XY"`), "calls[0].via"),
-      (late.replace("T11:05", "T10:44"), "calls[1].arrives_at"),
-      (late.replace("T11:10", "T11:05"), "calls[1].departs_at"),
-      (times_of("ABCD", put_off("10:00", 5)), "departs_at"),
-      (times_of("ABCD", put_off("10:20", 2)), "calls[0].arrives_at"),
-      (times_of("ABCD", put_off("10:25", -3)), "calls[0].departs_at"),
+    (clocks, before) = (put_off("10:25", 20), stored_plans())
+    late = Timetable("ABCD", clocks)
+    for (bad, field) in [
+      (Timetable("ABC", on_time), "calls"),
+      (Timetable("ABCDC", "{on_time} 11:15 11:35"), "calls"),
+      (Timetable("ABCB", on_time), "calls[2]"),
+      (Timetable("AbCD", clocks), "calls[0]"),
+      (late.but(times => times.calls[0].via = "AB2"), "calls[0]"),
+      (late.but(times => times.calls[0].via = "XY"), "calls[0].via"),
+      (Timetable("ABCD", "10:00 10:20 10:45 10:44 11:10 11:30"), "calls[1].arrives_at"),
+      (Timetable("ABCD", "10:00 10:20 10:45 11:05 11:05 11:30"), "calls[1].departs_at"),
+      (Timetable("ABCD", put_off("10:00", 5)), "departs_at"),
+      (Timetable("ABCD", put_off("10:20", 2)), "calls[0].arrives_at"),
+      (Timetable("ABCD", put_off("10:25", -3)), "calls[0].departs_at"),
     ] {
-      refused = admin().put("/diversions/1/times", body)
+      refused = admin().put("/diversions/1/times", bad.as_new_times())
       expect refused.status() == 400 and refused.text_at("field") == field
     }
 
-    expect new_account("trainer").put("/diversions/1/times", late).status() == 403
-    expect admin().put("/diversions/2/times", late).status() == 404
+    expect new_account("trainer").put("/diversions/1/times", late.as_new_times()).status() == 403
+    expect admin().put("/diversions/2/times", late.as_new_times()).status() == 404
     expect stored_plans() == before
   })
 }
@@ -163,7 +163,7 @@ test "a driver's two legs of one train are judged in order, and not against thei
 test "a repeat is told what the retime did, and is shown the diversion as it is now" {
   with_ann_and_cy(75, "C", () => {
     controller = admin().with_header("idempotency-key", "k")
-    body = times_of("ABCD", put_off("10:45", 6))
+    body = Timetable("ABCD", put_off("10:45", 6)).as_new_times()
     _ = (controller.put("/diversions/1/times", body), retime(on_time))
     repeat = controller.put("/diversions/1/times", body)
     expect lists_in(repeat) == "uncovered [1], overrun []"
@@ -177,7 +177,7 @@ test "whatever fails, a retry retimes the whole train and says who it lost" {
     stand_by("ANN", "A", ["AB"])
     _ = submit("T1", "AB", "18:00 18:20")
     controller = admin().with_header("idempotency-key", "k")
-    body = times_of("AB", "19:30 19:50")
+    body = Timetable("AB", "19:30 19:50").as_new_times()
     _ = simulate(() => controller.put("/diversions/1/times", body))
     reply = controller.put("/diversions/1/times", body)
     expect lists_in(reply) == "uncovered [1], overrun []" and minutes_left("ANN") == 480

@@ -1,16 +1,14 @@
 // Retiming a train whose drivers have set off. retiming_scenes.tests has its times.
-import json
 import keys
 import tasks
 import server/scenarios
 import server/test_db
-import ./retiming_scenes {
-  lists_in, on_time, put_off, retime, stored_plans, submit, times_of, with_ann_and_cy,
-}
+import ./retiming_scenes { lists_in, stored_plans, with_ann_and_cy }
 import ./scenes {
-  act_on, admin, gaps_of, hire, legs_of, minutes_left, move_clock_to, post_duty, set_travel, shown,
-  teach, test_keys, today_at, trip_of, with_roads,
+  act_on, admin, gaps_of, hire, legs_of, minutes_left, moment_of, move_clock_to, post_duty,
+  set_travel, shown, teach, test_keys, today_at, trip_of, with_roads,
 }
+import ./timetable_scenes { Timetable, on_time, put_off, retime, submit }
 
 with scenarios, Keys, keys.KeyChecks = test_keys()
 
@@ -155,9 +153,7 @@ test "a section that's put off until its knowledge has lapsed is lost, and the d
     _ = (admin().delete("/drivers/ANN/knowledge/{what}"), teach("ANN", what, assessed_on))
     hire("CY", ["CD"])
     for (driver, station) in [("ANN", "A"), ("CY", "C")] {
-      duty = json.object().put("driver", driver).put("station", station).put("minutes", 400)
-      hours = duty.put("starts_at", "2027-03-01T21:00:00Z").put("ends_at", "2027-03-02T09:00:00Z")
-      _ = admin().post("/duties", hours.finish())
+      _ = post_duty(driver, station, "21:00", "33:00", 400)
     }
 
     at_night = put_off("10:00", 13 * 60)
@@ -270,8 +266,9 @@ test "a train can be put off to the last minute that there is" {
   with_ann_and_cy(400, "C", () => {
     scenarios.start(["TIME_ZONE=Pacific/Auckland"])
     move_clock_to(each("09:00", "10:46"))
-    body = times_of("ABCD", on_time).replace("2027-03-01T11:10", "9999-12-31T23:59")
-    reply = admin().put("/diversions/1/times", body)
+    last_minute = moment_of("23:59", "9999-12-31")
+    endless = Timetable("ABCD", on_time).but(times => times.calls[2].arrives_at = last_minute)
+    reply = admin().put("/diversions/1/times", endless.as_new_times())
     expect legs_of(reply) == ["ANN A-C"] and lists_in(reply) == "uncovered [1], overrun []"
   })
 }

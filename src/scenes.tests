@@ -78,49 +78,43 @@ pub fn last_used(driver: Str, code: Str) -> Text? {
   (try rows.first())[0]
 }
 
-// Returns a time such as "10:30" on the day that a scene begins.
-pub fn today_at(clock: Str) -> Text { "2027-03-01T{clock}:00Z" }
+pub const first_day = "2027-03-01"
 
-// Sets the clock to just after a time such as "10:30".
-pub fn move_clock_to(clock: Str) {
-  moment = time.parse(today_at(clock)) else panic("it's a time")
-  move_clock(moment - Clock.now().round_down(1m))
+// Returns a time such as "10:30" on the day that a scene begins, as a reply gives it.
+pub fn today_at(clock: Str) -> Text { "{first_day}T{clock}:00Z" }
+
+// A clock time such as "24:05" is on the day after.
+pub fn moment_of(clock: Str, day: Str = first_day) -> Moment {
+  (time.parse("{day}T00:00:00Z") else panic("it's a day")) + 1m * minute_of(clock)
 }
 
-pub fn post_duty(driver: Str, station: Str, from: Str, to: Str, minutes: Int) -> Reply {
+pub fn minute_of(clock: Str) -> Int {
+  60 * (clock[..2].to_int() else panic("it's an hour"))
+    + (clock[3..].to_int() else panic("and a minute"))
+}
+
+pub fn clock_at(minute: Int) -> Text { "{(minute / 60).zero_pad(2)}:{(minute % 60).zero_pad(2)}" }
+
+// Sets the clock to just after a time such as "10:30".
+pub fn move_clock_to(clock: Str, day: Str = first_day) {
+  move_clock(moment_of(clock, day) - Clock.now().round_down(1m))
+}
+
+pub fn post_duty(
+  driver: Str,
+  station: Str,
+  from: Str,
+  to: Str,
+  minutes: Int,
+  day: Str = first_day,
+) -> Reply {
   duty = json.object().put("driver", driver).put("station", station).put("minutes", minutes)
-  admin()
-    .post("/duties", duty.put("starts_at", today_at(from)).put("ends_at", today_at(to)).finish())
+  hours = duty.put("starts_at", moment_of(from, day)).put("ends_at", moment_of(to, day))
+  admin().post("/duties", hours.finish())
 }
 
 pub fn set_travel(from: Str, to: Str, minutes: Int) -> Reply {
   admin().put("/travel-times/{from}/{to}", json.object().put("minutes", minutes).finish())
-}
-
-// Returns a TGV's diversion through a station for each letter, which stops for 2 minutes at the
-// capitals. It leaves `hour` hours into the scene's first day, and reaches a station every half
-// hour.
-pub fn diversion_body(train: Str, letters: Str, hour: Int) -> Text {
-  departs = (time.parse(today_at("00:00")) else panic("it's a time")) + 1h * hour
-  stations = letters.upper_ascii()
-  var calls = List<Text>()
-  for at in 1..letters.size {
-    (from, to, arrives) = (stations[at - 1..at], stations[at..at + 1], departs + 30m * at)
-    var call = json.object().put("via", if from < to { from + to } else { to + from })
-    call = call.put("station", to).put("arrives_at", arrives)
-    if letters[at] == stations[at] and at < letters.size - 1 {
-      call = call.put("departs_at", arrives + 2m)
-    }
-
-    calls.push(call.finish())
-  }
-
-  body = json.object().put("train", train).put("train_type", "TGV").put("origin", stations[..1])
-  body.put("departs_at", departs).raw("calls", "[{calls.join(",")}]").finish()
-}
-
-pub fn divert(train: Str, letters: Str, hour: Int) -> Reply {
-  admin().post("/diversions", diversion_body(train, letters, hour))
 }
 
 // Like `with_railway`, with 20 minutes of travel between any two stations.
@@ -176,15 +170,4 @@ pub fn act_on(diversion_id: Int, action: Str) -> Reply {
 
 pub fn minutes_left(driver: Str) -> Int {
   admin().get("/duties?driver={driver}").int_at("items.0.minutes_left")
-}
-
-// Submits a TGV through four stations, as in `diversion_body`, but with longer stops. It leaves at
-// 10:00, and calls from 10:20 to 10:40, from 11:00 to 11:05, and at 11:20.
-pub fn divert_with_long_stops(letters: Str) -> Reply {
-  body = diversion_body("T1", letters, 10)
-    .replace("T10:30", "T10:20")
-    .replace("T10:32", "T10:40")
-    .replace("T11:02", "T11:05")
-    .replace("T11:30", "T11:20")
-  admin().post("/diversions", body)
 }

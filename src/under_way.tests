@@ -4,9 +4,10 @@ import keys
 import tasks
 import server/scenarios
 import ./scenes {
-  act_on, admin, divert, divert_with_long_stops, gaps_of, hire, last_used, legs_of, minutes_left,
-  move_clock_to, post_duty, set_travel, shown, teach, test_keys, trip_of, with_roads,
+  act_on, admin, gaps_of, hire, last_used, legs_of, minutes_left, move_clock_to, post_duty,
+  set_travel, shown, teach, test_keys, trip_of, with_roads,
 }
+import ./timetable_scenes { divert, long_stops, submit }
 
 with scenarios, Keys, keys.KeyChecks = test_keys()
 
@@ -31,7 +32,7 @@ fn with_ann_then_bo(minutes: Int, ends: Str, scene: fn()) {
   with_roads(() => {
     put_on_duty("ANN", "A", ["AB"], minutes, ends)
     put_on_duty("BO", "B", ["BC", "CD"])
-    expect legs_of(divert_with_long_stops("ABCD")) == ["ANN A-B", "BO B-D"]
+    expect legs_of(submit("T1", "ABCD", long_stops)) == ["ANN A-B", "BO B-D"]
     _ = teach("ANN", "section/BC", "2027-03-01")
     scene()
   })
@@ -115,7 +116,7 @@ test "a section isn't named if a driver who has set off could make another trip 
     _ = (set_travel("A", "B", 5), set_travel("A", "C", 5))
     put_on_duty("ANN", "A", ["AB"])
     put_on_duty("BO", "B", ["BC", "CD"])
-    _ = (divert_with_long_stops("ABCD"), teach("ANN", "section/CD", "2027-03-01"))
+    _ = (submit("T1", "ABCD", long_stops), teach("ANN", "section/CD", "2027-03-01"))
     end_duty_at("10:10", 2)
     expect gaps_of(act_on(1, "cover")) == ["BC route_not_known"]
   })
@@ -126,7 +127,7 @@ test "a leg shrinks for a driver who can only board earlier, and its trip stays"
     _ = set_travel("B", "C", 90)
     put_on_duty("ANN", "A", ["AB", "BC"])
     put_on_duty("CY", "C", ["CD"])
-    expect legs_of(divert_with_long_stops("ABCD")) == ["ANN A-C", "CY C-D"]
+    expect legs_of(submit("T1", "ABCD", long_stops)) == ["ANN A-C", "CY C-D"]
     put_on_duty("BO", "B", ["BC", "CD"])
 
     end_duty_at("10:10", 2)
@@ -148,7 +149,7 @@ test "a leg shrinks for a driver who can only board earlier, and its trip stays"
 fn with_date_corrected(clock: Str, section: Str, scene: fn()) {
   with_roads(() => {
     put_on_duty("ANN", "A", ["AB", "BC", "CD"])
-    expect trip_of(divert_with_long_stops("ABCD"), 0) == "09:55 to 11:40, 105 minutes"
+    expect trip_of(submit("T1", "ABCD", long_stops), 0) == "09:55 to 11:40, 105 minutes"
     move_clock_to(clock)
     _ = admin().delete("/drivers/ANN/knowledge/section/{section}")
     _ = teach("ANN", "section/{section}", "2027-02-02")

@@ -2,9 +2,10 @@ import keys
 import tasks
 import server/scenarios { Reply }
 import ./scenes {
-  act_on, admin, divert, gaps_of, hire, legs_of, minutes_left, move_clock_to, post_duty,
-  released_by, set_travel, shown, test_keys, trip_of, with_roads,
+  act_on, admin, gaps_of, hire, legs_of, minutes_left, move_clock_to, post_duty, released_by,
+  set_travel, shown, test_keys, trip_of, with_roads,
 }
+import ./timetable_scenes { divert }
 
 with scenarios, Keys, keys.KeyChecks = test_keys()
 

@@ -2,11 +2,12 @@
 import keys
 import tasks
 import server/scenarios
-import ./retiming_scenes { clock_at, lists_in, retime, submit }
+import ./retiming_scenes { lists_in }
 import ./scenes {
-  act_on, admin, gaps_of, minutes_left, hire, legs_of, move_clock_to, post_duty, set_travel, shown,
-  test_keys, trip_of, with_roads,
+  act_on, admin, clock_at, gaps_of, hire, legs_of, minutes_left, move_clock_to, post_duty,
+  set_travel, shown, test_keys, trip_of, with_roads,
 }
+import ./timetable_scenes { retime, submit }
 
 with scenarios, Keys, keys.KeyChecks = test_keys()
 

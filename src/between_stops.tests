@@ -3,20 +3,18 @@
 import keys
 import tasks
 import server/scenarios
-import ./retiming_scenes { lists_in }
 import ./scenes {
-  act_on, admin, clock_at, gaps_of, hire, last_used, legs_of, minutes_left, move_clock_to,
-  post_duty, shown, teach, test_keys, trip_of, with_roads,
+  act_on, admin, clock_at, gaps_of, last_used, legs_of, lists_in, minutes_left, move_clock_to,
+  no_harm, post_duty, shown, stand_by, teach, test_keys, trip_of, with_roads,
 }
 import ./timetable_scenes { on_time, put_off, retime, submit }
 
 with scenarios, Keys, keys.KeyChecks = test_keys()
 
 // Ann waits at A, and is booked for all of it.
-fn with_ann_booked(scene: fn()) {
+fn with_ann_from_a_to_c(scene: fn()) {
   with_roads(() => {
-    hire("ANN", ["AB", "BC"])
-    _ = post_duty("ANN", "A", "08:00", "20:00", 400)
+    stand_by("ANN", "A", ["AB", "BC"], 400)
     expect legs_of(submit("T1", "ABC", on_time)) == ["ANN A-C"]
     scene()
   })
@@ -33,12 +31,12 @@ fn record_again_at(clock: Str, section: Str) {
 }
 
 test "a driver gets their train back once a mistyped retime is corrected" {
-  with_ann_booked(() => {
+  with_ann_from_a_to_c(() => {
     move_clock_to("10:10")
     expect legs_of(retime(put_off("10:20", 600), "ABC")) == []
     expect act_on(1, "cover").text_at("status") == "uncovered"
 
-    expect lists_in(retime(on_time, "ABC")) == "uncovered [], overrun []"
+    expect lists_in(retime(on_time, "ABC")) == no_harm
     covered = act_on(1, "cover")
     expect covered.text_at("status") == "covered" and legs_of(covered) == ["ANN A-C"]
     expect trip_of(covered, 0) == "09:55 to 11:05, 70 minutes" and minutes_left("ANN") == 330
@@ -50,7 +48,7 @@ test "a driver gets their train back once a mistyped retime is corrected" {
 }
 
 test "a train that left without its driver stays uncovered" {
-  with_ann_booked(() => {
+  with_ann_from_a_to_c(() => {
     withdraw_at(each("09:58", "09:59"), "AB")
     record_again_at("10:10", "AB")
     uncovered = act_on(1, "cover")
@@ -60,7 +58,7 @@ test "a train that left without its driver stays uncovered" {
 }
 
 test "a driver gets the stretch back even if nobody can go on, and another can then take over" {
-  with_ann_booked(() => {
+  with_ann_from_a_to_c(() => {
     withdraw_at("10:05", "AB")
     withdraw_at("10:05", "BC")
     expect legs_of(act_on(1, "cover")) == []
@@ -70,14 +68,13 @@ test "a driver gets the stretch back even if nobody can go on, and another can t
     expect legs_of(uncovered) == ["ANN A-B"] and gaps_of(uncovered) == ["BC route_not_known"]
     expect trip_of(uncovered, 0) == "09:55 to 11:05, 70 minutes"
 
-    hire("BO", ["AB", "BC"])
-    _ = post_duty("BO", "B", "08:00", "20:00", 400)
+    stand_by("BO", "B", ["AB", "BC"], 400)
     expect legs_of(act_on(1, "cover")) == ["ANN A-B", "BO B-C"]
   })
 }
 
 test "a driver only gets the stretch back if the train finishes it within their duty" {
-  with_ann_booked(() => {
+  with_ann_from_a_to_c(() => {
     move_clock_to("10:10")
     _ = retime(put_off("10:20", 600), "ABC")
     (arrives, legs) = each(("16:35", "ANN A-B"), ("16:36", ""))
@@ -92,7 +89,7 @@ test "a driver only gets the stretch back if the train finishes it within their 
 }
 
 test "a train that turns out not to have left, and then leaves with nobody, stays uncovered" {
-  with_ann_booked(() => {
+  with_ann_from_a_to_c(() => {
     withdraw_at("10:02", "AB")
     _ = retime("10:05 10:20 10:25 10:45", "ABC")
     record_again_at("10:10", "AB")
@@ -101,9 +98,8 @@ test "a train that turns out not to have left, and then leaves with nobody, stay
 }
 
 test "a driver who is aboard isn't given a stretch that the train left with someone else" {
-  with_ann_booked(() => {
-    hire("BO", ["BC"])
-    _ = post_duty("BO", "B", "08:00", "20:00", 400)
+  with_ann_from_a_to_c(() => {
+    stand_by("BO", "B", ["BC"], 400)
     withdraw_at("10:10", "BC")
     expect legs_of(act_on(1, "cover")) == ["ANN A-B", "BO B-C"]
 
@@ -116,7 +112,7 @@ test "a driver who is aboard isn't given a stretch that the train left with some
 }
 
 test "a driver isn't given the stretch back as her knowledge of it is withdrawn" {
-  with_ann_booked(() => {
+  with_ann_from_a_to_c(() => {
     move_clock_to("10:10")
     _ = (retime(put_off("10:20", 600), "ABC"), retime(on_time, "ABC"))
     statuses = tasks.map_index(3, at => if at == 1 {
@@ -140,7 +136,7 @@ test "a mistake that's put right gives the train back, unless it left or arrived
   (from, until) = (600 + made, 600 + made + noticed / 4)
   is_between_stops = not 620 <= from < 625
   is_in_time = not [620, 625, 645].any(minute => from < minute <= until)
-  with_ann_booked(() => {
+  with_ann_from_a_to_c(() => {
     move_clock_to(clock_at(from))
     _ = match mistake {
       :late_times => retime(put_off(clock_at(from + 1), 600), "ABC")

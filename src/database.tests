@@ -50,7 +50,7 @@ test "the database refuses a write that would break a plan, whoever sends it" {
 
 // Ann waits at B, and drives all of a train that passes through B and stops at C. Her trip is from
 // 09:35 to 11:50. Bo waits at D, and nobody is booked for diversion 2, from B to C at 10:00.
-fn with_ann_booked(scene: fn()) {
+fn with_one_of_two_trains_covered(scene: fn()) {
   with_roads(() => {
     stand_by("ANN", "B", ["AB", "BC", "CD"])
     _ = (divert("T1", "AbCD", 10), divert("T2", "BC", 10))
@@ -62,7 +62,7 @@ fn with_ann_booked(scene: fn()) {
 const uncover: Sql = "update diversion set status = 'uncovered'"
 
 test "a leg can only begin and end at a stop, where its trip says" {
-  with_ann_booked(() => {
+  with_one_of_two_trains_covered(() => {
     rule = "legs_go_from_stop_to_stop"
     expect_broken(rule, [uncover, "update run set trip_id = null where position = 0"])
     expect_broken(rule, [uncover, "update run set trip_id = null where position = 1"])
@@ -91,7 +91,7 @@ const add_trip: Sql = """
   """
 
 test "a trip can only be booked if its driver can get there and back" {
-  with_ann_booked(() => {
+  with_one_of_two_trains_covered(() => {
     rule = "driver_can_get_there_and_back"
     match each(0..6) {
       0 => _ = set_travel("D", "B", 21)
@@ -111,7 +111,7 @@ test "a trip can only be booked if its driver can get there and back" {
 }
 
 test "a way can't grow or go while a driver who hasn't set off depends on it" {
-  with_ann_booked(() => {
+  with_one_of_two_trains_covered(() => {
     longer = "longer_way_releases_legs"
     expect_broken(longer, ["update travel_time set minutes = 21 where to_station = 'A'"])
     expect_broken(longer, ["update travel_time set minutes = 21 where to_station = 'D'"])
@@ -126,7 +126,7 @@ test "a way can't grow or go while a driver who hasn't set off depends on it" {
 }
 
 test "a way can't grow or go while a driver who is on it keeps a leg that it's too long for" {
-  with_ann_booked(() => {
+  with_one_of_two_trains_covered(() => {
     move_clock_to(each("09:35", "09:53"))
     longer: Sql = "update travel_time set minutes = 21 where to_station = 'A'"
     expect_broken("longer_way_there_counts", [longer])
@@ -136,7 +136,7 @@ test "a way can't grow or go while a driver who is on it keeps a leg that it's t
 }
 
 test "a way back can't grow or go unless it's counted, as far as the duty allows" {
-  with_ann_booked(() => {
+  with_one_of_two_trains_covered(() => {
     move_clock_to("10:10")
     if each(true, false) { _ = admin().delete("/drivers/ANN/knowledge/section/CD") }
 
@@ -159,7 +159,7 @@ test "a way back can't grow or go unless it's counted, as far as the duty allows
 }
 
 test "a booked trip can't be given less time, another driver or another place to wait" {
-  with_ann_booked(() => {
+  with_one_of_two_trains_covered(() => {
     expect_broken("trip_keeps_its_way_there", ["update trip set sets_off_at = '2027-03-01 09:36Z'"])
     expect_broken("trip_keeps_its_way_there", ["update trip set duty_id = 2"])
     expect_broken("duty_keeps_its_place", ["update duty set station = 'C' where id = 1"])
@@ -179,7 +179,7 @@ fn booking_bo_on(day: Sql) -> Text? {
 }
 
 test "a run can only be given to a driver who knows it and its train on its day" {
-  with_ann_booked(() => {
+  with_one_of_two_trains_covered(() => {
     (what, days, oldest, lapsed) = each(
       ("section/BC", 180, "2026-09-02", "2026-09-01"),
       ("section/BC", 30, "2027-01-30", "2027-01-29"),
@@ -203,7 +203,7 @@ test "a run can only be given to a driver who knows it and its train on its day"
 }
 
 test "an older build, which saves no day, can only book what might be current" {
-  with_ann_booked(() => {
+  with_one_of_two_trains_covered(() => {
     no_day: Sql = "update run set arrives_on = null"
     _ = (
       admin().delete("/drivers/BO/knowledge/section/BC"),
@@ -216,7 +216,7 @@ test "an older build, which saves no day, can only book what might be current" {
 }
 
 test "what a driver was booked for can't be changed under them" {
-  with_ann_booked(() => {
+  with_one_of_two_trains_covered(() => {
     _ = (lay_section("AB2", "A", "B"), admin().put("/train-types/ICE", `{"name":"ICE"}`))
     expect_broken("driver_knows_section_and_train", [
       "update run set section = 'AB2' where section = 'AB'",
@@ -234,7 +234,7 @@ test "what a driver was booked for can't be changed under them" {
 }
 
 test "knowledge can't go while its driver keeps an unfinished section that needs it" {
-  with_ann_booked(() => {
+  with_one_of_two_trains_covered(() => {
     rule = "withdrawal_releases_unfinished_runs"
     move_clock_to("10:28")
     expect_broken(rule, ["delete from knowledge where code = 'AB'"])
@@ -248,7 +248,7 @@ test "knowledge can't go while its driver keeps an unfinished section that needs
 }
 
 test "a period can't be made so short that a driver keeps an unfinished section that has lapsed" {
-  with_ann_booked(() => {
+  with_one_of_two_trains_covered(() => {
     _ = (
       admin().delete("/drivers/BO/knowledge/section/BC"),
       teach("BO", "section/BC", "2027-01-01"),
@@ -267,7 +267,7 @@ test "a period can't be made so short that a driver keeps an unfinished section 
 }
 
 test "a period can only be made longer if what has lapsed stays lapsed, and that can't be booked" {
-  with_ann_booked(() => {
+  with_one_of_two_trains_covered(() => {
     _ = (
       admin().delete("/drivers/BO/knowledge/section/BC"),
       teach("BO", "section/BC", "2026-08-31"),
@@ -282,7 +282,7 @@ test "a period can only be made longer if what has lapsed stays lapsed, and that
 }
 
 test "what a train has finished, up to its last stop, keeps its driver" {
-  with_ann_booked(() => {
+  with_one_of_two_trains_covered(() => {
     release: Sql = "update run set trip_id = null"
     if each(true, false) {
       move_clock_to("10:59")  // It has passed B, and has yet to stop at C.
@@ -296,7 +296,7 @@ test "what a train has finished, up to its last stop, keeps its driver" {
 }
 
 test "a run can't be given a driver once the train has left the stop before it" {
-  with_ann_booked(() => {
+  with_one_of_two_trains_covered(() => {
     move_clock_to("10:10")
     _ = admin().delete("/drivers/ANN/knowledge/section/CD")
     _ = teach("ANN", "section/CD", "2027-03-01")
@@ -316,7 +316,7 @@ test "a run can't be given a driver once the train has left the stop before it" 
 }
 
 test "between stops, a run can only be given back to the driver that the train left with" {
-  with_ann_booked(() => {
+  with_one_of_two_trains_covered(() => {
     withdrawn_at = each("09:59", "10:00")
     move_clock_to(withdrawn_at)
     _ = (
@@ -378,7 +378,7 @@ test "a leg can only go beyond its furthest stop if its driver is with the train
 }
 
 test "a run can only be retimed to a day on which its driver knows it" {
-  with_ann_booked(() => {
+  with_one_of_two_trains_covered(() => {
     later: Sql = "update run set arrives_at = '2027-03-01 10:29Z' where section = 'AB'"
     expect_broken("retimed_run_is_known_by_period", [
       later,
@@ -394,7 +394,7 @@ test "a run can only be retimed to a day on which its driver knows it" {
 }
 
 test "a train that leaves earlier can take a driver's wait, but not their way there" {
-  with_ann_booked(() => {
+  with_one_of_two_trains_covered(() => {
     rule = "trip_keeps_its_way_there_in_full"
     earlier: List<Sql> = [
       "update run set departs_at = '2027-03-01 09:59Z' where section = 'AB'",
@@ -410,7 +410,7 @@ test "a train that leaves earlier can take a driver's wait, but not their way th
 }
 
 test "a furthest stop can't be put off unless the way back is counted, as far as the duty allows" {
-  with_ann_booked(() => {
+  with_one_of_two_trains_covered(() => {
     later: Sql = "update trip set furthest_station = 'D', furthest_at = '2027-03-01 11:31Z'"
     expect_broken("new_furthest_stop_has_a_way_back", [later])
     match each(0..3) {

@@ -3,8 +3,8 @@ import json
 import keys
 import server/scenarios { Reply }
 import ./scenes {
-  act_on, admin, gaps_of, hire, last_used, lay_section, legs_of, minutes_left, moment_of, post_duty,
-  released_by, set_travel, shown, teach, test_keys, today_at, trip_of, with_roads,
+  act_on, admin, gaps_of, last_used, lay_section, legs_of, minutes_left, moment_of, post_duty,
+  released_by, set_travel, shown, stand_by, teach, test_keys, today_at, trip_of, with_roads,
 }
 import ./timetable_scenes { Timetable, submit }
 
@@ -13,8 +13,7 @@ with scenarios, Keys, keys.KeyChecks = test_keys()
 // Ann is the only driver. She knows AB, and waits at A with 400 minutes.
 fn with_only_ann(scene: fn()) {
   with_roads(() => {
-    hire("ANN", ["AB"])
-    expect post_duty("ANN", "A", "08:00", "20:00", 400).status() == 201
+    stand_by("ANN", "A", ["AB"], 400)
     scene()
   })
 }

@@ -2,10 +2,9 @@
 import keys
 import tasks
 import server/scenarios
-import ./retiming_scenes { lists_in }
 import ./scenes {
-  act_on, admin, gaps_of, hire, legs_of, moment_of, move_clock_to, post_duty, set_travel, shown,
-  test_keys, trip_of, with_roads,
+  act_on, admin, gaps_of, hire, legs_of, lists_in, moment_of, move_clock_to, no_harm, post_duty,
+  set_travel, shown, test_keys, trip_of, with_roads,
 }
 import ./timetable_scenes { Timetable, on_time, retime, submit }
 
@@ -56,7 +55,7 @@ test "a longer way back takes the legs of the next duty that it reaches, and a r
   with_two_duties(() => {
     match each(0..3) {
       0 => expect lists_in(set_travel("B", "C", 90)) == "uncovered [2], overrun [1]"
-      1 => expect lists_in(set_travel("B", "C", 40)) == "uncovered [], overrun []"
+      1 => expect lists_in(set_travel("B", "C", 40)) == no_harm
       else => {
         expect lists_in(admin().delete("/travel-times/B/C")) == "uncovered [], overrun [1]"
         expect statuses() == ["covered", "covered", "covered"]
@@ -68,8 +67,7 @@ test "a longer way back takes the legs of the next duty that it reaches, and a r
 test "a longer way back counts until the driver can really be back" {
   with_two_duties(() => {
     _ = retime("10:00 10:58", "BC")
-    (clock, lists) =
-      each(("11:17", "uncovered [3], overrun [1]"), ("11:18", "uncovered [], overrun []"))
+    (clock, lists) = each(("11:17", "uncovered [3], overrun [1]"), ("11:18", no_harm))
     move_clock_to(clock)
     expect lists_in(set_travel("B", "C", 200)) == lists
     expect legs_of(submit("T4", "BA", "12:00 12:20")).is_empty() == (clock == "11:17")
@@ -108,10 +106,10 @@ test "a train that makes up the time frees its driver, and a later leg can't be 
     earlier = admin().put("/diversions/3/times", Timetable("BA", "11:22 11:42").as_new_times())
     expect lists_in(earlier) == "uncovered [3], overrun []"
 
-    expect lists_in(retime("10:00 10:40", "BC")) == "uncovered [], overrun []"
+    expect lists_in(retime("10:00 10:40", "BC")) == no_harm
     expect legs_of(act_on(2, "cover")) == ["ANN B-A"]
     move_clock_to("11:01")
-    expect lists_in(set_travel("B", "C", 200)) == "uncovered [], overrun []"
+    expect lists_in(set_travel("B", "C", 200)) == no_harm
   })
 }
 

@@ -4,10 +4,10 @@ import keys
 import tasks
 import time
 import server/scenarios { Reply, kill, move_clock, start }
-import ./retiming_scenes { stored_plans }
 import ./scenes {
   act_on, admin, gaps_of, hire, last_used, lay_section, legs_of, minutes_left, move_clock_to,
-  new_account, post_duty, released_by, set_period, shown, teach, test_keys, trip_of, with_roads,
+  new_account, post_duty, released_by, set_period, shown, stored_plans, teach, test_keys, trip_of,
+  with_roads,
 }
 import ./timetable_scenes { on_time, retime, submit }
 
@@ -66,7 +66,7 @@ fn standing(driver: Str, code: Str) -> Text {
   "not known"
 }
 
-// ## The ticket's cases
+// ## Setting a period, and what goes by it
 
 test "a period is 180 until it's set, and outlasts putting the section again and a restart" {
   with_ann(() => {

@@ -7,9 +7,9 @@ import time
 import server/scenarios { Reply, move_clock }
 import server/test_db
 import ./railway_model { Duty, Railway, Refused, Run, Train, Trip, day_of, way_between }
-import ./retiming_scenes { stored_plans }
 import ./scenes {
-  act_on, admin, hire, moment_of, set_period, set_travel, teach, test_keys, with_railway,
+  act_on, admin, hire, moment_of, set_period, set_travel, stored_plans, teach, test_keys,
+  with_railway,
 }
 import ./timetable_scenes { Call, Timetable }
 

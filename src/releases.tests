@@ -108,7 +108,7 @@ test "a longer way there or back releases a leg, and a shorter one doesn't" {
   })
 }
 
-test "a new travel time leaves a driver who has set off their leg" {
+test "a longer way back leaves a driver who has set off their leg" {
   with_relay(() => {
     move_clock(56m)
     expect released_by(set_travel("A", "B", 99)) == "[]"
@@ -135,7 +135,7 @@ test "a handover is moved if nothing else covers the train, and only then" {
 
 // Ann is booked for all of diversion 1, from 09:55 to 11:30. Bo waits at B, and knows all that she
 // does.
-fn with_ann_booked(letters: Str, scene: fn()) {
+fn with_ann_booked_and_bo_spare(letters: Str, scene: fn()) {
   with_railway(() => {
     lay_roads(10)
     for driver in ["ANN", "BO"] { hire(driver, ["AB", "BC", "CD"]) }
@@ -163,7 +163,7 @@ fn renewed_for(driver: Str) -> List<Str> {
 }
 
 test "a driver who is stood down at a stop keeps the way there, and completing renews it" {
-  with_ann_booked("ABCD", () => {
+  with_ann_booked_and_bo_spare("ABCD", () => {
     move_clock_to("10:25")
     expect end_anns_duty() == "[1]"
     expect shown(1).text_at("status") == "uncovered" and legs_of(shown(1)) == ["ANN A-B"]
@@ -181,7 +181,7 @@ test "a driver who is stood down at a stop keeps the way there, and completing r
 }
 
 test "a driver on the way keeps their leg up to the section that's withdrawn" {
-  with_ann_booked("ABCD", () => {
+  with_ann_booked_and_bo_spare("ABCD", () => {
     move_clock_to(each("09:58", "10:10"))  // She has set off, whether or not the train has left.
     expect withdraw_from_ann("section/CD") == "[1]"
     expect legs_of(shown(1)) == ["ANN A-C"] and gaps_of(shown(1)) == ["CD driver_released"]
@@ -194,7 +194,7 @@ test "a driver on the way keeps their leg up to the section that's withdrawn" {
 }
 
 test "what a driver keeps ends at a stop, and not where the train passes" {
-  with_ann_booked("ABcD", () => {
+  with_ann_booked_and_bo_spare("ABcD", () => {
     move_clock_to("10:10")
     expect withdraw_from_ann("section/CD") == "[1]" and legs_of(shown(1)) == ["ANN A-B"]
     expect_covered_by(["ANN A-B", "BO B-D"])
@@ -202,7 +202,7 @@ test "what a driver keeps ends at a stop, and not where the train passes" {
 }
 
 test "a driver whose knowledge is withdrawn at a stop keeps the way there" {
-  with_ann_booked("ABCD", () => {
+  with_ann_booked_and_bo_spare("ABCD", () => {
     move_clock_to("10:25")
     expect withdraw_from_ann(each("train_type/TGV", "section/BC")) == "[1]"
     expect legs_of(shown(1)) == ["ANN A-B"]
@@ -211,7 +211,7 @@ test "a driver whose knowledge is withdrawn at a stop keeps the way there" {
 }
 
 test "nobody takes over between stops, but the rest can be submitted again" {
-  with_ann_booked("ABCD", () => {
+  with_ann_booked_and_bo_spare("ABCD", () => {
     move_clock_to("10:45")
     expect end_anns_duty() == "[1]" and legs_of(shown(1)) == ["ANN A-B"]
     uncovered = act_on(1, "cover")
@@ -224,7 +224,7 @@ test "nobody takes over between stops, but the rest can be submitted again" {
 }
 
 test "a driver who hasn't set off loses the whole leg" {
-  with_ann_booked("ABCD", () => {
+  with_ann_booked_and_bo_spare("ABCD", () => {
     move_clock_to("09:50")
     expect withdraw_from_ann("section/CD") == "[1]"
     expect legs_of(shown(1)) == [] and minutes_left("ANN") == 400
@@ -233,7 +233,7 @@ test "a driver who hasn't set off loses the whole leg" {
 }
 
 test "a leg that's cut short twice at once, as it's being covered, ends at the earlier stop" {
-  with_ann_booked("ABCD", () => {
+  with_ann_booked_and_bo_spare("ABCD", () => {
     move_clock_to("10:25")
     statuses = simulate(only: [], () => {
       tasks.map_index(3, at => match at {
@@ -250,7 +250,7 @@ test "a leg that's cut short twice at once, as it's being covered, ends at the e
 }
 
 test "covering again can shorten what a driver has kept, if the train hasn't reached it" {
-  with_ann_booked("ABCD", () => {
+  with_ann_booked_and_bo_spare("ABCD", () => {
     move_clock_to("10:10")
     _ = (withdraw_from_ann("section/CD"), set_travel("B", "C", 60))  // Bo can only board at B.
     expect_covered_by(["ANN A-B", "BO B-D"])

@@ -1,9 +1,10 @@
 import keys
 import server/scenarios
-import ./retiming_scenes { lists_in, stored_plans, with_ann_and_cy }
+import ./retiming_scenes { with_ann_and_cy }
 import ./scenes {
-  act_on, admin, gaps_of, hire, lay_section, legs_of, minutes_left, move_clock_to, new_account,
-  post_duty, set_travel, shown, stand_by, teach, test_keys, today_at, trip_of, with_roads,
+  act_on, admin, gaps_of, lay_section, legs_of, lists_in, minutes_left, move_clock_to, new_account,
+  no_harm, set_travel, shown, stand_by, stored_plans, teach, test_keys, today_at, trip_of,
+  with_roads,
 }
 import ./timetable_scenes { Timetable, on_time, put_off, retime, submit }
 
@@ -85,7 +86,7 @@ test "a retime that changes no time changes nothing" {
   with_ann_and_cy(400, "C", () => {
     move_clock_to(each("09:00", "10:22", "12:00"))
     before = stored_plans()
-    expect lists_in(retime(on_time)) == "uncovered [], overrun []" and stored_plans() == before
+    expect lists_in(retime(on_time)) == no_harm and stored_plans() == before
   })
 }
 
@@ -94,7 +95,7 @@ test "a retime that changes no time changes nothing" {
 test "their trips are worked out afresh" {
   with_ann_and_cy(400, "C", () => {
     reply = retime(put_off("10:00", 20))
-    expect reply.text_at("status") == "covered" and lists_in(reply) == "uncovered [], overrun []"
+    expect reply.text_at("status") == "covered" and lists_in(reply) == no_harm
     expect trip_of(reply, 0) == "10:15 to 11:25, 70 minutes"
     expect trip_of(reply, 1) == "11:05 to 11:50, 45 minutes"
   })
@@ -121,8 +122,7 @@ test "a driver sets off sooner for a train that's brought forward, unless it's t
 
 test "a driver loses all of a leg that they lack the minutes for, and nobody else is booked" {
   with_ann_and_cy(75, "C", () => {
-    hire("BO", ["AB", "BC"])
-    _ = post_duty("BO", "B", "08:00", "20:00", 400)
+    stand_by("BO", "B", ["AB", "BC"], 400)
     expect trip_of(retime(put_off("10:45", 5)), 0) == "09:55 to 11:10, 75 minutes"
 
     reply = retime(put_off("10:45", 6))
@@ -137,7 +137,7 @@ test "a driver loses all of a leg that they lack the minutes for, and nobody els
 test "no other train loses a driver who hasn't set off" {
   with_ann_and_cy(400, "C", () => {
     _ = submit("T2", "CD", "11:40 12:00")
-    expect lists_in(retime(put_off("10:00", 5))) == "uncovered [], overrun []"
+    expect lists_in(retime(put_off("10:00", 5))) == no_harm
     expect lists_in(retime(put_off("10:00", 6))) == "uncovered [1], overrun []"
     expect legs_of(shown(1)) == ["ANN A-C"] and legs_of(shown(2)) == ["CY C-D"]
   })
@@ -147,15 +147,14 @@ test "a driver's two legs of one train are judged in order, and not against thei
   with_roads(() => {
     clocks = "10:00 10:20 10:25 10:45 11:30 11:50"
     for (driver, station, section) in [("ANN", "A", "AB"), ("BO", "B", "BC"), ("CY", "C", "CD")] {
-      hire(driver, [section])
-      _ = post_duty(driver, station, "08:00", "20:00", 400)
+      stand_by(driver, station, [section], 400)
     }
 
     _ = (submit("T1", "ABCD", clocks), teach("ANN", "section/CD", "2027-03-01"))
     _ = admin().post("/duties/3/end", "")
     expect legs_of(act_on(1, "cover")) == ["ANN A-B", "BO B-C", "ANN C-D"]
 
-    expect lists_in(retime(put_off("10:00", 60, clocks))) == "uncovered [], overrun []"
+    expect lists_in(retime(put_off("10:00", 60, clocks))) == no_harm
     expect legs_of(retime("11:00 11:20 11:25 11:45 11:50 12:10")) == ["ANN A-B", "BO B-C"]
   })
 }

@@ -3,16 +3,15 @@ import keys
 import tasks
 import server/scenarios
 import server/test_db
-import ./retiming_scenes { lists_in, stored_plans, with_ann_and_cy }
+import ./retiming_scenes { with_ann_and_cy }
 import ./scenes {
-  act_on, admin, gaps_of, hire, legs_of, minutes_left, moment_of, move_clock_to, post_duty,
-  set_travel, shown, teach, test_keys, today_at, trip_of, with_roads,
+  act_on, admin, gaps_of, hire, legs_of, lists_in, minutes_left, moment_of, move_clock_to, no_harm,
+  post_duty, set_travel, shown, stand_by, stored_plans, teach, test_keys, today_at, trip_of,
+  with_roads,
 }
 import ./timetable_scenes { Timetable, on_time, put_off, retime, submit }
 
 with scenarios, Keys, keys.KeyChecks = test_keys()
-
-const no_harm = "uncovered [], overrun []"
 
 test "waiting counts, and time that's made up is given back" {
   with_ann_and_cy(400, "C", () => {
@@ -54,8 +53,7 @@ test "a driver gets off at the last stop that they can be back from" {
     expect gaps_of(reply) == ["BC driver_released"]
     expect gaps_of(act_on(1, "cover")) == ["BC not_enough_duty"]
 
-    hire("BO", ["BC"])
-    _ = post_duty("BO", "B", "08:00", "20:00", 400)
+    stand_by("BO", "B", ["BC"], 400)
     covered = act_on(1, "cover")
     expect legs_of(covered) == ["ANN A-B", "BO B-C", "CY C-D"]
     expect trip_of(covered, 1) == "10:40 to 11:25, 45 minutes"
@@ -176,8 +174,7 @@ test "a finished section that's put off is lost if its knowledge has since been 
 
 test "a train that's put off after it was due to leave can be covered, and an ended trip stays" {
   with_ann_and_cy(400, "C", () => {
-    hire("DI", ["CD"])
-    _ = post_duty("DI", "D", "08:00", "20:00", 400)
+    stand_by("DI", "D", ["CD"], 400)
     move_clock_to("10:48")
     _ = admin().post("/duties/2/end", "")
     move_clock_to("10:52")

@@ -9,6 +9,8 @@ import server/test_db
 import ./database
 import ./main as server
 
+// ## The server and its callers
+
 const admin_token: Str = "the admin's token for tests"
 
 // The test database accepts any client, so its password is empty.
@@ -31,52 +33,7 @@ pub fn new_account(role: Str) -> TestClient {
   with_token("{role} {id}", admin().post("/accounts/{id}/token", "").text_at("token"))
 }
 
-// Starts the server on a railway with one line, A-B-C-D, and one type of train, TGV.
-pub fn with_railway(scene: fn()) {
-  with_server(() => {
-    for code in ["A", "B", "C", "D"] {
-      expect admin().put("/stations/{code}", `{"name":"A station"}`).status() == 204
-    }
-
-    for (from, to) in [("A", "B"), ("B", "C"), ("C", "D")] {
-      expect lay_section("{from}{to}", from, to).status() == 204
-    }
-
-    expect admin().put("/train-types/TGV", `{"name":"TGV Duplex"}`).status() == 204
-    scene()
-  })
-}
-
-pub fn lay_section(code: Str, from: Str, to: Str) -> Reply {
-  ends = json.object().put("from_station", from).put("to_station", to).finish()
-  admin().put("/sections/{code}", ends)
-}
-
-// `what` is a subject and a code, as in "section/AB".
-pub fn teach(driver: Str, what: Str, date: Str) -> Reply {
-  admin().put("/drivers/{driver}/knowledge/{what}", json.object().put("assessed_on", date).finish())
-}
-
-pub fn set_period(section: Str, days: Int) -> Reply {
-  admin().put("/sections/{section}/lapse", json.object().put("days", days).finish())
-}
-
-// Adds a driver who was assessed on the TGV and on `sections` a month ago, or on nothing if
-// there are none.
-pub fn hire(driver: Str, sections: [Str]) {
-  expect admin().put("/drivers/{driver}", `{"name":"A driver"}`).status() == 204
-  if sections.is_empty() { return }
-  expect teach(driver, "train_type/TGV", "2027-02-01").status() == 204
-  for section in sections {
-    expect teach(driver, "section/{section}", "2027-02-01").status() == 204
-  }
-}
-
-pub fn last_used(driver: Str, code: Str) -> Text? {
-  rows =
-    test_db.rows("select last_used_on from knowledge where driver = {driver} and code = {code}")
-  (try rows.first())[0]
-}
+// ## The clock
 
 pub const first_day = "2027-03-01"
 
@@ -100,17 +57,27 @@ pub fn move_clock_to(clock: Str, day: Str = first_day) {
   move_clock(moment_of(clock, day) - Clock.now().round_down(1m))
 }
 
-pub fn post_duty(
-  driver: Str,
-  station: Str,
-  from: Str,
-  to: Str,
-  minutes: Int,
-  day: Str = first_day,
-) -> Reply {
-  duty = json.object().put("driver", driver).put("station", station).put("minutes", minutes)
-  hours = duty.put("starts_at", moment_of(from, day)).put("ends_at", moment_of(to, day))
-  admin().post("/duties", hours.finish())
+// ## The railway
+
+// Starts the server on a railway with one line, A-B-C-D, and one type of train, TGV.
+pub fn with_railway(scene: fn()) {
+  with_server(() => {
+    for code in ["A", "B", "C", "D"] {
+      expect admin().put("/stations/{code}", `{"name":"A station"}`).status() == 204
+    }
+
+    for (from, to) in [("A", "B"), ("B", "C"), ("C", "D")] {
+      expect lay_section("{from}{to}", from, to).status() == 204
+    }
+
+    expect admin().put("/train-types/TGV", `{"name":"TGV Duplex"}`).status() == 204
+    scene()
+  })
+}
+
+pub fn lay_section(code: Str, from: Str, to: Str) -> Reply {
+  ends = json.object().put("from_station", from).put("to_station", to).finish()
+  admin().put("/sections/{code}", ends)
 }
 
 pub fn set_travel(from: Str, to: Str, minutes: Int) -> Reply {
@@ -131,10 +98,68 @@ pub fn lay_roads(minutes: Int) {
   }
 }
 
-// Adds a driver who waits at `station` from 08:00 to 20:00, with 480 duty minutes.
-pub fn stand_by(driver: Str, station: Str, sections: [Str]) {
+pub fn set_period(section: Str, days: Int) -> Reply {
+  admin().put("/sections/{section}/lapse", json.object().put("days", days).finish())
+}
+
+// ## Drivers
+
+// `what` is a subject and a code, as in "section/AB".
+pub fn teach(driver: Str, what: Str, date: Str) -> Reply {
+  admin().put("/drivers/{driver}/knowledge/{what}", json.object().put("assessed_on", date).finish())
+}
+
+// Adds a driver who was assessed on the TGV and on `sections` a month ago, or on nothing if
+// there are none.
+pub fn hire(driver: Str, sections: [Str]) {
+  expect admin().put("/drivers/{driver}", `{"name":"A driver"}`).status() == 204
+  if sections.is_empty() { return }
+  expect teach(driver, "train_type/TGV", "2027-02-01").status() == 204
+  for section in sections {
+    expect teach(driver, "section/{section}", "2027-02-01").status() == 204
+  }
+}
+
+pub fn post_duty(
+  driver: Str,
+  station: Str,
+  from: Str,
+  to: Str,
+  minutes: Int,
+  day: Str = first_day,
+) -> Reply {
+  duty = json.object().put("driver", driver).put("station", station).put("minutes", minutes)
+  hours = duty.put("starts_at", moment_of(from, day)).put("ends_at", moment_of(to, day))
+  admin().post("/duties", hours.finish())
+}
+
+// Adds a driver who knows `sections`, and waits at `station` from 08:00.
+pub fn stand_by(
+  driver: Str,
+  station: Str,
+  sections: [Str],
+  minutes: Int = 480,
+  ends: Str = "20:00",
+) {
   hire(driver, sections)
-  expect post_duty(driver, station, "08:00", "20:00", 480).status() == 201
+  expect post_duty(driver, station, "08:00", ends, minutes).status() == 201
+}
+
+pub fn last_used(driver: Str, code: Str) -> Text? {
+  rows =
+    test_db.rows("select last_used_on from knowledge where driver = {driver} and code = {code}")
+  (try rows.first())[0]
+}
+
+pub fn minutes_left(driver: Str) -> Int {
+  admin().get("/duties?driver={driver}").int_at("items.0.minutes_left")
+}
+
+// ## Diversions
+
+// `action` is cover, cancel or complete.
+pub fn act_on(diversion_id: Int, action: Str) -> Reply {
+  admin().post("/diversions/{diversion_id}/{action}", "")
 }
 
 // Returns each leg of a diversion, as in "ANN A-C".
@@ -163,11 +188,17 @@ pub fn shown(id: Int) -> Reply { admin().get("/diversions/{id}") }
 
 pub fn released_by(change: Reply) -> Text { change.json_at("uncovered_diversions") }
 
-// `action` is cover, cancel or complete.
-pub fn act_on(diversion_id: Int, action: Str) -> Reply {
-  admin().post("/diversions/{diversion_id}/{action}", "")
+// Returns both lists in the reply to a retime or a travel time.
+pub fn lists_in(change: Reply) -> Text {
+  "uncovered {released_by(change)}, overrun {change.json_at("overrun_duties")}"
 }
 
-pub fn minutes_left(driver: Str) -> Int {
-  admin().get("/duties?driver={driver}").int_at("items.0.minutes_left")
+pub const no_harm = "uncovered [], overrun []"
+
+// Returns all that's stored of the plans, to show that nothing has changed.
+pub fn stored_plans() -> List<List<Text?>> {
+  test_db.rows("""
+    select diversion::text from diversion union all select run::text from run
+    union all select trip::text from trip union all select duty::text from duty order by 1
+    """)
 }

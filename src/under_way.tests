@@ -4,23 +4,12 @@ import keys
 import tasks
 import server/scenarios
 import ./scenes {
-  act_on, admin, gaps_of, hire, last_used, legs_of, minutes_left, move_clock_to, post_duty,
-  set_travel, shown, teach, test_keys, trip_of, with_roads,
+  act_on, admin, gaps_of, last_used, legs_of, minutes_left, move_clock_to, set_travel, shown,
+  stand_by, teach, test_keys, trip_of, with_roads,
 }
 import ./timetable_scenes { divert, long_stops, submit }
 
 with scenarios, Keys, keys.KeyChecks = test_keys()
-
-fn put_on_duty(
-  driver: Str,
-  station: Str,
-  sections: [Str],
-  minutes: Int = 400,
-  ends: Str = "20:00",
-) {
-  hire(driver, sections)
-  expect post_duty(driver, station, "08:00", ends, minutes).status() == 201
-}
 
 fn end_duty_at(clock: Str, id: Int) {
   move_clock_to(clock)
@@ -30,8 +19,8 @@ fn end_duty_at(clock: Str, id: Int) {
 // Ann is booked from A to B, and has since learned BC. Bo, on duty 2, is booked from B to D.
 fn with_ann_then_bo(minutes: Int, ends: Str, scene: fn()) {
   with_roads(() => {
-    put_on_duty("ANN", "A", ["AB"], minutes, ends)
-    put_on_duty("BO", "B", ["BC", "CD"])
+    stand_by("ANN", "A", ["AB"], minutes, ends)
+    stand_by("BO", "B", ["BC", "CD"], 400)
     expect legs_of(submit("T1", "ABCD", long_stops)) == ["ANN A-B", "BO B-D"]
     _ = teach("ANN", "section/BC", "2027-03-01")
     scene()
@@ -46,7 +35,7 @@ fn expect_ann_unchanged(gaps: [Text]) {
 
 test "a driver who is with the train takes it further, and completing renews that" {
   with_ann_then_bo(each(400, 85), each("20:00", "11:20"), () => {
-    put_on_duty("CY", "C", ["CD"])
+    stand_by("CY", "C", ["CD"], 400)
     end_duty_at(each("10:10", "10:19"), 2)
     covered = act_on(1, "cover")
     expect covered.text_at("status") == "covered" and legs_of(covered) == ["ANN A-C", "CY C-D"]
@@ -62,7 +51,7 @@ test "a driver who is with the train takes it further, and completing renews tha
 
 test "a driver who has left the train doesn't take it further" {
   with_ann_then_bo(400, "20:00", () => {
-    put_on_duty("CY", "C", ["CD"])
+    stand_by("CY", "C", ["CD"], 400)
     end_duty_at(each("10:20", "10:25"), 2)
     expect_ann_unchanged(["BC cannot_reach_in_time"])
   })
@@ -78,7 +67,7 @@ test "if the train still isn't covered, no end moves, and only what's still the 
 test "a leg only grows within its duty's minutes and times" {
   (minutes, ends) = each((84, "20:00"), (400, "11:19"))
   with_ann_then_bo(minutes, ends, () => {
-    put_on_duty("CY", "C", ["CD"])
+    stand_by("CY", "C", ["CD"], 400)
     end_duty_at("10:10", 2)
     expect_ann_unchanged(["BC not_enough_duty"])
   })
@@ -86,7 +75,7 @@ test "a leg only grows within its duty's minutes and times" {
 
 test "a leg only grows if there's a way back, and no other train loses its driver" {
   with_ann_then_bo(400, "20:00", () => {
-    put_on_duty("CY", "C", ["CD"])
+    stand_by("CY", "C", ["CD"], 400)
     end_duty_at("10:10", 2)
     if each(true, false) {
       _ = admin().delete("/travel-times/A/C")
@@ -100,7 +89,7 @@ test "a leg only grows if there's a way back, and no other train loses its drive
 
 test "a leg that grows is counted afresh, and its way back is from its new end" {
   with_ann_then_bo(400, "20:00", () => {
-    put_on_duty("CY", "C", ["CD"])
+    stand_by("CY", "C", ["CD"], 400)
     end_duty_at("10:10", 2)
     _ = set_travel("A", "B", 90)
     expect trip_of(shown(1), 0) == "09:55 to 11:50, 115 minutes"
@@ -114,8 +103,8 @@ test "a leg that grows is counted afresh, and its way back is from its new end" 
 test "a section isn't named if a driver who has set off could make another trip for it" {
   with_roads(() => {
     _ = (set_travel("A", "B", 5), set_travel("A", "C", 5))
-    put_on_duty("ANN", "A", ["AB"])
-    put_on_duty("BO", "B", ["BC", "CD"])
+    stand_by("ANN", "A", ["AB"], 400)
+    stand_by("BO", "B", ["BC", "CD"], 400)
     _ = (submit("T1", "ABCD", long_stops), teach("ANN", "section/CD", "2027-03-01"))
     end_duty_at("10:10", 2)
     expect gaps_of(act_on(1, "cover")) == ["BC route_not_known"]
@@ -125,10 +114,10 @@ test "a section isn't named if a driver who has set off could make another trip 
 test "a leg shrinks for a driver who can only board earlier, and its trip stays" {
   with_roads(() => {
     _ = set_travel("B", "C", 90)
-    put_on_duty("ANN", "A", ["AB", "BC"])
-    put_on_duty("CY", "C", ["CD"])
+    stand_by("ANN", "A", ["AB", "BC"], 400)
+    stand_by("CY", "C", ["CD"], 400)
     expect legs_of(submit("T1", "ABCD", long_stops)) == ["ANN A-C", "CY C-D"]
-    put_on_duty("BO", "B", ["BC", "CD"])
+    stand_by("BO", "B", ["BC", "CD"], 400)
 
     end_duty_at("10:10", 2)
     covered = act_on(1, "cover")
@@ -148,7 +137,7 @@ test "a leg shrinks for a driver who can only board earlier, and its trip stays"
 // again.
 fn with_date_corrected(clock: Str, section: Str, scene: fn()) {
   with_roads(() => {
-    put_on_duty("ANN", "A", ["AB", "BC", "CD"])
+    stand_by("ANN", "A", ["AB", "BC", "CD"], 400)
     expect trip_of(submit("T1", "ABCD", long_stops), 0) == "09:55 to 11:40, 105 minutes"
     move_clock_to(clock)
     _ = admin().delete("/drivers/ANN/knowledge/section/{section}")
@@ -183,7 +172,7 @@ test "a leg doesn't grow back once its duty is ended" {
 
 test "a leg that grows doesn't take the minutes or the time of a train that's submitted meanwhile" {
   with_ann_then_bo(400, "20:00", () => {
-    put_on_duty("CY", "C", ["CD"])
+    stand_by("CY", "C", ["CD"], 400)
     end_duty_at("10:10", 2)
     replies =
       tasks.map_index(3, at => if at == 1 { divert("T2", "AB", 11) } else { act_on(1, "cover") })

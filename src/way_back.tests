@@ -2,8 +2,8 @@ import keys
 import tasks
 import server/scenarios { Reply }
 import ./scenes {
-  act_on, admin, gaps_of, hire, legs_of, minutes_left, move_clock_to, post_duty, released_by,
-  set_travel, shown, test_keys, trip_of, with_roads,
+  act_on, admin, gaps_of, hire, legs_of, lists_in, minutes_left, move_clock_to, no_harm, post_duty,
+  released_by, set_travel, shown, test_keys, trip_of, with_roads,
 }
 import ./timetable_scenes { divert }
 
@@ -21,10 +21,6 @@ fn with_ann_on_the_way(minutes: Int, hours: [Int], ends: Str, scene: fn()) {
   })
 }
 
-fn lists_in(change: Reply) -> Text {
-  "uncovered {released_by(change)}, overrun {change.json_at("overrun_duties")}"
-}
-
 fn remove_way_back() -> Reply { admin().delete("/travel-times/C/B") }
 
 test "a longer way back counts, and releases the legs that it overlaps" {
@@ -35,7 +31,7 @@ test "a longer way back counts, and releases the legs that it overlaps" {
     expect gaps_of(act_on(2, "cover")) == ["AB already_booked"]
 
     for minutes in [20, 60] {
-      expect lists_in(set_travel("B", "C", minutes)) == "uncovered [], overrun []"
+      expect lists_in(set_travel("B", "C", minutes)) == no_harm
       expect trip_of(shown(1), 0) == "09:55 to 12:00, 125 minutes"
     }
   })
@@ -74,7 +70,7 @@ test "a trip is counted up to the duty's minutes or its end, and the duty is lis
 
 test "a trip that takes the last minute of a duty doesn't overrun it" {
   with_ann_on_the_way(125, [], "12:00", () => {
-    expect lists_in(set_travel("B", "C", 90)) == "uncovered [], overrun []"
+    expect lists_in(set_travel("B", "C", 90)) == no_harm
   })
 }
 

@@ -2,16 +2,14 @@
 import keys
 import tasks
 import server/scenarios
-import ./retiming_scenes { lists_in }
 import ./scenes {
-  act_on, admin, clock_at, gaps_of, hire, legs_of, minutes_left, move_clock_to, post_duty,
-  set_travel, shown, test_keys, trip_of, with_roads,
+  act_on, admin, clock_at, gaps_of, hire, legs_of, lists_in, minutes_left, move_clock_to, no_harm,
+  post_duty, set_travel, shown, stand_by, test_keys, trip_of, with_roads,
 }
 import ./timetable_scenes { retime, submit }
 
 with scenarios, Keys, keys.KeyChecks = test_keys()
 
-const no_harm = "uncovered [], overrun []"
 const leg_lost = "uncovered [1], overrun []"
 
 // Cy waits at C, which is 60 minutes from B. It's 10:00, and he's on his way to diversion 1.
@@ -47,17 +45,16 @@ test "a driver who caught their train by a shorter way isn't turned back once it
 // ## A longer way
 
 // Ann waits at A, and sets off at 09:35 for diversion 1, which leaves B at 10:00.
-fn with_ann_booked(scene: fn()) {
+fn with_ann_due_at_b(scene: fn()) {
   with_roads(() => {
-    hire("ANN", ["AB", "BC"])
-    _ = post_duty("ANN", "A", "08:00", "20:00", 400)
+    stand_by("ANN", "A", ["AB", "BC"], 400)
     expect trip_of(submit("T1", "BC", "10:00 10:20"), 0) == "09:35 to 10:40, 65 minutes"
     scene()
   })
 }
 
 test "a driver whose way there grows too long loses the leg, and turns back at the stop" {
-  with_ann_booked(() => {
+  with_ann_due_at_b(() => {
     move_clock_to(each("09:37", "09:54"))
     expect lists_in(set_travel("A", "B", 120)) == leg_lost
     expect gaps_of(shown(1)) == ["BC driver_released"] and minutes_left("ANN") == 160
@@ -65,7 +62,7 @@ test "a driver whose way there grows too long loses the leg, and turns back at t
 }
 
 test "a driver whose way there is removed loses the leg, and their duty is overrun" {
-  with_ann_booked(() => {
+  with_ann_due_at_b(() => {
     move_clock_to("09:37")
     expect lists_in(admin().delete("/travel-times/A/B")) == "uncovered [1], overrun [1]"
     expect minutes_left("ANN") == 0
@@ -73,7 +70,7 @@ test "a driver whose way there is removed loses the leg, and their duty is overr
 }
 
 test "a longer way doesn't count once the time that the trip allows for it is up" {
-  with_ann_booked(() => {
+  with_ann_due_at_b(() => {
     move_clock_to(each("09:55", "09:56"))
     expect lists_in(set_travel("A", "B", 120)) == no_harm and legs_of(shown(1)) == ["ANN B-C"]
     expect lists_in(retime("10:00 10:21", "BC")) == no_harm
@@ -81,7 +78,7 @@ test "a longer way doesn't count once the time that the trip allows for it is up
 }
 
 test "a driver who is still in time keeps the leg, and their trip then allows the longer way" {
-  with_ann_booked(() => {
+  with_ann_due_at_b(() => {
     move_clock_to("09:36")
     _ = retime("10:30 10:50", "BC")
     move_clock_to("09:37")
@@ -105,7 +102,7 @@ test "a way that's put back to what the trip allows takes the leg that only a sh
 }
 
 test "a way that grows again counts until the longer time is up, or the train has left" {
-  with_ann_booked(() => {
+  with_ann_due_at_b(() => {
     move_clock_to("09:37")
     _ = set_travel("A", "B", 120)
     (clock, left) = each(("09:59", 400 - 2 * 130), ("10:00", 400 - 120 - 130))
@@ -115,7 +112,7 @@ test "a way that grows again counts until the longer time is up, or the train ha
 }
 
 test "a driver who has turned back gets nothing back from a shorter way" {
-  with_ann_booked(() => {
+  with_ann_due_at_b(() => {
     move_clock_to("09:37")
     is_removed = each(false, true)
     _ = if is_removed { admin().delete("/travel-times/A/B") } else { set_travel("A", "B", 120) }
@@ -126,7 +123,7 @@ test "a driver who has turned back gets nothing back from a shorter way" {
 }
 
 test "a driver whose leg is already lost or canceled turns back too, and no train is listed" {
-  with_ann_booked(() => {
+  with_ann_due_at_b(() => {
     move_clock_to("09:37")
     is_canceled = each(false, true)
     _ = if is_canceled {
@@ -141,7 +138,7 @@ test "a driver whose leg is already lost or canceled turns back too, and no trai
 }
 
 test "a driver who turns back loses the legs that they can't be back for, on any duty" {
-  with_ann_booked(() => {
+  with_ann_due_at_b(() => {
     _ = post_duty("ANN", "B", "20:00", "23:00", 400)
     for (train, clocks) in [("T2", "13:00 13:20"), ("T3", "21:19 21:39"), ("T4", "22:10 22:30")] {
       expect legs_of(submit(train, "CB", clocks)) == ["ANN C-B"]
@@ -153,7 +150,7 @@ test "a driver who turns back loses the legs that they can't be back for, on any
 }
 
 test "a driver isn't left on a train that's brought forward as their way there grows" {
-  with_ann_booked(() => {
+  with_ann_due_at_b(() => {
     move_clock_to("09:36")
     _ = retime("10:30 10:50", "BC")
     replies = simulate(only: [], () => {

@@ -6,6 +6,7 @@ import random { Rng }
 import time
 import server/scenarios { Reply, move_clock }
 import server/test_db
+import ./events { Event, expect_every_event }
 import ./railway_model { Duty, Railway, Refused, Run, Train, Trip, day_of, way_between }
 import ./scenes {
   act_on, admin, hire, moment_of, set_period, set_travel, stored_plans, teach, test_keys,
@@ -147,11 +148,7 @@ fn expect_no_harm(before: Railway, railway: Railway) {
 type Evening {
   railway: Railway,
   rng: Rng,
-  seen: Set<Text> = Set(),
-  moves: Set<Text> = Set(),    // how the legs of drivers who had set off were changed
-  retimes: Set<Text> = Set(),  // what came of giving trains new times
-  lapses: Set<Text> = Set(),   // what came of giving sections new periods
-  mishaps: Set<Text> = Set(),  // what came of drivers who couldn't be there
+  seen: Set<Event> = Set(),
   hired: Int = 0,
   released: List<Int> = [],
   overrun: List<Int> = [],  // the duties that a reply has listed, while their drivers are out
@@ -166,10 +163,10 @@ fn Evening.some_minutes(edit self, least: Int, most: Int) -> Int {
   5 * @rng.between(least / 5, most / 5) + Int(@rng.below(4) == 0)
 }
 
-fn Evening.expect_released(edit self, reply: Reply, trains: List<Int>, cause: Str) {
+fn Evening.expect_released(edit self, reply: Reply, trains: List<Int>, cause: Event) {
   expect reply.json_at("uncovered_diversions") == json.encode(trains.map(train => train + 1))
-  if trains.size > 0 { @seen.add("released by {cause}") }
-  if trains.size > 1 { @seen.add("several trains released") }
+  if trains.size > 0 { @seen.add(cause) }
+  if trains.size > 1 { @seen.add(:several_trains_released) }
   @released = trains
 }
 
@@ -205,7 +202,7 @@ fn Evening.withdraw(edit self) {
   if not @railway.last_used.has((driver, code)) { return }
 
   reply = admin().delete("/drivers/{driver}/knowledge/{path_of(code)}")
-  @expect_released(reply, @railway.withdraw(driver, code), "a withdrawal")
+  @expect_released(reply, @railway.withdraw(driver, code), :released_by_withdrawal)
 }
 
 fn Evening.report_drive(edit self) {
@@ -243,7 +240,7 @@ fn Evening.add_next_duty(edit self, driver: Text, station: Text, length: Int, mi
 fn Evening.end_duty(edit self) {
   duty = @railway.duty_of(@pick_trip() else return)
   reply = admin().post("/duties/{duty.id}/end", "")
-  @expect_released(reply, @railway.end_duty(duty.id), "an ended duty")
+  @expect_released(reply, @railway.end_duty(duty.id), :released_by_ended_duty)
   @add_duty(duty.driver, @one_of(stations))
 }
 
@@ -262,13 +259,13 @@ fn Evening.set_travel(edit self, way: Text, minutes: Int?) {
 
   before = copy @railway
   (trains, overrun) = @railway.set_travel(way, minutes)
-  @expect_released(reply, trains, "a travel time")
+  @expect_released(reply, trains, :released_by_travel_time)
   expect reply.json_at("overrun_duties") == json.encode(overrun)
   @overrun += overrun
 
-  if not overrun.is_empty() { @seen.add("a duty overrun") }
+  if not overrun.is_empty() { @seen.add(:overrun_by_travel_time) }
   if before.trips.any(trip => before.is_out(trip) and not @railway.trips.has(trip)) {
-    @seen.add("a longer way back")
+    @seen.add(:longer_way_back)
   }
 }
 
@@ -356,13 +353,13 @@ fn Evening.expect_planned(edit self, reply: Reply, train: Int) {
 
   before = replace(edit @railway, outcomes[allowed.find(shown) else 0])
   if before.trips.any(trip => trip.sets_off > before.now and not @railway.trips.has(trip)) {
-    @seen.add("a leg moved")
+    @seen.add(:leg_moved)
   }
 
   @note_moved_ends(before)
-  if shown.legs.size > 1 { @seen.add("a relay") }
-  for reason in ["already_booked", "not_enough_duty", "cannot_reach_in_time", "no_travel_time"] {
-    if reply.contains(reason) { @seen.add(reason) }
+  if shown.legs.size > 1 { @seen.add(:relay) }
+  for reason in [Event.already_booked, :not_enough_duty, :cannot_reach_in_time, :no_travel_time] {
+    if reply.contains(reason.name) { @seen.add(reason) }
   }
 }
 
@@ -374,22 +371,22 @@ fn Evening.note_moved_ends(edit self, before: Railway) {
     trip = @railway.trips.first_where(
       trip => (trip.duty_id, trip.sets_off) == (was.duty_id, was.sets_off)
     ) else panic("a driver who has set off keeps their trip")
-    @moves.add(
+    @seen.add(
       if trip.end > was.furthest {
-        "beyond"
+        :grew_beyond_furthest_stop
       } else if trip.end > was.end {
-        "back"
+        :grew_back
       } else {
-        "shorter"
+        :shrank
       }
     )
-    if trip.end == trip.first { @moves.add("to nothing") }
-    if was.end == was.first { @moves.add("from nothing") }
-    if trip.back_at < was.back_at { @moves.add("back sooner") }
+    if trip.end == trip.first { @seen.add(:shrank_to_nothing) }
+    if was.end == was.first { @seen.add(:grew_from_nothing) }
+    if trip.back_at < was.back_at { @seen.add(:back_sooner_by_new_end) }
     moved += 1
   }
 
-  if moved > 1 { @moves.add("several") }
+  if moved > 1 { @seen.add(:several_ends_moved) }
 }
 
 fn Evening.pick_train(edit self, statuses: [Str]) -> Int? {
@@ -423,7 +420,7 @@ fn Evening.cover(edit self, train: Int) {
 
   @expect_planned(act_on(train + 1, "cover"), train)
   is_under_way = trips.any(trip => trip.sets_off <= @railway.now)
-  if is_under_way and @railway.trains[train].status == "covered" { @seen.add("covered on the way") }
+  if is_under_way and @railway.trains[train].status == "covered" { @seen.add(:covered_on_the_way) }
 }
 
 fn Evening.cancel(edit self) {
@@ -440,7 +437,7 @@ fn Evening.complete(edit self, train: Int) {
 
   if status == "covered" and has_arrived {
     @seen.add(
-      if runs.any(run => day_of(run.arrives) > day) { "completed overnight" } else { "completed" }
+      if runs.any(run => day_of(run.arrives) > day) { :completed_overnight } else { :completed }
     )
     @railway.complete(train)
   }
@@ -495,7 +492,8 @@ fn Evening.expect_nobody_needed_while_out(edit self) {
   }
 }
 
-fn with_evening(seed: u64, scene: fn(edit Evening)) -> Evening {
+// Returns what happened.
+fn with_evening(seed: u64, scene: fn(edit Evening)) -> Set<Event> {
   var evening = Evening { railway: Railway { now: 9 * 60 + 30 }, rng: random.new(seed) }
   with_railway(() => {
     scenarios.start(["TIME_ZONE=Pacific/Auckland"])
@@ -509,11 +507,10 @@ fn with_evening(seed: u64, scene: fn(edit Evening)) -> Evening {
     expect_agreement(evening.railway)
   })
 
-  evening
+  evening.seen
 }
 
-// Returns the kinds of thing that happened.
-fn run_evening(seed: u64) -> Set<Text> {
+fn run_evening(seed: u64) -> Set<Event> {
   with_evening(seed, evening => {
     for way in ways { evening.change_travel(way) }
     for driver in drivers {
@@ -525,18 +522,12 @@ fn run_evening(seed: u64) -> Set<Text> {
     }
 
     for _ in 0..55 { evening.check(same => same.take_step()) }
-  }).seen
+  })
 }
 
 test "the server agrees with the model on 40 evenings, which show every kind of event" {
   set_time_limit(10m)
-  var evenings_with = Map<Text, Int>()
-  for seed in 0..40 {
-    for event in run_evening(u64(seed)) { evenings_with.increment(event) }
-  }
-
-  expect evenings_with.size == 15
-  expect evenings_with.keys().filter(event => evenings_with.get(event) is some(1 | 2)) == []
+  expect_every_event(:ordinary, 40, run_evening)
 }
 
 test "the server agrees with the model on any evening" (seed: u64) {
@@ -553,13 +544,13 @@ fn Evening.upset_first_train(edit self) {
   (duty, runs) = (@railway.duty_of(trip), @railway.runs_of(trip))
   if @rng.below(3) == 0 {
     reply = admin().post("/duties/{duty.id}/end", "")
-    return @expect_released(reply, @railway.end_duty(duty.id), "an ended duty")
+    return @expect_released(reply, @railway.end_duty(duty.id), :released_by_ended_duty)
   }
 
   code = runs[@rng.below(runs.size)].section
   if not @railway.last_used.has((duty.driver, code)) { return }
   reply = admin().delete("/drivers/{duty.driver}/knowledge/{path_of(code)}")
-  @expect_released(reply, @railway.withdraw(duty.driver, code), "a withdrawal")
+  @expect_released(reply, @railway.withdraw(duty.driver, code), :released_by_withdrawal)
   if @rng.below(2) == 0 { @assess(duty.driver, code) }
 }
 
@@ -594,8 +585,7 @@ fn Evening.press_on(edit self, tries: Int) {
   }
 }
 
-// Returns how the legs of drivers who had set off were changed.
-fn run_journey(seed: u64) -> Set<Text> {
+fn run_journey(seed: u64) -> Set<Event> {
   with_evening(seed, evening => {
     for way in ways { evening.set_travel(way, evening.some_minutes(20, 60)) }
     for at, driver in drivers[..4] {
@@ -623,18 +613,12 @@ fn run_journey(seed: u64) -> Set<Text> {
 
       evening.press_on(3)
     }
-  }).moves
+  })
 }
 
 test "the server agrees with the model on 80 journeys, whose legs' ends move in every way" {
   set_time_limit(10m)
-  var journeys_with = Map<Text, Int>()
-  for seed in 0..80 {
-    for move in run_journey(u64(seed)) { journeys_with.increment(move) }
-  }
-
-  expect journeys_with.size == 7
-  expect journeys_with.keys().filter(move => journeys_with.get(move) is some(1 | 2)) == []
+  expect_every_event(:journey, 80, run_journey)
 }
 
 test "the server agrees with the model on any journey" (seed: u64) {
@@ -688,32 +672,32 @@ fn Evening.retime_to(edit self, train: Int, runs: List<Run>) {
   reply = admin().put("/diversions/{train + 1}/times", timetable_of(runs).as_new_times())
   (trains, overrun) = @railway.retime(train, runs) catch Refused { status } {
     expect reply.status() == status and stored_plans() == stored
-    @retimes.add(reply.text_at("code"))
+    @seen.add(Event.from_name(reply.text_at("code")) else panic("no other refusal is drawn"))
     return
   }
 
-  @expect_released(reply, trains, "a retime")
+  @expect_released(reply, trains, :released_by_retime)
   expect reply.json_at("overrun_duties") == json.encode(overrun)
   @overrun += overrun
   expect json.decode<Diversion>(reply.body) == diversion_in(@railway, train)
   if runs == before.trains[train].runs { expect stored_plans() == stored }
 
-  if not overrun.is_empty() { @retimes.add("overrun") }
-  if trains.any(other => other != train) { @retimes.add("another train gave way") }
+  if not overrun.is_empty() { @seen.add(:overrun_by_retime) }
+  if trains.any(other => other != train) { @seen.add(:another_train_gave_way) }
   for was in before.trips.filter(trip => trip.train == train and not @railway.trips.has(trip)) {
-    @retimes.add(outcome_of(was, before, @railway))
+    @seen.add(outcome_of(was, before, @railway))
   }
 }
 
-fn outcome_of(was: Trip, before: Railway, after: Railway) -> Text {
+fn outcome_of(was: Trip, before: Railway, after: Railway) -> Event {
   same = after.trips.filter(
     trip => (trip.duty_id, trip.train, trip.first) == (was.duty_id, was.train, was.first)
   )
   if was.sets_off > before.now {
     return if same.any(trip => trip.sets_off > before.now) {
-      "booked afresh"
+      :booked_afresh
     } else {
-      "not booked afresh"
+      :not_booked_afresh
     }
   }
 
@@ -721,25 +705,24 @@ fn outcome_of(was: Trip, before: Railway, after: Railway) -> Text {
   if trip.furthest == trip.first {
     departs = after.trains[trip.train].runs[trip.first].departs
     if trip.sets_off + trip.minutes_there + 5 > departs {
-      "too late to board"
+      :too_late_to_board
     } else {
-      "turned back"
+      :turned_back_by_retime
     }
   } else if trip.furthest < was.furthest {
-    if after.last_run_of(trip).arrives < after.now { "got off at once" } else { "got off early" }
+    if after.last_run_of(trip).arrives < after.now { :got_off_at_once } else { :got_off_early }
   } else if trip.end < was.end {
-    "rode on"
+    :rode_on
   } else if before.last_run_of(was).arrives <= before.now {
-    "put back"
+    :put_back_on_train
   } else if trip.back_at < was.back_at {
-    "back sooner"
+    :back_sooner_by_retime
   } else {
-    "stayed on"
+    :stayed_on
   }
 }
 
-// Returns the kinds of thing that its retimes did.
-fn run_late_evening(seed: u64) -> Set<Text> {
+fn run_late_evening(seed: u64) -> Set<Event> {
   with_evening(seed, evening => {
     for way in ways { evening.set_travel(way, evening.some_minutes(5, 30)) }
     for driver in drivers {
@@ -761,18 +744,12 @@ fn run_late_evening(seed: u64) -> Set<Text> {
         else => same.take_step()
       })
     }
-  }).retimes
+  })
 }
 
 test "the server agrees with the model on 60 late evenings, whose retimes do all that they can" {
   set_time_limit(10m)
-  var evenings_with = Map<Text, Int>()
-  for seed in 0..60 {
-    for event in run_late_evening(u64(seed)) { evenings_with.increment(event) }
-  }
-
-  expect evenings_with.size == 16
-  expect evenings_with.keys().filter(event => evenings_with.get(event) is some(1 | 2)) == []
+  expect_every_event(:late, 60, run_late_evening)
 }
 
 test "the server agrees with the model on any late evening" (seed: u64) {
@@ -800,26 +777,27 @@ fn Evening.change_period(edit self) {
   (section, days, before) =
     (@one_of(codes[..3]), [30, 31, 32, 33, 730][@rng.below(5)], copy @railway)
   trains = @railway.set_period(section, days)
-  @expect_released(set_period(section, days), trains, "a period")
+  @expect_released(set_period(section, days), trains, :released_by_period)
 
   today = day_of(before.now)
   for (driver, code), used in before.last_used {
     if before.knows(driver, code, today) { continue }
     expect not @railway.knows(driver, code, today)
-    if code == section and today <= used + days { @lapses.add("stayed lapsed") }
+    if code == section and today <= used + days { @seen.add(:stayed_lapsed) }
   }
 
-  if trains.size > 1 { @lapses.add("several trains released") }
+  if trains.size > 1 { @seen.add(:several_released_by_period) }
   for trip in before.trips.filter(trip => not @railway.trips.has(trip)) {
-    @lapses.add(if trip.sets_off > before.now { "a leg lost" } else { "a leg cut short" })
+    @seen.add(
+      if trip.sets_off > before.now { :leg_lost_by_period } else { :leg_cut_short_by_period }
+    )
     if @railway.knows(before.duty_of(trip).driver, section, today) {
-      @lapses.add("lost after midnight")
+      @seen.add(:lost_after_midnight)
     }
   }
 }
 
-// Returns the kinds of thing that its new periods did.
-fn run_lapsing_evening(seed: u64) -> Set<Text> {
+fn run_lapsing_evening(seed: u64) -> Set<Event> {
   with_evening(seed, evening => {
     for way in ways { evening.set_travel(way, evening.some_minutes(5, 20)) }
     for driver in drivers {
@@ -843,18 +821,12 @@ fn run_lapsing_evening(seed: u64) -> Set<Text> {
 
       expect_same_last_days(evening.railway)
     }
-  }).lapses
+  })
 }
 
 test "the server agrees with the model on 30 evenings whose new periods do all that they can" {
   set_time_limit(10m)
-  var evenings_with = Map<Text, Int>()
-  for seed in 0..30 {
-    for event in run_lapsing_evening(u64(seed)) { evenings_with.increment(event) }
-  }
-
-  expect evenings_with.size == 5
-  expect evenings_with.keys().filter(event => evenings_with.get(event) is some(1 | 2)) == []
+  expect_every_event(:lapsing, 30, run_lapsing_evening)
 }
 
 test "the server agrees with the model on any evening of new periods" (seed: u64) {
@@ -874,13 +846,12 @@ fn Evening.mistype_times(edit self) {
   for at, run in before.trains[trip.train].runs {
     if run.departs <= before.now
         and @railway.has_driver(trip.train, at) != before.has_driver(trip.train, at) {
-      @mishaps.add("given back between stops")
+      @seen.add(:given_back_between_stops)
     }
   }
 }
 
-// Returns what came of drivers who couldn't be there.
-fn run_tight_evening(seed: u64) -> Set<Text> {
+fn run_tight_evening(seed: u64) -> Set<Event> {
   with_evening(seed, evening => {
     for way in ways { evening.set_travel(way, evening.some_minutes(5, 20)) }
     for driver in drivers { hire(driver, []) }
@@ -912,7 +883,7 @@ fn run_tight_evening(seed: u64) -> Set<Text> {
 
       evening.note_mishaps(before)
     }
-  }).mishaps
+  })
 }
 
 fn Evening.note_mishaps(edit self, before: Railway) {
@@ -922,38 +893,32 @@ fn Evening.note_mishaps(edit self, before: Railway) {
       trip => (trip.duty_id, trip.sets_off) == (was.duty_id, was.sets_off)
     ) else continue
     if trip.allowed_there > was.allowed_there {
-      @mishaps.add(
+      @seen.add(
         if trip.furthest > trip.first {
-          "still in time"
+          :still_in_time
         } else if was.furthest > was.first {
-          "turned back"
+          :turned_back_by_longer_way
         } else {
-          "turned back later still"
+          :turned_back_later_still
         }
       )
     }
   }
 
   for duty in after.duties.filter(duty => @overrun.has(duty.id)) {
-    if duty.ends <= after.now { @mishaps.add("out after the duty's hours") }
+    if duty.ends <= after.now { @seen.add(:out_after_duty_hours) }
     if before.trips.any(trip => {
       later = before.duty_of(trip)
       later.driver == duty.driver and later.starts >= duty.ends and not after.trips.has(trip)
     }) {
-      @mishaps.add("a later duty's leg lost")
+      @seen.add(:later_duty_lost_a_leg)
     }
   }
 }
 
 test "the server agrees with the model on 40 tight evenings, which show every kind of mishap" {
   set_time_limit(10m)
-  var evenings_with = Map<Text, Int>()
-  for seed in 0..40 {
-    for event in run_tight_evening(u64(seed)) { evenings_with.increment(event) }
-  }
-
-  expect evenings_with.size == 6
-  expect evenings_with.keys().filter(event => evenings_with.get(event) is some(1 | 2)) == []
+  expect_every_event(:tight, 40, run_tight_evening)
 }
 
 test "the server agrees with the model on any tight evening" (seed: u64) {

@@ -179,7 +179,7 @@ A new or retimed diversion also overlaps no other of that train's. The checks ma
 **Only tested:**
 
 - That the planner is given every driver who could help, which day each section is on, where each gap ends, which legs are under way and may move, saving and showing a plan, and which reason is given.
-- That a change releases no more than it has to, covering again, giving minutes back, and what completing renews. A plain model of the whole service predicts each step of drawn evenings, on which up to eight trains compete for drivers as the clock passes midnight ([railway.tests](src/railway.tests)). The same model tries every end for each leg that's under way, on drawn journeys that keep losing their drivers. Other tests draw changes at each stage of one journey, and trains with two gaps.
+- That a change releases no more than it has to, covering again, giving minutes back, and what completing renews. A plain model of the whole service predicts each step of drawn evenings, on which up to eight trains compete for drivers as the clock passes midnight ([src/evenings](src/evenings)). The same model tries every end for each leg that's under way, on drawn journeys that keep losing their drivers. Other tests draw changes at each stage of one journey, and trains with two gaps.
 - Of a retime: which legs it judges and in what order, saving them, its 409s for a closed diversion or a driver who has left, that a leg that's turned back never grows back, and rule 10. The same model predicts each retime of drawn evenings on which trains run late and early.
 - That an overrun is noted, until when, and that a way that's put back to its longer time releases legs again (rule 6). The same model predicts drawn evenings of short duties, one straight after another.
 - That covering again does give a driver back the stretch that the train is on. The model predicts that too, and another test draws mistakes at each minute of a journey.

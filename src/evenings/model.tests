@@ -1,5 +1,5 @@
-// A plain model of the whole service, for railway.tests. It's written from SPEC.md, NOTES.md and
-// README.md, tries every relay, and calls none of the server's code.
+// A plain model of the whole service, for the drawn evenings. It's written from SPEC.md, NOTES.md
+// and README.md, tries every relay, and calls none of the server's code.
 //
 // A time is a count of minutes from the start of 2027-03-01 in UTC. The clock is just after `now`.
 

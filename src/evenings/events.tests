@@ -1,6 +1,7 @@
 // What can happen on a drawn evening. Agreeing with the model says nothing about an event that
 // never came up, so each kind of evening is also run on fixed seeds, which have to show all of its
 // events.
+import ./model { Railway, Trip }
 
 pub type Kind = ordinary | journey | late | lapsing | tight
 
@@ -86,4 +87,66 @@ pub fn expect_every_event(kind: Kind, count: Int, run_evening: fn(u64) -> Set<Ev
     .map(event => (event.name, evenings_with.get(event) else 0))
     .filter(((_, evenings)) => evenings < fewest_evenings)
   expect too_rare == []
+}
+
+// Returns how covering again changed the legs of drivers who had set off.
+pub fn moves_of_ends(before: Railway, after: Railway) -> List<Event> {
+  var events = List<Event>(), moved = 0
+  for was in before.trips.filter(
+    trip => trip.sets_off <= before.now and not after.trips.has(trip)
+  ) {
+    trip = after.trips.first_where(
+      trip => (trip.duty_id, trip.sets_off) == (was.duty_id, was.sets_off)
+    ) else panic("a driver who has set off keeps their trip")
+    events.push(
+      if trip.end > was.furthest {
+        :grew_beyond_furthest_stop
+      } else if trip.end > was.end {
+        :grew_back
+      } else {
+        :shrank
+      }
+    )
+    if trip.end == trip.first { events.push(:shrank_to_nothing) }
+    if was.end == was.first { events.push(:grew_from_nothing) }
+    if trip.back_at < was.back_at { events.push(:back_sooner_by_new_end) }
+    moved += 1
+  }
+
+  if moved > 1 { events.push(:several_ends_moved) }
+  events
+}
+
+// Returns what a retime did to a trip.
+pub fn outcome_of(was: Trip, before: Railway, after: Railway) -> Event {
+  same = after.trips.filter(
+    trip => (trip.duty_id, trip.train, trip.first) == (was.duty_id, was.train, was.first)
+  )
+  if was.sets_off > before.now {
+    return if same.any(trip => trip.sets_off > before.now) {
+      :booked_afresh
+    } else {
+      :not_booked_afresh
+    }
+  }
+
+  trip = same.first_where(trip => trip.sets_off == was.sets_off) else panic("they keep their trip")
+  if trip.furthest == trip.first {
+    departs = after.trains[trip.train].runs[trip.first].departs
+    if trip.sets_off + trip.minutes_there + 5 > departs {
+      :too_late_to_board
+    } else {
+      :turned_back_by_retime
+    }
+  } else if trip.furthest < was.furthest {
+    if after.last_run_of(trip).arrives < after.now { :got_off_at_once } else { :got_off_early }
+  } else if trip.end < was.end {
+    :rode_on
+  } else if before.last_run_of(was).arrives <= before.now {
+    :put_back_on_train
+  } else if trip.back_at < was.back_at {
+    :back_sooner_by_retime
+  } else {
+    :stayed_on
+  }
 }

@@ -15,7 +15,7 @@ import ./trips { SavedTrip }
 import ./way_there { WayThere }
 
 // The train, at its new times. Each run still names the trip that had it before.
-data Train { diversion_id: Int, train_type: Text, runs: List<StoredRun> }
+data Train { train_type: Text, runs: List<StoredRun> }
 
 // `after` has the new times for each of the runs `before`.
 pub fn apply(
@@ -29,7 +29,7 @@ pub fn apply(
   changed = before.filter(stored => stored.run != after[stored.position])
   to_judge = trips_to_judge(edit tx, diversion_id, before, changed, now)
   save_times(edit tx, diversion_id, before, after)
-  train = Train { diversion_id, train_type, runs: bookings.runs_of(edit tx, diversion_id) }
+  train = Train { train_type, runs: bookings.runs_of(edit tx, diversion_id) }
 
   // These all go first, so that no leg is judged against another's old times. A driver sets off for
   // their legs in order, so the legs of each duty are still judged from first to last.

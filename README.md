@@ -163,14 +163,14 @@ A call has `via` (the section), `station` and `arrives_at`. The train stops ther
 
 Each proof covers one decision, made from the facts that it's given. Looking up those facts, and saving and showing the answer, aren't proved.
 
-- **A plan is safe** ([planner.stet](src/planning/planner.stet), in the terms of [promises.stet](src/planning/promises.stet)). Every section has exactly one driver, whose knowledge of it and of the train is current that day. Legs begin and end at stops that their drivers can reach in time. Each trip fits its duty's hours and minutes, and overlaps no other on that duty. One search calls out at most four drivers, and nobody twice.
+- **A plan is safe** ([planner.stet](src/planning/planner.stet), in the terms of [promises.stet](src/planning/promises.stet)). Every section has exactly one driver, whose knowledge of it and of the train is current that day. Legs begin and end at stops, and each driver who is called out can get there in time. Each trip fits its duty's hours and minutes, and overlaps no other on that duty. One search calls out at most four drivers, and nobody twice.
 - **A search finds the best plan there is.** No relay calls out fewer drivers, or as many for fewer minutes. If there's no plan, at least one section is named, and no relay gets the train through a named one. Those with a reason other than `no_relay` are exactly those that nobody could drive.
 - **A driver who has set off loses no more of a leg than they have to** when a duty is ended, knowledge is withdrawn or a period is shortened ([losses.stet](src/losses.stet)). They keep it up to the last stop before the first unfinished section that they lose.
 - **A driver who is on their way is in time** exactly if the recorded travel time gets them to the platform 5 minutes before the train leaves ([way_there.stet](src/way_there.stet)).
-- **After a retime, a driver who has set off** turns back if they're late for the train ([ride.stet](src/ride.stet)). If it reaches their furthest stop at a new time, they get off at the last stop that they can be back from, or else at the next. They keep no unfinished section that they don't know that day or haven't the duty for.
+- **After a retime, a driver who has set off** turns back if they're late for the train ([ride.stet](src/ride.stet)). If it reaches their furthest stop at a new time, they get off at the last stop up to there that they can be back from, or else at the next. They keep no unfinished section that they don't know that day or haven't the duty for.
 - **A later way back is counted in full,** or else the duty is overrun ([way_back.stet](src/way_back.stet)). On that duty, the driver keeps no later trip that they can't be back for or lack the minutes for. Unless it's overrun, they lose no more than that takes.
 - **A timetable is valid** exactly when its sections join up, time never goes backward and each stop lasts at least a minute ([timetable.stet](src/timetable.stet)). It can replace another exactly when the route and stops are the same, and no time is changed to one in the past.
-- **A drive renews knowledge** exactly when that hadn't lapsed by the day of the drive, and never moves a last use earlier ([knowledge.stet](src/knowledge.stet)).
+- **A drive renews knowledge** exactly when that's on record and hadn't lapsed by the day of the drive, and never moves a last use earlier ([knowledge.stet](src/knowledge.stet)).
 
 ### Checked by the database
 
@@ -191,7 +191,7 @@ The checks that go by the clock allow a minute, and those on periods allow a day
 
 ### Only tested
 
-The rest is only tested, including rules 7, 9, 10, 12 and 13, beyond the decisions above:
+Everything else is only tested. That includes rules 10, 12 and 13, the parts of the others that aren't listed above, and these:
 
 - That the planner is given every driver who could help, that it ends in time without a panic, and which reason it gives.
 - How covering again combines its searches, and which sections it then names.

@@ -9,17 +9,17 @@ import ./trips
 data LateStart is Row { duty_id: Int, overrun_id: Int, until: Int }
 
 // The way back takes as long as was noted, or the recorded time if that's now less.
-fn late_starts(now: Time) -> sql.Rows<LateStart> {
+fn late_starts(now: Time) -> sql.Fragment<LateStart> {
   """
-    select later.id as duty_id, trip.duty_id as overrun_id,
+    (select later.id as duty_id, trip.duty_id as overrun_id,
       (extract(epoch from least(
         trip.out_until, trip.starts_back_at + interval '1 minute' * coalesce(back.minutes, 0)
       )) / 60)::bigint as until
-    from {trips.all()} trip
+    from {trips.all} trip
       join duty later on later.driver = trip.driver and later.ends_at > trip.duty_ends_at
       left join travel_time back
         on back.from_station = trip.duty_station and back.to_station = trip.furthest_station
-    where trip.out_until > {now} and not trip.duty_was_ended
+    where trip.out_until > {now} and not trip.duty_was_ended)
     """
 }
 

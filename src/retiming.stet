@@ -83,7 +83,7 @@ fn trips_to_judge(
         select 1 from trip later
         where later.duty_id = trip.duty_id and later.sets_off_at > trip.sets_off_at and later.sets_off_at < {now}
       ) as has_moved_on
-    from {trips.all()} trip
+    from {trips.all} trip
     where trip.diversion_id = {diversion_id} or trip.id = any({runs.filter_map(stored => stored.trip_id)})
     order by trip.departs_at, trip.id
     """)

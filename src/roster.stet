@@ -39,7 +39,7 @@ pub fn begun_legs(edit tx: Tx, diversion_id: Int, now: Time) -> List<BegunLeg> {
     select trip.duty_id, trip.id as trip_id, boards.position as first,
       boards.position + (select count(*) from run where run.trip_id = trip.id) as "end",
       trip.starts_back_at, trip.back_at
-    from {trips.all()} trip
+    from {trips.all} trip
       join run boards on boards.diversion_id = trip.diversion_id
         and boards.starts_at_stop and boards.departs_at = trip.departs_at
     where trip.diversion_id = {diversion_id} and not trip.duty_was_ended

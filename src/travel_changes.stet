@@ -40,10 +40,10 @@ fn waiting_trips_without_time(edit tx: Tx, way: Way, now: Time) -> List<Int> {
 // Returns the trips whose drivers have set off, and are neither back nor stood down.
 fn still_out(edit tx: Tx, now: Time) -> List<Int> {
   tx.all<Int>("""
-    select id from {trips.all()} trip
+    select id from {trips.all} trip
     where sets_off_at < {now} and back_at >= {now} and duty_ends_at >= {now} and not duty_was_ended
     union all
-    select id from {trips.all()} trip where out_until >= {now} and not duty_was_ended
+    select id from {trips.all} trip where out_until >= {now} and not duty_was_ended
     """)
 }
 
@@ -51,7 +51,7 @@ fn still_out(edit tx: Tx, now: Time) -> List<Int> {
 // that it turns back.
 fn count_ways_there(edit tx: Tx, way: Way, out: [Int], now: Time) -> List<Int> {
   outbound = tx.all<SavedTrip>("""
-    select * from {trips.all()} trip
+    select * from {trips.all} trip
     where id = any({out})
       and (duty_station, from_station) in (({way.one}, {way.other}), ({way.other}, {way.one}))
     """)
@@ -80,7 +80,7 @@ fn count_ways_there(edit tx: Tx, way: Way, out: [Int], now: Time) -> List<Int> {
 // have just been turned back.
 fn delayed_on_way_back(edit tx: Tx, way: Way, out: [Int], turned_back: [Int]) -> List<Returning> {
   delayed = tx.all<SavedTrip>("""
-    select * from {trips.all()} trip
+    select * from {trips.all} trip
     where id = any({out})
       and (duty_station, furthest_station) in (({way.one}, {way.other}), ({way.other}, {way.one}))
       and ({way.duration()}::interval is null or back_at - starts_back_at < {way.duration()}::interval

@@ -56,22 +56,22 @@ pub data SavedTrip is Row {
 const furthest_station: Sql = "coalesce(trip.furthest_station, trip.to_station)"
 const starts_back_at: Sql = "coalesce(trip.furthest_at, trip.arrives_at)"
 
-pub fn all() -> sql.Rows<SavedTrip> {
+// A subquery with a SavedTrip's columns. Every plan reads it, and a `sql.Rows` would take more work
+// to build each time.
+pub const all: Sql = """
+  (select trip.id, trip.duty_id, trip.diversion_id, trip.sets_off_at,
+    coalesce(trip.minutes_there,
+      extract(epoch from trip.departs_at - trip.sets_off_at) / 60 - {handover_minutes})::bigint
+      as minutes_there,
+    trip.from_station, trip.departs_at,
+    {furthest_station} as furthest_station, {starts_back_at} as starts_back_at,
+    trip.back_at, trip.out_until,
+    (trip.diversion_id is null and trip.furthest_station = trip.from_station) is true
+      as has_turned_back,
+    duty.driver, duty.station as duty_station, duty.ends_at as duty_ends_at,
+    duty.minutes as duty_minutes, duty.was_ended as duty_was_ended
+  from trip join duty on duty.id = trip.duty_id)
   """
-    select trip.id, trip.duty_id, trip.diversion_id, trip.sets_off_at,
-      coalesce(trip.minutes_there,
-        extract(epoch from trip.departs_at - trip.sets_off_at) / 60 - {handover_minutes})::bigint
-        as minutes_there,
-      trip.from_station, trip.departs_at,
-      {furthest_station} as furthest_station, {starts_back_at} as starts_back_at,
-      trip.back_at, trip.out_until,
-      (trip.diversion_id is null and trip.furthest_station = trip.from_station) is true
-        as has_turned_back,
-      duty.driver, duty.station as duty_station, duty.ends_at as duty_ends_at,
-      duty.minutes as duty_minutes, duty.was_ended as duty_was_ended
-    from trip join duty on duty.id = trip.duty_id
-    """
-}
 
 // `recorded` is how long the way now takes, and `departs_at` is when the train now leaves.
 pub fn SavedTrip.way_there(self, recorded: Int?, departs_at: Time, now: Time) -> WayThere {
